@@ -1,0 +1,98 @@
+// The expected line: what a product would have sold each day, had nothing been on offer.
+//
+// Days that aren't ordinary are blanked out first, and the line is built from what's left, so the
+// code that averages never sees their sales.
+import ./days { Day }
+import ./offers { Offer }
+import ./products { Product, Units }
+
+// A day is compared with up to four ordinary days on each side, which evens out a trend. They have
+// to be within thirteen weeks, so that they're from much the same season.
+const days_each_side = 4
+const weeks_searched = 13
+
+// Expected sales are in hundredths of a unit, so that a slow seller's aren't rounded away.
+pub type Hundredths = Int
+
+pub type Baseline { first: Day, ordinary: List<Units?> }
+
+// `shelf_offers` are those on the product and on its neighbors, since either moves its sales.
+pub fn Baseline.new(product: Product, shelf_offers: [Offer]) -> Baseline {
+  claim result.first == product.first and result.ordinary.size == product.readings.size
+  claim every i, reading in product.readings {
+    result.ordinary[i]
+      == if reading is :sold(units) and is_quiet(shelf_offers, product.first + i) {
+        some(units)
+      } else {
+        none
+      }
+  }
+
+  var ordinary: List<Units?> = product.readings.map(reading => {
+    if reading is :sold(units) { some(units) } else { none }
+  })
+
+  for offer in shelf_offers {
+    blanked = offer.reach().within(product.span())
+    for day in blanked.first..=blanked.last { ordinary[day - product.first] = none }
+  }
+
+  Baseline { first: product.first, ordinary }
+}
+
+spec fn is_quiet(offers: [Offer], day: Int) -> Bool {
+  every offer in offers { day < offer.first or day > offer.last + offer.aftermath }
+}
+
+// What was sold on a day, or none if the day wasn't ordinary.
+pub fn Baseline.ordinary_sales(self, day: Int) -> Units? { try @ordinary.get(day - @first) }
+
+// The days that feed the expected line on `day`, earliest first. A day never feeds itself.
+pub fn Baseline.comparable_days(self, day: Int) -> List<Int> {
+  claim every other in result { @is_comparable(other, day) }
+
+  @nearest(day, -7).reversed() + @nearest(day, 7)
+}
+
+spec fn Baseline.is_comparable(self, other: Int, day: Int) -> Bool {
+  @ordinary_sales(other) is not none and (other - day) % 7 == 0 and 7 <= (other - day).abs() <= 91
+}
+
+fn Baseline.nearest(self, day: Int, step: Int) -> List<Int> {
+  require step == 7 or step == -7
+  claim every other in result { @is_comparable(other, day) }
+
+  var found = List<Int>()
+  for weeks in 1..=weeks_searched {
+    other = day + weeks * step
+    if @ordinary_sales(other) is not none { found.push(other) }
+    if found.size == days_each_side { break }
+  }
+
+  found
+}
+
+// The average of a day's comparable days, or none if it hasn't any.
+pub fn Baseline.expected(self, day: Int) -> Hundredths? {
+  sales = @comparable_days(day).filter_map(other => @ordinary_sales(other))
+  if sales.is_empty() { return none }
+  (sales.sum(units => Int(units)) * 100 + sales.size / 2) / sales.size
+}
+
+// Rewrite the sales of every offer day, aftermath day and day out of stock however you like, and
+// the expected line doesn't move.
+pub proof fn only_ordinary_days_matter(
+  real: Product,
+  rewritten: Product,
+  offers: [Offer],
+  day: Int,
+) {
+  require real.first == rewritten.first and real.readings.size == rewritten.readings.size
+  require every i, reading in real.readings {
+    reading == rewritten.readings[i]
+      or not is_quiet(offers, real.first + i)
+      or (reading is :out_of_stock(_) and rewritten.readings[i] is :out_of_stock(_))
+  }
+
+  claim Baseline(real, offers).expected(day) == Baseline(rewritten, offers).expected(day)
+}

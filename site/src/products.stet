@@ -1,0 +1,23 @@
+import json { Json }
+import ./days { Day, Span }
+
+pub type Units = Int where 0 <= it <= 1_000_000_000
+
+// What the records say about one product on one day. It may have sold a few before it ran out.
+pub type Reading = sold(Units) | out_of_stock(Units) | missing
+pub Reading is Json
+
+// Products on the same shelf are neighbors. There's a reading for each day from `first` on.
+pub data Product { name: Text, shelf: Text, first: Day, readings: List<Reading> }
+pub Product is Json
+
+pub fn Reading.units(self) -> Units {
+  match self {
+    :sold(units) | :out_of_stock(units) => units
+    :missing => 0
+  }
+}
+
+pub fn Product.span(self) -> Span { Span { first: @first, last: @first + @readings.size - 1 } }
+
+pub fn Product.reading(self, day: Int) -> Reading { @readings.get(day - @first) else :missing }
