@@ -74,9 +74,24 @@ fn Baseline.nearest(self, day: Int, step: Int) -> List<Int> {
 
 // The average of a day's comparable days, or none if it hasn't any.
 pub fn Baseline.expected(self, day: Int) -> Hundredths? {
+  claim (result is none) == @comparable_days(day).is_empty()
+
   sales = @comparable_days(day).filter_map(other => @ordinary_sales(other))
   if sales.is_empty() { return none }
   (sales.sum(units => Int(units)) * 100 + sales.size / 2) / sales.size
+}
+
+// How much an ordinary day's sales vary, judged by ordinary days that are a week apart.
+pub fn Baseline.daily_variance(self) -> F64 {
+  var squares = 0.0, pairs = 0
+  for i in 7..@ordinary.size {
+    (some(earlier), some(later)) = (@ordinary[i - 7], @ordinary[i]) else continue
+    change = F64(later) - F64(earlier)
+    squares += change * change
+    pairs += 1
+  }
+
+  if pairs == 0 { 0.0 } else { squares / F64(2 * pairs) }
 }
 
 // Rewrite the sales of every offer day, aftermath day and day out of stock however you like, and

@@ -1,0 +1,76 @@
+import ./fixtures { offer_on, set_sales, steady }
+import ./offers { Offer }
+import ./products { Product, Units }
+import ./promotions
+
+// Measures the first promotion of the first product.
+fn measure(products: [Product], offers: [Offer]) -> Impact {
+  shelf = products.map(product => Track(product, offers))
+  Impact(promotions.brackets(shelf[0].offers, products[0].span().last)[0], shelf[0], shelf)
+}
+
+// Beans usually sell 100 a day and Pods 50. These are their sales in week ten, and Beans' after it.
+fn coffee(beans_during: Units, beans_after: Units, pods_during: Units) -> List<Product> {
+  var beans = steady("Beans", 100), pods = steady("Pods", 50)
+  set_sales(edit beans, 70, 76, beans_during)
+  set_sales(edit beans, 77, 83, beans_after)
+  set_sales(edit pods, 70, 76, pods_during)
+  [beans, pods]
+}
+
+const week_ten = offer_on("Beans", 70, 76)
+
+fn figures(impact: Impact) -> (Int, Int, Int, Int) {
+  (impact.bump, impact.dip, impact.neighbor_loss, impact.net)
+}
+
+test "the net gain is the bump less the dip and the neighbors' losses" {
+  expect figures(measure(coffee(160, 80, 40), [week_ten])) == (420, 140, 70, 210)
+}
+
+test "sales that stay above the line add to the gain" {
+  expect figures(measure(coffee(160, 110, 55), [week_ten])) == (420, -70, -35, 525)
+}
+
+test "a neighbor's losses in the aftermath count too" {
+  var products = coffee(160, 80, 40)
+  set_sales(edit products[1], 83, 83, 41)
+  expect measure(products, [week_ten]).neighbor_loss == 79
+}
+
+test "a day out of stock is neither a dip nor a loss" {
+  var products = coffee(160, 80, 40)
+  products[0].readings[77] = :out_of_stock(0)
+  products[1].readings[70] = :out_of_stock(3)
+  expect figures(measure(products, [week_ten])) == (420, 120, 60, 240)
+}
+
+test "a neighbor isn't measured during its own offer" {
+  var products = coffee(160, 80, 40)
+  set_sales(edit products[1], 75, 80, 900)
+  impact = measure(products, [week_ten, offer_on("Pods", 75, 80, 1)])
+  expect impact.neighbor_loss == 50 and impact.neighbors[0].tally.omissions.size == 7
+}
+
+test "the verdict says where most of the bump came from" {
+  expect measure(coffee(160, 80, 40), [week_ten]).verdict() == :real_gain
+  expect measure(coffee(160, 70, 40), [week_ten]).verdict() == :mostly_borrowed
+  expect measure(coffee(160, 90, 10), [week_ten]).verdict() == :mostly_taken
+  expect measure(coffee(160, 70, 10), [week_ten]).verdict() == :net_loss
+  expect measure(coffee(100, 100, 50), [week_ten]).verdict() == :no_bump
+  expect measure(coffee(160, 80, 40), [offer_on("Beans", 0, 139)]).verdict() == :unmeasured
+}
+
+test "a small gain among jumpy sales is too close to call" {
+  var beans = steady("Beans", 0)
+  for day in 0..140 {
+    beans.readings[day] = :sold(if day % 2 == 0 { 80 } else { 120 })
+  }
+
+  set_sales(edit beans, 70, 76, 105)
+  set_sales(edit beans, 77, 83, 100)
+  impact = measure([beans], [week_ten])
+
+  // A day's variance is 40² / 2, so the noise is 2 × √(800 × 14 × 1.25).
+  expect (impact.net, impact.noise) == (35, 237) and impact.verdict() == :too_close
+}

@@ -1,0 +1,72 @@
+// A track is one product's sales, set against its expected line.
+import ./baseline { Baseline, Hundredths }
+import ./days { Span }
+import ./offers { Offer }
+import ./products { Product, Units }
+
+pub type Track {
+  pub readonly product: Product,
+  pub readonly offers: List<Offer>,
+  pub readonly baseline: Baseline,
+  pub readonly daily_variance: F64,
+}
+
+pub fn Track.new(product: Product, shelf_offers: [Offer]) -> Track {
+  claim result.product == product and result.baseline == Baseline(product, shelf_offers)
+
+  baseline = Baseline(product, shelf_offers)
+  daily_variance = baseline.daily_variance()
+  offers = shelf_offers.filter(offer => offer.product == product.name)
+  Track { product, offers, baseline, daily_variance }
+}
+
+// The part that a product plays in a promotion.
+pub type Role = promoted | neighbor
+
+// Why a day says nothing about a promotion.
+pub type Omission = out_of_stock | missing | own_offer | no_line
+
+pub type Standing = counted(sold: Units, expected: Hundredths) | omitted(Omission)
+
+// The drawings and the totals both go by this, so what's shaded is what's counted.
+pub fn Track.standing(self, day: Int, role: Role) -> Standing {
+  // An empty shelf is never blamed on an offer.
+  claim if result is :counted(sold, _) { @product.reading(day) == :sold(sold) }
+  claim if result is :counted(_, expected) { @baseline.expected(day) == expected }
+
+  sold = match @product.reading(day) {
+    :sold(units) => units
+    :out_of_stock(_) => return :omitted(:out_of_stock)
+    :missing => return :omitted(:missing)
+  }
+
+  // Those days belong to the neighbor's own promotion.
+  if role == :neighbor and @offers.any(offer => offer.reach().has(day)) {
+    return :omitted(:own_offer)
+  }
+
+  expected = @baseline.expected(day) else return :omitted(:no_line)
+  :counted(sold, expected)
+}
+
+// The totals of a span's counted days, in whole units, and why each other day was left out.
+pub data Tally { days: Int, sold: Int, expected: Int, omissions: List<Omission> }
+
+pub fn Tally.surplus(self) -> Int { @sold - @expected }
+
+pub fn Track.tally(self, span: Span, role: Role) -> Tally {
+  var days = 0, sold = 0, hundredths = 0, omissions = List<Omission>()
+  for day in span.first..=span.last {
+    match @standing(day, role) {
+      :counted(units, expected) => {
+        days += 1
+        sold += units
+        hundredths += expected
+      }
+      :omitted(reason) => omissions.push(reason)
+    }
+  }
+
+  // Nothing is rounded after this, so the figures on the page add up exactly.
+  Tally { days, sold, expected: (hundredths + 50) / 100, omissions }
+}
