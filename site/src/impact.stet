@@ -33,7 +33,7 @@ pub fn Impact.new(bracket: Bracket, promoted: Track, shelf: [Track]) -> Impact {
   during = promoted.tally(bracket.promotion.span, :promoted)
   after = promoted.tally(bracket.aftermath(), :promoted)
   var neighbors = List<Neighbor>()
-  var variance = variance_over(promoted, during.days + after.days)
+  var variance = variance_over(promoted, during.days + after.days) + rush_variance(promoted, during)
   for track in shelf {
     if track.product.name == promoted.product.name { continue }
     tally = track.tally(bracket.span(), :neighbor)
@@ -52,6 +52,12 @@ pub fn Impact.new(bracket: Bracket, promoted: Track, shelf: [Track]) -> Impact {
 // each of the seven weekdays keeps being compared with the same eight days.
 fn variance_over(track: Track, days: Int) -> F64 {
   track.daily_variance * F64(days) * (1.0 + F64(days) / (7.0 * 8.0))
+}
+
+// The ups and downs grow along with the sales, so an offer's busy days add more than their share.
+fn rush_variance(track: Track, during: Tally) -> F64 {
+  growth = max(F64(during.sold) / F64(max(during.expected, 1)), 1.0)
+  track.daily_variance * F64(during.days) * (growth * growth - 1.0)
 }
 
 pub table Verdict | label: Str          | tone: Literal {

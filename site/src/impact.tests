@@ -71,6 +71,6 @@ test "a small gain among jumpy sales is too close to call" {
   set_sales(edit beans, 77, 83, 100)
   impact = measure([beans], [week_ten])
 
-  // A day's variance is 40² / 2, so the noise is 2 × √(800 × 14 × 1.25).
-  expect (impact.net, impact.noise) == (35, 237) and impact.verdict() == :too_close
+  // A day's variance is 40² / 2, so the noise is 2 × √(800 × (14 × 1.25 + 7 × (1.05² − 1))).
+  expect (impact.net, impact.noise) == (35, 241) and impact.verdict() == :too_close
 }
