@@ -1,0 +1,19 @@
+.pane-title { display: flex; gap: 0.6rem; align-items: baseline; padding: 0.6rem 0 0.25rem; white-space: nowrap }
+h3 { margin: 0; font-size: 0.95rem; overflow: hidden; text-overflow: ellipsis }
+
+.plot { position: relative; height: var(--plot-height, 6rem); border-top: 1px dotted var(--border); border-bottom: 1px solid var(--muted-foreground) }
+svg { position: absolute; inset: 0; width: 100%; height: 100% }
+
+/* A day is one unit wide, so this leaves a thin gap between columns. */
+path { fill: none; stroke: var(--ink); stroke-width: 0.86 }
+path.expected { stroke-width: 1.5px; stroke-linejoin: round; vector-effect: non-scaling-stroke }
+path.out-of-stock { stroke-width: 1 }
+
+.band { position: absolute; top: 0; bottom: 0 }
+.offer-days { background: color-mix(in srgb, var(--bump) 11%, transparent); border-top: 2px solid var(--bump) }
+.aftermath-days { background: color-mix(in srgb, var(--dip) 10%, transparent); border-top: 2px solid var(--dip) }
+
+.axis-top, .date-axis { font-size: 0.72rem; color: var(--muted-foreground) }
+.axis-top { position: absolute; bottom: 100%; right: 0 }
+.date-axis { position: relative; height: 1.3rem }
+.date-axis span { position: absolute; padding: 0.15rem 0 0 0.2rem; border-left: 1px solid var(--border); white-space: nowrap }

@@ -1,0 +1,93 @@
+// The SVG paths of one product's pane. Their x is days into the frame, and their y is units sold.
+import ./baseline { Hundredths }
+import ./days { Span }
+import ./promotions { Bracket }
+import ./tracks { Role, Track }
+
+pub table Layer | css_class: Literal {
+  ordinary      | "ordinary"
+  set_aside     | "set-aside"
+  bump          | "bump"
+  dip           | "dip"
+  loss          | "loss"
+  // A day that went the other way, such as one above the line in an aftermath.
+  offset        | "offset"
+  out_of_stock  | "out-of-stock"
+  expected      | "expected"
+}
+
+pub type Plot { pub readonly top: Int, paths: List<Text> }
+
+pub fn Plot.path(self, layer: Layer) -> Str { @paths[Int(layer)] }
+
+pub fn Plot.new(track: Track, frame: Span, bracket: Bracket?) -> Plot {
+  var plot = Plot { top: axis_top(track, frame), paths: Layer.all.map(_ => "") }
+  for day in frame.first..=frame.last {
+    x = day - frame.first
+    plot.add_sales(track, day, x)
+    if bracket is some(measured) and measured.span().has(day) {
+      plot.add_shading(track, measured, day, x)
+    }
+  }
+
+  plot.paths[Int(Layer.expected)] = expected_steps(track, frame)
+  plot
+}
+
+// A column is a vertical stroke, to which the style sheet gives its width.
+fn Plot.add_column(edit self, layer: Layer, x: Int, from: Hundredths, to: Hundredths) {
+  if from != to { @paths[Int(layer)].add("M{x}.5 {y_of(from)}V{y_of(to)}") }
+}
+
+fn y_of(amount: Hundredths) -> Text {
+  if amount % 100 == 0 { "{amount / 100}" } else { (F64(amount) / 100.0).to_fixed(2) }
+}
+
+fn Plot.add_sales(edit self, track: Track, day: Int, x: Int) {
+  reading = track.product.reading(day)
+  layer: Layer = if track.baseline.ordinary_sales(day) is none { :set_aside } else { :ordinary }
+  @add_column(layer, x, 0, reading.units() * 100)
+  if reading is :out_of_stock(_) { @add_column(:out_of_stock, x, 0, @top * 100) }
+}
+
+fn Plot.add_shading(edit self, track: Track, bracket: Bracket, day: Int, x: Int) {
+  role: Role = if track.product.name == bracket.promotion.product() { :promoted } else { :neighbor }
+  :counted(sold, expected) = track.standing(day, role) else return
+  layer = shade(role, bracket.promotion.span.has(day), sold * 100 > expected)
+  @add_column(layer, x, expected, sold * 100)
+}
+
+table shade(role: Role, is_offer_day: Bool, is_above_line: Bool) -> Layer {
+  :promoted | true  | true  => :bump
+  :promoted | false | false => :dip
+  :neighbor | _     | false => :loss
+  _         | _     | _     => :offset
+}
+
+// The line is level across each day, and breaks where there's nothing to compare with.
+fn expected_steps(track: Track, frame: Span) -> Text {
+  var path = "", is_joined = false
+  for day in frame.first..=frame.last {
+    expected = track.baseline.expected(day)
+    if expected is some(level) {
+      path.add(if is_joined { "V" } else { "M{day - frame.first} " })
+      path.add("{y_of(level)}h1")
+    }
+
+    is_joined = expected is not none
+  }
+
+  path
+}
+
+// A round number of units that everything in the frame fits under.
+fn axis_top(track: Track, frame: Span) -> Int {
+  var highest = 1, step = 1
+  for day in frame.first..=frame.last {
+    expected = (track.baseline.expected(day) else 0).ceil_div(100)
+    highest = max(highest, max(track.product.reading(day).units(), expected))
+  }
+
+  while step * 50 < highest { step *= 10 }
+  highest.ceil_div(step) * step
+}

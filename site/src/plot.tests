@@ -1,0 +1,24 @@
+import ./fixtures { offer_on, set_sales, steady }
+import ./promotions
+
+test "each day is drawn in its own layer, and shaded from the line to its sales" {
+  var beans = steady("Beans", 100)
+  set_sales(edit beans, 70, 70, 163)
+  set_sales(edit beans, 71, 71, 80)
+  set_sales(edit beans, 72, 72, 104)
+  beans.readings[73] = :out_of_stock(9)
+  offers = [offer_on("Beans", 70, 70, 3)]
+  bracket = promotions.brackets(offers, 139)[0]
+  plot = Plot(Track(beans, offers), Span { first: 69, last: 74 }, bracket)
+  expect plot.top == 170
+  expect plot.path(:ordinary) == "M0.5 0V100M5.5 0V100"
+  expect plot.path(:set_aside) == "M1.5 0V163M2.5 0V80M3.5 0V104M4.5 0V9"
+  expect plot.path(:bump) == "M1.5 100V163" and plot.path(:dip) == "M2.5 100V80"
+  expect plot.path(:offset) == "M3.5 100V104" and plot.path(:loss) == ""
+  expect plot.path(:out_of_stock) == "M4.5 0V170"
+}
+
+test "the line breaks on a day that has nothing to be compared with" {
+  plot = Plot(Track(steady("Beans", 5, days: 9), []), Span { first: 0, last: 8 }, none)
+  expect plot.path(:expected) == "M0 5h1V5h1M7 5h1V5h1"
+}

@@ -1,0 +1,4 @@
+// The study that's open.
+import ./sample
+
+pub var study = sample.years()
