@@ -1,0 +1,136 @@
+// Reads daily sales, which have either a row for each product and day, or a column for each
+// product.
+import unicode
+import ./cells { DateOrder }
+import ./days { Day }
+import ./products { Product, Reading }
+import ./sheets { Problem, Row, Sheet }
+
+pub const product_headings: [Str] = ["product", "product name", "item", "sku"]
+const units_headings: [Str] = ["units", "units sold", "quantity", "qty", "sold", "sales"]
+const default_shelf = "All products"
+
+// A longer run of dates is most likely a mistyped year.
+const most_years = 20
+
+pub data Sales { products: List<Product>, date_order: DateOrder? }
+
+type Entries { name: Text, shelf: Text = "", readings: Map<Day, Reading> = Map() }
+
+// Products are keyed so that capitals and spacing don't make two of one.
+type Ledger { products: Map<Text, Entries> = Map() }
+
+pub fn read(text: Str) -> Sales {
+  sheet = sheets.read(text)
+  if sheet.rows.is_empty() {
+    fail Problem { message: "Paste a line of headings, and some rows of sales." }
+  }
+
+  date = sheet.required_column(["date", "day"])
+  date_order = sheet.date_order(date)
+  ledger = if sheet.column(product_headings) is none and sheet.column(units_headings) is none {
+    read_columns(sheet, date, date_order)
+  } else {
+    read_rows(sheet, date, date_order)
+  }
+
+  Sales { products: ledger.to_products(), date_order }
+}
+
+fn read_rows(sheet: Sheet, date: Int, order: DateOrder?) -> Ledger {
+  product = sheet.required_column(product_headings)
+  units = sheet.required_column(units_headings)
+  shelf = sheet.column(["shelf", "category", "group"])
+  in_stock = sheet.column(["in stock", "stock", "on hand", "available"])
+  out_of_stock = sheet.column(["out of stock", "oos", "stockout"])
+
+  var ledger = Ledger {}
+  for row in sheet.rows {
+    var reading = reading_in(row, units)
+    if has_no_stock(row, in_stock) or answer_in(row, out_of_stock) == true {
+      reading = :out_of_stock(reading.units())
+    }
+
+    ledger.add(row, row.cell(product), row.cell(shelf), row.day(date, order), reading)
+  }
+
+  ledger
+}
+
+fn read_columns(sheet: Sheet, date: Int, order: DateOrder?) -> Ledger {
+  // As a neighbor, a column of totals would count every unit twice.
+  total = sheet.column(["total", "grand total"])
+  var ledger = Ledger {}
+  for row in sheet.rows {
+    day = row.day(date, order)
+    for column, name in sheet.headings {
+      if column != date and column != total {
+        ledger.add(row, name, "", day, reading_in(row, column))
+      }
+    }
+  }
+
+  ledger
+}
+
+fn reading_in(row: Row, column: Int) -> Reading {
+  text = row.cell(column)
+  if cells.read_units(text) is some(units) { return :sold(units) }
+  match text.lower_ascii() {
+    "" => :missing
+    "oos" | "out" | "out of stock" => :out_of_stock(0)
+    else => fail row.problem("“{text}” isn't a whole number of units, from 0 to a billion.")
+  }
+}
+
+// A stock column may have a count of what's left, or a word.
+fn has_no_stock(row: Row, column: Int?) -> Bool {
+  if cells.read_units(row.cell(column)) is some(left) { return left == 0 }
+  match row.cell(column).lower_ascii() {
+    "in" | "in stock" => false
+    "oos" | "out" | "out of stock" => true
+    else => answer_in(row, column) == false
+  }
+}
+
+fn answer_in(row: Row, column: Int?) -> Bool? {
+  match row.cell(column).lower_ascii() {
+    "" => none
+    "yes" | "y" | "true" | "1" => true
+    "no" | "n" | "false" | "0" => false
+    else => fail row.problem("“{row.cell(column)}” should be yes or no.")
+  }
+}
+
+fn Ledger.add(edit self, row: Row, name: Str, shelf: Str, day: Day, reading: Reading) {
+  if name.is_empty() { fail row.problem("a product has no name.") }
+  edit entries = @products.get_or_insert(unicode.name_key(name), Entries { name })
+  if entries.readings.has(day) {
+    fail row.problem("{name} already has sales for {days.format(day)}.")
+  }
+
+  entries.readings[day] = reading
+
+  if entries.shelf.is_empty() { entries.shelf = shelf }
+  if not shelf.is_empty() and shelf != entries.shelf {
+    fail row.problem("{name} is already on the shelf “{entries.shelf}”.")
+  }
+}
+
+// Every product gets a reading for every day, from the first date in the paste to the last.
+fn Ledger.to_products(self) -> List<Product> {
+  dated = @products.map((_, entries) => entries.readings.keys()).flat_map(it => it)
+  (some(first), some(last)) = (dated.min(), dated.max())
+    else fail Problem { message: "There are dates here, but no products." }
+  if last - first > most_years * 366 {
+    span = days.Span { first, last }
+    fail Problem { message: "The sales span {span.label()}, which is over {most_years} years." }
+  }
+
+  @products.map((_, entries) => Product {
+    name: entries.name,
+    shelf: if entries.shelf.is_empty() { default_shelf } else { entries.shelf },
+    first,
+    readings: List.filled_by(last - first + 1, i => entries.readings.get(first + i) else :missing),
+  })
+}
