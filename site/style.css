@@ -25,13 +25,14 @@
 .bad { --ink: var(--bad) }
 .quiet { --ink: var(--muted-foreground) }
 
-body { background: var(--paper) }
+html, body { background: var(--paper) }
 .page { max-width: 92rem; margin: 0 auto; padding: 1rem clamp(0.6rem, 2vw, 1.75rem) 3rem }
 
 .masthead { display: flex; flex-wrap: wrap; gap: 0.6rem 0.9rem; align-items: center; margin-bottom: 0.9rem }
 .masthead hgroup { flex: 1 1 16rem }
 .masthead h1 { margin: 0; font: 600 1.5rem/1.2 var(--font-display) }
 .masthead p { margin: 0; color: var(--muted-foreground) }
+.toolbar { --gap: 0.4rem }
 .logo { width: 2.75rem }
 .logo path { fill: var(--ink) }
 

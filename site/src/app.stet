@@ -1,5 +1,9 @@
+import widgets/dialog
 import widgets/tabs
+import widgets/toasts
+import widgets/tooltips
 import ./chart { Chart }
+import ./toolbar { Toolbar }
 import ./viewing
 import ./workspace
 
@@ -11,6 +15,7 @@ view Page() {
         <h1>"Promotion Bump and Dip"</h1>
         <p>"Did the offer sell more, or only sooner and instead of something else?"</p>
       </hgroup>
+      <Toolbar/>
     </header>
     <main>
       <section class="panel sales" aria-label="Sales">
@@ -31,6 +36,9 @@ view Page() {
         </tabs.Panel>
       </section>
     </main>
+    <dialog.ConfirmDialog/>
+    <toasts.ToastList/>
+    <tooltips.Tooltips/>
   </div>
 }
 

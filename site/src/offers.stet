@@ -22,3 +22,7 @@ pub fn Offer.span(self) -> Span { Span { first: @first, last: @last } }
 
 // The offer's own days, and then its aftermath.
 pub fn Offer.reach(self) -> Span { Span { first: @first, last: @last + @aftermath } }
+
+pub fn name_or_default(typed: Str) -> Text {
+  if typed.is_blank() { "Offer" } else { typed.trim() }
+}

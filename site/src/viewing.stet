@@ -4,6 +4,7 @@ import ./days { Span }
 import ./frame
 import ./promotions { Bracket }
 import ./shelves { Shelf }
+import ./study { Study }
 import ./workspace
 
 var chosen_shelf = ""
@@ -32,4 +33,9 @@ fn chosen_or_latest(on_shelf: Shelf, offer_id: Int?) -> Bracket? {
 
 pub fn open_shelf(name: Str) {
   (@chosen_shelf, @chosen_offer, @chosen_frame) = (name, none, none)
+}
+
+pub fn open_study(next: Study) {
+  workspace.commit(next)
+  open_shelf(next.products[0].shelf)
 }

@@ -1,0 +1,118 @@
+import uploads
+import widgets/dialog
+import widgets/toasts
+import ./pasted_offers
+import ./pasted_sales
+import ./study { Study }
+import ./viewing
+
+const sales_example = """
+  date,product,units,shelf,in stock
+  2026-03-02,House Roast,118,Coffee,yes
+  2026-03-02,Milano Espresso,0,Coffee,no
+  """
+
+const offers_example = """
+  product,start,end,offer,aftermath
+  House Roast,2026-04-06,2026-04-12,Double points,14
+  """
+
+// These outlast the dialog, so that closing it by accident loses nothing.
+var sales_text = ""
+var offers_text = ""
+
+pub view PasteDialog(on.close) {
+  var sales_problem = ""
+  var offers_problem = ""
+
+  fn load() {
+    (@sales_problem, @offers_problem) = ("", "")
+    sales = pasted_sales.read(@sales_text) catch problem {
+      @sales_problem = problem.message
+      return
+    }
+
+    offers = pasted_offers.read(@offers_text, sales) catch problem {
+      @offers_problem = problem.message
+      return
+    }
+
+    viewing.open_study(Study { title: "Your sales", products: sales.products, offers })
+    products = sales.products.size.with_noun("product", "products")
+    toasts.show("Loaded {products} and {offers.size.with_noun("offer", "offers")}.", kind: :success)
+    on.close()
+  }
+
+  <dialog.Dialog class="paste" aria-label="Paste your data" on.close={on.close()}>
+    <form on.submit={load()}>
+      <hgroup>
+        <h2>"Paste your data"</h2>
+        <p>
+          "Copy from a spreadsheet, headings included, or drop a CSV file. It stays in this browser."
+        </p>
+      </hgroup>
+      <PasteField
+        label="Daily sales"
+        example={sales_example}
+        text={edit @sales_text}
+        problem={edit @sales_problem}
+      >
+        "Needs " <b>"date"</b> ", " <b>"product"</b> " and " <b>"units"</b> ". "
+        "Products on one " <b>"shelf"</b> " are neighbors, and without that column they all are. "
+        "A date column and then a column for each product works too, with OOS for out of stock."
+      </PasteField>
+      <PasteField
+        label="Offer dates"
+        example={offers_example}
+        text={edit @offers_text}
+        problem={edit @offers_problem}
+      >
+        "Needs " <b>"product"</b> ", " <b>"start"</b> " and " <b>"end"</b> ". "
+        "Or leave this empty, and add the offers afterward."
+      </PasteField>
+      <footer>
+        <button type="button" on.click={on.close()}>"Cancel"</button>
+        <button class="primary">"Measure the offers"</button>
+      </footer>
+    </form>
+  </dialog.Dialog>
+}
+
+view PasteField(label: Str, example: Str, edit text: Text, edit problem: Text, children: view()) {
+  action open(file: File) {
+    restart if running
+
+    match await Files.read_text(file) {
+      some(contents) => (@text, @problem) = (contents, "")
+      none => @problem = "That file isn't UTF-8 text. Save it as “CSV UTF-8”, or paste its cells."
+    }
+  }
+
+  <uploads.DropZone class="field" on.files={if value.first() is some(file) { open(file) }}>
+    <div class="row">
+      <h3>{label}</h3>
+      <uploads.FileButton
+        class="small ghost end"
+        accept=".csv,.tsv,.txt"
+        multiple={false}
+        aria-label="Open a file of {label.lower_ascii()}"
+        on.files={if value.first() is some(file) { open(file) }}
+      >
+        "Open a file"
+      </uploads.FileButton>
+    </div>
+    // A spreadsheet copies a picture of its cells too, which the drop zone would take for a file.
+    <textarea
+      aria-label={label}
+      aria-invalid={not @problem.is_empty()}
+      placeholder={example}
+      wrap="off"
+      spellcheck="false"
+      value={edit @text}
+      on.input={@problem = ""}
+      on.paste={event.stop_propagation()}
+    ></textarea>
+    if not @problem.is_empty() { <p class="alert danger" role="alert">{@problem}</p> }
+    <small class="muted">children()</small>
+  </uploads.DropZone>
+}

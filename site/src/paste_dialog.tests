@@ -1,0 +1,66 @@
+import test_tabs { css, open_tab }
+import ./corner_shop { one_offer, open_shop, paste }
+
+with test_tabs
+
+const shop_title = "Your sales · 5 Jan – 24 May 2026"
+const sample_title = "Sample years · 1 Jan 2024 – 31 Dec 2026"
+
+test "a paste replaces the sample, can be undone and redone, and outlasts a reload" {
+  tab = open_shop()
+  expect tab.is_visible("Loaded 4 products and 1 offer.")
+  expect tab.texts(css(".pane h3")) == ["Beans", "Pods", "Decaf"]
+  tab.click("Undo")
+  expect tab.is_visible(sample_title)
+  tab.click("Redo")
+  tab.reload()
+  expect tab.is_visible(shop_title)
+}
+
+test "a paste with a mistake changes nothing, and is still there to mend" {
+  tab = open_tab("/")
+  paste(tab, corner_shop.sales(), one_offer.replace("Beans", "Tea"))
+  expect tab.is_visible("Line 2: the sales have no product called “Tea”.")
+  tab.press("escape")
+  expect tab.is_visible(sample_title) and tab.is_disabled("Undo")
+  tab.click("Paste data")
+  tab.type("Offer dates", one_offer)
+  tab.click("Measure the offers")
+  expect tab.is_visible(shop_title)
+}
+
+test "a dropped file fills its field, unless it isn't text" {
+  tab = open_tab("/")
+  tab.add_file("sales.csv", "text/csv", "date,Tea\n2026-01-01,4")
+  tab.add_file("sales.xlsx", "application/zip", [0xff, 0xfe, 0x80])
+  tab.click("Paste data")
+  tab.drop_files("Daily sales", ["sales.xlsx"])
+  expect tab.has_text(css("dialog .alert"), "isn't UTF-8 text")
+  tab.drop_files("Daily sales", ["sales.csv"])
+  tab.click("Measure the offers")
+  expect tab.texts(css(".pane h3")) == ["Tea"]
+}
+
+test "the sample only replaces her data once she has agreed" {
+  tab = open_shop()
+  tab.click("Sample years")
+  tab.click("Cancel")
+  expect tab.is_visible(shop_title)
+  tab.click("Sample years")
+  tab.click("Open the sample")
+  expect tab.is_visible(sample_title)
+}
+
+test "sales that are too large to save can still be studied" {
+  tab = open_tab("/")
+  tab.set_storage_full(true)
+  paste(tab, corner_shop.sales(), one_offer)
+  expect tab.has_text(css("body"), "couldn't be saved")
+  expect tab.is_visible(shop_title)
+}
+
+test "a change in another tab shows here, and can't be erased by Undo" {
+  tab = open_shop()
+  paste(open_tab("/"), "date,Tea\n2026-01-01,4", "")
+  expect tab.texts(css(".pane h3")) == ["Tea"] and tab.is_disabled("Undo")
+}

@@ -1,0 +1,48 @@
+// Reads offer dates, with a row for each offer.
+import unicode
+import ./offers { Aftermath, Offer, longest_aftermath, usual_aftermath }
+import ./pasted_sales { Sales }
+import ./sheets { Row }
+
+pub fn read(text: Str, sales: Sales) -> List<Offer> {
+  if text.is_blank() { return [] }
+  sheet = sheets.read(text)
+  product = sheet.required_column(pasted_sales.product_headings)
+  start = sheet.required_column(["start", "start date", "first day", "from"])
+  end = sheet.required_column(["end", "end date", "last day", "to"])
+  name = sheet.column(["offer", "offer name", "promotion", "name"])
+  aftermath = sheet.column(["aftermath", "aftermath days"])
+  order =
+    [sheet.date_order(start), sheet.date_order(end), sales.date_order].filter_map(it => it).first()
+
+  var found = List<Offer>()
+  for row in sheet.rows {
+    (first, last) = (row.day(start, order), row.day(end, order))
+    if last < first { fail row.problem("the offer ends before it starts.") }
+    found.push(Offer {
+      id: found.size + 1,
+      name: offers.name_or_default(row.cell(name)),
+      product: product_in(row, product, sales),
+      first,
+      last,
+      aftermath: aftermath_in(row, aftermath),
+    })
+  }
+
+  found
+}
+
+// Returns the name as the sales spell it.
+fn product_in(row: Row, column: Int, sales: Sales) -> Text {
+  key = unicode.name_key(row.cell(column))
+  product = sales.products.first_where(it => unicode.name_key(it.name) == key)
+    else fail row.problem("the sales have no product called “{row.cell(column)}”.")
+  product.name
+}
+
+fn aftermath_in(row: Row, column: Int?) -> Aftermath {
+  text = row.cell(column)
+  if text.is_empty() { return usual_aftermath }
+  if text.to_int() is some(count) and Aftermath.of(count) is some(aftermath) { return aftermath }
+  fail row.problem("an aftermath lasts 0 to {longest_aftermath} days, and not “{text}”.")
+}

@@ -1,0 +1,21 @@
+fn beans() -> Sales { pasted_sales.read("date,Beans\n13/1/1970,5") }
+
+test "an offer takes the sales' spelling and order of dates, and two weeks' aftermath" {
+  expect read("Product,From,To\nBEANS,1/2/1970,3/2/1970", beans())
+    == [Offer { id: 1, name: "Offer", product: "Beans", first: 31, last: 33, aftermath: 14 }]
+  expect read("\n", beans()).is_empty()
+}
+
+test "an offer that makes no sense is refused" {
+  (row, fault) = each(
+    ("Tea,2026-01-01,2026-01-02", "the sales have no product called “Tea”."),
+    ("Beans,2026-01-02,2026-01-01", "the offer ends before it starts."),
+    ("Beans,2026-01-01,2026-01-01,85", "an aftermath lasts 0 to 84 days, and not “85”."),
+  )
+  var message = ""
+  _ = read("product,start,end,aftermath\n{row}", beans()) catch problem {
+    message = problem.message
+  }
+
+  expect message == "Line 2: {fault}"
+}

@@ -1,0 +1,52 @@
+import icons { Icon }
+import widgets/dialog
+import ./paste_dialog { PasteDialog }
+import ./sample
+import ./viewing
+import ./workspace
+
+action open_sample() {
+  skip if running
+
+  years = sample.years()
+  if workspace.study != years {
+    is_sure = await dialog.confirm(
+      "Open the sample years?",
+      detail: "They replace the sales and offers that are here now.",
+      accept: "Open the sample",
+    )
+    if not is_sure { return }
+  }
+
+  viewing.open_study(years)
+}
+
+pub view Toolbar() {
+  var is_pasting = false
+
+  <div class="row toolbar">
+    <button
+      class="ghost icon"
+      aria-label="Undo"
+      data-tip="Undo"
+      disabled={not workspace.can_undo}
+      on.click={workspace.step_back()}
+    >
+      <Icon name={icons.undo_2}/>
+    </button>
+    <button
+      class="ghost icon"
+      aria-label="Redo"
+      data-tip="Redo"
+      disabled={not workspace.can_redo}
+      on.click={workspace.step_forward()}
+    >
+      <Icon name={icons.redo_2}/>
+    </button>
+    <button on.click={open_sample()}>"Sample years"</button>
+    <button class="primary" on.click={@is_pasting = true}>
+      <Icon name={icons.clipboard_paste}/>"Paste data"
+    </button>
+  </div>
+  if @is_pasting { <PasteDialog on.close={@is_pasting = false}/> }
+}
