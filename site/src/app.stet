@@ -3,6 +3,7 @@ import widgets/tabs
 import widgets/toasts
 import widgets/tooltips
 import ./chart { Chart }
+import ./result_panel { ResultPanel }
 import ./toolbar { Toolbar }
 import ./viewing
 import ./workspace
@@ -35,6 +36,7 @@ view Page() {
           <Chart/>
         </tabs.Panel>
       </section>
+      <ResultPanel/>
     </main>
     <dialog.ConfirmDialog/>
     <toasts.ToastList/>

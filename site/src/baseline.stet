@@ -81,8 +81,8 @@ pub fn Baseline.expected(self, day: Int) -> Hundredths? {
   (sales.sum(units => Int(units)) * 100 + sales.size / 2) / sales.size
 }
 
-// How much an ordinary day's sales vary, judged by ordinary days that are a week apart.
-pub fn Baseline.daily_variance(self) -> F64 {
+// How much an ordinary day's sales vary, judged by ordinary days that are a week apart, if any are.
+pub fn Baseline.daily_variance(self) -> F64? {
   var squares = 0.0, pairs = 0
   for i in 7..@ordinary.size {
     (some(earlier), some(later)) = (@ordinary[i - 7], @ordinary[i]) else continue
@@ -91,7 +91,7 @@ pub fn Baseline.daily_variance(self) -> F64 {
     pairs += 1
   }
 
-  if pairs == 0 { 0.0 } else { squares / F64(2 * pairs) }
+  if pairs == 0 { none } else { squares / F64(2 * pairs) }
 }
 
 // Rewrite the sales of every offer day, aftermath day and day out of stock however you like, and

@@ -3,7 +3,7 @@
 // It has twenty weeks of sales from Monday 5 January 2026. Beans sell 100 a day, Pods 50, Decaf 20
 // and Soap 9. In the week of 16 March, Beans sell 160, Pods 40 and Decaf 18, and in the week after
 // that Beans sell 80.
-import test_tabs { BrowserTab, open_tab }
+import test_tabs { BrowserTab, css, open_tab }
 import time
 
 pub const one_offer =
@@ -39,3 +39,6 @@ pub fn open_shop(offers: Str = one_offer) -> BrowserTab {
   paste(tab, sales(), offers)
   tab
 }
+
+// The bump, the dip, the neighbors' share and the net gain, as the page shows them.
+pub fn figures(tab: BrowserTab) -> Text { tab.texts(css(".steps b")).join(" ") }

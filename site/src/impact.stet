@@ -14,8 +14,9 @@ pub type Impact {
   pub readonly dip: Int,
   pub readonly neighbor_loss: Int,
   pub readonly net: Int,
-  // Roughly how far everyday ups and downs could move the net gain.
-  pub readonly noise: Int,
+  // Roughly how far everyday ups and downs could move the net gain, if there are days enough to
+  // tell.
+  pub readonly noise: Int?,
 }
   claim @net == @bump - @dip - @neighbor_loss
   claim @bump == @during.sold - @during.expected and @dip == @after.expected - @after.sold
@@ -33,35 +34,37 @@ pub fn Impact.new(bracket: Bracket, promoted: Track, shelf: [Track]) -> Impact {
   during = promoted.tally(bracket.promotion.span, :promoted)
   after = promoted.tally(bracket.aftermath(), :promoted)
   var neighbors = List<Neighbor>()
-  var variance = variance_over(promoted, during.days + after.days) + rush_variance(promoted, during)
+  var neighbor_variance = 0.0
   for track in shelf {
     if track.product.name == promoted.product.name { continue }
     tally = track.tally(bracket.span(), :neighbor)
-    variance += variance_over(track, tally.days)
+    neighbor_variance += (track.daily_variance else 0.0) * noisy_days(tally.days)
     neighbors.push(Neighbor { name: track.product.name, tally })
   }
 
   (bump, dip) = (during.surplus(), -after.surplus())
   neighbor_loss = neighbors.sum(it => it.tally.expected - it.tally.sold)
   net = bump - dip - neighbor_loss
-  noise = (2.0 * variance.sqrt()).round().to_int() else panic("sales are bounded")
+  noise = noise_of(promoted, during, after, neighbor_variance)
   Impact { during, after, neighbors, bump, dip, neighbor_loss, net, noise }
 }
 
-// Each day has its own noise. The line has some too, which doesn't cancel from week to week, since
-// each of the seven weekdays keeps being compared with the same eight days.
-fn variance_over(track: Track, days: Int) -> F64 {
-  track.daily_variance * F64(days) * (1.0 + F64(days) / (7.0 * 8.0))
+// Two standard deviations of the net gain.
+fn noise_of(promoted: Track, during: Tally, after: Tally, neighbor_variance: F64) -> Int? {
+  // The ups and downs grow along with the sales, so an offer's busy days add more than their share.
+  growth = max(F64(during.sold) / F64(max(during.expected, 1)), 1.0)
+  days = noisy_days(during.days + after.days) + F64(during.days) * (growth * growth - 1.0)
+  variance = (try promoted.daily_variance) * days + neighbor_variance
+  (2.0 * variance.sqrt()).round().to_int()
 }
 
-// The ups and downs grow along with the sales, so an offer's busy days add more than their share.
-fn rush_variance(track: Track, during: Tally) -> F64 {
-  growth = max(F64(during.sold) / F64(max(during.expected, 1)), 1.0)
-  track.daily_variance * F64(during.days) * (growth * growth - 1.0)
-}
+// How many days' worth of variance a total has. The line adds some that doesn't cancel from week to
+// week, since each of the seven weekdays keeps being compared with the same eight days.
+fn noisy_days(days: Int) -> F64 { F64(days) * (1.0 + F64(days) / (7.0 * 8.0)) }
 
 pub table Verdict | label: Str          | tone: Literal {
   real_gain       | "Real gain"         | "gain"
+  mostly_shifted  | "Mostly shifted"    | "offset"
   mostly_borrowed | "Mostly borrowed"   | "dip"
   mostly_taken    | "Mostly taken"      | "loss"
   net_loss        | "Net loss"          | "bad"
@@ -71,15 +74,22 @@ pub table Verdict | label: Str          | tone: Literal {
 }
 
 pub fn Impact.verdict(self) -> Verdict {
-  claim if result == :real_gain { @net > @noise and 2 * @net >= @bump > 0 }
+  claim if result == :real_gain {
+    @noise is some(limit) and @net > limit and 2 * @net >= @bump > 0
+  }
+
+  claim if result == :mostly_borrowed { 2 * @dip > @bump }
+  claim if result == :mostly_taken { 2 * @neighbor_loss > @bump }
 
   if @during.days == 0 { return :unmeasured }
   if @bump <= 0 { return :no_bump }
-  if @net < -@noise { return :net_loss }
+  noise = @noise else return :too_close
+  if @net < -noise { return :net_loss }
   if 2 * @net >= @bump {
-    return if @net > @noise { :real_gain } else { :too_close }
+    return if @net > noise { :real_gain } else { :too_close }
   }
 
-  if @bump <= @noise { return :too_close }
+  if @bump <= noise { return :too_close }
+  if 2 * max(@dip, @neighbor_loss) <= @bump { return :mostly_shifted }
   if @dip >= @neighbor_loss { :mostly_borrowed } else { :mostly_taken }
 }

@@ -54,7 +54,8 @@ test "a neighbor isn't measured during its own offer" {
 
 test "the verdict says where most of the bump came from" {
   expect measure(coffee(160, 80, 40), [week_ten]).verdict() == :real_gain
-  expect measure(coffee(160, 70, 40), [week_ten]).verdict() == :mostly_borrowed
+  expect measure(coffee(160, 70, 40), [week_ten]).verdict() == :mostly_shifted
+  expect measure(coffee(160, 69, 40), [week_ten]).verdict() == :mostly_borrowed
   expect measure(coffee(160, 90, 10), [week_ten]).verdict() == :mostly_taken
   expect measure(coffee(160, 70, 10), [week_ten]).verdict() == :net_loss
   expect measure(coffee(100, 100, 50), [week_ten]).verdict() == :no_bump
@@ -72,5 +73,5 @@ test "a small gain among jumpy sales is too close to call" {
   impact = measure([beans], [week_ten])
 
   // A day's variance is 40² / 2, so the noise is 2 × √(800 × (14 × 1.25 + 7 × (1.05² − 1))).
-  expect (impact.net, impact.noise) == (35, 241) and impact.verdict() == :too_close
+  expect impact.net == 35 and impact.noise == 241 and impact.verdict() == :too_close
 }

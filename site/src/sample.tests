@@ -29,7 +29,7 @@ test "what was planted in each promotion is found again, as closely as its noise
         (F64(found.net) - net).abs(),
         max((F64(found.bump) - bump).abs(), (F64(found.dip) - dip).abs()),
       )
-      errors.push(worst / F64(found.noise))
+      errors.push(worst / F64(found.noise else panic("years are enough to tell")))
     }
   }
 

@@ -8,7 +8,7 @@ pub type Track {
   pub readonly product: Product,
   pub readonly offers: List<Offer>,
   pub readonly baseline: Baseline,
-  pub readonly daily_variance: F64,
+  pub readonly daily_variance: F64?,
 }
 
 pub fn Track.new(product: Product, shelf_offers: [Offer]) -> Track {

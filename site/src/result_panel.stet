@@ -1,0 +1,110 @@
+// The figures for the promotion that's in the bracket.
+import ./impact { Impact, Verdict }
+import ./promotions { Bracket }
+import ./tracks { Tally }
+import ./viewing
+import ./waterfall { Bar, Waterfall }
+import ./wording { day_count, signed }
+
+pub view ResultPanel() {
+  <section class="panel result" aria-label="Result">
+    if viewing.bracket is some(bracket) {
+      <Result bracket={bracket}/>
+    } else {
+      <h2>"No offers on this shelf"</h2>
+      <p class="muted">"Add one, or drag across its days in a product's pane."</p>
+    }
+  </section>
+}
+
+view Result(bracket: Bracket) {
+  live impact = viewing.shelf.measure(bracket)
+  live caveats = wording.caveats(viewing.shelf, bracket, @impact)
+
+  <hgroup>
+    <h2>{bracket.promotion.title()}</h2>
+    <p>"{bracket.promotion.product()} · {bracket.promotion.span.label()}"</p>
+  </hgroup>
+  if @impact.verdict() == :unmeasured {
+    <p class="alert">
+      "This offer can't be measured. It needs days when the product was in stock, and ordinary "
+      "days within thirteen weeks, when nothing on the shelf was on offer or in an aftermath."
+    </p>
+  } else {
+    <Headline impact={@impact}/>
+    <Steps impact={@impact}/>
+  }
+  if not @caveats.is_empty() {
+    <ul class="caveats" aria-label="Caveats">
+      for caveat in @caveats { <li>{caveat}</li> }
+    </ul>
+  }
+}
+
+view Headline(impact: Impact) {
+  <div class="headline">
+    <strong class.negative={impact.net < 0}>{signed(impact.net)}</strong>
+    <VerdictBadge verdict={impact.verdict()}/>
+    <span class="muted noise">
+      match impact.noise {
+        some(noise) => "units net, give or take about {noise.with_commas()}"
+        none => "units net, from too few days to say how closely"
+      }
+    </span>
+  </div>
+  <p class="summary">{wording.summary(impact)}</p>
+}
+
+pub view VerdictBadge(verdict: Verdict) {
+  <span class="verdict {verdict.tone}">{verdict.label}</span>
+}
+
+view Steps(impact: Impact) {
+  live bars = Waterfall(impact)
+  live dip_label = if impact.dip >= 0 { "Borrowed from later" } else { "Carried on afterward" }
+  live loss_label = if impact.neighbor_loss >= 0 {
+    "Taken from neighbors"
+  } else {
+    "Gained by neighbors"
+  }
+
+  <ol class="steps" style.--zero="{@bars.zero}%">
+    <Step class="bump" label="Bump during the offer" units={impact.bump} bar={@bars.bump}>
+      <Working tally={impact.during}/>
+    </Step>
+    <Step class="dip" label={@dip_label} units={-impact.dip} bar={@bars.dip}>
+      <Working tally={impact.after}/>
+    </Step>
+    <Step class="loss" label={@loss_label} units={-impact.neighbor_loss} bar={@bars.loss}>
+      <div class="neighbors">
+        for neighbor in impact.neighbors {
+          <small>"{neighbor.name} {signed(neighbor.tally.surplus())}"</small>
+        }
+        if impact.neighbors.is_empty() { <small>"Nothing else is on this shelf"</small> }
+      </div>
+    </Step>
+    <Step
+      class={if impact.net < 0 { "bad" } else { "gain" }}
+      label="Net gain"
+      units={impact.net}
+      bar={@bars.net}
+    />
+  </ol>
+}
+
+view Step(label: Str, units: Int, bar: Bar, children: view(), ...li) {
+  <li ...>
+    <div class="figure"><span>"{label} "</span><b>{signed(units)}</b></div>
+    <div class="lane">
+      <div class="bar" style.left="{bar.left}%" style.width="{bar.width}%"></div>
+    </div>
+    children()
+  </li>
+}
+
+view Working(tally: Tally) {
+  <small class="working">
+    "{tally.sold.with_commas()} sold, {tally.expected.with_commas()} expected, "
+    "over {day_count(tally.days)}"
+  </small>
+}

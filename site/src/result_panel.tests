@@ -1,0 +1,85 @@
+import test_tabs { css, open_tab }
+import ./corner_shop { figures, one_offer, open_shop, paste }
+
+with test_tabs
+
+test "each figure is the one worked out by hand" {
+  tab = open_shop()
+  expect tab.is_visible("Beans · 16 – 22 Mar 2026")
+  expect tab.texts(css(".figure")) == [
+    "Bump during the offer +420",
+    "Borrowed from later −140",
+    "Taken from neighbors −84",
+    "Net gain +196",
+  ]
+  expect tab.texts(css(".headline > *"))
+    == ["+196", "Mostly shifted", "units net, give or take about 0"]
+  expect tab.texts(css(".working"))
+    == ["1,120 sold, 700 expected, over 7 days", "560 sold, 700 expected, over 7 days"]
+  expect tab.texts(css(".neighbors small")) == ["Pods −70", "Decaf −14"]
+  expect tab.has_text(css(".summary"), " 47% of the bump is left")
+  expect tab.count(css(".caveats")) == 0
+}
+
+test "each bar starts where the one above it ended" {
+  tab = open_shop()
+  lane = tab.bounding_boxes(css(".steps .lane"))[0]
+  units = 420.0 / lane.width
+  bars = tab.bounding_boxes(css(".steps .bar"))
+  expect bars.map(bar => ((bar.x - lane.x) * units).round()) == [0.0, 280.0, 196.0, 0.0]
+  expect bars.map(bar => (bar.width * units).round()) == [420.0, 140.0, 84.0, 196.0]
+}
+
+// A week of columns in a pane, whose frame starts 28 days before the offer.
+fn week(first: Int, from: Int, to: Int) -> Text {
+  List.filled_by(7, i => "M{first + i}.5 {from}V{to}").join("")
+}
+
+test "the panes shade the same units that the figures count" {
+  tab = open_shop()
+  expect tab.attribute(css("[aria-label=Beans] path.bump"), "d") == week(28, 100, 160)
+  expect tab.attribute(css("[aria-label=Beans] path.dip"), "d") == week(35, 100, 80)
+  expect tab.attribute(css("[aria-label=Pods] path.loss"), "d") == week(28, 50, 40)
+  expect tab.attribute(css("[aria-label=Pods] path.expected"), "d") == "M0 50h1{"V50h1".repeat(69)}"
+}
+
+test "overlapping offers are reported together, and no unit is counted twice" {
+  tab = open_shop("{one_offer.replace("03-22", "03-20")}\nBeans,2026-03-18,2026-03-22,Coupon,7")
+  expect tab.texts(css(".result h2")) == ["Double points + Coupon"]
+  expect figures(tab) == "+420 −140 −84 +196"
+}
+
+test "days that aren't counted are owned up to" {
+  tab = open_tab("/")
+  sales = corner_shop.sales().replace("03-24,Beans,80", "03-24,Beans,OOS")
+  paste(tab, sales, "{one_offer}\nPods,2026-03-15,2026-03-16,Coupon,1")
+  expect figures(tab) == "+420 −120 −64 +236"
+  expect tab.texts(css(".caveats li")) == [
+    "Not counted: 1 day when Beans was out of stock.",
+    "Not counted: 2 days when Pods had its own offer or aftermath.",
+    "Another offer on this shelf reaches into these days, so their effects are mixed.",
+  ]
+}
+
+test "short records come with warnings" {
+  tab = open_tab("/")
+  paste(tab, "date,Tea\n2026-01-01,4\n2026-01-08,9", "product,start,end\nTea,2026-01-08,2026-01-08")
+  expect figures(tab) == "+5 0 0 +5"
+  expect tab.texts(css(".headline > *"))
+    == ["+5", "Too close to call", "units net, from too few days to say how closely"]
+  expect tab.texts(css(".caveats li")) == [
+    "The end of the records cuts the aftermath short, so some of the dip may be missed.",
+    "In places, the expected line rests on fewer than four ordinary days.",
+  ]
+}
+
+test "an offer with no ordinary days near it gets no figures" {
+  tab = open_shop("product,start,end\nBeans,2026-01-01,2026-06-01")
+  expect tab.has_text(css(".result"), "can't be measured") and figures(tab) == ""
+}
+
+test "a shelf without offers says so" {
+  tab = open_shop()
+  tab.click("Laundry")
+  expect tab.is_visible("No offers on this shelf")
+}

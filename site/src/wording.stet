@@ -1,0 +1,85 @@
+// Puts a promotion's figures into words.
+import ./impact { Impact }
+import ./promotions { Bracket }
+import ./shelves { Shelf }
+import ./tracks { Omission }
+
+pub fn signed(units: Int) -> Text {
+  sign = if units > 0 { "+" } else if units < 0 { "−" } else { "" }
+  "{sign}{units.abs().with_commas()}"
+}
+
+pub fn day_count(count: Int) -> Text { count.with_noun("day", "days") }
+
+pub fn summary(impact: Impact) -> Text {
+  if impact.bump <= 0 {
+    return "Sales during the offer were no higher than expected."
+  }
+
+  percent = (impact.net * 100 + impact.bump / 2) / impact.bump
+  if impact.net <= 0 {
+    "Once the aftermath and the neighbors are counted, none of the bump is left."
+  } else if impact.net >= impact.bump {
+    "Once the aftermath and the neighbors are counted, all of the bump is left."
+  } else {
+    "Once the aftermath and the neighbors are counted, {percent}% of the bump is left."
+  }
+}
+
+// What the analyst should know before she trusts the figures.
+pub fn caveats(shelf: Shelf, bracket: Bracket, impact: Impact) -> List<Text> {
+  var notes =
+    left_out(bracket.promotion.product(), impact.during.omissions + impact.after.omissions)
+  for neighbor in impact.neighbors { notes += left_out(neighbor.name, neighbor.tally.omissions) }
+
+  if bracket.is_cut_short() {
+    is_at_end = bracket.span().last >= shelf.promoted(bracket).product.span().last
+    cause = if is_at_end { "The end of the records" } else { "The next offer" }
+    notes.push("{cause} cuts the aftermath short, so some of the dip may be missed.")
+  }
+
+  if is_crowded(shelf, bracket) {
+    notes.push("Another offer on this shelf reaches into these days, so their effects are mixed.")
+  }
+
+  if has_thin_line(shelf, bracket) {
+    notes.push("In places, the expected line rests on fewer than four ordinary days.")
+  }
+
+  notes
+}
+
+fn left_out(product: Str, omissions: [Omission]) -> List<Text> {
+  var notes = List<Text>()
+  for omission in Omission.all {
+    count = omissions.count(it => it == omission)
+    if count > 0 {
+      notes.push("Not counted: {day_count(count)} when {product} {reason(omission)}.")
+    }
+  }
+
+  notes
+}
+
+table reason(omission: Omission) -> Str {
+  :out_of_stock => "was out of stock"
+  :missing      => "has no record"
+  :own_offer    => "had its own offer or aftermath"
+  :no_line      => "has no ordinary day to be compared with"
+}
+
+fn is_crowded(shelf: Shelf, bracket: Bracket) -> Bool {
+  others =
+    shelf.tracks.flat_map(it => it.offers).filter(it => not bracket.promotion.has_offer(it.id))
+  others.any(offer => offer.reach().overlaps(bracket.span()))
+}
+
+fn has_thin_line(shelf: Shelf, bracket: Bracket) -> Bool {
+  for track in shelf.tracks {
+    for day in bracket.span().first..=bracket.span().last {
+      if 0 < track.baseline.comparable_days(day).size < 4 { return true }
+    }
+  }
+
+  false
+}
