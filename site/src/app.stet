@@ -9,7 +9,7 @@ import ./viewing
 import ./workspace
 
 view Page() {
-  <div class="page">
+  <div class="page" on.keydown.escape={viewing.cancel_drag()}>
     <header class="masthead">
       <Logo/>
       <hgroup>

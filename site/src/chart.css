@@ -1,4 +1,6 @@
-.chart { position: relative }
+.chart { position: relative; margin-top: 0.5rem; padding-top: 1.3rem; cursor: crosshair; user-select: none; touch-action: pan-y }
+.promoted { --plot-height: 10.5rem }
+.sweep { margin-block: 1.4rem; background: color-mix(in srgb, var(--net) 14%, transparent); border-inline: 1px solid var(--net) }
 
 .legend { display: flex; flex-wrap: wrap; gap: 0.2rem 0.9rem; margin: 0.5rem 0 0; padding: 0; font-size: 0.75rem; color: var(--muted-foreground) }
 .legend li { display: flex; gap: 0.3rem; align-items: center; margin: 0 }

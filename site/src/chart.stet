@@ -1,16 +1,68 @@
 // The shelf's panes, one above another on the same days.
-import ./pane { DateAxis, Pane }
+import widgets/toasts
+import ./bracket_bar { BracketBar }
+import ./gestures { Request, Target }
+import ./pane { Band, DateAxis, Pane }
 import ./viewing
 
+fn grant(request: Request) {
+  match request {
+    :choose(bracket) => viewing.choose(bracket)
+    :stretch(bracket, aftermath) => viewing.stretch(bracket, aftermath)
+    :no_offer(product, span) => toasts.show("{product} has no offer in {span.label()}.")
+  }
+}
+
 pub view Chart() {
-  <div class="chart">
+  // A pane or the handle hears a press first, and the chart then follows the pointer.
+  var pressed: Target? = none
+  var pointer_id = 0
+
+  fn press(event: PointerEvent) {
+    target = @pressed.take() else return
+    if event.button != 0 or event.ctrl { return }
+    @pointer_id = event.id
+    viewing.start_drag(target, event.x / event.width)
+  }
+
+  fn move(event: PointerEvent) {
+    if event.id == @pointer_id { viewing.move_drag(event.x / event.width) }
+  }
+
+  fn release(event: PointerEvent) {
+    if event.id != @pointer_id { return }
+    request = copy viewing.request
+    viewing.cancel_drag()
+    if request is some(asked) { grant(asked) }
+  }
+
+  <div
+    class="chart"
+    on.pointerdown={press(event)}
+    on.pointermove={move(event)}
+    on.pointerup={release(event)}
+    on.pointercancel={viewing.cancel_drag()}
+  >
+    if viewing.bracket is some(bracket) {
+      <BracketBar
+        bracket={bracket}
+        shown={viewing.shown}
+        on.grab={@pressed = :handle(bracket.promotion.id())}
+        on.stretch={if not viewing.is_dragging { grant(gestures.stretch(bracket, value)) }}
+      />
+    }
     for track in viewing.shelf.tracks key track.product.name {
       <Pane
+        class.promoted={viewing.saved_bracket?.promotion.product() == track.product.name}
         track={track}
         shown={viewing.shown}
         brackets={viewing.shelf.brackets}
         measured={viewing.bracket}
+        on.pointerdown={@pressed = :pane(track.product.name)}
       />
+    }
+    if viewing.request is some(:no_offer(_, span)) {
+      <Band class="sweep" shown={viewing.shown} span={span}/>
     }
     <DateAxis shown={viewing.shown}/>
   </div>

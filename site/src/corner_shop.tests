@@ -42,3 +42,18 @@ pub fn open_shop(offers: Str = one_offer) -> BrowserTab {
 
 // The bump, the dip, the neighbors' share and the net gain, as the page shows them.
 pub fn figures(tab: BrowserTab) -> Text { tab.texts(css(".steps b")).join(" ") }
+
+// Points at a product's pane, this many days after 16 March. With `one_offer`, the frame starts out
+// with 70 days, of which that's the 29th.
+pub fn point_at_day(tab: BrowserTab, product: Str, day: F64) {
+  chart = tab.bounding_box(css(".chart"))
+  plot = tab.bounding_box(css(".pane[aria-label={product}] .plot"))
+  tab.point_at(css(".chart"), chart.width * (28.5 + day) / 70.0, plot.y - chart.y + 30.0)
+}
+
+pub fn sweep(tab: BrowserTab, product: Str, from: F64, to: F64) {
+  point_at_day(tab, product, from)
+  tab.pointer_down()
+  point_at_day(tab, product, to)
+  tab.pointer_up()
+}

@@ -17,6 +17,11 @@ pub fn Span.within(self, other: Span) -> Span {
   Span { first: max(@first, other.first), last: min(@last, other.last) }
 }
 
+// The shortest span that has both in it.
+pub fn Span.joined(self, other: Span) -> Span {
+  Span { first: min(@first, other.first), last: max(@last, other.last) }
+}
+
 pub fn Span.overlaps(self, other: Span) -> Bool {
   max(@first, other.first) <= min(@last, other.last)
 }

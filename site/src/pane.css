@@ -1,4 +1,4 @@
-.pane-title { display: flex; gap: 0.6rem; align-items: baseline; padding: 0.6rem 0 0.25rem; white-space: nowrap }
+.pane-title { display: flex; gap: 0.5rem; align-items: baseline; padding: 0.6rem 0 0.25rem; white-space: nowrap }
 h3 { margin: 0; font-size: 0.95rem; overflow: hidden; text-overflow: ellipsis }
 
 .plot { position: relative; height: var(--plot-height, 6rem); border-top: 1px dotted var(--border); border-bottom: 1px solid var(--muted-foreground) }

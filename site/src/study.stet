@@ -11,10 +11,7 @@ pub Study is Json
 // From the first day that's recorded to the last.
 pub fn Study.span(self) -> Span {
   var span = @products[0].span()
-  for product in @products {
-    span = Span { first: min(span.first, product.first), last: max(span.last, product.span().last) }
-  }
-
+  for product in @products { span = span.joined(product.span()) }
   span
 }
 

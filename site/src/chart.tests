@@ -1,0 +1,79 @@
+import test_tabs { BrowserTab, css }
+import ./corner_shop { figures, one_offer, open_shop, point_at_day, sweep }
+
+with test_tabs
+
+const handle = css(".handle")
+
+fn aftermath(tab: BrowserTab) -> Text? { tab.attribute(handle, "aria-valuenow") }
+
+// With three days of aftermath, the slump's other four feed the line. That's then 97.5 from
+// Thursday to Sunday, which adds 10 to the bump.
+const with_three_days = "+430 −60 −84 +286"
+
+test "the figures follow the handle, and the whole drag is one step to undo" {
+  tab = open_shop()
+  point_at_day(tab, "Pods", 13.5)
+  tab.pointer_down()
+  point_at_day(tab, "Pods", 20.5)
+  expect aftermath(tab) == "14"
+  point_at_day(tab, "Pods", 9.5)
+  expect figures(tab) == with_three_days
+  tab.pointer_up()
+  tab.click("Undo")
+  expect aftermath(tab) == "7"
+  tab.click("Redo")
+  tab.reload()
+  expect figures(tab) == with_three_days
+}
+
+test "Escape abandons a drag" {
+  tab = open_shop()
+  point_at_day(tab, "Beans", 0.0)
+  tab.pointer_down()
+  point_at_day(tab, "Beans", 9.0)
+  expect aftermath(tab) == "3"
+  tab.press("escape")
+  point_at_day(tab, "Beans", 10.0)
+  tab.pointer_up()
+  expect aftermath(tab) == "7"
+}
+
+test "a touch that the browser takes over changes nothing" {
+  tab = open_shop()
+  chart = css(".chart")
+  width = tab.bounding_box(chart).width
+  tab.finger_down(chart, width * 0.6, 60.0)
+  tab.finger_move(chart, width * 0.7, 60.0)
+  expect aftermath(tab) == "14"
+  tab.cancel_touch()
+  expect aftermath(tab) == "7"
+}
+
+test "a sweep in either direction brackets an offer, but one that stops inside it only chooses it" {
+  tab = open_shop()
+  sweep(tab, "Beans", -3.0, 9.0)
+  expect figures(tab) == with_three_days
+  sweep(tab, "Beans", 17.0, 2.0)
+  expect aftermath(tab) == "11"
+  sweep(tab, "Beans", 1.0, 4.0)
+  expect aftermath(tab) == "11"
+}
+
+test "a click on a neighbor's offer moves the bracket there" {
+  tab = open_shop("{one_offer}\nPods,2026-02-23,2026-02-25,Coupon,2")
+  sweep(tab, "Pods", -20.0, -20.0)
+  expect tab.is_visible("Pods · 23 – 25 Feb 2026") and aftermath(tab) == "2"
+}
+
+test "the keys stretch the bracket as far as the records go, and its handle stays in view" {
+  tab = open_shop()
+  for _ in 0..4 { tab.press_in(handle, "left") }
+  expect figures(tab) == with_three_days
+  tab.press_in(handle, "end")
+  tab.press_in(handle, "right")
+  expect tab.attribute(handle, "aria-valuetext") == "63 days, to 24 May 2026"
+  tab.press_in(handle, "home")
+  tab.press_in(handle, "left")
+  expect aftermath(tab) == "0"
+}
