@@ -1,6 +1,7 @@
 // The shelf's panes, one above another on the same days.
 import widgets/toasts
 import ./bracket_bar { BracketBar }
+import ./frame
 import ./gestures { Request, Target }
 import ./pane { Band, DateAxis, Pane }
 import ./viewing
@@ -17,8 +18,15 @@ pub view Chart() {
   // A pane or the handle hears a press first, and the chart then follows the pointer.
   var pressed: Target? = none
   var pointer_id = 0
+  var hover: F64? = none
+  live pointed: Int? = if @hover is some(fraction) and not viewing.is_dragging {
+    frame.day_at(viewing.shown, fraction)
+  } else {
+    none
+  }
 
   fn press(event: PointerEvent) {
+    @hover = event.x / event.width
     target = @pressed.take() else return
     if event.button != 0 or event.ctrl { return }
     @pointer_id = event.id
@@ -26,6 +34,7 @@ pub view Chart() {
   }
 
   fn move(event: PointerEvent) {
+    @hover = event.x / event.width
     if event.id == @pointer_id { viewing.move_drag(event.x / event.width) }
   }
 
@@ -41,6 +50,7 @@ pub view Chart() {
     on.pointerdown={press(event)}
     on.pointermove={move(event)}
     on.pointerup={release(event)}
+    on.pointerleave={if not event.touch { @hover = none }}
     on.pointercancel={viewing.cancel_drag()}
   >
     if viewing.bracket is some(bracket) {
@@ -58,13 +68,14 @@ pub view Chart() {
         shown={viewing.shown}
         brackets={viewing.shelf.brackets}
         measured={viewing.bracket}
+        pointed={@pointed}
         on.pointerdown={@pressed = :pane(track.product.name)}
       />
     }
     if viewing.request is some(:no_offer(_, span)) {
       <Band class="sweep" shown={viewing.shown} span={span}/>
     }
-    <DateAxis shown={viewing.shown}/>
+    <DateAxis shown={viewing.shown} pointed={@pointed}/>
   </div>
   <Legend/>
 }

@@ -77,3 +77,20 @@ test "the keys stretch the bracket as far as the records go, and its handle stay
   tab.press_in(handle, "left")
   expect aftermath(tab) == "0"
 }
+
+test "pointing at a day reads it out in every pane, and lights up the days that fed its line" {
+  tab = open_shop()
+  point_at_day(tab, "Pods", 1.0)
+  expect tab.texts(css(".pointed-date")) == ["Tue 17 Mar 2026"]
+  expect tab.texts(css(".readout")) == [
+    "160 sold · 100.0 expected from 8 ordinary Tuesdays",
+    "40 sold · 50.0 expected from 8 ordinary Tuesdays",
+    "18 sold · 20.0 expected from 8 ordinary Tuesdays",
+  ]
+  chart = tab.bounding_box(css(".chart"))
+  lit = tab.bounding_boxes(css("[aria-label=Beans] .source"))
+  expect lit.map(box => ((box.x - chart.x) * 70.0 / chart.width).round() - 28.0)
+    == [-27.0, -20.0, -13.0, -6.0, 15.0, 22.0, 29.0, 36.0]
+  tab.hover("Paste data")
+  expect tab.count(css(".readout")) == 0
+}

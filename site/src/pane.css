@@ -17,3 +17,8 @@ path.out-of-stock { stroke-width: 1 }
 .axis-top { position: absolute; bottom: 100%; right: 0 }
 .date-axis { position: relative; height: 1.3rem }
 .date-axis span { position: absolute; padding: 0.15rem 0 0 0.2rem; border-left: 1px solid var(--border); white-space: nowrap }
+
+.readout { flex: 1; overflow: hidden; text-overflow: ellipsis; font-size: 0.8rem; font-variant-numeric: tabular-nums }
+.pointed { min-width: 1px; background: color-mix(in srgb, var(--foreground) 16%, transparent) }
+.source { top: auto; min-width: 1px; background: var(--net) }
+.date-axis .pointed-date { padding: 0.1rem 0.4rem; border: 0; border-radius: 0.3rem; color: var(--background); background: var(--foreground) }

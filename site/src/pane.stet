@@ -3,15 +3,28 @@ import ./frame
 import ./plot { Layer, Plot }
 import ./promotions { Bracket }
 import ./tracks { Track }
+import ./wording
 
 // One product's sales. `brackets` are all of the shelf's, and `measured` is the one to shade.
-pub view Pane(track: Track, shown: Span, brackets: [Bracket], measured: Bracket?, ...div) {
+pub view Pane(
+  track: Track,
+  shown: Span,
+  brackets: [Bracket],
+  measured: Bracket?,
+  pointed: Int?,
+  ...div,
+) {
   live plot = Plot(track, shown, measured)
   live name = track.product.name
 
   <div class="pane" role="group" aria-label={@name} ...>
     <div class="pane-title">
       <h3>{@name}</h3>
+      if pointed is some(day) {
+        <span class="readout">{wording.readout(track, day)}</span>
+      } else {
+        <span class="axis-top">"{@plot.top.with_commas()} a day"</span>
+      }
     </div>
     <div class="plot">
       for bracket in brackets key bracket.promotion.id() {
@@ -29,9 +42,25 @@ pub view Pane(track: Track, shown: Span, brackets: [Bracket], measured: Bracket?
           for layer in Layer.all { <path class={layer.css_class} d={@plot.path(layer)}/> }
         </g>
       </svg>
-      <span class="axis-top">"{@plot.top.with_commas()} a day"</span>
+      if pointed is some(day) {
+        <Comparison track={track} shown={shown} day={day} top={@plot.top}/>
+      }
     </div>
   </div>
+}
+
+// Marks a day, and lights up the columns of the days that it's compared with.
+view Comparison(track: Track, shown: Span, day: Int, top: Int) {
+  <Band class="pointed" shown={shown} span={Span { first: day, last: day }}/>
+  for source in track.baseline.comparable_days(day) {
+    height = F64(track.product.reading(source).units()) * 100.0 / F64(top)
+    <Band
+      class="source"
+      shown={shown}
+      span={Span { first: source, last: source }}
+      style.height="{height}%"
+    />
+  }
 }
 
 // Covers as much of a span as is in the frame.
@@ -50,13 +79,19 @@ pub view Band(shown: Span, span: Span, children: view(), ...div) {
   }
 }
 
-pub view DateAxis(shown: Span) {
+pub view DateAxis(shown: Span, pointed: Int?) {
   <div class="date-axis" aria-hidden="true">
     for tick in frame.ticks(shown, 7) {
       left = frame.left(shown, tick.day)
 
       // A label any further right would be cut off.
       if left < 90.0 { <span style.left="{left}%">{tick.label}</span> }
+    }
+    if pointed is some(day) {
+      left = frame.left(shown, day)
+      <span class="pointed-date" style.left="{left}%" style.translate="{-left}%">
+        {days.format(day, "%a %-d %b %Y")}
+      </span>
     }
   </div>
 }

@@ -1,8 +1,9 @@
 // Puts a promotion's figures into words.
+import ./days
 import ./impact { Impact }
 import ./promotions { Bracket }
 import ./shelves { Shelf }
-import ./tracks { Omission }
+import ./tracks { Omission, Track }
 
 pub fn signed(units: Int) -> Text {
   sign = if units > 0 { "+" } else if units < 0 { "−" } else { "" }
@@ -82,4 +83,19 @@ fn has_thin_line(shelf: Shelf, bracket: Bracket) -> Bool {
   }
 
   false
+}
+
+// What a product sold on a day, and where the expected line came from.
+pub fn readout(track: Track, day: Int) -> Text {
+  sales = match track.product.reading(day) {
+    :sold(units) => "{units.with_commas()} sold"
+    :out_of_stock(units) => "out of stock, {units.with_commas()} sold"
+    :missing => "no record"
+  }
+
+  weekday = "ordinary {days.format(day, "%A")}"
+  expected = track.baseline.expected(day) else return "{sales} · no {weekday} to compare with"
+  sources = track.baseline.comparable_days(day).size.with_noun(weekday, "{weekday}s")
+  tenths = (expected + 5) / 10
+  "{sales} · {(tenths / 10).with_commas()}.{tenths % 10} expected from {sources}"
 }
