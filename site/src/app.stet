@@ -3,6 +3,7 @@ import widgets/tabs
 import widgets/toasts
 import widgets/tooltips
 import ./chart { Chart }
+import ./overview { Overview }
 import ./result_panel { ResultPanel }
 import ./toolbar { Toolbar }
 import ./viewing
@@ -33,6 +34,7 @@ view Page() {
           <p class="muted study-title">"{workspace.study.title} · {viewing.records.label()}"</p>
         </header>
         <tabs.Panel id="shelves">
+          <Overview/>
           <Chart/>
         </tabs.Panel>
       </section>

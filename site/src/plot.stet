@@ -91,3 +91,21 @@ fn axis_top(track: Track, frame: Span) -> Int {
   while step * 50 < highest { step *= 10 }
   highest.ceil_div(step) * step
 }
+
+// A shelf's sales in each whole week. Its y runs from 0 for the best week to 100 for the worst.
+pub fn weekly_line(tracks: [Track], records: Span) -> Text {
+  var totals = List.filled(records.size() / 7, 0)
+  for track in tracks {
+    for i in 0..totals.size * 7 {
+      totals[i / 7] += track.product.reading(records.first + i).units()
+    }
+  }
+
+  (some(worst), some(best)) = (totals.min(), totals.max()) else return ""
+  var points = List<Text>()
+  for week, total in totals {
+    points.push("{week * 7 + 3}.5 {(best - total) * 100 / max(best - worst, 1)}")
+  }
+
+  "M{points.join("L")}"
+}

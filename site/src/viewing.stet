@@ -17,7 +17,7 @@ var gesture: Gesture? = none
 pub live records = workspace.study.span()
 pub live shelf_names = workspace.study.shelf_names()
 pub live shelf_name: Text = @shelf_names[@shelf_names.find(@chosen_shelf) else 0]
-live saved_shelf = Shelf(@shelf_name, workspace.study.products, workspace.study.offers)
+pub live saved_shelf = Shelf(@shelf_name, workspace.study.products, workspace.study.offers)
 pub live saved_bracket: Bracket? = chosen_or_latest(@saved_shelf, @chosen_offer, @records)
 
 pub live shown =
@@ -48,6 +48,14 @@ fn chosen_or_latest(on_shelf: Shelf, offer_id: Int?, recorded: Span) -> Bracket?
 pub fn open_shelf(name: Str) {
   (@chosen_shelf, @chosen_offer, @chosen_frame, @gesture) = (name, none, none, none)
 }
+
+pub fn open_offer(id: Int) {
+  offer = workspace.study.offers.first_where(it => it.id == id) else return
+  open_shelf(workspace.study.shelf_of(offer.product) else return)
+  @chosen_offer = id
+}
+
+pub fn show(span: Span) { @chosen_frame = span }
 
 pub fn open_study(next: Study) {
   workspace.commit(next)
