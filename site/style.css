@@ -42,7 +42,7 @@ main { display: grid; grid-template-columns: minmax(0, 1fr) 24rem; gap: 1rem; al
 .sales > header { display: flex; flex-wrap: wrap; gap: 0.3rem 1rem; align-items: center; justify-content: space-between; margin-top: -0.4rem }
 .sales [role=tablist] { max-width: 100% }
 .sales [role=tabpanel] { margin: 0; padding: 0 }
-.study-title { margin: 0; font-size: 0.8rem }
+.study-title { margin: 0 0 0 auto; font-size: 0.8rem }
 
 @media (width < 62rem) {
   main { grid-template-columns: minmax(0, 1fr) }

@@ -1,8 +1,10 @@
+import icons { Icon }
 import widgets/dialog
 import widgets/tabs
 import widgets/toasts
 import widgets/tooltips
 import ./chart { Chart }
+import ./offer_dialog { OfferDialog }
 import ./overview { Overview }
 import ./result_panel { ResultPanel }
 import ./toolbar { Toolbar }
@@ -32,6 +34,9 @@ view Page() {
             view label(name) { {name} }
           </tabs.Tabs>
           <p class="muted study-title">"{workspace.study.title} · {viewing.records.label()}"</p>
+          <button class="small" on.click={offer_dialog.add(viewing.shelf.tracks[0].product.name)}>
+            <Icon name={icons.plus}/>"Add an offer"
+          </button>
         </header>
         <tabs.Panel id="shelves">
           <Overview/>
@@ -40,6 +45,7 @@ view Page() {
       </section>
       <ResultPanel/>
     </main>
+    <OfferDialog/>
     <dialog.ConfirmDialog/>
     <toasts.ToastList/>
     <tooltips.Tooltips/>

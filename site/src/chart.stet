@@ -1,8 +1,8 @@
 // The shelf's panes, one above another on the same days.
-import widgets/toasts
 import ./bracket_bar { BracketBar }
 import ./frame
 import ./gestures { Request, Target }
+import ./offer_dialog
 import ./pane { Band, DateAxis, Pane }
 import ./viewing
 
@@ -10,7 +10,7 @@ fn grant(request: Request) {
   match request {
     :choose(bracket) => viewing.choose(bracket)
     :stretch(bracket, aftermath) => viewing.stretch(bracket, aftermath)
-    :no_offer(product, span) => toasts.show("{product} has no offer in {span.label()}.")
+    :no_offer(product, span) => offer_dialog.add(product, span)
   }
 }
 

@@ -18,3 +18,7 @@ hgroup p, small { color: var(--muted-foreground) }
 .neighbors { display: flex; flex-wrap: wrap; gap: 0 0.8rem; max-height: 6rem; overflow-y: auto }
 
 .caveats { margin: 0; padding: 0.5rem 0.7rem 0.5rem 1.5rem; border-radius: 0.5rem; font-size: 0.8rem; background: var(--paper) }
+
+.offers { padding-top: 0.5rem; border-top: 1px solid var(--border) }
+.offer { display: flex; gap: 0.5rem; align-items: center; justify-content: space-between }
+.offer button { flex: none }

@@ -1,5 +1,8 @@
 // The figures for the promotion that's in the bracket.
+import icons { Icon }
 import ./impact { Impact, Verdict }
+import ./offer_dialog
+import ./offers { Offer }
 import ./promotions { Bracket }
 import ./tracks { Tally }
 import ./viewing
@@ -10,6 +13,7 @@ pub view ResultPanel() {
   <section class="panel result" aria-label="Result">
     if viewing.bracket is some(bracket) {
       <Result bracket={bracket}/>
+      <OfferList offers={bracket.promotion.offers}/>
     } else {
       <h2>"No offers on this shelf"</h2>
       <p class="muted">"Add one, or drag across its days in a product's pane."</p>
@@ -107,4 +111,24 @@ view Working(tally: Tally) {
     "{tally.sold.with_commas()} sold, {tally.expected.with_commas()} expected, "
     "over {day_count(tally.days)}"
   </small>
+}
+
+view OfferList(offers: [Offer]) {
+  <div class="offers">
+    if offers.size > 1 {
+      <p>"These {offers.size} offers overlap, so they're reported together."</p>
+    }
+    for offer in offers {
+      <div class="offer">
+        <span>"{offer.name} " <small>{offer.span().label()}</small></span>
+        <button
+          class="small ghost"
+          aria-label="Change {offer.name}, {offer.span().label()}"
+          on.click={offer_dialog.change(offer)}
+        >
+          <Icon name={icons.pencil}/>"Change"
+        </button>
+      </div>
+    }
+  </div>
 }

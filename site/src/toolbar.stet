@@ -21,6 +21,20 @@ action open_sample() {
   viewing.open_study(years)
 }
 
+type Direction = back | forward
+
+// Undoes or redoes a change, and shows the offer that it was to, if that isn't showing already.
+fn travel(direction: Direction) {
+  before = copy workspace.study.offers
+  match direction {
+    :back => workspace.step_back()
+    :forward => workspace.step_forward()
+  }
+
+  [changed] = workspace.study.offers.filter(offer => not before.has(offer)) else return
+  if viewing.bracket?.promotion.has_offer(changed.id) != true { viewing.open_offer(changed.id) }
+}
+
 pub view Toolbar() {
   var is_pasting = false
 
@@ -30,7 +44,7 @@ pub view Toolbar() {
       aria-label="Undo"
       data-tip="Undo"
       disabled={not workspace.can_undo}
-      on.click={workspace.step_back()}
+      on.click={travel(:back)}
     >
       <Icon name={icons.undo_2}/>
     </button>
@@ -39,7 +53,7 @@ pub view Toolbar() {
       aria-label="Redo"
       data-tip="Redo"
       disabled={not workspace.can_redo}
-      on.click={workspace.step_forward()}
+      on.click={travel(:forward)}
     >
       <Icon name={icons.redo_2}/>
     </button>

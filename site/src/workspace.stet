@@ -1,6 +1,7 @@
 // The study that's open, which is kept in the browser, and the changes that can be undone.
 import storage
 import extra/undo
+import ./offers { Offer }
 import ./sample
 import ./study { Study }
 
@@ -17,6 +18,16 @@ pub fn commit(next: Study) {
   if next == @study { return }
   @history.record(@study)
   @saved.set(next)
+}
+
+pub fn put_offer(offer: Offer) {
+  var next = copy @study
+  next.put_offer(offer)
+  commit(next)
+}
+
+pub fn remove_offer(id: Int) {
+  commit(Study { ..@study, offers: @study.offers.filter(offer => offer.id != id) })
 }
 
 pub fn step_back() {

@@ -1,0 +1,65 @@
+import test_tabs { css, open_tab }
+import ./corner_shop { figures, one_offer, open_shop, paste, sweep }
+
+with test_tabs
+
+const change_button = "Change Double points, 16 – 22 Mar 2026"
+
+test "an offer is only added once its form makes sense" {
+  tab = open_shop("")
+  tab.click("Add an offer")
+  tab.click("Save")
+  expect tab.is_visible("Give a first and a last day, between 1900 and 2199.")
+  tab.type("First day", "2026-03-16")
+  tab.type("Last day", "2026-03-15")
+  tab.click("Save")
+  expect tab.is_visible("The offer ends before it starts.")
+  tab.type("Last day", "2026-03-22")
+  tab.click("Save")
+  expect figures(tab) == "+420 −140 −84 +196" and tab.count(css("dialog")) == 0
+}
+
+test "a sweep over days that have no offer starts one, and Cancel drops it" {
+  tab = open_shop()
+  sweep(tab, "Pods", -14.0, -8.0)
+  expect tab.value("Product") == "Pods"
+  expect tab.value("First day") == "2026-03-02" and tab.value("Last day") == "2026-03-08"
+  tab.click("Cancel")
+  expect tab.count(css(".markers button")) == 1
+}
+
+test "an offer that's moved to another shelf is followed there" {
+  tab = open_shop()
+  tab.click(change_button)
+  tab.type("Product", "Soap")
+  tab.click("Save")
+  expect tab.texts(css(".pane h3")) == ["Soap"] and figures(tab) == "0 0 0 0"
+  tab.click("Coffee")
+  expect tab.is_visible("No offers on this shelf")
+}
+
+test "a change that's abandoned is forgotten" {
+  tab = open_shop()
+  tab.click(change_button)
+  tab.type("Days of aftermath", "0")
+  tab.press("escape")
+  tab.click(change_button)
+  expect tab.value("Days of aftermath") == "7"
+}
+
+test "Undo brings back a removed offer, and shows it" {
+  tab = open_shop()
+  tab.click(change_button)
+  tab.click("Remove")
+  expect tab.is_visible("No offers on this shelf")
+  tab.click("Laundry")
+  tab.click("Undo")
+  expect figures(tab) == "+420 −140 −84 +196"
+}
+
+test "the form closes if another tab replaces the study" {
+  tab = open_shop()
+  tab.click(change_button)
+  paste(open_tab("/"), corner_shop.sales(), one_offer.replace("Beans", "Pods"))
+  expect tab.count(css("dialog")) == 0
+}
