@@ -43,6 +43,8 @@ main { display: grid; grid-template-columns: minmax(0, 1fr) 24rem; gap: 1rem; al
 .sales [role=tablist] { max-width: 100% }
 .sales [role=tabpanel] { margin: 0; padding: 0 }
 .study-title { margin: 0 0 0 auto; font-size: 0.8rem }
+.ranking { grid-column: 1 / -1 }
+.ranking h2 { margin-bottom: 0.75rem }
 
 @media (width < 62rem) {
   main { grid-template-columns: minmax(0, 1fr) }

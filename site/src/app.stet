@@ -6,6 +6,7 @@ import widgets/tooltips
 import ./chart { Chart }
 import ./offer_dialog { OfferDialog }
 import ./overview { Overview }
+import ./ranking { Ranking }
 import ./result_panel { ResultPanel }
 import ./toolbar { Toolbar }
 import ./viewing
@@ -22,7 +23,7 @@ view Page() {
       <Toolbar/>
     </header>
     <main>
-      <section class="panel sales" aria-label="Sales">
+      <section id="sales" class="panel sales" aria-label="Sales">
         <header>
           <tabs.Tabs
             id="shelves"
@@ -44,6 +45,7 @@ view Page() {
         </tabs.Panel>
       </section>
       <ResultPanel/>
+      <Ranking/>
     </main>
     <OfferDialog/>
     <dialog.ConfirmDialog/>

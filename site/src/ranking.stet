@@ -1,0 +1,72 @@
+// The table of every promotion.
+import browser
+import icons { Icon }
+import extra/data_table { DataTable }
+import ./findings { Finding }
+import ./result_panel { VerdictBadge }
+import ./viewing
+import ./wording { day_count, signed }
+import ./workspace
+
+pub view Ranking() {
+  live rows = findings.all(workspace.study)
+  live columns = [
+    data_table.column("title", "Offer", cell_class: "wrap"),
+    data_table.column("product", "Product"),
+    data_table.column("shelf", "Shelf", filter: true),
+    data_table.column("start", "Dates"),
+    data_table.column("aftermath", "Aftermath"),
+    data_table.column("figures.bump", "Bump"),
+    data_table.column("figures.later", "Later"),
+    data_table.column("figures.neighbors", "Neighbors"),
+    data_table.column("figures.net", "Net"),
+    data_table.column("verdict", "Verdict"),
+  ]
+  live table = data_table.table(@rows, row => "{row.id}", @columns, default_sort: "-figures.net")
+
+  <section class="panel ranking" aria-label="Every promotion">
+    <h2>"Every promotion"</h2>
+    <DataTable table={@table} label="Promotions" empty="There are no offers yet.">
+      view buttons() {
+        <button
+          disabled={@rows.is_empty()}
+          on.click={Files.download(
+            File([findings.to_csv(@table.matching_rows())], "promotions.csv")
+          )}
+        >
+          <Icon name={icons.download}/>"Download CSV"
+        </button>
+      }
+      view cell(row, field) {
+        match field {
+          "title" => <Opener finding={row}/>
+          "start" => "{row.span().label()}"
+          "aftermath" => "{day_count(row.aftermath)}"
+          "figures.bump" => "{figure(row.figures?.bump)}"
+          "figures.later" => "{figure(row.figures?.later)}"
+          "figures.neighbors" => "{figure(row.figures?.neighbors)}"
+          "figures.net" => <b>{figure(row.figures?.net)}</b>
+          "verdict" => <VerdictBadge verdict={row.verdict}/>
+          else => "{@table.cell_text(row, field)}"
+        }
+      }
+    </DataTable>
+  </section>
+}
+
+fn figure(units: Int?) -> Text { units.map(signed) else "–" }
+
+view Opener(finding: Finding) {
+  fn open() {
+    viewing.open_offer(finding.id)
+    Window.scroll_to("sales")
+  }
+
+  <button
+    class="link row-link"
+    aria-current={if viewing.saved_bracket?.promotion.id() == finding.id { "true" } else { none }}
+    on.click={open()}
+  >
+    {finding.title}
+  </button>
+}
