@@ -46,6 +46,10 @@ main { display: grid; grid-template-columns: minmax(0, 1fr) 24rem; gap: 1rem; al
 .ranking { grid-column: 1 / -1 }
 .ranking h2 { margin-bottom: 0.75rem }
 
+.method { grid-column: 1 / -1; padding: 0.75rem 1.25rem }
+.method h3 { margin: 0 0 0.25rem; font: 600 1.05rem var(--font-display) }
+.method p { margin: 0; color: var(--muted-foreground) }
+
 @media (width < 62rem) {
   main { grid-template-columns: minmax(0, 1fr) }
   .panel { padding-inline: 0.9rem }

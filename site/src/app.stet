@@ -4,6 +4,7 @@ import widgets/tabs
 import widgets/toasts
 import widgets/tooltips
 import ./chart { Chart }
+import ./method { Method }
 import ./offer_dialog { OfferDialog }
 import ./overview { Overview }
 import ./ranking { Ranking }
@@ -46,6 +47,7 @@ view Page() {
       </section>
       <ResultPanel/>
       <Ranking/>
+      <Method/>
     </main>
     <OfferDialog/>
     <dialog.ConfirmDialog/>

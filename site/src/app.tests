@@ -1,4 +1,5 @@
 import test_tabs { css, open_tab }
+import ./corner_shop
 
 with test_tabs
 
@@ -8,4 +9,27 @@ test "the page opens on the sample's coffee, and each shelf has a pane for each 
   expect tab.texts(css(".pane h3")) == ["House Roast", "Milano Espresso", "Morning Instant"]
   tab.click("Laundry")
   expect tab.texts(css(".pane h3")) == ["Brightwash Pods", "Meadow Liquid", "Value Powder"]
+}
+
+test "a long shelf shows six panes, with the promoted product among them, until asked for all" {
+  tab = open_tab("/")
+  corner_shop.paste(
+    tab,
+    "date,A,B,C,D,E,F,G,H\n2026-01-01,1,1,1,1,1,1,1,1",
+    "product,start,end\nH,2026-01-01,2026-01-01",
+  )
+  expect tab.texts(css(".pane h3")).join("") == "ABCDEH"
+  tab.click("Show all 8 products")
+  expect tab.texts(css(".pane h3")).join("") == "ABCDEFGH"
+}
+
+test "the page fits a phone" {
+  tab = open_tab("/")
+  tab.resize(360, 740)
+  expect not tab.overflows_horizontally(css("html"))
+}
+
+test "no run of clicks and keys breaks the page" {
+  set_time_limit(120s)
+  corner_shop.open_shop().run_random_steps(150)
 }

@@ -1,3 +1,6 @@
+.hint { margin: 0.1rem 0 0; font-size: 0.8rem; color: var(--muted-foreground) }
+.hint b { color: var(--foreground) }
+
 .chart { position: relative; margin-top: 0.5rem; padding-top: 1.3rem; cursor: crosshair; user-select: none; touch-action: pan-y }
 .promoted { --plot-height: 10.5rem }
 .sweep { margin-block: 1.4rem; background: color-mix(in srgb, var(--net) 14%, transparent); border-inline: 1px solid var(--net) }

@@ -6,6 +6,17 @@ import ./offer_dialog
 import ./pane { Band, DateAxis, Pane }
 import ./viewing
 
+const usual_panes = 6
+
+var shows_all = false
+
+// A long shelf shows its first few products, of which one is always the promoted one.
+live drawn: List<Text> = {
+  names = viewing.saved_shelf.tracks.map(track => track.product.name)
+  promoted_first = names.sorted_by(name => viewing.saved_bracket?.promotion.product() != name)
+  if @shows_all { names } else { promoted_first[..min(usual_panes, names.size)] }
+}
+
 fn grant(request: Request) {
   match request {
     :choose(bracket) => viewing.choose(bracket)
@@ -45,6 +56,10 @@ pub view Chart() {
     if request is some(asked) { grant(asked) }
   }
 
+  <p class="hint">
+    <b>"Drag the orange handle"</b>
+    " to stretch the bracket, or sweep across any offer. Point at a day to see what it's compared with."
+  </p>
   <div
     class="chart"
     on.pointerdown={press(event)}
@@ -62,6 +77,7 @@ pub view Chart() {
       />
     }
     for track in viewing.shelf.tracks key track.product.name {
+      if not @drawn.has(track.product.name) { continue }
       <Pane
         class.promoted={viewing.saved_bracket?.promotion.product() == track.product.name}
         track={track}
@@ -77,6 +93,15 @@ pub view Chart() {
     }
     <DateAxis shown={viewing.shown} pointed={@pointed}/>
   </div>
+  if viewing.shelf.tracks.size > usual_panes {
+    <button class="small" on.click={@shows_all = not @shows_all}>
+      if @shows_all {
+        "Show fewer products"
+      } else {
+        "Show all {viewing.shelf.tracks.size} products"
+      }
+    </button>
+  }
   <Legend/>
 }
 

@@ -83,6 +83,11 @@ view OfferForm(initial: Entry) {
     @opened = none
   }
 
+  fn remove(id: Int) {
+    workspace.remove_offer(id)
+    @opened = none
+  }
+
   <form on.submit={save()}>
     <h2>
       if initial.id is none { "Add an offer" } else { "Change this offer" }
@@ -104,9 +109,7 @@ view OfferForm(initial: Entry) {
     if not @problem.is_empty() { <p class="alert danger" role="alert">{@problem}</p> }
     <footer>
       if initial.id is some(id) {
-        <button type="button" class="ghost danger" on.click={workspace.remove_offer(id)}>
-          "Remove"
-        </button>
+        <button type="button" class="ghost danger" on.click={remove(id)}>"Remove"</button>
       }
       <button type="button" on.click={@opened = none}>"Cancel"</button>
       <button class="primary">"Save"</button>

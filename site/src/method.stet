@@ -1,0 +1,28 @@
+pub view Method() {
+  <section class="method columns" aria-label="How it's measured">
+    <div>
+      <h3>"The expected line"</h3>
+      <p>
+        "Each day is compared with the nearest ordinary days of the same weekday: up to four on "
+        "each side, within thirteen weeks. A day is ordinary if the product was in stock, and "
+        "nothing on its shelf was on offer or in an aftermath."
+      </p>
+    </div>
+    <div>
+      <h3>"The net gain"</h3>
+      <p>
+        "It's the bump, less the dip in the aftermath, less what the rest of the shelf lost inside "
+        "the bracket. Stretch the bracket until sales are back on the line. If it's too short, the "
+        "slump is missed and drags the line down, which flatters the offer twice."
+      </p>
+    </div>
+    <div>
+      <h3>"How far to trust it"</h3>
+      <p>
+        "A real gain keeps at least half of its bump, and is larger than the “give or take”, a "
+        "rough guide to everyday ups and downs. The page knows nothing of holidays, weather or "
+        "prices, and it counts units, not profit."
+      </p>
+    </div>
+  </section>
+}
