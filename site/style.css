@@ -14,10 +14,12 @@
 
 /* Each kind of day or figure has one ink, wherever it's drawn. */
 .expected { --ink: var(--foreground) }
-.ordinary { --ink: light-dark(#aebbc7, #56626e) }
-.set-aside { --ink: light-dark(#dedad1, #3a3834) }
+.ordinary { --ink: light-dark(#aebbc7, #617080) }
+.set-aside { --ink: light-dark(#dedad1, #45423d) }
 .bump { --ink: var(--bump) }
 .dip { --ink: var(--dip) }
+.other-bump { --ink: color-mix(in srgb, var(--bump) 50%, var(--card)) }
+.other-dip { --ink: color-mix(in srgb, var(--dip) 50%, var(--card)) }
 .loss { --ink: var(--loss) }
 .offset { --ink: light-dark(#7d776c, #a39d92) }
 .out-of-stock { --ink: color-mix(in srgb, var(--bad) 28%, transparent) }
@@ -43,7 +45,7 @@ main { display: grid; grid-template-columns: minmax(0, 1fr) 24rem; gap: 1rem; al
 .sales [role=tablist] { max-width: 100% }
 .sales [role=tabpanel] { margin: 0; padding: 0 }
 .study-title { margin: 0 0 0 auto; font-size: 0.8rem }
-.ranking { grid-column: 1 / -1 }
+.ranking { --background: var(--card); grid-column: 1 / -1 }
 .ranking h2 { margin-bottom: 0.75rem }
 
 .method { grid-column: 1 / -1; padding: 0.75rem 1.25rem }
@@ -53,4 +55,8 @@ main { display: grid; grid-template-columns: minmax(0, 1fr) 24rem; gap: 1rem; al
 @media (width < 62rem) {
   main { grid-template-columns: minmax(0, 1fr) }
   .panel { padding-inline: 0.9rem }
+}
+
+@media (width < 40rem) {
+  .study-title { order: 1; flex-basis: 100% }
 }

@@ -8,7 +8,7 @@ import ./method { Method }
 import ./offer_dialog { OfferDialog }
 import ./overview { Overview }
 import ./ranking { Ranking }
-import ./result_panel { ResultPanel }
+import ./result_panel { ResultPanel, RunningSum }
 import ./toolbar { Toolbar }
 import ./viewing
 import ./workspace
@@ -42,6 +42,7 @@ view Page() {
         </header>
         <tabs.Panel id="shelves">
           <Overview/>
+          <RunningSum/>
           <Chart/>
         </tabs.Panel>
       </section>

@@ -23,10 +23,12 @@ test "a long shelf shows six panes, with the promoted product among them, until 
   expect tab.texts(css(".pane h3")).join("") == "ABCDEFGH"
 }
 
-test "the page fits a phone" {
+test "the page fits a phone, where the figures are repeated above the bracket" {
   tab = open_tab("/")
   tab.resize(360, 740)
   expect not tab.overflows_horizontally(css("html"))
+  corner_shop.paste(tab, corner_shop.sales(), corner_shop.one_offer)
+  expect tab.texts(css(".running-sum b")) == ["+420", "−140", "−84", "+196"]
 }
 
 test "no run of clicks and keys breaks the page" {

@@ -59,7 +59,8 @@ pub view PasteDialog(on.close) {
       >
         "Needs " <b>"date"</b> ", " <b>"product"</b> " and " <b>"units"</b> ". "
         "Products on one " <b>"shelf"</b> " are neighbors, and without that column they all are. "
-        "A date column and then a column for each product works too, with OOS for out of stock."
+        "A date column and then a column for each product works too, with OOS for out of stock. "
+        "A day that's left out counts as unknown, and not as 0."
       </PasteField>
       <PasteField
         label="Offer dates"

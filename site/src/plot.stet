@@ -12,6 +12,9 @@ pub table Layer | css_class: Literal {
   loss          | "loss"
   // A day that went the other way, such as one above the line in an aftermath.
   offset        | "offset"
+  // These are for the product's offers outside the bracket.
+  other_bump    | "other-bump"
+  other_dip     | "other-dip"
   out_of_stock  | "out-of-stock"
   expected      | "expected"
 }
@@ -27,6 +30,8 @@ pub fn Plot.new(track: Track, frame: Span, bracket: Bracket?) -> Plot {
     plot.add_sales(track, day, x)
     if bracket is some(measured) and measured.span().has(day) {
       plot.add_shading(track, measured, day, x)
+    } else {
+      plot.add_faint_shading(track, day, x)
     }
   }
 
@@ -55,6 +60,15 @@ fn Plot.add_shading(edit self, track: Track, bracket: Bracket, day: Int, x: Int)
   :counted(sold, expected) = track.standing(day, role) else return
   layer = shade(role, bracket.promotion.span.has(day), sold * 100 > expected)
   @add_column(layer, x, expected, sold * 100)
+}
+
+fn Plot.add_faint_shading(edit self, track: Track, day: Int, x: Int) {
+  if not track.offers.any(offer => offer.reach().has(day)) { return }
+  :counted(sold, expected) = track.standing(day, :promoted) else return
+  is_offer_day = track.offers.any(offer => offer.span().has(day))
+  layer = shade(:promoted, is_offer_day, sold * 100 > expected)
+  if layer == :bump { @add_column(:other_bump, x, expected, sold * 100) }
+  if layer == :dip { @add_column(:other_dip, x, expected, sold * 100) }
 }
 
 table shade(role: Role, is_offer_day: Bool, is_above_line: Bool) -> Layer {

@@ -18,6 +18,15 @@ test "each day is drawn in its own layer, and shaded from the line to its sales"
   expect plot.path(:out_of_stock) == "M4.5 0V170"
 }
 
+test "an offer outside the bracket is shaded faintly" {
+  var beans = steady("Beans", 100)
+  set_sales(edit beans, 70, 70, 160)
+  set_sales(edit beans, 71, 72, 80)
+  plot = Plot(Track(beans, [offer_on("Beans", 70, 70, 1)]), Span { first: 70, last: 74 }, none)
+  expect plot.path(:other_bump) == "M0.5 100V160" and plot.path(:other_dip) == "M1.5 100V80"
+  expect plot.path(:bump) == ""
+}
+
 test "the line breaks on a day that has nothing to be compared with" {
   plot = Plot(Track(steady("Beans", 5, days: 9), []), Span { first: 0, last: 8 }, none)
   expect plot.path(:expected) == "M0 5h1V5h1M7 5h1V5h1"

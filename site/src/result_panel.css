@@ -19,6 +19,11 @@ hgroup p, small { color: var(--muted-foreground) }
 
 .caveats { margin: 0; padding: 0.5rem 0.7rem 0.5rem 1.5rem; border-radius: 0.5rem; font-size: 0.8rem; background: var(--paper) }
 
+.running-sum { display: flex; gap: 0.4rem; margin: 0.3rem 0 0.5rem; font-size: 0.75rem }
+.running-sum span { flex: 1; padding-left: 0.4rem; border-left: 3px solid var(--ink) }
+.running-sum b { display: block; font-size: 1rem }
+@media (width >= 62rem) { .running-sum { display: none } }
+
 .offers { padding-top: 0.5rem; border-top: 1px solid var(--border) }
 .offer { display: flex; gap: 0.5rem; align-items: center; justify-content: space-between }
 .offer button { flex: none }

@@ -21,6 +21,20 @@ pub view ResultPanel() {
   </section>
 }
 
+// On a narrow screen the panel is out of sight during a drag, so this goes above the bracket.
+pub view RunningSum() {
+  bracket = viewing.bracket else return
+  impact = viewing.shelf.measure(bracket)
+
+  if impact.verdict() == :unmeasured { return }
+  <p class="running-sum">
+    <span class="bump"><b>{signed(impact.bump)}</b>" bump"</span>
+    <span class="dip"><b>{signed(-impact.dip)}</b>" later"</span>
+    <span class="loss"><b>{signed(-impact.neighbor_loss)}</b>" neighbors"</span>
+    <span class="gain"><b>{signed(impact.net)}</b>" net"</span>
+  </p>
+}
+
 view Result(bracket: Bracket) {
   live impact = viewing.shelf.measure(bracket)
   live caveats = wording.caveats(viewing.shelf, bracket, @impact)
