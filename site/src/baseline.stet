@@ -75,6 +75,10 @@ fn Baseline.nearest(self, day: Int, step: Int) -> List<Int> {
 // The average of a day's comparable days, or none if it hasn't any.
 pub fn Baseline.expected(self, day: Int) -> Hundredths? {
   claim (result is none) == @comparable_days(day).is_empty()
+  spec sources = @comparable_days(day).filter_map(other => @ordinary_sales(other))
+  claim if result is some(average) {
+    2 * (average * sources.size - 100 * sources.sum(units => Int(units))).abs() <= sources.size
+  }
 
   sales = @comparable_days(day).filter_map(other => @ordinary_sales(other))
   if sales.is_empty() { return none }

@@ -30,6 +30,14 @@ pub type Impact {
 pub fn Impact.new(bracket: Bracket, promoted: Track, shelf: [Track]) -> Impact {
   claim result.during == promoted.tally(bracket.promotion.span, :promoted)
   claim result.after == promoted.tally(bracket.aftermath(), :promoted)
+  claim every track in shelf {
+    track.product.name == promoted.product.name or any neighbor in result.neighbors {
+      neighbor.name == track.product.name
+        and neighbor.tally == track.tally(bracket.span(), :neighbor)
+    }
+  }
+
+  claim result.neighbors.size == shelf.count(track => track.product.name != promoted.product.name)
 
   during = promoted.tally(bracket.promotion.span, :promoted)
   after = promoted.tally(bracket.aftermath(), :promoted)

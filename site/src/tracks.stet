@@ -55,6 +55,8 @@ pub data Tally { days: Int, sold: Int, expected: Int, omissions: List<Omission> 
 pub fn Tally.surplus(self) -> Int { @sold - @expected }
 
 pub fn Track.tally(self, span: Span, role: Role) -> Tally {
+  claim result.days + result.omissions.size == span.size()
+
   var days = 0, sold = 0, hundredths = 0, omissions = List<Omission>()
   for day in span.first..=span.last {
     match @standing(day, role) {
