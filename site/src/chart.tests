@@ -94,3 +94,34 @@ test "pointing at a day reads it out in every pane, and lights up the days that 
   tab.hover("Paste data")
   expect tab.count(css(".readout")) == 0
 }
+
+// Where each match starts and ends, in days from the left edge of a box that's `days` wide.
+fn edges(tab: BrowserTab, target: Str, box: Str = ".chart", days: F64 = 70.0) -> List<(F64, F64)> {
+  outer = tab.bounding_box(css(box))
+  scale = days / outer.width
+  tab.bounding_boxes(css(target)).map(it => {
+    left = it.x - outer.x
+    ((left * scale).round(), ((left + it.width) * scale).round())
+  })
+}
+
+test "the bracket, the bands and the overview's frame cover the right days" {
+  tab = open_shop()
+  expect edges(tab, ".arm") == [(28.0, 35.0), (35.0, 42.0)]
+  expect edges(tab, ".offer-days, .aftermath-days") == [(28.0, 35.0), (35.0, 42.0)]
+  expect edges(tab, ".frame", box: ".years", days: 140.0) == [(42.0, 112.0)]
+  tab.press_in(handle, "left")
+  expect tab.has_text(css(".arm.bump"), "7 days") and tab.has_text(css(".arm.dip"), "6 days")
+}
+
+test "a bracket stops at the product's next offer, and stretching it leaves that offer alone" {
+  tab = open_shop("{one_offer}\nBeans,2026-03-09,2026-03-11,Coupon,14")
+  tab.click("Coupon on Beans, 9 – 11 Mar 2026")
+  tab.press_in(handle, "right")
+  expect aftermath(tab) == "4"
+  expect tab.has_text(css(".caveats"), "The next offer cuts the aftermath short")
+  tab.press_in(handle, "left")
+  expect aftermath(tab) == "3"
+  tab.click("Double points on Beans, 16 – 22 Mar 2026")
+  expect aftermath(tab) == "7"
+}

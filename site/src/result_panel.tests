@@ -83,3 +83,21 @@ test "a shelf without offers says so" {
   tab.click("Laundry")
   expect tab.is_visible("No offers on this shelf")
 }
+
+test "a net loss is drawn to the left of zero" {
+  tab = open_tab("/")
+  paste(tab, corner_shop.sales().replace("Beans,80", "Beans,32"), one_offer)
+  expect figures(tab) == "+420 −476 −84 −140" and tab.has_text(css(".summary"), "none of the bump")
+  lane = tab.bounding_boxes(css(".steps .lane"))[0]
+  bars = tab.bounding_boxes(css(".steps .bar"))
+  expect bars.map(bar => ((bar.x - lane.x) * 560.0 / lane.width).round()) == [140.0, 84.0, 0.0, 0.0]
+}
+
+test "sales above the line aren't called borrowed or taken" {
+  tab = open_tab("/")
+  sales = corner_shop.sales().replace("Beans,80", "Beans,110").replace("Pods,40", "Pods,55")
+  paste(tab, sales, one_offer)
+  expect tab.texts(css(".figure"))[1..]
+    == ["Carried on afterward +70", "Gained by neighbors +21", "Net gain +511"]
+  expect tab.has_text(css(".summary"), "all of the bump")
+}
