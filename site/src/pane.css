@@ -1,5 +1,5 @@
 .pane-title { display: flex; gap: 0.5rem; align-items: baseline; padding: 0.6rem 0 0.25rem; white-space: nowrap }
-h3 { margin: 0; font-size: 0.95rem; overflow: hidden; text-overflow: ellipsis }
+h3 { flex: none; max-width: 55%; white-space: nowrap; margin: 0; font-size: 0.95rem; overflow: hidden; text-overflow: ellipsis }
 
 .plot { position: relative; height: var(--plot-height, 6rem); border-top: 1px dotted var(--border); border-bottom: 1px solid var(--muted-foreground) }
 svg { position: absolute; inset: 0; width: 100%; height: 100% }

@@ -21,7 +21,9 @@ pub view Pane(
     <div class="pane-title">
       <h3>{@name}</h3>
       if pointed is some(day) {
-        <span class="readout">{wording.readout(track, day)}</span>
+        <span class="readout">
+          {wording.readout(track, day)}<span class="wide-only">{wording.sources(track, day)}</span>
+        </span>
       } else {
         <span class="axis-top">"{@plot.top.with_commas()} a day"</span>
       }

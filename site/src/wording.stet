@@ -85,7 +85,7 @@ fn has_thin_line(shelf: Shelf, bracket: Bracket) -> Bool {
   false
 }
 
-// What a product sold on a day, and where the expected line came from.
+// What a product sold on a day, and what was expected.
 pub fn readout(track: Track, day: Int) -> Text {
   sales = match track.product.reading(day) {
     :sold(units) => "{units.with_commas()} sold"
@@ -93,9 +93,14 @@ pub fn readout(track: Track, day: Int) -> Text {
     :missing => "no record"
   }
 
-  weekday = "ordinary {days.format(day, "%A")}"
-  expected = track.baseline.expected(day) else return "{sales} · no {weekday} to compare with"
-  sources = track.baseline.comparable_days(day).size.with_noun(weekday, "{weekday}s")
+  expected = track.baseline.expected(day) else return "{sales} · nothing to compare with"
   tenths = (expected + 5) / 10
-  "{sales} · {(tenths / 10).with_commas()}.{tenths % 10} expected from {sources}"
+  "{sales} · {(tenths / 10).with_commas()}.{tenths % 10} expected"
+}
+
+// Goes on from a readout, to say where the expected line came from.
+pub fn sources(track: Track, day: Int) -> Text {
+  weekday = "ordinary {days.format(day, "%A")}"
+  count = track.baseline.comparable_days(day).size
+  if count == 0 { "" } else { " from {count.with_noun(weekday, "{weekday}s")}" }
 }
