@@ -6,6 +6,12 @@ test "an offer takes the sales' spelling and order of dates, and two weeks' afte
   expect read("\n", beans()).is_empty()
 }
 
+test "an aftermath is read, however its heading is spaced or punctuated" {
+  heading = each("AftermathDays", "Aftermath (days)")
+  expect read("ProductName,StartDate,EndDate,{heading}\nBeans,1/2/1970,3/2/1970,28", beans())
+    == [Offer { id: 1, name: "Offer", product: "Beans", first: 31, last: 33, aftermath: 28 }]
+}
+
 test "an offer that makes no sense is refused" {
   (row, fault) = each(
     ("Tea,2026-01-01,2026-01-02", "the sales have no product called “Tea”."),

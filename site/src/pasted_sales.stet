@@ -41,13 +41,14 @@ fn read_rows(sheet: Sheet, date: Int, order: DateOrder?) -> Ledger {
   product = sheet.required_column(product_headings)
   units = sheet.required_column(units_headings)
   shelf = sheet.column(["shelf", "category", "group"])
-  in_stock = sheet.column(["in stock", "stock", "on hand", "available"])
-  out_of_stock = sheet.column(["out of stock", "oos", "stockout"])
+  in_stock = sheet.columns(["in stock", "stock", "on hand", "available"])
+  out_of_stock = sheet.columns(["out of stock", "oos", "stockout"])
 
   var ledger = Ledger {}
   for row in sheet.rows {
     var reading = reading_in(row, units)
-    if has_no_stock(row, in_stock) or answer_in(row, out_of_stock) == true {
+    if in_stock.any(it => has_no_stock(row, it))
+        or out_of_stock.any(it => answer_in(row, it) == true) {
       reading = :out_of_stock(reading.units())
     }
 
@@ -84,7 +85,7 @@ fn reading_in(row: Row, column: Int) -> Reading {
 }
 
 // A stock column may have a count of what's left, or a word.
-fn has_no_stock(row: Row, column: Int?) -> Bool {
+fn has_no_stock(row: Row, column: Int) -> Bool {
   if cells.read_units(row.cell(column)) is some(left) { return left == 0 }
   match row.cell(column).lower_ascii() {
     "in" | "in stock" => false
@@ -93,7 +94,7 @@ fn has_no_stock(row: Row, column: Int?) -> Bool {
   }
 }
 
-fn answer_in(row: Row, column: Int?) -> Bool? {
+fn answer_in(row: Row, column: Int) -> Bool? {
   match row.cell(column).lower_ascii() {
     "" => none
     "yes" | "y" | "true" | "1" => true

@@ -1,3 +1,6 @@
+import ./pasted_offers
+import ./shelves { Shelf }
+
 fn problem_with(text: Str) -> Text {
   _ = read(text) catch problem { return problem.message }
   "none"
@@ -39,6 +42,50 @@ test "there are several ways to say that a product ran out" {
   (heading, cell) = each(("stock", "0"), ("stock", "out"), ("Out-of-stock", "1"), ("OOS", "TRUE"))
   sales = read("date,product,units,{heading}\n2026-01-01,Beans,3,{cell}")
   expect sales.products[0].readings == [:out_of_stock(3)]
+}
+
+// Beans sell 100 a day from 5 January 2026. They run out for the week before their offer, sell 160
+// a day during it, and 80 in the week after.
+fn net_after_a_shortage(stock_heading: Str) -> Int {
+  var text = "date,product,units,{stock_heading}\n"
+  for day in 0..140 {
+    rest = match day / 7 {
+      9 => "0,no"
+      10 => "160,yes"
+      11 => "80,yes"
+      else => "100,yes"
+    }
+
+    text.add("{days.to_date(20_458 + day)},Beans,{rest}\n")
+  }
+
+  sales = read(text)
+  offers = pasted_offers.read("product,start,end,aftermath\nBeans,2026-03-16,2026-03-22,7", sales)
+  shelf = Shelf(default_shelf, sales.products, offers)
+  shelf.measure(shelf.brackets[0]).net
+}
+
+test "a shortage stays out of the line, however its heading is spaced or punctuated" {
+  heading = each("in_stock", "InStock", "In Stock?", "IN.STOCK", "In  stock:", "In\u{a0}stock")
+  expect net_after_a_shortage(heading) == 280
+}
+
+test "a day is out of stock if any stock column says so" {
+  (marks, reading) = each(
+    ("yes,5,yes,no,no", Reading.sold(3)),
+    ("no,5,yes,no,no", Reading.out_of_stock(3)),
+    (",0,yes,no,no", Reading.out_of_stock(3)),
+    ("yes,5,no,no,no", Reading.out_of_stock(3)),
+    ("yes,5,yes,yes,no", Reading.out_of_stock(3)),
+    ("yes,5,yes,no,yes", Reading.out_of_stock(3)),
+  )
+  headings = "date,product,units,in stock,OnHand,InStock,OutOfStock,OOS?"
+  expect read("{headings}\n2026-01-01,Beans,3,{marks}").products[0].readings == [reading]
+}
+
+test "takings aren't mistaken for units" {
+  expect problem_with("date,product,{each("Sales $", "Sales (£)", "Sales %")}\n2026-01-01,Beans,3")
+    == "The first line needs a heading called “units”."
 }
 
 test "a mistake is named, with its line" {

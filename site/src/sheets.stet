@@ -36,11 +36,27 @@ fn Sheet.add(edit self, take row: Row) {
   }
 }
 
-// The column that has one of these headings. An earlier name is preferred to a later one.
-pub fn Sheet.column(self, names: [Str]) -> Int? {
-  plain = @headings.map(heading => heading.lower_ascii().replace("_", " ").replace("-", " "))
-  try names.filter_map(name => plain.find_where(heading => heading == name)).first()
+// A heading's words, in lower case. Signs such as $ and % are kept, since "Sales $" isn't units.
+fn words_of(heading: Str) -> List<Text> {
+  var plain = heading.lower_ascii()
+  for mark in ["_", "-", ".", "?", ":", "(", ")", "\u{a0}"] { plain = plain.replace(mark, " ") }
+  plain.words().map(word => "{word}")
 }
+
+// Every column that has one of these headings, however it's spaced, in the order of the names.
+pub fn Sheet.columns(self, names: [Str]) -> List<Int> {
+  var found = List<Int>()
+  for name in names {
+    for column, heading in @headings {
+      if words_of(heading).join("") == name.replace(" ", "") { found.push(column) }
+    }
+  }
+
+  found
+}
+
+// The column that has one of these headings. An earlier name is preferred to a later one.
+pub fn Sheet.column(self, names: [Str]) -> Int? { try @columns(names).first() }
 
 pub fn Sheet.required_column(self, names: [Str]) -> Int {
   @column(names)
