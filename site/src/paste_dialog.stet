@@ -21,6 +21,12 @@ const offers_example = """
 var sales_text = ""
 var offers_text = ""
 
+// Such a column may have marked shortages or aftermaths, so this stays until it's dismissed.
+fn warn_of_unread(paste: Str, columns: [Text]) {
+  if columns.is_empty() { return }
+  toasts.show("Not read from the {paste}: {columns.join(", ")}.", kind: :warning, duration: 0s)
+}
+
 pub view PasteDialog(on.close) {
   var sales_problem = ""
   var offers_problem = ""
@@ -32,14 +38,17 @@ pub view PasteDialog(on.close) {
       return
     }
 
-    offers = pasted_offers.read(@offers_text, sales) catch problem {
+    calendar = pasted_offers.read(@offers_text, sales) catch problem {
       @offers_problem = problem.message
       return
     }
 
+    offers = calendar.offers
     viewing.open_study(Study { title: "Your sales", products: sales.products, offers })
     products = sales.products.size.with_noun("product", "products")
     toasts.show("Loaded {products} and {offers.size.with_noun("offer", "offers")}.", kind: :success)
+    warn_of_unread("sales", sales.unread)
+    warn_of_unread("offers", calendar.unread)
     on.close()
   }
 
@@ -59,6 +68,7 @@ pub view PasteDialog(on.close) {
       >
         "Needs " <b>"date"</b> ", " <b>"product"</b> " and " <b>"units"</b> ". "
         "Products on one " <b>"shelf"</b> " are neighbors, and without that column they all are. "
+        "Mark a shortage with “no” under " <b>"in stock"</b> ". "
         "A date column and then a column for each product works too, with OOS for out of stock. "
         "A day that's left out counts as unknown, and not as 0."
       </PasteField>

@@ -1,5 +1,5 @@
-import test_tabs { css, open_tab }
-import ./corner_shop { one_offer, open_shop, paste }
+import test_tabs { css, open_tab, wait }
+import ./corner_shop { figures, one_offer, open_shop, paste }
 
 with test_tabs
 
@@ -27,6 +27,27 @@ test "a paste with a mistake changes nothing, and is still there to mend" {
   tab.type("Offer dates", one_offer)
   tab.click("Measure the offers")
   expect tab.is_visible(shop_title)
+}
+
+// The corner shop's sales, with Beans marked "no" under this heading on a Monday when it sold none.
+fn with_shortage(heading: Str) -> Text {
+  corner_shop.sales()
+    .replace("shelf", "shelf,{heading}")
+    .replace("03-09,Beans,100,Coffee", "03-09,Beans,0,Coffee,no")
+}
+
+test "a day that's marked out of stock doesn't move the figures" {
+  tab = open_tab("/")
+  paste(tab, with_shortage("In Stock?"), one_offer)
+  expect figures(tab) == "+420 −140 −84 +196" and not tab.screen().contains("Not read")
+}
+
+test "the columns that weren't read are named, and the warning stays" {
+  tab = open_tab("/")
+  paste(tab, with_shortage("Lager"), one_offer.replace("aftermath", "Slump"))
+  wait(1m)
+  expect tab.is_visible("Not read from the sales: “Lager”.")
+  expect tab.is_visible("Not read from the offers: “Slump”.")
 }
 
 test "a dropped file fills its field, unless it isn't text" {

@@ -4,8 +4,11 @@ import ./offers { Aftermath, Offer, longest_aftermath, usual_aftermath }
 import ./pasted_sales { Sales }
 import ./sheets { Row }
 
-pub fn read(text: Str, sales: Sales) -> List<Offer> {
-  if text.is_blank() { return [] }
+// `unread` names the columns that were passed over.
+pub data Calendar { offers: List<Offer>, unread: List<Text> }
+
+pub fn read(text: Str, sales: Sales) -> Calendar {
+  if text.is_blank() { return Calendar { offers: [], unread: [] } }
   sheet = sheets.read(text)
   product = sheet.required_column(pasted_sales.product_headings)
   start = sheet.required_column(["start", "start date", "first day", "from"])
@@ -29,7 +32,8 @@ pub fn read(text: Str, sales: Sales) -> List<Offer> {
     })
   }
 
-  found
+  used = [name, aftermath].filter_map(it => it) + [product, start, end]
+  Calendar { offers: found, unread: sheet.unread(used) }
 }
 
 // Returns the name as the sales spell it.

@@ -8,12 +8,23 @@ import ./sheets { Problem, Row, Sheet }
 
 pub const product_headings: [Str] = ["product", "product name", "item", "sku"]
 const units_headings: [Str] = ["units", "units sold", "quantity", "qty", "sold", "sales"]
+const in_stock_headings: [Str] = ["in stock", "stock", "on hand", "available"]
+const out_of_stock_headings: [Str] = ["out of stock", "oos", "stockout"]
+
+// Passing over a column that mentions one of these would let days out of stock feed the line.
+// "Stock" alone isn't among them, because of "Stock code" and "Chicken stock".
+const stock_phrases: [Str] = [
+  "in stock", "on hand", "out of stock", "oos", "stockout", "sold out", "stock status",
+  "stock level", "availability",
+]
+
 const default_shelf = "All products"
 
 // A longer run of dates is most likely a mistyped year.
 const most_years = 20
 
-pub data Sales { products: List<Product>, date_order: DateOrder? }
+// `unread` names the columns that were passed over.
+pub data Sales { products: List<Product>, date_order: DateOrder?, unread: List<Text> }
 
 type Entries { name: Text, shelf: Text = "", readings: Map<Day, Reading> = Map() }
 
@@ -28,21 +39,26 @@ pub fn read(text: Str) -> Sales {
 
   date = sheet.required_column(["date", "day"])
   date_order = sheet.date_order(date)
-  ledger = if sheet.column(product_headings) is none and sheet.column(units_headings) is none {
+  if sheet.column(product_headings) is none and sheet.column(units_headings) is none {
     read_columns(sheet, date, date_order)
   } else {
     read_rows(sheet, date, date_order)
   }
-
-  Sales { products: ledger.to_products(), date_order }
 }
 
-fn read_rows(sheet: Sheet, date: Int, order: DateOrder?) -> Ledger {
+fn read_rows(sheet: Sheet, date: Int, order: DateOrder?) -> Sales {
   product = sheet.required_column(product_headings)
   units = sheet.required_column(units_headings)
   shelf = sheet.column(["shelf", "category", "group"])
-  in_stock = sheet.columns(["in stock", "stock", "on hand", "available"])
-  out_of_stock = sheet.columns(["out of stock", "oos", "stockout"])
+  in_stock = sheet.columns(in_stock_headings)
+  out_of_stock = sheet.columns(out_of_stock_headings)
+  var used = in_stock + out_of_stock + [date, product, units]
+  if shelf is some(column) { used.push(column) }
+  for column, heading in sheet.headings {
+    if not used.has(column) and sheet.mentions(column, stock_phrases) {
+      fail unread_stock(heading, "Head it “in stock” or “out of stock”, or leave it out.")
+    }
+  }
 
   var ledger = Ledger {}
   for row in sheet.rows {
@@ -55,23 +71,37 @@ fn read_rows(sheet: Sheet, date: Int, order: DateOrder?) -> Ledger {
     ledger.add(row, row.cell(product), row.cell(shelf), row.day(date, order), reading)
   }
 
-  ledger
+  Sales { products: ledger.to_products(), date_order: order, unread: sheet.unread(used) }
 }
 
-fn read_columns(sheet: Sheet, date: Int, order: DateOrder?) -> Ledger {
+fn read_columns(sheet: Sheet, date: Int, order: DateOrder?) -> Sales {
+  stock = sheet.columns(in_stock_headings) + sheet.columns(out_of_stock_headings)
+  for column, heading in sheet.headings {
+    if stock.has(column) or sheet.mentions(column, stock_phrases) {
+      fail unread_stock(
+        heading,
+        "Write OOS in the product's own column, or rename it if it's a product.",
+      )
+    }
+  }
+
   // As a neighbor, a column of totals would count every unit twice.
-  total = sheet.column(["total", "grand total"])
+  totals = sheet.columns(["total", "grand total"])
   var ledger = Ledger {}
   for row in sheet.rows {
     day = row.day(date, order)
     for column, name in sheet.headings {
-      if column != date and column != total {
+      if column != date and not totals.has(column) {
         ledger.add(row, name, "", day, reading_in(row, column))
       }
     }
   }
 
-  ledger
+  Sales { products: ledger.to_products(), date_order: order, unread: [] }
+}
+
+fn unread_stock(heading: Str, advice: Str) -> Problem {
+  Problem { message: "“{heading}” seems to be about stock, and can't be read as it is. {advice}" }
 }
 
 fn reading_in(row: Row, column: Int) -> Reading {

@@ -60,8 +60,8 @@ fn net_after_a_shortage(stock_heading: Str) -> Int {
   }
 
   sales = read(text)
-  offers = pasted_offers.read("product,start,end,aftermath\nBeans,2026-03-16,2026-03-22,7", sales)
-  shelf = Shelf(default_shelf, sales.products, offers)
+  calendar = pasted_offers.read("product,start,end,aftermath\nBeans,2026-03-16,2026-03-22,7", sales)
+  shelf = Shelf(default_shelf, sales.products, calendar.offers)
   shelf.measure(shelf.brackets[0]).net
 }
 
@@ -81,6 +81,40 @@ test "a day is out of stock if any stock column says so" {
   )
   headings = "date,product,units,in stock,OnHand,InStock,OutOfStock,OOS?"
   expect read("{headings}\n2026-01-01,Beans,3,{marks}").products[0].readings == [reading]
+}
+
+test "a column that's about stock, but can't be read, is refused" {
+  heading = each("In stock (Y/N)", "is_instock", "Stock status", "StockLevel", "Sold out?", "OOS %")
+  expect problem_with("date,product,units,{heading}\n2026-01-01,Beans,3,no")
+    == "“{heading}” seems to be about stock, and can't be read as it is. "
+      + "Head it “in stock” or “out of stock”, or leave it out."
+}
+
+test "among a column for each product, one for stock isn't taken for a neighbor" {
+  heading = each("InStock", "Stock", "OOS", "Beans in stock")
+  expect problem_with("date,Beans,{heading}\n2026-01-01,3,0")
+    == "“{heading}” seems to be about stock, and can't be read as it is. "
+      + "Write OOS in the product's own column, or rename it if it's a product."
+}
+
+test "a product may have stock in its name, and no column of totals is a product" {
+  sales = read("date,Plain stock,Loose tea,Total,Grand total\n2026-01-01,3,4,7,7")
+  expect sales.products.map(it => it.name) == ["Plain stock", "Loose tea"]
+}
+
+test "any other column that's passed over is named, unless it's empty" {
+  sales = read(
+    ",date,item,Stock code,units,Notes,Lager,sales,shelf,oos\n1,2026-01-01,Beans,B7,3,,nein,9,Coffee,no"
+  )
+  expect sales.unread == ["column 1", "“Stock code”", "“Lager”", "“sales”"]
+}
+
+test "a shortage is read, refused or owned up to, whatever its heading" (heading: Text) {
+  quoted = heading.replace(`"`, `""`)
+  sales = read("date,product,\"{quoted}\",units\n2026-01-01,Beans,out,3") catch _ { return }
+  expect sales.products[0].readings == [:out_of_stock(3)]
+    or sales.unread.size == 1
+    or sales.products[0].shelf == "out"
 }
 
 test "takings aren't mistaken for units" {

@@ -63,6 +63,23 @@ pub fn Sheet.required_column(self, names: [Str]) -> Int {
     else fail Problem { message: "The first line needs a heading called “{names[0]}”." }
 }
 
+// Whether a column's heading has one of these phrases among its words.
+pub fn Sheet.mentions(self, column: Int, phrases: [Str]) -> Bool {
+  words = " {words_of(@headings[column]).join(" ")} "
+  phrases.any(phrase => words.contains(" {phrase} ") or words.contains(" {phrase.replace(" ", "")} "))
+}
+
+// Names the columns that have something in them, other than those that were `used`.
+pub fn Sheet.unread(self, used: [Int]) -> List<Text> {
+  var names = List<Text>()
+  for column, heading in @headings {
+    if used.has(column) or @rows.all(row => row.cell(column).is_empty()) { continue }
+    names.push(if heading.is_empty() { "column {column + 1}" } else { "“{heading}”" })
+  }
+
+  names
+}
+
 pub fn Sheet.date_order(self, column: Int) -> DateOrder? {
   for row in @rows {
     if cells.order_shown_by(row.cell(column)) is some(order) { return order }
