@@ -40,7 +40,7 @@ pub fn Baseline.new(product: Product, shelf_offers: [Offer]) -> Baseline {
   Baseline { first: product.first, ordinary }
 }
 
-spec fn is_quiet(offers: [Offer], day: Int) -> Bool {
+pub spec fn is_quiet(offers: [Offer], day: Int) -> Bool {
   every offer in offers { day < offer.first or day > offer.last + offer.aftermath }
 }
 
@@ -76,6 +76,7 @@ fn Baseline.nearest(self, day: Int, step: Int) -> List<Int> {
 pub fn Baseline.expected(self, day: Int) -> Hundredths? {
   claim (result is none) == @comparable_days(day).is_empty()
   spec sources = @comparable_days(day).filter_map(other => @ordinary_sales(other))
+  claim if result is some(average) { average >= 0 }
   claim if result is some(average) {
     2 * (average * sources.size - 100 * sources.sum(units => Int(units))).abs() <= sources.size
   }

@@ -20,4 +20,9 @@ pub fn Reading.units(self) -> Units {
 
 pub fn Product.span(self) -> Span { Span { first: @first, last: @first + @readings.size - 1 } }
 
-pub fn Product.reading(self, day: Int) -> Reading { @readings.get(day - @first) else :missing }
+pub fn Product.reading(self, day: Int) -> Reading {
+  claim result
+    == if @first <= day < @first + @readings.size { @readings[day - @first] } else { :missing }
+
+  @readings.get(day - @first) else :missing
+}

@@ -66,7 +66,9 @@ pub fn Sheet.required_column(self, names: [Str]) -> Int {
 // Whether a column's heading has one of these phrases among its words.
 pub fn Sheet.mentions(self, column: Int, phrases: [Str]) -> Bool {
   words = " {words_of(@headings[column]).join(" ")} "
-  phrases.any(phrase => words.contains(" {phrase} ") or words.contains(" {phrase.replace(" ", "")} "))
+  phrases.any(
+    phrase => words.contains(" {phrase} ") or words.contains(" {phrase.replace(" ", "")} ")
+  )
 }
 
 // Names the columns that have something in them, other than those that were `used`.

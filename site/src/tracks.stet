@@ -1,5 +1,5 @@
 // A track is one product's sales, set against its expected line.
-import ./baseline { Baseline, Hundredths }
+import ./baseline { Baseline, Hundredths, is_quiet }
 import ./days { Span }
 import ./offers { Offer }
 import ./products { Product, Units }
@@ -13,6 +13,7 @@ pub type Track {
 
 pub fn Track.new(product: Product, shelf_offers: [Offer]) -> Track {
   claim result.product == product and result.baseline == Baseline(product, shelf_offers)
+  claim result.offers == shelf_offers.filter(offer => offer.product == product.name)
 
   baseline = Baseline(product, shelf_offers)
   daily_variance = baseline.daily_variance()
@@ -28,11 +29,34 @@ pub type Omission = out_of_stock | missing | own_offer | no_line
 
 pub type Standing = counted(sold: Units, expected: Hundredths) | omitted(Omission)
 
+spec fn Standing.units_sold(self) -> Int {
+  if self is :counted(sold, _) { sold } else { 0 }
+}
+
+spec fn Standing.hundredths_expected(self) -> Int {
+  if self is :counted(_, expected) { expected } else { 0 }
+}
+
+spec fn Standing.omission(self) -> Omission? {
+  if self is :omitted(reason) { reason } else { none }
+}
+
 // The drawings and the totals both go by this, so what's shaded is what's counted.
 pub fn Track.standing(self, day: Int, role: Role) -> Standing {
   // An empty shelf is never blamed on an offer.
   claim if result is :counted(sold, _) { @product.reading(day) == :sold(sold) }
   claim if result is :counted(_, expected) { @baseline.expected(day) == expected }
+  claim if result is :counted(_, _) and role == :neighbor { is_quiet(@offers, day) }
+
+  // A day is only left out for a reason that's true of it, so every other day is counted.
+  claim if result is :omitted(reason) {
+    match reason {
+      :out_of_stock => @product.reading(day) is :out_of_stock(_)
+      :missing => @product.reading(day) == :missing
+      :own_offer => role == :neighbor and not is_quiet(@offers, day)
+      :no_line => @baseline.expected(day) is none
+    }
+  }
 
   sold = match @product.reading(day) {
     :sold(units) => units
@@ -54,8 +78,27 @@ pub data Tally { days: Int, sold: Int, expected: Int, omissions: List<Omission> 
 
 pub fn Tally.surplus(self) -> Int { @sold - @expected }
 
+// The standing of each day from `first`, up to but not including `end`. A proof's numbers have no
+// limit, and nothing is recorded on a day that doesn't fit in an Int.
+spec fn Track.standings(self, first: Int, end: Int, role: Role) -> [Standing] {
+  range_list(first, end).map(day => {
+    if Int.min_value() <= day <= Int.max_value() {
+      @standing(day, role)
+    } else {
+      Standing.omitted(:missing)
+    }
+  })
+}
+
 pub fn Track.tally(self, span: Span, role: Role) -> Tally {
   claim result.days + result.omissions.size == span.size()
+  spec standings = @standings(span.first, span.last + 1, role)
+  claim result.days == standings.count(it => it is :counted(_, _))
+  claim result.omissions == standings.filter_map(it => it.omission())
+  claim result.sold == standings.sum(it => it.units_sold())
+
+  // The days' expected sales are added up first, and then rounded to the nearest unit.
+  claim -50 < 100 * result.expected - standings.sum(it => it.hundredths_expected()) <= 50
 
   var days = 0, sold = 0, hundredths = 0, omissions = List<Omission>()
   for day in span.first..=span.last {
