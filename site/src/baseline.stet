@@ -45,22 +45,52 @@ pub spec fn is_quiet(offers: [Offer], day: Int) -> Bool {
 }
 
 // What was sold on a day, or none if the day wasn't ordinary.
-pub fn Baseline.ordinary_sales(self, day: Int) -> Units? { try @ordinary.get(day - @first) }
+pub fn Baseline.ordinary_sales(self, day: Int) -> Units? {
+  claim result
+    == if @first <= day < @first + @ordinary.size { @ordinary[day - @first] } else { none }
+
+  try @ordinary.get(day - @first)
+}
 
 // The days that feed the expected line on `day`, earliest first. A day never feeds itself.
 pub fn Baseline.comparable_days(self, day: Int) -> List<Int> {
   claim every other in result { @is_comparable(other, day) }
+  claim every i in 1..result.size { result[i - 1] < result[i] }
+  claim result.count(it => it < day) <= 4 and result.count(it => it > day) <= 4
+
+  // A day that could be compared is only passed over for four on its side that are nearer.
+  claim every other: Int {
+    if @is_comparable(other, day) and not result.has(other) {
+      result.count(it => other < it < day or day < it < other) == 4
+    }
+  }
 
   @nearest(day, -7).reversed() + @nearest(day, 7)
 }
 
 spec fn Baseline.is_comparable(self, other: Int, day: Int) -> Bool {
-  @ordinary_sales(other) is not none and (other - day) % 7 == 0 and 7 <= (other - day).abs() <= 91
+  @first <= other < @first + @ordinary.size
+    and @ordinary[other - @first] is not none
+    and (other - day) % 7 == 0
+    and 7 <= (other - day).abs() <= 91
+}
+
+// Whether a search that moves by `step` reaches one day before another.
+spec fn comes_before(one: Int, other: Int, step: Int) -> Bool {
+  if step > 0 { one < other } else { one > other }
 }
 
 fn Baseline.nearest(self, day: Int, step: Int) -> List<Int> {
   require step == 7 or step == -7
   claim every other in result { @is_comparable(other, day) }
+  claim result.size <= 4
+  claim every other in result { comes_before(day, other, step) }
+  claim every i in 1..result.size { comes_before(result[i - 1], result[i], step) }
+  claim every other: Int {
+    if @is_comparable(other, day) and comes_before(day, other, step) and not result.has(other) {
+      result.size == 4 and every nearer in result { comes_before(nearer, other, step) }
+    }
+  }
 
   var found = List<Int>()
   for weeks in 1..=weeks_searched {
