@@ -4,10 +4,15 @@ import ./offers { Offer }
 
 pub type Promotion { pub readonly offers: List<Offer>, pub readonly span: Span }
   claim @offers.size > 0
+  claim @offers[0].first == @span.first and any offer in @offers { offer.last == @span.last }
   // Its span has all of its offers' days, and no others.
   claim every offer in @offers { @span.first <= offer.first and offer.last <= @span.last }
   claim every day in @span.first..=@span.last {
     any offer in @offers { offer.span().has(day) }
+  }
+  // It can't be split in two without cutting an offer, so offers that only touch stay apart.
+  claim every day in @span.first..@span.last {
+    any offer in @offers { offer.first <= day < offer.last }
   }
 
 fn Promotion.new(offer: Offer) -> Promotion { Promotion { offers: [offer], span: offer.span() } }
@@ -22,6 +27,14 @@ fn Promotion.add(edit self, offer: Offer) {
 // Groups one product's offers, earliest first.
 pub fn group(offers: [Offer]) -> List<Promotion> {
   claim is_permutation(result.flat_map(promotion => promotion.offers), offers)
+  claim every offer in offers {
+    any promotion in result { promotion.offers.has(offer) }
+  }
+
+  claim every promotion in result {
+    every offer in promotion.offers { offers.has(offer) }
+  }
+
   claim are_in_order(result)
 
   sorted = offers.sorted_by(offer => offer.first)
@@ -74,25 +87,67 @@ pub fn Promotion.has_offer(self, id: Int) -> Bool { @offers.any(offer => offer.i
 pub data Bracket { promotion: Promotion, aftermath_days: Int, room: Int }
 
 pub fn Bracket.span(self) -> Span {
+  claim result.first == @promotion.span.first
+    and result.last - @promotion.span.last == @aftermath_days
+
   Span { first: @promotion.span.first, last: @promotion.span.last + @aftermath_days }
 }
 
-pub fn Bracket.aftermath(self) -> Span { Span { ..@span(), first: @promotion.span.last + 1 } }
+pub fn Bracket.aftermath(self) -> Span {
+  // No day of the bracket is in both the bump and the dip, or in neither.
+  claim result.first == @promotion.span.last + 1 and result.last == @span().last
+
+  Span { ..@span(), first: @promotion.span.last + 1 }
+}
 
 // Whether the aftermath that was asked for doesn't fit.
-pub fn Bracket.is_cut_short(self) -> Bool { @promotion.wanted_aftermath() > @aftermath_days }
+pub fn Bracket.is_cut_short(self) -> Bool {
+  claim result == any offer in @promotion.offers {
+    offer.last + offer.aftermath > @promotion.span.last + @aftermath_days
+  }
+
+  @promotion.wanted_aftermath() > @aftermath_days
+}
 
 fn Promotion.wanted_aftermath(self) -> Int {
   claim result >= 0
+  claim every offer in @offers { offer.last + offer.aftermath <= @span.last + result }
+  claim any offer in @offers { offer.last + offer.aftermath == @span.last + result }
 
   var days = 0
-  for offer in @offers { days = max(days, offer.reach().last - @span.last) }
+  for offer in @offers {
+    invariant days == 0 or any it in @offers { it.last + it.aftermath == @span.last + days }
+
+    days = max(days, offer.reach().last - @span.last)
+  }
+
   days
+}
+
+// A bracket ends where the last of its offers' aftermaths does, unless it runs out of room first.
+pub spec fn Bracket.has_its_aftermath(self) -> Bool {
+  end = @promotion.span.last + @aftermath_days
+  is_long_enough = every offer in @promotion.offers { offer.last + offer.aftermath <= end }
+  0 <= @aftermath_days <= @room
+    and (is_long_enough or @aftermath_days == @room)
+    and any offer in @promotion.offers { end <= offer.last + offer.aftermath }
+}
+
+// A bracket has room up to the last record, or the eve of the product's next offer if that's
+// sooner.
+pub spec fn Bracket.has_its_room(self, offers: [Offer], last_record: Int) -> Bool {
+  last = @promotion.span.last
+  limit = last + @room
+  last <= limit <= max(last, last_record)
+    and (every offer in offers { not (last < offer.first <= limit) })
+    and (limit >= last_record or any offer in offers { offer.first == limit + 1 })
 }
 
 // Brackets one product's offers, given the last day of its records.
 pub fn brackets(offers: [Offer], last_record: Int) -> List<Bracket> {
   claim result.map(bracket => bracket.promotion) == group(offers)
+  claim every bracket in result { bracket.has_its_aftermath() }
+  claim every bracket in result { bracket.has_its_room(offers, last_record) }
 
   // No day of a product's sales is in two of its brackets.
   claim every later in 0..result.size {
