@@ -73,6 +73,15 @@ pub proof fn overlapping_offers_stay_together(offers: [Offer]) {
   }
 }
 
+// Its offers are from `offers`, and it has each of those that overlaps one of them.
+pub spec fn Promotion.is_whole_among(self, offers: [Offer]) -> Bool {
+  every one in @offers {
+    offers.has(one) and every other in offers {
+      if one.first <= other.last and other.first <= one.last { @offers.has(other) }
+    }
+  }
+}
+
 // A promotion goes by the id of its earliest offer.
 pub fn Promotion.id(self) -> Int { @offers[0].id }
 
@@ -80,7 +89,11 @@ pub fn Promotion.product(self) -> Str { @offers[0].product }
 
 pub fn Promotion.title(self) -> Text { @offers.map(offer => offer.name).join(" + ") }
 
-pub fn Promotion.has_offer(self, id: Int) -> Bool { @offers.any(offer => offer.id == id) }
+pub fn Promotion.has_offer(self, id: Int) -> Bool {
+  claim result == any offer in @offers { offer.id == id }
+
+  @offers.any(offer => offer.id == id)
+}
 
 // The days over which a promotion is measured: its own, and then `aftermath_days` more. That can't
 // be stretched past `room`, where the product's next offer starts or its records end.
@@ -143,9 +156,21 @@ pub spec fn Bracket.has_its_room(self, offers: [Offer], last_record: Int) -> Boo
     and (limit >= last_record or any offer in offers { offer.first == limit + 1 })
 }
 
+// They're on different products, or share no day.
+pub spec fn Bracket.is_apart_from(self, other: Bracket) -> Bool {
+  @promotion.offers[0].product != other.promotion.offers[0].product
+    or @promotion.span.last + @aftermath_days < other.promotion.span.first
+    or other.promotion.span.last + other.aftermath_days < @promotion.span.first
+}
+
 // Brackets one product's offers, given the last day of its records.
 pub fn brackets(offers: [Offer], last_record: Int) -> List<Bracket> {
   claim result.map(bracket => bracket.promotion) == group(offers)
+  claim every offer in offers {
+    any bracket in result { bracket.promotion.offers.has(offer) }
+  }
+
+  claim every bracket in result { bracket.promotion.is_whole_among(offers) }
   claim every bracket in result { bracket.has_its_aftermath() }
   claim every bracket in result { bracket.has_its_room(offers, last_record) }
 
@@ -160,6 +185,10 @@ pub fn brackets(offers: [Offer], last_record: Int) -> List<Bracket> {
     var limit = last_record
     if promotions.get(i + 1) is some(next) { limit = min(limit, next.span.first - 1) }
     room = max(limit - promotion.span.last, 0)
-    Bracket { promotion, aftermath_days: min(promotion.wanted_aftermath(), room), room }
+    bracket = Bracket { promotion, aftermath_days: min(promotion.wanted_aftermath(), room), room }
+    prove if i + 1 < promotions.size { offers.has(promotions[i + 1].offers[0]) }
+    prove every offer in offers { offer.first <= promotion.span.last or offer.first > limit }
+    prove bracket.has_its_room(offers, last_record)
+    bracket
   })
 }

@@ -10,6 +10,7 @@ pub type Track {
   pub readonly baseline: Baseline,
   pub readonly daily_variance: F64?,
 }
+  claim every offer in @offers { offer.product == @product.name }
 
 pub fn Track.new(product: Product, shelf_offers: [Offer]) -> Track {
   claim result.product == product and result.baseline == Baseline(product, shelf_offers)
