@@ -44,7 +44,7 @@ pub view PasteDialog(on.close) {
     }
 
     offers = calendar.offers
-    viewing.open_study(Study { title: "Your sales", products: sales.products, offers })
+    viewing.open_study(Study("Your sales", sales.products, offers))
     products = sales.products.size.with_noun("product", "products")
     toasts.show("Loaded {products} and {offers.size.with_noun("offer", "offers")}.", kind: :success)
     warn_of_unread("sales", sales.unread)

@@ -8,6 +8,12 @@ import ./sheets { Row }
 pub data Calendar { offers: List<Offer>, unread: List<Text> }
 
 pub fn read(text: Str, sales: Sales) -> Calendar {
+  claim if succeeds {
+    every i, offer in result.offers {
+      offer.id == i + 1 and any product in sales.products { product.name == offer.product }
+    }
+  }
+
   if text.is_blank() { return Calendar { offers: [], unread: [] } }
   sheet = sheets.read(text)
   product = sheet.required_column(pasted_sales.product_headings)

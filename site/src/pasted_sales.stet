@@ -24,12 +24,18 @@ const default_shelf = "All products"
 const most_years = 20
 
 // `unread` names the columns that were passed over.
-pub data Sales { products: List<Product>, date_order: DateOrder?, unread: List<Text> }
+pub type Sales {
+  pub readonly products: List<Product>,
+  pub readonly date_order: DateOrder?,
+  pub readonly unread: List<Text>,
+}
+  claim @products.all_distinct(product => product.name)
 
 type Entries { name: Text, shelf: Text = "", readings: Map<Day, Reading> = Map() }
 
 // Products are keyed so that capitals and spacing don't make two of one.
 type Ledger { products: Map<Text, Entries> = Map() }
+  claim every key, entries in @products { key == unicode.name_key(entries.name) }
 
 pub fn read(text: Str) -> Sales {
   sheet = sheets.read(text)

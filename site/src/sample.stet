@@ -133,22 +133,19 @@ fn demand_with_offers() -> List<List<F64>> {
 
 pub fn years() -> Study {
   demand = demand_with_offers()
+  products = Item.all.map(item => sell(item, demand[Int(item)]))
   var offers = List<Offer>()
   for i, (item, deal, date, length) in calendar {
     first = day_of(date)
     offers.push(Offer {
       id: i + 1,
       name: deal.title,
-      product: item.title,
+      product: products[Int(item)].name,
       first,
       last: first + length - 1,
       aftermath: deal.slump,
     })
   }
 
-  Study {
-    title: "Sample years",
-    products: Item.all.map(item => sell(item, demand[Int(item)])),
-    offers,
-  }
+  Study("Sample years", products, offers)
 }

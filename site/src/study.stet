@@ -5,8 +5,44 @@ import ./offers { Aftermath, Offer }
 import ./products { Product }
 import ./promotions { Promotion }
 
-pub data Study { title: Text, products: List<Product>, offers: List<Offer> } where products.size > 0
+pub type Study {
+  pub readonly title: Text,
+  pub readonly products: List<Product>,
+  pub readonly offers: List<Offer>,
+} where products.size > 0
+  // The page finds a product by its name, and an offer by its id.
+  // allow(slow-guard): it runs once as a study is loaded, and a browser only stores a few megabytes.
+  claim have_distinct_names(@products) and have_distinct_ids(@offers)
+  // An offer on any other product would be on no shelf, and never be reported.
+  // allow(slow-guard): building one shelf makes as many comparisons.
+  claim every offer in @offers {
+    any product in @products { product.name == offer.product }
+  }
+
 pub Study is Json
+
+spec fn have_distinct_names(products: [Product]) -> Bool {
+  every later in 0..products.size {
+    every earlier in 0..later { products[earlier].name != products[later].name }
+  }
+}
+
+spec fn have_distinct_ids(offers: [Offer]) -> Bool {
+  every later in 0..offers.size {
+    every earlier in 0..later { offers[earlier].id != offers[later].id }
+  }
+}
+
+pub fn Study.new(title: Str, take products: List<Product>, take offers: List<Offer>) -> Study {
+  proved require have_distinct_names(products) and have_distinct_ids(offers)
+  proved require every offer in offers {
+    any it in products { it.name == offer.product }
+  }
+
+  claim result.products == old products and result.offers == old offers
+
+  Study { title, products, offers }
+}
 
 // From the first day that's recorded to the last.
 pub fn Study.span(self) -> Span {
@@ -23,10 +59,19 @@ pub fn Study.shelf_of(self, product: Str) -> Text? {
   (try @products.first_where(it => it.name == product)).shelf
 }
 
-pub fn Study.unused_id(self) -> Int { (@offers.map(offer => offer.id).max() else 0) + 1 }
+pub fn Study.unused_id(self) -> Int {
+  claim every offer in @offers { offer.id != result }
+
+  (@offers.map(offer => offer.id).max() else 0) + 1
+}
 
 // Adds an offer, or replaces the one that has its id.
 pub fn Study.put_offer(edit self, offer: Offer) {
+  require @products.any(product => product.name == offer.product)
+  claim @products == old @products and @offers.has(offer)
+  claim every other in old @offers { other.id == offer.id or @offers.has(other) }
+  claim every other in @offers { other == offer or (old @offers).has(other) }
+
   if @offers.find_where(it => it.id == offer.id) is some(at) {
     @offers[at] = offer
   } else {
@@ -34,10 +79,21 @@ pub fn Study.put_offer(edit self, offer: Offer) {
   }
 }
 
+pub fn Study.remove_offer(edit self, id: Int) {
+  claim @products == old @products and @offers == (old @offers).filter(offer => offer.id != id)
+
+  @offers.retain(offer => offer.id != id)
+}
+
+pub fn Study.stretch(edit self, promotion: Promotion, aftermath: Aftermath) {
+  @offers = stretched(@offers, promotion, aftermath)
+}
+
 // Gives each of a promotion's offers an aftermath of this length.
 pub fn stretched(offers: [Offer], promotion: Promotion, aftermath: Aftermath) -> List<Offer> {
   // No stretch of a bracket can turn an offer day into an ordinary one.
   claim result.map(it => (it.product, it.span())) == offers.map(it => (it.product, it.span()))
+  claim result.map(it => it.id) == offers.map(it => it.id)
 
   offers.map(offer => if promotion.has_offer(offer.id) {
     Offer { ..offer, aftermath }

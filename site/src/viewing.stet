@@ -80,8 +80,9 @@ pub fn choose(chosen: Bracket) {
 
 pub fn stretch(chosen: Bracket, aftermath: Aftermath) {
   choose(chosen)
-  offers = study.stretched(workspace.study.offers, chosen.promotion, aftermath)
-  workspace.commit(Study { ..workspace.study, offers })
+  var next = copy workspace.study
+  next.stretch(chosen.promotion, aftermath)
+  workspace.commit(next)
 
   // A week to spare leaves the handle somewhere to be dragged next.
   end = chosen.promotion.span.last + aftermath

@@ -27,7 +27,9 @@ pub fn put_offer(offer: Offer) {
 }
 
 pub fn remove_offer(id: Int) {
-  commit(Study { ..@study, offers: @study.offers.filter(offer => offer.id != id) })
+  var next = copy @study
+  next.remove_offer(id)
+  commit(next)
 }
 
 pub fn step_back() {

@@ -1,0 +1,23 @@
+import ./fixtures { offer_on, steady }
+
+fn coffee() -> Study {
+  products = [steady("Beans", 100), steady("Pods", 50)]
+  Study("Shop", products, [offer_on("Beans", 10, 12, id: 7), offer_on("Pods", 10, 12, id: 2)])
+}
+
+test "a new offer replaces none, even after a removal, and a changed one replaces only itself" {
+  var study = coffee()
+  study.put_offer(offer_on("Beans", 40, 41, id: study.unused_id()))
+  study.remove_offer(2)
+  study.put_offer(offer_on("Pods", 50, 51, id: study.unused_id()))
+  study.put_offer(offer_on("Pods", 60, 61, id: 8))
+  expect study.offers.map(it => (it.id, it.first)) == [(7, 10), (8, 60), (9, 50)]
+}
+
+test "a saved study is only read if its offers and products can be told apart and matched up" {
+  saved = json.encode(coffee())
+  expect json.try_decode<Study>(saved) == coffee()
+  (sound, damaged) =
+    each((`"id":2`, `"id":7`), ("Pods", "Beans"), (`"product":"Pods"`, `"product":"Tea"`))
+  expect json.try_decode<Study>(saved.replace(sound, damaged)) is none
+}
