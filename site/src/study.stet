@@ -86,6 +86,14 @@ pub fn Study.remove_offer(edit self, id: Int) {
 }
 
 pub fn Study.stretch(edit self, promotion: Promotion, aftermath: Aftermath) {
+  // What's saved is what a drag previews.
+  claim @products == old @products and @offers == stretched(old @offers, promotion, aftermath)
+
+  // Stretching one of the study's promotions never changes an offer that's in another.
+  claim if every own in promotion.offers { (old @offers).has(own) } {
+    every i, offer in old @offers { promotion.offers.has(offer) or @offers[i] == offer }
+  }
+
   @offers = stretched(@offers, promotion, aftermath)
 }
 
@@ -93,7 +101,11 @@ pub fn Study.stretch(edit self, promotion: Promotion, aftermath: Aftermath) {
 pub fn stretched(offers: [Offer], promotion: Promotion, aftermath: Aftermath) -> List<Offer> {
   // No stretch of a bracket can turn an offer day into an ordinary one.
   claim result.map(it => (it.product, it.span())) == offers.map(it => (it.product, it.span()))
-  claim result.map(it => it.id) == offers.map(it => it.id)
+  claim every i, offer in offers {
+    is_stretched = any own in promotion.offers { own.id == offer.id }
+    result[i]
+      == Offer { ..offer, aftermath: if is_stretched { aftermath } else { offer.aftermath } }
+  }
 
   offers.map(offer => if promotion.has_offer(offer.id) {
     Offer { ..offer, aftermath }

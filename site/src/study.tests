@@ -14,6 +14,14 @@ test "a new offer replaces none, even after a removal, and a changed one replace
   expect study.offers.map(it => (it.id, it.first)) == [(7, 10), (8, 60), (9, 50)]
 }
 
+test "a stretch sets the aftermath of each overlapping offer, and of no other" {
+  var study = coffee()
+  study.put_offer(offer_on("Beans", 12, 15, 30, id: 3))
+  study.put_offer(offer_on("Beans", 60, 61, 9, id: 4))
+  study.stretch(promotions.group(study.offers.filter(it => it.product == "Beans"))[0], 2)
+  expect study.offers.map(it => (it.id, it.aftermath)) == [(7, 2), (2, 7), (3, 2), (4, 9)]
+}
+
 test "a saved study is only read if its offers and products can be told apart and matched up" {
   saved = json.encode(coffee())
   expect json.try_decode<Study>(saved) == coffee()
