@@ -4,6 +4,7 @@ import fields
 import time
 import ./days { Span }
 import ./impact { Impact, Verdict }
+import ./offers { Offer }
 import ./promotions { Bracket }
 import ./shelves { Shelf }
 import ./study { Study }
@@ -35,6 +36,18 @@ pub data Finding {
 pub Finding is fields.Fields
 
 fn Finding.new(shelf: Str, bracket: Bracket, impact: Impact) -> Finding {
+  claim if result.figures is some(it) {
+    impact.during.days != 0
+      and it.bump == impact.bump
+      and it.later == -impact.dip
+      and it.net == impact.net
+  } else {
+    impact.during.days == 0
+  }
+
+  claim result.product == bracket.promotion.offers[0].product
+  claim result.span() == bracket.promotion.span
+
   promotion = bracket.promotion
   figures = Figures {
     bump: impact.bump,
@@ -58,14 +71,71 @@ fn Finding.new(shelf: Str, bracket: Bracket, impact: Impact) -> Finding {
 
 pub fn Finding.span(self) -> Span { Span { first: @start.day_number(), last: @end.day_number() } }
 
+spec fn Finding.covers(self, offer: Offer) -> Bool {
+  @product == offer.product and @span().first <= offer.first and offer.last <= @span().last
+}
+
+spec fn Finding.is_on(self, shelf: Str, study: Study) -> Bool {
+  any product in study.products { product.name == @product and product.shelf == shelf }
+}
+
+spec fn are_apart(rows: [Finding]) -> Bool {
+  every i, one in rows {
+    every j, other in rows {
+      i == j
+        or one.product != other.product
+        or one.span().last < other.span().first
+        or other.span().last < one.span().first
+    }
+  }
+}
+
 pub fn all(study: Study) -> List<Finding> {
+  // Each offer is in a row, and no two of a product's rows share a day. So offers that overlap are
+  // in the same row.
+  claim every offer in study.offers {
+    any row in result { row.covers(offer) }
+  }
+
+  claim are_apart(result)
+
+  names = study.shelf_names()
   var found = List<Finding>()
-  for name in study.shelf_names() {
-    shelf = Shelf(name, study.products, study.offers)
-    for bracket in shelf.brackets { found.push(Finding(name, bracket, shelf.measure(bracket))) }
+  for at, name in names {
+    invariant every product in study.products {
+      every offer in study.offers {
+        if names[..at].has(product.shelf) and offer.product == product.name {
+          any row in found { row.covers(offer) }
+        }
+      }
+    }
+
+    invariant every row in found {
+      any done in names[..at] { row.is_on(done, study) }
+    }
+
+    invariant are_apart(found)
+
+    found += on_shelf(name, study)
   }
 
   found
+}
+
+fn on_shelf(name: Str, study: Study) -> List<Finding> {
+  claim every product in study.products {
+    every offer in study.offers {
+      if product.shelf == name and offer.product == product.name {
+        any row in result { row.covers(offer) }
+      }
+    }
+  }
+
+  claim every row in result { row.is_on(name, study) }
+  claim are_apart(result)
+
+  shelf = Shelf(name, study.products, study.offers)
+  shelf.brackets.map(bracket => Finding(name, bracket, shelf.measure(bracket)))
 }
 
 pub fn to_csv(findings: [Finding]) -> Text {

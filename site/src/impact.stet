@@ -86,6 +86,17 @@ pub fn Impact.verdict(self) -> Verdict {
     @noise is some(limit) and @net > limit and 2 * @net >= @bump > 0
   }
 
+  claim if @during.days != 0
+      and @noise is some(limit)
+      and @net > limit >= 0
+      and 2 * @net >= @bump > 0 {
+    result == :real_gain
+  }
+
+  // The page hides the figures of a promotion that's unmeasured.
+  claim (result == :unmeasured) == (@during.days == 0)
+  claim if result == :net_loss { @noise is some(limit) and @net < -limit }
+  claim if result == :no_bump { @bump <= 0 }
   claim if result == :mostly_borrowed { 2 * @dip > @bump }
   claim if result == :mostly_taken { 2 * @neighbor_loss > @bump }
 

@@ -74,4 +74,8 @@ test "a small gain among jumpy sales is too close to call" {
 
   // A day's variance is 40² / 2, so the noise is 2 × √(800 × (14 × 1.25 + 7 × (1.05² − 1))).
   expect impact.net == 35 and impact.noise == 241 and impact.verdict() == :too_close
+
+  // Nor is so small a bump called borrowed, when a dip takes most of it.
+  set_sales(edit beans, 77, 83, 96)
+  expect measure([beans], [week_ten]).verdict() == :too_close
 }

@@ -52,6 +52,9 @@ pub fn Study.span(self) -> Span {
 }
 
 pub fn Study.shelf_names(self) -> List<Text> {
+  claim every product in @products { result.has(product.shelf) }
+  claim result.all_distinct(name => name)
+
   Map.of(@products, product => (product.shelf, true)).keys()
 }
 
