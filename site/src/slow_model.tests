@@ -1,0 +1,135 @@
+// A slow, plain model of the README's rules, which goes a day at a time. It takes only types from
+// the page's code. If it called any of that code, a slip there would be in both.
+import ./offers { Offer }
+import ./products { Product, Reading }
+import ./tracks { Omission, Tally }
+
+pub data Shop { products: List<Product>, offers: List<Offer> }
+
+// All that's reported about one promotion.
+pub data Report {
+  product: Text,
+  offer_ids: List<Int>,
+  first: Int,
+  last: Int,
+  aftermath: Int,
+  room: Int,
+  during: Tally,
+  after: Tally,
+  neighbors: List<(Text, Tally)>,
+  bump: Int,
+  dip: Int,
+  neighbor_loss: Int,
+  net: Int,
+}
+
+fn reading_on(product: Product, day: Int) -> Reading {
+  at = day - product.first
+  if 0 <= at < product.readings.size { product.readings[at] } else { :missing }
+}
+
+fn reaches(offer: Offer, day: Int) -> Bool { offer.first <= day <= offer.last + offer.aftermath }
+
+fn Shop.is_disturbed(self, product: Product, day: Int) -> Bool {
+  @offers.any(offer => reaches(offer, day) and offer.product == product.name)
+}
+
+// In hundredths of a unit.
+pub fn Shop.expected(self, product: Product, day: Int) -> Int? {
+  var before = List<Int>(), after = List<Int>()
+  for other in day - 91..=day + 91 by 7 {
+    :sold(units) = reading_on(product, other) else continue
+    if @products.any(it => it.shelf == product.shelf and @is_disturbed(it, other)) { continue }
+    if other < day { before.insert(0, units) }
+    if other > day { after.push(units) }
+  }
+
+  used = before[..min(4, before.size)] + after[..min(4, after.size)]
+  if used.is_empty() { return none }
+  (F64(used.sum()) * 100.0 / F64(used.size)).round().to_int()
+}
+
+fn Shop.tally(self, product: Product, first: Int, last: Int, is_neighbor: Bool = false) -> Tally {
+  var counted = List<(Int, Int)>(), omissions = List<Omission>()
+  for day in first..=last {
+    match reading_on(product, day) {
+      :missing => omissions.push(:missing)
+      :out_of_stock(_) => omissions.push(:out_of_stock)
+      :sold(_) if is_neighbor and @is_disturbed(product, day) => omissions.push(:own_offer)
+      :sold(units) => match @expected(product, day) {
+        some(line) => counted.push((units, line))
+        none => omissions.push(:no_line)
+      }
+    }
+  }
+
+  expected = (F64(counted.sum(it => it.1)) / 100.0).round().to_int() else panic("it's finite")
+  Tally { days: counted.size, sold: counted.sum(it => it.0), expected, omissions }
+}
+
+fn share_a_day(a: Offer, b: Offer) -> Bool {
+  a.product == b.product and a.first <= b.last and b.first <= a.last
+}
+
+// An offer, those that overlap it, those that overlap them, and so on.
+fn Shop.tangled_with(self, offer: Offer) -> List<Offer> {
+  var found: List<Offer> = [offer]
+  loop {
+    wider = @offers.filter(other => found.any(it => share_a_day(it, other)))
+    if wider.size == found.size { return found }
+    found = wider
+  }
+}
+
+// How many days in a row, from `start` on, pass the test.
+fn run_length(start: Int, passes: fn(Int) -> Bool) -> Int {
+  var length = 0
+  while passes(start + length) { length += 1 }
+  length
+}
+
+fn Shop.report(self, product: Product, together: [Offer]) -> Report {
+  first = together.map(it => it.first).sorted()[0]
+  last = together.map(it => it.last).sorted().reversed()[0]
+  room = run_length(last + 1, day => {
+    day < product.first + product.readings.size
+      and not @offers.any(it => it.product == product.name and it.first <= day <= it.last)
+  })
+  aftermath = min(run_length(last + 1, day => together.any(it => reaches(it, day))), room)
+
+  during = @tally(product, first, last)
+  after = @tally(product, last + 1, last + aftermath)
+  neighbors: List<(Text, Tally)> = @products
+    .filter(it => it.shelf == product.shelf and it.name != product.name)
+    .map(it => (it.name, @tally(it, first, last + aftermath, is_neighbor: true)))
+
+  Report {
+    product: product.name,
+    offer_ids: together.map(it => it.id).sorted(),
+    first,
+    last,
+    aftermath,
+    room,
+    during,
+    after,
+    neighbors,
+    bump: during.sold - during.expected,
+    dip: after.expected - after.sold,
+    neighbor_loss: neighbors.sum(it => it.1.expected - it.1.sold),
+    net: (neighbors.map(it => it.1) + [during, after]).sum(it => it.sold - it.expected),
+  }
+}
+
+// Every promotion, in order of product and then of date.
+pub fn Shop.reports(self) -> List<Report> {
+  var reports = List<Report>()
+  for product in @products {
+    for offer in @offers {
+      if offer.product == product.name and not reports.any(it => it.offer_ids.has(offer.id)) {
+        reports.push(@report(product, @tangled_with(offer)))
+      }
+    }
+  }
+
+  reports.sorted_by(it => (it.product[..], it.first))
+}
