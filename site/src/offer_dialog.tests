@@ -19,6 +19,21 @@ test "an offer is only added once its form makes sense" {
   expect figures(tab) == "+420 −140 −84 +196" and tab.count(css("dialog")) == 0
 }
 
+test "an offer that's added over another is reported with it, until it's removed" {
+  tab = open_shop()
+  tab.click("Add an offer")
+  tab.type("Name", "Coupon")
+  tab.type("First day", "2026-03-14")
+  tab.type("Last day", "2026-03-16")
+  tab.click("Save")
+  expect tab.texts(css(".result h2")) == ["Coupon + Double points"]
+  expect tab.texts(css(".ranking .row-link")) == ["Coupon + Double points"]
+  expect figures(tab) == "+420 −140 −84 +196"
+  tab.click("Change Coupon, 14 – 16 Mar 2026")
+  tab.click("Remove")
+  expect tab.texts(css(".ranking .row-link")) == ["Double points"]
+}
+
 test "a sweep over days that have no offer starts one, and Cancel drops it" {
   tab = open_shop()
   sweep(tab, "Pods", -14.0, -8.0)

@@ -31,3 +31,13 @@ test "the line breaks on a day that has nothing to be compared with" {
   plot = Plot(Track(steady("Beans", 5, days: 9), []), Span { first: 0, last: 8 }, none)
   expect plot.path(:expected) == "M0 5h1V5h1M7 5h1V5h1"
 }
+
+test "a neighbor's day that isn't counted isn't shaded" {
+  var pods = steady("Pods", 50)
+  set_sales(edit pods, 70, 73, 40)
+  pods.readings[71] = :out_of_stock(3)
+  offers = [offer_on("Beans", 70, 73, 0), offer_on("Pods", 72, 72, 1, id: 2)]
+  bracket = promotions.brackets(offers[..1], 139)[0]
+  plot = Plot(Track(pods, offers), Span { first: 70, last: 74 }, bracket)
+  expect plot.path(:loss) == "M0.5 50V40" and plot.path(:offset) == ""
+}
