@@ -114,6 +114,7 @@ pub fn all(study: Study) -> List<Finding> {
       any done in names[..at] { row.is_on(done, study) }
     }
 
+    // A product is on just one shelf, so the next shelf's rows can't clash with these.
     invariant are_apart(found)
 
     found += on_shelf(name, study)

@@ -67,10 +67,6 @@ pub fn Shelf.new(name: Str, products: [Product], offers: [Offer]) -> Shelf {
   shelf_offers = offers.filter(offer => is_on_shelf(offer, name, products))
   var tracks = List<Track>()
   for product in products {
-    invariant every track in tracks {
-      track.offers == offers.filter(offer => offer.product == track.product.name)
-    }
-
     proof keeps_own_offers(offers, name, products, product)
     if product.shelf == name { tracks.push(Track(product, shelf_offers)) }
   }

@@ -95,6 +95,7 @@ fn Shop.report(self, product: Product, together: [Offer]) -> Report {
     day < product.first + product.readings.size
       and not @offers.any(it => it.product == product.name and it.first <= day <= it.last)
   })
+
   aftermath = min(run_length(last + 1, day => together.any(it => reaches(it, day))), room)
 
   during = @tally(product, first, last)
