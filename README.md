@@ -22,23 +22,45 @@ table, which can be downloaded.
 
 ## The rules
 
-**Offer days, their aftermath and days out of stock never feed the expected line.** It's proved that
-a day's expected sales are the average of other days of the same weekday, within thirteen weeks,
-when the product was in stock and none of its shelf's offers was running or in its aftermath. It's
-also proved that rewriting the sales of those excluded days can't move the line. Matching offers to
-a shelf, and picking the nearest four days on each side, are only tested.
+**Offer days, their aftermath and days out of stock never feed the expected line.** It's proved that:
+- A day is ordinary exactly when the product has a record of sales in stock, and none of its shelf's
+  offers is running or in its aftermath. No day in any of the shelf's brackets is.
+- A day's expected sales are the average of the nearest ordinary days of the same weekday: four on
+  each side, or as many as there are within thirteen weeks. It has no line only if there are none.
+- Rewriting the sales of offer days, aftermaths and days out of stock can't move the line.
 
-**The net gain is the bump less the later dip and the neighbors' losses.** That's proved, in whole
-units. So is that it equals what the shelf sold beyond what was expected on the days counted, that
-every neighbor is measured, and that a day out of stock isn't one to count. Adding up the days is
-only tested, by hand and against a slow model.
+The proof starts from the study. That a paste's marks of stock get into it is only tested.
 
-**Overlapping offers on one product are reported together.** It's proved that each of a product's
-offers is in exactly one promotion, that two that share a day are in the same one, and that no day
-is in two of the product's brackets. Collecting each product's offers is only tested.
+**The net gain is the bump less the later dip and the neighbors' losses.** It's proved that:
+- That holds in whole units, and the net is what the shelf sold beyond what was expected on the days
+  counted.
+- The bump is taken over the offer's days, the dip over the rest of the bracket, and every neighbor
+  over all of it. Each total is the sum of its counted days, with the expected sales rounded once.
+- A day is counted unless it's out of stock, has no record, has no line, or is a neighbor's in its
+  own offer or aftermath. Those never are, and the reason that's given is true.
+- A bracket ends with the last of its offers' aftermaths, unless the product's next offer or the end
+  of its records comes first.
+- A stretch sets the aftermath of each of that promotion's offers, and changes no other offer, no
+  date and no sales.
 
-The proofs cover calls that return. Reading pastes, saving, the gestures, the "give or take" and all
-that's drawn are only tested. One test plants known effects in the sample, and finds them again.
+Turning a drag or a key into a number of days is only tested, and so is that the bracket then comes
+out that long.
+
+**Overlapping offers on one product are reported together.** It's proved that:
+- A shelf has all of its products and no others, and each of their offers is in exactly one bracket.
+- Two offers on a product that share a day are in the same bracket, offers that aren't linked by
+  overlaps are in different ones, and no day is in two of a product's brackets.
+- Each offer falls within exactly one of its product's rows in the table.
+- No paste or change gives two products one name or two offers one id, or leaves an offer without a
+  product. Those proofs rely on that. The form's product is checked on every save, and a saved study
+  is checked as it's loaded. One that fails gives way to the sample.
+
+That a row has its own bracket's figures, and that the page shows the chosen bracket, are only tested.
+
+The proofs cover calls that return. Reading pastes, saving, the gestures, the "give or take", the
+download and all that's drawn are only tested. A slow model that shares no code with the page works
+out every line, bracket, total and row again, for random shops with three shelves and forty weeks or
+more, and again after a stretch. One test plants known effects in the sample, and finds them again.
 
 ## Where the brief was silent
 
@@ -52,11 +74,17 @@ that's drawn are only tested. One test plants known effects in the sample, and f
 - Sales above the line in an aftermath, or for a neighbor, add to the gain.
 - Two products on offer at once can each be charged with a third's loss. The result warns of it, and
   the table has no grand total.
+- A heading's capitals, spaces and punctuation don't matter, so `InStock` and `In Stock?` are read.
+  If there are several stock columns, a day is out of stock when any of them says so.
+- A paste is refused if a column seems to be about stock but can't be read, such as `Stock status`,
+  or a stock column beside a column for each product. In that layout every other column is a product,
+  apart from totals. Elsewhere, a warning names each column whose cells weren't read.
 
 ## The code
 
-It's in site/src. The rules are in `baseline`, `promotions`, `tracks`, `impact` and `shelves`, the
-state is in `workspace` and `viewing`, and the views start at `app`.
+It's in site/src. The rules are in `baseline`, `promotions`, `tracks`, `impact`, `shelves`, `study`
+and `findings`, the state is in `workspace` and `viewing`, and the views start at `app`. The slow
+model is slow_model.tests, and proofs/found has the proofs that took a long search.
 
 It uses Stet's look, data table, tabs, dialogs, toasts, tooltips, range slider, uploads and icons. It
 leaves out extra/panes, since the bracket has to run unbroken through panes that don't need resizing,
