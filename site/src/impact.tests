@@ -79,3 +79,23 @@ test "a small gain among jumpy sales is too close to call" {
   set_sales(edit beans, 77, 83, 96)
   expect measure([beans], [week_ten]).verdict() == :too_close
 }
+
+// In these two, the shelf sells 150 on every single day.
+test "what a neighbor sells while the promoted product is out of stock isn't a gain" {
+  var products = coffee(110, 0, 40)
+  for day in 77..=83 { products[0].readings[day] = :out_of_stock(0) }
+  set_sales(edit products[1], 77, 83, 150)
+  expect figures(measure(products, [week_ten])) == (70, 0, 70, 0)
+}
+
+test "a bump that a neighbor's shortage could explain isn't called a real gain" {
+  var products = coffee(150, 100, 0)
+  for day in 70..=76 { products[1].readings[day] = :out_of_stock(0) }
+  expect measure(products, [week_ten]).verdict() == :too_close
+}
+
+test "one day's bump isn't charged with a week of the neighbors' losses" {
+  var products = coffee(130, 100, 40)
+  for day in 71..=76 { products[0].readings[day] = :missing }
+  expect figures(measure(products, [week_ten])) == (30, 0, 10, 20)
+}
