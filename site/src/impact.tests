@@ -1,3 +1,4 @@
+import random
 import ./fixtures { offer_on, set_sales, steady }
 import ./offers { Offer }
 import ./products { Product, Units }
@@ -98,4 +99,34 @@ test "one day's bump isn't charged with a week of the neighbors' losses" {
   var products = coffee(130, 100, 40)
   for day in 71..=76 { products[0].readings[day] = :missing }
   expect figures(measure(products, [week_ten])) == (30, 0, 10, 20)
+}
+
+// Three products that sell 300 a day between them. In weeks ten and eleven, shoppers switch brands
+// at random, and `short` sometimes runs out.
+fn only_switching(seed: Int, short: Int) -> List<Product> {
+  var rng = random.new(seed)
+  var products = ["Beans", "Pods", "Decaf"].map(name => steady(name, 100))
+  for day in 70..=83 {
+    (beans, pods) = (rng.below(151), rng.below(151))
+    for i, units in [beans, pods, 300 - beans - pods] {
+      has_run_out = i == short and units < 100 and rng.below(2) == 0
+      products[i].readings[day] = if has_run_out { :out_of_stock(units) } else { :sold(units) }
+    }
+  }
+
+  products
+}
+
+test "shoppers who only switch brands are never a real gain, whatever runs out" (seed: u32) {
+  impact = measure(only_switching(seed, each(0..3)), [offer_on("Beans", 70, each(71, 76), 14)])
+  expect impact.verdict() != :real_gain
+}
+
+test "switching nets nothing, whichever of the promoted product's days are left out" (
+  seed: u32,
+  gaps: List<u8>,
+) {
+  var products = only_switching(seed, 0)
+  for gap in gaps { products[0].readings[gap % 140] = :missing }
+  expect measure(products, [week_ten]).net == 0
 }
