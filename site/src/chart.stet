@@ -80,9 +80,9 @@ pub view Chart() {
       if not @drawn.has(track.product.name) { continue }
       <Pane
         class.promoted={viewing.saved_bracket?.promotion.product() == track.product.name}
+        shelf={viewing.shelf}
         track={track}
         shown={viewing.shown}
-        brackets={viewing.shelf.brackets}
         measured={viewing.bracket}
         pointed={@pointed}
         on.pointerdown={@pressed = :pane(track.product.name)}

@@ -66,6 +66,7 @@ fn report_of(bracket: Bracket, impact: Impact) -> Report {
     dip: impact.dip,
     neighbor_loss: impact.neighbor_loss,
     net: impact.net,
+    displaced: impact.displaced,
   }
 }
 

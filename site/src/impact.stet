@@ -17,36 +17,41 @@ pub type Impact {
   // Roughly how far everyday ups and downs could move the net gain, if there are days enough to
   // tell.
   pub readonly noise: Int?,
+  // What neighbors failed to sell for want of stock. Their shoppers may have bought something else
+  // on the shelf, which would pass for a gain.
+  pub readonly displaced: Int,
 }
   claim @net == @bump - @dip - @neighbor_loss
   claim @bump == @during.sold - @during.expected and @dip == @after.expected - @after.sold
   claim @neighbor_loss == @neighbors.sum(it => it.tally.expected - it.tally.sold)
-  // An offer is only credited with units that the shelf as a whole sold beyond what was expected.
+  claim @displaced >= 0
+  // An offer is only credited with what was sold beyond the line on the days that were counted.
   claim @during.sold + @after.sold + @neighbors.sum(it => it.tally.sold)
     == @net + @during.expected + @after.expected + @neighbors.sum(it => it.tally.expected)
 
 // Neighbors are measured over the whole bracket, since a shopper who switches brands and stocks up
 // stays away from the old brand afterward too.
 pub fn Impact.new(bracket: Bracket, promoted: Track, shelf: [Track]) -> Impact {
-  claim result.during == promoted.tally(bracket.promotion.span, :promoted)
-  claim result.after == promoted.tally(bracket.aftermath(), :promoted)
+  claim result.during == promoted.tally(bracket.promotion.span, promoted)
+  claim result.after == promoted.tally(bracket.aftermath(), promoted)
   claim every track in shelf {
     track.product.name == promoted.product.name or any neighbor in result.neighbors {
       neighbor.name == track.product.name
-        and neighbor.tally == track.tally(bracket.span(), :neighbor)
+        and neighbor.tally == track.tally(bracket.span(), promoted)
     }
   }
 
   claim result.neighbors.size == shelf.count(track => track.product.name != promoted.product.name)
 
-  during = promoted.tally(bracket.promotion.span, :promoted)
-  after = promoted.tally(bracket.aftermath(), :promoted)
+  during = promoted.tally(bracket.promotion.span, promoted)
+  after = promoted.tally(bracket.aftermath(), promoted)
   var neighbors = List<Neighbor>()
-  var neighbor_variance = 0.0
+  var neighbor_variance = 0.0, unmet = 0
   for track in shelf {
     if track.product.name == promoted.product.name { continue }
-    tally = track.tally(bracket.span(), :neighbor)
+    tally = track.tally(bracket.span(), promoted)
     neighbor_variance += (track.daily_variance else 0.0) * noisy_days(tally.days)
+    unmet += track.unmet_demand(bracket.span(), promoted)
     neighbors.push(Neighbor { name: track.product.name, tally })
   }
 
@@ -54,7 +59,17 @@ pub fn Impact.new(bracket: Bracket, promoted: Track, shelf: [Track]) -> Impact {
   neighbor_loss = neighbors.sum(it => it.tally.expected - it.tally.sold)
   net = bump - dip - neighbor_loss
   noise = noise_of(promoted, during, after, neighbor_variance)
-  Impact { during, after, neighbors, bump, dip, neighbor_loss, net, noise }
+  Impact {
+    during,
+    after,
+    neighbors,
+    bump,
+    dip,
+    neighbor_loss,
+    net,
+    noise,
+    displaced: unmet.ceil_div(100),
+  }
 }
 
 // Two standard deviations of the net gain.
@@ -83,12 +98,12 @@ pub table Verdict | label: Str          | tone: Literal {
 
 pub fn Impact.verdict(self) -> Verdict {
   claim if result == :real_gain {
-    @noise is some(limit) and @net > limit and 2 * @net >= @bump > 0
+    @noise is some(limit) and @net > limit + @displaced and 2 * @net >= @bump > 0
   }
 
   claim if @during.days != 0
       and @noise is some(limit)
-      and @net > limit >= 0
+      and @net - @displaced > limit >= 0
       and 2 * @net >= @bump > 0 {
     result == :real_gain
   }
@@ -105,7 +120,7 @@ pub fn Impact.verdict(self) -> Verdict {
   noise = @noise else return :too_close
   if @net < -noise { return :net_loss }
   if 2 * @net >= @bump {
-    return if @net > noise { :real_gain } else { :too_close }
+    return if @net - @displaced > noise { :real_gain } else { :too_close }
   }
 
   if @bump <= noise { return :too_close }

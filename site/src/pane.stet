@@ -2,19 +2,13 @@ import ./days { Span }
 import ./frame
 import ./plot { Layer, Plot }
 import ./promotions { Bracket }
+import ./shelves { Shelf }
 import ./tracks { Track }
 import ./wording
 
-// One product's sales. `brackets` are all of the shelf's, and `measured` is the one to shade.
-pub view Pane(
-  track: Track,
-  shown: Span,
-  brackets: [Bracket],
-  measured: Bracket?,
-  pointed: Int?,
-  ...div,
-) {
-  live plot = Plot(track, shown, measured)
+// One product's sales. `measured` is the one of the shelf's brackets to shade.
+pub view Pane(shelf: Shelf, track: Track, shown: Span, measured: Bracket?, pointed: Int?, ...div) {
+  live plot = Plot(shelf, track, shown, measured)
   live name = track.product.name
 
   <div class="pane" role="group" aria-label={@name} ...>
@@ -29,7 +23,7 @@ pub view Pane(
       }
     </div>
     <div class="plot">
-      for bracket in brackets key bracket.promotion.id() {
+      for bracket in shelf.brackets key bracket.promotion.id() {
         if bracket.promotion.product() != @name { continue }
         <Band class="offer-days" shown={shown} span={bracket.promotion.span}/>
         <Band class="aftermath-days" shown={shown} span={bracket.aftermath()}/>

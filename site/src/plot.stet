@@ -2,7 +2,8 @@
 import ./baseline { Hundredths }
 import ./days { Span }
 import ./promotions { Bracket }
-import ./tracks { Role, Track }
+import ./shelves { Shelf }
+import ./tracks { Track }
 
 pub table Layer | css_class: Literal {
   ordinary      | "ordinary"
@@ -23,13 +24,13 @@ pub type Plot { pub readonly top: Int, paths: List<Text> }
 
 pub fn Plot.path(self, layer: Layer) -> Str { @paths[Int(layer)] }
 
-pub fn Plot.new(track: Track, frame: Span, bracket: Bracket?) -> Plot {
+pub fn Plot.new(shelf: Shelf, track: Track, frame: Span, bracket: Bracket?) -> Plot {
   var plot = Plot { top: axis_top(track, frame), paths: Layer.all.map(_ => "") }
   for day in frame.first..=frame.last {
     x = day - frame.first
     plot.add_sales(track, day, x)
     if bracket is some(measured) and measured.span().has(day) {
-      plot.add_shading(track, measured, day, x)
+      plot.add_shading(track, shelf.promoted(measured), measured, day, x)
     } else {
       plot.add_faint_shading(track, day, x)
     }
@@ -55,21 +56,23 @@ fn Plot.add_sales(edit self, track: Track, day: Int, x: Int) {
   if reading is :out_of_stock(_) { @add_column(:out_of_stock, x, 0, @top * 100) }
 }
 
-fn Plot.add_shading(edit self, track: Track, bracket: Bracket, day: Int, x: Int) {
-  role: Role = if track.product.name == bracket.promotion.product() { :promoted } else { :neighbor }
-  :counted(sold, expected) = track.standing(day, role) else return
+fn Plot.add_shading(edit self, track: Track, promoted: Track, bracket: Bracket, day: Int, x: Int) {
+  role: Role = if track.is_neighbor_of(promoted) { :neighbor } else { :promoted }
+  :counted(sold, expected) = track.standing(day, promoted) else return
   layer = shade(role, bracket.promotion.span.has(day), sold * 100 > expected)
   @add_column(layer, x, expected, sold * 100)
 }
 
 fn Plot.add_faint_shading(edit self, track: Track, day: Int, x: Int) {
   if not track.offers.any(offer => offer.reach().has(day)) { return }
-  :counted(sold, expected) = track.standing(day, :promoted) else return
+  :counted(sold, expected) = track.standing(day, track) else return
   is_offer_day = track.offers.any(offer => offer.span().has(day))
   layer = shade(:promoted, is_offer_day, sold * 100 > expected)
   if layer == :bump { @add_column(:other_bump, x, expected, sold * 100) }
   if layer == :dip { @add_column(:other_dip, x, expected, sold * 100) }
 }
+
+type Role = promoted | neighbor
 
 table shade(role: Role, is_offer_day: Bool, is_above_line: Bool) -> Layer {
   :promoted | true  | true  => :bump

@@ -56,8 +56,19 @@ test "days that aren't counted are owned up to" {
   expect figures(tab) == "+420 −120 −64 +236"
   expect tab.texts(css(".caveats li")) == [
     "Not counted: 1 day when Beans was out of stock.",
+    "The neighbors are only counted on the days that Beans is.",
     "Not counted: 2 days when Pods had its own offer or aftermath.",
     "Another offer on this shelf reaches into these days, so their effects are mixed.",
+  ]
+}
+
+test "a gain that a neighbor's shortage could explain is too close to call, and says why" {
+  tab = open_tab("/")
+  paste(tab, corner_shop.sales().replace("Pods,40", "Pods,OOS"), one_offer)
+  expect tab.texts(css(".headline > *"))[..2] == ["+266", "Too close to call"]
+  expect tab.texts(css(".caveats li")) == [
+    "Not counted: 7 days when Pods was out of stock.",
+    "Shoppers who found a neighbor out of stock may have added up to 350 units to the net.",
   ]
 }
 

@@ -21,6 +21,7 @@ pub data Report {
   dip: Int,
   neighbor_loss: Int,
   net: Int,
+  displaced: Int,
 }
 
 fn reading_on(product: Product, day: Int) -> Reading {
@@ -49,7 +50,12 @@ pub fn Shop.expected(self, product: Product, day: Int) -> Int? {
   (F64(used.sum()) * 100.0 / F64(used.size)).round().to_int()
 }
 
-fn Shop.tally(self, product: Product, first: Int, last: Int, is_neighbor: Bool = false) -> Tally {
+fn Shop.counts(self, promoted: Product, day: Int) -> Bool {
+  reading_on(promoted, day) is :sold(_) and @expected(promoted, day) is not none
+}
+
+fn Shop.tally(self, product: Product, first: Int, last: Int, promoted: Product) -> Tally {
+  is_neighbor = product.name != promoted.name
   var counted = List<(Int, Int)>(), omissions = List<Omission>()
   for day in first..=last {
     match reading_on(product, day) {
@@ -57,6 +63,7 @@ fn Shop.tally(self, product: Product, first: Int, last: Int, is_neighbor: Bool =
       :out_of_stock(_) => omissions.push(:out_of_stock)
       :sold(_) if is_neighbor and @is_disturbed(product, day) => omissions.push(:own_offer)
       :sold(units) => match @expected(product, day) {
+        some(_) if not @counts(promoted, day) => omissions.push(:promoted_left_out)
         some(line) => counted.push((units, line))
         none => omissions.push(:no_line)
       }
@@ -65,6 +72,23 @@ fn Shop.tally(self, product: Product, first: Int, last: Int, is_neighbor: Bool =
 
   expected = (F64(counted.sum(it => it.1)) / 100.0).round().to_int() else panic("it's finite")
   Tally { days: counted.size, sold: counted.sum(it => it.0), expected, omissions }
+}
+
+fn Shop.displaced(self, promoted: Product, first: Int, last: Int) -> Int {
+  var hundredths = 0
+  for day in first..=last {
+    for other in @products {
+      if other.shelf == promoted.shelf
+          and reading_on(other, day) is :out_of_stock(units)
+          and @counts(promoted, day)
+          and @expected(other, day) is some(line)
+          and line > units * 100 {
+        hundredths += line - units * 100
+      }
+    }
+  }
+
+  (hundredths + 99) / 100
 }
 
 fn share_a_day(a: Offer, b: Offer) -> Bool {
@@ -98,11 +122,11 @@ fn Shop.report(self, product: Product, together: [Offer]) -> Report {
 
   aftermath = min(run_length(last + 1, day => together.any(it => reaches(it, day))), room)
 
-  during = @tally(product, first, last)
-  after = @tally(product, last + 1, last + aftermath)
+  during = @tally(product, first, last, product)
+  after = @tally(product, last + 1, last + aftermath, product)
   neighbors: List<(Text, Tally)> = @products
     .filter(it => it.shelf == product.shelf and it.name != product.name)
-    .map(it => (it.name, @tally(it, first, last + aftermath, is_neighbor: true)))
+    .map(it => (it.name, @tally(it, first, last + aftermath, product)))
 
   Report {
     product: product.name,
@@ -118,6 +142,7 @@ fn Shop.report(self, product: Product, together: [Offer]) -> Report {
     dip: after.expected - after.sold,
     neighbor_loss: neighbors.sum(it => it.1.expected - it.1.sold),
     net: (neighbors.map(it => it.1) + [during, after]).sum(it => it.sold - it.expected),
+    displaced: @displaced(product, first, last + aftermath),
   }
 }
 

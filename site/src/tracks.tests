@@ -7,14 +7,14 @@ test "a tally adds up the days that count, and says why each other day doesn't" 
   pods.readings[3] = :missing
   track = Track(pods, [offer_on("Beans", 0, 1, 0), offer_on("Pods", 4, 4, 0)])
   span = Span { first: 0, last: 5 }
-  expect track.tally(span, :neighbor) == Tally {
+  expect track.tally(span, Track(steady("Beans", 100), [])) == Tally {
     days: 2,
     sold: 80,
     expected: 100,
     omissions: [:out_of_stock, :missing, :own_offer, :no_line],
   }
 
-  expect track.tally(span, :promoted)
+  expect track.tally(span, track)
     == Tally { days: 3, sold: 130, expected: 150, omissions: [:out_of_stock, :missing, :no_line] }
 }
 
@@ -24,6 +24,6 @@ test "a slow seller's fractions add up before they're rounded" {
   track = Track(saffron, [])
 
   // A quarter of a unit is expected on each day of the first week.
-  expect track.tally(Span { first: 0, last: 4 }, :promoted).expected == 1
-  expect track.tally(Span { first: 0, last: 5 }, :promoted).expected == 2
+  expect track.tally(Span { first: 0, last: 4 }, track).expected == 1
+  expect track.tally(Span { first: 0, last: 5 }, track).expected == 2
 }

@@ -31,7 +31,17 @@ pub fn summary(impact: Impact) -> Text {
 pub fn caveats(shelf: Shelf, bracket: Bracket, impact: Impact) -> List<Text> {
   var notes =
     left_out(bracket.promotion.product(), impact.during.omissions + impact.after.omissions)
+  if impact.neighbors.any(it => it.tally.omissions.has(:promoted_left_out)) {
+    notes.push("The neighbors are only counted on the days that {bracket.promotion.product()} is.")
+  }
+
   for neighbor in impact.neighbors { notes += left_out(neighbor.name, neighbor.tally.omissions) }
+  if impact.displaced > 0 {
+    units = impact.displaced.with_noun("unit", "units")
+    notes.push(
+      "Shoppers who found a neighbor out of stock may have added up to {units} to the net."
+    )
+  }
 
   if bracket.is_cut_short() {
     is_at_end = bracket.span().last >= shelf.promoted(bracket).product.span().last
@@ -54,19 +64,21 @@ fn left_out(product: Str, omissions: [Omission]) -> List<Text> {
   var notes = List<Text>()
   for omission in Omission.all {
     count = omissions.count(it => it == omission)
-    if count > 0 {
-      notes.push("Not counted: {day_count(count)} when {product} {reason(omission)}.")
+    if count > 0 and reason(omission) is some(why) {
+      notes.push("Not counted: {day_count(count)} when {product} {why}.")
     }
   }
 
   notes
 }
 
-table reason(omission: Omission) -> Str {
-  :out_of_stock => "was out of stock"
-  :missing      => "has no record"
-  :own_offer    => "had its own offer or aftermath"
-  :no_line      => "has no ordinary day to be compared with"
+table reason(omission: Omission) -> Str? {
+  :out_of_stock      => "was out of stock"
+  :missing           => "has no record"
+  :own_offer         => "had its own offer or aftermath"
+  :no_line           => "has no ordinary day to be compared with"
+  // That's said once, for all of the neighbors.
+  :promoted_left_out => none
 }
 
 fn is_crowded(shelf: Shelf, bracket: Bracket) -> Bool {
