@@ -42,6 +42,13 @@ test "a day that's marked out of stock doesn't move the figures" {
   expect figures(tab) == "+420 −140 −84 +196" and not tab.screen().contains("Not read")
 }
 
+test "a neighbor whose shelf is typed without a capital still counts" {
+  tab = open_tab("/")
+  sales = corner_shop.sales().replace("50,Coffee", "50,coffee").replace("40,Coffee", "40,coffee")
+  paste(tab, sales, one_offer)
+  expect figures(tab) == "+420 −140 −84 +196"
+}
+
 test "the columns that weren't read are named, and the warning stays" {
   tab = open_tab("/")
   paste(tab, with_shortage("Lager"), one_offer.replace("aftermath", "Slump"))
