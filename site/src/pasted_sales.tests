@@ -38,6 +38,34 @@ test "a spreadsheet may have a column for each product" {
   expect sales.products[1].readings == [:out_of_stock(0), :sold(6)]
 }
 
+type Capitals = kept | lower | upper
+type Gap = single | double | no_break
+type Typing { capitals: Capitals, gap: Gap }
+
+fn Typing.of(self, name: Str) -> Text {
+  spaced = name.replace(" ", [" ", "  ", "\u{a0}"][Int(@gap)])
+  match @capitals {
+    :kept => spaced
+    :lower => unicode.lower(spaced)
+    :upper => unicode.upper(spaced)
+  }
+}
+
+test "capitals and spacing never make two of a product or a shelf" (ways: [Typing; 4]) {
+  sales = read("""
+    date,product,units,shelf
+    2026-01-01,Café Noir,1,Hot Drinks
+    2026-01-02,{ways[0].of("Café Noir")},2,{ways[1].of("Hot Drinks")}
+    2026-01-02,Cafe Noir,3,{ways[2].of("Hot Drinks")}
+    2026-01-02,Cola,4,Cold Drinks
+    """)
+  expect sales.products.map(it => "{it.name}: {it.shelf}")
+    == ["Café Noir: Hot Drinks", "Cafe Noir: Hot Drinks", "Cola: Cold Drinks"]
+  expect sales.products[0].readings == [:sold(1), :sold(2)]
+  dates = "product,start,end\n{ways[3].of("Café Noir")},2026-01-01,2026-01-01"
+  expect pasted_offers.read(dates, sales).offers[0].product == "Café Noir"
+}
+
 test "there are several ways to say that a product ran out" {
   (heading, cell) = each(("stock", "0"), ("stock", "out"), ("Out-of-stock", "1"), ("OOS", "TRUE"))
   sales = read("date,product,units,{heading}\n2026-01-01,Beans,3,{cell}")
