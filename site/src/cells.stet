@@ -1,5 +1,6 @@
-// Reads dates and counts as spreadsheets write them.
+// Reads dates, counts and names as spreadsheets write them.
 import time
+import unicode
 import ./days { Day }
 import ./products { Units }
 
@@ -43,3 +44,6 @@ pub fn read_units(cell: Str) -> Units? {
 
   Units.of(try whole.replace(",", "").to_int())
 }
+
+// Two names have the same key if they differ only in capitals or spacing.
+pub fn name_key(cell: Str) -> Text { unicode.name_key(unicode.words(cell).join(" ")) }

@@ -1,5 +1,5 @@
 // Reads offer dates, with a row for each offer.
-import unicode
+import ./cells
 import ./offers { Aftermath, Offer, longest_aftermath, usual_aftermath }
 import ./pasted_sales { Sales }
 import ./sheets { Row }
@@ -44,8 +44,8 @@ pub fn read(text: Str, sales: Sales) -> Calendar {
 
 // Returns the name as the sales spell it.
 fn product_in(row: Row, column: Int, sales: Sales) -> Text {
-  key = unicode.name_key(row.cell(column))
-  product = sales.products.first_where(it => unicode.name_key(it.name) == key)
+  key = cells.name_key(row.cell(column))
+  product = sales.products.first_where(it => cells.name_key(it.name) == key)
     else fail row.problem("the sales have no product called “{row.cell(column)}”.")
   product.name
 }

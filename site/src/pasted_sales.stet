@@ -1,6 +1,5 @@
 // Reads daily sales, which have either a row for each product and day, or a column for each
 // product.
-import unicode
 import ./cells { DateOrder }
 import ./days { Day }
 import ./products { Product, Reading }
@@ -33,9 +32,9 @@ pub type Sales {
 
 type Entries { name: Text, shelf: Text = "", readings: Map<Day, Reading> = Map() }
 
-// Products are keyed so that capitals and spacing don't make two of one.
-type Ledger { products: Map<Text, Entries> = Map() }
-  claim every key, entries in @products { key == unicode.name_key(entries.name) }
+// Products and shelves are found by their names' keys, and keep their first spelling.
+type Ledger { products: Map<Text, Entries> = Map(), shelves: Map<Text, Text> = Map() }
+  claim every key, entries in @products { key == cells.name_key(entries.name) }
 
 pub fn read(text: Str) -> Sales {
   sheet = sheets.read(text)
@@ -141,15 +140,17 @@ fn answer_in(row: Row, column: Int) -> Bool? {
 
 fn Ledger.add(edit self, row: Row, name: Str, shelf: Str, day: Day, reading: Reading) {
   if name.is_empty() { fail row.problem("a product has no name.") }
-  edit entries = @products.get_or_insert(unicode.name_key(name), Entries { name })
+  edit entries = @products.get_or_insert(cells.name_key(name), Entries { name })
   if entries.readings.has(day) {
     fail row.problem("{name} already has sales for {days.format(day)}.")
   }
 
   entries.readings[day] = reading
 
-  if entries.shelf.is_empty() { entries.shelf = shelf }
-  if not shelf.is_empty() and shelf != entries.shelf {
+  if shelf.is_empty() or shelf == entries.shelf { return }
+  spelling = @shelves.get_or_insert(cells.name_key(shelf), shelf)
+  if entries.shelf.is_empty() { entries.shelf = spelling }
+  if spelling != entries.shelf {
     fail row.problem("{name} is already on the shelf “{entries.shelf}”.")
   }
 }

@@ -1,3 +1,4 @@
+import unicode
 import ./pasted_offers
 import ./shelves { Shelf }
 
