@@ -131,6 +131,17 @@ test "a product may have stock in its name, and no column of totals is a product
   expect sales.products.map(it => it.name) == ["Plain stock", "Loose tea"]
 }
 
+test "totals and week numbers aren't neighbors, in either layout" {
+  sales = read(
+    each(
+      "date,Beans,Pods,Total units\n2026-01-01,3,4,7",
+      "date,Week,Beans,Pods\n2026-01-01,1,3,4",
+      "date,product,units\n2026-01-01,Beans,3\n2026-01-01,Pods,4\n2026-01-01,Total,7",
+    )
+  )
+  expect sales.products.map(it => it.name) == ["Beans", "Pods"]
+}
+
 test "any other column that's passed over is named, unless it's empty" {
   sales = read(
     ",date,item,Stock code,units,Notes,Lager,sales,shelf,oos\n1,2026-01-01,Beans,B7,3,,nein,9,Coffee,no"
