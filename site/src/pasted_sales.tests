@@ -1,3 +1,4 @@
+import random
 import unicode
 import ./pasted_offers
 import ./shelves { Shelf }
@@ -140,6 +141,44 @@ test "totals and week numbers aren't neighbors, in either layout" {
     )
   )
   expect sales.products.map(it => it.name) == ["Beans", "Pods"]
+}
+
+// `units` has a list for each day, with a figure for each name.
+fn as_columns(names: [Text], units: [List<Int>]) -> Text {
+  var text = "date,{names.join(",")}\n"
+  for day, row in units {
+    text.add("{days.to_date(day)},{row.map(it => "{it}").join(",")}\n")
+  }
+
+  text
+}
+
+fn as_rows(names: [Text], units: [List<Int>]) -> Text {
+  var text = "date,product,units\n"
+  for day, row in units {
+    for i, name in names { text.add("{days.to_date(day)},{name},{row[i]}\n") }
+  }
+
+  text
+}
+
+test "a total changes no product, and is named, whatever it's called and wherever it is" (
+  seed: u32,
+) {
+  var rng = random.new(seed)
+  var names: List<Text> = ["Beans", "Pods", "Total Care", "Dim Sum", "All Bran"]
+  var units = List.filled_by(40, _ => names.map(_ => rng.below(200)))
+  products = read(as_columns(names, units)).products
+
+  // It's a total of everything, or a subtotal beside the products that it adds up.
+  (from, to, at) = [(0, 5, rng.below(6)), (0, 2, 2), (1, 4, 4), (2, 5, 2)][rng.below(4)]
+  name = "Gesamt {seed}"
+  names.insert(at, name)
+  for edit row in units { row.insert(at, row[from..to].sum()) }
+  for text in [as_columns(names, units), as_rows(names, units)] {
+    sales = read(text)
+    expect sales.unread == ["“{name}”"] and sales.products == products
+  }
 }
 
 test "any other column that's passed over is named, unless it's empty" {
