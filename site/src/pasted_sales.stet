@@ -4,11 +4,16 @@ import ./cells { DateOrder }
 import ./days { Day }
 import ./products { Product, Reading }
 import ./sheets { Problem, Row, Sheet }
+import ./totals
 
 pub const product_headings: [Str] = ["product", "product name", "item", "sku"]
 const units_headings: [Str] = ["units", "units sold", "quantity", "qty", "sold", "sales"]
 const in_stock_headings: [Str] = ["in stock", "stock", "on hand", "available"]
 const out_of_stock_headings: [Str] = ["out of stock", "oos", "stockout"]
+
+const calendar_headings: [Str] = [
+  "day", "weekday", "day of week", "week", "week no", "week number", "month", "quarter", "year",
+]
 
 // Passing over a column that mentions one of these would let days out of stock feed the line.
 // "Stock" alone isn't among them, because of "Stock code" and "Chicken stock".
@@ -18,17 +23,26 @@ const stock_phrases: [Str] = [
 ]
 
 const default_shelf = "All products"
+const no_products = Problem { message: "There are dates here, but no products." }
 
 // A longer run of dates is most likely a mistyped year.
 const most_years = 20
 
-// `unread` names the columns that were passed over.
+// `unread` names the columns and the totals that were passed over.
 pub type Sales {
   pub readonly products: List<Product>,
   pub readonly date_order: DateOrder?,
   pub readonly unread: List<Text>,
 }
   claim @products.all_distinct(product => product.name)
+
+fn Sales.new(ledger: Ledger, date_order: DateOrder?, unread: [Text]) -> Sales {
+  var products = ledger.to_products()
+  sums = totals.names_among(products)
+  products.retain(it => not sums.has(it.name))
+  if products.is_empty() { fail no_products }
+  Sales { products, date_order, unread: unread + sums.map(name => "“{name}”") }
+}
 
 type Entries { name: Text, shelf: Text = "", readings: Map<Day, Reading> = Map() }
 
@@ -76,7 +90,7 @@ fn read_rows(sheet: Sheet, date: Int, order: DateOrder?) -> Sales {
     ledger.add(row, row.cell(product), row.cell(shelf), row.day(date, order), reading)
   }
 
-  Sales { products: ledger.to_products(), date_order: order, unread: sheet.unread(used) }
+  Sales(ledger, order, sheet.unread(used))
 }
 
 fn read_columns(sheet: Sheet, date: Int, order: DateOrder?) -> Sales {
@@ -90,19 +104,19 @@ fn read_columns(sheet: Sheet, date: Int, order: DateOrder?) -> Sales {
     }
   }
 
-  // As a neighbor, a column of totals would count every unit twice.
-  totals = sheet.columns(["total", "grand total"])
+  calendar = sheet.columns(calendar_headings) + [date]
+  columns = List
+    .filled_by(sheet.headings.size, it => it)
+    .filter(it => not calendar.has(it) and not totals.is_named_as_one(sheet.headings[it]))
   var ledger = Ledger {}
   for row in sheet.rows {
     day = row.day(date, order)
-    for column, name in sheet.headings {
-      if column != date and not totals.has(column) {
-        ledger.add(row, name, "", day, reading_in(row, column))
-      }
+    for column in columns {
+      ledger.add(row, sheet.headings[column], "", day, reading_in(row, column))
     }
   }
 
-  Sales { products: ledger.to_products(), date_order: order, unread: [] }
+  Sales(ledger, order, sheet.unread(columns + [date]))
 }
 
 fn unread_stock(heading: Str, advice: Str) -> Problem {
@@ -158,8 +172,7 @@ fn Ledger.add(edit self, row: Row, name: Str, shelf: Str, day: Day, reading: Rea
 // Every product gets a reading for every day, from the first date in the paste to the last.
 fn Ledger.to_products(self) -> List<Product> {
   dated = @products.map((_, entries) => entries.readings.keys()).flat_map(it => it)
-  (some(first), some(last)) = (dated.min(), dated.max())
-    else fail Problem { message: "There are dates here, but no products." }
+  (some(first), some(last)) = (dated.min(), dated.max()) else fail no_products
   if last - first > most_years * 366 {
     span = days.Span { first, last }
     fail Problem { message: "The sales span {span.label()}, which is over {most_years} years." }

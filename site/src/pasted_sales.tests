@@ -140,7 +140,7 @@ test "totals and week numbers aren't neighbors, in either layout" {
       "date,product,units\n2026-01-01,Beans,3\n2026-01-01,Pods,4\n2026-01-01,Total,7",
     )
   )
-  expect sales.products.map(it => it.name) == ["Beans", "Pods"]
+  expect sales.products.map(it => it.name) == ["Beans", "Pods"] and sales.unread.size == 1
 }
 
 // `units` has a list for each day, with a figure for each name.
@@ -220,7 +220,8 @@ test "a mistake is named, with its line" {
   }
 
   expect problem_with(" ") == "Paste a line of headings, and some rows of sales."
-  expect problem_with("date\n2026-01-01") == "There are dates here, but no products."
+  expect problem_with(each("date\n2026-01-01", "date,item,qty\n2026-01-01,Total,3"))
+    == "There are dates here, but no products."
   expect problem_with("date,item\n2026-01-01,Beans")
     == "The first line needs a heading called “units”."
 }
