@@ -57,6 +57,13 @@ test "the columns that weren't read are named, and the warning stays" {
   expect tab.is_visible("Not read from the offers: “Slump”.")
 }
 
+test "a column of 0s and 1s that's read as a product is pointed out" {
+  tab = open_tab("/")
+  paste(tab, "date,Beans,Lager\n2026-01-01,100,1\n2026-01-02,0,0", "")
+  wait(1m)
+  expect tab.has_text(css("body"), "Only 0s and 1s, but read as sales: “Lager”.")
+}
+
 test "a dropped file fills its field, unless it isn't text" {
   tab = open_tab("/")
   tab.add_file("sales.csv", "text/csv", "date,Tea\n2026-01-01,4")

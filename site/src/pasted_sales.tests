@@ -114,14 +114,23 @@ test "a day is out of stock if any stock column says so" {
 }
 
 test "a column that's about stock, but can't be read, is refused" {
-  heading = each("In stock (Y/N)", "is_instock", "Stock status", "StockLevel", "Sold out?", "OOS %")
+  heading = each(
+    "In stock (Y/N)",
+    "is_instock",
+    "Stock status",
+    "StockLevel",
+    "Sold out?",
+    "OOS %",
+    "Closing stock",
+    "Inventory",
+  )
   expect problem_with("date,product,units,{heading}\n2026-01-01,Beans,3,no")
     == "“{heading}” seems to be about stock, and can't be read as it is. "
       + "Head it “in stock” or “out of stock”, or leave it out."
 }
 
 test "among a column for each product, one for stock isn't taken for a neighbor" {
-  heading = each("InStock", "Stock", "OOS", "Beans in stock")
+  heading = each("InStock", "Stock", "OOS", "Beans in stock", "Beans stock", "Closing stock")
   expect problem_with("date,Beans,{heading}\n2026-01-01,3,0")
     == "“{heading}” seems to be about stock, and can't be read as it is. "
       + "Write OOS in the product's own column, or rename it if it's a product."
