@@ -205,6 +205,22 @@ test "a shortage is read, refused or owned up to, whatever its heading" (heading
     or sales.products[0].shelf == "out"
 }
 
+test "a shortage under a heading that speaks of stock never becomes an ordinary day" (
+  product: u16,
+  is_first: Bool,
+) {
+  (word, gap) = (each("stock", "Inventory", "SOH", "available"), each(" ", "_", " / ", ": "))
+  other = each("Beans {product}", "Closing", "Opening", "qty", "count", "left")
+  heading = if is_first { "{word}{gap}{other}" } else { "{other}{gap}{word}" }
+  for text in [
+    "date,product,units,{heading}\n2026-01-01,Beans {product},0,0",
+    "date,Beans {product},{heading}\n2026-01-01,0,0",
+  ] {
+    expect problem_with(text).starts_with("“{heading}” seems to be about stock")
+      or read(text).products.map(it => it.readings) == [[:out_of_stock(0)]]
+  }
+}
+
 test "takings aren't mistaken for units" {
   expect problem_with("date,product,{each("Sales $", "Sales (£)", "Sales %")}\n2026-01-01,Beans,3")
     == "The first line needs a heading called “units”."
