@@ -22,9 +22,9 @@ var sales_text = ""
 var offers_text = ""
 
 // Such a column may have marked shortages or aftermaths, so this stays until it's dismissed.
-fn warn_of_unread(paste: Str, columns: [Text]) {
+fn warn(about: Str, columns: [Text]) {
   if columns.is_empty() { return }
-  toasts.show("Not read from the {paste}: {columns.join(", ")}.", kind: :warning, duration: 0s)
+  toasts.show("{about}: {columns.join(", ")}.", kind: :warning, duration: 0s)
 }
 
 pub view PasteDialog(on.close) {
@@ -47,8 +47,9 @@ pub view PasteDialog(on.close) {
     viewing.open_study(Study("Your sales", sales.products, offers))
     products = sales.products.size.with_noun("product", "products")
     toasts.show("Loaded {products} and {offers.size.with_noun("offer", "offers")}.", kind: :success)
-    warn_of_unread("sales", sales.unread)
-    warn_of_unread("offers", calendar.unread)
+    warn("Not read from the sales", sales.unread)
+    warn("Only 0s and 1s, but read as sales", sales.doubtful)
+    warn("Not read from the offers", calendar.unread)
     on.close()
   }
 

@@ -4,6 +4,7 @@ import ./cells { DateOrder }
 import ./days { Day }
 import ./products { Product, Reading }
 import ./sheets { Problem, Row, Sheet }
+import ./stock_columns
 import ./totals
 
 pub const product_headings: [Str] = ["product", "product name", "item", "sku"]
@@ -13,13 +14,6 @@ const out_of_stock_headings: [Str] = ["out of stock", "oos", "stockout"]
 
 const calendar_headings: [Str] = [
   "day", "weekday", "day of week", "week", "week no", "week number", "month", "quarter", "year",
-]
-
-// Passing over a column that mentions one of these would let days out of stock feed the line.
-// "Stock" alone isn't among them, because of "Stock code" and "Chicken stock".
-const stock_phrases: [Str] = [
-  "in stock", "on hand", "out of stock", "oos", "stockout", "sold out", "stock status",
-  "stock level", "availability",
 ]
 
 const default_shelf = "All products"
@@ -33,6 +27,8 @@ pub type Sales {
   pub readonly products: List<Product>,
   pub readonly date_order: DateOrder?,
   pub readonly unread: List<Text>,
+  // The columns that were read as products, though they could be marks of stock.
+  pub readonly doubtful: List<Text> = [],
 }
   claim @products.all_distinct(product => product.name)
 
@@ -74,7 +70,7 @@ fn read_rows(sheet: Sheet, date: Int, order: DateOrder?) -> Sales {
   var used = in_stock + out_of_stock + [date, product, units]
   if shelf is some(column) { used.push(column) }
   for column, heading in sheet.headings {
-    if not used.has(column) and sheet.mentions(column, stock_phrases) {
+    if not used.has(column) and stock_columns.is_one_among_fields(sheet, column) {
       fail unread_stock(heading, "Head it “in stock” or “out of stock”, or leave it out.")
     }
   }
@@ -96,7 +92,7 @@ fn read_rows(sheet: Sheet, date: Int, order: DateOrder?) -> Sales {
 fn read_columns(sheet: Sheet, date: Int, order: DateOrder?) -> Sales {
   stock = sheet.columns(in_stock_headings) + sheet.columns(out_of_stock_headings)
   for column, heading in sheet.headings {
-    if stock.has(column) or sheet.mentions(column, stock_phrases) {
+    if stock.has(column) or stock_columns.is_one_among_products(sheet, column) {
       fail unread_stock(
         heading,
         "Write OOS in the product's own column, or rename it if it's a product.",
@@ -116,7 +112,9 @@ fn read_columns(sheet: Sheet, date: Int, order: DateOrder?) -> Sales {
     }
   }
 
-  Sales(ledger, order, sheet.unread(columns + [date]))
+  var sales = Sales(ledger, order, sheet.unread(columns + [date]))
+  sales.doubtful = sales.products.filter(stock_columns.could_be_marks).map(it => "“{it.name}”")
+  sales
 }
 
 fn unread_stock(heading: Str, advice: Str) -> Problem {
