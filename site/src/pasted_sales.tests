@@ -40,6 +40,10 @@ test "a spreadsheet may have a column for each product" {
   expect sales.products[1].readings == [:out_of_stock(0), :sold(6)]
 }
 
+test "cells from a spreadsheet may have commas in them" {
+  expect problem_with("date\tTea, green, 20\tTea, black, 20\n2026-01-01\t1,200\t2,300") == "none"
+}
+
 type Capitals = kept | lower | upper
 type Gap = single | double | no_break
 type Typing { capitals: Capitals, gap: Gap }
