@@ -44,6 +44,16 @@ test "cells from a spreadsheet may have commas in them" {
   expect problem_with("date\tTea, green, 20\tTea, black, 20\n2026-01-01\t1,200\t2,300") == "none"
 }
 
+test "a spreadsheet's cells are read back, whatever punctuation they have" (
+  marks: List<u8>,
+  units: u16,
+) {
+  name = "Tea" + marks.map(it => [", a", "; b", " | c", ` 12"`][it % 4]).join("")
+  sales = read("{each("", "\r\n")}date\t{name}\n2026-01-01\t{Int(units).with_commas()}")
+  expect sales.products.map(it => it.name) == [name]
+    and sales.products[0].readings == [:sold(units)]
+}
+
 type Capitals = kept | lower | upper
 type Gap = single | double | no_break
 type Typing { capitals: Capitals, gap: Gap }
