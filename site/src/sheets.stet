@@ -11,7 +11,7 @@ pub type Row { line: Int, texts: List<Text> }
 pub data Sheet { headings: List<Text>, rows: List<Row> }
 
 pub fn read(text: Str) -> Sheet {
-  separator = csv.guess_separator(text)
+  separator = separator_in(text)
   repaired = csv.repair(text, separator, csv.Leniency { quotes: :allow_bare })
   var reader = csv.reader(repaired, separator)
   var sheet = Sheet { headings: [], rows: [] }
@@ -23,6 +23,12 @@ pub fn read(text: Str) -> Sheet {
     if not has_row { return sheet }
     sheet.add(Row { line: reader.line, texts: reader.row.map(cell => "{unicode.trim(cell)}") })
   }
+}
+
+// Tabs between the headings come from a spreadsheet, whose cells may have more commas than that.
+fn separator_in(text: Str) -> csv.Separator {
+  headings = unicode.trim(text).cut('\n').0.trim()
+  if headings.has('\t') { '\t' } else { csv.guess_separator(text) }
 }
 
 fn Sheet.add(edit self, take row: Row) {
