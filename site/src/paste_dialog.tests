@@ -86,6 +86,22 @@ test "the sample only replaces her data once she has agreed" {
   expect tab.is_visible(sample_title)
 }
 
+test "pasting the sales again doesn't erase her offers without asking" {
+  tab = open_shop()
+  tab.reload()
+  paste(tab, corner_shop.sales(), "")
+  tab.reload()
+  expect figures(tab) == "+420 −140 −84 +196"
+}
+
+test "a saved study that can't be read is owned up to" {
+  tab = open_shop()
+  expect not tab.has_text(css("body"), "couldn't be read")
+  tab.store(:local, "study", (tab.stored(:local, "study") else "").replace("Pods", "Beans"))
+  tab.reload()
+  expect tab.is_visible(sample_title) and tab.has_text(css("body"), "couldn't be read")
+}
+
 test "sales that are too large to save can still be studied" {
   tab = open_tab("/")
   tab.set_storage_full(true)
