@@ -94,6 +94,34 @@ test "pasting the sales again doesn't erase her offers without asking" {
   expect figures(tab) == "+420 −140 −84 +196"
 }
 
+type Work = pasted | stretched | added
+
+test "whatever she has made, nothing replaces it unless she agrees" {
+  set_time_limit(120s)
+  tab = open_tab("/")
+  match each(Work.pasted, Work.stretched, Work.added) {
+    :pasted => paste(tab, corner_shop.sales(), one_offer)
+    :stretched => tab.press_in(css(".handle"), "left")
+    :added => {
+      tab.click("Add an offer")
+      tab.type("First day", "2026-01-05")
+      tab.type("Last day", "2026-01-06")
+      tab.click("Save")
+    }
+  }
+
+  hers = tab.stored(:local, "study")
+  tab.reload()
+  if each(true, false) {
+    tab.click("Sample years")
+  } else {
+    paste(tab, "date,Tea\n2026-01-01,4", "")
+  }
+
+  tab.press("escape")
+  expect hers is not none and tab.stored(:local, "study") == hers
+}
+
 test "a saved study that can't be read is owned up to" {
   tab = open_shop()
   expect not tab.has_text(css("body"), "couldn't be read")
