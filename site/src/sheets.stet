@@ -45,7 +45,10 @@ fn Sheet.add(edit self, take row: Row) {
 // A heading's words, in lower case. Signs such as $ and % are kept, since "Sales $" isn't units.
 pub fn words_of(heading: Str) -> List<Text> {
   var plain = heading.lower_ascii()
-  for mark in ["_", "-", ".", "?", ":", "/", "(", ")", "\u{a0}"] { plain = plain.replace(mark, " ") }
+  for mark in ["_", "-", ".", "?", ":", "/", "(", ")", "\u{a0}"] {
+    plain = plain.replace(mark, " ")
+  }
+
   plain.words().map(word => "{word}")
 }
 

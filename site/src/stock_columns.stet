@@ -11,17 +11,21 @@ const phrases: [Str] = [
 // These depend on what's beside them.
 const words: [Str] = ["stock", "inventory", "soh", "available"]
 const labels: [Str] = ["code", "id", "number", "stock no", "name", "description"]
+
 const measures: [Str] = [
-  "closing", "opening", "qty", "quantity", "units", "count", "left", "level", "status", "flag", "no",
+  "closing", "opening", "qty", "quantity", "units", "count", "left", "level", "status", "flag",
+  "no",
 ]
 
 // With a row for each product and day, any mention counts, unless it's a label like "Stock code".
 pub fn is_one_among_fields(sheet: Sheet, column: Int) -> Bool {
   sheet.mentions(column, phrases)
-    or (not sheet.mentions(column, labels) and (sheet.mentions(column, words) or is_one_among_products(sheet, column)))
+    or (not sheet.mentions(column, labels)
+      and (sheet.mentions(column, words) or is_one_among_products(sheet, column)))
 }
 
-// "Chicken stock" is a product, so here a word has to be alone, or with a measure or another heading.
+// "Chicken stock" is a product, so here a word has to be alone, or with a measure or another
+// heading.
 pub fn is_one_among_products(sheet: Sheet, column: Int) -> Bool {
   heading = sheets.words_of(sheet.headings[column]).join("")
   for word in words {
