@@ -23,6 +23,11 @@ view Page() {
       </hgroup>
       <Toolbar/>
     </header>
+    if workspace.is_unreadable {
+      <p class="alert danger" role="alert">
+        "Your saved study couldn't be read, so this is the sample."
+      </p>
+    }
     <main>
       <section id="sales" class="panel sales" aria-label="Sales">
         <header>

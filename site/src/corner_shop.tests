@@ -34,6 +34,13 @@ pub fn paste(tab: BrowserTab, sales_text: Str, offers_text: Str) {
   tab.click("Measure the offers")
 }
 
+// Replaces the study from a second tab.
+pub fn paste_elsewhere(sales_text: Str, offers_text: Str) {
+  other = open_tab("/")
+  paste(other, sales_text, offers_text)
+  other.click("Replace")
+}
+
 pub fn open_shop(offers: Str = one_offer) -> BrowserTab {
   tab = open_tab("/")
   paste(tab, sales(), offers)

@@ -1,5 +1,5 @@
-import test_tabs { css, open_tab }
-import ./corner_shop { figures, one_offer, open_shop, paste, sweep }
+import test_tabs { css }
+import ./corner_shop { figures, one_offer, open_shop, sweep }
 
 with test_tabs
 
@@ -75,6 +75,6 @@ test "Undo brings back a removed offer, and shows it" {
 test "the form closes if another tab replaces the study" {
   tab = open_shop()
   tab.click(change_button)
-  paste(open_tab("/"), corner_shop.sales(), one_offer.replace("Beans", "Pods"))
+  corner_shop.paste_elsewhere(corner_shop.sales(), one_offer.replace("Beans", "Pods"))
   expect tab.count(css("dialog")) == 0
 }

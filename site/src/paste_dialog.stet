@@ -5,6 +5,7 @@ import ./pasted_offers
 import ./pasted_sales
 import ./study { Study }
 import ./viewing
+import ./workspace
 
 const sales_example = """
   date,product,units,shelf,in stock
@@ -44,17 +45,19 @@ pub view PasteDialog(on.close) {
     }
 
     offers = calendar.offers
-    viewing.open_study(Study("Your sales", sales.products, offers))
+    pasted = Study("Your sales", sales.products, offers)
+    if not await workspace.replace_study(pasted, "Replace") { return }
+    viewing.open_first_shelf()
     products = sales.products.size.with_noun("product", "products")
     toasts.show("Loaded {products} and {offers.size.with_noun("offer", "offers")}.", kind: :success)
     warn("Not read from the sales", sales.unread)
     warn("Only 0s and 1s, but read as sales", sales.doubtful)
     warn("Not read from the offers", calendar.unread)
-    on.close()
+    await on.close()
   }
 
   <dialog.Dialog class="paste" aria-label="Paste your data" on.close={on.close()}>
-    <form on.submit={load()}>
+    <form on.submit={await load()}>
       <hgroup>
         <h2>"Paste your data"</h2>
         <p>

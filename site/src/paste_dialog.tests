@@ -94,6 +94,16 @@ test "pasting the sales again doesn't erase her offers without asking" {
   expect figures(tab) == "+420 −140 −84 +196"
 }
 
+test "a paste that she declines is still there to accept" {
+  tab = open_shop()
+  tab.reload()
+  paste(tab, "date,Tea\n2026-01-01,4", "")
+  tab.press("escape")
+  tab.click("Measure the offers")
+  tab.click("Replace")
+  expect tab.texts(css(".pane h3")) == ["Tea"] and tab.count(css("dialog")) == 0
+}
+
 type Work = pasted | stretched | added
 
 test "whatever she has made, nothing replaces it unless she agrees" {
@@ -140,6 +150,6 @@ test "sales that are too large to save can still be studied" {
 
 test "a change in another tab shows here, and can't be erased by Undo" {
   tab = open_shop()
-  paste(open_tab("/"), "date,Tea\n2026-01-01,4", "")
+  corner_shop.paste_elsewhere("date,Tea\n2026-01-01,4", "")
   expect tab.texts(css(".pane h3")) == ["Tea"] and tab.is_disabled("Undo")
 }

@@ -1,5 +1,4 @@
 import icons { Icon }
-import widgets/dialog
 import ./paste_dialog { PasteDialog }
 import ./sample
 import ./viewing
@@ -8,17 +7,7 @@ import ./workspace
 action open_sample() {
   skip if running
 
-  years = sample.years()
-  if workspace.study != years {
-    is_sure = await dialog.confirm(
-      "Open the sample years?",
-      detail: "They replace the sales and offers that are here now.",
-      accept: "Open the sample",
-    )
-    if not is_sure { return }
-  }
-
-  viewing.open_study(years)
+  if await workspace.replace_study(sample.years(), "Open the sample") { viewing.open_first_shelf() }
 }
 
 type Direction = back | forward

@@ -6,7 +6,7 @@ import ./gestures { Gesture, Request, Target }
 import ./offers { Aftermath }
 import ./promotions { Bracket }
 import ./shelves { Shelf }
-import ./study { Study }
+import ./study
 import ./workspace
 
 var chosen_shelf = ""
@@ -57,10 +57,7 @@ pub fn open_offer(id: Int) {
 
 pub fn show(span: Span) { @chosen_frame = span }
 
-pub fn open_study(next: Study) {
-  workspace.commit(next)
-  open_shelf(next.products[0].shelf)
-}
+pub fn open_first_shelf() { open_shelf(@shelf_names[0]) }
 
 pub fn start_drag(target: Target, fraction: F64) {
   @gesture = Gesture { target, shown: @shown, from: fraction, to: fraction }
@@ -80,9 +77,7 @@ pub fn choose(chosen: Bracket) {
 
 pub fn stretch(chosen: Bracket, aftermath: Aftermath) {
   choose(chosen)
-  var next = copy workspace.study
-  next.stretch(chosen.promotion, aftermath)
-  workspace.commit(next)
+  workspace.stretch(chosen.promotion, aftermath)
 
   // A week to spare leaves the handle somewhere to be dragged next.
   end = chosen.promotion.span.last + aftermath

@@ -1,7 +1,9 @@
 // The study that's open, which is kept in the browser, and the changes that can be undone.
 import storage
 import extra/undo
-import ./offers { Offer }
+import widgets/dialog
+import ./offers { Aftermath, Offer }
+import ./promotions { Promotion }
 import ./sample
 import ./study { Study }
 
@@ -11,13 +13,37 @@ var history = undo.History<Study>.new(max_steps: 30)
 live saved = storage.slot("study", sample.years(), on.outside_change: @history.clear())
 
 pub live study = @saved.value
+pub live is_unreadable = @saved.is_unreadable
 pub live can_undo = @history.can_undo()
 pub live can_redo = @history.can_redo()
 
-pub fn commit(next: Study) {
+fn commit(next: Study) {
   if next == @study { return }
   @history.record(@study)
   @saved.set(next)
+}
+
+// Undo doesn't outlast a reload, so this asks before her own work goes. Returns false if she
+// declines.
+pub fn replace_study(next: Study, accept: Str) -> Bool {
+  if @study != next and @study != sample.years() {
+    is_sure = await dialog.confirm(
+      "Replace what's here now?",
+      detail: "Its sales and offers will go, with any that you added and the brackets that you stretched.",
+      accept: accept,
+      is_destructive: true,
+    )
+    if not is_sure { return false }
+  }
+
+  commit(next)
+  true
+}
+
+pub fn stretch(promotion: Promotion, aftermath: Aftermath) {
+  var next = copy @study
+  next.stretch(promotion, aftermath)
+  commit(next)
 }
 
 pub fn put_offer(offer: Offer) {
