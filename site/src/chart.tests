@@ -95,6 +95,17 @@ test "pointing at a day reads it out in every pane, and lights up the days that 
   expect tab.count(css(".readout")) == 0
 }
 
+test "the keys can read out a day, starting from the offer's first" {
+  tab = open_shop()
+  tab.focus(handle)
+  tab.press("tab")
+  expect tab.texts(css(".pointed-date")) == ["Mon 16 Mar 2026"]
+  tab.press("right")
+  expect tab.texts(css(".readout"))[0] == "160 sold · 100.0 expected from 8 ordinary Tuesdays"
+  tab.press("tab")
+  expect tab.count(css(".readout")) == 0 and aftermath(tab) == "7"
+}
+
 // Where each match starts and ends, in days from the left edge of a box that's `days` wide.
 fn edges(tab: BrowserTab, target: Str, box: Str = ".chart", days: F64 = 70.0) -> List<(F64, F64)> {
   outer = tab.bounding_box(css(box))
