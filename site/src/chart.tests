@@ -106,6 +106,27 @@ test "the keys can read out a day, starting from the offer's first" {
   expect tab.count(css(".readout")) == 0 and aftermath(tab) == "7"
 }
 
+test "the keys show all that the pointer does, from one edge of the frame to the other" {
+  set_time_limit(120s)
+  tab = open_shop()
+  walk = [
+    ("right", 1), ("shift+right", 8), ("left", 7), ("end", 41), ("right", 41), ("shift+left", 34),
+    ("home", -28), ("shift+left", -28),
+  ]
+  tab.focus(handle)
+  tab.press("tab")
+  by_key = walk.map(((key, _)) => {
+    tab.press(key)
+    (tab.texts(css(".chart")), edges(tab, ".source, .pointed"))
+  })
+
+  tab.press("tab")
+  for i, (_, day) in walk {
+    point_at_day(tab, "Pods", F64(day))
+    expect by_key[i] == (tab.texts(css(".chart")), edges(tab, ".source, .pointed"))
+  }
+}
+
 // Where each match starts and ends, in days from the left edge of a box that's `days` wide.
 fn edges(tab: BrowserTab, target: Str, box: Str = ".chart", days: F64 = 70.0) -> List<(F64, F64)> {
   outer = tab.bounding_box(css(box))
