@@ -1,9 +1,10 @@
 // The shelf's panes, one above another on the same days.
 import ./bracket_bar { BracketBar }
+import ./date_axis { DateAxis }
 import ./frame
 import ./gestures { Request, Target }
 import ./offer_dialog
-import ./pane { Band, DateAxis, Pane }
+import ./pane { Band, Pane }
 import ./viewing
 
 const usual_panes = 6
@@ -91,7 +92,12 @@ pub view Chart() {
     if viewing.request is some(:no_offer(_, span)) {
       <Band class="sweep" shown={viewing.shown} span={span}/>
     }
-    <DateAxis shown={viewing.shown} pointed={@pointed}/>
+    <DateAxis
+      shown={viewing.shown}
+      pointed={@pointed}
+      start={viewing.bracket?.promotion.span.first else viewing.shown.first}
+      on.point={@hover = value.map(day => frame.fraction_at(viewing.shown, day))}
+    />
   </div>
   if viewing.shelf.tracks.size > usual_panes {
     <button class="small" on.click={@shows_all = not @shows_all}>

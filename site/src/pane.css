@@ -13,14 +13,10 @@ path.out-of-stock { stroke-width: 1 }
 .offer-days { background: color-mix(in srgb, var(--bump) 11%, transparent); border-top: 2px solid var(--bump) }
 .aftermath-days { background: color-mix(in srgb, var(--dip) 10%, transparent); border-top: 2px solid var(--dip) }
 
-.axis-top, .date-axis { font-size: 0.72rem; color: var(--muted-foreground) }
-.axis-top { margin-left: auto }
-.date-axis { position: relative; height: 1.3rem }
-.date-axis span { position: absolute; padding: 0.15rem 0 0 0.2rem; border-left: 1px solid var(--border); white-space: nowrap }
+.axis-top { margin-left: auto; font-size: 0.72rem; color: var(--muted-foreground) }
 
 /* These are drawn over the bracket's left edge, so that it doesn't strike through them. */
 h3, .readout { position: relative; background: var(--card) }
 .readout { flex: 0 100 auto; overflow: hidden; text-overflow: ellipsis; font-size: 0.8rem; font-variant-numeric: tabular-nums }
 .pointed { min-width: 1px; background: color-mix(in srgb, var(--foreground) 16%, transparent) }
 .source { top: auto; min-width: 1px; background: var(--net); opacity: 0.7 }
-.date-axis .pointed-date { padding: 0.1rem 0.4rem; border: 0; border-radius: 0.3rem; color: var(--background); background: var(--foreground) }

@@ -74,20 +74,3 @@ pub view Band(shown: Span, span: Span, children: view(), ...div) {
     </div>
   }
 }
-
-pub view DateAxis(shown: Span, pointed: Int?) {
-  <div class="date-axis" aria-hidden="true">
-    for tick in frame.ticks(shown, 7) {
-      left = frame.left(shown, tick.day)
-
-      // A label any further right would be cut off.
-      if left < 90.0 { <span style.left="{left}%">{tick.label}</span> }
-    }
-    if pointed is some(day) {
-      left = frame.left(shown, day)
-      <span class="pointed-date" style.left="{left}%" style.translate="{-left}%">
-        {days.format(day, "%a %-d %b %Y")}
-      </span>
-    }
-  </div>
-}
