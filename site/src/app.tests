@@ -31,6 +31,14 @@ test "the page fits a phone, where the figures are repeated above the bracket" {
   expect tab.texts(css(".running-sum b")) == ["+420", "−140", "−84", "+196"]
 }
 
+test "a save whose product has no days doesn't break the page" {
+  tab = open_tab("/")
+  product = `{"name":"Tea","shelf":"Tea","first":0,"readings":[]}`
+  tab.store(:local, "study", `{"title":"Shop","offers":[],"products":[` + product + `]}`)
+  tab.reload()
+  expect tab.has_text(css("body"), "Your saved study couldn't be read")
+}
+
 test "no run of clicks and keys breaks the page" {
   set_time_limit(120s)
   corner_shop.open_shop().run_random_steps(150)

@@ -26,7 +26,9 @@ pub fn day_at(frame: Span, fraction: F64) -> Int {
 }
 
 // The fraction of the way across a frame at which a day's middle is.
-pub fn fraction_at(frame: Span, day: Int) -> F64 { (F64(day - frame.first) + 0.5) / F64(frame.size()) }
+pub fn fraction_at(frame: Span, day: Int) -> F64 {
+  (F64(day - frame.first) + 0.5) / F64(frame.size())
+}
 
 // How far across the frame a day's left edge is, in percent.
 pub fn left(frame: Span, day: Int) -> F64 { F64(day - frame.first) * 100.0 / F64(frame.size()) }
