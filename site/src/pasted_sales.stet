@@ -31,6 +31,7 @@ pub type Sales {
   pub readonly doubtful: List<Text> = [],
 }
   claim @products.all_distinct(product => product.name)
+  claim every product in @products { product.readings.size > 0 }
 
 fn Sales.new(ledger: Ledger, date_order: DateOrder?, unread: [Text]) -> Sales {
   var products = ledger.to_products()

@@ -105,6 +105,9 @@ fn plant(edit demand: List<List<F64>>, item: Item, deal: Deal, start: Int, lengt
 }
 
 fn sell(item: Item, demand: [F64]) -> Product {
+  require demand.size == day_count
+  claim result.name == item.title and result.readings.size == day_count
+
   var rng = random.new(Int(item) + 1)
   var readings = List<Reading>()
   for wanted in demand {

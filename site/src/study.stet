@@ -10,6 +10,9 @@ pub type Study {
   pub readonly products: List<Product>,
   pub readonly offers: List<Offer>,
 } where products.size > 0
+  // The panes need a day to show.
+  // allow(slow-guard): it runs once as a study is loaded.
+  claim every product in @products { product.readings.size > 0 }
   // The page finds a product by its name, and an offer by its id.
   // allow(slow-guard): it runs once as a study is loaded, and a browser only stores a few megabytes.
   claim have_distinct_names(@products) and have_distinct_ids(@offers)
@@ -34,6 +37,7 @@ spec fn have_distinct_ids(offers: [Offer]) -> Bool {
 }
 
 pub fn Study.new(title: Str, take products: List<Product>, take offers: List<Offer>) -> Study {
+  proved require every product in products { product.readings.size > 0 }
   proved require have_distinct_names(products) and have_distinct_ids(offers)
   proved require every offer in offers {
     any it in products { it.name == offer.product }
