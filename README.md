@@ -7,6 +7,24 @@ written in Stet, whose pages are experimental.
     stet run --watch    # serves it, and prints its address
     stet release        # writes the site to site/dist
 
+## Questions for the owner
+
+The brief doesn't settle these, and each can give a misleading figure.
+
+1. **Should offers that run into each other be reported together?** An offer that's followed at once
+   by another on the same product has no dip, and can be called a real gain. So can one that only
+   takes sales from a neighbor that's on offer too. Today only overlaps on one product are merged.
+2. **Should the table and the download carry the result's warnings?** Today they don't, so a "Later"
+   of 0 may mean that no day of the aftermath was counted.
+3. **Is a day without a row a day of no sales?** Today it's unknown. If the tills leave out zeros, a
+   slump to nothing is missed, and the line runs high.
+4. **Should a neighbor's shortage keep a day out of the line?** Today it doesn't, though it lifts the
+   product's sales. On a long shelf, few ordinary days would be left if it did.
+5. **Should a paste have her confirm what each column is?** Today a stock column under an unknown
+   name, such as `Lager`, only gets a warning. With a column for each product, it or a `Price` column
+   becomes a neighbor, and there's only a warning if it has just 0s and 1s.
+6. **Should new sales keep the offers that are there?** Today a paste replaces both, after asking.
+
 ## Using it
 
 It opens on three made-up years. Pick a promotion from the dots above the overview, or from the
@@ -15,7 +33,8 @@ table, which can be downloaded.
 - **Stretch the bracket** by its orange handle, with the pointer or the arrow keys, or sweep across
   an offer and its aftermath in the product's pane. That sets the aftermath, from 0 to 84 days, and
   never moves the offer's own dates. A sweep where there's no offer starts a new one.
-- **Point at a day** to light up the ordinary days that its expected sales came from.
+- **Point at a day** to light up the ordinary days that its expected sales came from. With the keys,
+  tab to the dates under the panes, and press left or right, with Shift for a week.
 - **Paste data** from a spreadsheet or a CSV file. Sales need `date`, `product` and `units`, and may
   have `shelf` and `in stock`. A date column with a column for each product works too, with `OOS` for
   out of stock. Offers need `product`, `start` and `end`, and may have `offer` and `aftermath`.
@@ -32,12 +51,15 @@ table, which can be downloaded.
 The proof starts from the study. That a paste's marks of stock get into it is only tested.
 
 **The net gain is the bump less the later dip and the neighbors' losses.** It's proved that:
-- That holds in whole units, and the net is what the shelf sold beyond what was expected on the days
-  counted.
+- That holds in whole units, and the net is what the shelf's products sold beyond what was expected,
+  each on its own counted days.
 - The bump is taken over the offer's days, the dip over the rest of the bracket, and every neighbor
   over all of it. Each total is the sum of its counted days, with the expected sales rounded once.
 - A day is counted unless it's out of stock, has no record, has no line, or is a neighbor's in its
-  own offer or aftermath. Those never are, and the reason that's given is true.
+  own offer or aftermath, or while the promoted product isn't counted. Those never are, and the reason
+  that's given is true.
+- A promotion is only called a real gain if its net exceeds the "give or take", plus what neighbors
+  failed to sell for want of stock. Working out those two is only tested.
 - A bracket ends with the last of its offers' aftermaths, unless the product's next offer or the end
   of its records comes first.
 - A stretch sets the aftermath of each of that promotion's offers, and changes no other offer, no
@@ -53,7 +75,7 @@ out that long.
 - Each offer falls within exactly one of its product's rows in the table.
 - No paste or change gives two products one name or two offers one id, or leaves an offer without a
   product. Those proofs rely on that. The form's product is checked on every save, and a saved study
-  is checked as it's loaded. One that fails gives way to the sample.
+  is checked as it's loaded. One that fails gives way to the sample, and the page says so.
 
 That a row has its own bracket's figures, and that the page shows the chosen bracket, are only tested.
 
@@ -61,6 +83,7 @@ The proofs cover calls that return. Reading pastes, saving, the gestures, the "g
 download and all that's drawn are only tested. A slow model that shares no code with the page works
 out every line, bracket, total and row again, for random shops with three shelves and forty weeks or
 more, and again after a stretch. One test plants known effects in the sample, and finds them again.
+Others draw shoppers who only switch brands during one offer, which must never be a real gain.
 
 ## Where the brief was silent
 
@@ -70,15 +93,24 @@ more, and again after a stretch. One test plants known effects in the sample, an
 - An aftermath is 14 days unless you say otherwise. A bracket stops at the product's next offer, and
   offers that only touch end to end are reported apart.
 - A day isn't counted if it's out of stock, has no record or has no expected line. Nor is a neighbor
-  during its own offer or aftermath. The result lists what was left out.
+  during its own offer or aftermath, or on a day when the promoted product isn't. The result lists
+  what was left out.
+- A neighbor's shortage can swell the net, so the result says how much of it that could explain.
 - Sales above the line in an aftermath, or for a neighbor, add to the gain.
 - Two products on offer at once can each be charged with a third's loss. The result warns of it, and
   the table has no grand total.
 - A heading's capitals, spaces and punctuation don't matter, so `InStock` and `In Stock?` are read.
   If there are several stock columns, a day is out of stock when any of them says so.
-- A paste is refused if a column seems to be about stock but can't be read, such as `Stock status`,
+- Capitals and extra spaces don't matter in the name of a product or a shelf. Products that have no
+  shelf share one called "All products".
+- A paste is refused if a column seems to be about stock but can't be read, such as `Closing stock`,
   or a stock column beside a column for each product. In that layout every other column is a product,
-  apart from totals. Elsewhere, a warning names each column whose cells weren't read.
+  apart from totals and calendar columns such as `Week`.
+- In either layout, a total is known by a name like `Total units`, or by being on every day the exact
+  sum of the other products, of its shelf, or of those beside it. The second takes at least ten
+  different daily figures. A warning names each total, and each column whose cells weren't read.
+- A browser can keep about 350 products over three years. A larger study works until the page is
+  reloaded, and the page says that it couldn't be saved.
 
 ## The code
 
