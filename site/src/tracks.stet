@@ -23,8 +23,6 @@ pub fn Track.new(product: Product, shelf_offers: [Offer]) -> Track {
 }
 
 pub fn Track.is_neighbor_of(self, promoted: Track) -> Bool {
-  claim result == (@product.name != promoted.product.name)
-
   @product.name != promoted.product.name
 }
 
