@@ -135,6 +135,13 @@ pub fn Track.tally(self, span: Span, promoted: Track) -> Tally {
 
   var days = 0, sold = 0, hundredths = 0, omissions = List<Omission>()
   for day in span.first..=span.last {
+    // Without these, the proof needs a long search.
+    invariant days == @standings(span.first, day, promoted).count(it => it is :counted(_, _))
+    invariant omissions == @standings(span.first, day, promoted).filter_map(it => it.omission())
+    invariant sold == @standings(span.first, day, promoted).sum(it => it.units_sold())
+    invariant hundredths
+      == @standings(span.first, day, promoted).sum(it => it.hundredths_expected())
+
     match @standing(day, promoted) {
       :counted(units, expected) => {
         days += 1
