@@ -84,15 +84,15 @@ spec fn are_apart(rows: [Finding]) -> Bool {
     every j, other in rows {
       i == j
         or one.product != other.product
-        or one.span().last < other.span().first
-        or other.span().last < one.span().first
+        or one.span().last + 1 < other.span().first
+        or other.span().last + 1 < one.span().first
     }
   }
 }
 
 pub fn all(study: Study) -> List<Finding> {
-  // Each offer is in a row, and no two of a product's rows share a day. So offers that overlap are
-  // in the same row.
+  // Each offer is in a row, and there's a day or more between any two of a product's rows. So
+  // offers that overlap or touch are in the same row.
   claim every offer in study.offers {
     any row in result { row.covers(offer) }
   }

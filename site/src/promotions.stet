@@ -5,14 +5,11 @@ import ./offers { Offer }
 pub type Promotion { pub readonly offers: List<Offer>, pub readonly span: Span }
   claim @offers.size > 0
   claim @offers[0].first == @span.first and any offer in @offers { offer.last == @span.last }
-  // Its span has all of its offers' days, and no others.
+  // Its span has all of its offers' days, and no others. So a day without an offer parts two
+  // promotions.
   claim every offer in @offers { @span.first <= offer.first and offer.last <= @span.last }
   claim every day in @span.first..=@span.last {
     any offer in @offers { offer.span().has(day) }
-  }
-  // It can't be split in two without cutting an offer, so offers that only touch stay apart.
-  claim every day in @span.first..@span.last {
-    any offer in @offers { offer.first <= day < offer.last }
   }
 
 fn Promotion.new(offer: Offer) -> Promotion { Promotion { offers: [offer], span: offer.span() } }
@@ -55,29 +52,30 @@ pub fn group(offers: [Offer]) -> List<Promotion> {
   promotions
 }
 
+// There's a day or more between each and the next.
 spec fn are_in_order(promotions: [Promotion]) -> Bool {
   every later in 0..promotions.size {
-    every earlier in 0..later { promotions[earlier].span.last < promotions[later].span.first }
+    every earlier in 0..later { promotions[earlier].span.last + 1 < promotions[later].span.first }
   }
 }
 
-pub proof fn overlapping_offers_stay_together(offers: [Offer]) {
+pub proof fn offers_that_meet_stay_together(offers: [Offer]) {
   claim every i, one in group(offers) {
     every j, other in group(offers) {
       every a in one.offers {
         every b in other.offers {
-          if a.first <= b.last and b.first <= a.last { i == j }
+          if a.meets(b) { i == j }
         }
       }
     }
   }
 }
 
-// Its offers are from `offers`, and it has each of those that overlaps one of them.
+// Its offers are from `offers`, and it has each of those that meets one of them.
 pub spec fn Promotion.is_whole_among(self, offers: [Offer]) -> Bool {
   every one in @offers {
     offers.has(one) and every other in offers {
-      if one.first <= other.last and other.first <= one.last { @offers.has(other) }
+      if one.meets(other) { @offers.has(other) }
     }
   }
 }
@@ -156,11 +154,11 @@ pub spec fn Bracket.has_its_room(self, offers: [Offer], last_record: Int) -> Boo
     and (limit >= last_record or any offer in offers { offer.first == limit + 1 })
 }
 
-// They're on different products, or share no day.
+// They're on different products, or else they share no day and their offers don't touch.
 pub spec fn Bracket.is_apart_from(self, other: Bracket) -> Bool {
   @promotion.offers[0].product != other.promotion.offers[0].product
-    or @promotion.span.last + @aftermath_days < other.promotion.span.first
-    or other.promotion.span.last + other.aftermath_days < @promotion.span.first
+    or @promotion.span.last + max(@aftermath_days, 1) < other.promotion.span.first
+    or other.promotion.span.last + max(other.aftermath_days, 1) < @promotion.span.first
 }
 
 // Brackets one product's offers, given the last day of its records.

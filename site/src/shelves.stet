@@ -104,7 +104,7 @@ fn brackets_on(tracks: [Track]) -> List<Bracket> {
   brackets
 }
 
-// A bracket holds only this product's offers, with each that overlaps one of them, and is as long
+// A bracket holds only this product's offers, with each that meets one of them, and is as long
 // as they ask for and there's room for.
 spec fn is_bracket_on(bracket: Bracket, track: Track) -> Bool {
   bracket.promotion.is_whole_among(track.offers)
@@ -191,7 +191,7 @@ pub proof fn no_bracketed_day_feeds_a_line(
   }
 }
 
-pub proof fn overlapping_offers_share_a_bracket(
+pub proof fn offers_that_meet_share_a_bracket(
   name: Str,
   products: [Product],
   offers: [Offer],
@@ -199,7 +199,7 @@ pub proof fn overlapping_offers_share_a_bracket(
   b: Offer,
 ) {
   require offers.has(a) and offers.has(b) and is_on_shelf(a, name, products)
-  require a.product == b.product and a.first <= b.last and b.first <= a.last
+  require a.product == b.product and a.meets(b)
   claim if Shelf(name, products, offers) returns shelf {
     (any it in shelf.brackets { it.promotion.offers.has(a) })
       and every it in shelf.brackets { it.promotion.offers.has(a) == it.promotion.offers.has(b) }

@@ -91,15 +91,16 @@ fn Shop.displaced(self, promoted: Product, first: Int, last: Int) -> Int {
   (hundredths + 99) / 100
 }
 
-fn share_a_day(a: Offer, b: Offer) -> Bool {
-  a.product == b.product and a.first <= b.last and b.first <= a.last
+fn are_linked(a: Offer, b: Offer) -> Bool {
+  share_a_day = a.first <= b.last and b.first <= a.last
+  a.product == b.product and (share_a_day or a.first == b.last + 1 or b.first == a.last + 1)
 }
 
-// An offer, those that overlap it, those that overlap them, and so on.
+// An offer, those that overlap or touch it, those that overlap or touch them, and so on.
 fn Shop.tangled_with(self, offer: Offer) -> List<Offer> {
   var found: List<Offer> = [offer]
   loop {
-    wider = @offers.filter(other => found.any(it => share_a_day(it, other)))
+    wider = @offers.filter(other => found.any(it => are_linked(it, other)))
     if wider.size == found.size { return found }
     found = wider
   }
