@@ -68,10 +68,11 @@ The proof starts from the study. That a paste's marks of stock get into it is on
 Turning a drag or a key into a number of days is only tested, and so is that the bracket then comes
 out that long.
 
-**Overlapping offers on one product are reported together.** It's proved that:
+**Offers on one product that overlap or touch are reported together.** Two touch if one starts on the
+day after the other ends. It's proved that:
 - A shelf has all of its products and no others, and each of their offers is in exactly one bracket.
-- Two offers on a product that share a day are in the same bracket, offers that aren't linked by
-  overlaps are in different ones, and no day is in two of a product's brackets.
+- Two offers on a product that overlap or touch are in the same bracket, offers that no such chain
+  links are in different ones, and no day is in two of a product's brackets.
 - Each offer falls within exactly one of its product's rows in the table.
 - No paste or change gives two products one name or two offers one id, or leaves an offer without a
   product. Those proofs rely on that. The form's product is checked on every save, and a saved study
@@ -90,8 +91,7 @@ Others draw shoppers who only switch brands during one offer, which must never b
 - Neighbors are the products on one shelf, and are measured over the whole bracket.
 - A neighbor's offer also keeps a day out of the line. So a shelf that always has something on offer
   can't be measured, and the page says so. Split it into shelves of close substitutes.
-- An aftermath is 14 days unless you say otherwise. A bracket stops at the product's next offer, and
-  offers that only touch end to end are reported apart.
+- An aftermath is 14 days unless you say otherwise. A bracket stops at the product's next offer.
 - A day isn't counted if it's out of stock, has no record or has no expected line. Nor is a neighbor
   during its own offer or aftermath, or on a day when the promoted product isn't. The result lists
   what was left out.

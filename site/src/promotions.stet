@@ -1,4 +1,5 @@
-// A promotion is what gets reported: an offer, along with any on the same product that overlap it.
+// A promotion is what gets reported: an offer, or a chain of offers on one product that overlap or
+// touch.
 import ./days { Span }
 import ./offers { Offer }
 
@@ -15,7 +16,7 @@ pub type Promotion { pub readonly offers: List<Offer>, pub readonly span: Span }
 fn Promotion.new(offer: Offer) -> Promotion { Promotion { offers: [offer], span: offer.span() } }
 
 fn Promotion.add(edit self, offer: Offer) {
-  proved require @span.has(offer.first)
+  proved require @span.first <= offer.first <= @span.last + 1
 
   @offers.push(offer)
   @span.last = max(@span.last, offer.last)
@@ -41,7 +42,7 @@ pub fn group(offers: [Offer]) -> List<Promotion> {
     invariant promotions.flat_map(promotion => promotion.offers) + open.offers == sorted[..i]
 
     offer = sorted[i]
-    if offer.first <= open.span.last {
+    if offer.first <= open.span.last + 1 {
       open.add(offer)
     } else {
       promotions.push(replace(edit open, Promotion(offer)))
@@ -55,7 +56,9 @@ pub fn group(offers: [Offer]) -> List<Promotion> {
 // There's a day or more between each and the next.
 spec fn are_in_order(promotions: [Promotion]) -> Bool {
   every later in 0..promotions.size {
-    every earlier in 0..later { promotions[earlier].span.last + 1 < promotions[later].span.first }
+    every earlier in 0..later {
+      promotions[earlier].span.last + 1 < promotions[later].span.first
+    }
   }
 }
 

@@ -130,7 +130,7 @@ view Working(tally: Tally) {
 view OfferList(offers: [Offer]) {
   <div class="offers">
     if offers.size > 1 {
-      <p>"These {offers.size} offers overlap, so they're reported together."</p>
+      <p>"These {offers.size} offers overlap or touch, so they're reported together."</p>
     }
     for offer in offers {
       <div class="offer">

@@ -56,4 +56,5 @@ test "a fortnight's offer that's entered as two weeks is one promotion, in a sav
   tab.reload()
   expect rows(tab) == ["A + B: +840 −140 0 +700 Real gain"]
   expect tab.is_visible("Beans · 16 – 29 Mar 2026")
+  expect tab.is_visible("These 2 offers overlap or touch, so they're reported together.")
 }
