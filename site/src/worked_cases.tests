@@ -7,10 +7,13 @@ import ./days
 
 with test_tabs
 
-// What a product sold each day between two dates, which are written like 03-16.
-type Run { product: Text, from: Text, to: Text, units: Int }
+// What a product sold each day between two dates, which are written like 03-16. Without `units`,
+// those days have no rows.
+type Run { product: Text, from: Text, to: Text, units: Int? }
 
-fn beans(from: Str, to: Str, units: Int) -> Run { Run { product: "Beans", from, to, units } }
+fn beans(from: Str, to: Str, units: Int?) -> Run { Run { product: "Beans", from, to, units } }
+
+fn pods(from: Str, to: Str, units: Int?) -> Run { Run { product: "Pods", from, to, units } }
 
 fn dates() -> List<Text> {
   List.filled_by(140, day => days.format(20_458 + day, "%m-%d"))
@@ -21,7 +24,8 @@ fn sales(runs: [Run]) -> Text {
   for date in dates() {
     for (product, usual) in [("Beans", 100), ("Pods", 50)] {
       run = runs.first_where(it => it.product == product and it.from <= date <= it.to)
-      text.add("2026-{date},{product},{run?.units else usual}\n")
+      units = if run is some(unusual) { unusual.units else continue } else { usual }
+      text.add("2026-{date},{product},{units}\n")
     }
   }
 
@@ -57,4 +61,53 @@ test "a fortnight's offer that's entered as two weeks is one promotion, in a sav
   expect rows(tab) == ["A + B: +840 −140 0 +700 Real gain"]
   expect tab.is_visible("Beans · 16 – 29 Mar 2026")
   expect tab.is_visible("These 2 offers overlap or touch, so they're reported together.")
+}
+
+test "a gain is unconfirmed until half of the aftermath that was asked for is counted" {
+  runs = [
+    beans("03-16", "03-22", 160),
+    beans("03-23", "03-24", 80),
+    beans("03-25", "03-31", 160),
+    beans("04-01", "04-07", 80),
+  ]
+  tab = open_with(sales(runs), with_offer_b("Beans", "03-25", "03-31"))
+  expect rows(tab) == ["A: +420 −40 0 +380 Gain unconfirmed", "B: +420 −140 0 +280 Real gain"]
+  tab.click("A")
+  expect tab.texts(css(".result .caveats li")) == [
+    "The gain is unconfirmed, since Beans is counted on 2 of the 7 days of aftermath asked for.",
+    "The next offer cuts the aftermath short, so some of the dip may be missed.",
+  ]
+  for (aftermath, verdict) in [("5", "Gain unconfirmed"), ("4", "Real gain")] {
+    tab.click("Change A, 16 – 22 Mar 2026")
+    tab.type("Days of aftermath", aftermath)
+    tab.click("Save")
+    expect rows(tab)[0] == "A: +420 −40 0 +380 {verdict}"
+  }
+}
+
+test "a gain beside a rival offer is unconfirmed, and the rival is named" {
+  switched = sales([beans("03-16", "03-22", 130), pods("03-16", "03-22", 20)])
+  tab = open_with(switched, with_offer_b("Pods", "03-16", "03-22"))
+  expect rows(tab) == ["A: +210 0 0 +210 Gain unconfirmed", "B: −210 0 0 −210 No bump"]
+  tab.click("A")
+  expect tab.texts(css(".result .verdict")) == ["Gain unconfirmed"]
+  expect tab.texts(css(".result .caveats li"))[0]
+    == "The gain is unconfirmed, since Pods had its own offer or aftermath during this offer."
+  tab.click("B")
+  expect not tab.has_text(css(".result"), "unconfirmed")
+}
+
+test "an offer in a neighbor's aftermath is unconfirmed, and the neighbor's stays real" {
+  runs = [beans("03-16", "03-22", 160), beans("03-23", "03-29", 80), pods("03-23", "03-29", 80)]
+  tab = open_with(sales(runs), with_offer_b("Pods", "03-23", "03-29"))
+  expect rows(tab) == ["A: +420 −140 0 +280 Real gain", "B: +210 0 0 +210 Gain unconfirmed"]
+}
+
+fn slump_to_nothing() -> Text {
+  sales([beans("03-16", "03-22", 200), beans("03-23", "03-29", none)])
+}
+
+test "a gain whose aftermath has no rows is unconfirmed" {
+  tab = open_with(slump_to_nothing(), offer_a)
+  expect rows(tab) == ["A: +700 0 0 +700 Gain unconfirmed"]
 }
