@@ -205,3 +205,28 @@ pub proof fn offers_that_meet_share_a_bracket(
       and every it in shelf.brackets { it.promotion.offers.has(a) == it.promotion.offers.has(b) }
   }
 }
+
+// An offer isn't recommended on a dip or on neighbors' losses that were never counted.
+pub proof fn a_real_gain_was_checked(
+  name: Str,
+  products: [Product],
+  offers: [Offer],
+  bracket: Bracket,
+) {
+  spec span = bracket.promotion.span
+  claim if Shelf(name, products, offers).measure(bracket) returns impact
+      and impact.verdict() == :real_gain {
+    every offer in bracket.promotion.offers {
+      offer.last + offer.aftermath - span.last <= 2 * impact.after.days
+    }
+  }
+
+  claim if Shelf(name, products, offers).measure(bracket).verdict() returns :real_gain {
+    every offer in offers {
+      if is_on_shelf(offer, name, products)
+          and offer.product != bracket.promotion.offers[0].product {
+        offer.last + offer.aftermath < span.first or span.last < offer.first
+      }
+    }
+  }
+}
