@@ -68,6 +68,14 @@ The proof starts from the study. That a paste's marks of stock get into it is on
 Turning a drag or a key into a number of days is only tested, and so is that the bracket then comes
 out that long.
 
+**A gain that wasn't checked isn't called real.** It's proved that what would be a "Real gain" is
+"Gain unconfirmed" exactly when either of these holds, and that nothing else is:
+- The promoted product is counted on fewer than half of the aftermath's days. That's the aftermath as
+  it was asked for, before the next offer or the end of the records cuts it short. One of 0 days passes.
+- On any of the promotion's offer days, a neighbor is in its own offer or aftermath.
+
+Its warnings say which, and name each such neighbor. Those are only tested.
+
 **Offers on one product that overlap or touch are reported together.** Two touch if one starts on the
 day after the other ends. It's proved that:
 - A shelf has all of its products and no others, and each of their offers is in exactly one bracket.

@@ -67,6 +67,8 @@ fn report_of(bracket: Bracket, impact: Impact) -> Report {
     neighbor_loss: impact.neighbor_loss,
     net: impact.net,
     displaced: impact.displaced,
+    wanted_aftermath: impact.wanted_aftermath,
+    rivals: impact.rivals,
   }
 }
 

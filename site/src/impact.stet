@@ -20,6 +20,10 @@ pub type Impact {
   // What neighbors failed to sell for want of stock. Their shoppers may have bought something else
   // on the shelf, which would pass for a gain.
   pub readonly displaced: Int,
+  // The aftermath's days, before the next offer or the end of the records cut it short.
+  pub readonly wanted_aftermath: Int,
+  // The neighbors that were in their own offer or aftermath on any of the offer's days.
+  pub readonly rivals: List<Text>,
 }
   claim @net == @bump - @dip - @neighbor_loss
   claim @bump == @during.sold - @during.expected and @dip == @after.expected - @after.sold
@@ -42,10 +46,20 @@ pub fn Impact.new(bracket: Bracket, promoted: Track, shelf: [Track]) -> Impact {
   }
 
   claim result.neighbors.size == shelf.count(track => track.product.name != promoted.product.name)
+  claim result.wanted_aftermath == bracket.promotion.wanted_aftermath()
+  claim every track in shelf {
+    if is_rival(track, bracket, promoted) { result.rivals.has(track.product.name) }
+  }
+
+  claim every name in result.rivals {
+    any track in shelf {
+      track.product.name == name and is_rival(track, bracket, promoted)
+    }
+  }
 
   during = promoted.tally(bracket.promotion.span, promoted)
   after = promoted.tally(bracket.aftermath(), promoted)
-  var neighbors = List<Neighbor>()
+  var neighbors = List<Neighbor>(), rivals = List<Text>()
   var neighbor_variance = 0.0, unmet = 0
   for track in shelf {
     if track.product.name == promoted.product.name { continue }
@@ -53,6 +67,7 @@ pub fn Impact.new(bracket: Bracket, promoted: Track, shelf: [Track]) -> Impact {
     neighbor_variance += (track.daily_variance else 0.0) * noisy_days(tally.days)
     unmet += track.unmet_demand(bracket.span(), promoted)
     neighbors.push(Neighbor { name: track.product.name, tally })
+    if track.is_disturbed_during(bracket.promotion.span) { rivals.push(track.product.name) }
   }
 
   (bump, dip) = (during.surplus(), -after.surplus())
@@ -69,6 +84,15 @@ pub fn Impact.new(bracket: Bracket, promoted: Track, shelf: [Track]) -> Impact {
     net,
     noise,
     displaced: unmet.ceil_div(100),
+    wanted_aftermath: bracket.promotion.wanted_aftermath(),
+    rivals,
+  }
+}
+
+spec fn is_rival(track: Track, bracket: Bracket, promoted: Track) -> Bool {
+  span = bracket.promotion.span
+  track.product.name != promoted.product.name and any offer in track.offers {
+    offer.first <= span.last and span.first <= offer.last + offer.aftermath
   }
 }
 
@@ -87,6 +111,7 @@ fn noisy_days(days: Int) -> F64 { F64(days) * (1.0 + F64(days) / (7.0 * 8.0)) }
 
 pub table Verdict | label: Str          | tone: Literal {
   real_gain       | "Real gain"         | "gain"
+  unconfirmed     | "Gain unconfirmed"  | "quiet"
   mostly_shifted  | "Mostly shifted"    | "offset"
   mostly_borrowed | "Mostly borrowed"   | "dip"
   mostly_taken    | "Mostly taken"      | "loss"
@@ -96,8 +121,10 @@ pub table Verdict | label: Str          | tone: Literal {
   unmeasured      | "Can't be measured" | "quiet"
 }
 
+pub fn Impact.misses_most_of_aftermath(self) -> Bool { 2 * @after.days < @wanted_aftermath }
+
 pub fn Impact.verdict(self) -> Verdict {
-  claim if result == :real_gain {
+  claim if result is :real_gain | :unconfirmed {
     @noise is some(limit) and @net > limit + @displaced and 2 * @net >= @bump > 0
   }
 
@@ -105,7 +132,8 @@ pub fn Impact.verdict(self) -> Verdict {
       and @noise is some(limit)
       and @net - @displaced > limit >= 0
       and 2 * @net >= @bump > 0 {
-    result == :real_gain
+    is_checked = 2 * @after.days >= @wanted_aftermath and @rivals.is_empty()
+    result == if is_checked { Verdict.real_gain } else { Verdict.unconfirmed }
   }
 
   // The page hides the figures of a promotion that's unmeasured.
@@ -120,7 +148,9 @@ pub fn Impact.verdict(self) -> Verdict {
   noise = @noise else return :too_close
   if @net < -noise { return :net_loss }
   if 2 * @net >= @bump {
-    return if @net - @displaced > noise { :real_gain } else { :too_close }
+    if @net - @displaced <= noise { return :too_close }
+    if @misses_most_of_aftermath() or not @rivals.is_empty() { return :unconfirmed }
+    return :real_gain
   }
 
   if @bump <= noise { return :too_close }

@@ -1,7 +1,7 @@
 import random
 import ./fixtures { offer_on, set_sales, steady }
 import ./offers { Offer }
-import ./products { Product, Units }
+import ./products { Product, Reading, Units }
 import ./promotions
 
 // Measures the first promotion of the first product.
@@ -61,6 +61,33 @@ test "the verdict says where most of the bump came from" {
   expect measure(coffee(160, 70, 10), [week_ten]).verdict() == :net_loss
   expect measure(coffee(100, 100, 50), [week_ten]).verdict() == :no_bump
   expect measure(coffee(160, 80, 40), [offer_on("Beans", 0, 139)]).verdict() == :unmeasured
+}
+
+test "a gain is real with half of its aftermath counted, whatever took the rest" {
+  (counted, verdict) = each((4, Verdict.real_gain), (3, Verdict.unconfirmed))
+  var products = coffee(160, 100, 50)
+  if each(none, some(Reading.missing), some(Reading.out_of_stock(0))) is some(gap) {
+    for day in 77 + counted..85 { products[0].readings[day] = gap }
+  } else {
+    products[0].readings.truncate(77 + counted)
+  }
+
+  expect measure(products, [offer_on("Beans", 70, 76, 8)]).verdict() == verdict
+}
+
+test "a gain with an aftermath of 0 days can be real" {
+  expect measure(coffee(160, 100, 50), [offer_on("Beans", 70, 76, 0)]).verdict() == :real_gain
+}
+
+test "a neighbor's offer or aftermath on one offer day is enough, even if it has no record then" {
+  var products = coffee(160, 100, 50)
+  if each(false, true) {
+    for day in [70, 76] { products[1].readings[day] = :missing }
+  }
+
+  verdicts =
+    [62, 63, 76, 77].map(day => measure(products, [week_ten, offer_on("Pods", day, day)]).verdict())
+  expect verdicts == [:real_gain, :unconfirmed, :unconfirmed, :real_gain]
 }
 
 test "a small gain among jumpy sales is too close to call" {

@@ -20,8 +20,9 @@ pub view Method() {
       <h3>"How far to trust it"</h3>
       <p>
         "A real gain keeps at least half of its bump, and is larger than the “give or take”, a "
-        "rough guide to everyday ups and downs. The page knows nothing of holidays, weather or "
-        "prices, and it counts units, not profit."
+        "rough guide to everyday ups and downs. It's unconfirmed if most of its aftermath wasn't "
+        "counted, or it ran during a neighbor's offer or aftermath. The page knows nothing of "
+        "holidays, weather or prices, and it counts units, not profit."
       </p>
     </div>
   </section>

@@ -123,7 +123,8 @@ pub fn Bracket.is_cut_short(self) -> Bool {
   @promotion.wanted_aftermath() > @aftermath_days
 }
 
-fn Promotion.wanted_aftermath(self) -> Int {
+// The days of aftermath that were asked for, whether or not there's room for them.
+pub fn Promotion.wanted_aftermath(self) -> Int {
   claim result >= 0
   claim every offer in @offers { offer.last + offer.aftermath <= @span.last + result }
   claim any offer in @offers { offer.last + offer.aftermath == @span.last + result }

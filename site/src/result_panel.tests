@@ -55,6 +55,7 @@ test "days that aren't counted are owned up to" {
   paste(tab, sales, "{one_offer}\nPods,2026-03-15,2026-03-16,Coupon,1")
   expect figures(tab) == "+420 −120 −64 +236"
   expect tab.texts(css(".caveats li")) == [
+    "The gain is unconfirmed, since Pods had its own offer or aftermath during this offer.",
     "Not counted: 1 day when Beans was out of stock.",
     "The neighbors are only counted on the days that Beans is.",
     "Not counted: 2 days when Pods had its own offer or aftermath.",

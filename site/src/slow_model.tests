@@ -22,6 +22,8 @@ pub data Report {
   neighbor_loss: Int,
   net: Int,
   displaced: Int,
+  wanted_aftermath: Int,
+  rivals: List<Text>,
 }
 
 fn reading_on(product: Product, day: Int) -> Reading {
@@ -121,13 +123,16 @@ fn Shop.report(self, product: Product, together: [Offer]) -> Report {
       and not @offers.any(it => it.product == product.name and it.first <= day <= it.last)
   })
 
-  aftermath = min(run_length(last + 1, day => together.any(it => reaches(it, day))), room)
+  wanted_aftermath = run_length(last + 1, day => together.any(it => reaches(it, day)))
+  aftermath = min(wanted_aftermath, room)
 
   during = @tally(product, first, last, product)
   after = @tally(product, last + 1, last + aftermath, product)
-  neighbors: List<(Text, Tally)> = @products
-    .filter(it => it.shelf == product.shelf and it.name != product.name)
-    .map(it => (it.name, @tally(it, first, last + aftermath, product)))
+  others = @products.filter(it => it.shelf == product.shelf and it.name != product.name)
+  neighbors: List<(Text, Tally)> =
+    others.map(it => (it.name, @tally(it, first, last + aftermath, product)))
+  offer_days = List.filled_by(last - first + 1, i => first + i)
+  rivals = others.filter(it => offer_days.any(day => @is_disturbed(it, day)))
 
   Report {
     product: product.name,
@@ -144,6 +149,8 @@ fn Shop.report(self, product: Product, together: [Offer]) -> Report {
     neighbor_loss: neighbors.sum(it => it.1.expected - it.1.sold),
     net: (neighbors.map(it => it.1) + [during, after]).sum(it => it.sold - it.expected),
     displaced: @displaced(product, first, last + aftermath),
+    wanted_aftermath,
+    rivals: rivals.map(it => it.name),
   }
 }
 

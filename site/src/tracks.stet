@@ -26,6 +26,11 @@ pub fn Track.is_neighbor_of(self, promoted: Track) -> Bool {
   @product.name != promoted.product.name
 }
 
+// Whether it's in its own offer or aftermath on any of these days.
+pub fn Track.is_disturbed_during(self, span: Span) -> Bool {
+  @offers.any(offer => offer.reach().overlaps(span))
+}
+
 // Why a day says nothing about a promotion.
 pub type Omission = out_of_stock | missing | own_offer | no_line | promoted_left_out
 

@@ -29,8 +29,8 @@ pub fn summary(impact: Impact) -> Text {
 
 // What the analyst should know before she trusts the figures.
 pub fn caveats(shelf: Shelf, bracket: Bracket, impact: Impact) -> List<Text> {
-  var notes =
-    left_out(bracket.promotion.product(), impact.during.omissions + impact.after.omissions)
+  var notes = why_unconfirmed(bracket.promotion.product(), impact)
+  notes += left_out(bracket.promotion.product(), impact.during.omissions + impact.after.omissions)
   if impact.neighbors.any(it => it.tally.omissions.has(:promoted_left_out)) {
     notes.push("The neighbors are only counted on the days that {bracket.promotion.product()} is.")
   }
@@ -58,6 +58,23 @@ pub fn caveats(shelf: Shelf, bracket: Bracket, impact: Impact) -> List<Text> {
   }
 
   notes
+}
+
+fn why_unconfirmed(product: Str, impact: Impact) -> List<Text> {
+  if impact.verdict() != :unconfirmed { return [] }
+  var causes = List<Text>()
+  if impact.misses_most_of_aftermath() {
+    wanted = day_count(impact.wanted_aftermath)
+    causes.push(
+      "{product} is counted on {impact.after.days} of the {wanted} of aftermath asked for"
+    )
+  }
+
+  for rival in impact.rivals {
+    causes.push("{rival} had its own offer or aftermath during this offer")
+  }
+
+  causes.map(cause => "The gain is unconfirmed, since {cause}.")
 }
 
 fn left_out(product: Str, omissions: [Omission]) -> List<Text> {
