@@ -111,3 +111,24 @@ test "a gain whose aftermath has no rows is unconfirmed" {
   tab = open_with(slump_to_nothing(), offer_a)
   expect rows(tab) == ["A: +700 0 0 +700 Gain unconfirmed"]
 }
+
+// Beans' sales, beside a column that has 400, and 350 during the offer.
+fn beans_beside(heading: Str) -> Text {
+  lines = dates().map(date => {
+    if "03-16" <= date <= "03-22" { return "2026-{date},160,350" }
+    "2026-{date},{if "03-23" <= date <= "03-29" { 80 } else { 100 }},400"
+  })
+
+  "date,Beans,{heading}\n{lines.join("\n")}"
+}
+
+test "a price isn't a neighbor" {
+  tab = open_with(beans_beside("Unit price (£)"), offer_a)
+  expect rows(tab) == ["A: +420 −140 0 +280 Real gain"]
+  expect tab.is_visible("Not read from the sales: “Unit price (£)”.")
+}
+
+test "a product with price in its name is still a neighbor" {
+  tab = open_with(beans_beside("Low price pods"), offer_a)
+  expect rows(tab) == ["A: +420 −140 −350 −70 Net loss"]
+}
