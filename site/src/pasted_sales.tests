@@ -235,6 +235,32 @@ test "a shortage under a heading that speaks of stock never becomes an ordinary 
   }
 }
 
+const signs: List<Text> =
+  " |\u{a0}|_|-|–|.|,|:|/|(|)|[|]|*|%|’|£|$|€|¥|₹| (US$)| R$".split('|').map(it => "{it}")
+
+fn punctuation(picks: [u8]) -> Text { picks.map(it => signs[Int(it) % signs.size]).join("") }
+
+test "a column is left out and named just if its last word is about money, however it's written" (
+  typing: Typing,
+  gap: u8,
+  ending: List<u8>,
+) {
+  start = each("", "Unit", "Café Noir") + punctuation([gap])
+  heading = "{start}{typing.of(each("Price", "Cost", "Revenue", "Margin"))}{punctuation(ending)}"
+  sales = read("date\tBeans\t{heading}\n2026-01-01\t3\t400\n2026-01-02\t4\t{each("350", "-£3.50")}")
+  expect sales.products == read("date,Beans\n2026-01-01,3\n2026-01-02,4").products
+  expect sales.unread == ["“{unicode.trim(heading)}”"]
+  expect read("date\tBeans\t{heading} pods\n2026-01-01\t3\t400").products.size == 2
+}
+
+test "a product's name may end in the letters of such a word, or with a row for each, in the word" {
+  for name in ["Caprice", "Écost", "Margins", "Price 2", "£"] {
+    expect read("date,{name}\n2026-01-01,3").products[0].name == name
+  }
+
+  expect read("date,product,units\n2026-01-01,Tea half price,3").products.size == 1
+}
+
 test "takings aren't mistaken for units" {
   expect problem_with("date,product,{each("Sales $", "Sales (£)", "Sales %")}\n2026-01-01,Beans,3")
     == "The first line needs a heading called “units”."
