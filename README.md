@@ -112,13 +112,21 @@ Others draw shoppers who only switch brands during one offer, which must never b
 - Capitals and extra spaces don't matter in the name of a product or a shelf. Products that have no
   shelf share one called "All products".
 - A paste is refused if a column seems to be about stock but can't be read, such as `Closing stock`,
-  or a stock column beside a column for each product. In that layout every other column is a product,
-  apart from totals and calendar columns such as `Week`.
+  or a stock column beside a column for each product.
+- With a column for each product, totals and calendar columns such as `Week` aren't products. Nor is a
+  heading whose last or only word is `price`, `cost`, `revenue` or `margin`, whatever its capitals,
+  punctuation and currency signs.
 - In either layout, a total is known by a name like `Total units`, or by being on every day the exact
   sum of the other products, of its shelf, or of those beside it. The second takes at least ten
   different daily figures. A warning names each total, and each column whose cells weren't read.
 - A browser can keep about 350 products over three years. A larger study works until the page is
   reloaded, and the page says that it couldn't be saved.
+
+## Limits
+
+- With a column for each product, any other unknown heading is a product, and so a neighbor. That
+  includes `Lager`, `UnitPrice` and `Price (GBP)`. There's no step for confirming columns, and a
+  warning only if one has just 0s and 1s.
 
 ## The code
 

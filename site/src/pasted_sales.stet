@@ -1,5 +1,6 @@
 // Reads daily sales, which have either a row for each product and day, or a column for each
 // product.
+import unicode
 import ./cells { DateOrder }
 import ./days { Day }
 import ./products { Product, Reading }
@@ -15,6 +16,8 @@ const out_of_stock_headings: [Str] = ["out of stock", "oos", "stockout"]
 const calendar_headings: [Str] = [
   "day", "weekday", "day of week", "week", "week no", "week number", "month", "quarter", "year",
 ]
+
+const money_words: [Str] = ["price", "cost", "revenue", "margin"]
 
 const default_shelf = "All products"
 const no_products = Problem { message: "There are dates here, but no products." }
@@ -105,6 +108,7 @@ fn read_columns(sheet: Sheet, date: Int, order: DateOrder?) -> Sales {
   columns = List
     .filled_by(sheet.headings.size, it => it)
     .filter(it => not calendar.has(it) and not totals.is_named_as_one(sheet.headings[it]))
+    .filter(it => not is_about_money(sheet.headings[it]))
   var ledger = Ledger {}
   for row in sheet.rows {
     day = row.day(date, order)
@@ -117,6 +121,17 @@ fn read_columns(sheet: Sheet, date: Int, order: DateOrder?) -> Sales {
   sales.doubtful = sales.products.filter(stock_columns.could_be_marks).map(it => "“{it.name}”")
   sales
 }
+
+// It goes by the last word, so "Unit price (£)" is and "Low price pods" isn't.
+fn is_about_money(heading: Str) -> Bool {
+  spaced = heading.lower_ascii().replace("$", "$ ")
+  words = unicode.split_where(spaced, it => it != '$' and not unicode.is_word_char(it))
+  last = words.last_where(it => not it.is_empty() and not is_dollar_sign(it)) else return false
+  money_words.has(last.strip_suffix("$") else last)
+}
+
+// One may have a country's letters, as in R$ or US$.
+fn is_dollar_sign(word: Str) -> Bool { word.ends_with("$") and word.size <= 4 }
 
 fn unread_stock(heading: Str, advice: Str) -> Problem {
   Problem { message: "“{heading}” seems to be about stock, and can't be read as it is. {advice}" }
