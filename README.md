@@ -7,24 +7,6 @@ written in Stet, whose pages are experimental.
     stet run --watch    # serves it, and prints its address
     stet release        # writes the site to site/dist
 
-## Questions for the owner
-
-The brief doesn't settle these, and each can give a misleading figure.
-
-1. **Should offers that run into each other be reported together?** An offer that's followed at once
-   by another on the same product has no dip, and can be called a real gain. So can one that only
-   takes sales from a neighbor that's on offer too. Today only overlaps on one product are merged.
-2. **Should the table and the download carry the result's warnings?** Today they don't, so a "Later"
-   of 0 may mean that no day of the aftermath was counted.
-3. **Is a day without a row a day of no sales?** Today it's unknown. If the tills leave out zeros, a
-   slump to nothing is missed, and the line runs high.
-4. **Should a neighbor's shortage keep a day out of the line?** Today it doesn't, though it lifts the
-   product's sales. On a long shelf, few ordinary days would be left if it did.
-5. **Should a paste have her confirm what each column is?** Today a stock column under an unknown
-   name, such as `Lager`, only gets a warning. With a column for each product, it or a `Price` column
-   becomes a neighbor, and there's only a warning if it has just 0s and 1s.
-6. **Should new sales keep the offers that are there?** Today a paste replaces both, after asking.
-
 ## Using it
 
 It opens on three made-up years. Pick a promotion from the dots above the overview, or from the
@@ -38,6 +20,13 @@ table, which can be downloaded.
 - **Paste data** from a spreadsheet or a CSV file. Sales need `date`, `product` and `units`, and may
   have `shelf` and `in stock`. A date column with a column for each product works too, with `OOS` for
   out of stock. Offers need `product`, `start` and `end`, and may have `offer` and `aftermath`.
+  A paste replaces both the sales and the offers, after asking.
+- **Tick "A day with no row sold nothing"** if your tills leave out zeros. A product with no row on a
+  day then sold 0 and was in stock, if the day is between its first and last rows and some other
+  product has a row that day. Any other gap stays unknown, as does an empty cell, so the box changes
+  nothing with a column for each product. The page says how many zeros it filled in.
+- **Read a row's warnings** in the table, by pressing their number with the pointer, a finger or the
+  keys. The table has the "give or take" too, and the download has both as its last columns.
 
 ## The rules
 
@@ -127,6 +116,8 @@ Others draw shoppers who only switch brands during one offer, which must never b
 - With a column for each product, any other unknown heading is a product, and so a neighbor. That
   includes `Lager`, `UnitPrice` and `Price (GBP)`. There's no step for confirming columns, and a
   warning only if one has just 0s and 1s.
+- A neighbor's shortage doesn't keep a day out of the line. If it lifts the product's sales, the line
+  runs high and a gain looks smaller than it was.
 
 ## The code
 
