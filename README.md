@@ -108,6 +108,8 @@ Others draw shoppers who only switch brands during one offer, which must never b
 - In either layout, a total is known by a name like `Total units`, or by being on every day the exact
   sum of the other products, of its shelf, or of those beside it. The second takes at least ten
   different daily figures. A warning names each total, and each column whose cells weren't read.
+- For filling in zeros, a row with an empty cell is still a row, the other product may be on any
+  shelf, and a total isn't a product. Like the pasted text, the tick stays until the page is reloaded.
 - A browser can keep about 350 products over three years. A larger study works until the page is
   reloaded, and the page says that it couldn't be saved.
 

@@ -21,6 +21,7 @@ const offers_example = """
 // These outlast the dialog, so that closing it by accident loses nothing.
 var sales_text = ""
 var offers_text = ""
+var omits_zeros = false
 
 // Such a column may have marked shortages or aftermaths, so this stays until it's dismissed.
 fn warn(about: Str, columns: [Text]) {
@@ -34,7 +35,7 @@ pub view PasteDialog(on.close) {
 
   fn load() {
     (@sales_problem, @offers_problem) = ("", "")
-    sales = pasted_sales.read(@sales_text) catch problem {
+    sales = pasted_sales.read(@sales_text, @omits_zeros) catch problem {
       @sales_problem = problem.message
       return
     }
@@ -50,6 +51,10 @@ pub view PasteDialog(on.close) {
     viewing.open_first_shelf()
     products = sales.products.size.with_noun("product", "products")
     toasts.show("Loaded {products} and {offers.size.with_noun("offer", "offers")}.", kind: :success)
+    if @omits_zeros {
+      toasts.show("{sales.zeros_filled.with_noun("zero was", "zeros were")} filled in.", duration: 0s)
+    }
+
     warn("Not read from the sales", sales.unread)
     warn("Only 0s and 1s, but read as sales", sales.doubtful)
     warn("Not read from the offers", calendar.unread)
@@ -74,8 +79,11 @@ pub view PasteDialog(on.close) {
         "Products on one " <b>"shelf"</b> " are neighbors, and without that column they all are. "
         "Mark a shortage with “no” under " <b>"in stock"</b> ". "
         "A date column and then a column for each product works too, with OOS for out of stock. "
-        "A day that's left out counts as unknown, and not as 0."
+        "A day that's left out counts as unknown, unless you tick the box below."
       </PasteField>
+      <label>
+        <input type="checkbox" checked={edit @omits_zeros}/>"A day with no row sold nothing"
+      </label>
       <PasteField
         label="Offer dates"
         example={offers_example}

@@ -32,6 +32,7 @@ pub type Sales {
   pub readonly unread: List<Text>,
   // The columns that were read as products, though they could be marks of stock.
   pub readonly doubtful: List<Text> = [],
+  pub readonly zeros_filled: Int = 0,
 }
   claim @products.all_distinct(product => product.name)
   claim every product in @products { product.readings.size > 0 }
@@ -44,13 +45,29 @@ fn Sales.new(ledger: Ledger, date_order: DateOrder?, unread: [Text]) -> Sales {
   Sales { products, date_order, unread: unread + sums.map(name => "“{name}”") }
 }
 
+// Puts back the zeros that a till left out. A day when no product has a row may be a closed shop,
+// and one outside a product's own rows may be before it was listed or after it was dropped.
+fn Sales.fill_zeros(edit self, ledger: Ledger) {
+  trading_days = Set.of(@products.flat_map(it => ledger.days_with_rows(it.name)))
+  for edit product in @products {
+    listed = ledger.days_with_rows(product.name).sorted()
+    for i in 1..listed.size {
+      for day in listed[i - 1] + 1..listed[i] {
+        if not trading_days.has(day) { continue }
+        product.readings[day - product.first] = :sold(0)
+        @zeros_filled += 1
+      }
+    }
+  }
+}
+
 type Entries { name: Text, shelf: Text = "", readings: Map<Day, Reading> = Map() }
 
 // Products and shelves are found by their names' keys, and keep their first spelling.
 type Ledger { products: Map<Text, Entries> = Map(), shelves: Map<Text, Text> = Map() }
   claim every key, entries in @products { key == cells.name_key(entries.name) }
 
-pub fn read(text: Str) -> Sales {
+pub fn read(text: Str, omits_zeros: Bool = false) -> Sales {
   sheet = sheets.read(text)
   if sheet.rows.is_empty() {
     fail Problem { message: "Paste a line of headings, and some rows of sales." }
@@ -61,11 +78,11 @@ pub fn read(text: Str) -> Sales {
   if sheet.column(product_headings) is none and sheet.column(units_headings) is none {
     read_columns(sheet, date, date_order)
   } else {
-    read_rows(sheet, date, date_order)
+    read_rows(sheet, date, date_order, omits_zeros)
   }
 }
 
-fn read_rows(sheet: Sheet, date: Int, order: DateOrder?) -> Sales {
+fn read_rows(sheet: Sheet, date: Int, order: DateOrder?, omits_zeros: Bool) -> Sales {
   product = sheet.required_column(product_headings)
   units = sheet.required_column(units_headings)
   shelf = sheet.column(["shelf", "category", "group"])
@@ -90,7 +107,9 @@ fn read_rows(sheet: Sheet, date: Int, order: DateOrder?) -> Sales {
     ledger.add(row, row.cell(product), row.cell(shelf), row.day(date, order), reading)
   }
 
-  Sales(ledger, order, sheet.unread(used))
+  var sales = Sales(ledger, order, sheet.unread(used))
+  if omits_zeros { sales.fill_zeros(ledger) }
+  sales
 }
 
 fn read_columns(sheet: Sheet, date: Int, order: DateOrder?) -> Sales {
@@ -181,6 +200,11 @@ fn Ledger.add(edit self, row: Row, name: Str, shelf: Str, day: Day, reading: Rea
   if spelling != entries.shelf {
     fail row.problem("{name} is already on the shelf “{entries.shelf}”.")
   }
+}
+
+fn Ledger.days_with_rows(self, product: Str) -> List<Day> {
+  entries = @products.get(cells.name_key(product)) else panic("the product is from another paste")
+  entries.readings.keys()
 }
 
 // Every product gets a reading for every day, from the first date in the paste to the last.

@@ -32,6 +32,50 @@ test "rows may come in any order, and a day without one isn't a day of no sales"
   ]
 }
 
+// What a till wrote for one product on one day.
+table Till | cell: Str? | reading: Reading {
+  no_row   | none       | :missing
+  empty    | ""         | :missing
+  sale     | "3"        | :sold(3)
+  shortage | "OOS"      | :out_of_stock(0)
+}
+
+test "a zero is filled in just between a product's rows, on a day when another has a row" (
+  drawn: List<[Till; 3]>,
+) {
+  // Soap only fixes the first day, and a total isn't a product.
+  var text = "date,product,shelf,units\n1969-12-31,Soap,Laundry,1\n"
+  for day, tills in drawn {
+    for i, name in ["Beans,Coffee", "Cola,Drinks", "Total,"] {
+      if tills[i].cell is some(cell) { text.add("{days.to_date(day)},{name},{cell}\n") }
+    }
+  }
+
+  is_ticked = each(false, true)
+  sales = read(text, is_ticked)
+  var zeros = 0
+  for i, name in ["Beans", "Cola"] {
+    product = sales.products.first_where(it => it.name == name)
+    for day, tills in drawn {
+      is_zero = is_ticked
+        and tills[i] == :no_row
+        and tills[1 - i] != :no_row
+        and drawn[..day].any(it => it[i] != :no_row)
+        and drawn[day..].any(it => it[i] != :no_row)
+      if is_zero { zeros += 1 }
+      wanted = if is_zero { Reading.sold(0) } else { tills[i].reading }
+      expect (product?.reading(day) else :missing) == wanted
+    }
+  }
+
+  expect sales.zeros_filled == zeros
+}
+
+test "no zero is filled in with a column for each product" {
+  text = "date,Beans,Pods\n2026-01-01,1,2\n2026-01-02,,2\n2026-01-03,1\n2026-01-05,1,2"
+  expect read(text, omits_zeros: true) == read(text)
+}
+
 test "a spreadsheet may have a column for each product" {
   sales = read("Date\tBeans\tPods\tTotal\r\n12/01/1970\t5\tOOS\t5\r\n13/01/1970\t\t6\r\n")
   expect sales.products.map(it => it.name) == ["Beans", "Pods"]

@@ -132,3 +132,34 @@ test "a product with price in its name is still a neighbor" {
   tab = open_with(beans_beside("Low price pods"), offer_a)
   expect rows(tab) == ["A: +420 −140 −350 −70 Net loss"]
 }
+
+fn open_ticked(sales_text: Str) -> BrowserTab {
+  tab = open_tab("/")
+  tab.click("Paste data")
+  tab.paste("Daily sales", sales_text)
+  tab.paste("Offer dates", offer_a)
+  expect not tab.is_checked("A day with no row sold nothing")
+  tab.click("A day with no row sold nothing")
+  tab.click("Measure the offers")
+  tab
+}
+
+test "with the box ticked, a slump to nothing is counted" {
+  tab = open_ticked(slump_to_nothing())
+  expect tab.is_visible("7 zeros were filled in.")
+  expect rows(tab) == ["A: +700 −700 0 0 Mostly borrowed"]
+}
+
+test "no zero is filled in before a product's first row, or on a day with no rows at all" {
+  text = sales([
+    beans("03-16", "03-22", 160),
+    beans("03-23", "03-29", 80),
+    pods("01-05", "03-01", none),
+    beans("03-09", "03-09", none),
+    pods("03-09", "03-09", none),
+  ])
+  is_ticked = each(false, true)
+  tab = if is_ticked { open_ticked(text) } else { open_with(text, offer_a) }
+  expect tab.is_visible("0 zeros were filled in.") == is_ticked
+  expect rows(tab) == ["A: +420 −140 0 +280 Real gain"]
+}
