@@ -288,10 +288,13 @@ test "a column is left out and named just if its last word is about money, howev
   typing: Typing,
   gap: u8,
   ending: List<u8>,
+  prefix: u8,
+  has_pence: Bool,
 ) {
-  start = each("", "Unit", "Café Noir") + punctuation([gap])
+  start = ["", "Unit", "Café Noir"][prefix % 3] + punctuation([gap])
   heading = "{start}{typing.of(each("Price", "Cost", "Revenue", "Margin"))}{punctuation(ending)}"
-  sales = read("date\tBeans\t{heading}\n2026-01-01\t3\t400\n2026-01-02\t4\t{each("350", "-£3.50")}")
+  cell = if has_pence { "-£3.50" } else { "350" }
+  sales = read("date\tBeans\t{heading}\n2026-01-01\t3\t400\n2026-01-02\t4\t{cell}")
   expect sales.products == read("date,Beans\n2026-01-01,3\n2026-01-02,4").products
   expect sales.unread == ["“{unicode.trim(heading)}”"]
   expect read("date\tBeans\t{heading} pods\n2026-01-01\t3\t400").products.size == 2
