@@ -52,7 +52,10 @@ pub view PasteDialog(on.close) {
     products = sales.products.size.with_noun("product", "products")
     toasts.show("Loaded {products} and {offers.size.with_noun("offer", "offers")}.", kind: :success)
     if @omits_zeros {
-      toasts.show("{sales.zeros_filled.with_noun("zero was", "zeros were")} filled in.", duration: 0s)
+      toasts.show(
+        "{sales.zeros_filled.with_noun("zero was", "zeros were")} filled in.",
+        duration: 0s,
+      )
     }
 
     warn("Not read from the sales", sales.unread)
