@@ -52,6 +52,11 @@ main { display: grid; grid-template-columns: minmax(0, 1fr) 24rem; gap: 1rem; al
 .method h3 { margin: 0 0 0.25rem; font: 600 1.05rem var(--font-display) }
 .method p { margin: 0; color: var(--muted-foreground) }
 
+/* This lets all of the table's columns fit on a laptop. */
+@media (width >= 62rem) {
+  .ranking :is(th, td):not(:first-child) { padding-inline: 0.4rem }
+}
+
 @media (width < 62rem) {
   main { grid-template-columns: minmax(0, 1fr) }
   .panel { padding-inline: 0.9rem }

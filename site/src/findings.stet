@@ -8,6 +8,7 @@ import ./offers { Offer }
 import ./promotions { Bracket }
 import ./shelves { Shelf }
 import ./study { Study }
+import ./wording
 
 // Each is signed as it bears on the net gain, so a row of them adds up from left to right.
 pub type Figures {
@@ -30,12 +31,14 @@ pub data Finding {
   aftermath: Int,
   // There are none for a promotion that can't be measured.
   figures: Figures?,
+  give_or_take: Int?,
   verdict: Verdict,
+  warnings: List<Text>,
 }
 
 pub Finding is fields.Fields
 
-fn Finding.new(shelf: Str, bracket: Bracket, impact: Impact) -> Finding {
+fn Finding.new(shelf: Str, bracket: Bracket, impact: Impact, warnings: [Text]) -> Finding {
   claim if result.figures is some(it) {
     impact.during.days != 0
       and it.bump == impact.bump
@@ -45,10 +48,13 @@ fn Finding.new(shelf: Str, bracket: Bracket, impact: Impact) -> Finding {
     impact.during.days == 0
   }
 
+  claim result.give_or_take == if impact.during.days == 0 { none } else { impact.noise }
+  claim result.verdict == impact.verdict()
   claim result.product == bracket.promotion.offers[0].product
   claim result.span() == bracket.promotion.span
 
   promotion = bracket.promotion
+  is_measured = impact.verdict() != :unmeasured
   figures = Figures {
     bump: impact.bump,
     later: -impact.dip,
@@ -64,8 +70,10 @@ fn Finding.new(shelf: Str, bracket: Bracket, impact: Impact) -> Finding {
     start: days.to_date(promotion.span.first),
     end: days.to_date(promotion.span.last),
     aftermath: bracket.aftermath_days,
-    figures: if impact.verdict() == :unmeasured { none } else { figures },
+    figures: if is_measured { figures } else { none },
+    give_or_take: if is_measured { impact.noise } else { none },
     verdict: impact.verdict(),
+    warnings,
   }
 }
 
@@ -136,14 +144,17 @@ fn on_shelf(name: Str, study: Study) -> List<Finding> {
   claim are_apart(result)
 
   shelf = Shelf(name, study.products, study.offers)
-  shelf.brackets.map(bracket => Finding(name, bracket, shelf.measure(bracket)))
+  shelf.brackets.map(bracket => {
+    impact = shelf.measure(bracket)
+    Finding(name, bracket, impact, wording.caveats(shelf, bracket, impact))
+  })
 }
 
 pub fn to_csv(findings: [Finding]) -> Text {
   var writer = csv.Writer.for_people(',', [:words, :words, :words])
   writer.write_row([
     "offer", "product", "shelf", "start", "end", "aftermath", "bump", "later", "neighbors", "net",
-    "verdict",
+    "verdict", "give or take", "warnings",
   ])
   for it in findings {
     units: List<Text> = match it.figures {
@@ -153,7 +164,8 @@ pub fn to_csv(findings: [Finding]) -> Text {
     }
 
     about: List<Text> = [it.title, it.product, it.shelf, "{it.start}", "{it.end}", "{it.aftermath}"]
-    writer.write_row(about + units + ["{it.verdict.label}"])
+    give_or_take = it.give_or_take.map(count => "{count}") else ""
+    writer.write_row(about + units + ["{it.verdict.label}", give_or_take, it.warnings.join(" ")])
   }
 
   // Excel needs the mark to read the file as UTF-8.

@@ -2,8 +2,9 @@
 import browser
 import icons { Icon }
 import extra/data_table { DataTable }
+import widgets/menus
 import ./findings { Finding }
-import ./result_panel { VerdictBadge }
+import ./result_panel { Caveats, VerdictBadge }
 import ./viewing
 import ./wording { day_count, signed }
 import ./workspace
@@ -20,7 +21,10 @@ pub view Ranking() {
     data_table.column("figures.later", "Later"),
     data_table.column("figures.neighbors", "Neighbors"),
     data_table.column("figures.net", "Net"),
+    data_table.column("give_or_take", "Give or take"),
     data_table.column("verdict", "Verdict"),
+    // A search for a product shouldn't find the neighbors whose warnings name it.
+    data_table.column("warnings", "Warnings", sortable: false, searchable: false),
   ]
   live table = data_table.table(@rows, row => "{row.id}", @columns, default_sort: "-figures.net")
 
@@ -46,7 +50,9 @@ pub view Ranking() {
           "figures.later" => "{figure(row.figures?.later)}"
           "figures.neighbors" => "{figure(row.figures?.neighbors)}"
           "figures.net" => <b>{figure(row.figures?.net)}</b>
+          "give_or_take" => "{row.give_or_take?.with_commas() else "–"}"
           "verdict" => <VerdictBadge verdict={row.verdict}/>
+          "warnings" => <Warnings finding={row}/>
           else => "{@table.cell_text(row, field)}"
         }
       }
@@ -69,4 +75,12 @@ view Opener(finding: Finding) {
   >
     {finding.title}
   </button>
+}
+
+view Warnings(finding: Finding) {
+  if finding.warnings.is_empty() { return }
+  <menus.Popover class="small warnings" popup_label="Warnings about {finding.title}">
+    view label() { {finding.warnings.size.with_noun("warning", "warnings")} }
+    <Caveats caveats={finding.warnings}/>
+  </menus.Popover>
 }

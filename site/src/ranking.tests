@@ -1,6 +1,6 @@
 import csv
-import test_tabs { BrowserTab, css, in_row }
-import ./corner_shop { one_offer, open_shop }
+import test_tabs { BrowserTab, css, in_row, open_blank_tab, open_tab }
+import ./corner_shop { figures, one_offer, open_shop, paste }
 
 with test_tabs
 
@@ -14,10 +14,10 @@ fn row(tab: BrowserTab, number: Int) -> Text {
 test "promotions are ranked by net gain, and one that hasn't happened has no figures" {
   tab = open_shop(three_offers)
   expect row(tab, 1)
-    == "Double points | Beans | Coffee | 16 – 22 Mar 2026 | 7 days | +420 | −140 | −84 | +196 | Mostly shifted"
+    == "Double points | Beans | Coffee | 16 – 22 Mar 2026 | 7 days | +420 | −140 | −84 | +196 | 0 | Mostly shifted | "
   expect row(tab, 2)
-    == "=Coupon | Soap | Laundry | 2 – 3 Feb 2026 | 2 days | 0 | 0 | 0 | 0 | No bump"
-  expect row(tab, 3).ends_with("| – | – | – | – | Can't be measured")
+    == "=Coupon | Soap | Laundry | 2 – 3 Feb 2026 | 2 days | 0 | 0 | 0 | 0 | 0 | No bump | "
+  expect row(tab, 3).ends_with("| – | – | – | – | – | Can't be measured | 4 warnings")
 }
 
 test "the table follows the bracket" {
@@ -39,9 +39,103 @@ test "the download has the table's rows, and no formulas" {
   file = tab.downloads()[0]
   expect file.body.starts_with([0xef, 0xbb, 0xbf])
   expect csv.rows(file.text(), ',').map(cells => cells.join(",")) == [
-    "offer,product,shelf,start,end,aftermath,bump,later,neighbors,net,verdict",
-    "Double points,Beans,Coffee,2026-03-16,2026-03-22,7,420,-140,-84,196,Mostly shifted",
-    "'=Coupon,Soap,Laundry,2026-02-02,2026-02-03,2,0,0,0,0,No bump",
-    "Planned,Pods,Coffee,2027-01-04,2027-01-10,0,,,,,Can't be measured",
+    "offer,product,shelf,start,end,aftermath,bump,later,neighbors,net,verdict,give or take,warnings",
+    "Double points,Beans,Coffee,2026-03-16,2026-03-22,7,420,-140,-84,196,Mostly shifted,0,",
+    "'=Coupon,Soap,Laundry,2026-02-02,2026-02-03,2,0,0,0,0,No bump,0,",
+    "Planned,Pods,Coffee,2027-01-04,2027-01-10,0,,,,,Can't be measured,,"
+      + "Not counted: 7 days when Pods has no record. Not counted: 7 days when Beans has no record. "
+      + "Not counted: 7 days when Decaf has no record. "
+      + "The end of the records cuts the aftermath short, so some of the dip may be missed.",
   ]
+}
+
+type Input = pointer | touch | keys
+
+test "a row's warnings can be read by pointer, touch or keys, without opening its promotion" {
+  set_time_limit(120s)
+  input = each(Input.pointer, Input.touch, Input.keys)
+  tab = open_blank_tab()
+  if input == :touch {
+    tab.add_touch_screen()
+    tab.resize(360, 740)
+  }
+
+  tab.visit("/")
+  (button, list) = (in_row("Plain Skyr", "2 warnings"), css(".ranking .caveats"))
+  match input {
+    :pointer => tab.click(button)
+    :touch => tab.tap(button)
+    :keys => {
+      tab.focus(in_row("Plain Skyr", "Try it for 200 points"))
+      tab.press("tab")
+      tab.press("enter")
+    }
+  }
+
+  expect tab.texts(css(".ranking .caveats li")) == [
+    "Not counted: 2 days when Greek Natural was out of stock.",
+    "Shoppers who found a neighbor out of stock may have added up to 316 units to the net.",
+  ]
+  expect not tab.overflows_horizontally(list) and tab.texts(css(".result h2")) == ["Double points"]
+  tab.press("escape")
+  expect not tab.is_visible(list)
+}
+
+test "a search doesn't look in the warnings" {
+  tab = open_shop(three_offers)
+  tab.type("Search", "Beans")
+  test_tabs.wait(1s)
+  expect tab.texts(css(".ranking .row-link")) == ["Double points"]
+}
+
+// These get from no warnings to many. Tea has too few days for a "give or take".
+const troubled_offers = """
+  Beans,2026-03-25,2026-03-26,Again,7
+  Pods,2026-03-10,2026-03-12,Rival,7
+  Soap,2026-02-02,2026-02-03,Quiet,2
+  Soap,2027-01-04,2027-01-10,Planned,7
+  Tea,2026-01-12,2026-01-12,Taster,0
+  """
+
+test "the result, the table and the download agree on each promotion" {
+  tab = open_tab("/")
+  sales = corner_shop.sales()
+    .replace("03-24,Beans,80", "03-24,Beans,OOS")
+    .replace("03-17,Decaf,18", "03-17,Decaf,OOS")
+    .replace("01-20,Beans,100", "01-20,Beans,150")
+  tea = "2026-01-05,Tea,4,Tea\n2026-01-12,Tea,9,Tea"
+  paste(tab, sales + tea, "{one_offer}\n{troubled_offers}")
+  tab.click("Download CSV")
+  lines = csv.rows(tab.downloads()[0].text(), ',')
+  expect lines.size == 7 and lines[1][10] == "Gain unconfirmed"
+  for number in 1..lines.size {
+    [title, _, _, _, _, _, bump, later, neighbors, net, verdict, give_or_take, warnings] =
+      lines[number] else panic("a line has thirteen cells")
+    within = ".ranking tbody tr:nth-child({number})"
+    cells = tab.texts(css("{within} > *"))
+    expect cells[5..11].map(it => it.replace("+", "").replace("−", "-").replace("–", ""))
+      == [bump, later, neighbors, net, give_or_take, verdict]
+
+    tab.click(title)
+    if verdict == "Can't be measured" {
+      expect tab.has_text(css(".result"), "can't be measured") and cells[5..10].all(it => it == "–")
+    } else {
+      closeness = if give_or_take.is_empty() {
+        "from too few days to say how closely"
+      } else {
+        "give or take about {give_or_take}"
+      }
+
+      expect figures(tab) == cells[5..9].join(" ")
+      expect tab.texts(css(".headline > *"))[1..].join(" ") == "{verdict} units net, {closeness}"
+    }
+
+    caveats = tab.texts(css(".result .caveats li"))
+    expect warnings == caveats.join(" ") and cells[11].is_empty() == caveats.is_empty()
+    if caveats.is_empty() { continue }
+    expect cells[11].starts_with("{caveats.size} warning")
+    tab.click(css("{within} .warnings"))
+    expect tab.texts(css(".ranking .caveats li")) == caveats
+    tab.press("escape")
+  }
 }

@@ -52,11 +52,13 @@ view Result(bracket: Bracket) {
     <Headline impact={@impact}/>
     <Steps impact={@impact}/>
   }
-  if not @caveats.is_empty() {
-    <ul class="caveats" aria-label="Caveats">
-      for caveat in @caveats { <li>{caveat}</li> }
-    </ul>
-  }
+  if not @caveats.is_empty() { <Caveats caveats={@caveats}/> }
+}
+
+pub view Caveats(caveats: [Text]) {
+  <ul class="caveats" aria-label="Caveats">
+    for caveat in caveats { <li>{caveat}</li> }
+  </ul>
 }
 
 view Headline(impact: Impact) {

@@ -1,6 +1,7 @@
 // The owner's worked cases, pasted into the page and read back from it.
 //
 // Beans and Pods share a shelf from 5 January to 24 May 2026, and usually sell 100 and 50 a day.
+import csv
 import test_tabs { BrowserTab, css, open_tab }
 import ./corner_shop { paste }
 import ./days
@@ -51,6 +52,12 @@ fn rows(tab: BrowserTab) -> List<Text> {
     cells = tab.texts(css(".ranking tbody tr:nth-child({i + 1}) > *"))
     "{cells[0]}: {cells[5..9].join(" ")} {verdicts[i]}"
   })
+}
+
+// The "give or take" and the warnings in the download's first row.
+fn downloaded(tab: BrowserTab) -> List<Text> {
+  tab.click("Download CSV")
+  csv.rows(tab.downloads()[0].text(), ',')[1][11..]
 }
 
 test "a fortnight's offer that's entered as two weeks is one promotion, in a saved study too" {
@@ -110,6 +117,11 @@ fn slump_to_nothing() -> Text {
 test "a gain whose aftermath has no rows is unconfirmed" {
   tab = open_with(slump_to_nothing(), offer_a)
   expect rows(tab) == ["A: +700 0 0 +700 Gain unconfirmed"]
+  expect tab.texts(css(".ranking .warnings")) == ["3 warnings"]
+  expect downloaded(tab)[1]
+    == "The gain is unconfirmed, since Beans is counted on 0 of the 7 days of aftermath asked for. "
+      + "Not counted: 7 days when Beans has no record. "
+      + "The neighbors are only counted on the days that Beans is."
 }
 
 // Beans' sales, beside a column that has 400, and 350 during the offer.
@@ -126,6 +138,7 @@ test "a price isn't a neighbor" {
   tab = open_with(beans_beside("Unit price (£)"), offer_a)
   expect rows(tab) == ["A: +420 −140 0 +280 Real gain"]
   expect tab.is_visible("Not read from the sales: “Unit price (£)”.")
+  expect downloaded(tab) == ["0", ""]
 }
 
 test "a product with price in its name is still a neighbor" {
