@@ -102,6 +102,19 @@ fn Baseline.nearest(self, day: Int, step: Int) -> List<Int> {
   found
 }
 
+// Whether a day has a line, but from fewer than four days. The table asks this of every neighbor in
+// every bracket, so it stops as soon as it knows.
+pub fn Baseline.is_thin(self, day: Int) -> Bool {
+  var count = 0
+  for weeks in 1..=weeks_searched {
+    if @ordinary_sales(day - 7 * weeks) is not none { count += 1 }
+    if @ordinary_sales(day + 7 * weeks) is not none { count += 1 }
+    if count >= 4 { return false }
+  }
+
+  count > 0
+}
+
 // The average of a day's comparable days, or none if it hasn't any.
 pub fn Baseline.expected(self, day: Int) -> Hundredths? {
   claim (result is none) == @comparable_days(day).is_empty()

@@ -104,6 +104,7 @@ test "every day's line matches the slow model" (seed: u32) {
     for track in shelf.tracks {
       for day in -30..350 {
         expect track.baseline.expected(day) == shop.expected(track.product, day)
+        expect track.baseline.is_thin(day) == (0 < track.baseline.comparable_days(day).size < 4)
       }
     }
   }

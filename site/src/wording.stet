@@ -99,15 +99,16 @@ table reason(omission: Omission) -> Str? {
 }
 
 fn is_crowded(shelf: Shelf, bracket: Bracket) -> Bool {
-  others =
-    shelf.tracks.flat_map(it => it.offers).filter(it => not bracket.promotion.has_offer(it.id))
-  others.any(offer => offer.reach().overlaps(bracket.span()))
+  span = bracket.span()
+  shelf.tracks.any(track => {
+    track.offers.any(it => it.reach().overlaps(span) and not bracket.promotion.has_offer(it.id))
+  })
 }
 
 fn has_thin_line(shelf: Shelf, bracket: Bracket) -> Bool {
   for track in shelf.tracks {
     for day in bracket.span().first..=bracket.span().last {
-      if 0 < track.baseline.comparable_days(day).size < 4 { return true }
+      if track.baseline.is_thin(day) { return true }
     }
   }
 
