@@ -75,13 +75,16 @@ day after the other ends. It's proved that:
   product. Those proofs rely on that. The form's product is checked on every save, and a saved study
   is checked as it's loaded. One that fails gives way to the sample, and the page says so.
 
-That a row has its own bracket's figures, and that the page shows the chosen bracket, are only tested.
+**The result, the table and the download give a promotion the same figures, verdict and warnings.**
+That's only tested, as is that the page shows the chosen bracket. During a drag the result is a
+preview, and the table follows when it ends.
 
-The proofs cover calls that return. Reading pastes, saving, the gestures, the "give or take", the
-download and all that's drawn are only tested. A slow model that shares no code with the page works
-out every line, bracket, total and row again, for random shops with three shelves and forty weeks or
-more, and again after a stretch. One test plants known effects in the sample, and finds them again.
-Others draw shoppers who only switch brands during one offer, which must never be a real gain.
+The proofs cover calls that return. Reading pastes, filling in zeros, saving, the gestures, the
+"give or take", the warnings, the download and all that's drawn are only tested. A slow model that
+shares no code with the page works out every line, bracket, total and row again, for random shops with
+three shelves and forty weeks or more, and again after a stretch. It doesn't work out verdicts or
+warnings. One test plants known effects in the sample, and finds them again. Others draw shoppers who
+only switch brands during one offer, which must never be a real gain.
 
 ## Where the brief was silent
 
@@ -104,7 +107,7 @@ Others draw shoppers who only switch brands during one offer, which must never b
   or a stock column beside a column for each product.
 - With a column for each product, totals and calendar columns such as `Week` aren't products. Nor is a
   heading whose last or only word is `price`, `cost`, `revenue` or `margin`, whatever its capitals,
-  punctuation and currency signs.
+  punctuation and currency signs. One that seems to be about stock, as `OOS cost` does, is refused.
 - In either layout, a total is known by a name like `Total units`, or by being on every day the exact
   sum of the other products, of its shelf, or of those beside it. The second takes at least ten
   different daily figures. A warning names each total, and each column whose cells weren't read.
@@ -120,6 +123,9 @@ Others draw shoppers who only switch brands during one offer, which must never b
   warning only if one has just 0s and 1s.
 - A neighbor's shortage doesn't keep a day out of the line. If it lifts the product's sales, the line
   runs high and a gain looks smaller than it was.
+- The handle can't ask for more aftermath than there's room for. So moving it on a bracket that was
+  cut short asks for fewer days, which can turn an unconfirmed gain into a real one. The offer's
+  Change button can ask for more again.
 
 ## The code
 
@@ -127,7 +133,8 @@ It's in site/src. The rules are in `baseline`, `promotions`, `tracks`, `impact`,
 and `findings`, the state is in `workspace` and `viewing`, and the views start at `app`. The slow
 model is slow_model.tests, and proofs/found has the proofs that took a long search.
 
-It uses Stet's look, data table, tabs, dialogs, toasts, tooltips, range slider, uploads and icons. It
-leaves out extra/panes, since the bracket has to run unbroken through panes that don't need resizing,
-and extra/zoomable, which scales a picture both ways where only the days should zoom. A plain select
-picks an offer's product in place of a combobox, and there are no commands for widgets/shortcuts.
+It uses Stet's look, data table, tabs, dialogs, toasts, tooltips, popovers, range slider, uploads and
+icons. It leaves out extra/panes, since the bracket has to run unbroken through panes that don't need
+resizing, and extra/zoomable, which scales a picture both ways where only the days should zoom. A
+plain select picks an offer's product in place of a combobox, and there are no commands for
+widgets/shortcuts.

@@ -188,7 +188,8 @@ test "a column that's about stock, but can't be read, is refused" {
 }
 
 test "among a column for each product, one for stock isn't taken for a neighbor" {
-  heading = each("InStock", "Stock", "OOS", "Beans in stock", "Beans stock", "Closing stock")
+  heading =
+    each("InStock", "Stock", "OOS", "Beans in stock", "Beans stock", "Closing stock", "OOS cost")
   expect problem_with("date,Beans,{heading}\n2026-01-01,3,0")
     == "“{heading}” seems to be about stock, and can't be read as it is. "
       + "Write OOS in the product's own column, or rename it if it's a product."
