@@ -86,6 +86,25 @@ three shelves and forty weeks or more, and again after a stretch. It doesn't wor
 warnings. One test plants known effects in the sample, and finds them again. Others draw shoppers who
 only switch brands during one offer, which must never be a real gain.
 
+## One offer on several products
+
+- Offers on one shelf with the same name, first day and last day are one offer, whether they're pasted,
+  typed or were saved earlier. Capitals and extra spaces don't matter. It has all their products once
+  each, the first spelling and the longest aftermath.
+- A pasted offer's product may be a shelf's name, for all of its products. A product of that name wins.
+- Two promotions become one if they share a product and their dates overlap or touch, until no two do.
+  A promotion has one bracket, which stops short of the next promotion that shares any product.
+- A promoted product's own offer days go to the bump, and its other days after the first of those go
+  to the dip. Before its first, it's a neighbor in every way.
+- Neighbors are counted on the days when at least one promoted product is. On those days, a promoted
+  product's shortage weighs against a real gain, as a neighbor's does.
+- There's one verdict and one "give or take". Each promoted product that has a counted offer day must
+  be counted on half of the aftermath, which is the days after the promotion's last offer day.
+- A promotion counts no product's day twice, and its products' figures add up exactly to its totals.
+- Each offer is in exactly one promotion, and no product's day is in two brackets that promote it.
+- With every day counted, shoppers who only switch between a promotion's products never make a real
+  gain.
+
 ## Where the brief was silent
 
 - Neighbors are the products on one shelf, and are measured over the whole bracket.
