@@ -13,6 +13,12 @@ pub fn Span.size(self) -> Int { max(@last - @first + 1, 0) }
 
 pub fn Span.has(self, day: Int) -> Bool { @first <= day <= @last }
 
+pub fn Span.days(self) -> List<Int> {
+  claim result == range_list(@first, @last + 1)
+
+  List.filled_by(@size(), i => @first + i)
+}
+
 pub fn Span.within(self, other: Span) -> Span {
   Span { first: max(@first, other.first), last: min(@last, other.last) }
 }

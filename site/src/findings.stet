@@ -40,15 +40,15 @@ pub Finding is fields.Fields
 
 fn Finding.new(shelf: Str, bracket: Bracket, impact: Impact, warnings: [Text]) -> Finding {
   claim if result.figures is some(it) {
-    impact.during.days != 0
+    impact.counts_an_offer_day()
       and it.bump == impact.bump
       and it.later == -impact.dip
       and it.net == impact.net
   } else {
-    impact.during.days == 0
+    not impact.counts_an_offer_day()
   }
 
-  claim result.give_or_take == if impact.during.days == 0 { none } else { impact.noise }
+  claim result.give_or_take == if impact.counts_an_offer_day() { impact.noise } else { none }
   claim result.verdict == impact.verdict()
   claim result.product == bracket.promotion.offers[0].product
   claim result.span() == bracket.promotion.span

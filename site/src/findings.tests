@@ -52,6 +52,7 @@ fn random_shop(seed: Int) -> Shop {
 }
 
 fn report_of(bracket: Bracket, impact: Impact) -> Report {
+  [promoted] = impact.shares.filter(it => it.is_promoted()) else panic("it's on one product")
   Report {
     product: bracket.promotion.product(),
     offer_ids: bracket.promotion.offers.map(it => it.id).sorted(),
@@ -59,16 +60,16 @@ fn report_of(bracket: Bracket, impact: Impact) -> Report {
     last: bracket.promotion.span.last,
     aftermath: bracket.aftermath_days,
     room: bracket.room,
-    during: impact.during,
-    after: impact.after,
-    neighbors: impact.neighbors.map(it => (it.name, it.tally)),
+    during: promoted.during,
+    after: promoted.after,
+    neighbors: impact.shares.filter(it => not it.is_promoted()).map(it => (it.name, it.beside)),
     bump: impact.bump,
     dip: impact.dip,
     neighbor_loss: impact.neighbor_loss,
     net: impact.net,
     displaced: impact.displaced,
     wanted_aftermath: impact.wanted_aftermath,
-    rivals: impact.rivals,
+    rivals: impact.shares.filter(it => it.is_rival).map(it => it.name),
   }
 }
 

@@ -7,7 +7,7 @@ import ./promotions
 // Measures the first promotion of the first product.
 fn measure(products: [Product], offers: [Offer]) -> Impact {
   shelf = products.map(product => Track(product, offers))
-  Impact(promotions.brackets(shelf[0].offers, products[0].span().last)[0], shelf[0], shelf)
+  Impact(promotions.brackets(shelf[0].offers, products[0].span().last)[0], shelf)
 }
 
 // Beans usually sell 100 a day and Pods 50. These are their sales in week ten, and Beans' after it.
@@ -50,7 +50,7 @@ test "a neighbor isn't measured during its own offer" {
   var products = coffee(160, 80, 40)
   set_sales(edit products[1], 75, 80, 900)
   impact = measure(products, [week_ten, offer_on("Pods", 75, 80, 1)])
-  expect impact.neighbor_loss == 50 and impact.neighbors[0].tally.omissions.size == 7
+  expect impact.neighbor_loss == 50 and impact.shares[1].beside.omissions.size == 7
 }
 
 test "the verdict says where most of the bump came from" {

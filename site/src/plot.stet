@@ -2,6 +2,8 @@
 import ./baseline { Hundredths }
 import ./days { Span }
 import ./promotions { Bracket }
+import ./schedules { Role }
+import ./shares
 import ./shelves { Shelf }
 import ./tracks { Track }
 
@@ -29,13 +31,10 @@ pub fn Plot.new(shelf: Shelf, track: Track, frame: Span, bracket: Bracket?) -> P
   for day in frame.first..=frame.last {
     x = day - frame.first
     plot.add_sales(track, day, x)
-    if bracket is some(measured) and measured.span().has(day) {
-      plot.add_shading(track, shelf.promoted(measured), measured, day, x)
-    } else {
-      plot.add_faint_shading(track, day, x)
-    }
+    if bracket?.span().has(day) != true { plot.add_faint_shading(track, day, x) }
   }
 
+  if bracket is some(measured) { plot.add_shading(shelf, track, frame, measured) }
   plot.paths[Int(Layer.expected)] = expected_steps(track, frame)
   plot
 }
@@ -56,29 +55,30 @@ fn Plot.add_sales(edit self, track: Track, day: Int, x: Int) {
   if reading is :out_of_stock(_) { @add_column(:out_of_stock, x, 0, @top * 100) }
 }
 
-fn Plot.add_shading(edit self, track: Track, promoted: Track, bracket: Bracket, day: Int, x: Int) {
-  role: Role = if track.is_neighbor_of(promoted) { :neighbor } else { :promoted }
-  :counted(sold, expected) = track.standing(day, promoted) else return
-  layer = shade(role, bracket.promotion.span.has(day), sold * 100 > expected)
-  @add_column(layer, x, expected, sold * 100)
+fn Plot.add_shading(edit self, shelf: Shelf, track: Track, frame: Span, bracket: Bracket) {
+  schedule = bracket.promotion.schedule(track.product.name)
+  counted = shares.promoted_days(bracket, shelf.tracks)
+  for day in bracket.span().within(frame).days() {
+    role = schedule.role(day)
+    :counted(sold, expected) = track.standing(day, role, counted) else continue
+    @add_column(shade(role, sold * 100 > expected), day - frame.first, expected, sold * 100)
+  }
 }
 
 fn Plot.add_faint_shading(edit self, track: Track, day: Int, x: Int) {
-  if not track.offers.any(offer => offer.reach().has(day)) { return }
-  :counted(sold, expected) = track.standing(day, track) else return
-  is_offer_day = track.offers.any(offer => offer.span().has(day))
-  layer = shade(:promoted, is_offer_day, sold * 100 > expected)
+  if not track.is_disturbed(day) { return }
+  role: Role = if track.offers.any(offer => offer.span().has(day)) { :bump } else { :dip }
+  :counted(sold, expected) = track.standing(day, role, []) else return
+  layer = shade(role, sold * 100 > expected)
   if layer == :bump { @add_column(:other_bump, x, expected, sold * 100) }
   if layer == :dip { @add_column(:other_dip, x, expected, sold * 100) }
 }
 
-type Role = promoted | neighbor
-
-table shade(role: Role, is_offer_day: Bool, is_above_line: Bool) -> Layer {
-  :promoted | true  | true  => :bump
-  :promoted | false | false => :dip
-  :neighbor | _     | false => :loss
-  _         | _     | _     => :offset
+table shade(role: Role, is_above_line: Bool) -> Layer {
+  :bump     | true  => :bump
+  :dip      | false => :dip
+  :neighbor | false => :loss
+  _         | _     => :offset
 }
 
 // The line is level across each day, and breaks where there's nothing to compare with.

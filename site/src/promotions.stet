@@ -2,6 +2,7 @@
 // touch.
 import ./days { Span }
 import ./offers { Offer }
+import ./schedules { Schedule }
 
 pub type Promotion { pub readonly offers: List<Offer>, pub readonly span: Span }
   claim @offers.size > 0
@@ -87,6 +88,10 @@ pub spec fn Promotion.is_whole_among(self, offers: [Offer]) -> Bool {
 pub fn Promotion.id(self) -> Int { @offers[0].id }
 
 pub fn Promotion.product(self) -> Str { @offers[0].product }
+
+pub fn Promotion.schedule(self, product: Str) -> Schedule {
+  Schedule { spans: @offers.filter(it => it.product == product).map(it => it.span()) }
+}
 
 pub fn Promotion.title(self) -> Text { @offers.map(offer => offer.name).join(" + ") }
 

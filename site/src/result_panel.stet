@@ -81,6 +81,8 @@ pub view VerdictBadge(verdict: Verdict) {
 
 view Steps(impact: Impact) {
   live bars = Waterfall(impact)
+  live promoted = impact.shares.filter(it => it.is_promoted())
+  live neighbors = impact.shares.filter(it => not it.beside.is_empty())
   live dip_label = if impact.dip >= 0 { "Borrowed from later" } else { "Carried on afterward" }
   live loss_label = if impact.neighbor_loss >= 0 {
     "Taken from neighbors"
@@ -90,17 +92,17 @@ view Steps(impact: Impact) {
 
   <ol class="steps" style.--zero="{@bars.zero}%">
     <Step class="bump" label="Bump during the offer" units={impact.bump} bar={@bars.bump}>
-      <Working tally={impact.during}/>
+      for share in @promoted { <Working tally={share.during}/> }
     </Step>
     <Step class="dip" label={@dip_label} units={-impact.dip} bar={@bars.dip}>
-      <Working tally={impact.after}/>
+      for share in @promoted { <Working tally={share.after}/> }
     </Step>
     <Step class="loss" label={@loss_label} units={-impact.neighbor_loss} bar={@bars.loss}>
       <div class="neighbors">
-        for neighbor in impact.neighbors {
-          <small>"{neighbor.name} {signed(neighbor.tally.surplus())}"</small>
+        for neighbor in @neighbors {
+          <small>"{neighbor.name} {signed(neighbor.beside.surplus())}"</small>
         }
-        if impact.neighbors.is_empty() { <small>"Nothing else is on this shelf"</small> }
+        if @neighbors.is_empty() { <small>"Nothing else is on this shelf"</small> }
       </div>
     </Step>
     <Step

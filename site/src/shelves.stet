@@ -153,12 +153,9 @@ pub fn Shelf.promoted(self, bracket: Bracket) -> read Track {
 }
 
 pub fn Shelf.measure(self, bracket: Bracket) -> Impact {
-  claim any track in @tracks {
-    track.product.name == bracket.promotion.offers[0].product
-      and result == Impact(bracket, track, @tracks)
-  }
+  claim result == Impact(bracket, @tracks)
 
-  Impact(bracket, @promoted(bracket), @tracks)
+  Impact(bracket, @tracks)
 }
 
 // The days that a promotion is judged on never feed a line that it's judged against.
@@ -217,7 +214,10 @@ pub proof fn a_real_gain_was_checked(
   claim if Shelf(name, products, offers).measure(bracket) returns impact
       and impact.verdict() == :real_gain {
     every offer in bracket.promotion.offers {
-      offer.last + offer.aftermath - span.last <= 2 * impact.after.days
+      every share in impact.shares {
+        share.during.days == 0
+          or offer.last + offer.aftermath - span.last <= 2 * share.aftermath_days
+      }
     }
   }
 

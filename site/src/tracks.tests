@@ -1,3 +1,4 @@
+import ./days { Span }
 import ./fixtures { offer_on, set_sales, steady }
 
 test "a tally adds up the days that count, and says why each other day doesn't" {
@@ -6,15 +7,15 @@ test "a tally adds up the days that count, and says why each other day doesn't" 
   pods.readings[2] = :out_of_stock(7)
   pods.readings[3] = :missing
   track = Track(pods, [offer_on("Beans", 0, 1, 0), offer_on("Pods", 4, 4, 0)])
-  span = Span { first: 0, last: 5 }
-  expect track.tally(span, Track(steady("Beans", 100), [])) == Tally {
+  six_days = Span { first: 0, last: 5 }.days()
+  expect track.tally(six_days, :neighbor, six_days) == Tally {
     days: 2,
     sold: 80,
     expected: 100,
     omissions: [:out_of_stock, :missing, :own_offer, :no_line],
   }
 
-  expect track.tally(span, track)
+  expect track.tally(six_days, :bump, [])
     == Tally { days: 3, sold: 130, expected: 150, omissions: [:out_of_stock, :missing, :no_line] }
 }
 
@@ -24,6 +25,6 @@ test "a slow seller's fractions add up before they're rounded" {
   track = Track(saffron, [])
 
   // A quarter of a unit is expected on each day of the first week.
-  expect track.tally(Span { first: 0, last: 4 }, track).expected == 1
-  expect track.tally(Span { first: 0, last: 5 }, track).expected == 2
+  expect track.tally(Span { first: 0, last: 4 }.days(), :bump, []).expected == 1
+  expect track.tally(Span { first: 0, last: 5 }.days(), :bump, []).expected == 2
 }

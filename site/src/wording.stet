@@ -29,13 +29,19 @@ pub fn summary(impact: Impact) -> Text {
 
 // What the analyst should know before she trusts the figures.
 pub fn caveats(shelf: Shelf, bracket: Bracket, impact: Impact) -> List<Text> {
-  var notes = why_unconfirmed(bracket.promotion.product(), impact)
-  notes += left_out(bracket.promotion.product(), impact.during.omissions + impact.after.omissions)
-  if impact.neighbors.any(it => it.tally.omissions.has(:promoted_left_out)) {
+  var notes = why_unconfirmed(impact)
+  for share in impact.shares {
+    if share.is_promoted() { notes += left_out(share.name, share.omissions()) }
+  }
+
+  if impact.shares.any(it => it.beside.omissions.has(:promoted_left_out)) {
     notes.push("The neighbors are only counted on the days that {bracket.promotion.product()} is.")
   }
 
-  for neighbor in impact.neighbors { notes += left_out(neighbor.name, neighbor.tally.omissions) }
+  for share in impact.shares {
+    if not share.is_promoted() { notes += left_out(share.name, share.omissions()) }
+  }
+
   if impact.displaced > 0 {
     units = impact.displaced.with_noun("unit", "units")
     notes.push(
@@ -60,18 +66,18 @@ pub fn caveats(shelf: Shelf, bracket: Bracket, impact: Impact) -> List<Text> {
   notes
 }
 
-fn why_unconfirmed(product: Str, impact: Impact) -> List<Text> {
+fn why_unconfirmed(impact: Impact) -> List<Text> {
   if impact.verdict() != :unconfirmed { return [] }
   var causes = List<Text>()
-  if impact.misses_most_of_aftermath() {
-    wanted = day_count(impact.wanted_aftermath)
+  wanted = day_count(impact.wanted_aftermath)
+  for it in impact.shares.filter(share => impact.misses_most_of_aftermath(share)) {
     causes.push(
-      "{product} is counted on {impact.after.days} of the {wanted} of aftermath asked for"
+      "{it.name} is counted on {it.aftermath_days} of the {wanted} of aftermath asked for"
     )
   }
 
-  for rival in impact.rivals {
-    causes.push("{rival} had its own offer or aftermath during this offer")
+  for rival in impact.shares.filter(share => share.is_rival) {
+    causes.push("{rival.name} had its own offer or aftermath during this offer")
   }
 
   causes.map(cause => "The gain is unconfirmed, since {cause}.")

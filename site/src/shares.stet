@@ -1,0 +1,96 @@
+// A share is one product's part in a promotion's figures.
+import ./baseline { Hundredths, is_quiet }
+import ./promotions { Bracket }
+import ./schedules { Schedule }
+import ./tracks { Omission, Tally, Track }
+
+pub data Share {
+  key name: Text,
+  during: Tally,
+  after: Tally,
+  // Its days as a neighbor. That's the whole bracket unless it's promoted, since a shopper who
+  // switches brands and stocks up stays away from the old brand afterward too.
+  beside: Tally,
+  // How many days it's counted on after the promotion's last offer day.
+  aftermath_days: Int,
+  // What it failed to sell for want of stock, while a promoted product was counted.
+  unmet: Hundredths,
+  // Whether it was a neighbor in its own offer or aftermath, on any of the promotion's offer days.
+  is_rival: Bool,
+}
+
+// The bracket's days on which at least one promoted product is counted.
+pub fn promoted_days(bracket: Bracket, shelf: [Track]) -> List<Int> {
+  claim every day: Int {
+    result.has(day)
+      == (bracket.span().has(day) and any track in shelf {
+        bracket.promotion.schedule(track.product.name).role(day) != :neighbor
+          and track.is_measurable(day)
+      })
+  }
+
+  schedules = shelf.map(track => bracket.promotion.schedule(track.product.name))
+  bracket.span().days().filter(day => counts_a_promoted_product(shelf, schedules, day))
+}
+
+fn counts_a_promoted_product(shelf: [Track], schedules: [Schedule], day: Int) -> Bool {
+  for i, track in shelf {
+    if schedules[i].role(day) != :neighbor and track.is_measurable(day) { return true }
+  }
+
+  false
+}
+
+// `counted` are the bracket's promoted days.
+pub fn Share.new(bracket: Bracket, track: Track, counted: [Int]) -> Share {
+  spec own = bracket.promotion.schedule(track.product.name)
+  claim result.name == track.product.name and result.unmet >= 0
+  claim result.during == track.tally(own.days_as(:bump, bracket.span()), :bump, counted)
+  claim result.after == track.tally(own.days_as(:dip, bracket.span()), :dip, counted)
+  claim result.beside == track.tally(own.days_as(:neighbor, bracket.span()), :neighbor, counted)
+
+  // Each day of the bracket is counted or left out just once.
+  claim [result.during, result.after, result.beside].sum(it => it.days + it.omissions.size)
+    == bracket.span().size()
+  claim result.aftermath_days
+    == own.days_as(:dip, bracket.aftermath()).count(day => track.is_measurable(day))
+  claim result.is_rival == any day in bracket.promotion.span.first..=bracket.promotion.span.last {
+    own.role(day) == :neighbor and not is_quiet(track.offers, day)
+  }
+
+  schedule = bracket.promotion.schedule(track.product.name)
+  span = bracket.span()
+  Share {
+    name: track.product.name,
+    during: track.tally(schedule.days_as(:bump, span), :bump, counted),
+    after: track.tally(schedule.days_as(:dip, span), :dip, counted),
+    beside: track.tally(schedule.days_as(:neighbor, span), :neighbor, counted),
+    aftermath_days: schedule.days_as(:dip, bracket.aftermath())
+      .count(day => track.is_measurable(day)),
+    unmet: track.unmet_demand(counted),
+    is_rival: schedule.days_as(:neighbor, bracket.promotion.span)
+      .any(day => track.is_disturbed(day)),
+  }
+}
+
+pub fn Share.is_promoted(self) -> Bool { not @during.is_empty() }
+
+pub fn Share.omissions(self) -> List<Omission> {
+  @beside.omissions + @during.omissions + @after.omissions
+}
+
+// What the product's everyday ups and downs add to the variance of the net gain. That can't be told
+// if it's counted as a promoted product, and has no `daily_variance`.
+pub fn Share.variance(self, daily_variance: F64?) -> F64? {
+  own_days = @during.days + @after.days
+  if own_days == 0 { return (daily_variance else 0.0) * noisy_days(@beside.days) }
+
+  // The ups and downs grow along with the sales, so an offer's busy days add more than their share.
+  growth = max(F64(@during.sold) / F64(max(@during.expected, 1)), 1.0)
+  days = noisy_days(@beside.days + own_days) + F64(@during.days) * (growth * growth - 1.0)
+  (try daily_variance) * days
+}
+
+// How many days' worth of variance a total has. The line adds some that doesn't cancel from week to
+// week, since each of the seven weekdays keeps being compared with the same eight days.
+fn noisy_days(days: Int) -> F64 { F64(days) * (1.0 + F64(days) / (7.0 * 8.0)) }
