@@ -14,7 +14,7 @@ var shows_all = false
 // A long shelf shows its first few products, of which one is always the promoted one.
 live drawn: List<Text> = {
   names = viewing.saved_shelf.tracks.map(track => track.product.name)
-  promoted_first = names.sorted_by(name => viewing.saved_bracket?.promotion.product() != name)
+  promoted_first = names.sorted_by(name => viewing.saved_bracket?.products.has(name) != true)
   if @shows_all { names } else { promoted_first[..min(usual_panes, names.size)] }
 }
 
@@ -80,7 +80,7 @@ pub view Chart() {
     for track in viewing.shelf.tracks key track.product.name {
       if not @drawn.has(track.product.name) { continue }
       <Pane
-        class.promoted={viewing.saved_bracket?.promotion.product() == track.product.name}
+        class.promoted={viewing.saved_bracket?.products.has(track.product.name) == true}
         shelf={viewing.shelf}
         track={track}
         shown={viewing.shown}

@@ -32,6 +32,11 @@ pub fn Span.overlaps(self, other: Span) -> Bool {
   max(@first, other.first) <= min(@last, other.last)
 }
 
+// Whether they overlap, or one starts on the day after the other ends.
+pub fn Span.meets(self, other: Span) -> Bool {
+  @first <= other.last + 1 and other.first <= @last + 1
+}
+
 pub fn from_date(date: time.Date) -> Day? { Day.of(date.day_number()) }
 
 pub fn to_date(day: Int) -> time.Date { time.Date.from_day_number(day) }

@@ -24,7 +24,9 @@ pub Figures is fields.Fields
 pub data Finding {
   id: Int,
   title: Text,
-  product: Text,
+  products: List<Text>,
+  // All of their names, which the table sorts and searches by.
+  product_names: Text,
   shelf: Text,
   start: time.Date,
   end: time.Date,
@@ -50,7 +52,7 @@ fn Finding.new(shelf: Str, bracket: Bracket, impact: Impact, warnings: [Text]) -
 
   claim result.give_or_take == if impact.counts_an_offer_day() { impact.noise } else { none }
   claim result.verdict == impact.verdict()
-  claim result.product == bracket.promotion.offers[0].product
+  claim result.products == bracket.products
   claim result.span() == bracket.promotion.span
 
   promotion = bracket.promotion
@@ -65,7 +67,8 @@ fn Finding.new(shelf: Str, bracket: Bracket, impact: Impact, warnings: [Text]) -
   Finding {
     id: promotion.id(),
     title: promotion.title(),
-    product: promotion.product(),
+    products: bracket.products,
+    product_names: bracket.products.join(", "),
     shelf,
     start: days.to_date(promotion.span.first),
     end: days.to_date(promotion.span.last),
@@ -80,18 +83,22 @@ fn Finding.new(shelf: Str, bracket: Bracket, impact: Impact, warnings: [Text]) -
 pub fn Finding.span(self) -> Span { Span { first: @start.day_number(), last: @end.day_number() } }
 
 spec fn Finding.covers(self, offer: Offer) -> Bool {
-  @product == offer.product and @span().first <= offer.first and offer.last <= @span().last
+  (every name in offer.products { @products.has(name) })
+    and @span().first <= offer.first
+    and offer.last <= @span().last
 }
 
 spec fn Finding.is_on(self, shelf: Str, study: Study) -> Bool {
-  any product in study.products { product.name == @product and product.shelf == shelf }
+  every name in @products {
+    any product in study.products { product.name == name and product.shelf == shelf }
+  }
 }
 
 spec fn are_apart(rows: [Finding]) -> Bool {
   every i, one in rows {
     every j, other in rows {
       i == j
-        or one.product != other.product
+        or (every name in one.products { not other.products.has(name) })
         or one.span().last + 1 < other.span().first
         or other.span().last + 1 < one.span().first
     }
@@ -110,11 +117,9 @@ pub fn all(study: Study) -> List<Finding> {
   names = study.shelf_names()
   var found = List<Finding>()
   for at, name in names {
-    invariant every product in study.products {
-      every offer in study.offers {
-        if names[..at].has(product.shelf) and offer.product == product.name {
-          any row in found { row.covers(offer) }
-        }
+    invariant every offer in study.offers {
+      if names[..at].has(offer.shelf) {
+        any row in found { row.covers(offer) }
       }
     }
 
@@ -132,11 +137,9 @@ pub fn all(study: Study) -> List<Finding> {
 }
 
 fn on_shelf(name: Str, study: Study) -> List<Finding> {
-  claim every product in study.products {
-    every offer in study.offers {
-      if product.shelf == name and offer.product == product.name {
-        any row in result { row.covers(offer) }
-      }
+  claim every offer in study.offers {
+    if offer.shelf == name {
+      any row in result { row.covers(offer) }
     }
   }
 
@@ -163,7 +166,14 @@ pub fn to_csv(findings: [Finding]) -> Text {
       none => ["", "", "", ""]
     }
 
-    about: List<Text> = [it.title, it.product, it.shelf, "{it.start}", "{it.end}", "{it.aftermath}"]
+    about: List<Text> = [
+      it.title,
+      it.product_names,
+      it.shelf,
+      "{it.start}",
+      "{it.end}",
+      "{it.aftermath}",
+    ]
     give_or_take = it.give_or_take.map(count => "{count}") else ""
     writer.write_row(about + units + ["{it.verdict.label}", give_or_take, it.warnings.join(" ")])
   }

@@ -34,17 +34,17 @@ fn random_shop(seed: Int) -> Shop {
   }
 
   for id in 0..rng.below(14) {
-    var product = range[rng.below(range.size)].0, first = rng.below(380) - 40
+    var place = range[rng.below(range.size)], first = rng.below(380) - 40
 
     // Half of them start near the end of another, so that they overlap, touch or just miss it.
     if shop.offers.last() is some(other) and rng.below(2) == 0 {
       first = other.last + rng.below(7) - 3
-      if rng.below(4) > 0 { product = other.product }
+      if rng.below(4) > 0 { place = (other.products[0], other.shelf) }
     }
 
     length = rng.below([3, 12, 12, 120][rng.below(4)])
     aftermath = rng.below([1, 15, 85][rng.below(3)])
-    shop.offers.push(offer_on(product, first, first + length, aftermath, id))
+    shop.offers.push(offer_on(place.0, first, first + length, aftermath, id, place.1))
   }
 
   rng.shuffle(edit shop.offers)
@@ -54,7 +54,7 @@ fn random_shop(seed: Int) -> Shop {
 fn report_of(bracket: Bracket, impact: Impact) -> Report {
   [promoted] = impact.shares.filter(it => it.is_promoted()) else panic("it's on one product")
   Report {
-    product: bracket.promotion.product(),
+    product: bracket.products[0],
     offer_ids: bracket.promotion.offers.map(it => it.id).sorted(),
     first: bracket.promotion.span.first,
     last: bracket.promotion.span.last,
@@ -83,11 +83,11 @@ fn expect_same_reports(study: Study, shop: Shop) {
     shelves_of(study).flat_map(shelf => shelf.brackets.map(it => report_of(it, shelf.measure(it))))
   expect found.sorted_by(it => (it.product[..], it.first)) == wanted
 
-  rows = all(study).sorted_by(it => (it.product[..], it.start))
+  rows = all(study).sorted_by(it => (it.product_names[..], it.start))
   expect rows.size == wanted.size
   for i, row in rows {
     report = wanted[i]
-    expect row.product == report.product and report.offer_ids.has(row.id)
+    expect row.product_names == report.product and report.offer_ids.has(row.id)
     expect (row.span().first, row.span().last, row.aftermath)
       == (report.first, report.last, report.aftermath)
     expect row.figures.map(it => (it.bump, -it.later, -it.neighbors, it.net))

@@ -11,12 +11,15 @@ pub fn set_sales(edit product: Product, first: Int, last: Int, units: Units) {
   for day in first..=last { product.readings[day] = :sold(units) }
 }
 
+// Several products are written as "Beans, Pods".
 pub fn offer_on(
-  product: Str,
+  products: Str,
   first: Day,
   last: Day,
   aftermath: Aftermath = 7,
   id: Int = 1,
+  shelf: Str = "Coffee",
 ) -> Offer {
-  Offer { id, name: "Offer {id}", product, first, last, aftermath }
+  names: List<Text> = products.split_text(", ").map(it => "{it}")
+  Offer { id, name: "Offer {id}", shelf, products: names, first, last, aftermath }
 }

@@ -23,7 +23,7 @@ pub fn Gesture.request(self, brackets: [Bracket]) -> Request? {
       moved = (distance * F64(size)).round().to_int_clamped(-size, size)
       stretch(bracket, bracket.aftermath_days + moved)
     }
-    :pane(product) => @sweep(product, brackets.filter(it => it.promotion.product() == product))
+    :pane(product) => @sweep(product, brackets.filter(it => it.products.has(product)))
   }
 }
 

@@ -7,7 +7,7 @@ import ./promotions
 // Measures the first promotion of the first product.
 fn measure(products: [Product], offers: [Offer]) -> Impact {
   shelf = products.map(product => Track(product, offers))
-  Impact(promotions.brackets(shelf[0].offers, products[0].span().last)[0], shelf)
+  Impact(promotions.brackets(shelf[0].offers, products)[0], shelf)
 }
 
 // Beans usually sell 100 a day and Pods 50. These are their sales in week ten, and Beans' after it.

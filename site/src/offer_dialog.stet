@@ -27,7 +27,8 @@ fn Entry.to_offer(self, unused_id: Int) -> Offer {
 
   aftermath = @aftermath else fail Incomplete { message: "Give the aftermath's length, or 0." }
   name = offers.name_or_default(@name)
-  Offer { id: @id else unused_id, name, product: @product, first, last, aftermath }
+  shelf = workspace.study.shelf_of(@product) else panic("it's in the study")
+  Offer { id: @id else unused_id, name, shelf, products: [@product], first, last, aftermath }
 }
 
 fn day_of(date: time.Date?) -> days.Day? { days.from_date(try date) }
@@ -46,7 +47,7 @@ pub fn change(offer: Offer) {
   @opened = Entry {
     id: offer.id,
     name: offer.name,
-    product: offer.product,
+    product: offer.products[0],
     first: days.to_date(offer.first),
     last: days.to_date(offer.last),
     aftermath: offer.aftermath,

@@ -5,6 +5,7 @@ import ./frame
 import ./pane { Band }
 import ./plot
 import ./viewing
+import ./wording
 
 pub view Overview() {
   live records = viewing.records
@@ -50,7 +51,7 @@ view Markers() {
       promotion = bracket.promotion
       visible = promotion.span.within(viewing.records)
       if visible.size() == 0 { continue }
-      label = "{promotion.title()} on {promotion.product()}, {promotion.span.label()}"
+      label = "{promotion.title()} on {wording.listed(bracket.products)}, {promotion.span.label()}"
       <button
         class="plain"
         aria-label={label}

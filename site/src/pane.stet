@@ -24,7 +24,7 @@ pub view Pane(shelf: Shelf, track: Track, shown: Span, measured: Bracket?, point
     </div>
     <div class="plot">
       for bracket in shelf.brackets key bracket.promotion.id() {
-        if bracket.promotion.product() != @name { continue }
+        if not bracket.products.has(@name) { continue }
         <Band class="offer-days" shown={shown} span={bracket.promotion.span}/>
         <Band class="aftermath-days" shown={shown} span={bracket.aftermath()}/>
       }

@@ -3,6 +3,7 @@ import ./cells
 import ./offers { Aftermath, Offer, longest_aftermath, usual_aftermath }
 import ./pasted_sales { Sales }
 import ./sheets { Row }
+import ./study
 
 // `unread` names the columns that were passed over.
 pub data Calendar { offers: List<Offer>, unread: List<Text> }
@@ -10,7 +11,7 @@ pub data Calendar { offers: List<Offer>, unread: List<Text> }
 pub fn read(text: Str, sales: Sales) -> Calendar {
   claim if succeeds {
     every i, offer in result.offers {
-      offer.id == i + 1 and any product in sales.products { product.name == offer.product }
+      offer.id == i + 1 and study.is_stocked(offer, sales.products)
     }
   }
 
@@ -28,10 +29,12 @@ pub fn read(text: Str, sales: Sales) -> Calendar {
   for row in sheet.rows {
     (first, last) = (row.day(start, order), row.day(end, order))
     if last < first { fail row.problem("the offer ends before it starts.") }
+    (shelf, products) = products_in(row, product, sales)
     found.push(Offer {
       id: found.size + 1,
       name: offers.name_or_default(row.cell(name)),
-      product: product_in(row, product, sales),
+      shelf,
+      products,
       first,
       last,
       aftermath: aftermath_in(row, aftermath),
@@ -42,12 +45,12 @@ pub fn read(text: Str, sales: Sales) -> Calendar {
   Calendar { offers: found, unread: sheet.unread(used) }
 }
 
-// Returns the name as the sales spell it.
-fn product_in(row: Row, column: Int, sales: Sales) -> Text {
+// Returns a shelf and products on it, as the sales spell them.
+fn products_in(row: Row, column: Int, sales: Sales) -> (Text, List<Text>) {
   key = cells.name_key(row.cell(column))
   product = sales.products.first_where(it => cells.name_key(it.name) == key)
     else fail row.problem("the sales have no product called “{row.cell(column)}”.")
-  product.name
+  (product.shelf, [product.name])
 }
 
 fn aftermath_in(row: Row, column: Int?) -> Aftermath {

@@ -1,15 +1,34 @@
 fn beans() -> Sales { pasted_sales.read("date,Beans\n13/1/1970,5") }
 
 test "an offer takes the sales' spelling and order of dates, and two weeks' aftermath" {
-  expect read("Product,From,To\nBEANS,1/2/1970,3/2/1970", beans()).offers
-    == [Offer { id: 1, name: "Offer", product: "Beans", first: 31, last: 33, aftermath: 14 }]
+  expect read("Product,From,To\nBEANS,1/2/1970,3/2/1970", beans()).offers == [
+    Offer {
+      id: 1,
+      name: "Offer",
+      shelf: "All products",
+      products: ["Beans"],
+      first: 31,
+      last: 33,
+      aftermath: 14,
+    },
+  ]
   expect read("\n", beans()).offers.is_empty()
 }
 
 test "an aftermath is read, however its heading is spaced or punctuated" {
   heading = each("AftermathDays", "Aftermath (days)")
   expect read("ProductName,StartDate,EndDate,{heading}\nBeans,1/2/1970,3/2/1970,28", beans()).offers
-    == [Offer { id: 1, name: "Offer", product: "Beans", first: 31, last: 33, aftermath: 28 }]
+    == [
+      Offer {
+        id: 1,
+        name: "Offer",
+        shelf: "All products",
+        products: ["Beans"],
+        first: 31,
+        last: 33,
+        aftermath: 28,
+      },
+    ]
 }
 
 test "an offer that makes no sense is refused" {

@@ -123,7 +123,7 @@ test "capitals and spacing never make two of a product or a shelf" (ways: [Typin
     == ["Café Noir: Hot Drinks", "Cafe Noir: Hot Drinks", "Cola: Cold Drinks"]
   expect sales.products[0].readings == [:sold(1), :sold(2)]
   dates = "product,start,end\n{ways[3].of("Café Noir")},2026-01-01,2026-01-01"
-  expect pasted_offers.read(dates, sales).offers[0].product == "Café Noir"
+  expect pasted_offers.read(dates, sales).offers[0].products == ["Café Noir"]
 }
 
 test "there are several ways to say that a product ran out" {

@@ -1,12 +1,14 @@
-// A promotion is what gets reported: an offer, or a chain of offers on one product that overlap or
-// touch.
+// A promotion is what gets reported: an offer, or several that can't be told apart because they
+// share products and days.
 import ./days { Span }
 import ./offers { Offer }
+import ./products { Product }
 import ./schedules { Schedule }
 
 pub type Promotion { pub readonly offers: List<Offer>, pub readonly span: Span }
   claim @offers.size > 0
-  claim @offers[0].first == @span.first and any offer in @offers { offer.last == @span.last }
+  claim any offer in @offers { offer.first == @span.first }
+  claim any offer in @offers { offer.last == @span.last }
   // Its span has all of its offers' days, and no others. So a day without an offer parts two
   // promotions.
   claim every offer in @offers { @span.first <= offer.first and offer.last <= @span.last }
@@ -16,14 +18,27 @@ pub type Promotion { pub readonly offers: List<Offer>, pub readonly span: Span }
 
 fn Promotion.new(offer: Offer) -> Promotion { Promotion { offers: [offer], span: offer.span() } }
 
-fn Promotion.add(edit self, offer: Offer) {
-  proved require @span.first <= offer.first <= @span.last + 1
+fn Promotion.joined(self, take other: Promotion) -> Promotion {
+  proved require @span.meets(other.span)
 
-  @offers.push(offer)
-  @span.last = max(@span.last, offer.last)
+  offers = (@offers + other.offers).sorted_by(offer => (offer.first, offer.id))
+  Promotion { offers, span: @span.joined(other.span) }
 }
 
-// Groups one product's offers, earliest first.
+pub fn Promotion.promotes(self, product: Str) -> Bool {
+  claim result == any offer in @offers { offer.products.has(product) }
+
+  @offers.any(offer => offer.products.has(product))
+}
+
+pub fn Promotion.shares_a_product(self, other: Promotion) -> Bool {
+  @offers.any(offer => offer.products.any(product => other.promotes(product)))
+}
+
+fn Promotion.meets(self, other: Promotion) -> Bool {
+  @span.meets(other.span) and @shares_a_product(other)
+}
+
 pub fn group(offers: [Offer]) -> List<Promotion> {
   claim is_permutation(result.flat_map(promotion => promotion.offers), offers)
   claim every offer in offers {
@@ -34,52 +49,30 @@ pub fn group(offers: [Offer]) -> List<Promotion> {
     every offer in promotion.offers { offers.has(offer) }
   }
 
-  claim are_in_order(result)
+  claim are_apart(result)
 
-  sorted = offers.sorted_by(offer => offer.first)
   var promotions = List<Promotion>()
-  var open = Promotion(sorted.first() else return [])
-  for i in 1..sorted.size {
-    invariant promotions.flat_map(promotion => promotion.offers) + open.offers == sorted[..i]
-
-    offer = sorted[i]
-    if offer.first <= open.span.last + 1 {
-      open.add(offer)
-    } else {
-      promotions.push(replace(edit open, Promotion(offer)))
+  for offer in offers {
+    // As it gains products and days, it may meet a promotion that none of its offers does.
+    var growing = Promotion(offer)
+    while promotions.find_where(it => it.meets(growing)) is some(at) {
+      growing = promotions.remove(at).joined(growing)
     }
+
+    promotions.push(growing)
   }
 
-  promotions.push(open)
   promotions
 }
 
-// There's a day or more between each and the next.
-spec fn are_in_order(promotions: [Promotion]) -> Bool {
-  every later in 0..promotions.size {
-    every earlier in 0..later {
-      promotions[earlier].span.last + 1 < promotions[later].span.first
-    }
-  }
-}
-
-pub proof fn offers_that_meet_stay_together(offers: [Offer]) {
-  claim every i, one in group(offers) {
-    every j, other in group(offers) {
-      every a in one.offers {
-        every b in other.offers {
-          if a.meets(b) { i == j }
-        }
-      }
-    }
-  }
-}
-
-// Its offers are from `offers`, and it has each of those that meets one of them.
-pub spec fn Promotion.is_whole_among(self, offers: [Offer]) -> Bool {
-  every one in @offers {
-    offers.has(one) and every other in offers {
-      if one.meets(other) { @offers.has(other) }
+// There's a day or more between any two that share a product.
+pub spec fn are_apart(promotions: [Promotion]) -> Bool {
+  every i, one in promotions {
+    every j, other in promotions {
+      i == j
+        or not one.shares_a_product(other)
+        or one.span.last + 1 < other.span.first
+        or other.span.last + 1 < one.span.first
     }
   }
 }
@@ -87,10 +80,13 @@ pub spec fn Promotion.is_whole_among(self, offers: [Offer]) -> Bool {
 // A promotion goes by the id of its earliest offer.
 pub fn Promotion.id(self) -> Int { @offers[0].id }
 
-pub fn Promotion.product(self) -> Str { @offers[0].product }
-
 pub fn Promotion.schedule(self, product: Str) -> Schedule {
-  Schedule { spans: @offers.filter(it => it.product == product).map(it => it.span()) }
+  var spans = List<Span>()
+  for offer in @offers {
+    if offer.products.has(product) { spans.push(offer.span()) }
+  }
+
+  Schedule { spans }
 }
 
 pub fn Promotion.title(self) -> Text { @offers.map(offer => offer.name).join(" + ") }
@@ -102,8 +98,16 @@ pub fn Promotion.has_offer(self, id: Int) -> Bool {
 }
 
 // The days over which a promotion is measured: its own, and then `aftermath_days` more. That can't
-// be stretched past `room`, where the product's next offer starts or its records end.
-pub data Bracket { promotion: Promotion, aftermath_days: Int, room: Int }
+// be stretched past `room`, where the next promotion of any of its products starts, or their
+// records end.
+pub data Bracket {
+  promotion: Promotion,
+  // The promoted products, in the shelf's order.
+  products: List<Text>,
+  aftermath_days: Int,
+  room: Int,
+  last_record: Int,
+}
 
 pub fn Bracket.span(self) -> Span {
   claim result.first == @promotion.span.first
@@ -153,48 +157,77 @@ pub spec fn Bracket.has_its_aftermath(self) -> Bool {
     and any offer in @promotion.offers { end <= offer.last + offer.aftermath }
 }
 
-// A bracket has room up to the last record, or the eve of the product's next offer if that's
-// sooner.
-pub spec fn Bracket.has_its_room(self, offers: [Offer], last_record: Int) -> Bool {
-  last = @promotion.span.last
-  limit = last + @room
-  last <= limit <= max(last, last_record)
-    and (every offer in offers { not (last < offer.first <= limit) })
-    and (limit >= last_record or any offer in offers { offer.first == limit + 1 })
+// The last day on record for any of its products, or its own last day if that's later.
+pub fn Promotion.last_record(self, products: [Product]) -> Int {
+  claim result >= @span.last
+  claim every it in products {
+    if @promotes(it.name) { it.first + it.readings.size - 1 <= result }
+  }
+
+  claim result == @span.last or any it in products {
+    @promotes(it.name) and it.first + it.readings.size - 1 == result
+  }
+
+  var last = @span.last
+  for product in products {
+    if @promotes(product.name) { last = max(last, product.span().last) }
+  }
+
+  last
 }
 
-// They're on different products, or else they share no day and their offers don't touch.
+// A bracket has room up to the last record, or the eve of the next promotion that shares a product
+// if that's sooner.
+pub spec fn Bracket.has_its_room(self, promotions: [Promotion]) -> Bool {
+  last = @promotion.span.last
+  limit = last + @room
+  last <= limit <= @last_record
+    and (every next in promotions {
+      not (last < next.span.first <= limit and @promotion.shares_a_product(next))
+    })
+    and (limit == @last_record or any next in promotions {
+      next.span.first == limit + 1 and @promotion.shares_a_product(next)
+    })
+}
+
+// They have no product in common, or else they share no day and their promotions don't touch.
 pub spec fn Bracket.is_apart_from(self, other: Bracket) -> Bool {
-  @promotion.offers[0].product != other.promotion.offers[0].product
+  not @promotion.shares_a_product(other.promotion)
     or @promotion.span.last + max(@aftermath_days, 1) < other.promotion.span.first
     or other.promotion.span.last + max(other.aftermath_days, 1) < @promotion.span.first
 }
 
-// Brackets one product's offers, given the last day of its records.
-pub fn brackets(offers: [Offer], last_record: Int) -> List<Bracket> {
-  claim result.map(bracket => bracket.promotion) == group(offers)
-  claim every offer in offers {
-    any bracket in result { bracket.promotion.offers.has(offer) }
+pub fn Bracket.new(promotion: Promotion, among: [Promotion], products: [Product]) -> Bracket {
+  claim result.promotion == promotion and result.last_record == promotion.last_record(products)
+  claim result.has_its_aftermath() and result.has_its_room(among)
+
+  last_record = promotion.last_record(products)
+  var limit = last_record
+  for next in among {
+    if promotion.span.last < next.span.first <= limit and promotion.shares_a_product(next) {
+      limit = next.span.first - 1
+    }
   }
 
-  claim every bracket in result { bracket.promotion.is_whole_among(offers) }
-  claim every bracket in result { bracket.has_its_aftermath() }
-  claim every bracket in result { bracket.has_its_room(offers, last_record) }
-
-  // No day of a product's sales is in two of its brackets.
-  claim every later in 0..result.size {
-    every earlier in 0..later { result[earlier].span().last < result[later].span().first }
+  room = limit - promotion.span.last
+  Bracket {
+    promotion,
+    products: products.map(it => it.name).filter(name => promotion.promotes(name)),
+    aftermath_days: min(promotion.wanted_aftermath(), room),
+    room,
+    last_record,
   }
+}
 
+// Brackets a shelf's offers, earliest first, and then in the order of the products.
+pub fn brackets(offers: [Offer], products: [Product]) -> List<Bracket> {
   promotions = group(offers)
-  List.filled_by(promotions.size, i => {
-    promotion = promotions[i]
-    var limit = last_record
-    if promotions.get(i + 1) is some(next) { limit = min(limit, next.span.first - 1) }
-    room = max(limit - promotion.span.last, 0)
-
-    // The next promotion starts on the day that one of the offers does.
-    prove if i + 1 < promotions.size { offers.has(promotions[i + 1].offers[0]) }
-    Bracket { promotion, aftermath_days: min(promotion.wanted_aftermath(), room), room }
-  })
+  promotions
+    .sorted_by(
+      it => (
+        it.span.first,
+        products.find_where(product => it.promotes(product.name)) else products.size,
+      )
+    )
+    .map(promotion => Bracket(promotion, promotions, products))
 }

@@ -13,7 +13,7 @@ pub view Ranking() {
   live rows = findings.all(workspace.study)
   live columns = [
     data_table.column("title", "Offer", cell_class: "wrap"),
-    data_table.column("product", "Product"),
+    data_table.column("product_names", "Product", cell_class: "wrap"),
     data_table.column("shelf", "Shelf", filter: true),
     data_table.column("start", "Dates"),
     data_table.column("aftermath", "Aftermath"),
@@ -44,6 +44,7 @@ pub view Ranking() {
       view cell(row, field) {
         match field {
           "title" => <Opener finding={row}/>
+          "product_names" => "{wording.listed(row.products)}"
           "start" => "{row.span().label()}"
           "aftermath" => "{day_count(row.aftermath)}"
           "figures.bump" => "{figure(row.figures?.bump)}"

@@ -41,7 +41,7 @@ view Result(bracket: Bracket) {
 
   <hgroup>
     <h2>{bracket.promotion.title()}</h2>
-    <p>"{bracket.promotion.product()} · {bracket.promotion.span.label()}"</p>
+    <p>"{wording.listed(bracket.products)} · {bracket.promotion.span.label()}"</p>
   </hgroup>
   if @impact.verdict() == :unmeasured {
     <p class="alert">

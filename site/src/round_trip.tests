@@ -47,11 +47,20 @@ test "every reading, shortage and offer in a paste gets into the study" (seed: u
 
   var offers = List<Offer>(), text = "offer,product,start,end,aftermath"
   for id in 1..=rng.below(6) {
-    (first, product, aftermath) = (start + rng.below(40), names[rng.below(3)], rng.below(85))
+    (first, product, aftermath) = (start + rng.below(40), products[rng.below(3)], rng.below(85))
     last = first + rng.below(20)
-    offers.push(Offer { id, name: "Deal {id}", product, first, last, aftermath })
+    offers.push(Offer {
+      id,
+      name: "Deal {id}",
+      shelf: product.shelf,
+      products: [product.name],
+      first,
+      last,
+      aftermath,
+    })
+
     dates = "{days.format(first, pattern)},{days.format(last, pattern)}"
-    text.add("\nDeal {id},{product},{dates},{aftermath}")
+    text.add("\nDeal {id},{product.name},{dates},{aftermath}")
   }
 
   expect pasted_offers.read(text.replace(",", separator), sales).offers == offers

@@ -143,7 +143,8 @@ pub fn years() -> Study {
     offers.push(Offer {
       id: i + 1,
       name: deal.title,
-      product: products[Int(item)].name,
+      shelf: item.shelf,
+      products: [products[Int(item)].name],
       first,
       last: first + length - 1,
       aftermath: deal.slump,

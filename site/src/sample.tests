@@ -20,7 +20,7 @@ test "what was planted in each promotion is found again, as closely as its noise
   for name in study.shelf_names() {
     shelf = Shelf(name, study.products, study.offers)
     for bracket in shelf.brackets {
-      own = shelf.promoted(bracket).product
+      own = study.products.first_where(it => bracket.products.has(it.name)) else panic("it's there")
       bump = planted(demand, own, own, bracket.promotion.span)
       dip = -planted(demand, own, own, bracket.aftermath())
       net = shelf.tracks.sum(track => planted(demand, track.product, own, bracket.span()))

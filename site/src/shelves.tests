@@ -3,7 +3,10 @@ import ./study
 
 test "a neighbor's offer is kept out of the line, and one on another shelf isn't" {
   products = [steady("Beans", 100), steady("Pods", 50), steady("Soap", 9, shelf: "Laundry")]
-  shelf = Shelf("Coffee", products, [offer_on("Pods", 10, 12), offer_on("Soap", 50, 52, id: 2)])
+  shelf = Shelf("Coffee", products, [
+    offer_on("Pods", 10, 12),
+    offer_on("Soap", 50, 52, id: 2, shelf: "Laundry"),
+  ])
   expect shelf.tracks.map(it => it.product.name) == ["Beans", "Pods"] and shelf.brackets.size == 1
   expect shelf.tracks[0].baseline.ordinary_sales(19) is none
   expect shelf.tracks[0].baseline.ordinary_sales(50) == 100

@@ -34,7 +34,7 @@ fn reading_on(product: Product, day: Int) -> Reading {
 fn reaches(offer: Offer, day: Int) -> Bool { offer.first <= day <= offer.last + offer.aftermath }
 
 fn Shop.is_disturbed(self, product: Product, day: Int) -> Bool {
-  @offers.any(offer => reaches(offer, day) and offer.product == product.name)
+  @offers.any(offer => reaches(offer, day) and offer.products.has(product.name))
 }
 
 // In hundredths of a unit.
@@ -95,7 +95,7 @@ fn Shop.displaced(self, promoted: Product, first: Int, last: Int) -> Int {
 
 fn are_linked(a: Offer, b: Offer) -> Bool {
   share_a_day = a.first <= b.last and b.first <= a.last
-  a.product == b.product and (share_a_day or a.first == b.last + 1 or b.first == a.last + 1)
+  a.products == b.products and (share_a_day or a.first == b.last + 1 or b.first == a.last + 1)
 }
 
 // An offer, those that overlap or touch it, those that overlap or touch them, and so on.
@@ -120,7 +120,7 @@ fn Shop.report(self, product: Product, together: [Offer]) -> Report {
   last = together.map(it => it.last).sorted().reversed()[0]
   room = run_length(last + 1, day => {
     day < product.first + product.readings.size
-      and not @offers.any(it => it.product == product.name and it.first <= day <= it.last)
+      and not @offers.any(it => it.products.has(product.name) and it.first <= day <= it.last)
   })
 
   wanted_aftermath = run_length(last + 1, day => together.any(it => reaches(it, day)))
@@ -159,7 +159,7 @@ pub fn Shop.reports(self) -> List<Report> {
   var reports = List<Report>()
   for product in @products {
     for offer in @offers {
-      if offer.product == product.name and not reports.any(it => it.offer_ids.has(offer.id)) {
+      if offer.products.has(product.name) and not reports.any(it => it.offer_ids.has(offer.id)) {
         reports.push(@report(product, @tangled_with(offer)))
       }
     }

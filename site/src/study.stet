@@ -1,7 +1,7 @@
 // A study is all that the analyst has given the page. Everything else is worked out from it.
 import json { Json }
-import ./days { Span }
-import ./offers { Aftermath, Offer }
+import ./days { Day, Span }
+import ./offers { Aftermath, Offer, usual_aftermath }
 import ./products { Product }
 import ./promotions { Promotion }
 
@@ -16,13 +16,26 @@ pub type Study {
   // The page finds a product by its name, and an offer by its id.
   // allow(slow-guard): it runs once as a study is loaded, and a browser only stores a few megabytes.
   claim have_distinct_names(@products) and have_distinct_ids(@offers)
-  // An offer on any other product would be on no shelf, and never be reported.
+  // An offer on any other product would never be reported.
   // allow(slow-guard): building one shelf makes as many comparisons.
-  claim every offer in @offers {
-    any product in @products { product.name == offer.product }
-  }
+  claim every offer in @offers { is_stocked(offer, @products) }
 
-pub Study is Json
+pub Study is Json {
+  is_saved = true
+  version = 2
+
+  fn upgrade(take old: StudyV1) -> Study {
+    offers = old.offers.map(offer => offer.upgraded(old.products))
+    Study(old.title, old.products, offers)
+  }
+}
+
+// Each of its products is on its shelf.
+pub spec fn is_stocked(offer: Offer, products: [Product]) -> Bool {
+  every name in offer.products {
+    any product in products { product.name == name and product.shelf == offer.shelf }
+  }
+}
 
 spec fn have_distinct_names(products: [Product]) -> Bool {
   every later in 0..products.size {
@@ -39,9 +52,7 @@ spec fn have_distinct_ids(offers: [Offer]) -> Bool {
 pub fn Study.new(title: Str, take products: List<Product>, take offers: List<Offer>) -> Study {
   proved require every product in products { product.readings.size > 0 }
   proved require have_distinct_names(products) and have_distinct_ids(offers)
-  proved require every offer in offers {
-    any it in products { it.name == offer.product }
-  }
+  proved require every offer in offers { is_stocked(offer, products) }
 
   claim result.products == old products and result.offers == old offers
 
@@ -74,7 +85,7 @@ pub fn Study.unused_id(self) -> Int {
 
 // Adds an offer, or replaces the one that has its id.
 pub fn Study.put_offer(edit self, offer: Offer) {
-  require @products.any(product => product.name == offer.product)
+  require offer.products.all(name => @shelf_of(name) == offer.shelf)
   claim @products == old @products and @offers.has(offer)
   claim every other in old @offers { other.id == offer.id or @offers.has(other) }
   claim every other in @offers { other == offer or (old @offers).has(other) }
@@ -107,7 +118,7 @@ pub fn Study.stretch(edit self, promotion: Promotion, aftermath: Aftermath) {
 // Gives each of a promotion's offers an aftermath of this length.
 pub fn stretched(offers: [Offer], promotion: Promotion, aftermath: Aftermath) -> List<Offer> {
   // No stretch of a bracket can turn an offer day into an ordinary one.
-  claim result.map(it => (it.product, it.span())) == offers.map(it => (it.product, it.span()))
+  claim result.map(it => (it.products, it.span())) == offers.map(it => (it.products, it.span()))
   claim every i, offer in offers {
     is_stretched = any own in promotion.offers { own.id == offer.id }
     result[i]
@@ -119,4 +130,46 @@ pub fn stretched(offers: [Offer], promotion: Promotion, aftermath: Aftermath) ->
   } else {
     offer
   })
+}
+
+// A study as it was saved while each offer had one product.
+type StudyV1 { title: Text, products: List<Product>, offers: List<OfferV1> } where products.size > 0
+  // allow(slow-guard): it runs once as a study is loaded.
+  claim every product in @products { product.readings.size > 0 }
+  // allow(slow-guard): it runs once as a study is loaded, and a browser only stores a few megabytes.
+  claim have_distinct_names(@products) and every later in 0..@offers.size {
+    every earlier in 0..later { @offers[earlier].id != @offers[later].id }
+  }
+  // allow(slow-guard): building one shelf makes as many comparisons.
+  claim every offer in @offers {
+    any product in @products { product.name == offer.product }
+  }
+
+pub StudyV1 is Json
+
+data OfferV1 {
+  key id: Int,
+  name: Text,
+  product: Text,
+  first: Day,
+  last: Day,
+  aftermath: Aftermath = usual_aftermath,
+} where first <= last
+
+pub OfferV1 is Json
+
+fn OfferV1.upgraded(self, products: [Product]) -> Offer {
+  proved require any it in products { it.name == @product }
+  claim result.id == @id and is_stocked(result, products)
+
+  product = products.first_where(it => it.name == @product) else panic("it's in the study")
+  Offer {
+    id: @id,
+    name: @name,
+    shelf: product.shelf,
+    products: [@product],
+    first: @first,
+    last: @last,
+    aftermath: @aftermath,
+  }
 }

@@ -10,15 +10,15 @@ pub type Track {
   pub readonly baseline: Baseline,
   pub readonly daily_variance: F64?,
 }
-  claim every offer in @offers { offer.product == @product.name }
+  claim every offer in @offers { offer.products.has(@product.name) }
 
 pub fn Track.new(product: Product, shelf_offers: [Offer]) -> Track {
   claim result.product == product and result.baseline == Baseline(product, shelf_offers)
-  claim result.offers == shelf_offers.filter(offer => offer.product == product.name)
+  claim result.offers == shelf_offers.filter(offer => offer.products.has(product.name))
 
   baseline = Baseline(product, shelf_offers)
   daily_variance = baseline.daily_variance()
-  offers = shelf_offers.filter(offer => offer.product == product.name)
+  offers = shelf_offers.filter(offer => offer.products.has(product.name))
   Track { product, offers, baseline, daily_variance }
 }
 

@@ -51,7 +51,7 @@ pub fn open_shelf(name: Str) {
 
 pub fn open_offer(id: Int) {
   offer = workspace.study.offers.first_where(it => it.id == id) else return
-  open_shelf(workspace.study.shelf_of(offer.product) else return)
+  open_shelf(offer.shelf)
   @chosen_offer = id
 }
 

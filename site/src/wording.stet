@@ -12,6 +12,15 @@ pub fn signed(units: Int) -> Text {
 
 pub fn day_count(count: Int) -> Text { count.with_noun("day", "days") }
 
+// A long list is cut short.
+pub fn listed(names: [Text]) -> Text {
+  if names.size <= 4 {
+    names.join(", ")
+  } else {
+    "{names[..3].join(", ")} and {names.size - 3} more"
+  }
+}
+
 pub fn summary(impact: Impact) -> Text {
   if impact.bump <= 0 {
     return "Sales during the offer were no higher than expected."
@@ -35,7 +44,7 @@ pub fn caveats(shelf: Shelf, bracket: Bracket, impact: Impact) -> List<Text> {
   }
 
   if impact.shares.any(it => it.beside.omissions.has(:promoted_left_out)) {
-    notes.push("The neighbors are only counted on the days that {bracket.promotion.product()} is.")
+    notes.push("The neighbors are only counted on the days that {bracket.products[0]} is.")
   }
 
   for share in impact.shares {
@@ -50,7 +59,7 @@ pub fn caveats(shelf: Shelf, bracket: Bracket, impact: Impact) -> List<Text> {
   }
 
   if bracket.is_cut_short() {
-    is_at_end = bracket.span().last >= shelf.promoted(bracket).product.span().last
+    is_at_end = bracket.span().last >= bracket.last_record
     cause = if is_at_end { "The end of the records" } else { "The next offer" }
     notes.push("{cause} cuts the aftermath short, so some of the dip may be missed.")
   }
