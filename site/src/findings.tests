@@ -3,7 +3,7 @@ import random
 import ./fixtures { offer_on }
 import ./offers { Aftermath }
 import ./products { Product, Reading }
-import ./slow_model { Report, Shop }
+import ./slow_model { Part, Report, Shop }
 
 // The shelves are interleaved, and one has a single product.
 const range: List<(Text, Text)> = [
@@ -39,12 +39,19 @@ fn random_shop(seed: Int) -> Shop {
     // Half of them start near the end of another, so that they overlap, touch or just miss it.
     if shop.offers.last() is some(other) and rng.below(2) == 0 {
       first = other.last + rng.below(7) - 3
-      if rng.below(4) > 0 { place = (other.products[0], other.shelf) }
+      if rng.below(4) > 0 {
+        place = (other.products[rng.below(other.products.size)], other.shelf)
+      }
+    }
+
+    var products = copy place.0
+    for (name, shelf) in range {
+      if shelf == place.1 and name != place.0 and rng.below(4) == 0 { products.add(", {name}") }
     }
 
     length = rng.below([3, 12, 12, 120][rng.below(4)])
     aftermath = rng.below([1, 15, 85][rng.below(3)])
-    shop.offers.push(offer_on(place.0, first, first + length, aftermath, id, place.1))
+    shop.offers.push(offer_on(products, first, first + length, aftermath, id, place.1))
   }
 
   rng.shuffle(edit shop.offers)
@@ -52,24 +59,27 @@ fn random_shop(seed: Int) -> Shop {
 }
 
 fn report_of(bracket: Bracket, impact: Impact) -> Report {
-  [promoted] = impact.shares.filter(it => it.is_promoted()) else panic("it's on one product")
   Report {
-    product: bracket.products[0],
+    products: bracket.products,
     offer_ids: bracket.promotion.offers.map(it => it.id).sorted(),
     first: bracket.promotion.span.first,
     last: bracket.promotion.span.last,
     aftermath: bracket.aftermath_days,
     room: bracket.room,
-    during: promoted.during,
-    after: promoted.after,
-    neighbors: impact.shares.filter(it => not it.is_promoted()).map(it => (it.name, it.beside)),
+    parts: impact.shares.map(it => Part {
+      name: it.name,
+      during: it.during,
+      after: it.after,
+      beside: it.beside,
+      aftermath_days: it.aftermath_days,
+      is_rival: it.is_rival,
+    }),
     bump: impact.bump,
     dip: impact.dip,
     neighbor_loss: impact.neighbor_loss,
     net: impact.net,
     displaced: impact.displaced,
     wanted_aftermath: impact.wanted_aftermath,
-    rivals: impact.shares.filter(it => it.is_rival).map(it => it.name),
   }
 }
 
@@ -81,17 +91,17 @@ fn expect_same_reports(study: Study, shop: Shop) {
   wanted = shop.reports()
   found =
     shelves_of(study).flat_map(shelf => shelf.brackets.map(it => report_of(it, shelf.measure(it))))
-  expect found.sorted_by(it => (it.product[..], it.first)) == wanted
+  expect found.sorted_by(it => (it.products.join(", "), it.first)) == wanted
 
   rows = all(study).sorted_by(it => (it.product_names[..], it.start))
   expect rows.size == wanted.size
   for i, row in rows {
     report = wanted[i]
-    expect row.product_names == report.product and report.offer_ids.has(row.id)
+    expect row.product_names == report.products.join(", ") and report.offer_ids.has(row.id)
     expect (row.span().first, row.span().last, row.aftermath)
       == (report.first, report.last, report.aftermath)
     expect row.figures.map(it => (it.bump, -it.later, -it.neighbors, it.net))
-      == if report.during.days == 0 {
+      == if report.parts.all(it => it.during.days == 0) {
         none
       } else {
         some((report.bump, report.dip, report.neighbor_loss, report.net))
@@ -137,7 +147,7 @@ test "a stretched bracket is as long as there's room for, and the rest stay put"
   expect_same_reports(study, shop)
 }
 
-type Sketch { product: Bool, first: u8, length: u8, aftermath: u8 }
+type Sketch { products: u8, first: u8, length: u8, aftermath: u8 }
 
 fn repeating(name: Str, pattern: [Reading]) -> Product {
   readings = List.filled_by(91, day => pattern.get(day % (pattern.size + 3)) else :sold(day))
@@ -153,7 +163,7 @@ test "a short, crowded shelf matches the slow model" (
   var shop = Shop { products: [repeating("Beans", beans), repeating("Pods", pods)], offers: [] }
   for id, sketch in sketches {
     first = Int(sketch.first) % 91
-    name = if sketch.product { "Beans" } else { "Pods" }
+    name = ["Beans", "Pods", "Pods, Beans"][sketch.products % 3]
     shop.offers.push(offer_on(name, first, first + sketch.length % 8, sketch.aftermath % 8, id))
   }
 

@@ -6,24 +6,24 @@ import ./tracks { Omission, Tally }
 
 pub data Shop { products: List<Product>, offers: List<Offer> }
 
+// One product's part in a report.
+pub data Part { name: Text, during: Tally, after: Tally, beside: Tally, aftermath_days: Int, is_rival: Bool }
+
 // All that's reported about one promotion.
 pub data Report {
-  product: Text,
+  products: List<Text>,
   offer_ids: List<Int>,
   first: Int,
   last: Int,
   aftermath: Int,
   room: Int,
-  during: Tally,
-  after: Tally,
-  neighbors: List<(Text, Tally)>,
+  parts: List<Part>,
   bump: Int,
   dip: Int,
   neighbor_loss: Int,
   net: Int,
   displaced: Int,
   wanted_aftermath: Int,
-  rivals: List<Text>,
 }
 
 fn reading_on(product: Product, day: Int) -> Reading {
@@ -52,20 +52,27 @@ pub fn Shop.expected(self, product: Product, day: Int) -> Int? {
   (F64(used.sum()) * 100.0 / F64(used.size)).round().to_int()
 }
 
-fn Shop.counts(self, promoted: Product, day: Int) -> Bool {
-  reading_on(promoted, day) is :sold(_) and @expected(promoted, day) is not none
+// Whether one of these offers has started on the product by this day.
+fn has_started(together: [Offer], product: Product, day: Int) -> Bool {
+  together.any(it => it.products.has(product.name) and it.first <= day)
 }
 
-fn Shop.tally(self, product: Product, first: Int, last: Int, promoted: Product) -> Tally {
-  is_neighbor = product.name != promoted.name
+fn Shop.counts(self, together: [Offer], day: Int) -> Bool {
+  @products.any(it => {
+    has_started(together, it, day) and reading_on(it, day) is :sold(_) and @expected(it, day) is not none
+  })
+}
+
+fn Shop.tally(self, product: Product, days: [Int], together: [Offer]) -> Tally {
   var counted = List<(Int, Int)>(), omissions = List<Omission>()
-  for day in first..=last {
+  for day in days {
+    is_neighbor = not has_started(together, product, day)
     match reading_on(product, day) {
       :missing => omissions.push(:missing)
       :out_of_stock(_) => omissions.push(:out_of_stock)
       :sold(_) if is_neighbor and @is_disturbed(product, day) => omissions.push(:own_offer)
       :sold(units) => match @expected(product, day) {
-        some(_) if not @counts(promoted, day) => omissions.push(:promoted_left_out)
+        some(_) if not @counts(together, day) => omissions.push(:promoted_left_out)
         some(line) => counted.push((units, line))
         none => omissions.push(:no_line)
       }
@@ -76,13 +83,13 @@ fn Shop.tally(self, product: Product, first: Int, last: Int, promoted: Product) 
   Tally { days: counted.size, sold: counted.sum(it => it.0), expected, omissions }
 }
 
-fn Shop.displaced(self, promoted: Product, first: Int, last: Int) -> Int {
+fn Shop.displaced(self, together: [Offer], days: [Int]) -> Int {
   var hundredths = 0
-  for day in first..=last {
+  for day in days {
     for other in @products {
-      if other.shelf == promoted.shelf
+      if other.shelf == together[0].shelf
           and reading_on(other, day) is :out_of_stock(units)
-          and @counts(promoted, day)
+          and @counts(together, day)
           and @expected(other, day) is some(line)
           and line > units * 100 {
         hundredths += line - units * 100
@@ -93,19 +100,39 @@ fn Shop.displaced(self, promoted: Product, first: Int, last: Int) -> Int {
   (hundredths + 99) / 100
 }
 
-fn are_linked(a: Offer, b: Offer) -> Bool {
-  share_a_day = a.first <= b.last and b.first <= a.last
-  a.products == b.products and (share_a_day or a.first == b.last + 1 or b.first == a.last + 1)
+fn first_of(together: [Offer]) -> Int { together.map(it => it.first).sorted()[0] }
+
+fn last_of(together: [Offer]) -> Int { together.map(it => it.last).sorted().reversed()[0] }
+
+fn have_a_product_in_common(a: [Offer], b: [Offer]) -> Bool {
+  a.any(one => b.any(other => one.products.any(name => other.products.has(name))))
 }
 
-// An offer, those that overlap or touch it, those that overlap or touch them, and so on.
-fn Shop.tangled_with(self, offer: Offer) -> List<Offer> {
-  var found: List<Offer> = [offer]
-  loop {
-    wider = @offers.filter(other => found.any(it => are_linked(it, other)))
-    if wider.size == found.size { return found }
-    found = wider
+fn are_linked(a: [Offer], b: [Offer]) -> Bool {
+  if not have_a_product_in_common(a, b) { return false }
+  share_a_day = first_of(a) <= last_of(b) and first_of(b) <= last_of(a)
+  share_a_day or first_of(a) == last_of(b) + 1 or first_of(b) == last_of(a) + 1
+}
+
+fn linked_pair(groups: [List<Offer>]) -> (Int, Int)? {
+  for i in 0..groups.size {
+    for j in i + 1..groups.size {
+      if are_linked(groups[i], groups[j]) { return (i, j) }
+    }
   }
+
+  none
+}
+
+// Each offer starts out alone, and any two that are linked become one, until no two are.
+fn Shop.promotions(self) -> List<List<Offer>> {
+  var groups: List<List<Offer>> = @offers.map(offer => [offer].list())
+  while linked_pair(groups) is some((i, j)) {
+    later = groups.remove(j)
+    groups[i] += later
+  }
+
+  groups
 }
 
 // How many days in a row, from `start` on, pass the test.
@@ -115,55 +142,54 @@ fn run_length(start: Int, passes: fn(Int) -> Bool) -> Int {
   length
 }
 
-fn Shop.report(self, product: Product, together: [Offer]) -> Report {
-  first = together.map(it => it.first).sorted()[0]
-  last = together.map(it => it.last).sorted().reversed()[0]
+fn Shop.part(self, product: Product, days: [Int], together: [Offer]) -> Part {
+  last = last_of(together)
+  own = together.filter(it => it.products.has(product.name))
+  on_offer = days.filter(day => own.any(it => it.first <= day <= it.last))
+  before = days.filter(day => on_offer.is_empty() or day < on_offer[0])
+  others = days.filter(day => not on_offer.has(day) and not before.has(day))
+  Part {
+    name: product.name,
+    during: @tally(product, on_offer, together),
+    after: @tally(product, others, together),
+    beside: @tally(product, before, together),
+    aftermath_days: @tally(product, others.filter(day => day > last), together).days,
+    is_rival: before.any(day => day <= last and @is_disturbed(product, day)),
+  }
+}
+
+fn Shop.report(self, together: [Offer], all: [List<Offer>]) -> Report {
+  (first, last) = (first_of(together), last_of(together))
+  promoted = @products.filter(it => has_started(together, it, last))
+  starts = all.filter(it => have_a_product_in_common(it, together)).map(it => first_of(it))
   room = run_length(last + 1, day => {
-    day < product.first + product.readings.size
-      and not @offers.any(it => it.products.has(product.name) and it.first <= day <= it.last)
+    promoted.any(it => day < it.first + it.readings.size) and not starts.has(day)
   })
 
   wanted_aftermath = run_length(last + 1, day => together.any(it => reaches(it, day)))
   aftermath = min(wanted_aftermath, room)
-
-  during = @tally(product, first, last, product)
-  after = @tally(product, last + 1, last + aftermath, product)
-  others = @products.filter(it => it.shelf == product.shelf and it.name != product.name)
-  neighbors: List<(Text, Tally)> =
-    others.map(it => (it.name, @tally(it, first, last + aftermath, product)))
-  offer_days = List.filled_by(last - first + 1, i => first + i)
-  rivals = others.filter(it => offer_days.any(day => @is_disturbed(it, day)))
+  days = List.filled_by(last + aftermath - first + 1, i => first + i)
+  parts = @products.filter(it => it.shelf == promoted[0].shelf).map(it => @part(it, days, together))
 
   Report {
-    product: product.name,
+    products: promoted.map(it => it.name),
     offer_ids: together.map(it => it.id).sorted(),
     first,
     last,
     aftermath,
     room,
-    during,
-    after,
-    neighbors,
-    bump: during.sold - during.expected,
-    dip: after.expected - after.sold,
-    neighbor_loss: neighbors.sum(it => it.1.expected - it.1.sold),
-    net: (neighbors.map(it => it.1) + [during, after]).sum(it => it.sold - it.expected),
-    displaced: @displaced(product, first, last + aftermath),
+    parts,
+    bump: parts.sum(it => it.during.sold - it.during.expected),
+    dip: parts.sum(it => it.after.expected - it.after.sold),
+    neighbor_loss: parts.sum(it => it.beside.expected - it.beside.sold),
+    net: parts.sum(part => [part.during, part.after, part.beside].sum(it => it.sold - it.expected)),
+    displaced: @displaced(together, days),
     wanted_aftermath,
-    rivals: rivals.map(it => it.name),
   }
 }
 
-// Every promotion, in order of product and then of date.
+// Every promotion, in order of products and then of date.
 pub fn Shop.reports(self) -> List<Report> {
-  var reports = List<Report>()
-  for product in @products {
-    for offer in @offers {
-      if offer.products.has(product.name) and not reports.any(it => it.offer_ids.has(offer.id)) {
-        reports.push(@report(product, @tangled_with(offer)))
-      }
-    }
-  }
-
-  reports.sorted_by(it => (it.product[..], it.first))
+  all = @promotions()
+  all.map(together => @report(together, all)).sorted_by(it => (it.products.join(", "), it.first))
 }
