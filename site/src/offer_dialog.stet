@@ -80,7 +80,9 @@ view OfferForm(initial: Entry) {
     }
 
     workspace.put_offer(offer)
-    viewing.open_offer(offer.id)
+    saved =
+      workspace.study.offers.first_where(it => it.is_same_as(offer)) else panic("it was just put")
+    viewing.open_offer(saved.id)
     @opened = none
   }
 

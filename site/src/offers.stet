@@ -1,4 +1,5 @@
 import json { Json }
+import ./cells
 import ./days { Day, Span }
 
 pub const usual_aftermath = 14
@@ -23,6 +24,35 @@ pub fn Offer.span(self) -> Span { Span { first: @first, last: @last } }
 
 // The offer's own days, and then its aftermath.
 pub fn Offer.reach(self) -> Span { Span { first: @first, last: @last + @aftermath } }
+
+// Whether they're one offer, entered twice or a product at a time.
+pub fn Offer.is_same_as(self, other: Offer) -> Bool {
+  @first == other.first
+    and @last == other.last
+    and @shelf == other.shelf
+    and cells.name_key(@name) == cells.name_key(other.name)
+}
+
+// It's the same offer as `other`, with all of its products and its aftermath.
+pub spec fn Offer.includes(self, other: Offer) -> Bool {
+  @is_same_as(other)
+    and @aftermath >= other.aftermath
+    and every name in other.products { @products.has(name) }
+}
+
+pub fn Offer.absorb(edit self, other: Offer) {
+  claim self
+    == Offer { ..old self, products: @products, aftermath: max(old @aftermath, other.aftermath) }
+  claim every name in old @products { @products.has(name) }
+  claim every name in other.products { @products.has(name) }
+  claim every name in @products { (old @products).has(name) or other.products.has(name) }
+  claim if (old @products).all_distinct(it => it) { @products.all_distinct(it => it) }
+
+  @aftermath = max(@aftermath, other.aftermath)
+  for name in other.products {
+    if not @products.has(name) { @products.push(name) }
+  }
+}
 
 pub fn name_or_default(typed: Str) -> Text {
   if typed.is_blank() { "Offer" } else { typed.trim() }

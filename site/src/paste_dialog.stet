@@ -45,12 +45,12 @@ pub view PasteDialog(on.close) {
       return
     }
 
-    offers = calendar.offers
-    pasted = Study("Your sales", sales.products, offers)
+    pasted = Study("Your sales", sales.products, calendar.offers)
     if not await workspace.replace_study(pasted, "Replace") { return }
     viewing.open_first_shelf()
     products = sales.products.size.with_noun("product", "products")
-    toasts.show("Loaded {products} and {offers.size.with_noun("offer", "offers")}.", kind: :success)
+    offers = pasted.offers.size.with_noun("offer", "offers")
+    toasts.show("Loaded {products} and {offers}.", kind: :success)
     if @omits_zeros {
       toasts.show(
         "{sales.zeros_filled.with_noun("zero was", "zeros were")} filled in.",

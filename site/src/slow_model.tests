@@ -7,7 +7,14 @@ import ./tracks { Omission, Tally }
 pub data Shop { products: List<Product>, offers: List<Offer> }
 
 // One product's part in a report.
-pub data Part { name: Text, during: Tally, after: Tally, beside: Tally, aftermath_days: Int, is_rival: Bool }
+pub data Part {
+  name: Text,
+  during: Tally,
+  after: Tally,
+  beside: Tally,
+  aftermath_days: Int,
+  is_rival: Bool,
+}
 
 // All that's reported about one promotion.
 pub data Report {
@@ -59,7 +66,9 @@ fn has_started(together: [Offer], product: Product, day: Int) -> Bool {
 
 fn Shop.counts(self, together: [Offer], day: Int) -> Bool {
   @products.any(it => {
-    has_started(together, it, day) and reading_on(it, day) is :sold(_) and @expected(it, day) is not none
+    has_started(together, it, day)
+      and reading_on(it, day) is :sold(_)
+      and @expected(it, day) is not none
   })
 }
 

@@ -19,6 +19,9 @@ pub type Study {
   // An offer on any other product would never be reported.
   // allow(slow-guard): building one shelf makes as many comparisons.
   claim every offer in @offers { is_stocked(offer, @products) }
+  // An offer on several products is never left as several offers.
+  // allow(slow-guard): it runs once as a study is loaded.
+  claim are_all_different(@offers)
 
 pub Study is Json {
   is_saved = true
@@ -49,14 +52,43 @@ spec fn have_distinct_ids(offers: [Offer]) -> Bool {
   }
 }
 
-pub fn Study.new(title: Str, take products: List<Product>, take offers: List<Offer>) -> Study {
+spec fn are_all_different(offers: [Offer]) -> Bool {
+  every later in 0..offers.size {
+    every earlier in 0..later { not offers[earlier].is_same_as(offers[later]) }
+  }
+}
+
+// Offers that are the same are joined into the first of them.
+pub fn Study.new(title: Str, take products: List<Product>, offers: [Offer]) -> Study {
   proved require every product in products { product.readings.size > 0 }
   proved require have_distinct_names(products) and have_distinct_ids(offers)
   proved require every offer in offers { is_stocked(offer, products) }
 
-  claim result.products == old products and result.offers == old offers
+  claim result.products == old products
+  claim every given in offers {
+    any offer in result.offers { offer.includes(given) }
+  }
 
-  Study { title, products, offers }
+  // No offer, product or day of aftermath is made up.
+  claim every offer in result.offers { comes_from(offer, offers) }
+
+  var joined = List<Offer>()
+  for offer in offers {
+    if joined.find_where(it => it.is_same_as(offer)) is some(at) {
+      joined[at].absorb(offer)
+    } else {
+      joined.push(offer)
+    }
+  }
+
+  Study { title, products, offers: joined }
+}
+
+spec fn comes_from(offer: Offer, given: [Offer]) -> Bool {
+  (any it in given { it.is_same_as(offer) and it.aftermath == offer.aftermath })
+    and every name in offer.products {
+      any it in given { it.is_same_as(offer) and it.products.has(name) }
+    }
 }
 
 // From the first day that's recorded to the last.
@@ -83,14 +115,22 @@ pub fn Study.unused_id(self) -> Int {
   (@offers.map(offer => offer.id).max() else 0) + 1
 }
 
-// Adds an offer, or replaces the one that has its id.
+// Adds an offer, or replaces the one that has its id. If it's the same as another, it joins that.
 pub fn Study.put_offer(edit self, offer: Offer) {
   require offer.products.all(name => @shelf_of(name) == offer.shelf)
-  claim @products == old @products and @offers.has(offer)
-  claim every other in old @offers { other.id == offer.id or @offers.has(other) }
-  claim every other in @offers { other == offer or (old @offers).has(other) }
+  claim @products == old @products and any it in @offers { it.includes(offer) }
+  claim @offers.has(offer) or any it in old @offers { it.id != offer.id and it.is_same_as(offer) }
+  claim every it in old @offers { it.id == offer.id or it.is_same_as(offer) or @offers.has(it) }
+  claim every other in old @offers {
+    other.id == offer.id or any it in @offers { it.includes(other) }
+  }
 
-  if @offers.find_where(it => it.id == offer.id) is some(at) {
+  claim every it in @offers { it.is_same_as(offer) or (old @offers).has(it) }
+
+  if @offers.find_where(it => it.id != offer.id and it.is_same_as(offer)) is some(twin) {
+    @offers[twin].absorb(offer)
+    @offers.retain(it => it.id != offer.id)
+  } else if @offers.find_where(it => it.id == offer.id) is some(at) {
     @offers[at] = offer
   } else {
     @offers.push(offer)

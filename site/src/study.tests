@@ -50,3 +50,44 @@ test "an offer that was saved with one product is put on that product's shelf" {
     == [offer_on("Assam", 10, 12, 3, id: 4, shelf: "Tea")]
   expect json.try_decode<Study>(saved_earlier([offer.replace("Assam", "Soap")])) is none
 }
+
+fn named(name: Str, offer: Offer) -> Offer { Offer { ..offer, name } }
+
+test "offers with one shelf, name and dates are one, with the first spelling and longest aftermath" {
+  others: List<Offer> = [
+    named("Double points", offer_on("Assam", 10, 12, id: 5, shelf: "Tea")),
+    named("Double points", offer_on("Pods", 10, 13, id: 6)),
+    named("Double points", offer_on("Pods", 9, 12, id: 7)),
+    named("Doublepoints", offer_on("Pods", 10, 12, id: 8)),
+  ]
+  same: List<Offer> = [
+    named("Double Points", offer_on("Pods", 10, 12, 3, id: 1)),
+    named("DOUBLE   points", offer_on("Beans, Pods", 10, 12, 9, id: 2)),
+    named("double points", offer_on("Beans", 10, 12, 5, id: 3)),
+  ]
+  study = Study("Shop", coffee().products + [steady("Assam", 60, shelf: "Tea")], same + others)
+  expect study.offers[0] == named("Double Points", offer_on("Pods, Beans", 10, 12, 9, id: 1))
+  expect study.offers[1..] == others
+}
+
+test "an offer that's added or changed to be the same as another joins it" {
+  var study = coffee()
+  id = each(7, study.unused_id())
+  study.put_offer(named("OFFER 2", offer_on("Beans", 10, 12, 3, id)))
+  expect study.offers.last() == offer_on("Pods, Beans", 10, 12, 7, id: 2)
+  expect study.offers.size == if id == 7 { 1 } else { 2 }
+}
+
+test "a change can take a product off an offer, and shorten its aftermath" {
+  var study = Study("Shop", coffee().products, [offer_on("Beans, Pods", 10, 12, 7)])
+  study.put_offer(offer_on("Beans", 10, 12, 3))
+  expect study.offers == [offer_on("Beans", 10, 12, 3)]
+}
+
+test "offers that were saved a product at a time are joined" {
+  saved = saved_earlier([
+    `{"id":1,"name":"Offer 1","product":"Beans","first":10,"last":12,"aftermath":3}`,
+    `{"id":2,"name":"OFFER 1","product":"Pods","first":10,"last":12,"aftermath":7}`,
+  ])
+  expect json.try_decode<Study>(saved)?.offers == [offer_on("Beans, Pods", 10, 12, 7)]
+}
