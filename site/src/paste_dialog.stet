@@ -94,6 +94,9 @@ pub view PasteDialog(on.close) {
         problem={edit @offers_problem}
       >
         "Needs " <b>"product"</b> ", " <b>"start"</b> " and " <b>"end"</b> ". "
+        "Rows with the same "
+        <b>"offer"</b>
+        " and dates are one offer on each shelf, and a shelf's name stands for all of its products. "
         "Or leave this empty, and add the offers afterward."
       </PasteField>
       <footer>

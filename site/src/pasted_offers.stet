@@ -45,12 +45,20 @@ pub fn read(text: Str, sales: Sales) -> Calendar {
   Calendar { offers: found, unread: sheet.unread(used) }
 }
 
-// Returns a shelf and products on it, as the sales spell them.
+// The cell names a product, or else a shelf for all of its products. Returns the shelf and the
+// products, as the sales spell them.
 fn products_in(row: Row, column: Int, sales: Sales) -> (Text, List<Text>) {
   key = cells.name_key(row.cell(column))
-  product = sales.products.first_where(it => cells.name_key(it.name) == key)
+  if sales.products.first_where(it => cells.name_key(it.name) == key) is some(product) {
+    return (product.shelf, [product.name])
+  }
+
+  first = sales.products.first_where(it => cells.name_key(it.shelf) == key)
     else fail row.problem("the sales have no product called “{row.cell(column)}”.")
-  (product.shelf, [product.name])
+  (
+    first.shelf,
+    sales.products.filter_map(it => if it.shelf == first.shelf { some(it.name) } else { none }),
+  )
 }
 
 fn aftermath_in(row: Row, column: Int?) -> Aftermath {

@@ -44,3 +44,12 @@ test "an offer that makes no sense is refused" {
 
   expect message == "Line 2: {fault}"
 }
+
+test "a shelf's name stands for all of its products, unless a product has that name" {
+  rows = ["Beans,Hot drinks", "Assam,Tea", "Tea,Hot drinks"].map(it => "2026-01-01,5,{it}")
+  sales = pasted_sales.read("date,units,product,shelf\n{rows.join("\n")}")
+  (typed, meant) = each(("hot  DRINKS", "Beans, Tea"), ("tea", "Tea"))
+  [offer] =
+    read("product,start,end\n{typed},2026-01-01,2026-01-02", sales).offers else panic("one row")
+  expect offer.shelf == "Hot drinks" and offer.products.join(", ") == meant
+}
