@@ -157,3 +157,38 @@ test "switching nets nothing, whichever of the promoted product's days are left 
   for gap in gaps { products[0].readings[gap % 140] = :missing }
   expect measure(products, [week_ten]).net == 0
 }
+
+const on_both = offer_on("Beans, Pods", 70, 76)
+
+test "the give or take covers every product" {
+  var products = ["Beans", "Pods", "Decaf"].map(name => steady(name, 0))
+  for edit product in products {
+    for day in 0..140 {
+      product.readings[day] = :sold(if day % 2 == 0 { 80 } else { 120 })
+    }
+
+    set_sales(edit product, 70, 83, 100)
+  }
+
+  // That's 2 × √(3 × 800 × 14 × 1.25).
+  expect measure(products, [on_both]).noise == 410
+}
+
+test "a promoted product that's never counted doesn't keep the others from a verdict" {
+  products = [coffee(160, 100, 50)[0], steady("Pods", 50, days: 3)]
+  expect measure(products, [on_both]).verdict() == :real_gain
+}
+
+test "a product's dip before the promotion's last offer day isn't part of the aftermath" {
+  var products = coffee(160, 100, 50)
+  for day in 80..=83 { products[1].readings[day] = :missing }
+  impact = measure(products, [offer_on("Beans, Pods", 70, 70), offer_on("Beans", 71, 76, id: 2)])
+  expect impact.shares[1].after.days == 9 and impact.verdict() == :unconfirmed
+}
+
+test "an earlier promotion's aftermath only makes a rival of a product that's still a neighbor" {
+  products = coffee(160, 100, 50)
+  (joins, verdict) = each((70, Verdict.real_gain), (71, Verdict.unconfirmed))
+  offers = [week_ten, offer_on("Beans, Pods", joins, 76, id: 2), offer_on("Pods", 60, 65, id: 3)]
+  expect measure(products, offers).verdict() == verdict
+}

@@ -13,7 +13,7 @@ pub view ResultPanel() {
   <section class="panel result" aria-label="Result">
     if viewing.bracket is some(bracket) {
       <Result bracket={bracket}/>
-      <OfferList offers={bracket.promotion.offers}/>
+      <OfferList offers={bracket.promotion.offers} promoted={bracket.products}/>
     } else {
       <h2>"No offers on this shelf"</h2>
       <p class="muted">"Add one, or drag across its days in a product's pane."</p>
@@ -45,8 +45,8 @@ view Result(bracket: Bracket) {
   </hgroup>
   if @impact.verdict() == :unmeasured {
     <p class="alert">
-      "This offer can't be measured. It needs days when the product was in stock, and ordinary "
-      "days within thirteen weeks, when nothing on the shelf was on offer or in an aftermath."
+      "This offer can't be measured. It needs days when a product on offer was in stock, and "
+      "ordinary days within thirteen weeks, when nothing on the shelf was on offer or in an aftermath."
     </p>
   } else {
     <Headline impact={@impact}/>
@@ -92,10 +92,10 @@ view Steps(impact: Impact) {
 
   <ol class="steps" style.--zero="{@bars.zero}%">
     <Step class="bump" label="Bump during the offer" units={impact.bump} bar={@bars.bump}>
-      for share in @promoted { <Working tally={share.during}/> }
+      <Working tallies={@promoted.map(it => (it.name, it.during))}/>
     </Step>
     <Step class="dip" label={@dip_label} units={-impact.dip} bar={@bars.dip}>
-      for share in @promoted { <Working tally={share.after}/> }
+      <Working tallies={@promoted.map(it => (it.name, it.after))}/>
     </Step>
     <Step class="loss" label={@loss_label} units={-impact.neighbor_loss} bar={@bars.loss}>
       <div class="neighbors">
@@ -124,21 +124,42 @@ view Step(label: Str, units: Int, bar: Bar, children: view(), ...li) {
   </li>
 }
 
-view Working(tally: Tally) {
+// The promoted products' sales together, and then each one's part if there are several.
+view Working(tallies: List<(Text, Tally)>) {
+  live sold = tallies.sum(it => it.1.sold)
+  live expected = tallies.sum(it => it.1.expected)
+
   <small class="working">
-    "{tally.sold.with_commas()} sold, {tally.expected.with_commas()} expected, "
-    "over {day_count(tally.days)}"
+    "{@sold.with_commas()} sold, {@expected.with_commas()} expected, "
+    if tallies is [(_, only)] {
+      "over {day_count(only.days)}"
+    } else {
+      "across {tallies.size} products"
+    }
   </small>
+  if tallies.size > 1 {
+    <div class="products">
+      for (name, tally) in tallies key name { <small>"{name} {signed(tally.surplus())}"</small> }
+    </div>
+  }
 }
 
-view OfferList(offers: [Offer]) {
+view OfferList(offers: [Offer], promoted: [Text]) {
   <div class="offers">
     if offers.size > 1 {
       <p>"These {offers.size} offers overlap or touch, so they're reported together."</p>
     }
     for offer in offers {
       <div class="offer">
-        <span>"{offer.name} " <small>{offer.span().label()}</small></span>
+        <span>
+          "{offer.name} "
+          <small>
+            if offers.size > 1 and promoted.size > 1 {
+              "{wording.listed(promoted.filter(it => offer.products.has(it)))} · "
+            }
+            {offer.span().label()}
+          </small>
+        </span>
         <button
           class="small ghost"
           aria-label="Change {offer.name}, {offer.span().label()}"

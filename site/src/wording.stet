@@ -38,13 +38,15 @@ pub fn summary(impact: Impact) -> Text {
 
 // What the analyst should know before she trusts the figures.
 pub fn caveats(shelf: Shelf, bracket: Bracket, impact: Impact) -> List<Text> {
+  is_on_several = bracket.products.size > 1
   var notes = why_unconfirmed(impact)
   for share in impact.shares {
     if share.is_promoted() { notes += left_out(share.name, share.omissions()) }
   }
 
   if impact.shares.any(it => it.beside.omissions.has(:promoted_left_out)) {
-    notes.push("The neighbors are only counted on the days that {bracket.products[0]} is.")
+    promoted: Str = if is_on_several { "a promoted product" } else { bracket.products[0] }
+    notes.push("The neighbors are only counted on the days that {promoted} is.")
   }
 
   for share in impact.shares {
@@ -53,9 +55,8 @@ pub fn caveats(shelf: Shelf, bracket: Bracket, impact: Impact) -> List<Text> {
 
   if impact.displaced > 0 {
     units = impact.displaced.with_noun("unit", "units")
-    notes.push(
-      "Shoppers who found a neighbor out of stock may have added up to {units} to the net."
-    )
+    short = if is_on_several { "a product" } else { "a neighbor" }
+    notes.push("Shoppers who found {short} out of stock may have added up to {units} to the net.")
   }
 
   if bracket.is_cut_short() {

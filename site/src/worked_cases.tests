@@ -3,55 +3,14 @@
 // Beans and Pods share a shelf from 5 January to 24 May 2026, and usually sell 100 and 50 a day.
 import csv
 import test_tabs { BrowserTab, css, open_tab }
-import ./corner_shop { paste }
-import ./days
+import ./worked_shop { beans, dates, open_with, pods, rows, sales }
 
 with test_tabs
-
-// What a product sold each day between two dates, which are written like 03-16. Without `units`,
-// those days have no rows.
-type Run { product: Text, from: Text, to: Text, units: Int? }
-
-fn beans(from: Str, to: Str, units: Int?) -> Run { Run { product: "Beans", from, to, units } }
-
-fn pods(from: Str, to: Str, units: Int?) -> Run { Run { product: "Pods", from, to, units } }
-
-fn dates() -> List<Text> {
-  List.filled_by(140, day => days.format(20_458 + day, "%m-%d"))
-}
-
-fn sales(runs: [Run]) -> Text {
-  var text = "date,product,units\n"
-  for date in dates() {
-    for (product, usual) in [("Beans", 100), ("Pods", 50)] {
-      run = runs.first_where(it => it.product == product and it.from <= date <= it.to)
-      units = if run is some(unusual) { unusual.units else continue } else { usual }
-      text.add("2026-{date},{product},{units}\n")
-    }
-  }
-
-  text
-}
 
 const offer_a = "offer,product,start,end,aftermath\nA,Beans,2026-03-16,2026-03-22,7"
 
 fn with_offer_b(product: Str, from: Str, to: Str) -> Text {
   "{offer_a}\nB,{product},2026-{from},2026-{to},7"
-}
-
-fn open_with(sales_text: Str, offers_text: Str) -> BrowserTab {
-  tab = open_tab("/")
-  paste(tab, sales_text, offers_text)
-  tab
-}
-
-// Each row of the table, as its offer, its bump, later, neighbors and net, and its verdict.
-fn rows(tab: BrowserTab) -> List<Text> {
-  verdicts = tab.texts(css(".ranking .verdict"))
-  List.filled_by(verdicts.size, i => {
-    cells = tab.texts(css(".ranking tbody tr:nth-child({i + 1}) > *"))
-    "{cells[0]}: {cells[5..9].join(" ")} {verdicts[i]}"
-  })
 }
 
 // The "give or take" and the warnings in the download's first row.

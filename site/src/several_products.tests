@@ -1,0 +1,178 @@
+// The owner's worked cases of one offer on several products, read back from the page.
+import csv
+import json
+import test_tabs { BrowserTab, css, open_tab, wait }
+import ./pasted_sales
+import ./worked_shop { Range, Run, beans, open_with, pods, rows, sales }
+
+with test_tabs
+
+const range: Range = [
+  ("Beans", "Coffee", 100), ("Pods", "Coffee", 50), ("Instant", "Coffee", 80), ("Assam", "Tea", 60),
+]
+
+// The sales around Double, apart from these runs.
+fn sales_but(runs: [Run]) -> Text {
+  around_double: List<Run> = [
+    beans("03-16", "03-22", 160),
+    pods("03-16", "03-22", 80),
+    Run { product: "Instant", from: "03-16", to: "03-22", units: 60 },
+    beans("03-23", "03-29", 90),
+    pods("03-23", "03-29", 45),
+  ]
+  sales(runs.list() + around_double, range)
+}
+
+const headings = "offer,product,start,end,aftermath"
+
+fn offer(
+  name: Str,
+  product: Str,
+  from: Str = "03-16",
+  to: Str = "03-22",
+  aftermath: Int = 7,
+) -> Text {
+  "\n{name},{product},2026-{from},2026-{to},{aftermath}"
+}
+
+const on_beans = headings + offer("Double", "Beans")
+const double = on_beans + offer("Double", "Pods")
+const double_row = "Double: +630 −105 −140 +385 Real gain"
+
+fn products(tab: BrowserTab) -> List<Text> { tab.texts(css(".ranking tbody tr > :nth-child(2)")) }
+
+fn warnings(tab: BrowserTab) -> List<Text> { tab.texts(css(".result .caveats li")) }
+
+test "an offer on two products has one row, one dot and one result, however it was pasted" {
+  tab = open_with(
+    sales_but([]),
+    each(
+      double,
+      on_beans + offer("DOUBLE", "Pods", aftermath: 3),
+      double + offer("Double", "Pods"),
+      headings + offer("Double", "Pods") + offer("Double", "Beans"),
+    ),
+  )
+  expect tab.is_visible("Loaded 4 products and 1 offer.")
+  expect rows(tab) == [double_row] and products(tab) == ["Beans, Pods"]
+  expect tab.count(css(".markers button")) == 1 and tab.is_visible("Beans, Pods · 16 – 22 Mar 2026")
+  expect tab.is_visible("units net, give or take about 0") and warnings(tab).is_empty()
+  expect tab.texts(css(".steps .bump small"))
+    == ["1,680 sold, 1,050 expected, across 2 products", "Beans +420", "Pods +210"]
+  expect tab.texts(css(".steps .dip small"))[1..] == ["Beans −70", "Pods −35"]
+  expect tab.texts(css(".neighbors small")) == ["Instant −140"]
+  tab.click("Download CSV")
+  expect csv.rows(tab.downloads()[0].text(), ',')[1..].map(it => it.join("|"))
+    == ["Double|Beans, Pods|Coffee|2026-03-16|2026-03-22|7|630|-105|-140|385|Real gain|0|"]
+}
+
+test "it's the same if the study was saved with a row for each product" {
+  tab = open_tab("/")
+  row = `{"id":1,"name":"Double","product":"Beans","first":20528,"last":20534,"aftermath":7}`
+  both = "[{row},{row.replace(`"id":1`, `"id":2`).replace("Beans", "Pods")}]"
+  sold = json.encode(pasted_sales.read(sales_but([])).products)
+  tab.store(:local, "study", `{"title":"Your sales","products":` + sold + `,"offers":` + both + `}`)
+  tab.reload()
+  expect rows(tab) == [double_row] and products(tab) == ["Beans, Pods"]
+}
+
+test "offers with different names stay apart" {
+  expect rows(open_with(sales_but([]), on_beans + offer("Coupon", "Pods")))
+    == ["Double: +420 −70 −140 +210 Gain unconfirmed", "Coupon: +210 −35 −140 +35 Mostly taken"]
+}
+
+test "an offer on a whole shelf stays apart from the same one on another shelf" {
+  assam = Run { product: "Assam", from: "03-16", to: "03-22", units: 90 }
+  tab = open_with(
+    sales_but([assam]),
+    headings + offer("Double", "coffee") + offer("Double", "Assam"),
+  )
+  expect rows(tab) == ["Double: +490 −105 0 +385 Real gain", "Double: +210 0 0 +210 Real gain"]
+  expect products(tab) == ["Beans, Pods, Instant", "Assam"]
+}
+
+test "switching between the promoted products is no bump" {
+  switched = sales([beans("03-16", "03-22", 130), pods("03-16", "03-22", 20)], range)
+  expect rows(open_with(switched, double)) == ["Double: 0 0 0 0 No bump"]
+}
+
+fn open_with_earlier_coupon() -> BrowserTab {
+  sold = sales_but([beans("03-09", "03-15", 130), pods("03-09", "03-15", 40)])
+  open_with(sold, double + offer("Coupon", "Beans", "03-09", "03-15"))
+}
+
+test "a promoted product is a neighbor until its first offer day" {
+  tab = open_with_earlier_coupon()
+  expect rows(tab) == ["Coupon + Double: +840 −105 −210 +525 Real gain"]
+  expect tab.is_visible("Beans, Pods · 9 – 22 Mar 2026")
+  expect tab.texts(css(".neighbors small")) == ["Pods −70", "Instant −140"]
+  expect tab.texts(css(".offer small"))
+    == ["Beans · 9 – 15 Mar 2026", "Beans, Pods · 16 – 22 Mar 2026"]
+}
+
+test "a product's days between and after its own offers go to the dip" {
+  sold = sales_but([beans("03-16", "03-29", 160), beans("03-30", "04-05", 90)])
+  (taster, row) = each(
+    (Text(""), "Double + Coupon: +1,050 −105 −140 +805 Real gain"),
+    (
+      offer("Taster", "Pods", "03-26", "03-27"),
+      "Double + Coupon + Taster: +1,040 −95 −140 +805 Real gain",
+    ),
+  )
+  expect rows(open_with(sold, double + offer("Coupon", "Beans", "03-20", "03-29") + taster))
+    == [row]
+}
+
+// Pods is out of stock on the days that it sells nothing.
+fn with_shortage(sold: Str) -> Text { sold.replace("Pods,Coffee,0", "Pods,Coffee,OOS") }
+
+test "a promoted product's shortage is warned of" {
+  tab = open_with(with_shortage(sales_but([pods("03-21", "03-22", 0)])), double)
+  expect rows(tab) == ["Double: +570 −105 −140 +325 Real gain"]
+  expect warnings(tab) == [
+    "Not counted: 2 days when Pods was out of stock.",
+    "Shoppers who found a product out of stock may have added up to 100 units to the net.",
+  ]
+}
+
+test "a gain that a promoted product's shortage could explain is too close to call" {
+  sold = sales([beans("03-16", "03-22", 140), pods("03-16", "03-22", 0)], range)
+  expect rows(open_with(with_shortage(sold), double)) == ["Double: +280 0 0 +280 Too close to call"]
+}
+
+test "a neighbor isn't counted on a day when no promoted product is" {
+  tab = open_with(sales_but([beans("03-16", "03-17", none), pods("03-17", "03-18", none)]), double)
+  expect rows(tab) == ["Double: +450 −105 −120 +225 Real gain"]
+  expect warnings(tab)[2..]
+    == ["The neighbors are only counted on the days that a promoted product is."]
+}
+
+test "the bracket stops short of the next promotion on either product" {
+  tab = open_with(sales_but([]), double + offer("Coupon", "Pods", "03-25", "03-31"))
+  expect rows(tab)[0] == "Double: +630 −30 −140 +460 Gain unconfirmed"
+  expect products(tab) == ["Beans, Pods", "Pods"]
+  tab.click("Double")
+  expect tab.attribute(css(".handle"), "aria-valuetext") == "2 days, to 24 Mar 2026"
+}
+
+test "only the product that misses most of the aftermath is named" {
+  tab = open_with(sales_but([pods("03-23", "03-29", none)]), double)
+  expect rows(tab) == ["Double: +630 −70 −140 +420 Gain unconfirmed"]
+  expect warnings(tab) == [
+    "The gain is unconfirmed, since Pods is counted on 0 of the 7 days of aftermath asked for.",
+    "Not counted: 7 days when Pods has no record.",
+  ]
+}
+
+test "the table shortens a long list of products, but the search and the download have them all" {
+  sold = "date,Beans,Pods,Instant,Decaf,Mocha\n2026-03-16,1,2,3,4,5"
+  tab = open_with(
+    sold,
+    headings + offer("Double", "all products") + offer("Coupon", "Pods", "05-01", "05-02"),
+  )
+  tab.type("Search", "mocha")
+  wait(1s)
+  expect products(tab) == ["Beans, Pods, Instant and 2 more"]
+  tab.click("Download CSV")
+  expect csv.rows(tab.downloads()[0].text(), ',')[1][1] == "Beans, Pods, Instant, Decaf, Mocha"
+}
