@@ -11,16 +11,16 @@ test "the page opens on the sample's coffee, and each shelf has a pane for each 
   expect tab.texts(css(".pane h3")) == ["Brightwash Pods", "Meadow Liquid", "Value Powder"]
 }
 
-test "a long shelf shows six panes, with the promoted product among them, until asked for all" {
+test "a long shelf shows six panes, with the promoted product first, until asked for all" {
   tab = open_tab("/")
   corner_shop.paste(
     tab,
     "date,A,B,C,D,E,F,G,H\n2026-01-01,1,1,1,1,1,1,1,1",
     "product,start,end\nH,2026-01-01,2026-01-01",
   )
-  expect tab.texts(css(".pane h3")).join("") == "ABCDEH"
+  expect tab.texts(css(".pane h3")).join("") == "HABCDE"
   tab.click("Show all 8 products")
-  expect tab.texts(css(".pane h3")).join("") == "ABCDEFGH"
+  expect tab.texts(css(".pane h3")).join("") == "HABCDEFG"
 }
 
 test "the page fits a phone, where the figures are repeated above the bracket" {

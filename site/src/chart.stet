@@ -11,11 +11,13 @@ const usual_panes = 6
 
 var shows_all = false
 
-// A long shelf shows its first few products, of which one is always the promoted one.
+live promoted: List<Text> = viewing.saved_bracket?.products else []
+
+// The promoted products come first, and a long shelf shows only its first few.
 live drawn: List<Text> = {
   names = viewing.saved_shelf.tracks.map(track => track.product.name)
-  promoted_first = names.sorted_by(name => viewing.saved_bracket?.products.has(name) != true)
-  if @shows_all { names } else { promoted_first[..min(usual_panes, names.size)] }
+  promoted_first = @promoted + names.filter(name => not @promoted.has(name))
+  if @shows_all { promoted_first } else { promoted_first.first_items(usual_panes) }
 }
 
 fn grant(request: Request) {
@@ -77,16 +79,16 @@ pub view Chart() {
         on.stretch={if not viewing.is_dragging { grant(gestures.stretch(bracket, value)) }}
       />
     }
-    for track in viewing.shelf.tracks key track.product.name {
-      if not @drawn.has(track.product.name) { continue }
+    for name in @drawn {
+      track = viewing.shelf.tracks.first_where(it => it.product.name == name) else continue
       <Pane
-        class.promoted={viewing.saved_bracket?.products.has(track.product.name) == true}
+        class.promoted={@promoted.has(name)}
         shelf={viewing.shelf}
         track={track}
         shown={viewing.shown}
         measured={viewing.bracket}
         pointed={@pointed}
-        on.pointerdown={@pressed = :pane(track.product.name)}
+        on.pointerdown={@pressed = :pane(name)}
       />
     }
     if viewing.request is some(:no_offer(_, span)) {

@@ -23,7 +23,7 @@ pub fn Gesture.request(self, brackets: [Bracket]) -> Request? {
       moved = (distance * F64(size)).round().to_int_clamped(-size, size)
       stretch(bracket, bracket.aftermath_days + moved)
     }
-    :pane(product) => @sweep(product, brackets.filter(it => it.products.has(product)))
+    :pane(product) => @sweep(product, brackets)
   }
 }
 
@@ -35,15 +35,15 @@ fn Gesture.sweep(self, product: Str, brackets: [Bracket]) -> Request? {
     last: frame.day_at(@shown, max(@from, @to)),
   }
 
+  // Before its first offer day, a product is only a neighbor, and may be given an offer of its own.
+  own = brackets.filter(it => it.promotion.schedule(product).role(swept.last) != :neighbor)
   is_drag = (@to - @from).abs() > 0.01
-  if brackets.first_where(it => it.promotion.span.overlaps(swept)) is some(bracket) {
+  if own.first_where(it => it.promotion.span.overlaps(swept)) is some(bracket) {
     beyond = swept.last - bracket.promotion.span.last
     return if is_drag and beyond > 0 { stretch(bracket, beyond) } else { :choose(bracket) }
   }
 
-  if brackets.first_where(it => it.span().overlaps(swept)) is some(bracket) {
-    return :choose(bracket)
-  }
+  if own.first_where(it => it.span().overlaps(swept)) is some(bracket) { return :choose(bracket) }
 
   if is_drag { :no_offer(product, swept) } else { none }
 }

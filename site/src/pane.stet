@@ -24,9 +24,15 @@ pub view Pane(shelf: Shelf, track: Track, shown: Span, measured: Bracket?, point
     </div>
     <div class="plot">
       for bracket in shelf.brackets key bracket.promotion.id() {
-        if not bracket.products.has(@name) { continue }
-        <Band class="offer-days" shown={shown} span={bracket.promotion.span}/>
-        <Band class="aftermath-days" shown={shown} span={bracket.aftermath()}/>
+        visible = bracket.span().within(shown)
+        if visible.size() == 0 or not bracket.products.has(@name) { continue }
+        schedule = bracket.promotion.schedule(@name)
+        for run in schedule.runs_as(:bump, visible) key run.first {
+          <Band class="offer-days" shown={shown} span={run}/>
+        }
+        for run in schedule.runs_as(:dip, visible) key run.first {
+          <Band class="aftermath-days" shown={shown} span={run}/>
+        }
       }
       <svg
         viewBox="0 {-@plot.top} {shown.size()} {@plot.top}"

@@ -2,6 +2,7 @@
 import csv
 import json
 import test_tabs { BrowserTab, css, open_tab, wait }
+import ./corner_shop { sweep }
 import ./pasted_sales
 import ./worked_shop { Range, Run, beans, open_with, pods, rows, sales }
 
@@ -175,4 +176,45 @@ test "the table shortens a long list of products, but the search and the downloa
   expect products(tab) == ["Beans, Pods, Instant and 2 more"]
   tab.click("Download CSV")
   expect csv.rows(tab.downloads()[0].text(), ',')[1][1] == "Beans, Pods, Instant, Decaf, Mocha"
+}
+
+test "the promoted panes come first, in the shelf's order" {
+  tab = open_with(sales_but([]), headings + offer("Double", "Instant") + offer("Double", "Pods"))
+  expect tab.texts(css(".pane h3")) == ["Pods", "Instant", "Beans"]
+  expect tab.texts(css(".promoted h3")) == ["Pods", "Instant"]
+}
+
+// A week of columns in a pane, whose frame starts 28 days before the promotion.
+fn week(first: Int, from: Int, to: Int) -> Text {
+  List.filled_by(7, i => "M{first + i}.5 {from}V{to}").join("")
+}
+
+test "a pane is shaded as a neighbor's until its product's first offer day" {
+  tab = open_with_earlier_coupon()
+  expect tab.attribute(css("[aria-label=Pods] path.loss"), "d") == week(28, 50, 40)
+  expect tab.attribute(css("[aria-label=Pods] path.bump"), "d") == week(35, 50, 80)
+  expect tab.attribute(css("[aria-label=Pods] path.dip"), "d") == week(42, 50, 45)
+
+  // The frame has 77 days.
+  day = tab.bounding_box(css(".chart")).width / 77.0
+  expect tab.bounding_boxes(css(".offer-days")).map(it => (it.width / day).round()) == [14.0, 7.0]
+}
+
+test "the handle, or a sweep in any promoted pane, sets the aftermath of all the products" {
+  tab = open_with(sales_but([]), double)
+  tab.press_in(css(".handle"), "home")
+  expect rows(tab) == ["Double: +643 0 −140 +503 Real gain"]
+  tab.click("Undo")
+  expect rows(tab) == [double_row]
+  sweep(tab, "Pods", 2.0, 8.0)
+  expect tab.texts(css(".dip .products small")) == ["Beans −20", "Pods −10"]
+}
+
+test "a sweep before a product's first offer day starts a new offer" {
+  tab = open_with(
+    sales_but([]),
+    headings + offer("Coupon", "Beans") + offer("Double", "Coffee", "03-21"),
+  )
+  sweep(tab, "Pods", 1.0, 3.0)
+  expect tab.value("First day") == "2026-03-17" and tab.value("Last day") == "2026-03-19"
 }
