@@ -47,6 +47,7 @@ main { display: grid; grid-template-columns: minmax(0, 1fr) 24rem; gap: 1rem; al
 .study-title { margin: 0 0 0 auto; font-size: 0.8rem }
 .ranking { --background: var(--card); grid-column: 1 / -1 }
 .ranking h2 { margin-bottom: 0.75rem }
+.multi-select { max-height: 9rem; overflow-y: auto }
 
 .method { grid-column: 1 / -1; padding: 0.75rem 1.25rem }
 .method h3 { margin: 0 0 0.25rem; font: 600 1.05rem var(--font-display) }

@@ -1,6 +1,8 @@
 // The form that adds an offer, or changes or removes one.
 import time
+import widgets/combobox
 import widgets/dialog
+import ./cells
 import ./days { Span }
 import ./offers { Aftermath, Offer, usual_aftermath }
 import ./viewing
@@ -10,7 +12,8 @@ import ./workspace
 type Entry {
   id: Int? = none,
   name: Text = "",
-  product: Text,
+  shelf: Text,
+  products: List<Text>,
   first: time.Date? = none,
   last: time.Date? = none,
   aftermath: Aftermath? = usual_aftermath,
@@ -19,6 +22,7 @@ type Entry {
 type Incomplete { message: Text }
 
 fn Entry.to_offer(self, unused_id: Int) -> Offer {
+  if @products.is_empty() { fail Incomplete { message: "Pick at least one product." } }
   (some(first), some(last)) = (day_of(@first), day_of(@last))
     else fail Incomplete { message: "Give a first and a last day, between 1900 and 2199." }
   if last < first {
@@ -27,17 +31,18 @@ fn Entry.to_offer(self, unused_id: Int) -> Offer {
 
   aftermath = @aftermath else fail Incomplete { message: "Give the aftermath's length, or 0." }
   name = offers.name_or_default(@name)
-  shelf = workspace.study.shelf_of(@product) else panic("it's in the study")
-  Offer { id: @id else unused_id, name, shelf, products: [@product], first, last, aftermath }
+  Offer { id: @id else unused_id, name, shelf: @shelf, products: @products, first, last, aftermath }
 }
 
 fn day_of(date: time.Date?) -> days.Day? { days.from_date(try date) }
 
 var opened: Entry? = none
 
+// The product is on the shelf that's showing.
 pub fn add(product: Str, span: Span? = none) {
   @opened = Entry {
-    product,
+    shelf: viewing.shelf_name,
+    products: [product],
     first: span.map(it => days.to_date(it.first)),
     last: span.map(it => days.to_date(it.last)),
   }
@@ -47,14 +52,15 @@ pub fn change(offer: Offer) {
   @opened = Entry {
     id: offer.id,
     name: offer.name,
-    product: offer.products[0],
+    shelf: offer.shelf,
+    products: offer.products,
     first: days.to_date(offer.first),
     last: days.to_date(offer.last),
     aftermath: offer.aftermath,
   }
 }
 
-// If another tab changes the study, the form's product may be gone, and its id another offer's.
+// If another tab changes the study, the form's products may be gone, and its id another offer's.
 task close_when_outdated {
   restart on workspace.study
 
@@ -97,13 +103,12 @@ view OfferForm(initial: Entry) {
     </h2>
     <label>"Name" <input placeholder="Double points" value={edit @entry.name}/></label>
     <label>
-      "Product"
-      <select value={edit @entry.product}>
-        for product in workspace.study.products key product.name {
-          <option value={product.name}>{product.name}</option>
-        }
+      "Shelf"
+      <select value={@entry.shelf} on.change={(@entry.shelf, @entry.products) = (value, [])}>
+        for name in viewing.shelf_names { <option value={name}>{name}</option> }
       </select>
     </label>
+    <ProductPicker key={@entry.shelf} shelf={@entry.shelf} picked={edit @entry.products}/>
     <div class="columns" style.--column-width="9rem" style.--gap="0.75rem">
       <label>"First day" <input type="date" value={edit @entry.first}/></label>
       <label>"Last day" <input type="date" value={edit @entry.last}/></label>
@@ -118,4 +123,30 @@ view OfferForm(initial: Entry) {
       <button class="primary">"Save"</button>
     </footer>
   </form>
+}
+
+fn to_option(name: Text) -> combobox.Option { combobox.Option { value: name, label: name } }
+
+view ProductPicker(shelf: Str, edit picked: List<Text>) {
+  var search = ""
+  live on_shelf: List<Text> =
+    workspace.study.products.filter_map(it => if it.shelf == shelf { some(it.name) } else { none })
+  live matches = @on_shelf.filter(name => cells.name_key(name).contains(cells.name_key(@search)))
+
+  <div class="picker">
+    <div class="row">
+      <label for="offer-products">"Products"</label>
+      <button type="button" class="small ghost end" on.click={@picked = @on_shelf}>
+        "Pick all"
+      </button>
+    </div>
+    <combobox.MultiSelect
+      id="offer-products"
+      placeholder="Add a product"
+      chosen={@picked.map(to_option)}
+      options={@matches.map(to_option)}
+      on.search={@search = value}
+      on.change={@picked = value.map(it => it.value)}
+    />
+  </div>
 }

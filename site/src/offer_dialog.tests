@@ -1,9 +1,16 @@
-import test_tabs { css }
+import test_tabs { BrowserTab, css, role }
 import ./corner_shop { figures, one_offer, open_shop, sweep }
 
 with test_tabs
 
 const change_button = "Change Double points, 16 – 22 Mar 2026"
+
+fn picked(tab: BrowserTab) -> List<Text> { tab.texts(css(".chip")).map(it => it.replace(" ×", "")) }
+
+fn pick(tab: BrowserTab, product: Str) {
+  tab.type("Products", product.lower_ascii())
+  tab.click(role(:option, product))
+}
 
 test "an offer is only added once its form makes sense" {
   tab = open_shop("")
@@ -37,7 +44,7 @@ test "an offer that's added over another is reported with it, until it's removed
 test "a sweep over days that have no offer starts one, and Cancel drops it" {
   tab = open_shop()
   sweep(tab, "Pods", -14.0, -8.0)
-  expect tab.value("Product") == "Pods"
+  expect picked(tab) == ["Pods"]
   expect tab.value("First day") == "2026-03-02" and tab.value("Last day") == "2026-03-08"
   tab.click("Cancel")
   expect tab.count(css(".markers button")) == 1
@@ -46,7 +53,9 @@ test "a sweep over days that have no offer starts one, and Cancel drops it" {
 test "an offer that's moved to another shelf is followed there" {
   tab = open_shop()
   tab.click(change_button)
-  tab.type("Product", "Soap")
+  tab.type(css("dialog select"), "Laundry")
+  expect picked(tab).is_empty()
+  pick(tab, "Soap")
   tab.click("Save")
   expect tab.texts(css(".pane h3")) == ["Soap"] and figures(tab) == "0 0 0 0"
   tab.click("Coffee")
@@ -77,4 +86,30 @@ test "the form closes if another tab replaces the study" {
   tab.click(change_button)
   corner_shop.paste_elsewhere(corner_shop.sales(), one_offer.replace("Beans", "Pods"))
   expect tab.count(css("dialog")) == 0
+}
+
+test "an offer can be put on some of a shelf's products, or on all at once" {
+  tab = open_shop()
+  tab.click(change_button)
+  tab.click("Products")
+  expect tab.texts(css("[role=option]")) == ["Pods", "Decaf"]
+  pick(tab, "Decaf")
+  tab.click("Save")
+  expect tab.is_visible("Beans, Decaf · 16 – 22 Mar 2026") and figures(tab) == "+406 −140 −70 +196"
+  tab.click(change_button)
+  tab.click("Pick all")
+  expect picked(tab) == ["Beans", "Pods", "Decaf"]
+  tab.click("Save")
+  expect figures(tab) == "+336 −140 0 +196"
+}
+
+test "an offer that's typed with another's name and dates joins it, and is shown" {
+  tab = open_shop("{one_offer.replace("Beans", "Pods")}\nDecaf,2026-05-04,2026-05-05,Later,1")
+  tab.click("Add an offer")
+  tab.type("Name", " double  POINTS")
+  tab.type("First day", "2026-03-16")
+  tab.type("Last day", "2026-03-22")
+  tab.click("Save")
+  expect tab.texts(css(".result hgroup > *")) == ["Double points", "Beans, Pods · 16 – 22 Mar 2026"]
+  expect tab.attribute(css(".handle"), "aria-valuenow") == "14"
 }

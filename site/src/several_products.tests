@@ -218,3 +218,31 @@ test "a sweep before a product's first offer day starts a new offer" {
   sweep(tab, "Pods", 1.0, 3.0)
   expect tab.value("First day") == "2026-03-17" and tab.value("Last day") == "2026-03-19"
 }
+
+test "the form changes or removes the whole offer, and one undo restores it" {
+  tab = open_with(sales_but([]), double)
+  change = "Change Double, 16 – 22 Mar 2026"
+  tab.click(change)
+  tab.click("Remove: Pods")
+  tab.click("Save")
+  expect rows(tab) == ["Double: +420 −70 +35 +385 Real gain"] and products(tab) == ["Beans"]
+  tab.click("Undo")
+  expect rows(tab) == [double_row]
+  tab.click(change)
+  tab.click("Remove")
+  expect rows(tab).is_empty()
+  tab.click("Tea")
+  tab.click("Undo")
+  expect rows(tab) == [double_row] and tab.is_visible("Beans, Pods · 16 – 22 Mar 2026")
+}
+
+test "with no product picked, the form doesn't save, and says why" {
+  tab = open_with(sales_but([]), double)
+  tab.click("Change Double, 16 – 22 Mar 2026")
+  tab.click("Remove: Pods")
+  tab.click("Remove: Beans")
+  tab.click("Save")
+  expect tab.texts(css("dialog .alert")) == ["Pick at least one product."]
+  tab.click("Cancel")
+  expect rows(tab) == [double_row]
+}
