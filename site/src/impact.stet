@@ -85,6 +85,15 @@ pub spec fn Impact.counts_an_offer_day(self) -> Bool {
   any share in @shares { share.during.days != 0 }
 }
 
+// Each product's figures are rounded on their own. So several that sold just what was expected
+// between them can seem to have sold a unit or two more.
+fn Impact.may_be_rounding(self) -> Bool {
+  @shares.count(it => it.is_promoted()) > 1
+    and @shares.sum(
+      it => it.during.sure_surplus() + it.after.sure_surplus() + it.beside.sure_surplus()
+    ) <= 0
+}
+
 pub fn Impact.verdict(self) -> Verdict {
   claim if result is :real_gain | :unconfirmed {
     @noise is some(limit) and @net > limit + @displaced and 2 * @net >= @bump > 0
@@ -93,12 +102,22 @@ pub fn Impact.verdict(self) -> Verdict {
   claim if @counts_an_offer_day()
       and @noise is some(limit)
       and @net - @displaced > limit >= 0
-      and 2 * @net >= @bump > 0 {
+      and 2 * @net >= @bump > 0
+      and not @may_be_rounding() {
     is_checked = every it in @shares {
       (it.during.days == 0 or 2 * it.aftermath_days >= @wanted_aftermath) and not it.is_rival
     }
 
     result == if is_checked { Verdict.real_gain } else { Verdict.unconfirmed }
+  }
+
+  // Shoppers who only switch leave the shelf selling what its lines add up to, give or take half a
+  // hundredth a day.
+  spec sold = @shares.sum(it => it.during.sold + it.after.sold + it.beside.sold)
+  spec lines = @shares.sum(it => it.during.hundredths + it.after.hundredths + it.beside.hundredths)
+  spec days = @shares.sum(it => it.during.days + it.after.days + it.beside.days)
+  claim if @shares.count(it => it.is_promoted()) > 1 and 2 * (100 * sold - lines) <= days {
+    result != :real_gain
   }
 
   // The page hides the figures of a promotion that's unmeasured.
@@ -113,7 +132,7 @@ pub fn Impact.verdict(self) -> Verdict {
   noise = @noise else return :too_close
   if @net < -noise { return :net_loss }
   if 2 * @net >= @bump {
-    if @net - @displaced <= noise { return :too_close }
+    if @net - @displaced <= noise or @may_be_rounding() { return :too_close }
     if @shares.any(it => @misses_most_of_aftermath(it) or it.is_rival) { return :unconfirmed }
     return :real_gain
   }

@@ -192,3 +192,31 @@ test "an earlier promotion's aftermath only makes a rival of a product that's st
   offers = [week_ten, offer_on("Beans, Pods", joins, 76, id: 2), offer_on("Pods", 60, 65, id: 3)]
   expect measure(products, offers).verdict() == verdict
 }
+
+test "lines that all round down don't turn switching into a real gain" {
+  // They sell 300 between them every day. In the last week, two of Decaf's shoppers switch.
+  var products = ["Beans", "Pods", "Decaf"].map(name => steady(name, 100, days: 91))
+  for i, units in [101, 101, 98] { set_sales(edit products[i], 84, 90, units) }
+  offers = [offer_on("Beans, Pods, Decaf", 70, 76)]
+  expect figures(measure(products, offers)) == (1, -1, 0, 2)
+  expect measure(products, offers).verdict() == :too_close
+
+  // One unit that's really extra is enough.
+  set_sales(edit products[0], 70, 70, 101)
+  expect measure(products, offers).verdict() == :real_gain
+}
+
+test "shoppers who only switch between a promotion's products are never a real gain" (seed: u32) {
+  var rng = random.new(seed), products = only_switching(seed, -1)
+
+  // Some stay with their new brand, so the lines have fractions.
+  (weeks_after, to_beans, to_pods) = (1 + rng.below(4), rng.below(9), rng.below(9))
+  for i, units in [100 + to_beans, 100 + to_pods, 100 - to_beans - to_pods] {
+    set_sales(edit products[i], 84, 139, units)
+    products[i].readings.truncate(84 + 7 * weeks_after)
+  }
+
+  joins = 70 + rng.below(each(1, 7))
+  offers = [week_ten, offer_on("Beans, Pods, Decaf", joins, joins + rng.below(77 - joins), id: 2)]
+  expect measure(products, offers).verdict() != :real_gain
+}

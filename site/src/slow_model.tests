@@ -88,8 +88,9 @@ fn Shop.tally(self, product: Product, days: [Int], together: [Offer]) -> Tally {
     }
   }
 
-  expected = (F64(counted.sum(it => it.1)) / 100.0).round().to_int() else panic("it's finite")
-  Tally { days: counted.size, sold: counted.sum(it => it.0), expected, omissions }
+  hundredths = counted.sum(it => it.1)
+  expected = (F64(hundredths) / 100.0).round().to_int() else panic("it's finite")
+  Tally { days: counted.size, sold: counted.sum(it => it.0), expected, hundredths, omissions }
 }
 
 fn Shop.displaced(self, together: [Offer], days: [Int]) -> Int {

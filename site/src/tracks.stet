@@ -103,9 +103,20 @@ pub fn Track.unmet_demand(self, days: [Int]) -> Hundredths {
 }
 
 // The totals of the days that were counted, in whole units, and why each other day was left out.
-pub data Tally { days: Int, sold: Int, expected: Int, omissions: List<Omission> }
+// `hundredths` is what was expected, before it was rounded.
+pub data Tally {
+  days: Int,
+  sold: Int,
+  expected: Int,
+  hundredths: Hundredths,
+  omissions: List<Omission>,
+}
 
 pub fn Tally.surplus(self) -> Int { @sold - @expected }
+
+// The least that the surplus could be if nothing were rounded, in halves of a hundredth. Each day's
+// line may be out by one of those.
+pub fn Tally.sure_surplus(self) -> Int { 200 * @sold - 2 * @hundredths - @days }
 
 // Whether it was taken over no days at all.
 pub fn Tally.is_empty(self) -> Bool { @days == 0 and @omissions.is_empty() }
@@ -122,7 +133,8 @@ pub fn Track.tally(self, days: [Int], role: Role, promoted_days: [Int]) -> Tally
   claim result.sold == standings.sum(it => it.units_sold())
 
   // The days' expected sales are added up first, and then rounded to the nearest unit.
-  claim -50 < 100 * result.expected - standings.sum(it => it.hundredths_expected()) <= 50
+  claim result.hundredths == standings.sum(it => it.hundredths_expected())
+  claim -50 < 100 * result.expected - result.hundredths <= 50
 
   var counted = 0, sold = 0, hundredths = 0, omissions = List<Omission>()
   for day in days {
@@ -137,5 +149,5 @@ pub fn Track.tally(self, days: [Int], role: Role, promoted_days: [Int]) -> Tally
   }
 
   // Nothing is rounded after this, so the figures on the page add up exactly.
-  Tally { days: counted, sold, expected: (hundredths + 50) / 100, omissions }
+  Tally { days: counted, sold, expected: (hundredths + 50) / 100, hundredths, omissions }
 }

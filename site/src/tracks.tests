@@ -12,11 +12,17 @@ test "a tally adds up the days that count, and says why each other day doesn't" 
     days: 2,
     sold: 80,
     expected: 100,
+    hundredths: 10_000,
     omissions: [:out_of_stock, :missing, :own_offer, :no_line],
   }
 
-  expect track.tally(six_days, :bump, [])
-    == Tally { days: 3, sold: 130, expected: 150, omissions: [:out_of_stock, :missing, :no_line] }
+  expect track.tally(six_days, :bump, []) == Tally {
+    days: 3,
+    sold: 130,
+    expected: 150,
+    hundredths: 15_000,
+    omissions: [:out_of_stock, :missing, :no_line],
+  }
 }
 
 test "a slow seller's fractions add up before they're rounded" {
