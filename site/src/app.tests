@@ -7,6 +7,7 @@ test "the page opens on the sample's coffee, and each shelf has a pane for each 
   tab = open_tab("/")
   expect tab.is_visible("Sample years · 1 Jan 2024 – 31 Dec 2026")
   expect tab.texts(css(".pane h3")) == ["House Roast", "Milano Espresso", "Morning Instant"]
+  expect tab.is_visible("House Roast, Milano Espresso · 14 – 23 Sep 2026")
   tab.click("Laundry")
   expect tab.texts(css(".pane h3")) == ["Brightwash Pods", "Meadow Liquid", "Value Powder"]
 }

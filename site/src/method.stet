@@ -12,7 +12,8 @@ pub view Method() {
       <h3>"The net gain"</h3>
       <p>
         "It's the bump, less the dip in the aftermath, less what the rest of the shelf lost inside "
-        "the bracket. Stretch the bracket until sales are back on the line. If it's too short, the "
+        "the bracket. An offer on several products adds up their bumps and dips. "
+        "Stretch the bracket until sales are back on the line. If it's too short, the "
         "slump is missed and drags the line down, which flatters the offer twice."
       </p>
     </div>

@@ -32,31 +32,31 @@ table Deal | title: Str                | lift: F64 | borrowed: F64 | taken: F64 
   taster   | "Try it for 200 points"   | 1.4       | 0.0           | 0.15       | 7
 }
 
-// Each is a product, a deal, the day that it starts, and how many days it lasts.
-const calendar: List<(Item, Deal, Text, Int)> = [
-  (:roast, :double, "2024-03-04", 7),
-  (:espresso, :member, "2024-06-10", 7),
-  (:roast, :triple, "2024-10-07", 7),
-  (:instant, :coupon, "2025-02-03", 10),
-  (:roast, :double, "2025-05-05", 10),
-  (:roast, :coupon, "2025-05-12", 7),
-  (:espresso, :triple, "2025-09-15", 7),
-  (:instant, :member, "2026-02-09", 7),
-  (:espresso, :double, "2026-05-11", 7),
-  (:pods, :bulk, "2024-04-08", 7),
-  (:liquid, :double, "2024-09-09", 7),
-  (:pods, :triple, "2025-03-10", 7),
-  (:powder, :member, "2025-07-14", 14),
-  (:liquid, :bulk, "2026-01-19", 7),
-  (:pods, :bulk, "2026-08-03", 7),
-  (:oat, :taster, "2024-05-13", 14),
-  (:greek, :member, "2024-08-19", 7),
-  (:berry, :coupon, "2025-01-20", 7),
-  (:skyr, :taster, "2025-06-09", 10),
-  (:berry, :member, "2025-10-13", 7),
-  (:greek, :coupon, "2026-03-16", 7),
-  (:oat, :taster, "2026-06-15", 14),
-  (:roast, :double, "2026-09-14", 10),
+// Each is its products, a deal, the day that it starts, and how many days it lasts.
+const calendar: List<(List<Item>, Deal, Text, Int)> = [
+  ([:roast], :double, "2024-03-04", 7),
+  ([:espresso], :member, "2024-06-10", 7),
+  ([:roast], :triple, "2024-10-07", 7),
+  ([:instant], :coupon, "2025-02-03", 10),
+  ([:roast], :double, "2025-05-05", 10),
+  ([:roast], :coupon, "2025-05-12", 7),
+  ([:espresso], :triple, "2025-09-15", 7),
+  ([:instant], :member, "2026-02-09", 7),
+  ([:espresso], :double, "2026-05-11", 7),
+  ([:pods], :bulk, "2024-04-08", 7),
+  ([:liquid], :double, "2024-09-09", 7),
+  ([:pods], :triple, "2025-03-10", 7),
+  ([:powder], :member, "2025-07-14", 14),
+  ([:liquid], :bulk, "2026-01-19", 7),
+  ([:pods], :bulk, "2026-08-03", 7),
+  ([:oat], :taster, "2024-05-13", 14),
+  ([:greek], :member, "2024-08-19", 7),
+  ([:berry], :coupon, "2025-01-20", 7),
+  ([:skyr], :taster, "2025-06-09", 10),
+  ([:berry], :member, "2025-10-13", 7),
+  ([:greek], :coupon, "2026-03-16", 7),
+  ([:oat], :taster, "2026-06-15", 14),
+  ([:roast, :espresso], :double, "2026-09-14", 10),
 ]
 
 // Each is a product, the day that it ran out, and for how many days.
@@ -83,9 +83,16 @@ fn usual_demand(item: Item, index: Int) -> F64 {
   item.usual_sales * weekday * season * growth
 }
 
-// `demand` has a list for each item, with an entry for each day.
-fn plant(edit demand: List<List<F64>>, item: Item, deal: Deal, start: Int, length: Int) {
-  neighbors = Item.all.filter(other => other.shelf == item.shelf and other != item)
+// `demand` has a list for each item, with an entry for each day. `item` is one of those `offered`.
+fn plant(
+  edit demand: List<List<F64>>,
+  item: Item,
+  offered: [Item],
+  deal: Deal,
+  start: Int,
+  length: Int,
+) {
+  neighbors = Item.all.filter(other => other.shelf == item.shelf and not offered.has(other))
   neighbors_sales = neighbors.sum(other => other.usual_sales)
   var bump = 0.0
   for index in start..start + length {
@@ -127,8 +134,10 @@ fn sell(item: Item, demand: [F64]) -> Product {
 
 fn demand_with_offers() -> List<List<F64>> {
   var demand = Item.all.map(item => List.filled_by(day_count, index => usual_demand(item, index)))
-  for (item, deal, date, length) in calendar {
-    plant(edit demand, item, deal, day_of(date) - first_day, length)
+  for (items, deal, date, length) in calendar {
+    for item in items {
+      plant(edit demand, item, items, deal, day_of(date) - first_day, length)
+    }
   }
 
   demand
@@ -138,13 +147,13 @@ pub fn years() -> Study {
   demand = demand_with_offers()
   products = Item.all.map(item => sell(item, demand[Int(item)]))
   var offers = List<Offer>()
-  for i, (item, deal, date, length) in calendar {
+  for i, (items, deal, date, length) in calendar {
     first = day_of(date)
     offers.push(Offer {
       id: i + 1,
       name: deal.title,
-      shelf: item.shelf,
-      products: [products[Int(item)].name],
+      shelf: items[0].shelf,
+      products: items.map(item => products[Int(item)].name),
       first,
       last: first + length - 1,
       aftermath: deal.slump,

@@ -1,12 +1,16 @@
 import ./days { Span }
 import ./shelves { Shelf }
 
-// What was planted in a product on the days of a span when both it and `own` were in stock.
-fn planted(demand: [List<F64>], product: Product, own: Product, span: Span) -> F64 {
+// What was planted in a product on the days of a span when both it and one of `promoted` were in
+// stock.
+fn planted(demand: [List<F64>], product: Product, promoted: [Product], span: Span) -> F64 {
   item = Item.all.first_where(it => it.title == product.name) else panic("it's from the sample")
   var surplus = 0.0
   for day in span.first..=span.last {
-    if product.reading(day) is not :sold(_) or own.reading(day) is not :sold(_) { continue }
+    if product.reading(day) is not :sold(_) or promoted.all(it => it.reading(day) is not :sold(_)) {
+      continue
+    }
+
     surplus += demand[Int(item)][day - first_day] - usual_demand(item, day - first_day)
   }
 
@@ -20,9 +24,9 @@ test "what was planted in each promotion is found again, as closely as its noise
   for name in study.shelf_names() {
     shelf = Shelf(name, study.products, study.offers)
     for bracket in shelf.brackets {
-      own = study.products.first_where(it => bracket.products.has(it.name)) else panic("it's there")
-      bump = planted(demand, own, own, bracket.promotion.span)
-      dip = -planted(demand, own, own, bracket.aftermath())
+      own = study.products.filter(it => bracket.products.has(it.name))
+      bump = own.sum(it => planted(demand, it, [it], bracket.promotion.span))
+      dip = -own.sum(it => planted(demand, it, [it], bracket.aftermath()))
       net = shelf.tracks.sum(track => planted(demand, track.product, own, bracket.span()))
       found = shelf.measure(bracket)
       worst = max(
