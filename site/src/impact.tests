@@ -216,7 +216,7 @@ test "shoppers who only switch between a promotion's products are never a real g
     products[i].readings.truncate(84 + 7 * weeks_after)
   }
 
-  joins = 70 + rng.below(each(1, 7))
-  offers = [week_ten, offer_on("Beans, Pods, Decaf", joins, joins + rng.below(77 - joins), id: 2)]
+  (first, last) = each((70, 76), (70, 72), (73, 76))
+  offers = [week_ten, offer_on("Beans, Pods, Decaf", first, last, id: 2)]
   expect measure(products, offers).verdict() != :real_gain
 }
