@@ -27,12 +27,18 @@ pub fn summary(impact: Impact) -> Text {
   }
 
   percent = (impact.net * 100 + impact.bump / 2) / impact.bump
-  if impact.net <= 0 {
-    "Once the aftermath and the neighbors are counted, none of the bump is left."
+  left: Text = if impact.net <= 0 {
+    "none"
   } else if impact.net >= impact.bump {
-    "Once the aftermath and the neighbors are counted, all of the bump is left."
+    "all"
   } else {
-    "Once the aftermath and the neighbors are counted, {percent}% of the bump is left."
+    "{percent}%"
+  }
+
+  if impact.verdict() == :unconfirmed {
+    "So far, {left} of the bump is left, but a later dip or a neighbor's loss may have been missed."
+  } else {
+    "Once the aftermath and the neighbors are counted, {left} of the bump is left."
   }
 }
 

@@ -43,6 +43,9 @@ test "a gain is unconfirmed until half of the aftermath that was asked for is co
     "The gain is unconfirmed, since Beans is counted on 2 of the 7 days of aftermath asked for.",
     "The next offer cuts the aftermath short, so some of the dip may be missed.",
   ]
+  expect tab.texts(css(".summary")) == [
+    "So far, 90% of the bump is left, but a later dip or a neighbor's loss may have been missed.",
+  ]
   for (aftermath, verdict) in [("5", "Gain unconfirmed"), ("4", "Real gain")] {
     tab.click("Change A, 16 – 22 Mar 2026")
     tab.type("Days of aftermath", aftermath)
