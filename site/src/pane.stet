@@ -19,7 +19,7 @@ pub view Pane(shelf: Shelf, track: Track, shown: Span, measured: Bracket?, point
           {wording.readout(track, day)}<span class="wide-only">{wording.sources(track, day)}</span>
         </span>
       } else {
-        <span class="axis-top">"{@plot.top.with_commas()} a day"</span>
+        <span class="axis-top">"Top of scale: {@plot.top.with_commas()} a day"</span>
       }
     </div>
     <div class="plot">

@@ -43,6 +43,10 @@ test "the panes shade the same units that the figures count" {
   expect tab.attribute(css("[aria-label=Pods] path.expected"), "d") == "M0 50h1{"V50h1".repeat(69)}"
 }
 
+test "a pane says where its scale ends" {
+  expect open_shop().texts(css("[aria-label=Beans] .axis-top")) == ["Top of scale: 160 a day"]
+}
+
 test "overlapping offers are reported together, and no unit is counted twice" {
   tab = open_shop("{one_offer.replace("03-22", "03-20")}\nBeans,2026-03-18,2026-03-22,Coupon,7")
   expect tab.texts(css(".result h2")) == ["Double points + Coupon"]
