@@ -55,3 +55,19 @@ pub fn ticks(frame: Span, most: Int) -> List<Tick> {
 
   found
 }
+
+// Gives each of these days a row, counting from 0, so that their dots don't overlap if `across`
+// dots fit side by side in the frame.
+pub fn dot_rows(frame: Span, dotted: [Int], across: Int) -> List<Int> {
+  var rows = List.filled(dotted.size, 0), latest_in_row = List<Int>()
+  for i in dotted.sorted_indexes((a, b) => a < b) {
+    if latest_in_row.find_where(it => (dotted[i] - it) * across >= frame.size()) is some(row) {
+      (rows[i], latest_in_row[row]) = (row, dotted[i])
+    } else {
+      rows[i] = latest_in_row.size
+      latest_in_row.push(dotted[i])
+    }
+  }
+
+  rows
+}

@@ -46,18 +46,31 @@ pub view Overview() {
 }
 
 view Markers() {
+  live records = viewing.records
+  live marked = viewing.saved_shelf.brackets.filter(it => it.promotion.span.overlaps(@records))
+  live middles = @marked.map(bracket => {
+    visible = bracket.promotion.span.within(@records)
+    visible.first + visible.size() / 2
+  })
+
+  // The style sheet picks the rows that suit the width.
+  live narrow = frame.dot_rows(@records, @middles, 15)
+  live medium = frame.dot_rows(@records, @middles, 28)
+  live wide = frame.dot_rows(@records, @middles, 46)
+
   <div class="markers">
-    for bracket in viewing.saved_shelf.brackets key bracket.promotion.id() {
+    for i, bracket in @marked key bracket.promotion.id() {
       promotion = bracket.promotion
-      visible = promotion.span.within(viewing.records)
-      if visible.size() == 0 { continue }
       label = "{promotion.title()} on {wording.listed(bracket.products)}, {promotion.span.label()}"
       <button
         class="plain"
         aria-label={label}
         data-tip={label}
         aria-pressed={viewing.bracket?.promotion.id() == promotion.id()}
-        style.left="{frame.left(viewing.records, visible.first + visible.size() / 2)}%"
+        style.left="{frame.left(@records, @middles[i])}%"
+        style.--narrow-row="{@narrow[i]}"
+        style.--medium-row="{@medium[i]}"
+        style.--wide-row="{@wide[i]}"
         on.click={viewing.open_offer(promotion.id())}
       ></button>
     }

@@ -1,5 +1,6 @@
 import test_tabs { BrowserTab, css, open_tab }
 import ./corner_shop { open_shop }
+import ./days
 
 with test_tabs
 
@@ -37,4 +38,33 @@ test "the slider widens the frame in every pane, and follows it back" {
   expect tab.attribute(css("[aria-label=Pods] svg"), "viewBox") == "0 -50 98 50"
   tab.click("Double points on Beans, 16 – 22 Mar 2026")
   expect tab.value("Last day shown") == last
+}
+
+// Whether no two of these elements overlap.
+fn are_clear(tab: BrowserTab, selector: Str) -> Bool {
+  boxes = tab.bounding_boxes(css(selector))
+  boxes.all(
+    a => boxes.count(
+      b => a.x < b.x + b.width
+        and b.x < a.x + a.width
+        and a.y < b.y + b.height
+        and b.y < a.y + a.height
+    ) == 1
+  )
+}
+
+test "no dots overlap and the line clears the labels, at any width" {
+  set_time_limit(120s)
+  offers = List.filled_by(24, i => {
+    date = days.format(20_500 + i / 3 * 2, "%F")
+    "{["Beans", "Pods", "Decaf"][i % 3]},{date},{date},Offer {i}"
+  })
+
+  tab = open_shop("product,start,end,offer\n{offers.join("\n")}")
+  for width in [330, 600, 1000, 1280] {
+    tab.resize(width, 800)
+    expect tab.count(css(".markers button")) == 24 and are_clear(tab, ".markers button")
+    expect tab.count(css(".years span")) == 2
+      and are_clear(tab, ".markers, .years svg, .years span")
+  }
 }
