@@ -92,7 +92,7 @@ fn plant(
   start: Int,
   length: Int,
 ) {
-  neighbors = Item.all.filter(other => other.shelf == item.shelf and not offered.has(other))
+  neighbors = Item.all.filter(other => other.shelf == item.shelf and other != item)
   neighbors_sales = neighbors.sum(other => other.usual_sales)
   var bump = 0.0
   for index in start..start + length {
@@ -100,6 +100,7 @@ fn plant(
     bump += extra
     demand[Int(item)][index] += extra
     for other in neighbors {
+      if offered.has(other) { continue }
       demand[Int(other)][index] -= extra * deal.taken * other.usual_sales / neighbors_sales
     }
   }
