@@ -47,6 +47,9 @@ main { display: grid; grid-template-columns: minmax(0, 1fr) 24rem; gap: 1rem; al
 .study-title { margin: 0 0 0 auto; font-size: 0.8rem }
 .ranking { --background: var(--card); grid-column: 1 / -1 }
 .ranking h2 { margin-bottom: 0.75rem }
+.more { display: grid; grid-template-columns: auto 1fr; gap: 0.2rem 1rem; margin: 0; text-align: start; white-space: normal }
+.more :is(dt, dd) { margin: 0 }
+.more dd { text-align: end; font-variant-numeric: tabular-nums }
 .multi-select { max-height: 9rem; overflow-y: auto }
 
 .method { grid-column: 1 / -1; padding: 0.75rem 1.25rem }
@@ -65,4 +68,15 @@ main { display: grid; grid-template-columns: minmax(0, 1fr) 24rem; gap: 1rem; al
 
 @media (width < 40rem) {
   .study-title { order: 1; flex-basis: 100% }
+
+  /* A promotion's card has three lines, and needs no labels. */
+  .ranking tbody tr:has(.row-link) { display: grid; grid-template: "offer offer net" "products products verdict" "dates buttons buttons" / auto minmax(0, 1fr) auto; gap: 0.15rem 0.5rem; align-items: center; padding-block: 0.5rem }
+  .ranking tbody tr:has(.row-link) > :first-child { grid-area: offer }
+  .ranking tbody [class*=card-] { display: block; width: auto; min-height: 0; margin: 0; padding: 0 }
+  .ranking tbody [class*=card-]::before { content: none }
+  .ranking tbody .card-top { grid-area: net; text-align: end }
+  .ranking tbody .card-products { grid-area: products }
+  .ranking tbody .card-verdict { grid-area: verdict; text-align: end }
+  .ranking tbody .card-dates { grid-area: dates; color: var(--muted-foreground) }
+  .ranking tbody .card-buttons { grid-area: buttons; text-align: end; white-space: nowrap }
 }

@@ -13,18 +13,24 @@ pub view Ranking() {
   live rows = findings.all(workspace.study)
   live columns = [
     data_table.column("title", "Offer", cell_class: "wrap"),
-    data_table.column("product_names", "Product", cell_class: "wrap"),
-    data_table.column("shelf", "Shelf", filter: true),
-    data_table.column("start", "Dates"),
-    data_table.column("aftermath", "Aftermath"),
-    data_table.column("figures.bump", "Bump"),
-    data_table.column("figures.later", "Later"),
-    data_table.column("figures.neighbors", "Neighbors"),
-    data_table.column("figures.net", "Net"),
-    data_table.column("give_or_take", "Give or take"),
-    data_table.column("verdict", "Verdict"),
+    data_table.column("product_names", "Product", cell_class: "wrap card-products"),
+    data_table.column("shelf", "Shelf", filter: true, cell_class: "wide-only"),
+    data_table.column("start", "Dates", cell_class: "card-dates"),
+    data_table.column("aftermath", "Aftermath", cell_class: "wide-only"),
+    data_table.column("figures.bump", "Bump", cell_class: "wide-only"),
+    data_table.column("figures.later", "Later", cell_class: "wide-only"),
+    data_table.column("figures.neighbors", "Neighbors", cell_class: "wide-only"),
+    data_table.column("figures.net", "Net", cell_class: "card-top"),
+    data_table.column("give_or_take", "Give or take", cell_class: "wide-only"),
+    data_table.column("verdict", "Verdict", cell_class: "card-verdict"),
     // A search for a product shouldn't find the neighbors whose warnings name it.
-    data_table.column("warnings", "Warnings", sortable: false, searchable: false),
+    data_table.column(
+      "warnings",
+      "Warnings",
+      sortable: false,
+      cell_class: "card-buttons",
+      searchable: false,
+    ),
   ]
   live table = data_table.table(@rows, row => "{row.id}", @columns, default_sort: "-figures.net")
 
@@ -53,7 +59,10 @@ pub view Ranking() {
           "figures.net" => <b>{figure(row.figures?.net)}</b>
           "give_or_take" => "{row.give_or_take?.with_commas() else "–"}"
           "verdict" => <VerdictBadge verdict={row.verdict}/>
-          "warnings" => <Warnings finding={row}/>
+          "warnings" => {
+            <Warnings finding={row}/>
+            <More finding={row}/>
+          }
           else => "{@table.cell_text(row, field)}"
         }
       }
@@ -83,5 +92,20 @@ view Warnings(finding: Finding) {
   <menus.Popover class="small warnings" popup_label="Warnings about {finding.title}">
     view label() { {finding.warnings.size.with_noun("warning", "warnings")} }
     <Caveats caveats={finding.warnings}/>
+  </menus.Popover>
+}
+
+// On a phone, a row is a card that has no room for these.
+view More(finding: Finding) {
+  <menus.Popover class="small ghost narrow-only" popup_label="More about {finding.title}">
+    view label() { "More" }
+    <dl class="more">
+      <dt>"Shelf"</dt><dd>{finding.shelf}</dd>
+      <dt>"Aftermath"</dt><dd>{day_count(finding.aftermath)}</dd>
+      <dt>"Bump"</dt><dd>{figure(finding.figures?.bump)}</dd>
+      <dt>"Later"</dt><dd>{figure(finding.figures?.later)}</dd>
+      <dt>"Neighbors"</dt><dd>{figure(finding.figures?.neighbors)}</dd>
+      <dt>"Give or take"</dt><dd>{finding.give_or_take?.with_commas() else "–"}</dd>
+    </dl>
   </menus.Popover>
 }

@@ -139,3 +139,18 @@ test "the result, the table and the download agree on each promotion" {
     tab.press("escape")
   }
 }
+
+test "on a phone a promotion takes three lines, and the rest is a tap away" {
+  set_time_limit(120s)
+  tab = open_blank_tab()
+  tab.add_touch_screen()
+  tab.resize(360, 740)
+  tab.visit("/")
+  paste(tab, corner_shop.sales(), three_offers)
+  expect row(tab, 1) == "Double points | Beans | 16 – 22 Mar 2026 | +196 | Mostly shifted | More"
+  expect tab.is_visible(in_row("Planned", "4 warnings"))
+  expect tab.bounding_boxes(css(".ranking tbody tr")).all(it => it.height < 120.0)
+  tab.tap(in_row("Beans", "More"))
+  expect tab.texts(css(".more > *")).join(" ")
+    == "Shelf Coffee Aftermath 7 days Bump +420 Later −140 Neighbors −84 Give or take 0"
+}
