@@ -68,8 +68,10 @@ main { display: grid; grid-template-columns: minmax(0, 1fr) 24rem; gap: 1rem; al
 
 @media (width < 40rem) {
   .study-title { order: 1; flex-basis: 100% }
+}
 
-  /* A promotion's card has three lines, and needs no labels. */
+/* The table's rows become cards at this width. A card has three lines, and needs no labels. */
+@media (width <= 48rem) {
   .ranking tbody tr:has(.row-link) { display: grid; grid-template: "offer offer net" "products products verdict" "dates buttons buttons" / auto minmax(0, 1fr) auto; gap: 0.15rem 0.5rem; align-items: center; padding-block: 0.5rem }
   .ranking tbody tr:has(.row-link) > :first-child { grid-area: offer }
   .ranking tbody [class*=card-] { display: block; width: auto; min-height: 0; margin: 0; padding: 0 }
