@@ -19,7 +19,12 @@ pub fn Schedule.days_as(self, role: Role, span: Span) -> List<Int> {
   claim every day in span.first..=span.last { result.has(day) == (@role(day) == role) }
   claim result.all_distinct(day => day)
 
-  span.days().filter(day => @role(day) == role)
+  var found = List<Int>()
+  for day in span.first..=span.last {
+    if @role(day) == role { found.push(day) }
+  }
+
+  found
 }
 
 // The same days as `days_as`, in unbroken runs.
