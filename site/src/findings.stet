@@ -7,7 +7,7 @@ import ./impact { Impact, Verdict }
 import ./offers { Offer }
 import ./promotions { Bracket }
 import ./shelves { Shelf }
-import ./study { Study }
+import ./study { Study, is_stocked }
 import ./wording
 
 // Each is signed as it bears on the net gain, so a row of them adds up from left to right.
@@ -147,10 +147,46 @@ fn on_shelf(name: Str, study: Study) -> List<Finding> {
   claim are_apart(result)
 
   shelf = Shelf(name, study.products, study.offers)
-  shelf.brackets.map(bracket => {
+  rows = rows_of(name, shelf)
+  prove every i, bracket in shelf.brackets {
+    every offer in bracket.promotion.offers { rows[i].covers(offer) }
+  }
+
+  prove every i in 0..rows.size { rows[i].is_on(name, study) } by {
+    prove every offer in shelf.brackets[i].promotion.offers {
+      offer.shelf == name and is_stocked(offer, study.products)
+    }
+
+    prove every product in rows[i].products {
+      any offer in shelf.brackets[i].promotion.offers { offer.products.has(product) }
+    }
+  }
+
+  prove every one in shelf.brackets {
+    every other in shelf.brackets {
+      one.promotion.shares_a_product(other.promotion)
+        or every product in one.products { not other.products.has(product) }
+    }
+  } by {
+    promotions.a_listed_product_is_shared(one, other, study.products)
+  }
+
+  rows
+}
+
+fn rows_of(name: Str, shelf: Shelf) -> List<Finding> {
+  claim result.size == shelf.brackets.size
+  claim every i, bracket in shelf.brackets {
+    result[i].products == bracket.products and result[i].span() == bracket.promotion.span
+  }
+
+  var rows = List<Finding>()
+  for bracket in shelf.brackets {
     impact = shelf.measure(bracket)
-    Finding(name, bracket, impact, wording.caveats(shelf, bracket, impact))
-  })
+    rows.push(Finding(name, bracket, impact, wording.caveats(shelf, bracket, impact)))
+  }
+
+  rows
 }
 
 pub fn to_csv(findings: [Finding]) -> Text {

@@ -41,21 +41,20 @@ pub fn Impact.new(bracket: Bracket, shelf: [Track]) -> Impact {
 
   counted = promoted_days(bracket, shelf)
   shares = shelf.map(track => Share(bracket, track, counted))
+  noise = noise_of(shares, shelf)
+  add_up(shares, noise, bracket.promotion.wanted_aftermath())
+}
+
+fn add_up(take shares: List<Share>, noise: Int?, wanted_aftermath: Int) -> Impact {
+  proved require every share in shares { share.unmet >= 0 }
+  claim result.shares == old shares and result.wanted_aftermath == wanted_aftermath
+
   bump = shares.sum(it => it.during.sold - it.during.expected)
   dip = shares.sum(it => it.after.expected - it.after.sold)
   neighbor_loss = shares.sum(it => it.beside.expected - it.beside.sold)
-  noise = noise_of(shares, shelf)
+  net = bump - dip - neighbor_loss
   displaced = shares.sum(it => it.unmet).ceil_div(100)
-  Impact {
-    shares,
-    bump,
-    dip,
-    neighbor_loss,
-    net: bump - dip - neighbor_loss,
-    noise,
-    displaced,
-    wanted_aftermath: bracket.promotion.wanted_aftermath(),
-  }
+  Impact { shares, bump, dip, neighbor_loss, net, noise, displaced, wanted_aftermath }
 }
 
 // Two standard deviations of the net gain.
@@ -88,10 +87,12 @@ pub spec fn Impact.counts_an_offer_day(self) -> Bool {
 // Each product's figures are rounded on their own. So several that sold just what was expected
 // between them can seem to have sold a unit or two more.
 fn Impact.may_be_rounding(self) -> Bool {
-  @shares.count(it => it.is_promoted()) > 1
-    and @shares.sum(
-      it => it.during.sure_surplus() + it.after.sure_surplus() + it.beside.sure_surplus()
-    ) <= 0
+  if @shares.count(it => it.is_promoted()) <= 1 { return false }
+  sold = @shares.sum(it => it.during.sold + it.after.sold + it.beside.sold)
+  lines = @shares.sum(it => it.during.hundredths + it.after.hundredths + it.beside.hundredths)
+
+  // Each day's line may itself be out by half a hundredth.
+  2 * (100 * sold - lines) <= @shares.sum(it => it.during.days + it.after.days + it.beside.days)
 }
 
 pub fn Impact.verdict(self) -> Verdict {

@@ -27,15 +27,24 @@ pub fn Offer.reach(self) -> Span { Span { first: @first, last: @last + @aftermat
 
 // Whether they're one offer, entered twice or a product at a time.
 pub fn Offer.is_same_as(self, other: Offer) -> Bool {
+  claim result == @matches(other)
+
   @first == other.first
     and @last == other.last
     and @shelf == other.shelf
     and cells.name_key(@name) == cells.name_key(other.name)
 }
 
+pub spec fn Offer.matches(self, other: Offer) -> Bool {
+  @shelf == other.shelf
+    and cells.name_key(@name) == cells.name_key(other.name)
+    and @first == other.first
+    and @last == other.last
+}
+
 // It's the same offer as `other`, with all of its products and its aftermath.
 pub spec fn Offer.includes(self, other: Offer) -> Bool {
-  @is_same_as(other)
+  @matches(other)
     and @aftermath >= other.aftermath
     and every name in other.products { @products.has(name) }
 }

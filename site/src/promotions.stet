@@ -20,6 +20,10 @@ fn Promotion.new(offer: Offer) -> Promotion { Promotion { offers: [offer], span:
 
 fn Promotion.joined(self, take other: Promotion) -> Promotion {
   proved require @span.meets(other.span)
+  claim is_permutation(result.offers, @offers + old other.offers)
+  claim every offer in @offers { result.offers.has(offer) }
+  claim every offer in old other.offers { result.offers.has(offer) }
+  claim every offer in result.offers { @offers.has(offer) or (old other.offers).has(offer) }
 
   offers = (@offers + other.offers).sorted_by(offer => (offer.first, offer.id))
   Promotion { offers, span: @span.joined(other.span) }
@@ -32,6 +36,12 @@ pub fn Promotion.promotes(self, product: Str) -> Bool {
 }
 
 pub fn Promotion.shares_a_product(self, other: Promotion) -> Bool {
+  claim result == any a in @offers {
+    any b in other.offers {
+      any name in a.products { b.products.has(name) }
+    }
+  }
+
   @offers.any(offer => offer.products.any(product => other.promotes(product)))
 }
 
@@ -51,22 +61,127 @@ pub fn group(offers: [Offer]) -> List<Promotion> {
 
   claim are_apart(result)
 
+  // No offers are put together unless they have to be, to keep the promotions apart.
+  claim every promotion in result { promotion.is_forced(offers) }
+
   var promotions = List<Promotion>()
-  for offer in offers {
+  for done, offer in offers {
+    invariant is_permutation(promotions.flat_map(it => it.offers), offers[..done])
+    invariant every given in offers[..done] {
+      any it in promotions { it.offers.has(given) }
+    }
+
+    invariant every it in promotions {
+      every own in it.offers { offers.has(own) }
+    }
+
+    invariant every it in promotions { it.is_forced(offers) }
+    invariant are_apart(promotions)
+
     // As it gains products and days, it may meet a promotion that none of its offers does.
     var growing = Promotion(offer)
     while promotions.find_where(it => it.meets(growing)) is some(at) {
-      growing = promotions.remove(at).joined(growing)
+      invariant is_permutation(
+        promotions.flat_map(it => it.offers) + growing.offers,
+        offers[..done + 1],
+      )
+      invariant every given in offers[..done + 1] {
+        growing.offers.has(given) or any it in promotions { it.offers.has(given) }
+      }
+
+      invariant every it in promotions {
+        every own in it.offers { offers.has(own) }
+      }
+
+      invariant every own in growing.offers { offers.has(own) }
+      invariant growing.is_forced(offers) and every it in promotions { it.is_forced(offers) }
+      invariant are_apart(promotions)
+
+      spec before = growing
+      spec all = promotions
+      met = promotions.remove(at)
+      growing = met.joined(growing)
+      proof joining_keeps_the_offers(all, at, before, growing)
+      proof joining_is_forced(met, before, growing, offers)
     }
 
+    proof stay_apart(promotions, growing)
     promotions.push(growing)
   }
 
   promotions
 }
 
+// However the offers are split into promotions that are apart, one of those has all of this one's.
+pub spec fn Promotion.is_forced(self, offers: [Offer]) -> Bool {
+  every others: List<Promotion> {
+    if is_split_of(others, offers) {
+      any other in others { @is_part_of(other) }
+    }
+  }
+}
+
+spec fn is_split_of(promotions: [Promotion], offers: [Offer]) -> Bool {
+  are_apart(promotions) and every offer in offers {
+    any it in promotions { it.offers.has(offer) }
+  }
+}
+
+proof fn joining_is_forced(a: Promotion, b: Promotion, both: Promotion, offers: [Offer]) {
+  require a.is_forced(offers) and b.is_forced(offers) and a.meets(b)
+  require every offer in both.offers { a.offers.has(offer) or b.offers.has(offer) }
+  claim both.is_forced(offers)
+
+  prove every others: List<Promotion> {
+    if is_split_of(others, offers) {
+      any other in others { both.is_part_of(other) }
+    }
+  } by {
+    if others.find_where(it => a.is_part_of(it)) is some(i)
+        and others.find_where(it => b.is_part_of(it)) is some(j) {
+      prove others[i].shares_a_product(others[j])
+      prove others[i].span.first <= a.span.first and a.span.last <= others[i].span.last
+      prove others[j].span.first <= b.span.first and b.span.last <= others[j].span.last
+      prove i == j
+      prove both.is_part_of(others[i])
+    }
+  }
+}
+
+proof fn stay_apart(promotions: [Promotion], added: Promotion) {
+  require are_apart(promotions) and every it in promotions { not it.meets(added) }
+  claim are_apart(promotions + [added])
+
+  prove every it in promotions { it.shares_a_product(added) == added.shares_a_product(it) }
+}
+
+proof fn joining_keeps_the_offers(
+  promotions: [Promotion],
+  at: Int,
+  one: Promotion,
+  both: Promotion,
+) {
+  require 0 <= at < promotions.size
+  require is_permutation(both.offers, promotions[at].offers + one.offers)
+  claim is_permutation(
+    promotions.without(at).flat_map(it => it.offers) + both.offers,
+    promotions.flat_map(it => it.offers) + one.offers,
+  )
+
+  prove promotions == promotions[..at] + [promotions[at]] + promotions[at + 1..]
+  prove promotions.without(at) == promotions[..at] + promotions[at + 1..]
+
+  flat_map_join(promotions[..at], promotions[at + 1..], it => it.offers)
+  flat_map_join(promotions[..at], [promotions[at]], it => it.offers)
+  flat_map_join(promotions[..at] + [promotions[at]], promotions[at + 1..], it => it.offers)
+}
+
+spec fn Promotion.is_part_of(self, other: Promotion) -> Bool {
+  every offer in @offers { other.offers.has(offer) }
+}
+
 // There's a day or more between any two that share a product.
-pub spec fn are_apart(promotions: [Promotion]) -> Bool {
+spec fn are_apart(promotions: [Promotion]) -> Bool {
   every i, one in promotions {
     every j, other in promotions {
       i == j
@@ -81,6 +196,14 @@ pub spec fn are_apart(promotions: [Promotion]) -> Bool {
 pub fn Promotion.id(self) -> Int { @offers[0].id }
 
 pub fn Promotion.schedule(self, product: Str) -> Schedule {
+  claim every offer in @offers {
+    if offer.products.has(product) { result.spans.has(offer.span()) }
+  }
+
+  claim every span in result.spans {
+    any offer in @offers { offer.products.has(product) and offer.span() == span }
+  }
+
   var spans = List<Span>()
   for offer in @offers {
     if offer.products.has(product) { spans.push(offer.span()) }
@@ -190,6 +313,17 @@ pub spec fn Bracket.has_its_room(self, promotions: [Promotion]) -> Bool {
     })
 }
 
+// It lists those of `products` that it promotes, and knows where their records end.
+pub spec fn Bracket.has_its_products(self, products: [Product]) -> Bool {
+  (every it in products {
+    if @promotion.promotes(it.name) { @products.has(it.name) }
+  })
+    and (every name in @products {
+      any offer in @promotion.offers { offer.products.has(name) }
+    })
+    and @last_record == @promotion.last_record(products)
+}
+
 // They have no product in common, or else they share no day and their promotions don't touch.
 pub spec fn Bracket.is_apart_from(self, other: Bracket) -> Bool {
   not @promotion.shares_a_product(other.promotion)
@@ -197,8 +331,8 @@ pub spec fn Bracket.is_apart_from(self, other: Bracket) -> Bool {
     or other.promotion.span.last + max(other.aftermath_days, 1) < @promotion.span.first
 }
 
-pub fn Bracket.new(promotion: Promotion, among: [Promotion], products: [Product]) -> Bracket {
-  claim result.promotion == promotion and result.last_record == promotion.last_record(products)
+fn Bracket.new(promotion: Promotion, among: [Promotion], products: [Product]) -> Bracket {
+  claim result.promotion == promotion and result.has_its_products(products)
   claim result.has_its_aftermath() and result.has_its_room(among)
 
   last_record = promotion.last_record(products)
@@ -221,13 +355,52 @@ pub fn Bracket.new(promotion: Promotion, among: [Promotion], products: [Product]
 
 // Brackets a shelf's offers, earliest first, and then in the order of the products.
 pub fn brackets(offers: [Offer], products: [Product]) -> List<Bracket> {
+  claim is_permutation(result.map(bracket => bracket.promotion), group(offers))
+  claim every offer in offers {
+    any bracket in result { bracket.promotion.offers.has(offer) }
+  }
+
+  claim every bracket in result {
+    every offer in bracket.promotion.offers { offers.has(offer) }
+  }
+
+  claim every bracket in result {
+    bracket.has_its_aftermath() and bracket.has_its_products(products)
+  }
+
+  claim every bracket in result { bracket.has_its_room(result.map(it => it.promotion)) }
+  claim every i, one in result {
+    every j, other in result { i == j or one.is_apart_from(other) }
+  }
+
   promotions = group(offers)
-  promotions
-    .sorted_by(
-      it => (
-        it.span.first,
-        products.find_where(product => it.promotes(product.name)) else products.size,
-      )
-    )
-    .map(promotion => Bracket(promotion, promotions, products))
+  sorted = promotions.sorted_by(it => {
+    place = products.find_where(product => it.promotes(product.name)) else products.size
+    (it.span.first, place)
+  })
+
+  prove are_apart(sorted)
+  found = sorted.map(promotion => Bracket(promotion, sorted, products))
+  prove every i, one in found {
+    every j, other in found { i == j or one.is_apart_from(other) }
+  } by {
+    brackets_stay_apart(sorted, i, j, one, other)
+  }
+
+  found
+}
+
+proof fn brackets_stay_apart(among: [Promotion], i: Int, j: Int, one: Bracket, other: Bracket) {
+  require are_apart(among) and among.get(i) == one.promotion and among.get(j) == other.promotion
+  require one.has_its_aftermath() and one.has_its_room(among)
+  require other.has_its_aftermath() and other.has_its_room(among)
+  claim i == j or one.is_apart_from(other)
+
+  prove among[i].shares_a_product(among[j]) == among[j].shares_a_product(among[i])
+}
+
+pub proof fn a_listed_product_is_shared(one: Bracket, other: Bracket, products: [Product]) {
+  require one.has_its_products(products) and other.has_its_products(products)
+  claim one.promotion.shares_a_product(other.promotion)
+    or every name in one.products { not other.products.has(name) }
 }

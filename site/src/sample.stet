@@ -114,7 +114,9 @@ fn plant(
 
 fn sell(item: Item, demand: [F64]) -> Product {
   require demand.size == day_count
-  claim result.name == item.title and result.readings.size == day_count
+  claim result.name == item.title
+    and result.shelf == item.shelf
+    and result.readings.size == day_count
 
   var rng = random.new(Int(item) + 1)
   var readings = List<Reading>()
@@ -144,21 +146,34 @@ fn demand_with_offers() -> List<List<F64>> {
   demand
 }
 
+fn offer_of(
+  id: Int,
+  items: [Item],
+  deal: Deal,
+  first: Day,
+  length: Int,
+  products: [Product],
+) -> Offer {
+  require items.all(item => products[Int(item)].shelf == products[Int(items[0])].shelf)
+  claim result.id == id and study.is_stocked(result, products)
+
+  Offer {
+    id,
+    name: deal.title,
+    shelf: products[Int(items[0])].shelf,
+    products: items.map(item => products[Int(item)].name),
+    first,
+    last: first + length - 1,
+    aftermath: deal.slump,
+  }
+}
+
 pub fn years() -> Study {
   demand = demand_with_offers()
   products = Item.all.map(item => sell(item, demand[Int(item)]))
   var offers = List<Offer>()
   for i, (items, deal, date, length) in calendar {
-    first = day_of(date)
-    offers.push(Offer {
-      id: i + 1,
-      name: deal.title,
-      shelf: items[0].shelf,
-      products: items.map(item => products[Int(item)].name),
-      first,
-      last: first + length - 1,
-      aftermath: deal.slump,
-    })
+    offers.push(offer_of(i + 1, items, deal, day_of(date), length, products))
   }
 
   Study("Sample years", products, offers)

@@ -21,21 +21,41 @@ pub data Share {
 
 // The bracket's days on which at least one promoted product is counted.
 pub fn promoted_days(bracket: Bracket, shelf: [Track]) -> List<Int> {
-  claim every day: Int {
-    result.has(day)
-      == (bracket.span().has(day) and any track in shelf {
-        bracket.promotion.schedule(track.product.name).role(day) != :neighbor
-          and track.is_measurable(day)
-      })
+  claim every day in result {
+    bracket.span().has(day) and any track in shelf {
+      has_started(bracket, track, day) and track.is_measurable(day)
+    }
   }
 
-  schedules = shelf.map(track => bracket.promotion.schedule(track.product.name))
-  bracket.span().days().filter(day => counts_a_promoted_product(shelf, schedules, day))
+  claim every day in bracket.span().days() {
+    every track in shelf {
+      if has_started(bracket, track, day) and track.is_measurable(day) { result.has(day) }
+    }
+  }
+
+  own = shelf.map(track => bracket.promotion.schedule(track.product.name))
+  prove every i, track in shelf {
+    every day: Int {
+      has_started(bracket, track, day) == any span in own[i].spans { span.first <= day }
+    }
+  }
+
+  bracket.span().days().filter(day => counts_a_promoted_product(shelf, own, day))
 }
 
-fn counts_a_promoted_product(shelf: [Track], schedules: [Schedule], day: Int) -> Bool {
+pub spec fn has_started(bracket: Bracket, track: Track, day: Int) -> Bool {
+  any offer in bracket.promotion.offers {
+    offer.products.has(track.product.name) and offer.first <= day
+  }
+}
+
+fn counts_a_promoted_product(shelf: [Track], own: [Schedule], day: Int) -> Bool {
+  require own.size == shelf.size
+  claim result
+    == any i, track in shelf { own[i].role(day) != :neighbor and track.is_measurable(day) }
+
   for i, track in shelf {
-    if schedules[i].role(day) != :neighbor and track.is_measurable(day) { return true }
+    if own[i].role(day) != :neighbor and track.is_measurable(day) { return true }
   }
 
   false
@@ -50,16 +70,14 @@ pub fn Share.new(bracket: Bracket, track: Track, counted: [Int]) -> Share {
   claim result.beside == track.tally(own.days_as(:neighbor, bracket.span()), :neighbor, counted)
 
   // Each day of the bracket is counted or left out just once.
-  claim [result.during, result.after, result.beside].sum(it => it.days + it.omissions.size)
-    == bracket.span().size()
+  claim result.during.size() + result.after.size() + result.beside.size() == bracket.span().size()
   claim result.aftermath_days
     == own.days_as(:dip, bracket.aftermath()).count(day => track.is_measurable(day))
-  claim result.is_rival == any day in bracket.promotion.span.first..=bracket.promotion.span.last {
-    own.role(day) == :neighbor and not is_quiet(track.offers, day)
-  }
+  claim result.is_rival == is_a_rival(track, bracket)
 
   schedule = bracket.promotion.schedule(track.product.name)
   span = bracket.span()
+  proof schedules.each_day_has_one_role(schedule, span.first, span.last + 1)
   Share {
     name: track.product.name,
     during: track.tally(schedule.days_as(:bump, span), :bump, counted),
@@ -70,6 +88,12 @@ pub fn Share.new(bracket: Bracket, track: Track, counted: [Int]) -> Share {
     unmet: track.unmet_demand(counted),
     is_rival: schedule.days_as(:neighbor, bracket.promotion.span)
       .any(day => track.is_disturbed(day)),
+  }
+}
+
+pub spec fn is_a_rival(track: Track, bracket: Bracket) -> Bool {
+  any day in bracket.promotion.span.first..=bracket.promotion.span.last {
+    not is_quiet(track.offers, day) and not has_started(bracket, track, day)
   }
 }
 

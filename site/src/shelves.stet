@@ -5,6 +5,7 @@ import ./impact { Impact }
 import ./offers { Offer }
 import ./products { Product }
 import ./promotions { Bracket }
+import ./shares
 import ./tracks { Track }
 
 pub type Shelf { pub readonly tracks: List<Track>, pub readonly brackets: List<Bracket> }
@@ -56,7 +57,12 @@ pub fn Shelf.new(name: Str, products: [Product], offers: [Offer]) -> Shelf {
     }
   }
 
-  claim every bracket in result.brackets { bracket.has_its_aftermath() }
+  claim every bracket in result.brackets {
+    (every offer in bracket.promotion.offers { offers.has(offer) and offer.shelf == name })
+      and bracket.has_its_products(products)
+      and bracket.has_its_aftermath()
+      and bracket.has_its_room(result.brackets.map(it => it.promotion))
+  }
 
   // No product's day is in two brackets that promote it, and so no offer is in two.
   claim are_apart(result.brackets)
@@ -134,6 +140,16 @@ pub proof fn offers_that_meet_share_a_bracket(
     (any it in shelf.brackets { it.promotion.offers.has(a) })
       and every it in shelf.brackets { it.promotion.offers.has(a) == it.promotion.offers.has(b) }
   }
+
+  if Shelf(name, products, offers) returns shelf {
+    prove every i, one in shelf.brackets {
+      every j, other in shelf.brackets {
+        if one.promotion.offers.has(a) and other.promotion.offers.has(b) {
+          one.promotion.shares_a_product(other.promotion) and i == j
+        }
+      }
+    }
+  }
 }
 
 // An offer isn't recommended on a dip or on neighbors' losses that were never counted.
@@ -154,7 +170,9 @@ pub proof fn a_real_gain_was_checked(
     }
   }
 
-  claim if Shelf(name, products, offers).measure(bracket).verdict() returns :real_gain {
+  claim if Shelf(name, products, offers) returns shelf
+      and shelf.measure(bracket) returns impact
+      and impact.verdict() returns :real_gain {
     every offer in offers {
       every product in products {
         every day in span.first..=span.last {
@@ -167,6 +185,34 @@ pub proof fn a_real_gain_was_checked(
             }
           }
         }
+      }
+    }
+  }
+
+  if Shelf(name, products, offers) returns shelf
+      and shelf.measure(bracket) returns impact
+      and impact.verdict() returns :real_gain {
+    prove every i, track in shelf.tracks {
+      not impact.shares[i].is_rival and not shares.is_a_rival(track, bracket)
+    }
+
+    prove every track in shelf.tracks {
+      every offer in offers {
+        if offer.shelf == name and offer.products.has(track.product.name) {
+          track.offers.has(offer)
+        }
+      }
+    }
+
+    prove every track in shelf.tracks {
+      every day in span.first..=span.last {
+        baseline.is_quiet(track.offers, day) or shares.has_started(bracket, track, day)
+      }
+    }
+
+    prove every product in products {
+      if product.shelf == name {
+        any track in shelf.tracks { track.product == product }
       }
     }
   }

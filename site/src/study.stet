@@ -19,9 +19,6 @@ pub type Study {
   // An offer on any other product would never be reported.
   // allow(slow-guard): building one shelf makes as many comparisons.
   claim every offer in @offers { is_stocked(offer, @products) }
-  // An offer on several products is never left as several offers.
-  // allow(slow-guard): it runs once as a study is loaded.
-  claim are_all_different(@offers)
 
 pub Study is Json {
   is_saved = true
@@ -54,17 +51,18 @@ spec fn have_distinct_ids(offers: [Offer]) -> Bool {
 
 spec fn are_all_different(offers: [Offer]) -> Bool {
   every later in 0..offers.size {
-    every earlier in 0..later { not offers[earlier].is_same_as(offers[later]) }
+    every earlier in 0..later { not offers[earlier].matches(offers[later]) }
   }
 }
 
 // Offers that are the same are joined into the first of them.
 pub fn Study.new(title: Str, take products: List<Product>, offers: [Offer]) -> Study {
+  require products.size > 0
   proved require every product in products { product.readings.size > 0 }
   proved require have_distinct_names(products) and have_distinct_ids(offers)
   proved require every offer in offers { is_stocked(offer, products) }
 
-  claim result.products == old products
+  claim result.products == old products and are_all_different(result.offers)
   claim every given in offers {
     any offer in result.offers { offer.includes(given) }
   }
@@ -73,7 +71,19 @@ pub fn Study.new(title: Str, take products: List<Product>, offers: [Offer]) -> S
   claim every offer in result.offers { comes_from(offer, offers) }
 
   var joined = List<Offer>()
-  for offer in offers {
+  for done, offer in offers {
+    invariant every given in offers[..done] {
+      any it in joined { it.includes(given) }
+    }
+
+    invariant every it in joined { comes_from(it, offers) }
+    invariant every it in joined { is_stocked(it, products) }
+    invariant every it in joined {
+      any given in offers[..done] { given.id == it.id }
+    }
+
+    invariant have_distinct_ids(joined) and are_all_different(joined)
+
     if joined.find_where(it => it.is_same_as(offer)) is some(at) {
       joined[at].absorb(offer)
     } else {
@@ -85,9 +95,9 @@ pub fn Study.new(title: Str, take products: List<Product>, offers: [Offer]) -> S
 }
 
 spec fn comes_from(offer: Offer, given: [Offer]) -> Bool {
-  (any it in given { it.is_same_as(offer) and it.aftermath == offer.aftermath })
+  (any it in given { it.matches(offer) and it.aftermath == offer.aftermath })
     and every name in offer.products {
-      any it in given { it.is_same_as(offer) and it.products.has(name) }
+      any it in given { it.matches(offer) and it.products.has(name) }
     }
 }
 
@@ -119,13 +129,14 @@ pub fn Study.unused_id(self) -> Int {
 pub fn Study.put_offer(edit self, offer: Offer) {
   require offer.products.all(name => @shelf_of(name) == offer.shelf)
   claim @products == old @products and any it in @offers { it.includes(offer) }
-  claim @offers.has(offer) or any it in old @offers { it.id != offer.id and it.is_same_as(offer) }
-  claim every it in old @offers { it.id == offer.id or it.is_same_as(offer) or @offers.has(it) }
+  claim @offers.has(offer) or any it in old @offers { it.id != offer.id and it.matches(offer) }
+  claim every it in old @offers { it.id == offer.id or it.matches(offer) or @offers.has(it) }
   claim every other in old @offers {
     other.id == offer.id or any it in @offers { it.includes(other) }
   }
 
-  claim every it in @offers { it.is_same_as(offer) or (old @offers).has(it) }
+  claim every it in @offers { it.matches(offer) or (old @offers).has(it) }
+  claim if are_all_different(old @offers) { are_all_different(@offers) }
 
   if @offers.find_where(it => it.id != offer.id and it.is_same_as(offer)) is some(twin) {
     @offers[twin].absorb(offer)
@@ -139,6 +150,7 @@ pub fn Study.put_offer(edit self, offer: Offer) {
 
 pub fn Study.remove_offer(edit self, id: Int) {
   claim @products == old @products and @offers == (old @offers).filter(offer => offer.id != id)
+  claim if are_all_different(old @offers) { are_all_different(@offers) }
 
   @offers.retain(offer => offer.id != id)
 }
@@ -146,6 +158,7 @@ pub fn Study.remove_offer(edit self, id: Int) {
 pub fn Study.stretch(edit self, promotion: Promotion, aftermath: Aftermath) {
   // What's saved is what a drag previews.
   claim @products == old @products and @offers == stretched(old @offers, promotion, aftermath)
+  claim if are_all_different(old @offers) { are_all_different(@offers) }
 
   // Stretching one of the study's promotions never changes an offer that's in another.
   claim if every own in promotion.offers { (old @offers).has(own) } {

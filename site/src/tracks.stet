@@ -114,9 +114,7 @@ pub data Tally {
 
 pub fn Tally.surplus(self) -> Int { @sold - @expected }
 
-// The least that the surplus could be if nothing were rounded, in halves of a hundredth. Each day's
-// line may be out by one of those.
-pub fn Tally.sure_surplus(self) -> Int { 200 * @sold - 2 * @hundredths - @days }
+pub spec fn Tally.size(self) -> Int { @days + @omissions.size }
 
 // Whether it was taken over no days at all.
 pub fn Tally.is_empty(self) -> Bool { @days == 0 and @omissions.is_empty() }
