@@ -153,10 +153,6 @@ fn on_shelf(name: Str, study: Study) -> List<Finding> {
   }
 
   prove every i in 0..rows.size { rows[i].is_on(name, study) } by {
-    prove every offer in shelf.brackets[i].promotion.offers {
-      offer.shelf == name and is_stocked(offer, study.products)
-    }
-
     prove every product in rows[i].products {
       any offer in shelf.brackets[i].promotion.offers { offer.products.has(product) }
     }

@@ -142,6 +142,8 @@ proof fn joining_is_forced(a: Promotion, b: Promotion, both: Promotion, offers: 
       prove others[i].shares_a_product(others[j])
       prove others[i].span.first <= a.span.first and a.span.last <= others[i].span.last
       prove others[j].span.first <= b.span.first and b.span.last <= others[j].span.last
+
+      // Those two meet, so they can only be apart by being the same one.
       prove i == j
       prove both.is_part_of(others[i])
     }
@@ -169,11 +171,6 @@ proof fn joining_keeps_the_offers(
   )
 
   prove promotions == promotions[..at] + [promotions[at]] + promotions[at + 1..]
-  prove promotions.without(at) == promotions[..at] + promotions[at + 1..]
-
-  flat_map_join(promotions[..at], promotions[at + 1..], it => it.offers)
-  flat_map_join(promotions[..at], [promotions[at]], it => it.offers)
-  flat_map_join(promotions[..at] + [promotions[at]], promotions[at + 1..], it => it.offers)
 }
 
 spec fn Promotion.is_part_of(self, other: Promotion) -> Bool {
@@ -379,7 +376,6 @@ pub fn brackets(offers: [Offer], products: [Product]) -> List<Bracket> {
     (it.span.first, place)
   })
 
-  prove are_apart(sorted)
   found = sorted.map(promotion => Bracket(promotion, sorted, products))
   prove every i, one in found {
     every j, other in found { i == j or one.is_apart_from(other) }

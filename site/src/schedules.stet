@@ -49,7 +49,6 @@ pub fn Schedule.days_as(self, role: Role, span: Span) -> List<Int> {
 
   var found = List<Int>()
   for day in span.first..=span.last {
-    invariant found.size == @count_as(role, span.first, day)
     invariant found.all_distinct(it => it) and every it in found { it < day }
 
     if @role(day) == role { found.push(day) }

@@ -119,10 +119,6 @@ pub proof fn no_bracketed_day_feeds_a_line(
         any offer in bracket.promotion.offers { offer.first <= day <= offer.last + offer.aftermath }
       }
     }
-
-    prove every bracket in shelf.brackets {
-      every offer in bracket.promotion.offers { offers.has(offer) and offer.shelf == name }
-    }
   }
 }
 
