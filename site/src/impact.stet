@@ -100,25 +100,25 @@ pub fn Impact.verdict(self) -> Verdict {
     @noise is some(limit) and @net > limit + @displaced and 2 * @net >= @bump > 0
   }
 
-  claim if @counts_an_offer_day()
-      and @noise is some(limit)
-      and @net - @displaced > limit >= 0
-      and 2 * @net >= @bump > 0
-      and not @may_be_rounding() {
-    is_checked = every it in @shares {
-      (it.during.days == 0 or 2 * it.aftermath_days >= @wanted_aftermath) and not it.is_rival
-    }
-
-    result == if is_checked { Verdict.real_gain } else { Verdict.unconfirmed }
-  }
-
   // Shoppers who only switch leave the shelf selling what its lines add up to, give or take half a
   // hundredth a day.
   spec sold = @shares.sum(it => it.during.sold + it.after.sold + it.beside.sold)
   spec lines = @shares.sum(it => it.during.hundredths + it.after.hundredths + it.beside.hundredths)
   spec days = @shares.sum(it => it.during.days + it.after.days + it.beside.days)
-  claim if @shares.count(it => it.is_promoted()) > 1 and 2 * (100 * sold - lines) <= days {
-    result != :real_gain
+  spec only_switched =
+    @shares.count(it => it.is_promoted()) > 1 and 2 * (100 * sold - lines) <= days
+  claim if only_switched { result != :real_gain }
+
+  claim if @counts_an_offer_day()
+      and @noise is some(limit)
+      and @net - @displaced > limit >= 0
+      and 2 * @net >= @bump > 0
+      and not only_switched {
+    is_checked = every it in @shares {
+      (it.during.days == 0 or 2 * it.aftermath_days >= @wanted_aftermath) and not it.is_rival
+    }
+
+    result == if is_checked { Verdict.real_gain } else { Verdict.unconfirmed }
   }
 
   // The page hides the figures of a promotion that's unmeasured.

@@ -7,8 +7,7 @@ import ./schedules { Schedule }
 
 pub type Promotion { pub readonly offers: List<Offer>, pub readonly span: Span }
   claim @offers.size > 0
-  claim any offer in @offers { offer.first == @span.first }
-  claim any offer in @offers { offer.last == @span.last }
+  claim @offers[0].first == @span.first and any offer in @offers { offer.last == @span.last }
   // Its span has all of its offers' days, and no others. So a day without an offer parts two
   // promotions.
   claim every offer in @offers { @span.first <= offer.first and offer.last <= @span.last }

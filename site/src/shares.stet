@@ -97,7 +97,11 @@ pub spec fn is_a_rival(track: Track, bracket: Bracket) -> Bool {
   }
 }
 
-pub fn Share.is_promoted(self) -> Bool { not @during.is_empty() }
+pub fn Share.is_promoted(self) -> Bool {
+  claim result == (@during.days != 0 or @during.omissions.size > 0)
+
+  not @during.is_empty()
+}
 
 pub fn Share.omissions(self) -> List<Omission> {
   @beside.omissions + @during.omissions + @after.omissions
