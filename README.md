@@ -16,8 +16,13 @@ table, which can be downloaded.
   an offer and its aftermath in any promoted pane. That sets the aftermath of all its products, from 0
   to 84 days, and never moves the offer's own dates. A sweep where there's no offer starts a new one.
 - **Add or change an offer** in its form, on one or more of a shelf's products, or on all at once.
-- **Point at a day** to light up the ordinary days that its expected sales came from. With the keys,
-  tab to the dates under the panes, and press left or right, with Shift for a week.
+- **Point at a day** to light up the ordinary days that its expected sales came from, or on a holiday
+  to read which years. With the keys, tab to the dates under the panes, and press left or right, with
+  Shift for a week.
+- **Set, change or clear the holiday season** under "Holidays": a first and a last day and month, both
+  included, for all shelves. It comes round every year and may cross New Year, and the panes mark its
+  days. A date that no year has is refused. It's saved with the study, and one undo reverses a change.
+  A paste keeps it, and the sample years and earlier saves have none.
 - **Paste data** from a spreadsheet or a CSV file. Sales need `date`, `product` and `units`, and may
   have `shelf` and `in stock`. A date column with a column for each product works too, with `OOS` for
   out of stock. Offers need `product`, `start` and `end`, and may have `offer` and `aftermath`.
@@ -41,6 +46,17 @@ table, which can be downloaded.
 - Rewriting the sales of offer days, aftermaths and days out of stock can't move the line.
 
 The proof starts from the study. That a paste's marks of stock get into it is only tested.
+
+**A holiday is compared with other years, and its sales never move the line of a day outside the
+season.**
+- A holiday's expected sales are the average of what the product sold on that day and month in the
+  other years, whatever the weekday. A year is left out if that day was an offer day or in an aftermath
+  on its shelf, or out of stock, or has no record. With no year left, it has no line and isn't counted.
+- A holiday is never an ordinary day. So other days' lines pass over it, and it isn't among the
+  everyday ups and downs behind the "give or take".
+- A promotion with holidays in its bracket has a warning that says how many. The warning about fewer
+  than four ordinary days is only for other days.
+- With no season, no day is a holiday, and every figure, verdict and warning is as it was before.
 
 **The net gain is the bump less the later dip and the neighbors' losses.** It's proved that:
 - That holds in whole units, and the net is what the shelf's products sold beyond what was expected,
@@ -142,6 +158,8 @@ only switch brands during one offer, which must never be a real gain.
 
 ## Limits
 
+- There's one holiday season. It has fixed dates, so it doesn't follow Easter, and it doesn't allow
+  for growth between years.
 - With a column for each product, any other unknown heading is a product, and so a neighbor. That
   includes `Lager`, `UnitPrice` and `Price (GBP)`. There's no step for confirming columns, and a
   warning only if one has just 0s and 1s.
