@@ -4,11 +4,13 @@ import ./days { Day, Span }
 import ./offers { Aftermath, Offer, usual_aftermath }
 import ./products { Product }
 import ./promotions { Promotion }
+import ./seasons { Season }
 
 pub type Study {
   pub readonly title: Text,
   pub readonly products: List<Product>,
   pub readonly offers: List<Offer>,
+  pub readonly season: Season? = none,
 } where products.size > 0
   // The panes need a day to show.
   // allow(slow-guard): it runs once as a study is loaded.
@@ -63,6 +65,7 @@ pub fn Study.new(title: Str, take products: List<Product>, offers: [Offer]) -> S
   proved require every offer in offers { is_stocked(offer, products) }
 
   claim result.products == old products and are_all_different(result.offers)
+  claim result.season is none
   claim every given in offers {
     any offer in result.offers { offer.includes(given) }
   }
@@ -123,6 +126,13 @@ pub fn Study.unused_id(self) -> Int {
   claim every offer in @offers { offer.id != result }
 
   (@offers.map(offer => offer.id).max() else 0) + 1
+}
+
+pub fn Study.with_season(self, season: Season?) -> Study {
+  claim result.season == season
+  claim result.title == @title and result.products == @products and result.offers == @offers
+
+  Study { ..self, season }
 }
 
 // Adds an offer, or replaces the one that has its id. If it's the same as another, it joins that.

@@ -1,4 +1,4 @@
-import ./fixtures { offer_on, steady }
+import ./fixtures { offer_on, season, steady }
 
 fn coffee() -> Study {
   products = [steady("Beans", 100), steady("Pods", 50)]
@@ -90,4 +90,24 @@ test "offers that were saved a product at a time are joined" {
     `{"id":2,"name":"OFFER 1","product":"Pods","first":10,"last":12,"aftermath":7}`,
   ])
   expect json.try_decode<Study>(saved)?.offers == [offer_on("Beans, Pods", 10, 12, 7)]
+}
+
+test "the season is saved, and outlasts changes to the offers" {
+  var study = coffee().with_season(season("12-22", "02-29"))
+  study.put_offer(offer_on("Beans", 40, 41, id: 9))
+  study.remove_offer(2)
+  study.stretch(promotions.group(study.offers)[0], 2)
+  saved = json.encode(study)
+  expect json.try_decode<Study>(saved)?.season == season("12-22", "02-29")
+  expect json.try_decode<Study>(saved.replace(`"day":29`, `"day":30`)) is none
+}
+
+test "a study that was saved before there were seasons has none" {
+  product = json.encode(steady("Beans", 1, days: 1))
+  saved = each(
+    saved_earlier([]),
+    `{"stet_version":2,"title":"Shop","products":[` + product + `],"offers":[]}`,
+  )
+  study = json.try_decode<Study>(saved) else panic("it still opens")
+  expect study.season is none
 }
