@@ -1,10 +1,11 @@
 // The expected line: what a product would have sold each day, had nothing been on offer.
 //
 // Days that aren't ordinary are blanked out first, and the line is built from what's left, so the
-// code that averages never sees their sales.
-import ./days { Day }
+// code that averages never sees their sales. Holidays are set apart, and only feed each other.
+import ./days { Day, Span }
 import ./offers { Offer }
 import ./products { Product, Units }
+import ./seasons { Season, is_holiday, is_in_another_year }
 
 // A day is compared with up to four ordinary days on each side, which evens out a trend. They have
 // to be within thirteen weeks, so that they're from much the same season.
@@ -14,18 +15,30 @@ const weeks_searched = 13
 // Expected sales are in hundredths of a unit, so that a slow seller's aren't rounded away.
 pub type Hundredths = Int
 
-pub type Baseline { first: Day, ordinary: List<Units?> }
+pub type Baseline {
+  first: Day,
+  pub readonly season: Season?,
+  ordinary: List<Units?>,
+  // The holidays that would otherwise have been ordinary days.
+  holidays: List<Units?>,
+}
 
 // `shelf_offers` are those on the product and on its neighbors, since either moves its sales.
-pub fn Baseline.new(product: Product, shelf_offers: [Offer]) -> Baseline {
+pub fn Baseline.new(product: Product, shelf_offers: [Offer], season: Season?) -> Baseline {
   claim result.first == product.first and result.ordinary.size == product.readings.size
+  claim result.season == season and result.holidays.size == product.readings.size
   claim every i, reading in product.readings {
-    result.ordinary[i]
-      == if reading is :sold(units) and is_quiet(shelf_offers, product.first + i) {
-        some(units)
-      } else {
-        none
-      }
+    usable = if reading is :sold(units) and is_quiet(shelf_offers, product.first + i) {
+      some(units)
+    } else {
+      none
+    }
+
+    if is_holiday(season, product.first + i) {
+      result.holidays[i] == usable and result.ordinary[i] is none
+    } else {
+      result.ordinary[i] == usable and result.holidays[i] is none
+    }
   }
 
   var ordinary: List<Units?> = product.readings.map(reading => {
@@ -37,7 +50,12 @@ pub fn Baseline.new(product: Product, shelf_offers: [Offer]) -> Baseline {
     for day in blanked.first..=blanked.last { ordinary[day - product.first] = none }
   }
 
-  Baseline { first: product.first, ordinary }
+  var holidays: List<Units?> = List.filled(ordinary.size, none)
+  for i in 0..ordinary.size {
+    if is_holiday(season, product.first + i) { (holidays[i], ordinary[i]) = (ordinary[i], none) }
+  }
+
+  Baseline { first: product.first, season, ordinary, holidays }
 }
 
 pub spec fn is_quiet(offers: [Offer], day: Int) -> Bool {
@@ -52,8 +70,42 @@ pub fn Baseline.ordinary_sales(self, day: Int) -> Units? {
   try @ordinary.get(day - @first)
 }
 
+// What was sold on a holiday, or none if the day isn't one that other years can be compared with.
+pub fn Baseline.holiday_sales(self, day: Int) -> Units? {
+  claim result
+    == if @first <= day < @first + @holidays.size { @holidays[day - @first] } else { none }
+
+  try @holidays.get(day - @first)
+}
+
+// What was sold on a day that may feed a line, whether or not it's a holiday.
+pub spec fn Baseline.usable_sales(self, day: Int) -> Units? {
+  if @ordinary_sales(day) is some(units) { some(units) } else { @holiday_sales(day) }
+}
+
 // The days that feed the expected line on `day`, earliest first. A day never feeds itself.
 pub fn Baseline.comparable_days(self, day: Int) -> List<Int> {
+  claim result == if is_holiday(@season, day) { @other_years(day) } else { @same_weekdays(day) }
+
+  if is_holiday(@season, day) { @other_years(day) } else { @same_weekdays(day) }
+}
+
+fn Baseline.other_years(self, day: Int) -> List<Int> {
+  claim every other in result {
+    @holiday_sales(other) is not none and is_in_another_year(other, day)
+  }
+
+  claim every other in @first..@first + @holidays.size {
+    if @holiday_sales(other) is not none and is_in_another_year(other, day) { result.has(other) }
+  }
+
+  claim every i in 1..result.size { result[i - 1] < result[i] }
+
+  recorded = Span { first: @first, last: @first + @holidays.size - 1 }
+  seasons.in_other_years(day, recorded).filter(other => @holiday_sales(other) is not none)
+}
+
+fn Baseline.same_weekdays(self, day: Int) -> List<Int> {
   claim every other in result { @is_comparable(other, day) }
   claim every i in 1..result.size { result[i - 1] < result[i] }
   claim result.count(it => it < day) <= 4 and result.count(it => it > day) <= 4
@@ -102,8 +154,8 @@ fn Baseline.nearest(self, day: Int, step: Int) -> List<Int> {
   found
 }
 
-// Whether a day has a line, but from fewer than four days. The table asks this of every neighbor in
-// every bracket, so it stops as soon as it knows.
+// Whether a day outside the season has a line, but from fewer than four days. The table asks this
+// of every neighbor in every bracket, so it stops as soon as it knows.
 pub fn Baseline.is_thin(self, day: Int) -> Bool {
   var count = 0
   for weeks in 1..=weeks_searched {
@@ -112,19 +164,29 @@ pub fn Baseline.is_thin(self, day: Int) -> Bool {
     if count >= 4 { return false }
   }
 
-  count > 0
+  count > 0 and not is_holiday(@season, day)
 }
 
 // The average of a day's comparable days, or none if it hasn't any.
 pub fn Baseline.expected(self, day: Int) -> Hundredths? {
   claim (result is none) == @comparable_days(day).is_empty()
-  spec sources = @comparable_days(day).filter_map(other => @ordinary_sales(other))
+  spec sources = if is_holiday(@season, day) {
+    @comparable_days(day).filter_map(other => @holiday_sales(other))
+  } else {
+    @comparable_days(day).filter_map(other => @ordinary_sales(other))
+  }
+
   claim if result is some(average) { average >= 0 }
   claim if result is some(average) {
     2 * (average * sources.size - 100 * sources.sum(units => Int(units))).abs() <= sources.size
   }
 
-  sales = @comparable_days(day).filter_map(other => @ordinary_sales(other))
+  sales = if is_holiday(@season, day) {
+    @other_years(day).filter_map(other => @holiday_sales(other))
+  } else {
+    @same_weekdays(day).filter_map(other => @ordinary_sales(other))
+  }
+
   if sales.is_empty() { return none }
   (sales.sum(units => Int(units)) * 100 + sales.size / 2) / sales.size
 }
@@ -148,6 +210,7 @@ pub proof fn only_ordinary_days_matter(
   real: Product,
   rewritten: Product,
   offers: [Offer],
+  season: Season?,
   day: Int,
 ) {
   require real.first == rewritten.first and real.readings.size == rewritten.readings.size
@@ -157,5 +220,6 @@ pub proof fn only_ordinary_days_matter(
       or (reading is :out_of_stock(_) and rewritten.readings[i] is :out_of_stock(_))
   }
 
-  claim Baseline(real, offers).expected(day) == Baseline(rewritten, offers).expected(day)
+  claim Baseline(real, offers, season).expected(day)
+    == Baseline(rewritten, offers, season).expected(day)
 }

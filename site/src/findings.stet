@@ -146,7 +146,7 @@ fn on_shelf(name: Str, study: Study) -> List<Finding> {
   claim every row in result { row.is_on(name, study) }
   claim are_apart(result)
 
-  shelf = Shelf(name, study.products, study.offers)
+  shelf = Shelf(name, study.products, study.offers, study.season)
   rows = rows_of(name, shelf)
   prove every i, bracket in shelf.brackets {
     every offer in bracket.promotion.offers { rows[i].covers(offer) }

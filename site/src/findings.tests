@@ -3,6 +3,7 @@ import random
 import ./fixtures { offer_on }
 import ./offers { Aftermath }
 import ./products { Product, Reading }
+import ./seasons { MonthDay, Season }
 import ./slow_model { Part, Report, Shop }
 
 // The shelves are interleaved, and one has a single product.
@@ -17,12 +18,12 @@ const range: List<(Text, Text)> = [
 
 // Forty weeks or more of sales, with shortages and gaps. No two products need have the same dates.
 // Some offers and aftermaths are so long that the thirteen weeks run out.
-fn random_shop(seed: Int) -> Shop {
+fn random_shop(seed: Int, fewest_days: Int = 280) -> Shop {
   var rng = random.new(seed), shop = Shop { products: [], offers: [] }
   for (name, shelf) in range {
     most = [2, 200, 1_000_000_001][rng.below(3)]
     var readings = List<Reading>()
-    for _ in 0..280 + rng.below(40) {
+    for _ in 0..fewest_days + rng.below(40) {
       readings.push(match rng.below(12) {
         0 => :missing
         1 => :out_of_stock(rng.below(most))
@@ -34,7 +35,7 @@ fn random_shop(seed: Int) -> Shop {
   }
 
   for id in 0..rng.below(14) {
-    var place = range[rng.below(range.size)], first = rng.below(380) - 40
+    var place = range[rng.below(range.size)], first = rng.below(fewest_days + 100) - 40
 
     // Half of them start near the end of another, so that they overlap, touch or just miss it.
     if shop.offers.last() is some(other) and rng.below(2) == 0 {
@@ -56,6 +57,22 @@ fn random_shop(seed: Int) -> Shop {
 
   rng.shuffle(edit shop.offers)
   shop
+}
+
+// Its records have from one to four years in them, of which 1972 is a leap year. Its season often
+// starts near an offer, or near the end of February.
+fn random_shop_with_season(seed: Int) -> Shop {
+  var rng = random.new(seed + 1)
+  shop = random_shop(seed, [280, 500, 800, 1150][rng.below(4)])
+  near = [shop.offers.first()?.first else 0, 789, 1090, rng.below(365)][rng.below(4)]
+  first = near - rng.below(8)
+  last = first + rng.below([3, 20, 20, 366][rng.below(4)])
+  Shop { ..shop, season: Season { first: month_day_of(first), last: month_day_of(last) } }
+}
+
+fn month_day_of(day: Int) -> MonthDay {
+  date = days.to_date(day)
+  MonthDay { month: date.month, day: date.day }
 }
 
 fn report_of(bracket: Bracket, impact: Impact) -> Report {
@@ -84,7 +101,7 @@ fn report_of(bracket: Bracket, impact: Impact) -> Report {
 }
 
 fn shelves_of(study: Study) -> List<Shelf> {
-  study.shelf_names().map(name => Shelf(name, study.products, study.offers))
+  study.shelf_names().map(name => Shelf(name, study.products, study.offers, study.season))
 }
 
 fn expect_same_reports(study: Study, shop: Shop) {
@@ -124,6 +141,20 @@ test "every day's line matches the slow model" (seed: u32) {
 test "every bracket, figure and row matches the slow model" (seed: u32) {
   shop = random_shop(seed)
   expect_same_reports(Study("Shop", shop.products, shop.offers), shop)
+}
+
+test "with a season, every line, bracket, figure and row matches the slow model" (seed: u32) {
+  set_time_limit(120s)
+  shop = random_shop_with_season(seed)
+  study = Study("Shop", shop.products, shop.offers).with_season(shop.season)
+  expect_same_reports(study, shop)
+  for track in shelves_of(study)[0].tracks {
+    for day in -30..track.product.span().last + 30 {
+      expect track.baseline.expected(day) == shop.expected(track.product, day)
+      expect track.baseline.is_thin(day)
+        == (0 < track.baseline.comparable_days(day).size < 4 and not shop.is_holiday(day))
+    }
+  }
 }
 
 test "a stretched bracket is as long as there's room for, and the rest stay put" (

@@ -26,7 +26,9 @@ pub fn offer_on(
   Offer { id, name: "Offer {id}", shelf, products: names, first, last, aftermath }
 }
 
-pub fn day_of(date: Str) -> Day { time.Date.parse(date)?.day_number() else panic("that's a date") }
+pub fn day_of(date: Str) -> Day {
+  time.Date.parse(date)?.day_number() else panic("that's a date")
+}
 
 // Its ends are written like 12-22.
 pub fn season(first: Str, last: Str) -> Season {

@@ -6,7 +6,7 @@ import ./promotions
 
 // Measures the first promotion of the first product.
 fn measure(products: [Product], offers: [Offer]) -> Impact {
-  shelf = products.map(product => Track(product, offers))
+  shelf = products.map(product => Track(product, offers, none))
   Impact(promotions.brackets(shelf[0].offers, products)[0], shelf)
 }
 

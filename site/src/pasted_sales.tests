@@ -149,7 +149,7 @@ fn net_after_a_shortage(stock_heading: Str) -> Int {
 
   sales = read(text)
   calendar = pasted_offers.read("product,start,end,aftermath\nBeans,2026-03-16,2026-03-22,7", sales)
-  shelf = Shelf(default_shelf, sales.products, calendar.offers)
+  shelf = Shelf(default_shelf, sales.products, calendar.offers, none)
   shelf.measure(shelf.brackets[0]).net
 }
 

@@ -22,7 +22,7 @@ test "what was planted in each promotion is found again, as closely as its noise
   (study, demand) = (years(), demand_with_offers())
   var errors = List<F64>()
   for name in study.shelf_names() {
-    shelf = Shelf(name, study.products, study.offers)
+    shelf = Shelf(name, study.products, study.offers, study.season)
     for bracket in shelf.brackets {
       own = study.products.filter(it => bracket.products.has(it.name))
       bump = own.sum(it => planted(demand, it, [it], bracket.promotion.span))

@@ -1,7 +1,7 @@
 // The holiday season, which comes round on the same dates every year.
 import json { Json }
 import time
-import ./days
+import ./days { Span }
 
 // A leap year has every date that any year has.
 const leap_year = 2000
@@ -36,3 +36,27 @@ pub fn is_holiday(season: Season?, day: Int) -> Bool {
 }
 
 fn place_in_year(month: time.Month, day: time.Day) -> Int { month * 100 + day }
+
+// The days of a span that have the same day and month as `day`, in other years, earliest first.
+pub fn in_other_years(day: Int, span: Span) -> List<Int> {
+  claim every other in result { span.has(other) and is_in_another_year(other, day) }
+  claim every other in span.first..=span.last {
+    if is_in_another_year(other, day) { result.has(other) }
+  }
+
+  claim every i in 1..result.size { result[i - 1] < result[i] }
+
+  date = days.to_date(day)
+  var found = List<Int>()
+  for year in days.to_date(span.first).year..=days.to_date(span.last).year {
+    other = time.Date.of(year, date.month, date.day)?.day_number() else continue
+    if year != date.year and span.has(other) { found.push(other) }
+  }
+
+  found
+}
+
+pub spec fn is_in_another_year(other: Int, day: Int) -> Bool {
+  (one, two) = (days.to_date(other), days.to_date(day))
+  one.month == two.month and one.day == two.day and one.year != two.year
+}

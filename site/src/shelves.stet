@@ -5,12 +5,13 @@ import ./impact { Impact }
 import ./offers { Offer }
 import ./products { Product }
 import ./promotions { Bracket }
+import ./seasons { Season, is_holiday }
 import ./shares
 import ./tracks { Track }
 
 pub type Shelf { pub readonly tracks: List<Track>, pub readonly brackets: List<Bracket> }
 
-pub fn Shelf.new(name: Str, products: [Product], offers: [Offer]) -> Shelf {
+pub fn Shelf.new(name: Str, products: [Product], offers: [Offer], season: Season?) -> Shelf {
   // Each of the shelf's products has a track, which has all of that product's offers.
   claim result.tracks.map(track => track.product) == products.filter(it => it.shelf == name)
   claim every track in result.tracks {
@@ -18,11 +19,24 @@ pub fn Shelf.new(name: Str, products: [Product], offers: [Offer]) -> Shelf {
       == offers.filter(it => it.shelf == name).filter(it => it.products.has(track.product.name))
   }
 
+  claim every track in result.tracks { track.baseline.season == season }
+
+  // A holiday only feeds other holidays' lines, and no other day does.
+  claim every track in result.tracks {
+    every day in track.product.first..track.product.first + track.product.readings.size {
+      if is_holiday(season, day) {
+        track.baseline.ordinary_sales(day) is none
+      } else {
+        track.baseline.holiday_sales(day) is none
+      }
+    }
+  }
+
   // A day can only feed a product's line if the product was in stock, and nothing on its shelf was
   // on offer or in an aftermath.
   claim every track in result.tracks {
     every day in track.product.first..track.product.first + track.product.readings.size {
-      if track.baseline.ordinary_sales(day) is some(units) {
+      if track.baseline.usable_sales(day) is some(units) {
         track.product.reading(day) == :sold(units) and every offer in offers {
           if offer.first <= day <= offer.last + offer.aftermath { offer.shelf != name }
         }
@@ -34,7 +48,7 @@ pub fn Shelf.new(name: Str, products: [Product], offers: [Offer]) -> Shelf {
   claim every track in result.tracks {
     every day: Day {
       0 <= day - track.product.first < track.product.readings.size
-        or track.baseline.ordinary_sales(day) is none
+        or track.baseline.usable_sales(day) is none
     }
   }
 
@@ -43,7 +57,7 @@ pub fn Shelf.new(name: Str, products: [Product], offers: [Offer]) -> Shelf {
     every i, reading in track.product.readings {
       day = track.product.first + i
       if reading is :sold(units) {
-        track.baseline.ordinary_sales(day) == units or any offer in offers {
+        track.baseline.usable_sales(day) == units or any offer in offers {
           offer.first <= day <= offer.last + offer.aftermath and offer.shelf == name
         }
       }
@@ -70,7 +84,7 @@ pub fn Shelf.new(name: Str, products: [Product], offers: [Offer]) -> Shelf {
   shelf_offers = offers.filter(offer => offer.shelf == name)
   var tracks = List<Track>()
   for product in products {
-    if product.shelf == name { tracks.push(Track(product, shelf_offers)) }
+    if product.shelf == name { tracks.push(Track(product, shelf_offers, season)) }
   }
 
   Shelf { tracks, brackets: promotions.brackets(shelf_offers, products) }
@@ -103,17 +117,18 @@ pub proof fn no_bracketed_day_feeds_a_line(
   name: Str,
   products: [Product],
   offers: [Offer],
+  season: Season?,
   day: Day,
 ) {
-  claim if Shelf(name, products, offers) returns shelf {
+  claim if Shelf(name, products, offers, season) returns shelf {
     every bracket in shelf.brackets {
       every track in shelf.tracks {
-        if bracket.span().has(day) { track.baseline.ordinary_sales(day) is none }
+        if bracket.span().has(day) { track.baseline.usable_sales(day) is none }
       }
     }
   }
 
-  if Shelf(name, products, offers) returns shelf {
+  if Shelf(name, products, offers, season) returns shelf {
     prove every bracket in shelf.brackets {
       if bracket.span().has(day) {
         any offer in bracket.promotion.offers { offer.first <= day <= offer.last + offer.aftermath }
@@ -126,18 +141,19 @@ pub proof fn offers_that_meet_share_a_bracket(
   name: Str,
   products: [Product],
   offers: [Offer],
+  season: Season?,
   a: Offer,
   b: Offer,
 ) {
   require offers.has(a) and offers.has(b) and a.shelf == name and b.shelf == name
   require any product in a.products { b.products.has(product) }
   require a.first <= b.last + 1 and b.first <= a.last + 1
-  claim if Shelf(name, products, offers) returns shelf {
+  claim if Shelf(name, products, offers, season) returns shelf {
     (any it in shelf.brackets { it.promotion.offers.has(a) })
       and every it in shelf.brackets { it.promotion.offers.has(a) == it.promotion.offers.has(b) }
   }
 
-  if Shelf(name, products, offers) returns shelf {
+  if Shelf(name, products, offers, season) returns shelf {
     prove every i, one in shelf.brackets {
       every j, other in shelf.brackets {
         if one.promotion.offers.has(a) and other.promotion.offers.has(b) {
@@ -153,10 +169,11 @@ pub proof fn a_real_gain_was_checked(
   name: Str,
   products: [Product],
   offers: [Offer],
+  season: Season?,
   bracket: Bracket,
 ) {
   spec span = bracket.promotion.span
-  claim if Shelf(name, products, offers).measure(bracket) returns impact
+  claim if Shelf(name, products, offers, season).measure(bracket) returns impact
       and impact.verdict() == :real_gain {
     every offer in bracket.promotion.offers {
       every share in impact.shares {
@@ -166,7 +183,7 @@ pub proof fn a_real_gain_was_checked(
     }
   }
 
-  claim if Shelf(name, products, offers) returns shelf
+  claim if Shelf(name, products, offers, season) returns shelf
       and shelf.measure(bracket) returns impact
       and impact.verdict() returns :real_gain {
     every offer in offers {
@@ -185,7 +202,7 @@ pub proof fn a_real_gain_was_checked(
     }
   }
 
-  if Shelf(name, products, offers) returns shelf
+  if Shelf(name, products, offers, season) returns shelf
       and shelf.measure(bracket) returns impact
       and impact.verdict() returns :real_gain {
     prove every i, track in shelf.tracks {

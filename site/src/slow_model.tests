@@ -1,10 +1,12 @@
 // A slow, plain model of the README's rules, which goes a day at a time. It takes only types from
 // the page's code. If it called any of that code, a slip there would be in both.
+import time
 import ./offers { Offer }
 import ./products { Product, Reading }
+import ./seasons { Season }
 import ./tracks { Omission, Tally }
 
-pub data Shop { products: List<Product>, offers: List<Offer> }
+pub data Shop { products: List<Product>, offers: List<Offer>, season: Season? = none }
 
 // One product's part in a report.
 pub data Part {
@@ -44,17 +46,57 @@ fn Shop.is_disturbed(self, product: Product, day: Int) -> Bool {
   @offers.any(offer => reaches(offer, day) and offer.products.has(product.name))
 }
 
-// In hundredths of a unit.
-pub fn Shop.expected(self, product: Product, day: Int) -> Int? {
+// Whether the season that started this year or last year is still running.
+pub fn Shop.is_holiday(self, day: Int) -> Bool {
+  season = @season else return false
+  date = time.Date.from_day_number(day)
+  first = (season.first.month, season.first.day)
+  last = (season.last.month, season.last.day)
+  [date.year - 1, date.year].any(year => {
+    end_year = if last < first { year + 1 } else { year }
+    today = (date.year, (date.month, date.day))
+    (year, first) <= today and today <= (end_year, last)
+  })
+}
+
+fn Shop.undisturbed_sales(self, product: Product, day: Int) -> Int? {
+  :sold(units) = reading_on(product, day) else return none
+  if @products.any(it => it.shelf == product.shelf and @is_disturbed(it, day)) { return none }
+  units
+}
+
+fn Shop.sales_in_other_years(self, product: Product, day: Int) -> List<Int> {
+  date = time.Date.from_day_number(day)
+  var found = List<Int>()
+  for other in product.first..product.first + product.readings.size {
+    then = time.Date.from_day_number(other)
+    if other == day or (then.month, then.day) != (date.month, date.day) { continue }
+    if @undisturbed_sales(product, other) is some(units) { found.push(units) }
+  }
+
+  found
+}
+
+fn Shop.sales_in_nearby_weeks(self, product: Product, day: Int) -> List<Int> {
   var before = List<Int>(), after = List<Int>()
   for other in day - 91..=day + 91 by 7 {
-    :sold(units) = reading_on(product, other) else continue
-    if @products.any(it => it.shelf == product.shelf and @is_disturbed(it, other)) { continue }
+    units = @undisturbed_sales(product, other) else continue
+    if @is_holiday(other) { continue }
     if other < day { before.insert(0, units) }
     if other > day { after.push(units) }
   }
 
-  used = before[..min(4, before.size)] + after[..min(4, after.size)]
+  before[..min(4, before.size)] + after[..min(4, after.size)]
+}
+
+// In hundredths of a unit.
+pub fn Shop.expected(self, product: Product, day: Int) -> Int? {
+  used = if @is_holiday(day) {
+    @sales_in_other_years(product, day)
+  } else {
+    @sales_in_nearby_weeks(product, day)
+  }
+
   if used.is_empty() { return none }
   (F64(used.sum()) * 100.0 / F64(used.size)).round().to_int()
 }

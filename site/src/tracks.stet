@@ -3,6 +3,7 @@ import ./baseline { Baseline, Hundredths, is_quiet }
 import ./offers { Offer }
 import ./products { Product, Units }
 import ./schedules { Role }
+import ./seasons { Season }
 
 pub type Track {
   pub readonly product: Product,
@@ -12,11 +13,11 @@ pub type Track {
 }
   claim every offer in @offers { offer.products.has(@product.name) }
 
-pub fn Track.new(product: Product, shelf_offers: [Offer]) -> Track {
-  claim result.product == product and result.baseline == Baseline(product, shelf_offers)
+pub fn Track.new(product: Product, shelf_offers: [Offer], season: Season?) -> Track {
+  claim result.product == product and result.baseline == Baseline(product, shelf_offers, season)
   claim result.offers == shelf_offers.filter(offer => offer.products.has(product.name))
 
-  baseline = Baseline(product, shelf_offers)
+  baseline = Baseline(product, shelf_offers, season)
   daily_variance = baseline.daily_variance()
   offers = shelf_offers.filter(offer => offer.products.has(product.name))
   Track { product, offers, baseline, daily_variance }

@@ -6,7 +6,7 @@ test "a tally adds up the days that count, and says why each other day doesn't" 
   set_sales(edit pods, 0, 1, 40)
   pods.readings[2] = :out_of_stock(7)
   pods.readings[3] = :missing
-  track = Track(pods, [offer_on("Beans", 0, 1, 0), offer_on("Pods", 4, 4, 0)])
+  track = Track(pods, [offer_on("Beans", 0, 1, 0), offer_on("Pods", 4, 4, 0)], none)
   six_days = Span { first: 0, last: 5 }.days()
   expect track.tally(six_days, :neighbor, six_days) == Tally {
     days: 2,
@@ -28,7 +28,7 @@ test "a tally adds up the days that count, and says why each other day doesn't" 
 test "a slow seller's fractions add up before they're rounded" {
   var saffron = steady("Saffron", 0, days: 35)
   set_sales(edit saffron, 7, 13, 1)
-  track = Track(saffron, [])
+  track = Track(saffron, [], none)
 
   // A quarter of a unit is expected on each day of the first week.
   expect track.tally(Span { first: 0, last: 4 }.days(), :bump, []).expected == 1

@@ -17,7 +17,10 @@ var gesture: Gesture? = none
 pub live records = workspace.study.span()
 pub live shelf_names = workspace.study.shelf_names()
 pub live shelf_name: Text = @shelf_names[@shelf_names.find(@chosen_shelf) else 0]
-pub live saved_shelf = Shelf(@shelf_name, workspace.study.products, workspace.study.offers)
+
+pub live saved_shelf =
+  Shelf(@shelf_name, workspace.study.products, workspace.study.offers, workspace.study.season)
+
 pub live saved_bracket: Bracket? = chosen_or_latest(@saved_shelf, @chosen_offer, @records)
 
 pub live shown =
@@ -29,7 +32,7 @@ pub live request: Request? = @gesture?.request(@saved_shelf.brackets)
 
 pub live shelf: Shelf = if @request is some(:stretch(held, aftermath)) {
   offers = study.stretched(workspace.study.offers, held.promotion, aftermath)
-  Shelf(@shelf_name, workspace.study.products, offers)
+  Shelf(@shelf_name, workspace.study.products, offers, workspace.study.season)
 } else {
   @saved_shelf
 }

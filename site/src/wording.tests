@@ -4,7 +4,7 @@ test "a readout owns up to a shortage, a gap and a day with no line" {
   var beans = steady("Beans", 100, days: 9)
   beans.readings[0] = :out_of_stock(12)
   beans.readings[1] = :missing
-  track = Track(beans, [])
+  track = Track(beans, [], none)
   expect [0, 1, 7].map(day => readout(track, day) + sources(track, day)) == [
     "out of stock, 12 sold · 100.0 expected from 1 ordinary Thursday",
     "no record · 100.0 expected from 1 ordinary Friday",
@@ -21,7 +21,7 @@ test "an unconfirmed gain gives each of its reasons, and names only the neighbor
     offer_on("Decaf", 77, 78, id: 3),
     offer_on("Instant", 75, 78, id: 4),
   ]
-  shelf = Shelf("Coffee", products, offers)
+  shelf = Shelf("Coffee", products, offers, none)
   bracket = shelf.bracket_of(1) else panic("it's on the shelf")
   expect caveats(shelf, bracket, shelf.measure(bracket)).filter(it => it.contains("unconfirmed"))
     == [
