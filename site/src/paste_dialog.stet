@@ -46,7 +46,7 @@ pub view PasteDialog(on.close) {
     }
 
     pasted = Study("Your sales", sales.products, calendar.offers)
-    if not await workspace.replace_study(pasted, "Replace") { return }
+    if not await workspace.open_paste(pasted) { return }
     viewing.open_first_shelf()
     products = sales.products.size.with_noun("product", "products")
     offers = pasted.offers.size.with_noun("offer", "offers")

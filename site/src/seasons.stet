@@ -20,9 +20,13 @@ pub fn MonthDay.of(month: time.Month, day: Int) -> MonthDay? {
   if 1 <= day <= most_days_in(month) { MonthDay { month, day } } else { none }
 }
 
+fn MonthDay.label(self) -> Text { "{@day} {time.month_names[@month - 1][..3]}" }
+
 // Both of its ends are in it. It crosses New Year if `last` is earlier in the year than `first`.
 pub data Season { first: MonthDay, last: MonthDay }
 pub Season is Json
+
+pub fn Season.label(self) -> Text { "{@first.label()} – {@last.label()}" }
 
 pub fn is_holiday(season: Season?, day: Int) -> Bool {
   Season { first, last } = season else return false

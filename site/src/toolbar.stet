@@ -1,13 +1,13 @@
 import icons { Icon }
 import ./paste_dialog { PasteDialog }
-import ./sample
+import ./season_dialog { SeasonDialog }
 import ./viewing
 import ./workspace
 
 action open_sample() {
   skip if running
 
-  if await workspace.replace_study(sample.years(), "Open the sample") { viewing.open_first_shelf() }
+  if await workspace.open_sample() { viewing.open_first_shelf() }
 }
 
 type Direction = back | forward
@@ -26,6 +26,7 @@ fn travel(direction: Direction) {
 
 pub view Toolbar() {
   var is_pasting = false
+  var is_setting_season = false
 
   <div class="row toolbar">
     <button
@@ -46,10 +47,15 @@ pub view Toolbar() {
     >
       <Icon name={icons.redo_2}/>
     </button>
+    <button class="season" on.click={@is_setting_season = true}>
+      <Icon name={icons.calendar_days}/>
+      if workspace.study.season is some(season) { "Holidays: {season.label()}" } else { "Holidays" }
+    </button>
     <button on.click={open_sample()}>"Sample years"</button>
     <button class="primary" on.click={@is_pasting = true}>
       <Icon name={icons.clipboard_paste}/>"Paste data"
     </button>
   </div>
   if @is_pasting { <PasteDialog on.close={@is_pasting = false}/> }
+  if @is_setting_season { <SeasonDialog on.close={@is_setting_season = false}/> }
 }

@@ -5,6 +5,7 @@ import widgets/dialog
 import ./offers { Aftermath, Offer }
 import ./promotions { Promotion }
 import ./sample
+import ./seasons { Season }
 import ./study { Study }
 
 var history = undo.History<Study>.new(max_steps: 30)
@@ -23,22 +24,34 @@ fn commit(next: Study) {
   @saved.set(next)
 }
 
-// Undo doesn't outlast a reload, so this asks before her own work goes. Returns false if she
-// declines.
-pub fn replace_study(next: Study, accept: Str) -> Bool {
-  if @study != next and @study != sample.years() {
-    is_sure = await dialog.confirm(
-      "Replace what's here now?",
-      detail: "Its sales and offers will go, with any that you added and the brackets that you stretched.",
-      accept: accept,
-      is_destructive: true,
-    )
-    if not is_sure { return false }
-  }
+// Undo doesn't outlast a reload, so this asks before her own work goes.
+fn may_replace_with(next: Study, accept: Str) -> Bool {
+  if @study == next or @study == sample.years().with_season(next.season) { return true }
+  also = if @study.season == next.season { "" } else { " So will your holiday season." }
+  await dialog.confirm(
+    "Replace what's here now?",
+    detail: "Its sales and offers will go, with any that you added and the brackets that you stretched.{also}",
+    accept: accept,
+    is_destructive: true,
+  )
+}
 
-  commit(next)
+// Returns false if she declines.
+pub fn open_sample() -> Bool {
+  if not await may_replace_with(sample.years(), "Open the sample") { return false }
+  commit(sample.years())
   true
 }
+
+// It keeps the season, which another tab may change while she's asked. Returns false if she
+// declines.
+pub fn open_paste(pasted: Study) -> Bool {
+  if not await may_replace_with(pasted.with_season(@study.season), "Replace") { return false }
+  commit(pasted.with_season(@study.season))
+  true
+}
+
+pub fn set_season(season: Season?) { commit(@study.with_season(season)) }
 
 pub fn stretch(promotion: Promotion, aftermath: Aftermath) {
   var next = copy @study

@@ -1,0 +1,59 @@
+// Builds the sales of the owner's cases about holidays, and works the season's form.
+import test_tabs { BrowserTab }
+import ./days
+import ./fixtures { day_of }
+import ./worked_shop { Run, beans, open_with, pods }
+
+pub const double = "offer,product,start,end,aftermath\nDouble,Beans,2025-12-22,2025-12-28,7"
+
+// Beans sells 100 a day and Pods 50, or 180 and 90 on 22 to 28 December, apart from these runs.
+// Their dates have years.
+pub fn usual_sales_but(runs: [Run], from: Str = "2024-09-02") -> Text {
+  var text = "date,product,units\n"
+  for day in day_of(from)..=day_of("2026-03-29") {
+    date = days.format(day, "%F")
+    for (product, everyday, rush) in [("Beans", 100, 180), ("Pods", 50, 90)] {
+      usual = if "12-22" <= date[5..] <= "12-28" { rush } else { everyday }
+      run = runs.first_where(it => it.product == product and it.from <= date <= it.to)
+      units = if run is some(unusual) { unusual.units else continue } else { usual }
+      text.add("{date},{product},{units}\n")
+    }
+  }
+
+  text
+}
+
+// The same, with what Double did.
+pub fn sales_but(runs: [Run], from: Str = "2024-09-02") -> Text {
+  around_double: List<Run> = [
+    beans("2025-12-22", "2025-12-28", 240),
+    pods("2025-12-22", "2025-12-28", 80),
+    beans("2025-12-29", "2026-01-04", 90),
+  ]
+  usual_sales_but(runs.list() + around_double, from)
+}
+
+pub const season_button = test_tabs.css(".toolbar .season")
+
+// Its ends are written like 22 December.
+pub fn set_season(tab: BrowserTab, first: Str = "22 December", last: Str = "28 December") {
+  tab.click(season_button)
+  for (which, date) in [("First", first), ("Last", last)] {
+    (day, month) = date.cut(' ')
+    tab.type("{which} day", day)
+    tab.type("{which} month", month else panic("it has a month"))
+  }
+
+  tab.click("Save")
+}
+
+pub fn clear_season(tab: BrowserTab) {
+  tab.click(season_button)
+  tab.click("Clear")
+}
+
+pub fn open_with_season(sales: Str, offers: Str = double) -> BrowserTab {
+  tab = open_with(sales, offers)
+  set_season(tab)
+  tab
+}

@@ -1,0 +1,74 @@
+// The owner's worked cases of the holiday season, read back from the page.
+import test_tabs { BrowserTab, css, open_tab }
+import ./corner_shop { figures, paste }
+import ./holiday_shop {
+  clear_season, double, open_with_season, sales_but, season_button, set_season, usual_sales_but,
+}
+import ./worked_shop { beans, open_with, pods, rows }
+
+with test_tabs
+
+const double_row = "Double: +420 −70 −70 +280 Real gain"
+
+fn expect_case_one(tab: BrowserTab) {
+  expect rows(tab) == [double_row] and figures(tab) == "+420 −70 −70 +280"
+  expect tab.is_visible("units net, give or take about 0")
+  expect tab.texts(season_button) == ["Holidays: 22 Dec – 28 Dec"]
+}
+
+test "an offer in the season is compared with last year, after a reload or the same paste too" {
+  tab = open_with_season(sales_but([]))
+  expect_case_one(tab)
+  tab.reload()
+  expect_case_one(tab)
+  paste(tab, sales_but([]), double)
+  expect tab.count(css("dialog")) == 0
+  expect_case_one(tab)
+}
+
+test "clearing the season credits the offer with the rush, and one undo reverses that" {
+  tab = open_with_season(sales_but([]))
+  clear_season(tab)
+  expect figures(tab) == "+980 −70 +210 +1,120" and tab.texts(season_button) == ["Holidays"]
+  tab.click("Undo")
+  expect_case_one(tab)
+  set_season(tab, last: "31 April")
+  expect tab.texts(css("dialog .alert")) == ["No year has 31 April. Its days run from 1 to 30."]
+  tab.reload()
+  expect_case_one(tab)
+}
+
+test "the rush doesn't lift January's line" {
+  sales = usual_sales_but([beans("2026-01-12", "2026-01-18", 160)])
+  tab = open_with_season(sales, double.replace("2025-12-22,2025-12-28", "2026-01-12,2026-01-18"))
+  expect rows(tab) == ["Double: +420 0 0 +420 Real gain"] and tab.count(css(".caveats")) == 0
+  clear_season(tab)
+  expect figures(tab) == "+350 −70 −70 +210"
+}
+
+test "the other years are averaged, apart from one that has no rows" {
+  (last_year, row) = each(
+    (some(180), "Double: +490 −70 −70 +350 Real gain"),
+    (none, "Double: +560 −70 −70 +420 Real gain"),
+  )
+  runs = [beans("2023-12-22", "2023-12-28", 160), beans("2024-12-22", "2024-12-28", last_year)]
+  expect rows(open_with_season(sales_but(runs, from: "2023-09-04"))) == [row]
+}
+
+test "an offer whose holidays have no other year can't be measured" {
+  tab = open_with_season(sales_but([], from: "2025-09-01"))
+  expect rows(tab) == ["Double: – – – – Can't be measured"]
+}
+
+test "a day when the shop is shut every year is no loss" {
+  shut =
+    ["2024-12-25", "2025-12-25"].flat_map(day => [beans(day, day, 0), pods(day, day, 0)].list())
+  expect rows(open_with_season(sales_but(shut))) == ["Double: +360 −70 −60 +230 Real gain"]
+}
+
+test "a season may cross New Year" {
+  runs = [beans("2025-01-01", "2025-01-01", 30), beans("2026-01-01", "2026-01-01", 20)]
+  tab = open_with(sales_but(runs), double)
+  set_season(tab, last: "1 January")
+  expect rows(tab) == [double_row] and tab.is_visible("units net, give or take about 0")
+}
