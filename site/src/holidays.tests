@@ -1,4 +1,5 @@
 // The owner's worked cases of the holiday season, read back from the page.
+import csv
 import test_tabs { BrowserTab, css, open_tab }
 import ./corner_shop { figures, paste }
 import ./holiday_shop {
@@ -10,10 +11,13 @@ with test_tabs
 
 const double_row = "Double: +420 −70 −70 +280 Real gain"
 
+fn warnings(tab: BrowserTab) -> List<Text> { tab.texts(css(".result .caveats li")) }
+
 fn expect_case_one(tab: BrowserTab) {
   expect rows(tab) == [double_row] and figures(tab) == "+420 −70 −70 +280"
   expect tab.is_visible("units net, give or take about 0")
   expect tab.texts(season_button) == ["Holidays: 22 Dec – 28 Dec"]
+  expect warnings(tab) == ["7 days are holidays, compared with other years."]
 }
 
 test "an offer in the season is compared with last year, after a reload or the same paste too" {
@@ -30,6 +34,7 @@ test "clearing the season credits the offer with the rush, and one undo reverses
   tab = open_with_season(sales_but([]))
   clear_season(tab)
   expect figures(tab) == "+980 −70 +210 +1,120" and tab.texts(season_button) == ["Holidays"]
+  expect warnings(tab).is_empty()
   tab.click("Undo")
   expect_case_one(tab)
   set_season(tab, last: "31 April")
@@ -58,6 +63,15 @@ test "the other years are averaged, apart from one that has no rows" {
 test "an offer whose holidays have no other year can't be measured" {
   tab = open_with_season(sales_but([], from: "2025-09-01"))
   expect rows(tab) == ["Double: – – – – Can't be measured"]
+  expect tab.has_text(
+    css(".result .alert"),
+    "This offer can't be measured. Its holidays have no other year to be compared with.",
+  )
+  expect warnings(tab) == [
+    "Not counted: 7 days when Beans has no other year to be compared with.",
+    "Not counted: 7 days when Pods has no other year to be compared with.",
+    "7 days are holidays, compared with other years.",
+  ]
 }
 
 test "a day when the shop is shut every year is no loss" {
@@ -71,4 +85,18 @@ test "a season may cross New Year" {
   tab = open_with(sales_but(runs), double)
   set_season(tab, last: "1 January")
   expect rows(tab) == [double_row] and tab.is_visible("units net, give or take about 0")
+  expect warnings(tab) == ["11 days are holidays, compared with other years."]
+}
+
+test "last year's offer is never the line for this year's" {
+  tab = open_with_season(sales_but([]), "{double}\nCoupon,Pods,2024-12-22,2024-12-24,2")
+  expect rows(tab)[0] == "Double: +120 −70 −20 +30 Mostly borrowed"
+  expect warnings(tab)[0] == "Not counted: 5 days when Beans has no other year to be compared with."
+}
+
+test "the download has the same figures and warning" {
+  tab = open_with_season(sales_but([]))
+  tab.click("Download CSV")
+  expect csv.rows(tab.downloads()[0].text(), ',')[1][6..].join("|")
+    == "420|-70|-70|280|Real gain|0|7 days are holidays, compared with other years."
 }

@@ -44,10 +44,7 @@ view Result(bracket: Bracket) {
     <p>"{wording.listed(bracket.products)} · {bracket.promotion.span.label()}"</p>
   </hgroup>
   if @impact.verdict() == :unmeasured {
-    <p class="alert">
-      "This offer can't be measured. It needs days when a product on offer was in stock, and "
-      "ordinary days within thirteen weeks, when nothing on the shelf was on offer or in an aftermath."
-    </p>
+    <p class="alert">"This offer can't be measured. {wording.why_unmeasured(@impact)}"</p>
   } else {
     <Headline impact={@impact}/>
     <Steps impact={@impact}/>

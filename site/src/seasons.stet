@@ -41,6 +41,10 @@ pub fn is_holiday(season: Season?, day: Int) -> Bool {
 
 fn place_in_year(month: time.Month, day: time.Day) -> Int { month * 100 + day }
 
+pub fn holidays_in(season: Season?, span: Span) -> List<Int> {
+  span.days().filter(day => is_holiday(season, day))
+}
+
 // The days of a span that have the same day and month as `day`, in other years, earliest first.
 pub fn in_other_years(day: Int, span: Span) -> List<Int> {
   claim every other in result { span.has(other) and is_in_another_year(other, day) }

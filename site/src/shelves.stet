@@ -9,7 +9,11 @@ import ./seasons { Season, is_holiday }
 import ./shares
 import ./tracks { Track }
 
-pub type Shelf { pub readonly tracks: List<Track>, pub readonly brackets: List<Bracket> }
+pub type Shelf {
+  pub readonly tracks: List<Track>,
+  pub readonly brackets: List<Bracket>,
+  pub readonly season: Season?,
+}
 
 pub fn Shelf.new(name: Str, products: [Product], offers: [Offer], season: Season?) -> Shelf {
   // Each of the shelf's products has a track, which has all of that product's offers.
@@ -19,7 +23,7 @@ pub fn Shelf.new(name: Str, products: [Product], offers: [Offer], season: Season
       == offers.filter(it => it.shelf == name).filter(it => it.products.has(track.product.name))
   }
 
-  claim every track in result.tracks { track.baseline.season == season }
+  claim result.season == season and every track in result.tracks { track.baseline.season == season }
 
   // A holiday only feeds other holidays' lines, and no other day does.
   claim every track in result.tracks {
@@ -87,7 +91,7 @@ pub fn Shelf.new(name: Str, products: [Product], offers: [Offer], season: Season
     if product.shelf == name { tracks.push(Track(product, shelf_offers, season)) }
   }
 
-  Shelf { tracks, brackets: promotions.brackets(shelf_offers, products) }
+  Shelf { tracks, brackets: promotions.brackets(shelf_offers, products), season }
 }
 
 spec fn are_apart(brackets: [Bracket]) -> Bool {

@@ -125,6 +125,7 @@ fn Shop.tally(self, product: Product, days: [Int], together: [Offer]) -> Tally {
       :sold(units) => match @expected(product, day) {
         some(_) if not @counts(together, day) => omissions.push(:promoted_left_out)
         some(line) => counted.push((units, line))
+        none if @is_holiday(day) => omissions.push(:no_other_year)
         none => omissions.push(:no_line)
       }
     }

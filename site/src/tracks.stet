@@ -3,7 +3,7 @@ import ./baseline { Baseline, Hundredths, is_quiet }
 import ./offers { Offer }
 import ./products { Product, Units }
 import ./schedules { Role }
-import ./seasons { Season }
+import ./seasons { Season, is_holiday }
 
 pub type Track {
   pub readonly product: Product,
@@ -31,7 +31,7 @@ pub fn Track.is_disturbed(self, day: Int) -> Bool {
 }
 
 // Why a day says nothing about a promotion.
-pub type Omission = out_of_stock | missing | own_offer | no_line | promoted_left_out
+pub type Omission = out_of_stock | missing | own_offer | no_line | no_other_year | promoted_left_out
 
 pub type Standing = counted(sold: Units, expected: Hundredths) | omitted(Omission)
 
@@ -71,7 +71,8 @@ pub fn Track.standing(self, day: Int, role: Role, promoted_days: [Int]) -> Stand
       :out_of_stock => @product.reading(day) is :out_of_stock(_)
       :missing => @product.reading(day) == :missing
       :own_offer => role == :neighbor and not is_quiet(@offers, day)
-      :no_line => @baseline.expected(day) is none
+      :no_line => @baseline.expected(day) is none and not is_holiday(@baseline.season, day)
+      :no_other_year => @baseline.expected(day) is none and is_holiday(@baseline.season, day)
       :promoted_left_out => role == :neighbor and not promoted_days.has(day)
     }
   }
@@ -84,7 +85,9 @@ pub fn Track.standing(self, day: Int, role: Role, promoted_days: [Int]) -> Stand
 
   // Those days belong to the neighbor's own promotion.
   if role == :neighbor and @is_disturbed(day) { return :omitted(:own_offer) }
-  expected = @baseline.expected(day) else return :omitted(:no_line)
+  expected = @baseline.expected(day)
+    else return :omitted(if is_holiday(@baseline.season, day) { :no_other_year } else { :no_line })
+
   if role == :neighbor and not promoted_days.has(day) { return :omitted(:promoted_left_out) }
   :counted(sold, expected)
 }

@@ -2,6 +2,7 @@
 import ./days
 import ./impact { Impact }
 import ./promotions { Bracket }
+import ./seasons
 import ./shelves { Shelf }
 import ./tracks { Omission, Track }
 
@@ -42,6 +43,18 @@ pub fn summary(impact: Impact) -> Text {
   }
 }
 
+// What an offer that can't be measured is missing.
+pub fn why_unmeasured(impact: Impact) -> Text {
+  omissions = impact.shares.flat_map(it => it.during.omissions)
+  days_needed = "It needs days when a product on offer was in stock, and ordinary days within "
+    + "thirteen weeks, when nothing on the shelf was on offer or in an aftermath."
+  years_needed = "Its holidays have no other year to be compared with. They need one when the "
+    + "product was in stock on those dates, and nothing on the shelf was on offer or in an aftermath."
+
+  if not omissions.has(:no_other_year) { return days_needed }
+  if omissions.has(:no_line) { "{days_needed} {years_needed}" } else { years_needed }
+}
+
 // What the analyst should know before she trusts the figures.
 pub fn caveats(shelf: Shelf, bracket: Bracket, impact: Impact) -> List<Text> {
   is_on_several = bracket.products.size > 1
@@ -73,6 +86,12 @@ pub fn caveats(shelf: Shelf, bracket: Bracket, impact: Impact) -> List<Text> {
 
   if is_crowded(shelf, bracket) {
     notes.push("Another offer on this shelf reaches into these days, so their effects are mixed.")
+  }
+
+  holidays = seasons.holidays_in(shelf.season, bracket.span()).size
+  if holidays > 0 {
+    count = holidays.with_noun("day is a holiday", "days are holidays")
+    notes.push("{count}, compared with other years.")
   }
 
   if has_thin_line(shelf, bracket) {
@@ -116,6 +135,7 @@ table reason(omission: Omission) -> Str? {
   :missing           => "has no record"
   :own_offer         => "had its own offer or aftermath"
   :no_line           => "has no ordinary day to be compared with"
+  :no_other_year     => "has no other year to be compared with"
   // That's said once, for all of the neighbors.
   :promoted_left_out => none
 }

@@ -1,4 +1,4 @@
-import ./fixtures { offer_on, set_sales, steady }
+import ./fixtures { offer_on, season, set_sales, steady }
 
 test "a readout owns up to a shortage, a gap and a day with no line" {
   var beans = steady("Beans", 100, days: 9)
@@ -29,4 +29,24 @@ test "an unconfirmed gain gives each of its reasons, and names only the neighbor
       "The gain is unconfirmed, since Pods had its own offer or aftermath during this offer.",
       "The gain is unconfirmed, since Instant had its own offer or aftermath during this offer.",
     ]
+}
+
+test "only days outside the season are warned of for a thin line" {
+  // The records end on 8 January 1971, and only the weeks on each side of New Year are ordinary.
+  (first, wanted) = each(
+    (372, "1 day is a holiday, compared with other years."),
+    (371, "In places, the expected line rests on fewer than four ordinary days."),
+  )
+  products = [steady("Beans", 100, days: 373)]
+  shelf = Shelf("Coffee", products, [offer_on("Beans", first, first, 0)], season("01-08", "12-24"))
+  bracket = shelf.brackets[0]
+  expect caveats(shelf, bracket, shelf.measure(bracket)) == [wanted]
+}
+
+test "an offer that can't be measured says whether it lacks ordinary days, other years or both" {
+  (first, last, lacks) = each((0, 3, (true, false)), (4, 6, (false, true)), (0, 6, (true, true)))
+  products = [steady("Beans", 100, days: 7)]
+  shelf = Shelf("Coffee", products, [offer_on("Beans", first, last, 0)], season("01-05", "01-07"))
+  why = why_unmeasured(shelf.measure(shelf.brackets[0]))
+  expect (why.contains("ordinary days"), why.contains("no other year")) == lacks
 }
