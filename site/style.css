@@ -10,6 +10,8 @@
   --loss: light-dark(#b0469b, #dc7fca);
   --net: light-dark(#234a7d, #8db6f0);
   --bad: light-dark(#c2372e, #f4837a);
+  --holiday: light-dark(#6f5bd0, #a99bf2);
+  --holiday-stripes: repeating-linear-gradient(135deg, color-mix(in srgb, var(--holiday) 35%, transparent) 0 2px, transparent 2px 6px);
 }
 
 /* Each kind of day or figure has one ink, wherever it's drawn. */
@@ -22,6 +24,7 @@
 .other-dip { --ink: color-mix(in srgb, var(--dip) 50%, var(--card)) }
 .loss { --ink: var(--loss) }
 .offset { --ink: light-dark(#7d776c, #a39d92) }
+.holiday { --ink: var(--holiday-stripes) }
 .out-of-stock { --ink: color-mix(in srgb, var(--bad) 28%, transparent) }
 .gain { --ink: var(--net) }
 .bad { --ink: var(--bad) }

@@ -8,4 +8,5 @@
 .legend { display: flex; flex-wrap: wrap; gap: 0.2rem 0.9rem; margin: 0.5rem 0 0; padding: 0; font-size: 0.75rem; color: var(--muted-foreground) }
 .legend li { display: flex; gap: 0.3rem; align-items: center; margin: 0 }
 .legend li::before { content: ""; width: 0.7rem; height: 0.7rem; border-radius: 2px; background: var(--ink) }
+.legend .holiday::before { border-bottom: 2px solid var(--holiday) }
 .legend .expected::before { height: 2px }

@@ -123,5 +123,6 @@ view Legend() {
     <li class="loss">"Neighbor's loss"</li>
     <li class="offset">"Went the other way"</li>
     <li class="out-of-stock">"Out of stock"</li>
+    if viewing.shelf.season is not none { <li class="holiday">"Holiday"</li> }
   </ul>
 }

@@ -37,6 +37,20 @@ pub fn Span.meets(self, other: Span) -> Bool {
   @first <= other.last + 1 and other.first <= @last + 1
 }
 
+// Gathers days that are in order into unbroken runs.
+pub fn runs(days: [Int]) -> List<Span> {
+  var found = List<Span>()
+  for day in days {
+    if edit found.last() is some(run) and run.last == day - 1 {
+      run.last = day
+    } else {
+      found.push(Span { first: day, last: day })
+    }
+  }
+
+  found
+}
+
 pub fn from_date(date: time.Date) -> Day? { Day.of(date.day_number()) }
 
 pub fn to_date(day: Int) -> time.Date { time.Date.from_day_number(day) }

@@ -1,7 +1,7 @@
 // The owner's worked cases of the holiday season, read back from the page.
 import csv
 import test_tabs { BrowserTab, css, open_tab }
-import ./corner_shop { figures, paste }
+import ./corner_shop { figures, paste, point_at_day }
 import ./holiday_shop {
   clear_season, double, open_with_season, sales_but, season_button, set_season, usual_sales_but,
 }
@@ -13,11 +13,22 @@ const double_row = "Double: +420 −70 −70 +280 Real gain"
 
 fn warnings(tab: BrowserTab) -> List<Text> { tab.texts(css(".result .caveats li")) }
 
+// The keys start from the offer's first day.
+fn readouts(tab: BrowserTab, days_in: Int) -> List<Text> {
+  tab.focus("Day to read out")
+  for _ in 0..days_in { tab.press("right") }
+  found = tab.texts(css(".readout"))
+  tab.focus("Paste data")
+  found
+}
+
 fn expect_case_one(tab: BrowserTab) {
   expect rows(tab) == [double_row] and figures(tab) == "+420 −70 −70 +280"
   expect tab.is_visible("units net, give or take about 0")
   expect tab.texts(season_button) == ["Holidays: 22 Dec – 28 Dec"]
   expect warnings(tab) == ["7 days are holidays, compared with other years."]
+  expect readouts(tab, 2)
+    == ["240 sold · 180.0 expected from 2024", "80 sold · 90.0 expected from 2024"]
 }
 
 test "an offer in the season is compared with last year, after a reload or the same paste too" {
@@ -52,17 +63,19 @@ test "the rush doesn't lift January's line" {
 }
 
 test "the other years are averaged, apart from one that has no rows" {
-  (last_year, row) = each(
-    (some(180), "Double: +490 −70 −70 +350 Real gain"),
-    (none, "Double: +560 −70 −70 +420 Real gain"),
+  (last_year, row, line) = each(
+    (some(180), "Double: +490 −70 −70 +350 Real gain", "170.0 expected from 2023 and 2024"),
+    (none, "Double: +560 −70 −70 +420 Real gain", "160.0 expected from 2023"),
   )
   runs = [beans("2023-12-22", "2023-12-28", 160), beans("2024-12-22", "2024-12-28", last_year)]
-  expect rows(open_with_season(sales_but(runs, from: "2023-09-04"))) == [row]
+  tab = open_with_season(sales_but(runs, from: "2023-09-04"))
+  expect rows(tab) == [row] and readouts(tab, 2)[0] == "240 sold · {line}"
 }
 
 test "an offer whose holidays have no other year can't be measured" {
   tab = open_with_season(sales_but([], from: "2025-09-01"))
   expect rows(tab) == ["Double: – – – – Can't be measured"]
+  expect readouts(tab, 0)[0] == "240 sold · nothing to compare with in other years"
   expect tab.has_text(
     css(".result .alert"),
     "This offer can't be measured. Its holidays have no other year to be compared with.",
@@ -99,4 +112,30 @@ test "the download has the same figures and warning" {
   tab.click("Download CSV")
   expect csv.rows(tab.downloads()[0].text(), ',')[1][6..].join("|")
     == "420|-70|-70|280|Real gain|0|7 days are holidays, compared with other years."
+}
+
+test "every pane marks the holidays, and a phone shows their years too" {
+  tab = open_with(sales_but([]), double)
+  expect tab.count(css(".holidays")) == 0 and not tab.is_visible("Holiday")
+  set_season(tab, last: "1 January")
+  tab.resize(360, 740)
+  expect tab.is_visible("Holiday") and not tab.overflows_horizontally(css("html"))
+
+  // The frame has 70 days, and starts 28 before the offer.
+  chart = tab.bounding_box(css(".chart"))
+  day = chart.width / 70.0
+  marks = tab.bounding_boxes(css(".holidays"))
+  expect marks.map(it => (((it.x - chart.x) / day).round(), (it.width / day).round()))
+    == [(28.0, 11.0), (28.0, 11.0)]
+  point_at_day(tab, "Beans", 10.0)
+  expect tab.texts(css(".readout"))[0] == "90 sold · 100.0 expected from 2025"
+}
+
+test "a drag's preview goes by the season too" {
+  tab = open_with_season(sales_but([]))
+  point_at_day(tab, "Beans", 13.5)
+  tab.pointer_down()
+  point_at_day(tab, "Beans", 20.5)
+  expect tab.attribute(css(".handle"), "aria-valuenow") == "14"
+  expect figures(tab) == "+420 −70 −70 +280"
 }

@@ -5,7 +5,16 @@ pub view Method() {
       <p>
         "Each day is compared with the nearest ordinary days of the same weekday: up to four on "
         "each side, within thirteen weeks. A day is ordinary if the product was in stock, and "
-        "nothing on its shelf was on offer or in an aftermath."
+        "nothing on its shelf was on offer or in an aftermath. A holiday never is."
+      </p>
+    </div>
+    <div>
+      <h3>"Holidays"</h3>
+      <p>
+        "Each day of your holiday season is compared with the same date in the other years, "
+        "whatever the weekday, apart from years when it had an offer, an aftermath or a shortage. "
+        "With none left, it isn't counted. Other days' lines pass over holidays, and the “give or "
+        "take” is judged without them. The season has fixed dates, and doesn't allow for growth."
       </p>
     </div>
     <div>
@@ -23,7 +32,7 @@ pub view Method() {
         "A real gain keeps at least half of its bump, and is larger than the “give or take”, a "
         "rough guide to everyday ups and downs. It's unconfirmed if most of its aftermath wasn't "
         "counted, or it ran during a neighbor's offer or aftermath. The page knows nothing of "
-        "holidays, weather or prices, and it counts units, not profit."
+        "other holidays, weather or prices, and it counts units, not profit."
       </p>
     </div>
   </section>

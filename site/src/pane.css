@@ -10,6 +10,7 @@ path.expected { stroke-width: 1.5px; stroke-linejoin: round; vector-effect: non-
 path.out-of-stock { stroke-width: 1 }
 
 .band { position: absolute; top: 0; bottom: 0 }
+.holidays { background: var(--holiday-stripes); border-bottom: 3px solid var(--holiday); margin-bottom: -4px }
 .offer-days { background: color-mix(in srgb, var(--bump) 11%, transparent); border-top: 2px solid var(--bump) }
 .aftermath-days { background: color-mix(in srgb, var(--dip) 10%, transparent); border-top: 2px solid var(--dip) }
 
@@ -18,5 +19,7 @@ path.out-of-stock { stroke-width: 1 }
 /* These are drawn over the bracket's left edge, so that it doesn't strike through them. */
 h3, .readout { position: relative; background: var(--card) }
 .readout { flex: 0 100 auto; overflow: hidden; text-overflow: ellipsis; font-size: 0.8rem; font-variant-numeric: tabular-nums }
+/* A holiday's years are never cut off, even on a phone. */
+.readout.on-holiday { white-space: normal }
 .pointed { min-width: 1px; background: color-mix(in srgb, var(--foreground) 16%, transparent) }
 .source { top: auto; min-width: 1px; background: var(--net); opacity: 0.7 }

@@ -2,6 +2,7 @@ import ./days { Span }
 import ./frame
 import ./plot { Layer, Plot }
 import ./promotions { Bracket }
+import ./seasons
 import ./shelves { Shelf }
 import ./tracks { Track }
 import ./wording
@@ -15,14 +16,19 @@ pub view Pane(shelf: Shelf, track: Track, shown: Span, measured: Bracket?, point
     <div class="pane-title">
       <h3>{@name}</h3>
       if pointed is some(day) {
-        <span class="readout">
-          {wording.readout(track, day)}<span class="wide-only">{wording.sources(track, day)}</span>
+        is_holiday = seasons.is_holiday(shelf.season, day)
+        <span class="readout" class.on-holiday={is_holiday}>
+          {wording.readout(track, day)}
+          <span class.wide-only={not is_holiday}>{wording.sources(track, day)}</span>
         </span>
       } else {
         <span class="axis-top">"Top of scale: {@plot.top.with_commas()} a day"</span>
       }
     </div>
     <div class="plot">
+      for run in days.runs(seasons.holidays_in(shelf.season, shown)) key run.first {
+        <Band class="holidays" shown={shown} span={run}/>
+      }
       for bracket in shelf.brackets key bracket.promotion.id() {
         visible = bracket.span().within(shown)
         if visible.size() == 0 or not bracket.products.has(@name) { continue }

@@ -59,14 +59,5 @@ pub fn Schedule.days_as(self, role: Role, span: Span) -> List<Int> {
 
 // The same days as `days_as`, in unbroken runs.
 pub fn Schedule.runs_as(self, role: Role, span: Span) -> List<Span> {
-  var runs = List<Span>()
-  for day in @days_as(role, span) {
-    if edit runs.last() is some(run) and run.last == day - 1 {
-      run.last = day
-    } else {
-      runs.push(Span { first: day, last: day })
-    }
-  }
-
-  runs
+  days.runs(@days_as(role, span))
 }

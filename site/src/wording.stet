@@ -172,7 +172,14 @@ pub fn readout(track: Track, day: Int) -> Text {
 
 // Goes on from a readout, to say where the expected line came from.
 pub fn sources(track: Track, day: Int) -> Text {
+  if seasons.is_holiday(track.baseline.season, day) { return years_compared(track, day) }
   weekday = "ordinary {days.format(day, "%A")}"
   count = track.baseline.comparable_days(day).size
   if count == 0 { "" } else { " from {count.with_noun(weekday, "{weekday}s")}" }
+}
+
+fn years_compared(track: Track, day: Int) -> Text {
+  var years = track.baseline.comparable_days(day).map(other => days.format(other, "%Y"))
+  latest = years.pop() else return " in other years"
+  if years.is_empty() { " from {latest}" } else { " from {years.join(", ")} and {latest}" }
 }
