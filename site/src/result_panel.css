@@ -15,7 +15,8 @@ hgroup p, small { color: var(--muted-foreground) }
 .lane { position: relative; height: 0.8rem; margin: 0.2rem 0 0.1rem; background: var(--paper) }
 .lane::after { content: ""; position: absolute; inset: -2px auto -2px var(--zero); border-left: 1px solid var(--muted-foreground) }
 .bar { position: absolute; height: 100%; background: var(--ink) }
-.products, .neighbors { display: flex; flex-wrap: wrap; gap: 0 0.8rem; max-height: 6rem; overflow-y: auto }
+.products, .neighbors { display: flex; flex-wrap: wrap; gap: 0 0.8rem; align-items: baseline }
+.steps .link { font-size: 0.8rem }
 
 .caveats { margin: 0; padding: 0.5rem 0.7rem 0.5rem 1.5rem; border-radius: 0.5rem; font-size: 0.8rem; white-space: normal; overflow-wrap: anywhere; background: var(--paper) }
 

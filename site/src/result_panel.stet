@@ -9,6 +9,8 @@ import ./viewing
 import ./waterfall { Bar, Waterfall }
 import ./wording { day_count, signed }
 
+const usual_parts = 10
+
 pub view ResultPanel() {
   <section class="panel result" aria-label="Result">
     if viewing.bracket is some(bracket) {
@@ -95,12 +97,9 @@ view Steps(impact: Impact) {
       <Working tallies={@promoted.map(it => (it.name, it.after))}/>
     </Step>
     <Step class="loss" label={@loss_label} units={-impact.neighbor_loss} bar={@bars.loss}>
-      <div class="neighbors">
-        for neighbor in @neighbors {
-          <small>"{neighbor.name} {signed(neighbor.beside.surplus())}"</small>
-        }
+      <Parts class="neighbors" tallies={@neighbors.map(it => (it.name, it.beside))}>
         if @neighbors.is_empty() { <small>"Nothing else is on this shelf"</small> }
-      </div>
+      </Parts>
     </Step>
     <Step
       class={if impact.net < 0 { "bad" } else { "gain" }}
@@ -134,11 +133,25 @@ view Working(tallies: List<(Text, Tally)>) {
       "across {tallies.size} products"
     }
   </small>
-  if tallies.size > 1 {
-    <div class="products">
-      for (name, tally) in tallies key name { <small>"{name} {signed(tally.surplus())}"</small> }
-    </div>
-  }
+  if tallies.size > 1 { <Parts class="products" tallies={tallies}/> }
+}
+
+// Each product's part in a figure. A long list shows its first few until she asks for the rest.
+view Parts(tallies: List<(Text, Tally)>, children: view(), ...div) {
+  var shows_all = false
+  live shown = if @shows_all { tallies.size } else { min(tallies.size, usual_parts) }
+
+  <div ...>
+    for (name, tally) in tallies[..@shown] key name {
+      <small>"{name} {signed(tally.surplus())}"</small>
+    }
+    if tallies.size > usual_parts {
+      <button class="link" aria-expanded={@shows_all} on.click={@shows_all = not @shows_all}>
+        if @shows_all { "Show fewer" } else { "Show {tallies.size - usual_parts} more" }
+      </button>
+    }
+    children()
+  </div>
 }
 
 view OfferList(offers: [Offer], promoted: [Text]) {

@@ -117,3 +117,27 @@ test "sales above the line aren't called borrowed or taken" {
     == ["Carried on afterward +70", "Gained by neighbors +21", "Net gain +511"]
   expect tab.has_text(css(".summary"), "all of the bump")
 }
+
+test "a long list of products says how many more there are, and shows them when asked" {
+  // The offer is on 30 of the shelf's 41 products.
+  names = List.filled_by(41, i => "Coffee number {i + 1}")
+  tab = open_tab("/")
+  paste(
+    tab,
+    "date,{names.join(",")}\n2026-01-01{",4".repeat(41)}\n2026-01-08{",9".repeat(41)}",
+    "product,start,end" + names[..30].map(name => "\n{name},2026-01-08,2026-01-08").join(""),
+  )
+  parts = names.map(name => "{name} +5")
+  bumps = css(".bump .products small")
+  expect tab.texts(bumps) == parts[..10]
+  expect tab.texts(css(".steps button")) == ["Show 20 more", "Show 20 more", "Show 1 more"]
+  tab.click(css(".bump .products button"))
+  tab.click("Show 1 more")
+  expect tab.texts(bumps) == parts[..30] and tab.texts(css(".neighbors small")) == parts[30..]
+
+  // None of them is scrolled out of sight.
+  list = tab.bounding_box(css(".bump .products"))
+  expect tab.bounding_boxes(bumps).all(it => it.y < list.y + list.height)
+  tab.click(css(".bump .products button"))
+  expect tab.texts(bumps) == parts[..10]
+}
