@@ -11,7 +11,7 @@
   --net: light-dark(#234a7d, #8db6f0);
   --bad: light-dark(#c2372e, #f4837a);
   --holiday: light-dark(#6f5bd0, #a99bf2);
-  --holiday-stripes: repeating-linear-gradient(135deg, color-mix(in srgb, var(--holiday) 35%, transparent) 0 2px, transparent 2px 6px);
+  --holiday-stripes: repeating-linear-gradient(135deg, color-mix(in srgb, var(--holiday) 40%, transparent) 0 1.5px, transparent 1.5px 7px);
 }
 
 /* Each kind of day or figure has one ink, wherever it's drawn. */

@@ -26,9 +26,6 @@ pub view Pane(shelf: Shelf, track: Track, shown: Span, measured: Bracket?, point
       }
     </div>
     <div class="plot">
-      for run in days.runs(seasons.holidays_in(shelf.season, shown)) key run.first {
-        <Band class="holidays" shown={shown} span={run}/>
-      }
       for bracket in shelf.brackets key bracket.promotion.id() {
         visible = bracket.span().within(shown)
         if visible.size() == 0 or not bracket.products.has(@name) { continue }
@@ -50,6 +47,10 @@ pub view Pane(shelf: Shelf, track: Track, shown: Span, measured: Bracket?, point
           for layer in Layer.all { <path class={layer.css_class} d={@plot.path(layer)}/> }
         </g>
       </svg>
+      // These go over the columns, since a rush can fill the pane.
+      for run in days.runs(seasons.holidays_in(shelf.season, shown)) key run.first {
+        <Band class="holidays" shown={shown} span={run}/>
+      }
       if pointed is some(day) {
         <Comparison track={track} shown={shown} day={day} top={@plot.top}/>
       }

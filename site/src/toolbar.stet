@@ -51,10 +51,12 @@ pub view Toolbar() {
       <Icon name={icons.calendar_days}/>
       if workspace.study.season is some(season) { "Holidays: {season.label()}" } else { "Holidays" }
     </button>
-    <button on.click={open_sample()}>"Sample years"</button>
-    <button class="primary" on.click={@is_pasting = true}>
-      <Icon name={icons.clipboard_paste}/>"Paste data"
-    </button>
+    <div class="row toolbar">
+      <button on.click={open_sample()}>"Sample years"</button>
+      <button class="primary" on.click={@is_pasting = true}>
+        <Icon name={icons.clipboard_paste}/>"Paste data"
+      </button>
+    </div>
   </div>
   if @is_pasting { <PasteDialog on.close={@is_pasting = false}/> }
   if @is_setting_season { <SeasonDialog on.close={@is_setting_season = false}/> }
