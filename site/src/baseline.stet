@@ -181,12 +181,18 @@ pub fn Baseline.expected(self, day: Int) -> Hundredths? {
     2 * (average * sources.size - 100 * sources.sum(units => Int(units))).abs() <= sources.size
   }
 
-  sales = if is_holiday(@season, day) {
-    @other_years(day).filter_map(other => @holiday_sales(other))
-  } else {
-    @same_weekdays(day).filter_map(other => @ordinary_sales(other))
-  }
+  if is_holiday(@season, day) { @holiday_line(day) } else { @everyday_line(day) }
+}
 
+fn Baseline.holiday_line(self, day: Int) -> Hundredths? {
+  average_of(@other_years(day).filter_map(other => @holiday_sales(other)))
+}
+
+fn Baseline.everyday_line(self, day: Int) -> Hundredths? {
+  average_of(@same_weekdays(day).filter_map(other => @ordinary_sales(other)))
+}
+
+fn average_of(sales: [Units]) -> Hundredths? {
   if sales.is_empty() { return none }
   (sales.sum(units => Int(units)) * 100 + sales.size / 2) / sales.size
 }
@@ -220,6 +226,45 @@ pub proof fn only_ordinary_days_matter(
       or (reading is :out_of_stock(_) and rewritten.readings[i] is :out_of_stock(_))
   }
 
-  claim Baseline(real, offers, season).expected(day)
-    == Baseline(rewritten, offers, season).expected(day)
+  claim if Baseline(real, offers, season) returns one
+      and Baseline(rewritten, offers, season) returns two {
+    one.expected(day) == two.expected(day)
+  }
+
+  if Baseline(real, offers, season) returns one
+      and Baseline(rewritten, offers, season) returns two {
+    prove identical(one.ordinary, two.ordinary) and identical(one.holidays, two.holidays)
+    prove identical(one, two)
+  }
+}
+
+// Rewrite the holidays' sales however you like. No other day's line moves, and nor do the everyday
+// ups and downs.
+pub proof fn holidays_move_no_other_day(
+  real: Product,
+  rewritten: Product,
+  offers: [Offer],
+  season: Season?,
+  day: Int,
+) {
+  require real.first == rewritten.first and real.readings.size == rewritten.readings.size
+  require every i, reading in real.readings {
+    reading == rewritten.readings[i] or is_holiday(season, real.first + i)
+  }
+
+  claim if Baseline(real, offers, season) returns one
+      and Baseline(rewritten, offers, season) returns two {
+    is_holiday(season, day) or one.expected(day) == two.expected(day)
+  }
+
+  claim if Baseline(real, offers, season) returns one
+      and Baseline(rewritten, offers, season) returns two {
+    identical(one.daily_variance(), two.daily_variance())
+  }
+
+  if Baseline(real, offers, season) returns one
+      and Baseline(rewritten, offers, season) returns two {
+    prove identical(one.ordinary, two.ordinary)
+    prove one.everyday_line(day) == two.everyday_line(day)
+  }
 }

@@ -28,7 +28,18 @@ pub Season is Json
 
 pub fn Season.label(self) -> Text { "{@first.label()} – {@last.label()}" }
 
+// It's between the first and last days of a season that started this year or last year.
+spec fn Season.has(self, date: time.Date) -> Bool {
+  has_started = date.month > @first.month or (date.month == @first.month and date.day >= @first.day)
+  has_ended = date.month > @last.month or (date.month == @last.month and date.day > @last.day)
+  crosses_new_year =
+    @last.month < @first.month or (@last.month == @first.month and @last.day < @first.day)
+  if crosses_new_year { has_started or not has_ended } else { has_started and not has_ended }
+}
+
 pub fn is_holiday(season: Season?, day: Int) -> Bool {
+  claim result == (season is some(it) and it.has(days.to_date(day)))
+
   Season { first, last } = season else return false
   date = days.to_date(day)
   (from, at, to) = (
@@ -57,6 +68,13 @@ pub fn in_other_years(day: Int, span: Span) -> List<Int> {
   date = days.to_date(day)
   var found = List<Int>()
   for year in days.to_date(span.first).year..=days.to_date(span.last).year {
+    invariant every it in found { span.has(it) and is_in_another_year(it, day) }
+    invariant every it in found { days.to_date(it).year < year }
+    invariant every i in 1..found.size { found[i - 1] < found[i] }
+    invariant every it in span.first..=span.last {
+      if is_in_another_year(it, day) and days.to_date(it).year < year { found.has(it) }
+    }
+
     other = time.Date.of(year, date.month, date.day)?.day_number() else continue
     if year != date.year and span.has(other) { found.push(other) }
   }

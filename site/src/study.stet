@@ -138,6 +138,7 @@ pub fn Study.with_season(self, season: Season?) -> Study {
 // Adds an offer, or replaces the one that has its id. If it's the same as another, it joins that.
 pub fn Study.put_offer(edit self, offer: Offer) {
   require offer.products.all(name => @shelf_of(name) == offer.shelf)
+  claim @season == old @season
   claim @products == old @products and any it in @offers { it.includes(offer) }
   claim @offers.has(offer) or any it in old @offers { it.id != offer.id and it.matches(offer) }
   claim every it in old @offers { it.id == offer.id or it.matches(offer) or @offers.has(it) }
@@ -159,6 +160,7 @@ pub fn Study.put_offer(edit self, offer: Offer) {
 }
 
 pub fn Study.remove_offer(edit self, id: Int) {
+  claim @season == old @season
   claim @products == old @products and @offers == (old @offers).filter(offer => offer.id != id)
   claim if are_all_different(old @offers) { are_all_different(@offers) }
 
@@ -166,6 +168,8 @@ pub fn Study.remove_offer(edit self, id: Int) {
 }
 
 pub fn Study.stretch(edit self, promotion: Promotion, aftermath: Aftermath) {
+  claim @season == old @season
+
   // What's saved is what a drag previews.
   claim @products == old @products and @offers == stretched(old @offers, promotion, aftermath)
   claim if are_all_different(old @offers) { are_all_different(@offers) }

@@ -49,7 +49,10 @@ spec fn Standing.omission(self) -> Omission? {
 
 // Whether a day has sales in stock, and a line to set them against.
 pub fn Track.is_measurable(self, day: Int) -> Bool {
-  claim result == (@product.reading(day) is :sold(_) and @baseline.expected(day) is not none)
+  claim if result { @product.reading(day) is :sold(_) }
+  claim if @baseline.expected(day) returns line {
+    result == (@product.reading(day) is :sold(_) and line is not none)
+  }
 
   @product.reading(day) is :sold(_) and not @baseline.comparable_days(day).is_empty()
 }
