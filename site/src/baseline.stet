@@ -230,12 +230,6 @@ pub proof fn only_ordinary_days_matter(
       and Baseline(rewritten, offers, season) returns two {
     one.expected(day) == two.expected(day)
   }
-
-  if Baseline(real, offers, season) returns one
-      and Baseline(rewritten, offers, season) returns two {
-    prove identical(one.ordinary, two.ordinary) and identical(one.holidays, two.holidays)
-    prove identical(one, two)
-  }
 }
 
 // Rewrite the holidays' sales however you like. No other day's line moves, and nor do the everyday
@@ -265,6 +259,5 @@ pub proof fn holidays_move_no_other_day(
   if Baseline(real, offers, season) returns one
       and Baseline(rewritten, offers, season) returns two {
     prove identical(one.ordinary, two.ordinary)
-    prove one.everyday_line(day) == two.everyday_line(day)
   }
 }

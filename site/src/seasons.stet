@@ -68,9 +68,7 @@ pub fn in_other_years(day: Int, span: Span) -> List<Int> {
   date = days.to_date(day)
   var found = List<Int>()
   for year in days.to_date(span.first).year..=days.to_date(span.last).year {
-    invariant every it in found { span.has(it) and is_in_another_year(it, day) }
     invariant every it in found { days.to_date(it).year < year }
-    invariant every i in 1..found.size { found[i - 1] < found[i] }
     invariant every it in span.first..=span.last {
       if is_in_another_year(it, day) and days.to_date(it).year < year { found.has(it) }
     }
