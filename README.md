@@ -39,24 +39,29 @@ table, which can be downloaded.
 ## The rules
 
 **Offer days, their aftermath and days out of stock never feed the expected line.** It's proved that:
-- A day is ordinary exactly when the product has a record of sales in stock, and none of its shelf's
-  offers is running or in its aftermath. No day in any of the shelf's brackets is.
-- A day's expected sales are the average of the nearest ordinary days of the same weekday: four on
-  each side, or as many as there are within thirteen weeks. It has no line only if there are none.
-- Rewriting the sales of offer days, aftermaths and days out of stock can't move the line.
+- A day is ordinary exactly when it isn't a holiday, the product has a record of sales in stock, and
+  none of its shelf's offers is running or in its aftermath. No day in any of the shelf's brackets is.
+- Outside the holiday season, a day's expected sales are the average of the nearest ordinary days of
+  the same weekday: four on each side, or as many as there are within thirteen weeks. It has no line
+  only if there are none.
+- Rewriting the sales of offer days, aftermaths and days out of stock can't move the line, even on a
+  holiday.
 
 The proof starts from the study. That a paste's marks of stock get into it is only tested.
 
 **A holiday is compared with other years, and its sales never move the line of a day outside the
-season.**
+season.** It's proved that:
+- A day is a holiday exactly when its day and month are in the season. With no season, none is.
 - A holiday's expected sales are the average of what the product sold on that day and month in the
-  other years, whatever the weekday. A year is left out if that day was an offer day or in an aftermath
-  on its shelf, or out of stock, or has no record. With no year left, it has no line and isn't counted.
-- A holiday is never an ordinary day. So other days' lines pass over it, and it isn't among the
-  everyday ups and downs behind the "give or take".
-- A promotion with holidays in its bracket has a warning that says how many. The warning about fewer
-  than four ordinary days is only for other days.
-- With no season, no day is a holiday, and every figure, verdict and warning is as it was before.
+  other years, whatever the weekday. A year is left out exactly when that day was an offer day or in an
+  aftermath on its shelf, or was out of stock, or has no record. With no year left, it has no line.
+- Rewriting the holidays' sales can't move any other day's line, or the measure of everyday ups and
+  downs that's behind the "give or take".
+
+A promotion with holidays in its bracket has a warning that says how many, and the warning about fewer
+than four ordinary days is only for other days. Those are only tested, as are the season's form, its
+saving and undoing, that the table and the panes are given the study's season, and that with no season
+every figure, verdict and warning is as it was before there were seasons.
 
 **The net gain is the bump less the later dip and the neighbors' losses.** It's proved that:
 - That holds in whole units, and the net is what the shelf's products sold beyond what was expected,
@@ -115,9 +120,10 @@ preview, and the table follows when it ends.
 The proofs cover calls that return. Reading pastes, filling in zeros, saving, the gestures, the
 "give or take", the warnings, the download and all that's drawn are only tested. A slow model that
 shares no code with the page works out every line, bracket, total and row again, for random shops with
-three shelves and forty weeks or more, and again after a stretch. It doesn't work out verdicts or
-warnings. One test plants known effects in the sample, and finds them again. Others draw shoppers who
-only switch brands during one offer, which must never be a real gain.
+three shelves and forty weeks or more, again after a stretch, and with a random season over as many as
+four years. It doesn't work out verdicts or warnings. One test plants known effects in the sample, and
+finds them again. Others draw shoppers who only switch brands during one offer, which must never be a
+real gain.
 
 ## Where the brief was silent
 
@@ -131,7 +137,12 @@ only switch brands during one offer, which must never be a real gain.
 - A sweep that ends before a product's own first offer day starts a new offer, as in a neighbor's pane.
 - A gain on several products that rounding alone could explain is "Too close to call".
 - Promoted panes come first. A long shelf shows six until you ask for all, even if more are promoted.
-- A list of more than four products is cut to three and a count, except in the download.
+- A list of more than four products is cut to three and a count, except in the download. Under each of
+  the result's figures, the products' parts stop at ten, with a button that says how many more there are.
+- A season may start or end on 29 February. That day is only compared with other leap years.
+- A holiday's other years are calendar years, later ones too. So 1 January 2026 is "from 2025".
+- The warning counts every holiday in the bracket, even one that isn't counted in the figures.
+- Opening the sample years clears the season, after asking.
 - A day isn't counted if it's out of stock, has no record or has no expected line. Nor is a neighbor
   during its own offer or aftermath, or on a day when no promoted product is. The result lists
   what was left out.
@@ -160,6 +171,9 @@ only switch brands during one offer, which must never be a real gain.
 
 - There's one holiday season. It has fixed dates, so it doesn't follow Easter, and it doesn't allow
   for growth between years.
+- A shelf that has an offer on the same holidays every year has no year to compare them with.
+- A holiday's line ignores the weekday, and may rest on one day of one year. The "give or take" is
+  still that of ordinary days, so it's likely to be too small for a bracket with many holidays.
 - With a column for each product, any other unknown heading is a product, and so a neighbor. That
   includes `Lager`, `UnitPrice` and `Price (GBP)`. There's no step for confirming columns, and a
   warning only if one has just 0s and 1s.
@@ -169,17 +183,18 @@ only switch brands during one offer, which must never be a real gain.
   cut short asks for fewer days, which can turn an unconfirmed gain into a real one. The offer's
   Change button can ask for more again.
 - A study that was saved while each offer had one product still opens. Once it's changed, a copy of
-  the page from that time can't read it.
+  the page from that time can't read it. A copy from before there were seasons ignores the season, and
+  drops it if it saves.
 
 ## The code
 
-It's in site/src. The rules are in `baseline`, `offers`, `promotions`, `schedules`, `tracks`, `shares`,
-`impact`, `shelves`, `study` and `findings`, the state is in `workspace` and `viewing`, and the views
-start at `app`. The slow model is slow_model.tests, and proofs/found has the proofs that took a long
-search.
+It's in site/src. The rules are in `seasons`, `baseline`, `offers`, `promotions`, `schedules`,
+`tracks`, `shares`, `impact`, `shelves`, `study` and `findings`, the state is in `workspace` and
+`viewing`, and the views start at `app`. The slow model is slow_model.tests, and proofs/found has the
+proofs that took a long search.
 
 It uses Stet's look, data table, tabs, dialogs, toasts, tooltips, popovers, range slider, MultiSelect,
 uploads and icons. It leaves out extra/panes, since the bracket has to run unbroken through panes that
 don't need resizing, and extra/zoomable, which scales a picture both ways where only the days should
-zoom. A plain select picks an offer's shelf, of which there are few, and there are no commands for
-widgets/shortcuts.
+zoom. Plain selects pick an offer's shelf and a season's months, of which there are few, and there are
+no commands for widgets/shortcuts.
