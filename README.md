@@ -120,8 +120,8 @@ preview, and the table follows when it ends.
 The proofs cover calls that return. Reading pastes, filling in zeros, saving, the gestures, the
 "give or take", the warnings, the download and all that's drawn are only tested. A slow model that
 shares no code with the page works out every line, bracket, total and row again, for random shops with
-three shelves and forty weeks or more, again after a stretch, and with a random season over as many as
-four years. It doesn't work out verdicts or warnings. One test plants known effects in the sample, and
+three shelves and forty weeks or more, again after a stretch, and with a random season over as much as
+three years. It doesn't work out verdicts or warnings. One test plants known effects in the sample, and
 finds them again. Others draw shoppers who only switch brands during one offer, which must never be a
 real gain.
 
