@@ -38,92 +38,93 @@ table, which can be downloaded.
 
 ## The rules
 
+A *promotion* is an offer, or several that are reported together. Its *bracket* is its offer days and
+their aftermath. A product's *line* is its expected sales, and a day is *counted* if it goes into the
+figures.
+
+The proofs start from a study that's already loaded, and cover calls that return. **These are only
+tested:** reading a paste (with its marks of stock, totals and zeros), the forms, saving, undoing,
+dragging, working out the "give or take", the warnings, the download and all that's drawn. So is that
+the result, the table and the download are given the same study and season, and agree. REVIEWS.md has
+the bugs that are known.
+
 **Offer days, their aftermath and days out of stock never feed the expected line.** It's proved that:
 - A day is ordinary exactly when it isn't a holiday, the product has a record of sales in stock, and
-  none of its shelf's offers is running or in its aftermath. No day in any of the shelf's brackets is.
-- Outside the holiday season, a day's expected sales are the average of the nearest ordinary days of
-  the same weekday: four on each side, or as many as there are within thirteen weeks. It has no line
-  only if there are none.
+  nothing on its shelf is on offer or in an aftermath. No day in a bracket on that shelf is ordinary.
+- Outside the holiday season, a day's line is the average of the nearest ordinary days of the same
+  weekday: up to four on each side, within thirteen weeks. It has no line only if there are none.
 - Rewriting the sales of offer days, aftermaths and days out of stock can't move the line, even on a
   holiday.
-
-The proof starts from the study. That a paste's marks of stock get into it is only tested.
 
 **A holiday is compared with other years, and its sales never move the line of a day outside the
 season.** It's proved that:
 - A day is a holiday exactly when its day and month are in the season. With no season, none is.
-- A holiday's expected sales are the average of what the product sold on that day and month in the
-  other years, whatever the weekday. A year is left out exactly when that day was an offer day or in an
-  aftermath on its shelf, or was out of stock, or has no record. With no year left, it has no line.
-- Rewriting the holidays' sales can't move any other day's line, or the measure of everyday ups and
-  downs that's behind the "give or take".
+- A holiday's line is the average of what the product sold on that date in the other years, whatever
+  the weekday. A year is left out exactly when that day has no record, was out of stock, or had an offer
+  or an aftermath on its shelf. With no year left, it has no line.
+- Rewriting the holidays' sales can't move the line outside the season, or the measure of everyday ups
+  and downs that's behind the "give or take".
 
-A promotion with holidays in its bracket has a warning that says how many, and the warning about fewer
-than four ordinary days is only for other days. Those are only tested, as are the season's form, its
-saving and undoing, that the table and the panes are given the study's season, and that with no season
-every figure, verdict and warning is as it was before there were seasons.
+A warning says how many holidays a bracket has, and the warning about fewer than four ordinary days is
+only for other days. It's only tested that with no season, every figure, verdict and warning is as it
+was before there were seasons.
 
 **The net gain is the bump less the later dip and the neighbors' losses.** It's proved that:
-- That holds in whole units, and the net is what the shelf's products sold beyond what was expected,
-  each on its own counted days.
+- That holds in whole units, and the products' figures add up exactly to the promotion's. Each is the
+  sum of that product's counted days, with the expected sales rounded once. No day is in two of them.
 - A promoted product's own offer days go to the bump, and its other days after the first of those go
-  to the dip. Before its first it's a neighbor, as the shelf's other products are for the whole bracket.
-- No product's day is counted twice. Each of its figures is the sum of its counted days, with the
-  expected sales rounded once, and the products' figures add up exactly to the promotion's.
-- A day is counted unless it's out of stock, has no record, has no line, or is a neighbor's in its
-  own offer or aftermath, or while no promoted product is counted. Those never are, and the reason
-  that's given is true. A promotion can't be measured exactly when no offer day is counted.
-- A promotion is only called a real gain if its net exceeds the "give or take", plus what its own
-  products and its neighbors failed to sell for want of stock. Working out those two is only tested.
-- One on several products is never a real gain if its counted days sold no more than their lines add
-  up to, however the figures round. That shoppers who only switch between its products never make a
-  real gain, with every day counted, rests on that and is tested.
-- A bracket ends with the last of its offers' aftermaths, unless the next promotion that shares a
-  product, or the end of all its products' records, comes first.
+  to the dip. Before that it's a neighbor, as the shelf's other products are for the whole bracket.
+- A product's day is counted unless it's out of stock, has no record or has no line. A neighbor is also
+  left out during its own offer or aftermath, and on days when no promoted product is counted. So a
+  loss on a day that's left out isn't in the net.
+- A promotion can't be measured exactly when none of its offer days is counted.
+- A bracket ends with the last of its offers' aftermaths. It stops sooner only at the next promotion
+  that shares a product, or at the end of the records, which is the last date in the pasted sales.
 - A stretch sets the aftermath of each of that promotion's offers, and changes no other offer, no
-  date and no sales.
+  date and no sales. That the bracket then ends where you dragged it is only tested.
 
-Turning a drag or a key into a number of days is only tested, and so is that the bracket then comes
-out that long.
+**A gain that wasn't checked isn't called real.** Only part of this rule is proved:
+- A "Real gain" keeps at least half of its bump. Its net exceeds the "give or take", plus an allowance
+  for what the shelf's products failed to sell for want of stock. That allowance is only tested.
+- A promotion on several products is never a real gain if, on its counted days, the shelf sold no more
+  than its lines add up to, however the figures round.
+- What would be a real gain is "Gain unconfirmed" exactly when either of these holds:
+  - A promoted product is counted on an offer day, but on fewer than half of the aftermath's days. Those
+    are the days asked for after the promotion's last offer day, even if the bracket is cut short. An
+    aftermath of 0 days passes.
+  - On one of the promotion's offer days, a neighbor is in its own offer or aftermath.
 
-**A gain that wasn't checked isn't called real.** It's proved that what would be a "Real gain" is
-"Gain unconfirmed" exactly when either of these holds, and that nothing else is:
-- A promoted product that has a counted offer day is counted on fewer than half of the aftermath's
-  days. Those are the days after the promotion's last offer day, as they were asked for, before the
-  next offer or the end of the records cuts them short. An aftermath of 0 days passes.
-- On any of the promotion's offer days, a neighbor is in its own offer or aftermath.
+A warning says which, and names the product.
 
-Its warnings say which, and name each such product. Those are only tested.
+**The rule fails where another product on the shelf has no record or no line on the offer days.** Its
+loss isn't counted, and with no line its shortage isn't allowed for. So shoppers who only switch brands
+can make a "Real gain", with just a warning of days not counted. That's likeliest on holidays, beside a
+product that was out of stock last year or wasn't yet sold. Where every product has records and a line,
+it's tested that switching is never a real gain.
 
 **Offers on one shelf with the same name, first day and last day are one offer,** whether they're
 pasted, typed or were saved earlier. It's proved that no paste or change leaves two such offers apart,
 and that joining them loses no product and no day of aftermath. It's only tested that capitals and
-extra spaces are ignored, that the first spelling is kept, that each product is listed once, and that
-an earlier save's offers are all read.
+extra spaces are ignored, that the first spelling is kept, and that each product is listed once.
 
 **Promotions that share a product, and overlap or touch, are reported together.** A promotion's dates
 run from its first offer day to its last, and two touch if one starts on the day after the other ends.
 It's proved that:
-- A shelf has all of its products and no others, and each of its offers is in exactly one bracket.
-- No two promotions that share a product overlap or touch, and no offers are together unless that
-  needs them to be. No product's day is in two brackets that promote it.
-- Each offer falls within exactly one row of the table that has all of its products.
-- No paste or change gives two products one name or two offers one id, or leaves an offer without a
-  product or with one from another shelf. Those proofs rely on that. The form's products are checked on
-  every save, and a saved study is checked as it's loaded. One that fails gives way to the sample, and
-  the page says so.
+- No two promotions that share a product overlap or touch, and offers are only put together when that
+  calls for it. No product's day is in two brackets that promote it.
+- Each offer is in exactly one bracket, and in exactly one row of the table, with all of its products.
+- A shelf has all of its products and no others.
+- No paste or change gives two products one name, or leaves an offer with no product or with one from
+  another shelf. The offer's form is checked for this on every save, and a saved study as it's loaded.
+  A study that fails gives way to the sample, and the page says so.
 
 **The result, the table and the download give a promotion the same figures, verdict and warnings.**
-That's only tested, as is that the page shows the chosen bracket. During a drag the result is a
-preview, and the table follows when it ends.
+That's only tested. During a drag the result is a preview, and the table follows when it ends.
 
-The proofs cover calls that return. Reading pastes, filling in zeros, saving, the gestures, the
-"give or take", the warnings, the download and all that's drawn are only tested. A slow model that
-shares no code with the page works out every line, bracket, total and row again, for random shops with
-three shelves and forty weeks or more, again after a stretch, and with a random season over as much as
-three years. It doesn't work out verdicts or warnings. One test plants known effects in the sample, and
-finds them again. Others draw shoppers who only switch brands during one offer, which must never be a
-real gain.
+Among the tests, a slow model that shares no code with the page works out every line, bracket, total
+and row again, though not the verdicts or warnings. It does so for random shops with three shelves and
+forty weeks or more, again after a stretch, and with a random season over as much as three years.
+Another test plants known effects in the sample, and finds them again.
 
 ## Where the brief was silent
 
@@ -133,7 +134,7 @@ real gain.
 - An aftermath is 14 days unless you say otherwise.
 - Offers with no name are all called "Offer", so those with the same shelf and dates are one. An offer
   that's typed or changed to match another takes that one's spelling.
-- A bracket runs on for as long as any of its products has records.
+- A bracket can run to the last date in the pasted sales, even if its own products' rows stop sooner.
 - A sweep that ends before a product's own first offer day starts a new offer, as in a neighbor's pane.
 - A gain on several products that rounding alone could explain is "Too close to call".
 - Promoted panes come first. A long shelf shows six until you ask for all, even if more are promoted.
