@@ -88,3 +88,82 @@ README.md names each of these. I tried them, and this is what they cost.
   a study too large to save over one that fits, and a phone's width with ten years.
 - 350 products, three years and 1,000 offers. On one shelf, loading or a key press takes about 3 s. On
   twenty shelves a key press takes 0.6 s, and the 383,600 rows take 15 s to paste and load.
+
+## 8 January 2027, a second review, at 501669d
+
+I ran the built page in Chromium, and looked where the review above didn't. The code hasn't changed
+since, so its four bugs stand, and these are numbered on from them. **March** is as above.
+
+### Bugs, worst first
+
+**5. On a long shelf, everyday ups and downs are a "Real gain" when the products share them.** They do
+in any shop that has busy and quiet days.
+- Input: March, with ten products on one shelf. Each sells 90 plus the last digit of the day of the
+  month, every day. So the offer does nothing.
+- Right: Too close to call. The page says that a real gain is larger than the give or take, its guide to
+  everyday ups and downs. One of these products alone is +15, give or take 27, Too close to call. Ten of
+  them have ten times the net and ten times the ups and downs, so about 270.
+- Got: **+3, +12, +135, +150, Real gain, give or take 84**, with no warning.
+- How often: I made 200 week-long offers that did nothing (aftermath 7), on products that sell 100 a day.
+  Each day was 10% busier or quieter at random for the whole shelf, and each product had 5% noise of its
+  own. **With 10 products on a shelf, 36 were a Real gain, and with 30 products, 50.** None had a
+  warning. With noise of the same size that wasn't shared, it was 5 and 4.
+
+**6. A subtotal becomes a neighbor, with no warning, if one of its products has no row on the first day.**
+That's so of a new product, or of a slow seller when the tills leave out zeros.
+- Input: March, as `date,product,units`. Each day has rows for Beans, Pods, Decaf, `Coffee total` and
+  Assam, in that order, and the total is the sum of the three above it. Beans sells 100 on Mondays, rising
+  by one a day to 106 on Sundays, and 60 more on offer days. Pods sells 50, or 10 on offer days. Decaf
+  sells 20 and Assam 60. Decaf has no row on 5 January.
+- Right: +420, 0, −280, +140, Mostly taken, and a warning that names `Coffee total`. README.md says that in
+  either layout, a total is known by being on every day the exact sum of the products beside it. The page
+  gives just that answer if the missing row is on 6 January instead.
+- Got: **+420, 0, −140, +280, Real gain**, and "Loaded 5 products".
+- It's the same with the box for zeros ticked, or with all five on a shelf called Hot drinks. It's right
+  if the coffees and their total have a shelf to themselves. Unlike bug 3, this total has several parts.
+
+**7. Searching the table for three of its verdicts finds nothing.**
+- Input: March, with Beans at 100 and then 160, and no rows for it on 23–29 March. Its row says Gain
+  unconfirmed. Type `Gain unconfirmed` in the table's search.
+- Right: that row, as `Real gain`, `Net loss`, `No bump` and `Mostly borrowed` each find theirs. The search
+  is the only way to pick rows by verdict, so she'd conclude that no gain is unconfirmed.
+- Got: **no rows**. It's the same for `Too close to call` and `Can't be measured`, in a table that has
+  them. `unconfirmed`, `too close` and `measured` do find them.
+
+### Gaps that could hurt, for the owner to decide
+
+Each of these follows a rule in README.md, except for the limit on undoing, which it doesn't mention.
+
+- **An offer that sells out can be a "Net loss".** March, with Beans at 100, then 250 on offer days and 60
+  in the aftermath, is +770, Real gain. Keep those sales, but mark Beans out of stock on 17–22 March, as a
+  closing stock of 0 would. One day's bump is then set against the whole dip: +150, −280, 0, −130, Net
+  loss, give or take 0. It does warn of six days not counted. There's no "unconfirmed" for a loss.
+- **Rising sales make the latest offer a "Real gain", with no warning.** March, with Beans alone, selling
+  100 on 5 January and one more each day, and an offer that does nothing, is No bump. If the records end
+  on 29 March, so that the line has only earlier days, it's +122, +171, 0, +293, Real gain, give or take 43.
+- **A second offer can hide a dip that was never counted.** March, with Double on Beans and Pods. Beans
+  sells 100, or 110 on 16–29 March. Pods sells 50, then 100 on offer days, and has no rows on 23–29 March.
+  That's +490, Gain unconfirmed. Add Coupon on Beans, 23–29 March, and it's +490, Real gain, with a warning
+  of days not counted. If Pods sold nothing that week, the true answer is +140, Mostly borrowed.
+- **A neighbor's good week can be nearly all of a "Real gain".** March, with Beans at 100 and then 101, and
+  Pods at 50 and then 100, is +7, 0, +350, +357, Real gain, with no warning.
+- **A subtotal that isn't next to its products is a neighbor, with no warning.** Bug 6's sales, as the
+  columns `date,Beans,Pods,Assam,Coffee total` with no Decaf, are +280, Real gain, in place of +140.
+- **Undo keeps 30 steps, and each press of an arrow key on the handle is one.** Paste over a study, and
+  press the right arrow 31 times, as holding it down would. Neither the old study nor the aftermath that
+  she started from can then be got back by undoing.
+
+### What I tried and found sound
+
+- Dates in the result, the table and the download, in time zones on both sides of UTC and a German locale.
+- Typing dates and picking products with the keys. A half-typed date, and the paste form sent twice.
+- Escape during a sweep, and letting go outside the chart. Scrolling, dragging and sweeping by touch.
+- A change in one tab while another was frozen, or away on another page and then brought back.
+- Opening files: bare CR line ends are read, and UTF-16 and Windows-1252 are refused with advice. A row
+  of totals at the foot is refused, and a stray row ten years on changes no figure.
+- The table's shelf filter and the download under it, with commas, bars and Arabic in shelves' names. The
+  filter outlasts a paste, which can leave the table empty, but it says so.
+- 350 products over three years on one shelf. With 37 offers on all of them, pasted as 12,950 rows, it
+  loads in 7 s. With 146, the study is too large to save, and the page says so. With 4,550 separate
+  offers, it loads in 13 s and a key press takes 8 s. 2,000 products over 20 weeks load in 5 s, or in 28 s
+  with 200 subtotals, whose warning then runs off the screen. I saw no panic.
