@@ -1,0 +1,104 @@
+// Draws a shelf's sales many times, and holds the "give or take" to how much the net really varies.
+import random
+import ./fixtures { offer_on }
+import ./impact { Impact }
+import ./products { Product, Reading }
+import ./shelves { Shelf }
+
+const draws = 200
+
+// Its products sell 100 a day for twenty weeks. The ups and downs are standard deviations of a day.
+data Habits {
+  products: Int,
+  // The whole shelf is this much busier or quieter.
+  shared: F64 = 0.0,
+  own: F64 = 0.0,
+  // This many shoppers go from one product of each pair to the other.
+  swapped: F64 = 0.0,
+  // The chance that a day outside the bracket has no record.
+  gaps: F64 = 0.0,
+  // Every other product has no record in the aftermath.
+  is_half_counted: Bool = false,
+  promoted: Int = 1,
+  // The offer multiplies the promoted products' sales by `lift`, and then adds `added`.
+  lift: F64 = 1.0,
+  added: F64 = 0.0,
+}
+
+fn Habits.draw(self, edit rng: random.Rng) -> List<Product> {
+  var products = List.filled_by(@products, i => Product {
+    name: "P{i}",
+    shelf: "Coffee",
+    first: 0,
+    readings: [],
+  })
+
+  for day in 0..140 {
+    (shared, swapped) = (@shared * rng.normal(), @swapped * rng.normal())
+    for i in 0..@products {
+      var units = 100.0 + shared + @own * rng.normal() + if i % 2 == 0 { swapped } else { -swapped }
+      if i < @promoted and 70 <= day <= 76 { units = units * @lift + @added }
+      is_missing = if 70 <= day <= 83 {
+        @is_half_counted and i % 2 == 1 and day >= 77
+      } else {
+        rng.chance(@gaps)
+      }
+
+      sold = Reading.sold(units.round().to_int_clamped(0, 1_000_000))
+      products[i].readings.push(if is_missing { :missing } else { sold })
+    }
+  }
+
+  products
+}
+
+// The offer is in week ten, on the first few products.
+fn measure(products: [Product], promoted: Int = 1) -> Impact {
+  names = products[..promoted].map(it => it.name).join(", ")
+  shelf = Shelf("Coffee", products, [offer_on(names, 70, 76)], none)
+  shelf.measure(shelf.brackets[0])
+}
+
+fn Habits.impacts(self) -> List<Impact> {
+  var rng = random.new(1)
+  List.filled_by(draws, _ => measure(@draw(edit rng), @promoted))
+}
+
+fn real_gains(impacts: [Impact]) -> Int { impacts.count(it => it.verdict() == :real_gain) }
+
+// The usual "give or take", in standard deviations of the net.
+fn deviations(impacts: [Impact]) -> F64 {
+  mean = F64(impacts.sum(it => it.net)) / F64(impacts.size)
+  squares = impacts.sum(it => (F64(it.net) - mean) * (F64(it.net) - mean))
+  (F64(impacts.sum(it => (it.noise else panic("there are days enough")).pow(2))) / squares).sqrt()
+}
+
+test "an idle offer is seldom a real gain, and its give or take is two standard deviations" {
+  set_time_limit(120s)
+  impacts = each(
+    Habits { products: 1, own: 10.0 },
+    Habits { products: 10, own: 10.0 },
+    Habits { products: 2, shared: 10.0, own: 5.0 },
+    Habits { products: 10, shared: 10.0, own: 5.0 },
+    Habits { products: 30, shared: 10.0, own: 5.0 },
+    Habits { products: 30, shared: 2.0, own: 10.0 },
+    Habits { products: 10, shared: 10.0, own: 5.0, promoted: 10 },
+    Habits { products: 10, shared: 10.0, own: 5.0, gaps: 0.3 },
+    Habits { products: 10, shared: 10.0, own: 5.0, is_half_counted: true },
+    Habits { products: 2, swapped: 10.0, own: 3.0 },
+    Habits { products: 2, swapped: 10.0, own: 3.0, is_half_counted: true },
+  ).impacts()
+  expect real_gains(impacts) <= 15
+  expect 1.6 <= deviations(impacts) <= 2.4
+}
+
+test "the give or take keeps up with an offer that multiplies the ups and downs" {
+  set_time_limit(120s)
+  (products, promoted) = each((1, 1), (10, 1), (10, 10))
+  habits = Habits { products, shared: 10.0, own: 5.0, promoted, lift: 2.5 }
+  expect 1.6 <= deviations(habits.impacts()) <= 2.4
+}
+
+test "an offer that adds 100 a day is nearly always a real gain among ten products" {
+  expect real_gains(Habits { products: 10, own: 10.0, added: 100.0 }.impacts()) >= 180
+}
