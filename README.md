@@ -83,6 +83,12 @@ was before there were seasons.
 - A stretch sets the aftermath of each of that promotion's offers, and changes no other offer, no
   date and no sales. That the bracket then ends where you dragged it is only tested.
 
+**The "give or take" is about two standard deviations of the net.** It's judged by how much sales
+change between ordinary days that are a week apart, and by how far the counted products change
+together. So it's wider where they share busy and quiet days, and narrower where one's good day is
+another's bad one. That's only tested, on drawn shelves of 1 to 30 products, where an offer that does
+nothing has to be a "Real gain" at most 15 times in 200.
+
 **A gain that wasn't checked isn't called real.** Only part of this rule is proved:
 - A "Real gain" keeps at least half of its bump. Its net exceeds the "give or take", plus an allowance
   for what the shelf's products failed to sell for want of stock. That allowance is only tested.
@@ -190,7 +196,7 @@ Another test plants known effects in the sample, and finds them again.
 ## The code
 
 It's in site/src. The rules are in `seasons`, `baseline`, `offers`, `promotions`, `schedules`,
-`tracks`, `shares`, `impact`, `shelves`, `study` and `findings`, the state is in `workspace` and
+`tracks`, `shares`, `noise`, `impact`, `shelves`, `study` and `findings`, the state is in `workspace` and
 `viewing`, and the views start at `app`. The slow model is slow_model.tests, and proofs/found has the
 proofs that took a long search.
 

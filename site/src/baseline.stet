@@ -197,17 +197,27 @@ fn average_of(sales: [Units]) -> Hundredths? {
   (sales.sum(units => Int(units)) * 100 + sales.size / 2) / sales.size
 }
 
-// How much an ordinary day's sales vary, judged by ordinary days that are a week apart, if any are.
-pub fn Baseline.daily_variance(self) -> F64? {
-  var squares = 0.0, pairs = 0
+// A product's everyday ups and downs, judged by ordinary days that are a week apart.
+pub data Swings {
+  // The later day of each such pair, and how much more was sold on it.
+  changes: List<(Int, F64)>,
+  // How much one day's sales vary.
+  variance: F64,
+}
+
+// It's none if no two ordinary days are a week apart.
+pub fn Baseline.swings(self) -> Swings? {
+  var changes = List<(Int, F64)>(), squares = 0.0
   for i in 7..@ordinary.size {
     (some(earlier), some(later)) = (@ordinary[i - 7], @ordinary[i]) else continue
     change = F64(later) - F64(earlier)
+    changes.push((@first + i, change))
     squares += change * change
-    pairs += 1
   }
 
-  if pairs == 0 { none } else { squares / F64(2 * pairs) }
+  if changes.is_empty() { return none }
+  pairs = changes.size
+  Swings { changes, variance: squares / F64(2 * pairs) }
 }
 
 // Rewrite the sales of every offer day, aftermath day and day out of stock however you like, and
@@ -253,7 +263,7 @@ pub proof fn holidays_move_no_other_day(
 
   claim if Baseline(real, offers, season) returns one
       and Baseline(rewritten, offers, season) returns two {
-    identical(one.daily_variance(), two.daily_variance())
+    identical(one.swings(), two.swings())
   }
 
   if Baseline(real, offers, season) returns one

@@ -1,4 +1,5 @@
 // What a promotion did, in units.
+import ./noise { give_or_take }
 import ./promotions { Bracket }
 import ./shares { Share, promoted_days }
 import ./tracks { Track }
@@ -41,7 +42,7 @@ pub fn Impact.new(bracket: Bracket, shelf: [Track]) -> Impact {
 
   counted = promoted_days(bracket, shelf)
   shares = shelf.map(track => Share(bracket, track, counted))
-  noise = noise_of(shares, shelf)
+  noise = give_or_take(shares, shelf, counted.size)
   add_up(shares, noise, bracket.promotion.wanted_aftermath())
 }
 
@@ -55,13 +56,6 @@ fn add_up(take shares: List<Share>, noise: Int?, wanted_aftermath: Int) -> Impac
   net = bump - dip - neighbor_loss
   displaced = shares.sum(it => it.unmet).ceil_div(100)
   Impact { shares, bump, dip, neighbor_loss, net, noise, displaced, wanted_aftermath }
-}
-
-// Two standard deviations of the net gain.
-fn noise_of(shares: [Share], shelf: [Track]) -> Int? {
-  var variance = 0.0
-  for i, share in shares { variance += try share.variance(shelf[i].daily_variance) }
-  (2.0 * variance.sqrt()).round().to_int()
 }
 
 pub table Verdict | label: Str          | tone: Literal {

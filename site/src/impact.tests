@@ -170,8 +170,8 @@ test "the give or take covers every product" {
     set_sales(edit product, 70, 83, 100)
   }
 
-  // That's 2 × √(3 × 800 × 14 × 1.25).
-  expect measure(products, [on_both]).noise == 410
+  // They rise and fall as one, so that's 2 × 3 × √(800 × 14 × 1.25).
+  expect measure(products, [on_both]).noise == 710
 }
 
 test "a promoted product that's never counted doesn't keep the others from a verdict" {

@@ -27,10 +27,18 @@ pub view Method() {
       </p>
     </div>
     <div>
+      <h3>"The give or take"</h3>
+      <p>
+        "It's about two standard deviations of the net, judged by ordinary days a week apart. It "
+        "allows for busy and quiet days that the shelf's products share. It's too small on "
+        "holidays, and where busy spells last for days on end."
+      </p>
+    </div>
+    <div>
       <h3>"How far to trust it"</h3>
       <p>
-        "A real gain keeps at least half of its bump, and is larger than the “give or take”, a "
-        "rough guide to everyday ups and downs. It's unconfirmed if most of its aftermath wasn't "
+        "A real gain keeps at least half of its bump, and is larger than the “give or take”. "
+        "It's unconfirmed if most of its aftermath wasn't "
         "counted, or it ran during a neighbor's offer or aftermath. The page knows nothing of "
         "other holidays, weather or prices, and it counts units, not profit."
       </p>

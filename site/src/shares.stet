@@ -106,19 +106,3 @@ pub fn Share.is_promoted(self) -> Bool {
 pub fn Share.omissions(self) -> List<Omission> {
   @beside.omissions + @during.omissions + @after.omissions
 }
-
-// What the product's everyday ups and downs add to the variance of the net gain. That can't be told
-// if it's counted as a promoted product, and has no `daily_variance`.
-pub fn Share.variance(self, daily_variance: F64?) -> F64? {
-  own_days = @during.days + @after.days
-  if own_days == 0 { return (daily_variance else 0.0) * noisy_days(@beside.days) }
-
-  // The ups and downs grow along with the sales, so an offer's busy days add more than their share.
-  growth = max(F64(@during.sold) / F64(max(@during.expected, 1)), 1.0)
-  days = noisy_days(@beside.days + own_days) + F64(@during.days) * (growth * growth - 1.0)
-  (try daily_variance) * days
-}
-
-// How many days' worth of variance a total has. The line adds some that doesn't cancel from week to
-// week, since each of the seven weekdays keeps being compared with the same eight days.
-fn noisy_days(days: Int) -> F64 { F64(days) * (1.0 + F64(days) / (7.0 * 8.0)) }

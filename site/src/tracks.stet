@@ -1,5 +1,5 @@
 // A track is one product's sales, set against its expected line.
-import ./baseline { Baseline, Hundredths, is_quiet }
+import ./baseline { Baseline, Hundredths, Swings, is_quiet }
 import ./offers { Offer }
 import ./products { Product, Units }
 import ./schedules { Role }
@@ -9,7 +9,7 @@ pub type Track {
   pub readonly product: Product,
   pub readonly offers: List<Offer>,
   pub readonly baseline: Baseline,
-  pub readonly daily_variance: F64?,
+  pub readonly swings: Swings?,
 }
   claim every offer in @offers { offer.products.has(@product.name) }
 
@@ -18,9 +18,9 @@ pub fn Track.new(product: Product, shelf_offers: [Offer], season: Season?) -> Tr
   claim result.offers == shelf_offers.filter(offer => offer.products.has(product.name))
 
   baseline = Baseline(product, shelf_offers, season)
-  daily_variance = baseline.daily_variance()
+  swings = baseline.swings()
   offers = shelf_offers.filter(offer => offer.products.has(product.name))
-  Track { product, offers, baseline, daily_variance }
+  Track { product, offers, baseline, swings }
 }
 
 // Whether it's in its own offer or aftermath.
