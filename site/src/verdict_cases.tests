@@ -35,3 +35,15 @@ test "busy and quiet days that ten products share aren't a gain" {
   expect rows(tab) == ["A: +3 +12 +135 +150 Too close to call"]
   expect 240 <= give_or_take(tab) <= 300
 }
+
+fn is_offer_day(day: Int) -> Bool { day_of("2026-03-16") <= day <= day_of("2026-03-22") }
+
+test "a slow seller's offer is a real gain when it sells" {
+  (on_offer, row) = each((100, "A: +698 −1 0 +697 Real gain"), (10, "A: +68 −1 0 +67 Real gain"))
+  sales = march(["Beans"], (_, day) => {
+    if is_offer_day(day) { return on_offer }
+    if (day - day_of("2026-01-05")) % 4 == 0 { 1 } else { 0 }
+  })
+
+  expect rows(open_with(sales, offer_in_march("Beans"))) == [row]
+}
