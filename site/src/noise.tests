@@ -102,3 +102,40 @@ test "the give or take keeps up with an offer that multiplies the ups and downs"
 test "an offer that adds 100 a day is nearly always a real gain among ten products" {
   expect real_gains(Habits { products: 10, own: 10.0, added: 100.0 }.impacts()) >= 180
 }
+
+// Shoppers come at random, `rate` a day on average, or `on_offer` in week ten. Each buys `basket`.
+fn slow_seller(rate: F64, on_offer: F64, basket: Int = 1, days: Size = 140) -> List<Impact> {
+  var rng = random.new(1)
+  List.filled_by(draws, _ => {
+    readings = List.filled_by(days, day => {
+      Reading.sold(basket * shoppers(if 70 <= day <= 76 { on_offer } else { rate }, edit rng))
+    })
+
+    measure([Product { name: "Beans", shelf: "Coffee", first: 0, readings }])
+  })
+}
+
+fn shoppers(rate: F64, edit rng: random.Rng) -> Int {
+  var count = 0, time = 0.0
+  loop {
+    time -= (1.0 - rng.float()).ln()
+    if time >= rate { return count }
+    count += 1
+  }
+}
+
+test "an idle offer is seldom a real gain, however slow its product" {
+  rate = each(0.005, 0.01, 0.03, 0.1, 0.25, 1.0, 5.0)
+  expect real_gains(slow_seller(rate, rate, basket: each(1, 3), days: each(105, 140))) <= 15
+}
+
+test "an offer that sells far more than a slow product ever does is a real gain" {
+  set_time_limit(120s)
+  impacts = slow_seller(each(0.0, 0.02, 0.25, 1.0), each(10.0, 100.0, 1000.0), basket: each(1, 6))
+  expect real_gains(impacts) >= 195
+}
+
+test "a slow seller's give or take is two standard deviations too" {
+  rate = each(0.0, 0.1, 0.25, 2.0)
+  expect 1.6 <= deviations(slow_seller(rate, each(3.0, 10.0, 20.0))) <= 2.4
+}
