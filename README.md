@@ -86,8 +86,10 @@ was before there were seasons.
 **The "give or take" is about two standard deviations of the net.** It's judged by how much sales
 change between ordinary days that are a week apart, and by how far the counted products change
 together. So it's wider where they share busy and quiet days, and narrower where one's good day is
-another's bad one. That's only tested, on drawn shelves of 1 to 30 products, where an offer that does
-nothing has to be a "Real gain" at most 15 times in 200.
+another's bad one. It grows with what an offer sells: in proportion for ups and downs of up to a tenth
+of the usual sales, and with the square root for the rest, as it would if shoppers came at random.
+That's only tested, on drawn shelves of 1 to 30 products and on sellers as slow as one in 200 days.
+On each, an offer that does nothing has to be a "Real gain" at most 15 times in 200.
 
 **A gain that wasn't checked isn't called real.** Only part of this rule is proved:
 - A "Real gain" keeps at least half of its bump. Its net exceeds the "give or take", plus an allowance

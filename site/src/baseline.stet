@@ -201,23 +201,25 @@ fn average_of(sales: [Units]) -> Hundredths? {
 pub data Swings {
   // The later day of each such pair, and how much more was sold on it.
   changes: List<(Int, F64)>,
-  // How much one day's sales vary.
+  // What's sold on one of those days, and how much that varies.
+  average: F64,
   variance: F64,
 }
 
 // It's none if no two ordinary days are a week apart.
 pub fn Baseline.swings(self) -> Swings? {
-  var changes = List<(Int, F64)>(), squares = 0.0
+  var changes = List<(Int, F64)>(), sold = 0.0, squares = 0.0
   for i in 7..@ordinary.size {
     (some(earlier), some(later)) = (@ordinary[i - 7], @ordinary[i]) else continue
     change = F64(later) - F64(earlier)
     changes.push((@first + i, change))
+    sold += F64(earlier) + F64(later)
     squares += change * change
   }
 
   if changes.is_empty() { return none }
-  pairs = changes.size
-  Swings { changes, variance: squares / F64(2 * pairs) }
+  count = F64(2 * changes.size)
+  Swings { changes, average: sold / count, variance: squares / count }
 }
 
 // Rewrite the sales of every offer day, aftermath day and day out of stock however you like, and

@@ -100,8 +100,9 @@ test "a small gain among jumpy sales is too close to call" {
   set_sales(edit beans, 77, 83, 100)
   impact = measure([beans], [week_ten])
 
-  // A day's variance is 40² / 2, so the noise is 2 × √(800 × (14 × 1.25 + 7 × (1.05² − 1))).
-  expect impact.net == 35 and impact.noise == 241 and impact.verdict() == :too_close
+  // A day's variance is 40² / 2, and an offer day's is 100 × 1.05² + 700 × 1.05, or 45.25 more. So
+  // the noise is 2 × √(800 × 14 × 1.25 + 7 × 45.25).
+  expect impact.net == 35 and impact.noise == 239 and impact.verdict() == :too_close
 
   // Nor is so small a bump called borrowed, when a dip takes most of it.
   set_sales(edit beans, 77, 83, 96)

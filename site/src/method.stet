@@ -30,8 +30,8 @@ pub view Method() {
       <h3>"The give or take"</h3>
       <p>
         "It's about two standard deviations of the net, judged by ordinary days a week apart. It "
-        "allows for busy and quiet days that the shelf's products share. It's too small on "
-        "holidays, and where busy spells last for days on end."
+        "allows for busy and quiet days that the shelf's products share, and for a slow seller's "
+        "chance sales. It can be too small on holidays, and where busy spells last for days on end."
       </p>
     </div>
     <div>

@@ -4,6 +4,9 @@ import ./days { Span }
 import ./shares { Share }
 import ./tracks { Track }
 
+// Ups and downs are put down to busy and quiet days as far as this share of the usual sales.
+const busy_day_share = 0.1
+
 // Two standard deviations of the net gain, over `days` counted days. That can't be told if a
 // product is counted as a promoted one, and has no swings to go by.
 pub fn give_or_take(shares: [Share], shelf: [Track], days: Int) -> Int? {
@@ -35,10 +38,26 @@ pub fn give_or_take(shares: [Share], shelf: [Track], days: Int) -> Int? {
 
 // The variance of one product's part in the net gain.
 fn variance_of(share: Share, swings: Swings) -> F64 {
-  // The ups and downs grow along with the sales, so an offer's busy days add more than their share.
-  growth = max(F64(share.during.sold) / F64(max(share.during.expected, 1)), 1.0)
   days = share.during.days + share.after.days + share.beside.days
-  swings.variance * (noisy_days(days) + F64(share.during.days) * (growth * growth - 1.0))
+  everyday = swings.variance * noisy_days(days)
+  if share.during.days == 0 { return everyday }
+
+  // The ups and downs grow along with the sales, so an offer's busy days add more than their share.
+  offer_days = F64(share.during.days)
+  on_offer = variance_at(F64(share.during.sold) / offer_days, swings)
+  everyday + offer_days * max(on_offer - swings.variance, 0.0)
+}
+
+// How much a day's sales would vary if they averaged `sold`. Busy and quiet days move sales in
+// proportion, so their variance grows with the square. The rest is put down to shoppers who come at
+// random, whose variance only grows as the sales do. That's nearly all of a slow seller's.
+fn variance_at(sold: F64, swings: Swings) -> F64 {
+  // With no sales to go by, each shopper is taken to buy one.
+  if swings.average == 0.0 { return sold }
+  growth = sold / swings.average
+  busy_day = busy_day_share * swings.average
+  proportional = min(swings.variance, busy_day * busy_day)
+  proportional * growth * growth + (swings.variance - proportional) * growth
 }
 
 // How many days' worth of variance a total has. The line adds some that doesn't cancel from week to

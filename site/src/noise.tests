@@ -139,3 +139,21 @@ test "a slow seller's give or take is two standard deviations too" {
   rate = each(0.0, 0.1, 0.25, 2.0)
   expect 1.6 <= deviations(slow_seller(rate, each(3.0, 10.0, 20.0))) <= 2.4
 }
+
+test "an idle offer on a slow product is seldom a real gain on a long shelf either" {
+  set_time_limit(120s)
+  (rate, neighbors_rate) = each((0.02, 0.02), (0.25, 0.25), (0.25, 5.0))
+  var rng = random.new(1)
+  impacts = List.filled_by(draws, _ => {
+    busyness = List.filled_by(140, _ => 0.5 + rng.float())
+    products = List.filled_by(30, i => {
+      usual = if i == 0 { rate } else { neighbors_rate }
+      readings = busyness.map(it => Reading.sold(shoppers(usual * it, edit rng)))
+      Product { name: "P{i}", shelf: "Coffee", first: 0, readings }
+    })
+
+    measure(products)
+  })
+
+  expect real_gains(impacts) <= 15 and 1.6 <= deviations(impacts) <= 2.4
+}
