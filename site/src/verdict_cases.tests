@@ -1,9 +1,10 @@
 // The owner's worked cases of verdicts that could mislead, read back from the page.
 import csv
-import test_tabs { BrowserTab }
+import test_tabs { BrowserTab, css }
 import ./days
 import ./fixtures { day_of }
-import ./worked_shop { open_with, rows }
+import ./holiday_shop { open_with_season, sales_but, usual_sales_but }
+import ./worked_shop { beans, open_with, pods, rows }
 
 with test_tabs
 
@@ -46,4 +47,59 @@ test "a slow seller's offer is a real gain when it sells" {
   })
 
   expect rows(open_with(sales, offer_in_march("Beans"))) == [row]
+}
+
+fn warnings(tab: BrowserTab) -> List<Text> { tab.texts(css(".result .caveats li")) }
+
+fn warns_of_one_side(tab: BrowserTab) -> Bool { warnings(tab).any(it => it.contains("one-sided")) }
+
+test "rising sales don't make the latest offer a real gain" {
+  sales = march(["Beans"], (_, day) => 100 + day - day_of("2026-01-05"), until: "2026-03-29")
+  tab = open_with(sales, offer_in_march("Beans"))
+  expect rows(tab) == ["A: +122 +171 0 +293 Gain unconfirmed"]
+  expect warnings(tab) == [
+    "The expected line is one-sided on most of the offer days counted for Beans. It has only earlier "
+      + "days to go by, or only later ones, so rising or falling sales could pass for a gain or a loss.",
+  ]
+  expect tab.texts(css(".summary"))
+    == ["So far, all of the bump is left, but sales may have been rising or falling anyway."]
+}
+
+test "a loss is unconfirmed while most of its offer days have a one-sided line" {
+  (until, verdict) = each(
+    ("2026-03-29", "Loss unconfirmed"),
+    ("2026-04-01", "Loss unconfirmed"),
+    ("2026-04-02", "Net loss"),
+  )
+  sales = march(["Beans"], (_, day) => {
+    if is_offer_day(day) { 160 } else if is_offer_day(day - 7) { 20 } else { 100 }
+  }, until)
+
+  tab = open_with(sales, offer_in_march("Beans"))
+  expect rows(tab) == ["A: +420 −560 0 −140 {verdict}"]
+  expect tab.texts(css(".result .verdict")) == [verdict]
+  expect warns_of_one_side(tab) == (verdict != "Net loss")
+  expect tab.has_text(css(".summary"), "rising or falling") == (verdict != "Net loss")
+}
+
+test "a one-sided line is warned of whatever the verdict" {
+  tab = open_with(march(["Beans"], (_, _) => 100, until: "2026-03-29"), offer_in_march("Beans"))
+  expect rows(tab) == ["A: 0 0 0 0 No bump"] and warns_of_one_side(tab)
+}
+
+test "a year's growth doesn't make last Christmas a real gain" {
+  grown = usual_sales_but([
+    beans("2025-12-22", "2025-12-28", 198),
+    pods("2025-12-22", "2025-12-28", 99),
+    beans("2025-06-01", "2026-03-29", 110),
+    pods("2025-06-01", "2026-03-29", 55),
+  ])
+  expect rows(open_with_season(grown)) == ["Double: +126 0 +63 +189 Gain unconfirmed"]
+}
+
+test "the latest Christmas is unconfirmed until the next" {
+  (until, verdict) = each(("2026-03-29", "Gain unconfirmed"), ("2027-03-28", "Real gain"))
+  tab = open_with_season(sales_but([], until: until))
+  expect rows(tab) == ["Double: +420 −70 −70 +280 {verdict}"]
+  expect warns_of_one_side(tab) == (verdict != "Real gain")
 }
