@@ -234,3 +234,20 @@ pub proof fn a_real_gain_was_checked(
     }
   }
 }
+
+// Sales that were rising or falling anyway can put a line from one side out by any amount. So an
+// offer isn't repeated or dropped on such lines alone.
+pub proof fn a_firm_verdict_looks_both_ways(shelf: Shelf, bracket: Bracket) {
+  claim if shelf.measure(bracket) returns impact
+      and impact.verdict() returns verdict
+      and verdict is :real_gain | :net_loss {
+    any track in shelf.tracks {
+      any offer in bracket.promotion.offers {
+        offer.products.has(track.product.name) and any day in offer.first..=offer.last {
+          (any other in track.baseline.comparable_days(day) { other < day })
+            and any other in track.baseline.comparable_days(day) { other > day }
+        }
+      }
+    }
+  }
+}
