@@ -96,11 +96,12 @@ On each, an offer that does nothing has to be a "Real gain" at most 15 times in 
   for what the shelf's products failed to sell for want of stock. That allowance is only tested.
 - A promotion on several products is never a real gain if, on its counted days, the shelf sold no more
   than its lines add up to, however the figures round.
-- What would be a real gain is "Gain unconfirmed" exactly when either of these holds:
+- What would be a real gain is "Gain unconfirmed" exactly when one of these holds:
   - A promoted product is counted on an offer day, but on fewer than half of the aftermath's days. Those
     are the days asked for after the promotion's last offer day, even if the bracket is cut short. An
     aftermath of 0 days passes.
   - On one of the promotion's offer days, a neighbor is in its own offer or aftermath.
+  - A promoted product's line is mostly one-sided, as below.
 
 A warning says which, and names the product.
 
@@ -109,6 +110,15 @@ loss isn't counted, and with no line its shortage isn't allowed for. So shoppers
 can make a "Real gain", with just a warning of days not counted. That's likeliest on holidays, beside a
 product that was out of stock last year or wasn't yet sold. Where every product has records and a line,
 it's tested that switching is never a real gain.
+
+**Rising or falling sales don't get a firm verdict from one side.** A day's line is *one-sided* if the
+days that feed it are all earlier or all later, on holidays too. It's proved that:
+- If that's so on more than half of any promoted product's counted offer days, what would be a "Real
+  gain" is "Gain unconfirmed", and what would be a "Net loss" is "Loss unconfirmed". A loss is
+  unconfirmed for no other reason.
+- A promotion whose offer days have only one-sided lines is never a "Real gain" or a "Net loss".
+
+A warning says so and names the products, whatever the verdict.
 
 **Offers on one shelf with the same name, first day and last day are one offer,** whether they're
 pasted, typed or were saved earlier. It's proved that no paste or change leaves two such offers apart,

@@ -167,6 +167,16 @@ pub fn Baseline.is_thin(self, day: Int) -> Bool {
   count > 0 and not is_holiday(@season, day)
 }
 
+// Whether a day has a line, but only from earlier days or only from later ones.
+pub fn Baseline.is_one_sided(self, day: Int) -> Bool {
+  spec has_earlier = any other in @comparable_days(day) { other < day }
+  spec has_later = any other in @comparable_days(day) { other > day }
+  claim result == (has_earlier != has_later)
+
+  others = @comparable_days(day)
+  others.any(other => other < day) != others.any(other => other > day)
+}
+
 // The average of a day's comparable days, or none if it hasn't any.
 pub fn Baseline.expected(self, day: Int) -> Hundredths? {
   claim (result is none) == @comparable_days(day).is_empty()

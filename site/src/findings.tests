@@ -89,6 +89,7 @@ fn report_of(bracket: Bracket, impact: Impact) -> Report {
       after: it.after,
       beside: it.beside,
       aftermath_days: it.aftermath_days,
+      one_sided_days: it.one_sided_days,
       is_rival: it.is_rival,
     }),
     bump: impact.bump,
@@ -117,6 +118,8 @@ fn expect_same_reports(study: Study, shop: Shop) {
     expect row.product_names == report.products.join(", ") and report.offer_ids.has(row.id)
     expect (row.span().first, row.span().last, row.aftermath)
       == (report.first, report.last, report.aftermath)
+    is_one_sided = report.parts.any(it => 2 * it.one_sided_days > it.during.days)
+    expect row.warnings.any(it => it.contains("one-sided")) == is_one_sided
     expect row.figures.map(it => (it.bump, -it.later, -it.neighbors, it.net))
       == if report.parts.all(it => it.during.days == 0) {
         none

@@ -5,11 +5,12 @@ import ./corner_shop { figures, paste, point_at_day }
 import ./holiday_shop {
   clear_season, double, open_with_season, sales_but, season_button, set_season, usual_sales_but,
 }
-import ./worked_shop { beans, open_with, pods, rows }
+import ./worked_shop { beans, one_sided_warning, open_with, pods, rows }
 
 with test_tabs
 
-const double_row = "Double: +420 −70 −70 +280 Real gain"
+// No later Christmas is on record.
+const double_row = "Double: +420 −70 −70 +280 Gain unconfirmed"
 
 fn warnings(tab: BrowserTab) -> List<Text> { tab.texts(css(".result .caveats li")) }
 
@@ -26,7 +27,7 @@ fn expect_case_one(tab: BrowserTab) {
   expect rows(tab) == [double_row] and figures(tab) == "+420 −70 −70 +280"
   expect tab.is_visible("units net, give or take about 0")
   expect tab.texts(season_button) == ["Holidays: 22 Dec – 28 Dec"]
-  expect warnings(tab) == ["7 days are holidays, compared with other years."]
+  expect warnings(tab) == [one_sided_warning(), "7 days are holidays, compared with other years."]
   expect readouts(tab, 2)
     == ["240 sold · 180.0 expected from 2024", "80 sold · 90.0 expected from 2024"]
 }
@@ -64,8 +65,8 @@ test "the rush doesn't lift January's line" {
 
 test "the other years are averaged, apart from one that has no rows" {
   (last_year, row, line) = each(
-    (some(180), "Double: +490 −70 −70 +350 Real gain", "170.0 expected from 2023 and 2024"),
-    (none, "Double: +560 −70 −70 +420 Real gain", "160.0 expected from 2023"),
+    (some(180), "Double: +490 −70 −70 +350 Gain unconfirmed", "170.0 expected from 2023 and 2024"),
+    (none, "Double: +560 −70 −70 +420 Gain unconfirmed", "160.0 expected from 2023"),
   )
   runs = [beans("2023-12-22", "2023-12-28", 160), beans("2024-12-22", "2024-12-28", last_year)]
   tab = open_with_season(sales_but(runs, from: "2023-09-04"))
@@ -90,7 +91,7 @@ test "an offer whose holidays have no other year can't be measured" {
 test "a day when the shop is shut every year is no loss" {
   shut =
     ["2024-12-25", "2025-12-25"].flat_map(day => [beans(day, day, 0), pods(day, day, 0)].list())
-  expect rows(open_with_season(sales_but(shut))) == ["Double: +360 −70 −60 +230 Real gain"]
+  expect rows(open_with_season(sales_but(shut))) == ["Double: +360 −70 −60 +230 Gain unconfirmed"]
 }
 
 test "a season may cross New Year" {
@@ -98,20 +99,23 @@ test "a season may cross New Year" {
   tab = open_with(sales_but(runs), double)
   set_season(tab, last: "1 January")
   expect rows(tab) == [double_row] and tab.is_visible("units net, give or take about 0")
-  expect warnings(tab) == ["11 days are holidays, compared with other years."]
+  expect warnings(tab) == [one_sided_warning(), "11 days are holidays, compared with other years."]
 }
 
 test "last year's offer is never the line for this year's" {
   tab = open_with_season(sales_but([]), "{double}\nCoupon,Pods,2024-12-22,2024-12-24,2")
   expect rows(tab)[0] == "Double: +120 −70 −20 +30 Mostly borrowed"
-  expect warnings(tab)[0] == "Not counted: 5 days when Beans has no other year to be compared with."
+  expect warnings(tab)[..2] == [
+    one_sided_warning(),
+    "Not counted: 5 days when Beans has no other year to be compared with.",
+  ]
 }
 
 test "the download has the same figures and warning" {
   tab = open_with_season(sales_but([]))
   tab.click("Download CSV")
   expect csv.rows(tab.downloads()[0].text(), ',')[1][6..].join("|")
-    == "420|-70|-70|280|Real gain|0|7 days are holidays, compared with other years."
+    == "420|-70|-70|280|Gain unconfirmed|0|{one_sided_warning()} 7 days are holidays, compared with other years."
 }
 
 test "every pane marks the holidays, and a phone shows their years too" {

@@ -58,21 +58,29 @@ fn add_up(take shares: List<Share>, noise: Int?, wanted_aftermath: Int) -> Impac
   Impact { shares, bump, dip, neighbor_loss, net, noise, displaced, wanted_aftermath }
 }
 
-pub table Verdict | label: Str          | tone: Literal {
-  real_gain       | "Real gain"         | "gain"
-  unconfirmed     | "Gain unconfirmed"  | "quiet"
-  mostly_shifted  | "Mostly shifted"    | "offset"
-  mostly_borrowed | "Mostly borrowed"   | "dip"
-  mostly_taken    | "Mostly taken"      | "loss"
-  net_loss        | "Net loss"          | "bad"
-  too_close       | "Too close to call" | "quiet"
-  no_bump         | "No bump"           | "quiet"
-  unmeasured      | "Can't be measured" | "quiet"
+pub table Verdict  | label: Str          | tone: Literal {
+  real_gain        | "Real gain"         | "gain"
+  unconfirmed      | "Gain unconfirmed"  | "quiet"
+  mostly_shifted   | "Mostly shifted"    | "offset"
+  mostly_borrowed  | "Mostly borrowed"   | "dip"
+  mostly_taken     | "Mostly taken"      | "loss"
+  net_loss         | "Net loss"          | "bad"
+  loss_unconfirmed | "Loss unconfirmed"  | "quiet"
+  too_close        | "Too close to call" | "quiet"
+  no_bump          | "No bump"           | "quiet"
+  unmeasured       | "Can't be measured" | "quiet"
 }
 
 pub fn Impact.misses_most_of_aftermath(self, share: Share) -> Bool {
   share.during.days != 0 and 2 * share.aftermath_days < @wanted_aftermath
 }
+
+// Whether a later dip or a neighbor's loss may have gone uncounted.
+pub fn Impact.may_miss_a_loss(self) -> Bool {
+  @shares.any(it => @misses_most_of_aftermath(it) or it.is_rival)
+}
+
+pub fn Impact.is_one_sided(self) -> Bool { @shares.any(it => it.is_one_sided()) }
 
 pub spec fn Impact.counts_an_offer_day(self) -> Bool {
   any share in @shares { share.during.days != 0 }
@@ -103,6 +111,7 @@ pub fn Impact.verdict(self) -> Verdict {
     @shares.count(it => it.is_promoted()) > 1 and 2 * (100 * sold - lines) <= days
   claim if only_switched { result != :real_gain }
 
+  spec looks_both_ways = every it in @shares { 2 * it.one_sided_days <= it.during.days }
   claim if @counts_an_offer_day()
       and @noise is some(limit)
       and @net - @displaced > limit >= 0
@@ -112,12 +121,15 @@ pub fn Impact.verdict(self) -> Verdict {
       (it.during.days == 0 or 2 * it.aftermath_days >= @wanted_aftermath) and not it.is_rival
     }
 
-    result == if is_checked { Verdict.real_gain } else { Verdict.unconfirmed }
+    result == if is_checked and looks_both_ways { Verdict.real_gain } else { Verdict.unconfirmed }
   }
 
   // The page hides the figures of a promotion that's unmeasured.
   claim (result == :unmeasured) == not @counts_an_offer_day()
-  claim if result == :net_loss { @noise is some(limit) and @net < -limit }
+  claim (result is :net_loss | :loss_unconfirmed)
+    == (@counts_an_offer_day() and @bump > 0 and @noise is some(limit) and @net < -limit)
+  claim if result == :net_loss { looks_both_ways }
+  claim if result == :loss_unconfirmed { not looks_both_ways }
   claim if result == :no_bump { @bump <= 0 }
   claim if result == :mostly_borrowed { 2 * @dip > @bump }
   claim if result == :mostly_taken { 2 * @neighbor_loss > @bump }
@@ -125,10 +137,13 @@ pub fn Impact.verdict(self) -> Verdict {
   if @shares.all(it => it.during.days == 0) { return :unmeasured }
   if @bump <= 0 { return :no_bump }
   noise = @noise else return :too_close
-  if @net < -noise { return :net_loss }
+  if @net < -noise {
+    return if @is_one_sided() { :loss_unconfirmed } else { :net_loss }
+  }
+
   if 2 * @net >= @bump {
     if @net - @displaced <= noise or @may_be_rounding() { return :too_close }
-    if @shares.any(it => @misses_most_of_aftermath(it) or it.is_rival) { return :unconfirmed }
+    if @may_miss_a_loss() or @is_one_sided() { return :unconfirmed }
     return :real_gain
   }
 

@@ -66,13 +66,18 @@ test "the verdict says where most of the bump came from" {
 test "a gain is real with half of its aftermath counted, whatever took the rest" {
   (counted, verdict) = each((4, Verdict.real_gain), (3, Verdict.unconfirmed))
   var products = coffee(160, 100, 50)
-  if each(none, some(Reading.missing), some(Reading.out_of_stock(0))) is some(gap) {
-    for day in 77 + counted..85 { products[0].readings[day] = gap }
+  gap = each(none, some(Reading.missing), some(Reading.out_of_stock(0)))
+  if gap is some(reading) {
+    for day in 77 + counted..85 { products[0].readings[day] = reading }
   } else {
     products[0].readings.truncate(77 + counted)
   }
 
-  expect measure(products, [offer_on("Beans", 70, 76, 8)]).verdict() == verdict
+  impact = measure(products, [offer_on("Beans", 70, 76, 8)])
+  expect impact.may_miss_a_loss() == (verdict == :unconfirmed)
+
+  // Records that end there leave the line one-sided too.
+  expect impact.verdict() == if gap is none { Verdict.unconfirmed } else { verdict }
 }
 
 test "a gain with an aftermath of 0 days can be real" {
@@ -220,4 +225,21 @@ test "shoppers who only switch between a promotion's products are never a real g
   (first, last) = each((70, 76), (70, 72), (73, 76))
   offers = [week_ten, offer_on("Beans, Pods, Decaf", first, last, id: 2)]
   expect measure(products, offers).verdict() != :real_gain
+}
+
+test "one promoted product's one-sided line is enough, and a neighbor's isn't" {
+  var products = coffee(160, 100, 50)
+  (from, to) = each((0, 70), (84, 140))
+  for day in from..to { products[1].readings[day] = :missing }
+  expect measure(products, [on_both]).verdict() == :unconfirmed
+  expect measure(products, [week_ten]).verdict() == :real_gain
+}
+
+test "a line that's one-sided on just half of the counted offer days is enough to go by" {
+  // Only the first three offer days have a later day to be compared with.
+  var beans = coffee(160, 100, 50)[0]
+  beans.readings.truncate(87)
+  (short, verdict) = each((76, Verdict.real_gain), (70, Verdict.unconfirmed))
+  beans.readings[short] = :out_of_stock(0)
+  expect measure([beans], [week_ten]).verdict() == verdict
 }

@@ -38,9 +38,17 @@ pub view Method() {
       <h3>"How far to trust it"</h3>
       <p>
         "A real gain keeps at least half of its bump, and is larger than the “give or take”. "
-        "It's unconfirmed if most of its aftermath wasn't "
-        "counted, or it ran during a neighbor's offer or aftermath. The page knows nothing of "
-        "other holidays, weather or prices, and it counts units, not profit."
+        "It's unconfirmed if most of its aftermath wasn't counted, or it ran during a neighbor's "
+        "offer or aftermath. The page knows nothing of other holidays, weather or prices, and it "
+        "counts units, not profit."
+      </p>
+    </div>
+    <div>
+      <h3>"Rising and falling sales"</h3>
+      <p>
+        "A line is one-sided if it has only earlier days to go by, or only later ones. If that's so "
+        "on most of a promoted product's offer days, a gain or a loss is unconfirmed. So the latest "
+        "Christmas waits for the next. A line from both sides can still miss a peak or a trough."
       </p>
     </div>
   </section>

@@ -1,5 +1,6 @@
 import test_tabs { css, open_tab }
 import ./corner_shop { figures, one_offer, open_shop, paste }
+import ./worked_shop { one_sided_warning }
 
 with test_tabs
 
@@ -84,6 +85,7 @@ test "short records come with warnings" {
   expect tab.texts(css(".headline > *"))
     == ["+5", "Too close to call", "units net, from too few days to say how closely"]
   expect tab.texts(css(".caveats li")) == [
+    one_sided_warning("Tea"),
     "The end of the records cuts the aftermath short, so some of the dip may be missed.",
     "In places, the expected line rests on fewer than four ordinary days.",
   ]

@@ -13,6 +13,8 @@ pub data Share {
   beside: Tally,
   // How many days it's counted on after the promotion's last offer day.
   aftermath_days: Int,
+  // How many of its counted offer days have a one-sided line.
+  one_sided_days: Int,
   // What it failed to sell for want of stock, while a promoted product was counted.
   unmet: Hundredths,
   // Whether it was a neighbor in its own offer or aftermath, on any of the promotion's offer days.
@@ -73,6 +75,8 @@ pub fn Share.new(bracket: Bracket, track: Track, counted: [Int]) -> Share {
   claim result.during.size() + result.after.size() + result.beside.size() == bracket.span().size()
   claim result.aftermath_days
     == own.days_as(:dip, bracket.aftermath()).count(day => track.is_measurable(day))
+  claim result.one_sided_days == own.days_as(:bump, bracket.span())
+    .count(day => track.is_measurable(day) and track.baseline.is_one_sided(day))
   claim result.is_rival == is_a_rival(track, bracket)
 
   schedule = bracket.promotion.schedule(track.product.name)
@@ -85,6 +89,8 @@ pub fn Share.new(bracket: Bracket, track: Track, counted: [Int]) -> Share {
     beside: track.tally(schedule.days_as(:neighbor, span), :neighbor, counted),
     aftermath_days: schedule.days_as(:dip, bracket.aftermath())
       .count(day => track.is_measurable(day)),
+    one_sided_days: schedule.days_as(:bump, span)
+      .count(day => track.is_measurable(day) and track.baseline.is_one_sided(day)),
     unmet: track.unmet_demand(counted),
     is_rival: schedule.days_as(:neighbor, bracket.promotion.span)
       .any(day => track.is_disturbed(day)),
@@ -106,3 +112,6 @@ pub fn Share.is_promoted(self) -> Bool {
 pub fn Share.omissions(self) -> List<Omission> {
   @beside.omissions + @during.omissions + @after.omissions
 }
+
+// Whether sales that were rising or falling anyway could pass for its offer's effect.
+pub fn Share.is_one_sided(self) -> Bool { 2 * @one_sided_days > @during.days }

@@ -15,6 +15,7 @@ pub data Part {
   after: Tally,
   beside: Tally,
   aftermath_days: Int,
+  one_sided_days: Int,
   is_rival: Bool,
 }
 
@@ -65,40 +66,47 @@ fn Shop.undisturbed_sales(self, product: Product, day: Int) -> Int? {
   units
 }
 
-fn Shop.sales_in_other_years(self, product: Product, day: Int) -> List<Int> {
+fn Shop.days_in_other_years(self, product: Product, day: Int) -> List<Int> {
   date = time.Date.from_day_number(day)
   var found = List<Int>()
   for other in product.first..product.first + product.readings.size {
     then = time.Date.from_day_number(other)
     if other == day or (then.month, then.day) != (date.month, date.day) { continue }
-    if @undisturbed_sales(product, other) is some(units) { found.push(units) }
+    if @undisturbed_sales(product, other) is not none { found.push(other) }
   }
 
   found
 }
 
-fn Shop.sales_in_nearby_weeks(self, product: Product, day: Int) -> List<Int> {
+fn Shop.days_in_nearby_weeks(self, product: Product, day: Int) -> List<Int> {
   var before = List<Int>(), after = List<Int>()
   for other in day - 91..=day + 91 by 7 {
-    units = @undisturbed_sales(product, other) else continue
-    if @is_holiday(other) { continue }
-    if other < day { before.insert(0, units) }
-    if other > day { after.push(units) }
+    if @undisturbed_sales(product, other) is none or @is_holiday(other) { continue }
+    if other < day { before.insert(0, other) }
+    if other > day { after.push(other) }
   }
 
   before[..min(4, before.size)] + after[..min(4, after.size)]
 }
 
+fn Shop.feeding_days(self, product: Product, day: Int) -> List<Int> {
+  if @is_holiday(day) {
+    @days_in_other_years(product, day)
+  } else {
+    @days_in_nearby_weeks(product, day)
+  }
+}
+
 // In hundredths of a unit.
 pub fn Shop.expected(self, product: Product, day: Int) -> Int? {
-  used = if @is_holiday(day) {
-    @sales_in_other_years(product, day)
-  } else {
-    @sales_in_nearby_weeks(product, day)
-  }
-
+  used = @feeding_days(product, day).filter_map(other => @undisturbed_sales(product, other))
   if used.is_empty() { return none }
   (F64(used.sum()) * 100.0 / F64(used.size)).round().to_int()
+}
+
+fn Shop.is_one_sided(self, product: Product, day: Int) -> Bool {
+  feeding = @feeding_days(product, day)
+  feeding.all(other => other < day) or feeding.all(other => other > day)
 }
 
 // Whether one of these offers has started on the product by this day.
@@ -207,6 +215,11 @@ fn Shop.part(self, product: Product, days: [Int], together: [Offer]) -> Part {
     after: @tally(product, others, together),
     beside: @tally(product, before, together),
     aftermath_days: @tally(product, others.filter(day => day > last), together).days,
+    one_sided_days: @tally(
+      product,
+      on_offer.filter(day => @is_one_sided(product, day)),
+      together,
+    ).days,
     is_rival: before.any(day => day <= last and @is_disturbed(product, day)),
   }
 }

@@ -4,7 +4,7 @@ import test_tabs { BrowserTab, css }
 import ./days
 import ./fixtures { day_of }
 import ./holiday_shop { open_with_season, sales_but, usual_sales_but }
-import ./worked_shop { beans, open_with, pods, rows }
+import ./worked_shop { beans, one_sided_warning, open_with, pods, rows }
 
 with test_tabs
 
@@ -51,16 +51,13 @@ test "a slow seller's offer is a real gain when it sells" {
 
 fn warnings(tab: BrowserTab) -> List<Text> { tab.texts(css(".result .caveats li")) }
 
-fn warns_of_one_side(tab: BrowserTab) -> Bool { warnings(tab).any(it => it.contains("one-sided")) }
+fn warns_of_one_side(tab: BrowserTab) -> Bool { warnings(tab).has(one_sided_warning()) }
 
 test "rising sales don't make the latest offer a real gain" {
   sales = march(["Beans"], (_, day) => 100 + day - day_of("2026-01-05"), until: "2026-03-29")
   tab = open_with(sales, offer_in_march("Beans"))
   expect rows(tab) == ["A: +122 +171 0 +293 Gain unconfirmed"]
-  expect warnings(tab) == [
-    "The expected line is one-sided on most of the offer days counted for Beans. It has only earlier "
-      + "days to go by, or only later ones, so rising or falling sales could pass for a gain or a loss.",
-  ]
+  expect warnings(tab) == [one_sided_warning()]
   expect tab.texts(css(".summary"))
     == ["So far, all of the bump is left, but sales may have been rising or falling anyway."]
 }

@@ -36,11 +36,17 @@ pub fn summary(impact: Impact) -> Text {
     "{percent}%"
   }
 
-  if impact.verdict() == :unconfirmed {
-    "So far, {left} of the bump is left, but a later dip or a neighbor's loss may have been missed."
-  } else {
-    "Once the aftermath and the neighbors are counted, {left} of the bump is left."
+  if impact.verdict() is not :unconfirmed | :loss_unconfirmed {
+    return "Once the aftermath and the neighbors are counted, {left} of the bump is left."
   }
+
+  doubt = if impact.verdict() == :unconfirmed and impact.may_miss_a_loss() {
+    "a later dip or a neighbor's loss may have been missed"
+  } else {
+    "sales may have been rising or falling anyway"
+  }
+
+  "So far, {left} of the bump is left, but {doubt}."
 }
 
 // What an offer that can't be measured is missing.
@@ -59,6 +65,15 @@ pub fn why_unmeasured(impact: Impact) -> Text {
 pub fn caveats(shelf: Shelf, bracket: Bracket, impact: Impact) -> List<Text> {
   is_on_several = bracket.products.size > 1
   var notes = why_unconfirmed(impact)
+  if impact.is_one_sided() {
+    names = listed(impact.shares.filter(it => it.is_one_sided()).map(it => it.name))
+    notes.push(
+      "The expected line is one-sided on most of the offer days counted for {names}. It has only "
+        + "earlier days to go by, or only later ones, so rising or falling sales could pass for a "
+        + "gain or a loss."
+    )
+  }
+
   for share in impact.shares {
     if share.is_promoted() { notes += left_out(share.name, share.omissions()) }
   }

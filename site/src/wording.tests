@@ -1,4 +1,5 @@
 import ./fixtures { offer_on, season, set_sales, steady }
+import ./worked_shop { one_sided_warning }
 
 test "a readout owns up to a shortage, a gap and a day with no line" {
   var beans = steady("Beans", 100, days: 9)
@@ -40,7 +41,7 @@ test "only days outside the season are warned of for a thin line" {
   products = [steady("Beans", 100, days: 373)]
   shelf = Shelf("Coffee", products, [offer_on("Beans", first, first, 0)], season("01-08", "12-24"))
   bracket = shelf.brackets[0]
-  expect caveats(shelf, bracket, shelf.measure(bracket)) == [wanted]
+  expect caveats(shelf, bracket, shelf.measure(bracket)) == [one_sided_warning(), "{wanted}"]
 }
 
 test "an offer that can't be measured says whether it lacks ordinary days, other years or both" {

@@ -47,3 +47,8 @@ pub fn rows(tab: BrowserTab) -> List<Text> {
     "{cells[0]}: {cells[5..9].join(" ")} {verdicts[i]}"
   })
 }
+
+pub fn one_sided_warning(product: Str = "Beans") -> Text {
+  "The expected line is one-sided on most of the offer days counted for {product}. It has only earlier "
+    + "days to go by, or only later ones, so rising or falling sales could pass for a gain or a loss."
+}
