@@ -3,8 +3,8 @@ import csv
 import test_tabs { BrowserTab, css }
 import ./days
 import ./fixtures { day_of }
-import ./holiday_shop { open_with_season, sales_but, usual_sales_but }
-import ./worked_shop { beans, one_sided_warning, open_with, pods, rows }
+import ./holiday_shop { double, open_with_season, sales_but, usual_sales_but }
+import ./worked_shop { beans, one_sided_warning, open_ticked, open_with, pods, rows }
 
 with test_tabs
 
@@ -99,4 +99,52 @@ test "the latest Christmas is unconfirmed until the next" {
   tab = open_with_season(sales_but([], until: until))
   expect rows(tab) == ["Double: +420 −70 −70 +280 {verdict}"]
   expect warns_of_one_side(tab) == (verdict != "Real gain")
+}
+
+// Beans sells 60 more on offer days, beside Pods, which has no rows between these dates.
+fn without_pods(from: Str, to: Str) -> Text {
+  march(["Beans", "Pods"], (i, day) => {
+    if i == 0 {
+      return if is_offer_day(day) { 160 } else { 100 }
+    }
+
+    if day_of(from) <= day <= day_of(to) { none } else { 60 }
+  })
+}
+
+test "a gain is unconfirmed if a neighbor has no record on an offer day" {
+  (from, to, count) = each(("2026-03-16", "2026-03-22", 7), ("2026-03-18", "2026-03-18", 1))
+  tab = open_with(without_pods(from, to), offer_in_march("Beans"))
+  expect rows(tab) == ["A: +420 0 0 +420 Gain unconfirmed"]
+  expect warnings(tab)[0]
+    == "The gain is unconfirmed, since Pods has no record on {count} of the offer days."
+}
+
+test "with the box for zeros ticked, the neighbor's missing week is a loss" {
+  tab = open_ticked(without_pods("2026-03-16", "2026-03-22"), offer_in_march("Beans"))
+  expect rows(tab) == ["A: +420 0 −420 0 Mostly taken"]
+}
+
+test "a neighbor that was dropped, or isn't sold yet, doesn't count against a gain" {
+  (from, to) = each(("2026-02-01", "2026-05-24"), ("2026-01-05", "2026-03-22"))
+  expect rows(open_with(without_pods(from, to), offer_in_march("Beans")))
+    == ["A: +420 0 0 +420 Real gain"]
+}
+
+test "a gain is unconfirmed if another product has no other Christmas to go by" {
+  (beans_sold, pods_sold, figures) = each((240, 30, "+420 0 0 +420"), (270, 0, "+630 0 0 +630"))
+  sales = usual_sales_but(
+    [
+      beans("2025-12-22", "2025-12-28", beans_sold),
+      pods("2025-12-22", "2025-12-28", pods_sold),
+      pods("2024-09-02", "2025-02-28", none),
+      pods("2026-07-01", "2027-03-28", none),
+    ],
+    until: "2027-03-28",
+  )
+  also = each("", "\nDouble,Pods,2025-12-22,2025-12-28,7")
+  tab = open_with_season(sales.replace("Pods,0", "Pods,OOS"), double + also)
+  expect rows(tab) == ["Double: {figures} Gain unconfirmed"]
+  expect warnings(tab)[0]
+    == "The gain is unconfirmed, since Pods has no other year to be compared with on 7 of the offer days."
 }

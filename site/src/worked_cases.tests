@@ -2,8 +2,8 @@
 //
 // Beans and Pods share a shelf from 5 January to 24 May 2026, and usually sell 100 and 50 a day.
 import csv
-import test_tabs { BrowserTab, css, open_tab }
-import ./worked_shop { beans, dates, open_with, pods, rows, sales }
+import test_tabs { BrowserTab, css }
+import ./worked_shop { beans, dates, open_ticked, open_with, pods, rows, sales }
 
 with test_tabs
 
@@ -108,19 +108,8 @@ test "a product with price in its name is still a neighbor" {
   expect rows(tab) == ["A: +420 −140 −350 −70 Net loss"]
 }
 
-fn open_ticked(sales_text: Str) -> BrowserTab {
-  tab = open_tab("/")
-  tab.click("Paste data")
-  tab.paste("Daily sales", sales_text)
-  tab.paste("Offer dates", offer_a)
-  expect not tab.is_checked("A day with no row sold nothing")
-  tab.click("A day with no row sold nothing")
-  tab.click("Measure the offers")
-  tab
-}
-
 test "with the box ticked, a slump to nothing is counted" {
-  tab = open_ticked(slump_to_nothing())
+  tab = open_ticked(slump_to_nothing(), offer_a)
   expect tab.is_visible("7 zeros were filled in.")
   expect rows(tab) == ["A: +700 −700 0 0 Mostly borrowed"]
 }
@@ -134,7 +123,7 @@ test "no zero is filled in before a product's first row, or on a day with no row
     pods("03-09", "03-09", none),
   ])
   is_ticked = each(false, true)
-  tab = if is_ticked { open_ticked(text) } else { open_with(text, offer_a) }
+  tab = if is_ticked { open_ticked(text, offer_a) } else { open_with(text, offer_a) }
   expect tab.is_visible("0 zeros were filled in.") == is_ticked
   expect rows(tab) == ["A: +420 −140 0 +280 Real gain"]
 }

@@ -52,3 +52,15 @@ pub fn one_sided_warning(product: Str = "Beans") -> Text {
   "The expected line is one-sided on most of the offer days counted for {product}. It has only earlier "
     + "days to go by, or only later ones, so rising or falling sales could pass for a gain or a loss."
 }
+
+// Pastes with the box for zeros ticked.
+pub fn open_ticked(sales_text: Str, offers_text: Str) -> BrowserTab {
+  tab = open_tab("/")
+  tab.click("Paste data")
+  tab.paste("Daily sales", sales_text)
+  tab.paste("Offer dates", offers_text)
+  expect not tab.is_checked("A day with no row sold nothing")
+  tab.click("A day with no row sold nothing")
+  tab.click("Measure the offers")
+  tab
+}
