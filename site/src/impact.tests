@@ -243,3 +243,76 @@ test "a line that's one-sided on just half of the counted offer days is enough t
   beans.readings[short] = :out_of_stock(0)
   expect measure([beans], [week_ten]).verdict() == verdict
 }
+
+// Two to six products whose total is the same every day. On the offer days, shoppers switch brands,
+// and any product may run out or have no record.
+fn switching_shelf(edit rng: random.Rng) -> List<Product> {
+  var products = List.filled_by(2 + rng.below(5), i => steady("P{i}", 100))
+  for day in 70..=76 {
+    for i in 1..products.size {
+      move_shoppers(edit products, day, i, rng.below(2) * rng.below(30))
+    }
+  }
+
+  for _ in 0..rng.below(4) {
+    edit reading = products[rng.below(products.size)].readings[70 + rng.below(7)]
+    reading = if rng.chance(0.5) { :missing } else { :out_of_stock(reading.units()) }
+  }
+
+  products
+}
+
+// They go to the first product.
+fn move_shoppers(edit products: List<Product>, day: Int, from: Int, count: Int) {
+  for (i, change) in [(0, count), (from, -count)] {
+    set_sales(edit products[i], day, day, products[i].readings[day].units() + change)
+  }
+}
+
+test "switching is never a real gain, whatever lacks a record or a line" (seed: u32) {
+  var rng = random.new(seed)
+  var products = switching_shelf(edit rng)
+
+  // A product may have no line on one weekday. Its records still run from first to last.
+  for edit product in products {
+    if rng.chance(0.7) { continue }
+    for day in rng.below(7)..140 by 7 {
+      if 70 <= day <= 83 { continue }
+      product.readings[day] = if 0 < day < 139 and rng.chance(0.5) {
+        :missing
+      } else {
+        :out_of_stock(0)
+      }
+    }
+  }
+
+  var offers: List<Offer> = [offer_on("P0", 70, 76, each(0, 7))]
+  if rng.chance(0.5) {
+    offers.push(offer_on("P0, P1", 70 + rng.below(7), 76, 0, id: 2))
+  }
+
+  expect measure(products, offers).verdict() != :real_gain
+}
+
+test "switching is never a real gain, however the lines round and whatever runs out" (seed: u32) {
+  var rng = random.new(seed)
+  var products = List.filled_by(3 + rng.below(6), i => steady("P{i}", 100))
+
+  // The brands' shares are different after the bracket, so the lines have fractions.
+  for i in 1..products.size {
+    count = rng.below(2)
+    for day in 84..140 { move_shoppers(edit products, day, i, count) }
+    for day in 70..=83 {
+      move_shoppers(edit products, day, i, if day % 7 < 3 { count } else { 0 })
+    }
+  }
+
+  move_shoppers(edit products, 70, 1, rng.below(3))
+  if each(false, true) {
+    products[1].readings[70] = :out_of_stock(products[1].readings[70].units())
+  }
+
+  end = 84 + 7 * (1 + rng.below(4))
+  for edit product in products { product.readings.truncate(end) }
+  expect measure(products, [offer_on(each("P0", "P0, P2"), 70, 76)]).verdict() != :real_gain
+}

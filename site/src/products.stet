@@ -26,3 +26,9 @@ pub fn Product.reading(self, day: Int) -> Reading {
 
   @readings.get(day - @first) else :missing
 }
+
+// Whether a day is between its first and last records, or is one of them.
+pub spec fn Product.has_records_around(self, day: Int) -> Bool {
+  (any i, reading in @readings { reading != :missing and @first + i <= day })
+    and any i, reading in @readings { reading != :missing and @first + i >= day }
+}

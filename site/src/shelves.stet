@@ -251,3 +251,17 @@ pub proof fn a_firm_verdict_looks_both_ways(shelf: Shelf, bracket: Bracket) {
     }
   }
 }
+
+// A shopper who switched to an offer left some other product. So on each offer day that's counted,
+// every product that the shop had then has to have a record and a line.
+pub proof fn a_real_gain_saw_the_whole_shelf(shelf: Shelf, bracket: Bracket) {
+  claim if shelf.measure(bracket) returns impact and impact.verdict() returns :real_gain {
+    every day in shares.promoted_days(bracket, shelf.tracks) {
+      every track in shelf.tracks {
+        if bracket.promotion.span.has(day) and track.product.has_records_around(day) {
+          track.product.reading(day) != :missing and not track.baseline.comparable_days(day).is_empty()
+        }
+      }
+    }
+  }
+}
