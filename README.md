@@ -101,15 +101,14 @@ On each, an offer that does nothing has to be a "Real gain" at most 15 times in 
     are the days asked for after the promotion's last offer day, even if the bracket is cut short. An
     aftermath of 0 days passes.
   - On one of the promotion's offer days, a neighbor is in its own offer or aftermath.
+  - On an offer day when a promoted product is counted, another product on the shelf has no record or
+    no line. It may be promoted too, or out of stock. Days before its first record or after its last
+    don't count against it.
   - A promoted product's line is mostly one-sided, as below.
 
-A warning says which, and names the product.
-
-**The rule fails where another product on the shelf has no record or no line on the offer days.** Its
-loss isn't counted, and with no line its shortage isn't allowed for. So shoppers who only switch brands
-can make a "Real gain", with just a warning of days not counted. That's likeliest on holidays, beside a
-product that was out of stock last year or wasn't yet sold. Where every product has records and a line,
-it's tested that switching is never a real gain.
+A warning says which, names the product, and says what it's missing. While every product is between its
+first and last records, shoppers who only switch brands on the offer days never make a "Real gain".
+That's tested, on drawn shelves with gaps, shortages and missing lines.
 
 **Rising or falling sales don't get a firm verdict from one side.** A day's line is *one-sided* if the
 days that feed it are all earlier or all later, on holidays too. It's proved that:

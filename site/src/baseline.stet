@@ -167,6 +167,19 @@ pub fn Baseline.is_thin(self, day: Int) -> Bool {
   count > 0 and not is_holiday(@season, day)
 }
 
+// The table asks this of every product in every bracket, so it stops as soon as it knows.
+pub fn Baseline.has_line(self, day: Int) -> Bool {
+  claim result == not @comparable_days(day).is_empty()
+
+  if is_holiday(@season, day) { return not @other_years(day).is_empty() }
+  for weeks in 1..=weeks_searched {
+    if @ordinary_sales(day - 7 * weeks) is not none { return true }
+    if @ordinary_sales(day + 7 * weeks) is not none { return true }
+  }
+
+  false
+}
+
 // Whether a day has a line, but only from earlier days or only from later ones.
 pub fn Baseline.is_one_sided(self, day: Int) -> Bool {
   spec has_earlier = any other in @comparable_days(day) { other < day }

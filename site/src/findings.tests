@@ -91,6 +91,7 @@ fn report_of(bracket: Bracket, impact: Impact) -> Report {
       aftermath_days: it.aftermath_days,
       one_sided_days: it.one_sided_days,
       is_rival: it.is_rival,
+      blind_spots: it.blind_spots,
     }),
     bump: impact.bump,
     dip: impact.dip,

@@ -77,7 +77,7 @@ pub fn Impact.misses_most_of_aftermath(self, share: Share) -> Bool {
 
 // Whether a later dip or a neighbor's loss may have gone uncounted.
 pub fn Impact.may_miss_a_loss(self) -> Bool {
-  @shares.any(it => @misses_most_of_aftermath(it) or it.is_rival)
+  @shares.any(it => @misses_most_of_aftermath(it) or it.is_rival or not it.blind_spots.is_empty())
 }
 
 pub fn Impact.is_one_sided(self) -> Bool { @shares.any(it => it.is_one_sided()) }
@@ -118,7 +118,9 @@ pub fn Impact.verdict(self) -> Verdict {
       and 2 * @net >= @bump > 0
       and not only_switched {
     is_checked = every it in @shares {
-      (it.during.days == 0 or 2 * it.aftermath_days >= @wanted_aftermath) and not it.is_rival
+      (it.during.days == 0 or 2 * it.aftermath_days >= @wanted_aftermath)
+        and not it.is_rival
+        and it.blind_spots.is_empty()
     }
 
     result == if is_checked and looks_both_ways { Verdict.real_gain } else { Verdict.unconfirmed }

@@ -86,13 +86,18 @@ test "a gain with an aftermath of 0 days can be real" {
 
 test "a neighbor's offer or aftermath on one offer day is enough, even if it has no record then" {
   var products = coffee(160, 100, 50)
-  if each(false, true) {
+  has_gaps = each(false, true)
+  if has_gaps {
     for day in [70, 76] { products[1].readings[day] = :missing }
   }
 
-  verdicts =
-    [62, 63, 76, 77].map(day => measure(products, [week_ten, offer_on("Pods", day, day)]).verdict())
-  expect verdicts == [:real_gain, :unconfirmed, :unconfirmed, :real_gain]
+  impacts = [62, 63, 76, 77].map(day => measure(products, [week_ten, offer_on("Pods", day, day)]))
+  expect impacts.map(it => it.shares[1].is_rival) == [false, true, true, false]
+
+  // The gaps are a reason of their own.
+  with_no_rival = if has_gaps { Verdict.unconfirmed } else { Verdict.real_gain }
+  expect impacts.map(it => it.verdict())
+    == [with_no_rival, :unconfirmed, :unconfirmed, with_no_rival]
 }
 
 test "a small gain among jumpy sales is too close to call" {

@@ -38,9 +38,10 @@ pub view Method() {
       <h3>"How far to trust it"</h3>
       <p>
         "A real gain keeps at least half of its bump, and is larger than the “give or take”. "
-        "It's unconfirmed if most of its aftermath wasn't counted, or it ran during a neighbor's "
-        "offer or aftermath. The page knows nothing of other holidays, weather or prices, and it "
-        "counts units, not profit."
+        "It's unconfirmed if most of its aftermath wasn't counted, if it ran during a neighbor's "
+        "offer or aftermath, or if another product has no record or no line on an offer day. Days "
+        "before that product's first record or after its last don't count against it. The page "
+        "knows nothing of other holidays, weather or prices, and it counts units, not profit."
       </p>
     </div>
     <div>

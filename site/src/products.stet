@@ -27,6 +27,15 @@ pub fn Product.reading(self, day: Int) -> Reading {
   @readings.get(day - @first) else :missing
 }
 
+// From its first record to its last. It's empty if it has none.
+pub fn Product.recorded(self) -> Span {
+  claim every day: Int { result.has(day) == @has_records_around(day) }
+
+  first = @readings.find_where(it => it != :missing) else @readings.size
+  last = @readings.find_last_where(it => it != :missing) else -1
+  Span { first: @first + first, last: @first + last }
+}
+
 // Whether a day is between its first and last records, or is one of them.
 pub spec fn Product.has_records_around(self, day: Int) -> Bool {
   (any i, reading in @readings { reading != :missing and @first + i <= day })

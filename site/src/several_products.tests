@@ -143,8 +143,14 @@ test "a gain that a promoted product's shortage could explain is too close to ca
 
 test "a neighbor isn't counted on a day when no promoted product is" {
   tab = open_with(sales_but([beans("03-16", "03-17", none), pods("03-17", "03-18", none)]), double)
-  expect rows(tab) == ["Double: +450 −105 −120 +225 Real gain"]
-  expect warnings(tab)[2..]
+  expect rows(tab) == ["Double: +450 −105 −120 +225 Gain unconfirmed"]
+
+  // Neither is counted on 17 March, so that day doesn't count against the gain.
+  expect warnings(tab)[..2] == [
+    "The gain is unconfirmed, since Beans has no record on 1 of the offer days.",
+    "The gain is unconfirmed, since Pods has no record on 1 of the offer days.",
+  ]
+  expect warnings(tab)[4..]
     == ["The neighbors are only counted on the days that a promoted product is."]
 }
 

@@ -19,6 +19,9 @@ pub data Share {
   unmet: Hundredths,
   // Whether it was a neighbor in its own offer or aftermath, on any of the promotion's offer days.
   is_rival: Bool,
+  // What it lacks on each offer day when a promoted product is counted, and it has no record or
+  // line.
+  blind_spots: List<Omission>,
 }
 
 // The bracket's days on which at least one promoted product is counted.
@@ -78,6 +81,9 @@ pub fn Share.new(bracket: Bracket, track: Track, counted: [Int]) -> Share {
   claim result.one_sided_days == own.days_as(:bump, bracket.span())
     .count(day => track.is_measurable(day) and track.baseline.is_one_sided(day))
   claim result.is_rival == is_a_rival(track, bracket)
+  claim result.blind_spots.is_empty() == every day in counted {
+    not (bracket.promotion.span.has(day) and track.is_unseen(day))
+  }
 
   schedule = bracket.promotion.schedule(track.product.name)
   span = bracket.span()
@@ -94,6 +100,9 @@ pub fn Share.new(bracket: Bracket, track: Track, counted: [Int]) -> Share {
     unmet: track.unmet_demand(counted),
     is_rival: schedule.days_as(:neighbor, bracket.promotion.span)
       .any(day => track.is_disturbed(day)),
+    blind_spots: counted
+      .filter(day => bracket.promotion.span.has(day))
+      .filter_map(day => track.blind_spot(day)),
   }
 }
 

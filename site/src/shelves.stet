@@ -259,7 +259,8 @@ pub proof fn a_real_gain_saw_the_whole_shelf(shelf: Shelf, bracket: Bracket) {
     every day in shares.promoted_days(bracket, shelf.tracks) {
       every track in shelf.tracks {
         if bracket.promotion.span.has(day) and track.product.has_records_around(day) {
-          track.product.reading(day) != :missing and not track.baseline.comparable_days(day).is_empty()
+          track.product.reading(day) != :missing
+            and not track.baseline.comparable_days(day).is_empty()
         }
       }
     }

@@ -17,6 +17,7 @@ pub data Part {
   aftermath_days: Int,
   one_sided_days: Int,
   is_rival: Bool,
+  blind_spots: List<Omission>,
 }
 
 // All that's reported about one promotion.
@@ -203,6 +204,24 @@ fn run_length(start: Int, passes: fn(Int) -> Bool) -> Int {
   length
 }
 
+fn Shop.blind_spots(self, product: Product, together: [Offer]) -> List<Omission> {
+  on_record = List
+    .filled_by(product.readings.size, i => product.first + i)
+    .filter(day => reading_on(product, day) != :missing)
+  var found = List<Omission>()
+  for day in first_of(together)..=last_of(together) {
+    if on_record.all(it => it < day) or on_record.all(it => it > day) { continue }
+    if not @counts(together, day) { continue }
+    if reading_on(product, day) == :missing {
+      found.push(:missing)
+    } else if @expected(product, day) is none {
+      found.push(if @is_holiday(day) { :no_other_year } else { :no_line })
+    }
+  }
+
+  found
+}
+
 fn Shop.part(self, product: Product, days: [Int], together: [Offer]) -> Part {
   last = last_of(together)
   own = together.filter(it => it.products.has(product.name))
@@ -221,6 +240,7 @@ fn Shop.part(self, product: Product, days: [Int], together: [Offer]) -> Part {
       together,
     ).days,
     is_rival: before.any(day => day <= last and @is_disturbed(product, day)),
+    blind_spots: @blind_spots(product, together),
   }
 }
 

@@ -1,5 +1,6 @@
 // A track is one product's sales, set against its expected line.
 import ./baseline { Baseline, Hundredths, Swings, is_quiet }
+import ./days { Span }
 import ./offers { Offer }
 import ./products { Product, Units }
 import ./schedules { Role }
@@ -7,10 +8,12 @@ import ./seasons { Season, is_holiday }
 
 pub type Track {
   pub readonly product: Product,
+  pub readonly recorded: Span,
   pub readonly offers: List<Offer>,
   pub readonly baseline: Baseline,
   pub readonly swings: Swings?,
 }
+  claim @recorded == @product.recorded()
   claim every offer in @offers { offer.products.has(@product.name) }
 
 pub fn Track.new(product: Product, shelf_offers: [Offer], season: Season?) -> Track {
@@ -20,7 +23,7 @@ pub fn Track.new(product: Product, shelf_offers: [Offer], season: Season?) -> Tr
   baseline = Baseline(product, shelf_offers, season)
   swings = baseline.swings()
   offers = shelf_offers.filter(offer => offer.products.has(product.name))
-  Track { product, offers, baseline, swings }
+  Track { product, recorded: product.recorded(), offers, baseline, swings }
 }
 
 // Whether it's in its own offer or aftermath.
@@ -54,7 +57,26 @@ pub fn Track.is_measurable(self, day: Int) -> Bool {
     result == (@product.reading(day) is :sold(_) and line is not none)
   }
 
-  @product.reading(day) is :sold(_) and not @baseline.comparable_days(day).is_empty()
+  @product.reading(day) is :sold(_) and @baseline.has_line(day)
+}
+
+// What's missing, if nothing could be said of what it lost on a day. Before its first record and
+// after its last, it had no shoppers to lose.
+pub fn Track.blind_spot(self, day: Int) -> Omission? {
+  claim (result is not none) == @is_unseen(day)
+
+  if not @recorded.has(day) { return none }
+  if @product.reading(day) == :missing { return :missing }
+  if @baseline.has_line(day) { none } else { @lack_of_line(day) }
+}
+
+pub spec fn Track.is_unseen(self, day: Int) -> Bool {
+  @product.has_records_around(day)
+    and (@product.reading(day) == :missing or @baseline.comparable_days(day).is_empty())
+}
+
+fn Track.lack_of_line(self, day: Int) -> Omission {
+  if is_holiday(@baseline.season, day) { :no_other_year } else { :no_line }
 }
 
 // How a day bears on a promotion. `promoted_days` are those on which one of its products is
@@ -88,9 +110,7 @@ pub fn Track.standing(self, day: Int, role: Role, promoted_days: [Int]) -> Stand
 
   // Those days belong to the neighbor's own promotion.
   if role == :neighbor and @is_disturbed(day) { return :omitted(:own_offer) }
-  expected = @baseline.expected(day)
-    else return :omitted(if is_holiday(@baseline.season, day) { :no_other_year } else { :no_line })
-
+  expected = @baseline.expected(day) else return :omitted(@lack_of_line(day))
   if role == :neighbor and not promoted_days.has(day) { return :omitted(:promoted_left_out) }
   :counted(sold, expected)
 }

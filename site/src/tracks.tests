@@ -1,4 +1,3 @@
-import ./days { Span }
 import ./fixtures { offer_on, set_sales, steady }
 
 test "a tally adds up the days that count, and says why each other day doesn't" {

@@ -130,19 +130,28 @@ fn why_unconfirmed(impact: Impact) -> List<Text> {
     causes.push("{rival.name} had its own offer or aftermath during this offer")
   }
 
+  for share in impact.shares {
+    for (why, count) in counted_reasons(share.blind_spots) {
+      causes.push("{share.name} {why} on {count} of the offer days")
+    }
+  }
+
   causes.map(cause => "The gain is unconfirmed, since {cause}.")
 }
 
 fn left_out(product: Str, omissions: [Omission]) -> List<Text> {
-  var notes = List<Text>()
+  counted_reasons(omissions)
+    .map(((why, count)) => "Not counted: {day_count(count)} when {product} {why}.")
+}
+
+fn counted_reasons(omissions: [Omission]) -> List<(Text, Int)> {
+  var found = List<(Text, Int)>()
   for omission in Omission.all {
     count = omissions.count(it => it == omission)
-    if count > 0 and reason(omission) is some(why) {
-      notes.push("Not counted: {day_count(count)} when {product} {why}.")
-    }
+    if count > 0 and reason(omission) is some(why) { found.push((why, count)) }
   }
 
-  notes
+  found
 }
 
 table reason(omission: Omission) -> Str? {

@@ -51,3 +51,18 @@ test "an offer that can't be measured says whether it lacks ordinary days, other
   why = why_unmeasured(shelf.measure(shelf.brackets[0]))
   expect (why.contains("ordinary days"), why.contains("no other year")) == lacks
 }
+
+test "an unconfirmed gain says what each product lacks on the offer days, and not after them" {
+  var products = ["Beans", "Pods", "Decaf"].map(name => steady(name, 100))
+  set_sales(edit products[0], 70, 76, 160)
+  for day in 1..140 by 7 { products[1].readings[day] = :out_of_stock(0) }
+  for day in [72, 73, 77] { products[1].readings[day] = :missing }
+  products[2].readings[77] = :missing
+  shelf = Shelf("Coffee", products, [offer_on("Beans", 70, 76)], none)
+  bracket = shelf.brackets[0]
+  expect caveats(shelf, bracket, shelf.measure(bracket)).filter(it => it.contains("unconfirmed"))
+    == [
+      "The gain is unconfirmed, since Pods has no record on 2 of the offer days.",
+      "The gain is unconfirmed, since Pods has no ordinary day to be compared with on 1 of the offer days.",
+    ]
+}
