@@ -94,8 +94,8 @@ On each, an offer that does nothing has to be a "Real gain" at most 15 times in 
 **A gain that wasn't checked isn't called real.** Only part of this rule is proved:
 - A "Real gain" keeps at least half of its bump. Its net exceeds the "give or take", plus an allowance
   for what the shelf's products failed to sell for want of stock. That allowance is only tested.
-- A promotion on several products is never a real gain if, on its counted days, the shelf sold no more
-  than its lines add up to, however the figures round.
+- A promotion is never a real gain if, on its counted days, the shelf sold no more than its lines and
+  that allowance add up to, however the figures round.
 - What would be a real gain is "Gain unconfirmed" exactly when one of these holds:
   - A promoted product is counted on an offer day, but on fewer than half of the aftermath's days. Those
     are the days asked for after the promotion's last offer day, even if the bracket is cut short. An
@@ -153,7 +153,7 @@ Another test plants known effects in the sample, and finds them again.
   that's typed or changed to match another takes that one's spelling.
 - A bracket can run to the last date in the pasted sales, even if its own products' rows stop sooner.
 - A sweep that ends before a product's own first offer day starts a new offer, as in a neighbor's pane.
-- A gain on several products that rounding alone could explain is "Too close to call".
+- A gain that rounding alone could explain is "Too close to call".
 - Promoted panes come first. A long shelf shows six until you ask for all, even if more are promoted.
 - A list of more than four products is cut to three and a count, except in the download. Under each of
   the result's figures, the products' parts stop at ten, with a button that says how many more there are.

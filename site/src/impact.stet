@@ -87,14 +87,17 @@ pub spec fn Impact.counts_an_offer_day(self) -> Bool {
 }
 
 // Each product's figures are rounded on their own. So several that sold just what was expected
-// between them can seem to have sold a unit or two more.
+// between them, and what a shortage sent their way, can seem to have sold a unit or two more.
 fn Impact.may_be_rounding(self) -> Bool {
-  if @shares.count(it => it.is_promoted()) <= 1 { return false }
   sold = @shares.sum(it => it.during.sold + it.after.sold + it.beside.sold)
   lines = @shares.sum(it => it.during.hundredths + it.after.hundredths + it.beside.hundredths)
+  if @shares.count(it => it.is_promoted()) <= 1 and 100 * @net <= 100 * sold - lines {
+    return false
+  }
 
   // Each day's line may itself be out by half a hundredth.
-  2 * (100 * sold - lines) <= @shares.sum(it => it.during.days + it.after.days + it.beside.days)
+  days = @shares.sum(it => it.during.days + it.after.days + it.beside.days)
+  2 * (100 * (sold - @displaced) - lines) <= days
 }
 
 pub fn Impact.verdict(self) -> Verdict {
@@ -102,13 +105,18 @@ pub fn Impact.verdict(self) -> Verdict {
     @noise is some(limit) and @net > limit + @displaced and 2 * @net >= @bump > 0
   }
 
-  // Shoppers who only switch leave the shelf selling what its lines add up to, give or take half a
-  // hundredth a day.
+  // Shoppers who only switch leave the shelf selling what its lines add up to, and what products
+  // failed to sell for want of stock.
   spec sold = @shares.sum(it => it.during.sold + it.after.sold + it.beside.sold)
   spec lines = @shares.sum(it => it.during.hundredths + it.after.hundredths + it.beside.hundredths)
+  spec extra = 100 * (sold - @displaced) - lines
+  claim if extra <= 0 { result != :real_gain }
+
+  // With several products promoted, or a net that was rounded up, that's give or take half a
+  // hundredth a day.
   spec days = @shares.sum(it => it.during.days + it.after.days + it.beside.days)
-  spec only_switched =
-    @shares.count(it => it.is_promoted()) > 1 and 2 * (100 * sold - lines) <= days
+  spec only_switched = 2 * extra <= days
+    and (@shares.count(it => it.is_promoted()) > 1 or 100 * @net > 100 * sold - lines)
   claim if only_switched { result != :real_gain }
 
   spec looks_both_ways = every it in @shares { 2 * it.one_sided_days <= it.during.days }

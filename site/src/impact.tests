@@ -217,6 +217,19 @@ test "lines that all round down don't turn switching into a real gain" {
   expect measure(products, offers).verdict() == :real_gain
 }
 
+test "rounding doesn't turn switching into a real gain on one product either" {
+  // They sell 400 between them every day. In the last week, three of Beans' shoppers switch.
+  var products = ["Beans", "Pods", "Decaf", "Mocha"].map(name => steady(name, 100, days: 91))
+  for i, units in [97, 101, 101, 101] { set_sales(edit products[i], 84, 90, units) }
+
+  // A second offer keeps the rest of the fortnight out of the lines.
+  offers = [offer_on("Beans", 70, 71, 0), offer_on("Beans", 73, 83, 0, id: 2)]
+  expect figures(measure(products, offers)) == (1, 0, 0, 1)
+  expect measure(products, offers).verdict() == :too_close
+  set_sales(edit products[0], 70, 70, 101)
+  expect measure(products, offers).verdict() == :real_gain
+}
+
 test "shoppers who only switch between a promotion's products are never a real gain" (seed: u32) {
   var rng = random.new(seed), products = only_switching(seed, -1)
 
