@@ -148,3 +148,28 @@ test "a gain is unconfirmed if another product has no other Christmas to go by" 
   expect warnings(tab)[0]
     == "The gain is unconfirmed, since Pods has no other year to be compared with on 7 of the offer days."
 }
+
+// It's 0 on Mondays, and 6 on Sundays.
+fn weekday(day: Int) -> Int { (day - day_of("2026-01-05")) % 7 }
+
+test "a subtotal is left out though one of its products has no row on the first day" {
+  sales = march(["Beans", "Pods", "Decaf", "Coffee total", "Assam"], (i, day) => {
+    (beans_sold, pods_sold) = if is_offer_day(day) { (160, 10) } else { (100, 50) }
+    decaf = if day == day_of("2026-01-05") { none } else { some(20) }
+    total = beans_sold + weekday(day) + pods_sold + (decaf else 0)
+    [some(beans_sold + weekday(day)), some(pods_sold), decaf, some(total), some(60)][i]
+  })
+
+  offers = offer_in_march("Beans")
+  tab = if each(false, true) { open_ticked(sales, offers) } else { open_with(sales, offers) }
+  expect rows(tab) == ["A: +420 0 −280 +140 Mostly taken"]
+  expect tab.is_visible("Not read from the sales: “Coffee total”.")
+}
+
+test "the total of one product is left out, and a product that sells the same stays" {
+  (twin, figures) = each(("Tea total", "+210 0 0 +210"), ("Ceylon", "+210 0 +210 +420"))
+  sales = march(["Assam", twin], (_, day) => weekday(day) + if is_offer_day(day) { 90 } else { 60 })
+  tab = open_with(sales, offer_in_march("Assam"))
+  expect rows(tab) == ["A: {figures} Real gain"]
+  expect tab.is_visible("Not read from the sales: “{twin}”.") == (twin == "Tea total")
+}
