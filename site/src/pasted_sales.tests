@@ -249,6 +249,74 @@ test "a total changes no product, and is named, whatever it's called and whereve
   }
 }
 
+// A name, and what it sold on each of forty days. It has no row on a day when that's none.
+type Listed { name: Text, units: List<Int?> }
+
+// Its first product sells every day. The others come, go and miss days, and so may the whole group.
+fn drawn_group(name: Str, edit rng: random.Rng) -> List<Listed> {
+  opens = rng.below(2) * rng.below(10)
+  var group = List.filled_by(1 + rng.below(4), i => {
+    (first, gaps) = if i == 0 { (opens, 0.0) } else { (opens + rng.below(20), rng.float()) }
+    units = List.filled_by(40, day => {
+      if day < first or rng.chance(gaps) { none } else { some(rng.below(200)) }
+    })
+
+    Listed { name: "{name} {i}", units }
+  })
+
+  rng.shuffle(edit group)
+  group
+}
+
+fn total_of(group: [Listed], name: Str) -> Listed {
+  units = List.filled_by(40, day => {
+    sold = group.filter_map(it => it.units[day])
+    if sold.is_empty() { none } else { some(sold.sum()) }
+  })
+
+  Listed { name, units }
+}
+
+type RowOrder = by_date | latest_first | by_product
+
+fn listed_rows(listed: [Listed], order: RowOrder) -> Text {
+  var lines = List<(Int, Text)>()
+  for i, it in listed {
+    for day, units in it.units {
+      sold = units else continue
+      rank = match order {
+        :by_date => day
+        :latest_first => -day
+        :by_product => i
+      }
+
+      lines.push((rank, "{days.to_date(day)},{it.name},{sold}\n"))
+    }
+  }
+
+  "date,product,units\n" + lines.sorted_by(it => it.0).map(it => it.1).join("")
+}
+
+test "a pivot table reads the same with its subtotals as without, whichever rows it lacks" (
+  seed: u32,
+) {
+  var rng = random.new(seed), plain = List<Listed>(), with_totals = List<Listed>()
+  is_total_first = rng.chance(0.5)
+  groups = ["Coffee", "Tea", "Soap"]
+  for name in groups {
+    group = drawn_group(name, edit rng)
+    total: List<Listed> = [total_of(group, "{name} total")]
+    plain += group
+    with_totals += if is_total_first { total + group } else { group + total }
+  }
+
+  order = each(RowOrder.by_date, RowOrder.latest_first, RowOrder.by_product)
+  omits_zeros = rng.chance(0.5)
+  sales = read(listed_rows(with_totals, order), omits_zeros)
+  expect sales.unread.sorted() == groups.map(name => "“{name} total”").sorted()
+  expect sales.products == read(listed_rows(plain, order), omits_zeros).products
+}
+
 test "any other column that's passed over is named, unless it's empty" {
   sales = read(
     ",date,item,Stock code,units,Notes,Lager,sales,shelf,oos\n1,2026-01-01,Beans,B7,3,,nein,9,Coffee,no"
