@@ -178,8 +178,11 @@ Another test plants known effects in the sample, and finds them again.
   heading whose last or only word is `price`, `cost`, `revenue` or `margin`, whatever its capitals,
   punctuation and currency signs. One that seems to be about stock, as `OOS cost` does, is refused.
 - In either layout, a total is known by a name like `Total units`, or by being on every day the exact
-  sum of the other products, of its shelf, or of those beside it. The second takes at least ten
-  different daily figures. A warning names each total, and each column whose cells weren't read.
+  sum of the other products, of its shelf, or of those beside it. Those are the rows just above or just
+  below its own on each day, so a product needn't have a row every day. If two products sell the same
+  every day, wherever they are, one is a total only if it alone has the word "total" or "subtotal" in
+  its name. A sum or a twin takes at least ten different daily figures. A warning names each total, and
+  each column whose cells weren't read.
 - For filling in zeros, a row with an empty cell is still a row, the other product may be on any
   shelf, and a total isn't a product. Like the pasted text, the tick stays until the page is reloaded.
 - A browser can keep about 350 products over three years. A larger study works until the page is

@@ -23,7 +23,9 @@ pub view Method() {
         "It's the bump, less the dip in the aftermath, less what the rest of the shelf lost inside "
         "the bracket. An offer on several products adds up their bumps and dips. "
         "Stretch the bracket until sales are back on the line. If it's too short, the "
-        "slump is missed and drags the line down, which flatters the offer twice."
+        "slump is missed and drags the line down, which flatters the offer twice. "
+        "A pasted total is left out if it has ten or more different daily figures, and is the sum "
+        "of its shelf or of the rows beside it. Of two that sell the same, only its name can tell."
       </p>
     </div>
     <div>

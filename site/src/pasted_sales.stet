@@ -39,7 +39,7 @@ pub type Sales {
 
 fn Sales.new(ledger: Ledger, date_order: DateOrder?, unread: [Text]) -> Sales {
   var products = ledger.to_products()
-  sums = totals.names_among(products)
+  sums = totals.names_among(products, ledger.rows)
   products.retain(it => not sums.has(it.name))
   if products.is_empty() { fail no_products }
   Sales { products, date_order, unread: unread + sums.map(name => "“{name}”") }
@@ -61,10 +61,14 @@ fn Sales.fill_zeros(edit self, ledger: Ledger) {
   }
 }
 
-type Entries { name: Text, shelf: Text = "", readings: Map<Day, Reading> = Map() }
+type Entries { name: Text, position: Int, shelf: Text = "", readings: Map<Day, Reading> = Map() }
 
 // Products and shelves are found by their names' keys, and keep their first spelling.
-type Ledger { products: Map<Text, Entries> = Map(), shelves: Map<Text, Text> = Map() }
+type Ledger {
+  products: Map<Text, Entries> = Map(),
+  shelves: Map<Text, Text> = Map(),
+  rows: totals.RowOrder = Map(),
+}
   claim every key, entries in @products { key == cells.name_key(entries.name) }
 
 pub fn read(text: Str, omits_zeros: Bool = false) -> Sales {
@@ -187,12 +191,14 @@ fn answer_in(row: Row, column: Int) -> Bool? {
 
 fn Ledger.add(edit self, row: Row, name: Str, shelf: Str, day: Day, reading: Reading) {
   if name.is_empty() { fail row.problem("a product has no name.") }
-  edit entries = @products.get_or_insert(cells.name_key(name), Entries { name })
+  position = @products.size
+  edit entries = @products.get_or_insert(cells.name_key(name), Entries { name, position })
   if entries.readings.has(day) {
     fail row.problem("{name} already has sales for {days.format(day)}.")
   }
 
   entries.readings[day] = reading
+  @rows.get_or_insert(day, []).push(entries.position)
 
   if shelf.is_empty() or shelf == entries.shelf { return }
   spelling = @shelves.get_or_insert(cells.name_key(shelf), shelf)
