@@ -169,7 +169,7 @@ pub fn Baseline.is_thin(self, day: Int) -> Bool {
 
 // The table asks this of every product in every bracket, so it stops as soon as it knows.
 pub fn Baseline.has_line(self, day: Int) -> Bool {
-  claim result == not @comparable_days(day).is_empty()
+  claim if @comparable_days(day) returns others { result == not others.is_empty() }
 
   if is_holiday(@season, day) { return not @other_years(day).is_empty() }
   for weeks in 1..=weeks_searched {
@@ -182,12 +182,15 @@ pub fn Baseline.has_line(self, day: Int) -> Bool {
 
 // Whether a day has a line, but only from earlier days or only from later ones.
 pub fn Baseline.is_one_sided(self, day: Int) -> Bool {
-  spec has_earlier = any other in @comparable_days(day) { other < day }
-  spec has_later = any other in @comparable_days(day) { other > day }
-  claim result == (has_earlier != has_later)
+  claim result == (not @comparable_days(day).is_empty() and not @is_two_sided(day))
 
   others = @comparable_days(day)
   others.any(other => other < day) != others.any(other => other > day)
+}
+
+pub spec fn Baseline.is_two_sided(self, day: Int) -> Bool {
+  (any other in @comparable_days(day) { other < day })
+    and any other in @comparable_days(day) { other > day }
 }
 
 // The average of a day's comparable days, or none if it hasn't any.

@@ -27,7 +27,10 @@ pub type Impact {
   claim @bump == @shares.sum(it => it.during.sold - it.during.expected)
   claim @dip == @shares.sum(it => it.after.expected - it.after.sold)
   claim @neighbor_loss == @shares.sum(it => it.beside.expected - it.beside.sold)
-  claim @displaced >= 0
+  claim @displaced >= 0 and (@noise else 0) >= 0
+  claim every it in @shares {
+    it.during.days >= 0 and it.after.days >= 0 and it.beside.days >= 0
+  }
   // An offer is only credited with what was sold beyond the line on the days that were counted.
   claim @shares.sum(it => it.during.sold + it.after.sold + it.beside.sold)
     == @net + @shares.sum(it => it.during.expected + it.after.expected + it.beside.expected)
@@ -48,6 +51,11 @@ pub fn Impact.new(bracket: Bracket, shelf: [Track]) -> Impact {
 
 fn add_up(take shares: List<Share>, noise: Int?, wanted_aftermath: Int) -> Impact {
   proved require every share in shares { share.unmet >= 0 }
+  proved require every it in shares {
+    it.during.days >= 0 and it.after.days >= 0 and it.beside.days >= 0
+  }
+
+  proved require (noise else 0) >= 0
   claim result.shares == old shares and result.wanted_aftermath == wanted_aftermath
 
   bump = shares.sum(it => it.during.sold - it.during.expected)

@@ -10,6 +10,8 @@ const busy_day_share = 0.1
 // Two standard deviations of the net gain, over `days` counted days. That can't be told if a
 // product is counted as a promoted one, and has no swings to go by.
 pub fn give_or_take(shares: [Share], shelf: [Track], days: Int) -> Int? {
+  claim (result else 0) >= 0
+
   var apart = 0.0, spread = 0.0
   var overlap = Overlap(shelf)
   for i, share in shares {

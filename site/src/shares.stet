@@ -78,8 +78,7 @@ pub fn Share.new(bracket: Bracket, track: Track, counted: [Int]) -> Share {
   claim result.during.size() + result.after.size() + result.beside.size() == bracket.span().size()
   claim result.aftermath_days
     == own.days_as(:dip, bracket.aftermath()).count(day => track.is_measurable(day))
-  claim result.one_sided_days == own.days_as(:bump, bracket.span())
-    .count(day => track.is_measurable(day) and track.baseline.is_one_sided(day))
+  claim result.one_sided_days == track.one_sided_days(own.days_as(:bump, bracket.span()), counted)
   claim result.is_rival == is_a_rival(track, bracket)
   claim result.blind_spots.is_empty() == every day in counted {
     not (bracket.promotion.span.has(day) and track.is_unseen(day))
@@ -95,8 +94,7 @@ pub fn Share.new(bracket: Bracket, track: Track, counted: [Int]) -> Share {
     beside: track.tally(schedule.days_as(:neighbor, span), :neighbor, counted),
     aftermath_days: schedule.days_as(:dip, bracket.aftermath())
       .count(day => track.is_measurable(day)),
-    one_sided_days: schedule.days_as(:bump, span)
-      .count(day => track.is_measurable(day) and track.baseline.is_one_sided(day)),
+    one_sided_days: track.one_sided_days(schedule.days_as(:bump, span), counted),
     unmet: track.unmet_demand(counted),
     is_rival: schedule.days_as(:neighbor, bracket.promotion.span)
       .any(day => track.is_disturbed(day)),
@@ -109,6 +107,28 @@ pub fn Share.new(bracket: Bracket, track: Track, counted: [Int]) -> Share {
 pub spec fn is_a_rival(track: Track, bracket: Bracket) -> Bool {
   any day in bracket.promotion.span.first..=bracket.promotion.span.last {
     not is_quiet(track.offers, day) and not has_started(bracket, track, day)
+  }
+}
+
+// One of its offer days has a line from both earlier and later days.
+pub spec fn looks_both_ways(track: Track, bracket: Bracket) -> Bool {
+  any offer in bracket.promotion.offers {
+    offer.products.has(track.product.name)
+      and any day in offer.first..=offer.last { track.baseline.is_two_sided(day) }
+  }
+}
+
+pub proof fn some_day_looks_both_ways(bracket: Bracket, track: Track, counted: [Int]) {
+  claim if Share(bracket, track, counted) returns share
+      and share.during.days > share.one_sided_days {
+    looks_both_ways(track, bracket)
+  }
+
+  if Share(bracket, track, counted) returns share and share.during.days > share.one_sided_days {
+    own = bracket.promotion.schedule(track.product.name).days_as(:bump, bracket.span())
+    prove share.during.days
+      == own.count(day => track.standing(day, :bump, counted) is :counted(_, _))
+    prove any day in own { track.baseline.is_two_sided(day) }
   }
 }
 

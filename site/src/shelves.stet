@@ -241,14 +241,20 @@ pub proof fn a_firm_verdict_looks_both_ways(shelf: Shelf, bracket: Bracket) {
   claim if shelf.measure(bracket) returns impact
       and impact.verdict() returns verdict
       and verdict is :real_gain | :net_loss {
-    any track in shelf.tracks {
-      any offer in bracket.promotion.offers {
-        offer.products.has(track.product.name) and any day in offer.first..=offer.last {
-          (any other in track.baseline.comparable_days(day) { other < day })
-            and any other in track.baseline.comparable_days(day) { other > day }
-        }
-      }
-    }
+    any track in shelf.tracks { shares.looks_both_ways(track, bracket) }
+  }
+
+  if shelf.measure(bracket) returns impact
+      and impact.verdict() returns verdict
+      and verdict is :real_gain | :net_loss
+      and impact.shares.find_where(it => it.during.days != 0) is some(i) {
+    prove impact.shares[i].during.days > impact.shares[i].one_sided_days
+    shares.some_day_looks_both_ways(
+      bracket,
+      shelf.tracks[i],
+      shares.promoted_days(bracket, shelf.tracks),
+    )
+    prove shares.looks_both_ways(shelf.tracks[i], bracket)
   }
 }
 
@@ -259,8 +265,7 @@ pub proof fn a_real_gain_saw_the_whole_shelf(shelf: Shelf, bracket: Bracket) {
     every day in shares.promoted_days(bracket, shelf.tracks) {
       every track in shelf.tracks {
         if bracket.promotion.span.has(day) and track.product.has_records_around(day) {
-          track.product.reading(day) != :missing
-            and not track.baseline.comparable_days(day).is_empty()
+          track.product.reading(day) != :missing and track.baseline.has_line(day)
         }
       }
     }

@@ -72,7 +72,7 @@ pub fn Track.blind_spot(self, day: Int) -> Omission? {
 
 pub spec fn Track.is_unseen(self, day: Int) -> Bool {
   @product.has_records_around(day)
-    and (@product.reading(day) == :missing or @baseline.comparable_days(day).is_empty())
+    and (@product.reading(day) == :missing or not @baseline.has_line(day))
 }
 
 fn Track.lack_of_line(self, day: Int) -> Omission {
@@ -113,6 +113,22 @@ pub fn Track.standing(self, day: Int, role: Role, promoted_days: [Int]) -> Stand
   expected = @baseline.expected(day) else return :omitted(@lack_of_line(day))
   if role == :neighbor and not promoted_days.has(day) { return :omitted(:promoted_left_out) }
   :counted(sold, expected)
+}
+
+// How many of these offer days are counted against a one-sided line.
+pub fn Track.one_sided_days(self, days: [Int], promoted_days: [Int]) -> Int {
+  claim result == days.count(day => {
+    @standing(day, :bump, promoted_days) is :counted(_, _) and not @baseline.is_two_sided(day)
+  })
+
+  var found = 0
+  for day in days {
+    if @standing(day, :bump, promoted_days) is :counted(_, _) and @baseline.is_one_sided(day) {
+      found += 1
+    }
+  }
+
+  found
 }
 
 // How far sales fell below the line on these days, for want of stock.
