@@ -248,13 +248,11 @@ pub proof fn a_firm_verdict_looks_both_ways(shelf: Shelf, bracket: Bracket) {
       and impact.verdict() returns verdict
       and verdict is :real_gain | :net_loss
       and impact.shares.find_where(it => it.during.days != 0) is some(i) {
-    prove impact.shares[i].during.days > impact.shares[i].one_sided_days
     shares.some_day_looks_both_ways(
       bracket,
       shelf.tracks[i],
       shares.promoted_days(bracket, shelf.tracks),
     )
-    prove shares.looks_both_ways(shelf.tracks[i], bracket)
   }
 }
 
