@@ -46,7 +46,7 @@ The proofs start from a study that's already loaded, and cover calls that return
 tested:** reading a paste (with its marks of stock, totals and zeros), the forms, saving, undoing,
 dragging, working out the "give or take", the warnings, the download and all that's drawn. So is that
 the result, the table and the download are given the same study and season, and agree. REVIEWS.md has
-the bugs that are known.
+the reviews as they were written, and what still stands of them is under Limits.
 
 **Offer days, their aftermath and days out of stock never feed the expected line.** It's proved that:
 - A day is ordinary exactly when it isn't a holiday, the product has a record of sales in stock, and
@@ -62,12 +62,11 @@ season.** It's proved that:
 - A holiday's line is the average of what the product sold on that date in the other years, whatever
   the weekday. A year is left out exactly when that day has no record, was out of stock, or had an offer
   or an aftermath on its shelf. With no year left, it has no line.
-- Rewriting the holidays' sales can't move the line outside the season, or the measure of everyday ups
-  and downs that's behind the "give or take".
+- Rewriting the holidays' sales can't move the line outside the season, or a product's measure of
+  everyday ups and downs that's behind the "give or take".
 
 A warning says how many holidays a bracket has, and the warning about fewer than four ordinary days is
-only for other days. It's only tested that with no season, every figure, verdict and warning is as it
-was before there were seasons.
+only for other days.
 
 **The net gain is the bump less the later dip and the neighbors' losses.** It's proved that:
 - That holds in whole units, and the products' figures add up exactly to the promotion's. Each is the
@@ -139,9 +138,10 @@ It's proved that:
 That's only tested. During a drag the result is a preview, and the table follows when it ends.
 
 Among the tests, a slow model that shares no code with the page works out every line, bracket, total
-and row again, though not the verdicts or warnings. It does so for random shops with three shelves and
-forty weeks or more, again after a stretch, and with a random season over as much as three years.
-Another test plants known effects in the sample, and finds them again.
+and row again, with the days that are one-sided or lack a record or a line. It leaves out the verdicts
+and the "give or take". It does so for random shops with three shelves and forty weeks or more, again
+after a stretch, and with a random season over as much as three years. Another test plants known effects
+in the sample, and finds them again.
 
 ## Where the brief was silent
 
@@ -155,8 +155,10 @@ Another test plants known effects in the sample, and finds them again.
 - A sweep that ends before a product's own first offer day starts a new offer, as in a neighbor's pane.
 - A gain that rounding alone could explain is "Too close to call".
 - Promoted panes come first. A long shelf shows six until you ask for all, even if more are promoted.
-- A list of more than four products is cut to three and a count, except in the download. Under each of
-  the result's figures, the products' parts stop at ten, with a button that says how many more there are.
+- A list of more than four products is cut to three and a count, except in the download's column of
+  products. Under each of the result's figures, the products' parts stop at ten, with a button that says
+  how many more there are.
+- A day out of stock is a record, and an empty cell isn't.
 - A season may start or end on 29 February. That day is only compared with other leap years.
 - A holiday's other years are calendar years, later ones too. So 1 January 2026 is "from 2025".
 - The warning counts every holiday in the bracket, even one that isn't counted in the figures.
@@ -190,19 +192,57 @@ Another test plants known effects in the sample, and finds them again.
 
 ## Limits
 
-- There's one holiday season. It has fixed dates, so it doesn't follow Easter, and it doesn't allow
+**Rising and falling sales**
+- The page can't always tell a trend from an offer. A line with one later day and four earlier ones isn't
+  one-sided, but still lags. With sales rising by one a day, and records that end a week after the
+  aftermath, an offer that does nothing is +205, "Real gain". A line from both sides can also miss a peak.
+- Only the promoted products' offer days are checked for a one-sided line, and not their aftermath or
+  their neighbors. Verdicts other than a real gain or a net loss just get the warning.
+- The first and the latest Christmas on record are unconfirmed, since their other years are on one side.
+
+**The "give or take"**
+- It takes one day's luck to be unrelated to the next, a product's ups and downs to be alike all through
+  its records, and a line to have eight days. So it's too small where busy spells last for days on end, in
+  a product's high season, or where the line is thin.
+- It can't tell how an offer changes the ups and downs. For an offer that multiplies sales, it can be a
+  third too small for a jumpy product, and too wide for a slow one. Gaps tend to make it too wide.
+- It's judged by ordinary days, so it's likely to be too small for a bracket with many holidays.
+
+**Holidays**
+- There's one holiday season. It has fixed dates, so it doesn't follow Easter, and its lines don't allow
   for growth between years.
-- A shelf that has an offer on the same holidays every year has no year to compare them with.
-- A holiday's line ignores the weekday, and may rest on one day of one year. The "give or take" is
-  still that of ordinary days, so it's likely to be too small for a bracket with many holidays.
-- With a column for each product, any other unknown heading is a product, and so a neighbor. That
-  includes `Lager`, `UnitPrice` and `Price (GBP)`. There's no step for confirming columns, and a
-  warning only if one has just 0s and 1s.
-- A neighbor's shortage doesn't keep a day out of the line. If it lifts the product's sales, the line
-  runs high and a gain looks smaller than it was.
+- A holiday's line ignores the weekday, and may rest on one day of one year.
+- A shelf that has an offer on the same holidays every year has no year to compare them with. With two
+  years, one offer whose aftermath reaches last Christmas is enough to leave this one unmeasured.
+
+**Days that aren't counted**
+- Switching from a product whose records stop before the offer, or start after it, can be a "Real gain".
+  A neighbor that lacks records only in the aftermath doesn't make a gain unconfirmed either.
+- An offer that sells out can be a "Net loss", since its few counted days are set against the whole dip.
+- A second offer can hide a dip that was never counted. Only the days after a promotion's last offer day
+  are checked for that, so a product whose own offer ended sooner can miss its dip with just a warning.
 - The handle can't ask for more aftermath than there's room for. So moving it on a bracket that was
   cut short asks for fewer days, which can turn an unconfirmed gain into a real one. The offer's
   Change button can ask for more again.
+
+**Neighbors**
+- A neighbor's good week can be nearly all of a "Real gain", with no warning.
+- A neighbor's shortage doesn't keep a day out of the line. If it lifts the product's sales, the line
+  runs high and a gain looks smaller than it was.
+- With a column for each product, any other unknown heading is a product, and so a neighbor. That
+  includes `Lager`, `UnitPrice` and `Price (GBP)`. There's no step for confirming columns, and a
+  warning only if one has just 0s and 1s.
+- A subtotal stays as a neighbor, with no warning, if it has fewer than ten different daily figures, or
+  if it's neither next to its products nor the sum of its shelf. So does the total of one product, unless
+  it alone has "total" or "subtotal" in its name.
+- Totals are found as a paste is read. One that's in a saved study stays until the sales are pasted again.
+
+**The page**
+- Searching the table for "Gain unconfirmed", "Too close to call" or "Can't be measured" finds nothing.
+  Search for `unconfirmed`, `too close` or `measured`.
+- Undo keeps 30 steps, and each press of an arrow key on the handle is one.
+- With 350 products on one shelf, three years and 1,000 offers, a key press takes 3 to 5 seconds. On
+  twenty shelves it takes about half a second. A warning that names hundreds of totals runs off the screen.
 - A study that was saved while each offer had one product still opens. Once it's changed, a copy of
   the page from that time can't read it. A copy from before there were seasons ignores the season, and
   drops it if it saves.

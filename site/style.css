@@ -55,7 +55,7 @@ main { display: grid; grid-template-columns: minmax(0, 1fr) 24rem; gap: 1rem; al
 .more dd { text-align: end; font-variant-numeric: tabular-nums }
 .multi-select { max-height: 9rem; overflow-y: auto }
 
-.method { grid-column: 1 / -1; padding: 0.75rem 1.25rem }
+.method { --column-width: 19rem; grid-column: 1 / -1; padding: 0.75rem 1.25rem }
 .method h3 { margin: 0 0 0.25rem; font: 600 1.05rem var(--font-display) }
 .method p { margin: 0; color: var(--muted-foreground) }
 

@@ -24,8 +24,9 @@ pub view Method() {
         "the bracket. An offer on several products adds up their bumps and dips. "
         "Stretch the bracket until sales are back on the line. If it's too short, the "
         "slump is missed and drags the line down, which flatters the offer twice. "
-        "A pasted total is left out if it has ten or more different daily figures, and is the sum "
-        "of its shelf or of the rows beside it. Of two that sell the same, only its name can tell."
+        "A pasted total is left out if it's the sum of its shelf or of the rows beside it, or if it "
+        "sells the same as one product and it alone has “total” or “subtotal” in its name. Either "
+        "takes ten different daily figures."
       </p>
     </div>
     <div>
@@ -50,8 +51,9 @@ pub view Method() {
       <h3>"Rising and falling sales"</h3>
       <p>
         "A line is one-sided if it has only earlier days to go by, or only later ones. If that's so "
-        "on most of a promoted product's offer days, a gain or a loss is unconfirmed. So the latest "
-        "Christmas waits for the next. A line from both sides can still miss a peak or a trough."
+        "on more than half of a promoted product's counted offer days, what would be a real gain or "
+        "a net loss is unconfirmed. So the latest Christmas waits for the next. A line with few days "
+        "on one side can still lag behind a trend, and any line can miss a peak."
       </p>
     </div>
   </section>
