@@ -1,5 +1,6 @@
 import test_tabs { css, open_tab }
-import ./corner_shop
+import ./corner_shop { one_offer, open_shop }
+import ./test_page { paste }
 
 with test_tabs
 
@@ -14,7 +15,7 @@ test "the page opens on the sample's coffee, and each shelf has a pane for each 
 
 test "a long shelf shows six panes, with the promoted product first, until asked for all" {
   tab = open_tab("/")
-  corner_shop.paste(
+  paste(
     tab,
     "date,A,B,C,D,E,F,G,H\n2026-01-01,1,1,1,1,1,1,1,1",
     "product,start,end\nH,2026-01-01,2026-01-01",
@@ -28,7 +29,7 @@ test "the page fits a phone, where the figures are repeated above the bracket" {
   tab = open_tab("/")
   tab.resize(360, 740)
   expect not tab.overflows_horizontally(css("html"))
-  corner_shop.paste(tab, corner_shop.sales(), corner_shop.one_offer)
+  paste(tab, corner_shop.sales(), one_offer)
   expect tab.texts(css(".running-sum b")) == ["+420", "−140", "−84", "+196"]
 }
 
@@ -42,5 +43,5 @@ test "a save whose product has no days doesn't break the page" {
 
 test "no run of clicks and keys breaks the page" {
   set_time_limit(120s)
-  corner_shop.open_shop().run_random_steps(150)
+  open_shop().run_random_steps(150)
 }

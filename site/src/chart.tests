@@ -1,5 +1,6 @@
 import test_tabs { BrowserTab, css }
-import ./corner_shop { figures, one_offer, open_shop, point_at_day, sweep }
+import ./corner_shop { one_offer, open_shop }
+import ./test_page { figures, point_at_day, sweep }
 
 with test_tabs
 

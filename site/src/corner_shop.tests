@@ -5,6 +5,7 @@
 // that Beans sell 80.
 import test_tabs { BrowserTab, css, open_tab }
 import time
+import ./test_page { open_with }
 
 pub const one_offer =
   "product,start,end,offer,aftermath\nBeans,2026-03-16,2026-03-22,Double points,7"
@@ -27,40 +28,4 @@ pub fn sales() -> Text {
   text
 }
 
-pub fn paste(tab: BrowserTab, sales_text: Str, offers_text: Str) {
-  tab.click("Paste data")
-  tab.paste("Daily sales", sales_text)
-  tab.paste("Offer dates", offers_text)
-  tab.click("Measure the offers")
-}
-
-// Replaces the study from a second tab.
-pub fn paste_elsewhere(sales_text: Str, offers_text: Str) {
-  other = open_tab("/")
-  paste(other, sales_text, offers_text)
-  other.click("Replace")
-}
-
-pub fn open_shop(offers: Str = one_offer) -> BrowserTab {
-  tab = open_tab("/")
-  paste(tab, sales(), offers)
-  tab
-}
-
-// The bump, the dip, the neighbors' share and the net gain, as the page shows them.
-pub fn figures(tab: BrowserTab) -> Text { tab.texts(css(".steps b")).join(" ") }
-
-// Points at a product's pane, this many days after 16 March. With `one_offer`, the frame starts out
-// with 70 days, of which that's the 29th.
-pub fn point_at_day(tab: BrowserTab, product: Str, day: F64) {
-  chart = tab.bounding_box(css(".chart"))
-  plot = tab.bounding_box(css(".pane[aria-label={product}] .plot"))
-  tab.point_at(css(".chart"), chart.width * (28.5 + day) / 70.0, plot.y - chart.y + 30.0)
-}
-
-pub fn sweep(tab: BrowserTab, product: Str, from: F64, to: F64) {
-  point_at_day(tab, product, from)
-  tab.pointer_down()
-  point_at_day(tab, product, to)
-  tab.pointer_up()
-}
+pub fn open_shop(offers: Str = one_offer) -> BrowserTab { open_with(sales(), offers) }

@@ -1,8 +1,8 @@
-// Builds the sales of the owner's cases about holidays, and works the season's form.
+// Builds the sales of the owner's cases about holidays.
 import test_tabs { BrowserTab }
 import ./days
 import ./fixtures { day_of }
-import ./worked_shop { Run, beans, open_with, pods }
+import ./worked_shop { Run, beans, pods }
 
 pub const double = "offer,product,start,end,aftermath\nDouble,Beans,2025-12-22,2025-12-28,7"
 
@@ -31,29 +31,4 @@ pub fn sales_but(runs: [Run], from: Str = "2024-09-02", until: Str = "2026-03-29
     beans("2025-12-29", "2026-01-04", 90),
   ]
   usual_sales_but(runs.list() + around_double, from, until)
-}
-
-pub const season_button = test_tabs.css(".toolbar .season")
-
-// Its ends are written like 22 December.
-pub fn set_season(tab: BrowserTab, first: Str = "22 December", last: Str = "28 December") {
-  tab.click(season_button)
-  for (which, date) in [("First", first), ("Last", last)] {
-    (day, month) = date.cut(' ')
-    tab.type("{which} day", day)
-    tab.type("{which} month", month else panic("it has a month"))
-  }
-
-  tab.click("Save")
-}
-
-pub fn clear_season(tab: BrowserTab) {
-  tab.click(season_button)
-  tab.click("Clear")
-}
-
-pub fn open_with_season(sales: Str, offers: Str = double) -> BrowserTab {
-  tab = open_with(sales, offers)
-  set_season(tab)
-  tab
 }

@@ -1,18 +1,17 @@
 // The owner's worked cases of the holiday season, read back from the page.
 import csv
 import test_tabs { BrowserTab, css, open_tab }
-import ./corner_shop { figures, paste, point_at_day }
-import ./holiday_shop {
-  clear_season, double, open_with_season, sales_but, season_button, set_season, usual_sales_but,
+import ./holiday_shop { double, sales_but, usual_sales_but }
+import ./test_page {
+  clear_season, download, figures, one_sided_warning, open_with, open_with_season, paste,
+  point_at_day, rows, season_button, set_season, warnings,
 }
-import ./worked_shop { beans, one_sided_warning, open_with, pods, rows }
+import ./worked_shop { beans, pods }
 
 with test_tabs
 
 // No later Christmas is on record.
 const double_row = "Double: +420 −70 −70 +280 Gain unconfirmed"
-
-fn warnings(tab: BrowserTab) -> List<Text> { tab.texts(css(".result .caveats li")) }
 
 // The keys start from the offer's first day.
 fn readouts(tab: BrowserTab, days_in: Int) -> List<Text> {
@@ -33,7 +32,7 @@ fn expect_case_one(tab: BrowserTab) {
 }
 
 test "an offer in the season is compared with last year, after a reload or the same paste too" {
-  tab = open_with_season(sales_but([]))
+  tab = open_with_season(sales_but([]), double)
   expect_case_one(tab)
   tab.reload()
   expect_case_one(tab)
@@ -43,7 +42,7 @@ test "an offer in the season is compared with last year, after a reload or the s
 }
 
 test "clearing the season credits the offer with the rush, and one undo reverses that" {
-  tab = open_with_season(sales_but([]))
+  tab = open_with_season(sales_but([]), double)
   clear_season(tab)
   expect figures(tab) == "+980 −70 +210 +1,120" and tab.texts(season_button) == ["Holidays"]
   expect warnings(tab).is_empty()
@@ -69,12 +68,12 @@ test "the other years are averaged, apart from one that has no rows" {
     (none, "Double: +560 −70 −70 +420 Gain unconfirmed", "160.0 expected from 2023"),
   )
   runs = [beans("2023-12-22", "2023-12-28", 160), beans("2024-12-22", "2024-12-28", last_year)]
-  tab = open_with_season(sales_but(runs, from: "2023-09-04"))
+  tab = open_with_season(sales_but(runs, from: "2023-09-04"), double)
   expect rows(tab) == [row] and readouts(tab, 2)[0] == "240 sold · {line}"
 }
 
 test "an offer whose holidays have no other year can't be measured" {
-  tab = open_with_season(sales_but([], from: "2025-09-01"))
+  tab = open_with_season(sales_but([], from: "2025-09-01"), double)
   expect rows(tab) == ["Double: – – – – Can't be measured"]
   expect readouts(tab, 0)[0] == "240 sold · nothing to compare with in other years"
   expect tab.has_text(
@@ -91,7 +90,8 @@ test "an offer whose holidays have no other year can't be measured" {
 test "a day when the shop is shut every year is no loss" {
   shut =
     ["2024-12-25", "2025-12-25"].flat_map(day => [beans(day, day, 0), pods(day, day, 0)].list())
-  expect rows(open_with_season(sales_but(shut))) == ["Double: +360 −70 −60 +230 Gain unconfirmed"]
+  expect rows(open_with_season(sales_but(shut), double))
+    == ["Double: +360 −70 −60 +230 Gain unconfirmed"]
 }
 
 test "a season may cross New Year" {
@@ -112,9 +112,8 @@ test "last year's offer is never the line for this year's" {
 }
 
 test "the download has the same figures and warning" {
-  tab = open_with_season(sales_but([]))
-  tab.click("Download CSV")
-  expect csv.rows(tab.downloads()[0].text(), ',')[1][6..].join("|")
+  tab = open_with_season(sales_but([]), double)
+  expect download(tab)[1][6..].join("|")
     == "420|-70|-70|280|Gain unconfirmed|0|{one_sided_warning()} 7 days are holidays, compared with other years."
 }
 
@@ -136,7 +135,7 @@ test "every pane marks the holidays, and a phone shows their years too" {
 }
 
 test "a drag's preview goes by the season too" {
-  tab = open_with_season(sales_but([]))
+  tab = open_with_season(sales_but([]), double)
   point_at_day(tab, "Beans", 13.5)
   tab.pointer_down()
   point_at_day(tab, "Beans", 20.5)

@@ -1,5 +1,6 @@
 import test_tabs { BrowserTab, css, role }
-import ./corner_shop { figures, one_offer, open_shop, sweep }
+import ./corner_shop { one_offer, open_shop }
+import ./test_page { figures, paste_elsewhere, sweep }
 
 with test_tabs
 
@@ -84,7 +85,7 @@ test "Undo brings back a removed offer, and shows it" {
 test "the form closes if another tab replaces the study" {
   tab = open_shop()
   tab.click(change_button)
-  corner_shop.paste_elsewhere(corner_shop.sales(), one_offer.replace("Beans", "Pods"))
+  paste_elsewhere(corner_shop.sales(), one_offer.replace("Beans", "Pods"))
   expect tab.count(css("dialog")) == 0
 }
 

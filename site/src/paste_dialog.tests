@@ -1,5 +1,6 @@
 import test_tabs { css, open_tab, wait }
-import ./corner_shop { figures, one_offer, open_shop, paste }
+import ./corner_shop { one_offer, open_shop }
+import ./test_page { figures, paste, paste_elsewhere }
 
 with test_tabs
 
@@ -150,6 +151,6 @@ test "sales that are too large to save can still be studied" {
 
 test "a change in another tab shows here, and can't be erased by Undo" {
   tab = open_shop()
-  corner_shop.paste_elsewhere("date,Tea\n2026-01-01,4", "")
+  paste_elsewhere("date,Tea\n2026-01-01,4", "")
   expect tab.texts(css(".pane h3")) == ["Tea"] and tab.is_disabled("Undo")
 }

@@ -1,6 +1,6 @@
-import csv
 import test_tabs { BrowserTab, css, in_row, open_blank_tab, open_tab }
-import ./corner_shop { figures, one_offer, open_shop, paste }
+import ./corner_shop { one_offer, open_shop }
+import ./test_page { download, figures, paste, warnings }
 
 with test_tabs
 
@@ -35,10 +35,9 @@ test "a row opens its promotion, on whichever shelf that is" {
 
 test "the download has the table's rows, and no formulas" {
   tab = open_shop(three_offers)
-  tab.click("Download CSV")
-  file = tab.downloads()[0]
-  expect file.body.starts_with([0xef, 0xbb, 0xbf])
-  expect csv.rows(file.text(), ',').map(cells => cells.join(",")) == [
+  lines = download(tab)
+  expect tab.downloads()[0].body.starts_with([0xef, 0xbb, 0xbf])
+  expect lines.map(cells => cells.join(",")) == [
     "offer,product,shelf,start,end,aftermath,bump,later,neighbors,net,verdict,give or take,warnings",
     "Double points,Beans,Coffee,2026-03-16,2026-03-22,7,420,-140,-84,196,Mostly shifted,0,",
     "'=Coupon,Soap,Laundry,2026-02-02,2026-02-03,2,0,0,0,0,No bump,0,",
@@ -105,11 +104,10 @@ test "the result, the table and the download agree on each promotion" {
     .replace("01-20,Beans,100", "01-20,Beans,150")
   tea = "2026-01-05,Tea,4,Tea\n2026-01-12,Tea,9,Tea"
   paste(tab, sales + tea, "{one_offer}\n{troubled_offers}")
-  tab.click("Download CSV")
-  lines = csv.rows(tab.downloads()[0].text(), ',')
+  lines = download(tab)
   expect lines.size == 7 and lines[1][10] == "Gain unconfirmed"
   for number in 1..lines.size {
-    [title, _, _, _, _, _, bump, later, neighbors, net, verdict, give_or_take, warnings] =
+    [title, _, _, _, _, _, bump, later, neighbors, net, verdict, give_or_take, warned] =
       lines[number] else panic("a line has thirteen cells")
     within = ".ranking tbody tr:nth-child({number})"
     cells = tab.texts(css("{within} > *"))
@@ -130,12 +128,12 @@ test "the result, the table and the download agree on each promotion" {
       expect tab.texts(css(".headline > *"))[1..].join(" ") == "{verdict} units net, {closeness}"
     }
 
-    caveats = tab.texts(css(".result .caveats li"))
-    expect warnings == caveats.join(" ") and cells[11].is_empty() == caveats.is_empty()
-    if caveats.is_empty() { continue }
-    expect cells[11].starts_with("{caveats.size} warning")
+    shown = warnings(tab)
+    expect warned == shown.join(" ") and cells[11].is_empty() == shown.is_empty()
+    if shown.is_empty() { continue }
+    expect cells[11].starts_with("{shown.size} warning")
     tab.click(css("{within} .warnings"))
-    expect tab.texts(css(".ranking .caveats li")) == caveats
+    expect tab.texts(css(".ranking .caveats li")) == shown
     tab.press("escape")
   }
 }

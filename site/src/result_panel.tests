@@ -1,6 +1,6 @@
 import test_tabs { css, open_tab }
-import ./corner_shop { figures, one_offer, open_shop, paste }
-import ./worked_shop { one_sided_warning }
+import ./corner_shop { one_offer, open_shop }
+import ./test_page { figures, one_sided_warning, paste, shaded_week, warnings }
 
 with test_tabs
 
@@ -31,16 +31,11 @@ test "each bar starts where the one above it ended" {
   expect bars.map(bar => (bar.width * units).round()) == [420.0, 140.0, 84.0, 196.0]
 }
 
-// A week of columns in a pane, whose frame starts 28 days before the offer.
-fn week(first: Int, from: Int, to: Int) -> Text {
-  List.filled_by(7, i => "M{first + i}.5 {from}V{to}").join("")
-}
-
 test "the panes shade the same units that the figures count" {
   tab = open_shop()
-  expect tab.attribute(css("[aria-label=Beans] path.bump"), "d") == week(28, 100, 160)
-  expect tab.attribute(css("[aria-label=Beans] path.dip"), "d") == week(35, 100, 80)
-  expect tab.attribute(css("[aria-label=Pods] path.loss"), "d") == week(28, 50, 40)
+  expect tab.attribute(css("[aria-label=Beans] path.bump"), "d") == shaded_week(28, 100, 160)
+  expect tab.attribute(css("[aria-label=Beans] path.dip"), "d") == shaded_week(35, 100, 80)
+  expect tab.attribute(css("[aria-label=Pods] path.loss"), "d") == shaded_week(28, 50, 40)
   expect tab.attribute(css("[aria-label=Pods] path.expected"), "d") == "M0 50h1{"V50h1".repeat(69)}"
 }
 
@@ -59,7 +54,7 @@ test "days that aren't counted are owned up to" {
   sales = corner_shop.sales().replace("03-24,Beans,80", "03-24,Beans,OOS")
   paste(tab, sales, "{one_offer}\nPods,2026-03-15,2026-03-16,Coupon,1")
   expect figures(tab) == "+420 −120 −64 +236"
-  expect tab.texts(css(".caveats li")) == [
+  expect warnings(tab) == [
     "The gain is unconfirmed, since Pods had its own offer or aftermath during this offer.",
     "Not counted: 1 day when Beans was out of stock.",
     "The neighbors are only counted on the days that Beans is.",
@@ -72,7 +67,7 @@ test "a gain that a neighbor's shortage could explain is too close to call, and 
   tab = open_tab("/")
   paste(tab, corner_shop.sales().replace("Pods,40", "Pods,OOS"), one_offer)
   expect tab.texts(css(".headline > *"))[..2] == ["+266", "Too close to call"]
-  expect tab.texts(css(".caveats li")) == [
+  expect warnings(tab) == [
     "Not counted: 7 days when Pods was out of stock.",
     "Shoppers who found a neighbor out of stock may have added up to 350 units to the net.",
   ]
@@ -84,7 +79,7 @@ test "short records come with warnings" {
   expect figures(tab) == "+5 0 0 +5"
   expect tab.texts(css(".headline > *"))
     == ["+5", "Too close to call", "units net, from too few days to say how closely"]
-  expect tab.texts(css(".caveats li")) == [
+  expect warnings(tab) == [
     one_sided_warning("Tea"),
     "The end of the records cuts the aftermath short, so some of the dip may be missed.",
     "In places, the expected line rests on fewer than four ordinary days.",

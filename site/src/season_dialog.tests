@@ -1,6 +1,6 @@
 import test_tabs { css, open_tab }
-import ./corner_shop { open_shop, paste }
-import ./holiday_shop { season_button, set_season }
+import ./corner_shop { open_shop }
+import ./test_page { paste, season_button, set_season }
 
 with test_tabs
 

@@ -2,9 +2,9 @@
 import csv
 import json
 import test_tabs { BrowserTab, css, open_tab, wait }
-import ./corner_shop { sweep }
 import ./pasted_sales
-import ./worked_shop { Range, Run, beans, open_with, pods, rows, sales }
+import ./test_page { download, downloaded, open_with, rows, shaded_week, sweep, warnings }
+import ./worked_shop { Range, Run, beans, pods, sales }
 
 with test_tabs
 
@@ -42,8 +42,6 @@ const double_row = "Double: +630 −105 −140 +385 Real gain"
 
 fn products(tab: BrowserTab) -> List<Text> { tab.texts(css(".ranking tbody tr > :nth-child(2)")) }
 
-fn warnings(tab: BrowserTab) -> List<Text> { tab.texts(css(".result .caveats li")) }
-
 test "an offer on two products has one row, one dot and one result, however it was pasted" {
   tab = open_with(
     sales_but([]),
@@ -62,8 +60,7 @@ test "an offer on two products has one row, one dot and one result, however it w
     == ["1,680 sold, 1,050 expected, across 2 products", "Beans +420", "Pods +210"]
   expect tab.texts(css(".steps .dip small"))[1..] == ["Beans −70", "Pods −35"]
   expect tab.texts(css(".neighbors small")) == ["Instant −140"]
-  tab.click("Download CSV")
-  expect csv.rows(tab.downloads()[0].text(), ',')[1..].map(it => it.join("|"))
+  expect download(tab)[1..].map(it => it.join("|"))
     == ["Double|Beans, Pods|Coffee|2026-03-16|2026-03-22|7|630|-105|-140|385|Real gain|0|"]
 }
 
@@ -180,8 +177,7 @@ test "the table shortens a long list of products, but the search and the downloa
   tab.type("Search", "mocha")
   wait(1s)
   expect products(tab) == ["Beans, Pods, Instant and 2 more"]
-  tab.click("Download CSV")
-  expect csv.rows(tab.downloads()[0].text(), ',')[1][1] == "Beans, Pods, Instant, Decaf, Mocha"
+  expect downloaded(tab, "product") == "Beans, Pods, Instant, Decaf, Mocha"
 }
 
 test "the promoted panes come first, in the shelf's order" {
@@ -190,16 +186,11 @@ test "the promoted panes come first, in the shelf's order" {
   expect tab.texts(css(".promoted h3")) == ["Pods", "Instant"]
 }
 
-// A week of columns in a pane, whose frame starts 28 days before the promotion.
-fn week(first: Int, from: Int, to: Int) -> Text {
-  List.filled_by(7, i => "M{first + i}.5 {from}V{to}").join("")
-}
-
 test "a pane is shaded as a neighbor's until its product's first offer day" {
   tab = open_with_earlier_coupon()
-  expect tab.attribute(css("[aria-label=Pods] path.loss"), "d") == week(28, 50, 40)
-  expect tab.attribute(css("[aria-label=Pods] path.bump"), "d") == week(35, 50, 80)
-  expect tab.attribute(css("[aria-label=Pods] path.dip"), "d") == week(42, 50, 45)
+  expect tab.attribute(css("[aria-label=Pods] path.loss"), "d") == shaded_week(28, 50, 40)
+  expect tab.attribute(css("[aria-label=Pods] path.bump"), "d") == shaded_week(35, 50, 80)
+  expect tab.attribute(css("[aria-label=Pods] path.dip"), "d") == shaded_week(42, 50, 45)
 
   // The frame has 77 days.
   day = tab.bounding_box(css(".chart")).width / 77.0

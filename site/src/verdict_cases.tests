@@ -3,8 +3,9 @@ import csv
 import test_tabs { BrowserTab, css }
 import ./days
 import ./fixtures { day_of }
-import ./holiday_shop { double, open_with_season, sales_but, usual_sales_but }
-import ./worked_shop { beans, one_sided_warning, open_ticked, open_with, pods, rows }
+import ./holiday_shop { double, sales_but, usual_sales_but }
+import ./test_page { downloaded, one_sided_warning, open_with, open_with_season, rows, warnings }
+import ./worked_shop { beans, pods }
 
 with test_tabs
 
@@ -25,16 +26,11 @@ fn offer_in_march(product: Str) -> Text {
   "offer,product,start,end,aftermath\nA,{product},2026-03-16,2026-03-22,7"
 }
 
-fn give_or_take(tab: BrowserTab) -> Int {
-  tab.click("Download CSV")
-  csv.rows(tab.downloads()[0].text(), ',')[1][11].to_int() else panic("it has one")
-}
-
 test "busy and quiet days that ten products share aren't a gain" {
   sales = march(List.filled_by(10, i => "P{i}"), (_, day) => 90 + days.to_date(day).day % 10)
   tab = open_with(sales, offer_in_march("P0"))
   expect rows(tab) == ["A: +3 +12 +135 +150 Too close to call"]
-  expect 240 <= give_or_take(tab) <= 300
+  expect 240 <= (downloaded(tab, "give or take").to_int() else panic("it has one")) <= 300
 }
 
 fn is_offer_day(day: Int) -> Bool { day_of("2026-03-16") <= day <= day_of("2026-03-22") }
@@ -48,8 +44,6 @@ test "a slow seller's offer is a real gain when it sells" {
 
   expect rows(open_with(sales, offer_in_march("Beans"))) == [row]
 }
-
-fn warnings(tab: BrowserTab) -> List<Text> { tab.texts(css(".result .caveats li")) }
 
 fn warns_of_one_side(tab: BrowserTab) -> Bool { warnings(tab).has(one_sided_warning()) }
 
@@ -91,12 +85,12 @@ test "a year's growth doesn't make last Christmas a real gain" {
     beans("2025-06-01", "2026-03-29", 110),
     pods("2025-06-01", "2026-03-29", 55),
   ])
-  expect rows(open_with_season(grown)) == ["Double: +126 0 +63 +189 Gain unconfirmed"]
+  expect rows(open_with_season(grown, double)) == ["Double: +126 0 +63 +189 Gain unconfirmed"]
 }
 
 test "the latest Christmas is unconfirmed until the next" {
   (until, verdict) = each(("2026-03-29", "Gain unconfirmed"), ("2027-03-28", "Real gain"))
-  tab = open_with_season(sales_but([], until: until))
+  tab = open_with_season(sales_but([], until: until), double)
   expect rows(tab) == ["Double: +420 −70 −70 +280 {verdict}"]
   expect warns_of_one_side(tab) == (verdict != "Real gain")
 }
@@ -121,7 +115,11 @@ test "a gain is unconfirmed if a neighbor has no record on an offer day" {
 }
 
 test "with the box for zeros ticked, the neighbor's missing week is a loss" {
-  tab = open_ticked(without_pods("2026-03-16", "2026-03-22"), offer_in_march("Beans"))
+  tab = open_with(
+    without_pods("2026-03-16", "2026-03-22"),
+    offer_in_march("Beans"),
+    omits_zeros: true,
+  )
   expect rows(tab) == ["A: +420 0 −420 0 Mostly taken"]
 }
 
@@ -160,8 +158,7 @@ test "a subtotal is left out though one of its products has no row on the first 
     [some(beans_sold + weekday(day)), some(pods_sold), decaf, some(total), some(60)][i]
   })
 
-  offers = offer_in_march("Beans")
-  tab = if each(false, true) { open_ticked(sales, offers) } else { open_with(sales, offers) }
+  tab = open_with(sales, offer_in_march("Beans"), omits_zeros: each(false, true))
   expect rows(tab) == ["A: +420 0 −280 +140 Mostly taken"]
   expect tab.is_visible("Not read from the sales: “Coffee total”.")
 }

@@ -1,5 +1,5 @@
 import ./fixtures { offer_on, season, set_sales, steady }
-import ./worked_shop { one_sided_warning }
+import ./test_page { one_sided_warning }
 
 test "a readout owns up to a shortage, a gap and a day with no line" {
   var beans = steady("Beans", 100, days: 9)

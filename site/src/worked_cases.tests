@@ -3,7 +3,8 @@
 // Beans and Pods share a shelf from 5 January to 24 May 2026, and usually sell 100 and 50 a day.
 import csv
 import test_tabs { BrowserTab, css }
-import ./worked_shop { beans, dates, open_ticked, open_with, pods, rows, sales }
+import ./test_page { downloaded, open_with, rows, warnings }
+import ./worked_shop { beans, dates, pods, sales }
 
 with test_tabs
 
@@ -11,12 +12,6 @@ const offer_a = "offer,product,start,end,aftermath\nA,Beans,2026-03-16,2026-03-2
 
 fn with_offer_b(product: Str, from: Str, to: Str) -> Text {
   "{offer_a}\nB,{product},2026-{from},2026-{to},7"
-}
-
-// The "give or take" and the warnings in the download's first row.
-fn downloaded(tab: BrowserTab) -> List<Text> {
-  tab.click("Download CSV")
-  csv.rows(tab.downloads()[0].text(), ',')[1][11..]
 }
 
 test "a fortnight's offer that's entered as two weeks is one promotion, in a saved study too" {
@@ -39,7 +34,7 @@ test "a gain is unconfirmed until half of the aftermath that was asked for is co
   tab = open_with(sales(runs), with_offer_b("Beans", "03-25", "03-31"))
   expect rows(tab) == ["A: +420 −40 0 +380 Gain unconfirmed", "B: +420 −140 0 +280 Real gain"]
   tab.click("A")
-  expect tab.texts(css(".result .caveats li")) == [
+  expect warnings(tab) == [
     "The gain is unconfirmed, since Beans is counted on 2 of the 7 days of aftermath asked for.",
     "The next offer cuts the aftermath short, so some of the dip may be missed.",
   ]
@@ -60,7 +55,7 @@ test "a gain beside a rival offer is unconfirmed, and the rival is named" {
   expect rows(tab) == ["A: +210 0 0 +210 Gain unconfirmed", "B: −210 0 0 −210 No bump"]
   tab.click("A")
   expect tab.texts(css(".result .verdict")) == ["Gain unconfirmed"]
-  expect tab.texts(css(".result .caveats li"))[0]
+  expect warnings(tab)[0]
     == "The gain is unconfirmed, since Pods had its own offer or aftermath during this offer."
   tab.click("B")
   expect not tab.has_text(css(".result"), "unconfirmed")
@@ -80,7 +75,7 @@ test "a gain whose aftermath has no rows is unconfirmed" {
   tab = open_with(slump_to_nothing(), offer_a)
   expect rows(tab) == ["A: +700 0 0 +700 Gain unconfirmed"]
   expect tab.texts(css(".ranking .warnings")) == ["3 warnings"]
-  expect downloaded(tab)[1]
+  expect downloaded(tab, "warnings")
     == "The gain is unconfirmed, since Beans is counted on 0 of the 7 days of aftermath asked for. "
       + "Not counted: 7 days when Beans has no record. "
       + "The neighbors are only counted on the days that Beans is."
@@ -100,7 +95,7 @@ test "a price isn't a neighbor" {
   tab = open_with(beans_beside("Unit price (£)"), offer_a)
   expect rows(tab) == ["A: +420 −140 0 +280 Real gain"]
   expect tab.is_visible("Not read from the sales: “Unit price (£)”.")
-  expect downloaded(tab) == ["0", ""]
+  expect downloaded(tab, "give or take") == "0" and downloaded(tab, "warnings") == ""
 }
 
 test "a product with price in its name is still a neighbor" {
@@ -109,7 +104,7 @@ test "a product with price in its name is still a neighbor" {
 }
 
 test "with the box ticked, a slump to nothing is counted" {
-  tab = open_ticked(slump_to_nothing(), offer_a)
+  tab = open_with(slump_to_nothing(), offer_a, omits_zeros: true)
   expect tab.is_visible("7 zeros were filled in.")
   expect rows(tab) == ["A: +700 −700 0 0 Mostly borrowed"]
 }
@@ -123,7 +118,7 @@ test "no zero is filled in before a product's first row, or on a day with no row
     pods("03-09", "03-09", none),
   ])
   is_ticked = each(false, true)
-  tab = if is_ticked { open_ticked(text, offer_a) } else { open_with(text, offer_a) }
+  tab = open_with(text, offer_a, omits_zeros: is_ticked)
   expect tab.is_visible("0 zeros were filled in.") == is_ticked
   expect rows(tab) == ["A: +420 −140 0 +280 Real gain"]
 }
