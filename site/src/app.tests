@@ -1,6 +1,6 @@
 import test_tabs { css, open_tab }
-import ./corner_shop { one_offer, open_shop }
-import ./test_page { paste }
+import ./test_page { open_corner_shop, paste }
+import ./test_shop { corner_shop, double_points }
 
 with test_tabs
 
@@ -29,7 +29,7 @@ test "the page fits a phone, where the figures are repeated above the bracket" {
   tab = open_tab("/")
   tab.resize(360, 740)
   expect not tab.overflows_horizontally(css("html"))
-  paste(tab, corner_shop.sales(), one_offer)
+  paste(tab, corner_shop().sales(), double_points)
   expect tab.texts(css(".running-sum b")) == ["+420", "−140", "−84", "+196"]
 }
 
@@ -43,5 +43,5 @@ test "a save whose product has no days doesn't break the page" {
 
 test "no run of clicks and keys breaks the page" {
   set_time_limit(120s)
-  open_shop().run_random_steps(150)
+  open_corner_shop().run_random_steps(150)
 }

@@ -1,6 +1,6 @@
 import test_tabs { BrowserTab, css }
-import ./corner_shop { one_offer, open_shop }
-import ./test_page { figures, point_at_day, sweep }
+import ./test_page { figures, open_corner_shop, point_at_day, sweep }
+import ./test_shop { between, double_points, offer }
 
 with test_tabs
 
@@ -13,7 +13,7 @@ fn aftermath(tab: BrowserTab) -> Text? { tab.attribute(handle, "aria-valuenow") 
 const with_three_days = "+430 −60 −84 +286"
 
 test "the figures follow the handle, and the whole drag is one step to undo" {
-  tab = open_shop()
+  tab = open_corner_shop()
   point_at_day(tab, "Pods", 13.5)
   tab.pointer_down()
   point_at_day(tab, "Pods", 20.5)
@@ -29,7 +29,7 @@ test "the figures follow the handle, and the whole drag is one step to undo" {
 }
 
 test "Escape abandons a drag" {
-  tab = open_shop()
+  tab = open_corner_shop()
   point_at_day(tab, "Beans", 0.0)
   tab.pointer_down()
   point_at_day(tab, "Beans", 9.0)
@@ -41,7 +41,7 @@ test "Escape abandons a drag" {
 }
 
 test "a touch that the browser takes over changes nothing" {
-  tab = open_shop()
+  tab = open_corner_shop()
   chart = css(".chart")
   width = tab.bounding_box(chart).width
   tab.finger_down(chart, width * 0.6, 60.0)
@@ -52,7 +52,7 @@ test "a touch that the browser takes over changes nothing" {
 }
 
 test "a sweep in either direction brackets an offer, but one that stops inside it only chooses it" {
-  tab = open_shop()
+  tab = open_corner_shop()
   sweep(tab, "Beans", -3.0, 9.0)
   expect figures(tab) == with_three_days
   sweep(tab, "Beans", 17.0, 2.0)
@@ -62,13 +62,14 @@ test "a sweep in either direction brackets an offer, but one that stops inside i
 }
 
 test "a click on a neighbor's offer moves the bracket there" {
-  tab = open_shop("{one_offer}\nPods,2026-02-23,2026-02-25,Coupon,2")
+  coupon = offer("Coupon", "Pods", between("2026-02-23", "2026-02-25"), aftermath: 2)
+  tab = open_corner_shop(double_points + coupon)
   sweep(tab, "Pods", -20.0, -20.0)
   expect tab.is_visible("Pods · 23 – 25 Feb 2026") and aftermath(tab) == "2"
 }
 
 test "the keys stretch the bracket as far as the records go, and its handle stays in view" {
-  tab = open_shop()
+  tab = open_corner_shop()
   for _ in 0..4 { tab.press_in(handle, "left") }
   expect figures(tab) == with_three_days
   tab.press_in(handle, "end")
@@ -80,7 +81,7 @@ test "the keys stretch the bracket as far as the records go, and its handle stay
 }
 
 test "pointing at a day reads it out in every pane, and lights up the days that fed its line" {
-  tab = open_shop()
+  tab = open_corner_shop()
   point_at_day(tab, "Pods", 1.0)
   expect tab.texts(css(".pointed-date")) == ["Tue 17 Mar 2026"]
   expect tab.texts(css(".readout")) == [
@@ -97,7 +98,7 @@ test "pointing at a day reads it out in every pane, and lights up the days that 
 }
 
 test "the keys can read out a day, starting from the offer's first" {
-  tab = open_shop()
+  tab = open_corner_shop()
   tab.focus(handle)
   tab.press("tab")
   expect tab.texts(css(".pointed-date")) == ["Mon 16 Mar 2026"]
@@ -109,7 +110,7 @@ test "the keys can read out a day, starting from the offer's first" {
 
 test "the keys show all that the pointer does, from one edge of the frame to the other" {
   set_time_limit(120s)
-  tab = open_shop()
+  tab = open_corner_shop()
   walk = [
     ("right", 1), ("shift+right", 8), ("left", 7), ("end", 41), ("right", 41), ("shift+left", 34),
     ("home", -28), ("shift+left", -28),
@@ -139,7 +140,7 @@ fn edges(tab: BrowserTab, target: Str, box: Str = ".chart", days: F64 = 70.0) ->
 }
 
 test "the bracket, the bands and the overview's frame cover the right days" {
-  tab = open_shop()
+  tab = open_corner_shop()
   expect edges(tab, ".arm") == [(28.0, 35.0), (35.0, 42.0)]
   expect edges(tab, ".offer-days, .aftermath-days") == [(28.0, 35.0), (35.0, 42.0)]
   expect edges(tab, ".frame", box: ".years", days: 140.0) == [(42.0, 112.0)]
@@ -148,7 +149,8 @@ test "the bracket, the bands and the overview's frame cover the right days" {
 }
 
 test "a bracket stops at the product's next offer, and stretching it leaves that offer alone" {
-  tab = open_shop("{one_offer}\nBeans,2026-03-09,2026-03-11,Coupon,14")
+  coupon = offer("Coupon", "Beans", between("2026-03-09", "2026-03-11"), aftermath: 14)
+  tab = open_corner_shop(double_points + coupon)
   tab.click("Coupon on Beans, 9 – 11 Mar 2026")
   tab.press_in(handle, "right")
   expect aftermath(tab) == "4"

@@ -1,6 +1,6 @@
 import test_tabs { BrowserTab, css, role }
-import ./corner_shop { one_offer, open_shop }
-import ./test_page { figures, paste_elsewhere, sweep }
+import ./test_page { figures, open_corner_shop, paste_elsewhere, sweep }
+import ./test_shop { between, corner_shop, double_points, offer, offer_headings }
 
 with test_tabs
 
@@ -14,7 +14,7 @@ fn pick(tab: BrowserTab, product: Str) {
 }
 
 test "an offer is only added once its form makes sense" {
-  tab = open_shop("")
+  tab = open_corner_shop("")
   tab.click("Add an offer")
   tab.click("Save")
   expect tab.is_visible("Give a first and a last day, between 1900 and 2199.")
@@ -28,7 +28,7 @@ test "an offer is only added once its form makes sense" {
 }
 
 test "an offer that's added over another is reported with it, until it's removed" {
-  tab = open_shop()
+  tab = open_corner_shop()
   tab.click("Add an offer")
   tab.type("Name", "Coupon")
   tab.type("First day", "2026-03-14")
@@ -43,7 +43,7 @@ test "an offer that's added over another is reported with it, until it's removed
 }
 
 test "a sweep over days that have no offer starts one, and Cancel drops it" {
-  tab = open_shop()
+  tab = open_corner_shop()
   sweep(tab, "Pods", -14.0, -8.0)
   expect picked(tab) == ["Pods"]
   expect tab.value("First day") == "2026-03-02" and tab.value("Last day") == "2026-03-08"
@@ -52,7 +52,7 @@ test "a sweep over days that have no offer starts one, and Cancel drops it" {
 }
 
 test "an offer that's moved to another shelf is followed there" {
-  tab = open_shop()
+  tab = open_corner_shop()
   tab.click(change_button)
   tab.type(css("dialog select"), "Laundry")
   expect picked(tab).is_empty()
@@ -64,7 +64,7 @@ test "an offer that's moved to another shelf is followed there" {
 }
 
 test "a change that's abandoned is forgotten" {
-  tab = open_shop()
+  tab = open_corner_shop()
   tab.click(change_button)
   tab.type("Days of aftermath", "0")
   tab.press("escape")
@@ -73,7 +73,7 @@ test "a change that's abandoned is forgotten" {
 }
 
 test "Undo brings back a removed offer, and shows it" {
-  tab = open_shop()
+  tab = open_corner_shop()
   tab.click(change_button)
   tab.click("Remove")
   expect tab.is_visible("No offers on this shelf")
@@ -83,14 +83,14 @@ test "Undo brings back a removed offer, and shows it" {
 }
 
 test "the form closes if another tab replaces the study" {
-  tab = open_shop()
+  tab = open_corner_shop()
   tab.click(change_button)
-  paste_elsewhere(corner_shop.sales(), one_offer.replace("Beans", "Pods"))
+  paste_elsewhere(corner_shop().sales(), double_points.replace("Beans", "Pods"))
   expect tab.count(css("dialog")) == 0
 }
 
 test "an offer can be put on some of a shelf's products, or on all at once" {
-  tab = open_shop()
+  tab = open_corner_shop()
   tab.click(change_button)
   tab.click("Products")
   expect tab.texts(css("[role=option]")) == ["Pods", "Decaf"]
@@ -105,7 +105,8 @@ test "an offer can be put on some of a shelf's products, or on all at once" {
 }
 
 test "an offer that's typed with another's name and dates joins it, and is shown" {
-  tab = open_shop("{one_offer.replace("Beans", "Pods")}\nDecaf,2026-05-04,2026-05-05,Later,1")
+  later = offer("Later", "Decaf", between("2026-05-04", "2026-05-05"), aftermath: 1)
+  tab = open_corner_shop(offer_headings + offer("Double points", "Pods") + later)
   tab.click("Add an offer")
   tab.type("Name", " double  POINTS")
   tab.type("First day", "2026-03-16")

@@ -1,6 +1,6 @@
 import test_tabs { BrowserTab, css, open_tab }
-import ./corner_shop { open_shop }
 import ./days
+import ./test_page { open_corner_shop }
 
 with test_tabs
 
@@ -8,7 +8,7 @@ fn axis(tab: BrowserTab) -> Text { tab.texts(css(".date-axis span")).join(", ") 
 
 test "the overview draws the whole shelf's weeks" {
   // An ordinary week sells 1,190, the offer's 1,526 and the next 1,050.
-  line = open_shop().attribute(css(".years path"), "d") else ""
+  line = open_corner_shop().attribute(css(".years path"), "d") else ""
   expect line.starts_with("M3.5 70L10.5 70") and line.contains("L66.5 70L73.5 0L80.5 100L87.5 70")
 }
 
@@ -20,7 +20,7 @@ test "a marker brings its promotion into the frame" {
 }
 
 test "the frame is moved by dragging, and stops at the end of the records" {
-  tab = open_shop()
+  tab = open_corner_shop()
   years = css(".years")
   tab.point_at(years, 300.0, 20.0)
   tab.pointer_down()
@@ -31,7 +31,7 @@ test "the frame is moved by dragging, and stops at the end of the records" {
 }
 
 test "the slider widens the frame in every pane, and follows it back" {
-  tab = open_shop()
+  tab = open_corner_shop()
   last = tab.value("Last day shown")
   tab.type("Last day shown", "20597")
   expect tab.attribute(css("[aria-label=Beans] svg"), "viewBox") == "0 -160 98 160"
@@ -60,7 +60,7 @@ test "no dots overlap and the line clears the labels, at any width" {
     "{["Beans", "Pods", "Decaf"][i % 3]},{date},{date},Offer {i}"
   })
 
-  tab = open_shop("product,start,end,offer\n{offers.join("\n")}")
+  tab = open_corner_shop("product,start,end,offer\n{offers.join("\n")}")
   for width in [330, 600, 1000, 1280] {
     tab.resize(width, 800)
     expect tab.count(css(".markers button")) == 24 and are_clear(tab, ".markers button")

@@ -1,18 +1,19 @@
 import test_tabs { BrowserTab, css, in_row, open_blank_tab, open_tab }
-import ./corner_shop { one_offer, open_shop }
-import ./test_page { download, figures, paste, warnings }
+import ./test_page { download, figures, open_corner_shop, paste, warnings }
+import ./test_shop { between, corner_shop, double_points, just, offer }
 
 with test_tabs
 
-const three_offers =
-  "{one_offer}\nPods,2027-01-04,2027-01-10,Planned,7\nSoap,2026-02-02,2026-02-03,=Coupon,2"
+const three_offers = double_points
+  + offer("Planned", "Pods", between("2027-01-04", "2027-01-10"))
+  + offer("=Coupon", "Soap", between("2026-02-02", "2026-02-03"), aftermath: 2)
 
 fn row(tab: BrowserTab, number: Int) -> Text {
   tab.texts(css(".ranking tbody tr:nth-child({number}) > *")).join(" | ")
 }
 
 test "promotions are ranked by net gain, and one that hasn't happened has no figures" {
-  tab = open_shop(three_offers)
+  tab = open_corner_shop(three_offers)
   expect row(tab, 1)
     == "Double points | Beans | Coffee | 16 – 22 Mar 2026 | 7 days | +420 | −140 | −84 | +196 | 0 | Mostly shifted | "
   expect row(tab, 2)
@@ -21,20 +22,20 @@ test "promotions are ranked by net gain, and one that hasn't happened has no fig
 }
 
 test "the table follows the bracket" {
-  tab = open_shop()
+  tab = open_corner_shop()
   for _ in 0..4 { tab.press_in(css(".handle"), "left") }
   expect row(tab, 1).contains("| 3 days | +430 | −60 | −84 | +286 |")
 }
 
 test "a row opens its promotion, on whichever shelf that is" {
-  tab = open_shop(three_offers)
+  tab = open_corner_shop(three_offers)
   tab.click(in_row("Soap", "=Coupon"))
   expect tab.texts(css(".pane h3")) == ["Soap"] and tab.is_visible("Soap · 2 – 3 Feb 2026")
   expect tab.texts(css(".ranking tbody [aria-current]")) == ["=Coupon"]
 }
 
 test "the download has the table's rows, and no formulas" {
-  tab = open_shop(three_offers)
+  tab = open_corner_shop(three_offers)
   lines = download(tab)
   expect tab.downloads()[0].body.starts_with([0xef, 0xbb, 0xbf])
   expect lines.map(cells => cells.join(",")) == [
@@ -81,29 +82,28 @@ test "a row's warnings can be read by pointer, touch or keys, without opening it
 }
 
 test "a search doesn't look in the warnings" {
-  tab = open_shop(three_offers)
+  tab = open_corner_shop(three_offers)
   tab.type("Search", "Beans")
   test_tabs.wait(1s)
   expect tab.texts(css(".ranking .row-link")) == ["Double points"]
 }
 
 // These get from no warnings to many. Tea has too few days for a "give or take".
-const troubled_offers = """
-  Beans,2026-03-25,2026-03-26,Again,7
-  Pods,2026-03-10,2026-03-12,Rival,7
-  Soap,2026-02-02,2026-02-03,Quiet,2
-  Soap,2027-01-04,2027-01-10,Planned,7
-  Tea,2026-01-12,2026-01-12,Taster,0
-  """
+const troubled_offers = offer("Again", "Beans", between("2026-03-25", "2026-03-26"))
+  + offer("Rival", "Pods", between("2026-03-10", "2026-03-12"))
+  + offer("Quiet", "Soap", between("2026-02-02", "2026-02-03"), aftermath: 2)
+  + offer("Planned", "Soap", between("2027-01-04", "2027-01-10"))
+  + offer("Taster", "Tea", just("2026-01-12"), aftermath: 0)
 
 test "the result, the table and the download agree on each promotion" {
   tab = open_tab("/")
-  sales = corner_shop.sales()
-    .replace("03-24,Beans,80", "03-24,Beans,OOS")
-    .replace("03-17,Decaf,18", "03-17,Decaf,OOS")
-    .replace("01-20,Beans,100", "01-20,Beans,150")
+  sales = corner_shop()
+    .with_shortage("Beans", just("2026-03-24"))
+    .with_shortage("Decaf", just("2026-03-17"))
+    .with_sales("Beans", 150, just("2026-01-20"))
+    .sales()
   tea = "2026-01-05,Tea,4,Tea\n2026-01-12,Tea,9,Tea"
-  paste(tab, sales + tea, "{one_offer}\n{troubled_offers}")
+  paste(tab, sales + tea, double_points + troubled_offers)
   lines = download(tab)
   expect lines.size == 7 and lines[1][10] == "Gain unconfirmed"
   for number in 1..lines.size {
@@ -144,7 +144,7 @@ test "on a phone a promotion takes three lines, and the rest is a tap away" {
   tab.add_touch_screen()
   tab.resize(360, 740)
   tab.visit("/")
-  paste(tab, corner_shop.sales(), three_offers)
+  paste(tab, corner_shop().sales(), three_offers)
   expect row(tab, 1) == "Double points | Beans | 16 – 22 Mar 2026 | +196 | Mostly shifted | More"
   expect tab.is_visible(in_row("Planned", "4 warnings"))
   expect tab.bounding_boxes(css(".ranking tbody tr")).all(it => it.height < 120.0)

@@ -1,11 +1,15 @@
 import test_tabs { css, open_tab }
-import ./corner_shop { one_offer, open_shop }
-import ./test_page { figures, one_sided_warning, paste, shaded_week, warnings }
+import ./test_page {
+  figures, one_sided_warning, open_corner_shop, open_with, paste, shaded_week, warnings,
+}
+import ./test_shop {
+  between, corner_shop, double_points, just, offer, offer_headings, offer_week, week_after,
+}
 
 with test_tabs
 
 test "each figure is the one worked out by hand" {
-  tab = open_shop()
+  tab = open_corner_shop()
   expect tab.is_visible("Beans · 16 – 22 Mar 2026")
   expect tab.texts(css(".figure")) == [
     "Bump during the offer +420",
@@ -23,7 +27,7 @@ test "each figure is the one worked out by hand" {
 }
 
 test "each bar starts where the one above it ended" {
-  tab = open_shop()
+  tab = open_corner_shop()
   lane = tab.bounding_boxes(css(".steps .lane"))[0]
   units = 420.0 / lane.width
   bars = tab.bounding_boxes(css(".steps .bar"))
@@ -32,7 +36,7 @@ test "each bar starts where the one above it ended" {
 }
 
 test "the panes shade the same units that the figures count" {
-  tab = open_shop()
+  tab = open_corner_shop()
   expect tab.attribute(css("[aria-label=Beans] path.bump"), "d") == shaded_week(28, 100, 160)
   expect tab.attribute(css("[aria-label=Beans] path.dip"), "d") == shaded_week(35, 100, 80)
   expect tab.attribute(css("[aria-label=Pods] path.loss"), "d") == shaded_week(28, 50, 40)
@@ -40,19 +44,22 @@ test "the panes shade the same units that the figures count" {
 }
 
 test "a pane says where its scale ends" {
-  expect open_shop().texts(css("[aria-label=Beans] .axis-top")) == ["Top of scale: 160 a day"]
+  expect open_corner_shop().texts(css("[aria-label=Beans] .axis-top"))
+    == ["Top of scale: 160 a day"]
 }
 
 test "overlapping offers are reported together, and no unit is counted twice" {
-  tab = open_shop("{one_offer.replace("03-22", "03-20")}\nBeans,2026-03-18,2026-03-22,Coupon,7")
+  earlier = offer("Double points", "Beans", between("2026-03-16", "2026-03-20"))
+  later = offer("Coupon", "Beans", between("2026-03-18", "2026-03-22"))
+  tab = open_corner_shop(offer_headings + earlier + later)
   expect tab.texts(css(".result h2")) == ["Double points + Coupon"]
   expect figures(tab) == "+420 −140 −84 +196"
 }
 
 test "days that aren't counted are owned up to" {
-  tab = open_tab("/")
-  sales = corner_shop.sales().replace("03-24,Beans,80", "03-24,Beans,OOS")
-  paste(tab, sales, "{one_offer}\nPods,2026-03-15,2026-03-16,Coupon,1")
+  shop = corner_shop().with_shortage("Beans", just("2026-03-24"))
+  coupon = offer("Coupon", "Pods", between("2026-03-15", "2026-03-16"), aftermath: 1)
+  tab = open_with(shop.sales(), double_points + coupon)
   expect figures(tab) == "+420 −120 −64 +236"
   expect warnings(tab) == [
     "The gain is unconfirmed, since Pods had its own offer or aftermath during this offer.",
@@ -64,8 +71,7 @@ test "days that aren't counted are owned up to" {
 }
 
 test "a gain that a neighbor's shortage could explain is too close to call, and says why" {
-  tab = open_tab("/")
-  paste(tab, corner_shop.sales().replace("Pods,40", "Pods,OOS"), one_offer)
+  tab = open_with(corner_shop().with_shortage("Pods", offer_week).sales(), double_points)
   expect tab.texts(css(".headline > *"))[..2] == ["+266", "Too close to call"]
   expect warnings(tab) == [
     "Not counted: 7 days when Pods was out of stock.",
@@ -87,19 +93,18 @@ test "short records come with warnings" {
 }
 
 test "an offer with no ordinary days near it gets no figures" {
-  tab = open_shop("product,start,end\nBeans,2026-01-01,2026-06-01")
+  tab = open_corner_shop("product,start,end\nBeans,2026-01-01,2026-06-01")
   expect tab.has_text(css(".result"), "can't be measured") and figures(tab) == ""
 }
 
 test "a shelf without offers says so" {
-  tab = open_shop()
+  tab = open_corner_shop()
   tab.click("Laundry")
   expect tab.is_visible("No offers on this shelf")
 }
 
 test "a net loss is drawn to the left of zero" {
-  tab = open_tab("/")
-  paste(tab, corner_shop.sales().replace("Beans,80", "Beans,32"), one_offer)
+  tab = open_with(corner_shop().with_sales("Beans", 32, week_after).sales(), double_points)
   expect figures(tab) == "+420 −476 −84 −140" and tab.has_text(css(".summary"), "none of the bump")
   lane = tab.bounding_boxes(css(".steps .lane"))[0]
   bars = tab.bounding_boxes(css(".steps .bar"))
@@ -107,9 +112,8 @@ test "a net loss is drawn to the left of zero" {
 }
 
 test "sales above the line aren't called borrowed or taken" {
-  tab = open_tab("/")
-  sales = corner_shop.sales().replace("Beans,80", "Beans,110").replace("Pods,40", "Pods,55")
-  paste(tab, sales, one_offer)
+  shop = corner_shop().with_sales("Beans", 110, week_after).with_sales("Pods", 55, offer_week)
+  tab = open_with(shop.sales(), double_points)
   expect tab.texts(css(".figure"))[1..]
     == ["Carried on afterward +70", "Gained by neighbors +21", "Net gain +511"]
   expect tab.has_text(css(".summary"), "all of the bump")

@@ -1,13 +1,12 @@
 import test_tabs { css, open_tab }
-import ./corner_shop { open_shop }
-import ./test_page { paste, season_button, set_season }
+import ./test_page { open_corner_shop, paste, season_button, set_season }
 
 with test_tabs
 
 const christmas = "Holidays: 22 Dec – 28 Dec"
 
 test "the form opens on the season as it is, and one undo reverses a change" {
-  tab = open_shop()
+  tab = open_corner_shop()
   set_season(tab)
   set_season(tab, "29 February", "3 March")
   expect tab.texts(season_button) == ["Holidays: 29 Feb – 3 Mar"]
@@ -20,7 +19,7 @@ test "the form opens on the season as it is, and one undo reverses a change" {
 }
 
 test "a date that no year has isn't saved, and the form says why" {
-  tab = open_shop()
+  tab = open_corner_shop()
   (first, reason) = each(
     ("30 February", "No year has 30 February. Its days run from 1 to 29."),
     ("0 May", "No year has 0 May. Its days run from 1 to 31."),
@@ -38,7 +37,7 @@ test "a paste keeps the season, and doesn't ask if the rest is just the sample" 
 }
 
 test "a paste keeps a season that another tab set while it was asking" {
-  tab = open_shop()
+  tab = open_corner_shop()
   tab.reload()
   paste(tab, "date,Tea\n2026-01-01,4", "")
   set_season(open_tab("/"))

@@ -1,42 +1,31 @@
 // The owner's worked cases of one offer on several products, read back from the page.
-import csv
 import json
 import test_tabs { BrowserTab, css, open_tab, wait }
 import ./pasted_sales
 import ./test_page { download, downloaded, open_with, rows, shaded_week, sweep, warnings }
-import ./worked_shop { Range, Run, beans, pods, sales }
+import ./test_shop { TestShop, between, offer, offer_headings, offer_week, week_after }
 
 with test_tabs
 
-const range: Range = [
-  ("Beans", "Coffee", 100), ("Pods", "Coffee", 50), ("Instant", "Coffee", 80), ("Assam", "Tea", 60),
-]
-
-// The sales around Double, apart from these runs.
-fn sales_but(runs: [Run]) -> Text {
-  around_double: List<Run> = [
-    beans("03-16", "03-22", 160),
-    pods("03-16", "03-22", 80),
-    Run { product: "Instant", from: "03-16", to: "03-22", units: 60 },
-    beans("03-23", "03-29", 90),
-    pods("03-23", "03-29", 45),
-  ]
-  sales(runs.list() + around_double, range)
+fn steady_shop() -> TestShop {
+  TestShop()
+    .with_product("Beans", 100, "Coffee")
+    .with_product("Pods", 50, "Coffee")
+    .with_product("Instant", 80, "Coffee")
+    .with_product("Assam", 60, "Tea")
 }
 
-const headings = "offer,product,start,end,aftermath"
-
-fn offer(
-  name: Str,
-  product: Str,
-  from: Str = "03-16",
-  to: Str = "03-22",
-  aftermath: Int = 7,
-) -> Text {
-  "\n{name},{product},2026-{from},2026-{to},{aftermath}"
+// The same, with what the offer `double` did.
+fn bumped_shop() -> TestShop {
+  steady_shop()
+    .with_sales("Beans", 160, offer_week)
+    .with_sales("Pods", 80, offer_week)
+    .with_sales("Instant", 60, offer_week)
+    .with_sales("Beans", 90, week_after)
+    .with_sales("Pods", 45, week_after)
 }
 
-const on_beans = headings + offer("Double", "Beans")
+const on_beans = offer_headings + offer("Double", "Beans")
 const double = on_beans + offer("Double", "Pods")
 const double_row = "Double: +630 −105 −140 +385 Real gain"
 
@@ -44,12 +33,12 @@ fn products(tab: BrowserTab) -> List<Text> { tab.texts(css(".ranking tbody tr > 
 
 test "an offer on two products has one row, one dot and one result, however it was pasted" {
   tab = open_with(
-    sales_but([]),
+    bumped_shop().sales(),
     each(
       double,
       on_beans + offer("DOUBLE", "Pods", aftermath: 3),
       double + offer("Double", "Pods"),
-      headings + offer("Double", "Pods") + offer("Double", "Beans"),
+      offer_headings + offer("Double", "Pods") + offer("Double", "Beans"),
     ),
   )
   expect tab.is_visible("Loaded 4 products and 1 offer.")
@@ -68,35 +57,35 @@ test "it's the same if the study was saved with a row for each product" {
   tab = open_tab("/")
   row = `{"id":1,"name":"Double","product":"Beans","first":20528,"last":20534,"aftermath":7}`
   both = "[{row},{row.replace(`"id":1`, `"id":2`).replace("Beans", "Pods")}]"
-  sold = json.encode(pasted_sales.read(sales_but([])).products)
+  sold = json.encode(pasted_sales.read(bumped_shop().sales()).products)
   tab.store(:local, "study", `{"title":"Your sales","products":` + sold + `,"offers":` + both + `}`)
   tab.reload()
   expect rows(tab) == [double_row] and products(tab) == ["Beans, Pods"]
 }
 
 test "offers with different names stay apart" {
-  expect rows(open_with(sales_but([]), on_beans + offer("Coupon", "Pods")))
+  expect rows(open_with(bumped_shop().sales(), on_beans + offer("Coupon", "Pods")))
     == ["Double: +420 −70 −140 +210 Gain unconfirmed", "Coupon: +210 −35 −140 +35 Mostly taken"]
 }
 
 test "an offer on a whole shelf stays apart from the same one on another shelf" {
-  assam = Run { product: "Assam", from: "03-16", to: "03-22", units: 90 }
   tab = open_with(
-    sales_but([assam]),
-    headings + offer("Double", "coffee") + offer("Double", "Assam"),
+    bumped_shop().with_sales("Assam", 90, offer_week).sales(),
+    offer_headings + offer("Double", "coffee") + offer("Double", "Assam"),
   )
   expect rows(tab) == ["Double: +490 −105 0 +385 Real gain", "Double: +210 0 0 +210 Real gain"]
   expect products(tab) == ["Beans, Pods, Instant", "Assam"]
 }
 
 test "switching between the promoted products is no bump" {
-  switched = sales([beans("03-16", "03-22", 130), pods("03-16", "03-22", 20)], range)
-  expect rows(open_with(switched, double)) == ["Double: 0 0 0 0 No bump"]
+  switched = steady_shop().with_sales("Beans", 130, offer_week).with_sales("Pods", 20, offer_week)
+  expect rows(open_with(switched.sales(), double)) == ["Double: 0 0 0 0 No bump"]
 }
 
 fn open_with_earlier_coupon() -> BrowserTab {
-  sold = sales_but([beans("03-09", "03-15", 130), pods("03-09", "03-15", 40)])
-  open_with(sold, double + offer("Coupon", "Beans", "03-09", "03-15"))
+  week_before = between("2026-03-09", "2026-03-15")
+  shop = bumped_shop().with_sales("Beans", 130, week_before).with_sales("Pods", 40, week_before)
+  open_with(shop.sales(), double + offer("Coupon", "Beans", week_before))
 }
 
 test "a promoted product is a neighbor until its first offer day" {
@@ -109,23 +98,23 @@ test "a promoted product is a neighbor until its first offer day" {
 }
 
 test "a product's days between and after its own offers go to the dip" {
-  sold = sales_but([beans("03-16", "03-29", 160), beans("03-30", "04-05", 90)])
+  shop = bumped_shop()
+    .with_sales("Beans", 160, week_after)
+    .with_sales("Beans", 90, between("2026-03-30", "2026-04-05"))
+  coupon = offer("Coupon", "Beans", between("2026-03-20", "2026-03-29"))
   (taster, row) = each(
     (Text(""), "Double + Coupon: +1,050 −105 −140 +805 Real gain"),
     (
-      offer("Taster", "Pods", "03-26", "03-27"),
+      offer("Taster", "Pods", between("2026-03-26", "2026-03-27")),
       "Double + Coupon + Taster: +1,040 −95 −140 +805 Real gain",
     ),
   )
-  expect rows(open_with(sold, double + offer("Coupon", "Beans", "03-20", "03-29") + taster))
-    == [row]
+  expect rows(open_with(shop.sales(), double + coupon + taster)) == [row]
 }
 
-// Pods is out of stock on the days that it sells nothing.
-fn with_shortage(sold: Str) -> Text { sold.replace("Pods,Coffee,0", "Pods,Coffee,OOS") }
-
 test "a promoted product's shortage is warned of" {
-  tab = open_with(with_shortage(sales_but([pods("03-21", "03-22", 0)])), double)
+  shop = bumped_shop().with_shortage("Pods", between("2026-03-21", "2026-03-22"))
+  tab = open_with(shop.sales(), double)
   expect rows(tab) == ["Double: +570 −105 −140 +325 Real gain"]
   expect warnings(tab) == [
     "Not counted: 2 days when Pods was out of stock.",
@@ -134,12 +123,15 @@ test "a promoted product's shortage is warned of" {
 }
 
 test "a gain that a promoted product's shortage could explain is too close to call" {
-  sold = sales([beans("03-16", "03-22", 140), pods("03-16", "03-22", 0)], range)
-  expect rows(open_with(with_shortage(sold), double)) == ["Double: +280 0 0 +280 Too close to call"]
+  shop = steady_shop().with_sales("Beans", 140, offer_week).with_shortage("Pods", offer_week)
+  expect rows(open_with(shop.sales(), double)) == ["Double: +280 0 0 +280 Too close to call"]
 }
 
 test "a neighbor isn't counted on a day when no promoted product is" {
-  tab = open_with(sales_but([beans("03-16", "03-17", none), pods("03-17", "03-18", none)]), double)
+  shop = bumped_shop()
+    .without_rows("Beans", between("2026-03-16", "2026-03-17"))
+    .without_rows("Pods", between("2026-03-17", "2026-03-18"))
+  tab = open_with(shop.sales(), double)
   expect rows(tab) == ["Double: +450 −105 −120 +225 Gain unconfirmed"]
 
   // Neither is counted on 17 March, so that day doesn't count against the gain.
@@ -152,7 +144,8 @@ test "a neighbor isn't counted on a day when no promoted product is" {
 }
 
 test "the bracket stops short of the next promotion on either product" {
-  tab = open_with(sales_but([]), double + offer("Coupon", "Pods", "03-25", "03-31"))
+  coupon = offer("Coupon", "Pods", between("2026-03-25", "2026-03-31"))
+  tab = open_with(bumped_shop().sales(), double + coupon)
   expect rows(tab)[0] == "Double: +630 −30 −140 +460 Gain unconfirmed"
   expect products(tab) == ["Beans, Pods", "Pods"]
   tab.click("Double")
@@ -160,7 +153,7 @@ test "the bracket stops short of the next promotion on either product" {
 }
 
 test "only the product that misses most of the aftermath is named" {
-  tab = open_with(sales_but([pods("03-23", "03-29", none)]), double)
+  tab = open_with(bumped_shop().without_rows("Pods", week_after).sales(), double)
   expect rows(tab) == ["Double: +630 −70 −140 +420 Gain unconfirmed"]
   expect warnings(tab) == [
     "The gain is unconfirmed, since Pods is counted on 0 of the 7 days of aftermath asked for.",
@@ -170,10 +163,8 @@ test "only the product that misses most of the aftermath is named" {
 
 test "the table shortens a long list of products, but the search and the download have them all" {
   sold = "date,Beans,Pods,Instant,Decaf,Mocha\n2026-03-16,1,2,3,4,5"
-  tab = open_with(
-    sold,
-    headings + offer("Double", "all products") + offer("Coupon", "Pods", "05-01", "05-02"),
-  )
+  coupon = offer("Coupon", "Pods", between("2026-05-01", "2026-05-02"))
+  tab = open_with(sold, offer_headings + offer("Double", "all products") + coupon)
   tab.type("Search", "mocha")
   wait(1s)
   expect products(tab) == ["Beans, Pods, Instant and 2 more"]
@@ -181,7 +172,10 @@ test "the table shortens a long list of products, but the search and the downloa
 }
 
 test "the promoted panes come first, in the shelf's order" {
-  tab = open_with(sales_but([]), headings + offer("Double", "Instant") + offer("Double", "Pods"))
+  tab = open_with(
+    bumped_shop().sales(),
+    offer_headings + offer("Double", "Instant") + offer("Double", "Pods"),
+  )
   expect tab.texts(css(".pane h3")) == ["Pods", "Instant", "Beans"]
   expect tab.texts(css(".promoted h3")) == ["Pods", "Instant"]
 }
@@ -198,7 +192,7 @@ test "a pane is shaded as a neighbor's until its product's first offer day" {
 }
 
 test "the handle, or a sweep in any promoted pane, sets the aftermath of all the products" {
-  tab = open_with(sales_but([]), double)
+  tab = open_with(bumped_shop().sales(), double)
   tab.press_in(css(".handle"), "home")
   expect rows(tab) == ["Double: +643 0 −140 +503 Real gain"]
   tab.click("Undo")
@@ -208,16 +202,14 @@ test "the handle, or a sweep in any promoted pane, sets the aftermath of all the
 }
 
 test "a sweep before a product's first offer day starts a new offer" {
-  tab = open_with(
-    sales_but([]),
-    headings + offer("Coupon", "Beans") + offer("Double", "Coffee", "03-21"),
-  )
+  weekend = offer("Double", "Coffee", between("2026-03-21", "2026-03-22"))
+  tab = open_with(bumped_shop().sales(), offer_headings + offer("Coupon", "Beans") + weekend)
   sweep(tab, "Pods", 1.0, 3.0)
   expect tab.value("First day") == "2026-03-17" and tab.value("Last day") == "2026-03-19"
 }
 
 test "the form changes or removes the whole offer, and one undo restores it" {
-  tab = open_with(sales_but([]), double)
+  tab = open_with(bumped_shop().sales(), double)
   change = "Change Double, 16 – 22 Mar 2026"
   tab.click(change)
   tab.click("Remove: Pods")
@@ -234,7 +226,7 @@ test "the form changes or removes the whole offer, and one undo restores it" {
 }
 
 test "with no product picked, the form doesn't save, and says why" {
-  tab = open_with(sales_but([]), double)
+  tab = open_with(bumped_shop().sales(), double)
   tab.click("Change Double, 16 – 22 Mar 2026")
   tab.click("Remove: Pods")
   tab.click("Remove: Beans")

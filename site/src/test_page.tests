@@ -1,6 +1,7 @@
 // What the page tests do on the page, and read back from it.
 import csv
 import test_tabs { BrowserTab, css, open_tab }
+import ./test_shop { corner_shop, double_points }
 
 pub fn paste(tab: BrowserTab, sales: Str, offers: Str, omits_zeros: Bool = false) {
   tab.click("Paste data")
@@ -18,6 +19,10 @@ pub fn open_with(sales: Str, offers: Str, omits_zeros: Bool = false) -> BrowserT
   tab = open_tab("/")
   paste(tab, sales, offers, omits_zeros)
   tab
+}
+
+pub fn open_corner_shop(offers: Str = double_points) -> BrowserTab {
+  open_with(corner_shop().sales(), offers)
 }
 
 // Replaces the study from a second tab.

@@ -1,55 +1,39 @@
 // The owner's worked cases of verdicts that could mislead, read back from the page.
-import csv
 import test_tabs { BrowserTab, css }
-import ./days
-import ./fixtures { day_of }
-import ./holiday_shop { double, sales_but, usual_sales_but }
+import ./days { Span }
 import ./test_page { downloaded, one_sided_warning, open_with, open_with_season, rows, warnings }
-import ./worked_shop { beans, pods }
+import ./test_shop {
+  TestShop, beans_shop, between, christmas_offer, christmas_shop, christmas_week, just, offer,
+  offer_a, offer_headings, offer_week, opening_day, week_after,
+}
 
 with test_tabs
 
-// Rows from 5 January 2026. `units` is given a product's position and a day, and is none for no
-// row.
-fn march(names: [Text], units: fn(Int, Int) -> Int?, until: Str = "2026-05-24") -> Text {
-  var text = "date,product,units\n"
-  for day in day_of("2026-01-05")..=day_of(until) {
-    for i, name in names {
-      if units(i, day) is some(sold) { text.add("{days.to_date(day)},{name},{sold}\n") }
-    }
+test "busy and quiet days that ten products share aren't a gain" {
+  var shop = TestShop()
+  for i in 0..10 {
+    shop = shop.with_changing_product("P{i}", day => 90 + days.to_date(day).day % 10)
   }
 
-  text
-}
-
-fn offer_in_march(product: Str) -> Text {
-  "offer,product,start,end,aftermath\nA,{product},2026-03-16,2026-03-22,7"
-}
-
-test "busy and quiet days that ten products share aren't a gain" {
-  sales = march(List.filled_by(10, i => "P{i}"), (_, day) => 90 + days.to_date(day).day % 10)
-  tab = open_with(sales, offer_in_march("P0"))
+  tab = open_with(shop.sales(), offer_headings + offer("A", "P0"))
   expect rows(tab) == ["A: +3 +12 +135 +150 Too close to call"]
   expect 240 <= (downloaded(tab, "give or take").to_int() else panic("it has one")) <= 300
 }
 
-fn is_offer_day(day: Int) -> Bool { day_of("2026-03-16") <= day <= day_of("2026-03-22") }
-
 test "a slow seller's offer is a real gain when it sells" {
   (on_offer, row) = each((100, "A: +698 −1 0 +697 Real gain"), (10, "A: +68 −1 0 +67 Real gain"))
-  sales = march(["Beans"], (_, day) => {
-    if is_offer_day(day) { return on_offer }
-    if (day - day_of("2026-01-05")) % 4 == 0 { 1 } else { 0 }
-  })
-
-  expect rows(open_with(sales, offer_in_march("Beans"))) == [row]
+  shop = TestShop()
+    .with_changing_product("Beans", day => if (day - opening_day) % 4 == 0 { 1 } else { 0 })
+    .with_sales("Beans", on_offer, offer_week)
+  expect rows(open_with(shop.sales(), offer_a)) == [row]
 }
 
 fn warns_of_one_side(tab: BrowserTab) -> Bool { warnings(tab).has(one_sided_warning()) }
 
 test "rising sales don't make the latest offer a real gain" {
-  sales = march(["Beans"], (_, day) => 100 + day - day_of("2026-01-05"), until: "2026-03-29")
-  tab = open_with(sales, offer_in_march("Beans"))
+  shop =
+    TestShop(until: "2026-03-29").with_changing_product("Beans", day => 100 + day - opening_day)
+  tab = open_with(shop.sales(), offer_a)
   expect rows(tab) == ["A: +122 +171 0 +293 Gain unconfirmed"]
   expect warnings(tab) == [one_sided_warning()]
   expect tab.texts(css(".summary"))
@@ -62,11 +46,7 @@ test "a loss is unconfirmed while most of its offer days have a one-sided line" 
     ("2026-04-01", "Loss unconfirmed"),
     ("2026-04-02", "Net loss"),
   )
-  sales = march(["Beans"], (_, day) => {
-    if is_offer_day(day) { 160 } else if is_offer_day(day - 7) { 20 } else { 100 }
-  }, until)
-
-  tab = open_with(sales, offer_in_march("Beans"))
+  tab = open_with(beans_shop(until).with_sales("Beans", 20, week_after).sales(), offer_a)
   expect rows(tab) == ["A: +420 −560 0 −140 {verdict}"]
   expect tab.texts(css(".result .verdict")) == [verdict]
   expect warns_of_one_side(tab) == (verdict != "Net loss")
@@ -74,99 +54,93 @@ test "a loss is unconfirmed while most of its offer days have a one-sided line" 
 }
 
 test "a one-sided line is warned of whatever the verdict" {
-  tab = open_with(march(["Beans"], (_, _) => 100, until: "2026-03-29"), offer_in_march("Beans"))
+  tab = open_with(TestShop(until: "2026-03-29").with_product("Beans", 100).sales(), offer_a)
   expect rows(tab) == ["A: 0 0 0 0 No bump"] and warns_of_one_side(tab)
 }
 
 test "a year's growth doesn't make last Christmas a real gain" {
-  grown = usual_sales_but([
-    beans("2025-12-22", "2025-12-28", 198),
-    pods("2025-12-22", "2025-12-28", 99),
-    beans("2025-06-01", "2026-03-29", 110),
-    pods("2025-06-01", "2026-03-29", 55),
-  ])
-  expect rows(open_with_season(grown, double)) == ["Double: +126 0 +63 +189 Gain unconfirmed"]
+  grown = christmas_shop()
+    .with_sales("Beans", 110, between("2025-06-01", "2026-03-29"))
+    .with_sales("Pods", 55, between("2025-06-01", "2026-03-29"))
+    .with_sales("Beans", 198, christmas_week(2025))
+    .with_sales("Pods", 99, christmas_week(2025))
+  expect rows(open_with_season(grown.sales(), christmas_offer))
+    == ["Double: +126 0 +63 +189 Gain unconfirmed"]
 }
 
 test "the latest Christmas is unconfirmed until the next" {
   (until, verdict) = each(("2026-03-29", "Gain unconfirmed"), ("2027-03-28", "Real gain"))
-  tab = open_with_season(sales_but([], until: until), double)
+  shop = christmas_shop(until: until).with_christmas_bump()
+  tab = open_with_season(shop.sales(), christmas_offer)
   expect rows(tab) == ["Double: +420 −70 −70 +280 {verdict}"]
   expect warns_of_one_side(tab) == (verdict != "Real gain")
 }
 
-// Beans sells 60 more on offer days, beside Pods, which has no rows between these dates.
-fn without_pods(from: Str, to: Str) -> Text {
-  march(["Beans", "Pods"], (i, day) => {
-    if i == 0 {
-      return if is_offer_day(day) { 160 } else { 100 }
-    }
-
-    if day_of(from) <= day <= day_of(to) { none } else { 60 }
-  })
+// Beans sells 60 more on offer days, beside Pods, which has no rows on these dates.
+fn without_pods(dates: Span) -> Text {
+  beans_shop().with_product("Pods", 60).without_rows("Pods", dates).sales()
 }
 
 test "a gain is unconfirmed if a neighbor has no record on an offer day" {
-  (from, to, count) = each(("2026-03-16", "2026-03-22", 7), ("2026-03-18", "2026-03-18", 1))
-  tab = open_with(without_pods(from, to), offer_in_march("Beans"))
+  (gap, count) = each((offer_week, 7), (just("2026-03-18"), 1))
+  tab = open_with(without_pods(gap), offer_a)
   expect rows(tab) == ["A: +420 0 0 +420 Gain unconfirmed"]
   expect warnings(tab)[0]
     == "The gain is unconfirmed, since Pods has no record on {count} of the offer days."
 }
 
 test "with the box for zeros ticked, the neighbor's missing week is a loss" {
-  tab = open_with(
-    without_pods("2026-03-16", "2026-03-22"),
-    offer_in_march("Beans"),
-    omits_zeros: true,
-  )
+  tab = open_with(without_pods(offer_week), offer_a, omits_zeros: true)
   expect rows(tab) == ["A: +420 0 −420 0 Mostly taken"]
 }
 
 test "a neighbor that was dropped, or isn't sold yet, doesn't count against a gain" {
-  (from, to) = each(("2026-02-01", "2026-05-24"), ("2026-01-05", "2026-03-22"))
-  expect rows(open_with(without_pods(from, to), offer_in_march("Beans")))
-    == ["A: +420 0 0 +420 Real gain"]
+  gap = each(between("2026-02-01", "2026-05-24"), between("2026-01-05", "2026-03-22"))
+  expect rows(open_with(without_pods(gap), offer_a)) == ["A: +420 0 0 +420 Real gain"]
 }
 
 test "a gain is unconfirmed if another product has no other Christmas to go by" {
-  (beans_sold, pods_sold, figures) = each((240, 30, "+420 0 0 +420"), (270, 0, "+630 0 0 +630"))
-  sales = usual_sales_but(
-    [
-      beans("2025-12-22", "2025-12-28", beans_sold),
-      pods("2025-12-22", "2025-12-28", pods_sold),
-      pods("2024-09-02", "2025-02-28", none),
-      pods("2026-07-01", "2027-03-28", none),
-    ],
-    until: "2027-03-28",
+  usual = christmas_shop(until: "2027-03-28")
+    .without_rows("Pods", between("2024-09-02", "2025-02-28"))
+    .without_rows("Pods", between("2026-07-01", "2027-03-28"))
+  week = christmas_week(2025)
+  (shop, units) = each(
+    (usual.with_sales("Beans", 240, week).with_sales("Pods", 30, week), "+420 0 0 +420"),
+    (usual.with_sales("Beans", 270, week).with_shortage("Pods", week), "+630 0 0 +630"),
   )
-  also = each("", "\nDouble,Pods,2025-12-22,2025-12-28,7")
-  tab = open_with_season(sales.replace("Pods,0", "Pods,OOS"), double + also)
-  expect rows(tab) == ["Double: {figures} Gain unconfirmed"]
+  also = each(Text(""), offer("Double", "Pods", week))
+  tab = open_with_season(shop.sales(), christmas_offer + also)
+  expect rows(tab) == ["Double: {units} Gain unconfirmed"]
   expect warnings(tab)[0]
     == "The gain is unconfirmed, since Pods has no other year to be compared with on 7 of the offer days."
 }
 
-// It's 0 on Mondays, and 6 on Sundays.
-fn weekday(day: Int) -> Int { (day - day_of("2026-01-05")) % 7 }
+// These are Monday's sales, and each later day of the week sells one more. That's enough different
+// figures for a total to be known by.
+fn by_weekday(day: Int, usual: Int, on_offer: Int) -> Int {
+  (day - opening_day) % 7 + if offer_week.has(day) { on_offer } else { usual }
+}
 
 test "a subtotal is left out though one of its products has no row on the first day" {
-  sales = march(["Beans", "Pods", "Decaf", "Coffee total", "Assam"], (i, day) => {
-    (beans_sold, pods_sold) = if is_offer_day(day) { (160, 10) } else { (100, 50) }
-    decaf = if day == day_of("2026-01-05") { none } else { some(20) }
-    total = beans_sold + weekday(day) + pods_sold + (decaf else 0)
-    [some(beans_sold + weekday(day)), some(pods_sold), decaf, some(total), some(60)][i]
-  })
-
-  tab = open_with(sales, offer_in_march("Beans"), omits_zeros: each(false, true))
+  shop = TestShop()
+    .with_changing_product("Beans", day => by_weekday(day, usual: 100, on_offer: 160))
+    .with_product("Pods", 50)
+    .with_sales("Pods", 10, offer_week)
+    .with_product("Decaf", 20)
+    .without_rows("Decaf", just("2026-01-05"))
+    .with_total("Coffee total")
+    .with_product("Assam", 60)
+  tab = open_with(shop.sales(), offer_a, omits_zeros: each(false, true))
   expect rows(tab) == ["A: +420 0 −280 +140 Mostly taken"]
   expect tab.is_visible("Not read from the sales: “Coffee total”.")
 }
 
 test "the total of one product is left out, and a product that sells the same stays" {
-  (twin, figures) = each(("Tea total", "+210 0 0 +210"), ("Ceylon", "+210 0 +210 +420"))
-  sales = march(["Assam", twin], (_, day) => weekday(day) + if is_offer_day(day) { 90 } else { 60 })
-  tab = open_with(sales, offer_in_march("Assam"))
-  expect rows(tab) == ["A: {figures} Real gain"]
+  (twin, units) = each(("Tea total", "+210 0 0 +210"), ("Ceylon", "+210 0 +210 +420"))
+  shop = TestShop()
+    .with_changing_product("Assam", day => by_weekday(day, usual: 60, on_offer: 90))
+    .with_total(twin)
+  tab = open_with(shop.sales(), offer_headings + offer("A", "Assam"))
+  expect rows(tab) == ["A: {units} Real gain"]
   expect tab.is_visible("Not read from the sales: “{twin}”.") == (twin == "Tea total")
 }

@@ -1,22 +1,16 @@
 // The owner's worked cases, pasted into the page and read back from it.
-//
-// Beans and Pods share a shelf from 5 January to 24 May 2026, and usually sell 100 and 50 a day.
-import csv
 import test_tabs { BrowserTab, css }
 import ./test_page { downloaded, open_with, rows, warnings }
-import ./worked_shop { beans, dates, pods, sales }
+import ./test_shop { beans_shop, between, just, offer, offer_a, offer_week, week_after }
 
 with test_tabs
 
-const offer_a = "offer,product,start,end,aftermath\nA,Beans,2026-03-16,2026-03-22,7"
-
-fn with_offer_b(product: Str, from: Str, to: Str) -> Text {
-  "{offer_a}\nB,{product},2026-{from},2026-{to},7"
-}
-
 test "a fortnight's offer that's entered as two weeks is one promotion, in a saved study too" {
-  fortnight = sales([beans("03-16", "03-29", 160), beans("03-30", "04-05", 80)])
-  tab = open_with(fortnight, with_offer_b("Beans", "03-23", "03-29"))
+  shop = beans_shop()
+    .with_product("Pods", 50)
+    .with_sales("Beans", 160, week_after)
+    .with_sales("Beans", 80, between("2026-03-30", "2026-04-05"))
+  tab = open_with(shop.sales(), offer_a + offer("B", "Beans", week_after))
   expect rows(tab) == ["A + B: +840 −140 0 +700 Real gain"]
   tab.reload()
   expect rows(tab) == ["A + B: +840 −140 0 +700 Real gain"]
@@ -25,13 +19,12 @@ test "a fortnight's offer that's entered as two weeks is one promotion, in a sav
 }
 
 test "a gain is unconfirmed until half of the aftermath that was asked for is counted" {
-  runs = [
-    beans("03-16", "03-22", 160),
-    beans("03-23", "03-24", 80),
-    beans("03-25", "03-31", 160),
-    beans("04-01", "04-07", 80),
-  ]
-  tab = open_with(sales(runs), with_offer_b("Beans", "03-25", "03-31"))
+  next_offer = between("2026-03-25", "2026-03-31")
+  shop = beans_shop()
+    .with_product("Pods", 50)
+    .with_sales("Beans", 80, between("2026-03-23", "2026-04-07"))
+    .with_sales("Beans", 160, next_offer)
+  tab = open_with(shop.sales(), offer_a + offer("B", "Beans", next_offer))
   expect rows(tab) == ["A: +420 −40 0 +380 Gain unconfirmed", "B: +420 −140 0 +280 Real gain"]
   tab.click("A")
   expect warnings(tab) == [
@@ -50,8 +43,11 @@ test "a gain is unconfirmed until half of the aftermath that was asked for is co
 }
 
 test "a gain beside a rival offer is unconfirmed, and the rival is named" {
-  switched = sales([beans("03-16", "03-22", 130), pods("03-16", "03-22", 20)])
-  tab = open_with(switched, with_offer_b("Pods", "03-16", "03-22"))
+  switched = beans_shop()
+    .with_product("Pods", 50)
+    .with_sales("Beans", 130, offer_week)
+    .with_sales("Pods", 20, offer_week)
+  tab = open_with(switched.sales(), offer_a + offer("B", "Pods"))
   expect rows(tab) == ["A: +210 0 0 +210 Gain unconfirmed", "B: −210 0 0 −210 No bump"]
   tab.click("A")
   expect tab.texts(css(".result .verdict")) == ["Gain unconfirmed"]
@@ -62,13 +58,20 @@ test "a gain beside a rival offer is unconfirmed, and the rival is named" {
 }
 
 test "an offer in a neighbor's aftermath is unconfirmed, and the neighbor's stays real" {
-  runs = [beans("03-16", "03-22", 160), beans("03-23", "03-29", 80), pods("03-23", "03-29", 80)]
-  tab = open_with(sales(runs), with_offer_b("Pods", "03-23", "03-29"))
+  shop = beans_shop()
+    .with_product("Pods", 50)
+    .with_sales("Beans", 80, week_after)
+    .with_sales("Pods", 80, week_after)
+  tab = open_with(shop.sales(), offer_a + offer("B", "Pods", week_after))
   expect rows(tab) == ["A: +420 −140 0 +280 Real gain", "B: +210 0 0 +210 Gain unconfirmed"]
 }
 
 fn slump_to_nothing() -> Text {
-  sales([beans("03-16", "03-22", 200), beans("03-23", "03-29", none)])
+  beans_shop()
+    .with_product("Pods", 50)
+    .with_sales("Beans", 200, offer_week)
+    .without_rows("Beans", week_after)
+    .sales()
 }
 
 test "a gain whose aftermath has no rows is unconfirmed" {
@@ -83,12 +86,11 @@ test "a gain whose aftermath has no rows is unconfirmed" {
 
 // Beans' sales, beside a column that has 400, and 350 during the offer.
 fn beans_beside(heading: Str) -> Text {
-  lines = dates().map(date => {
-    if "03-16" <= date <= "03-22" { return "2026-{date},160,350" }
-    "2026-{date},{if "03-23" <= date <= "03-29" { 80 } else { 100 }},400"
-  })
-
-  "date,Beans,{heading}\n{lines.join("\n")}"
+  beans_shop()
+    .with_sales("Beans", 80, week_after)
+    .with_product(heading, 400)
+    .with_sales(heading, 350, offer_week)
+    .sales_in_columns()
 }
 
 test "a price isn't a neighbor" {
@@ -110,15 +112,14 @@ test "with the box ticked, a slump to nothing is counted" {
 }
 
 test "no zero is filled in before a product's first row, or on a day with no rows at all" {
-  text = sales([
-    beans("03-16", "03-22", 160),
-    beans("03-23", "03-29", 80),
-    pods("01-05", "03-01", none),
-    beans("03-09", "03-09", none),
-    pods("03-09", "03-09", none),
-  ])
+  shop = beans_shop()
+    .with_product("Pods", 50)
+    .with_sales("Beans", 80, week_after)
+    .without_rows("Pods", between("2026-01-05", "2026-03-01"))
+    .without_rows("Beans", just("2026-03-09"))
+    .without_rows("Pods", just("2026-03-09"))
   is_ticked = each(false, true)
-  tab = open_with(text, offer_a, omits_zeros: is_ticked)
+  tab = open_with(shop.sales(), offer_a, omits_zeros: is_ticked)
   expect tab.is_visible("0 zeros were filled in.") == is_ticked
   expect rows(tab) == ["A: +420 −140 0 +280 Real gain"]
 }
