@@ -1,12 +1,7 @@
-// The owner's worked cases of the holiday season, read back from the page.
+// A holiday is compared with other years, and never feeds the line of a day outside the season.
 import test_tabs { BrowserTab, css, open_tab }
-import ./test_page {
-  clear_season, download, figures, one_sided_warning, open_with, open_with_season, paste,
-  point_at_day, rows, season_button, set_season, warnings,
-}
-import ./test_shop {
-  between, christmas_offer, christmas_shop, christmas_week, just, offer, offer_headings,
-}
+import ./test_page { clear_season, download, figures, one_sided_warning, open_with, open_with_season, paste, point_at_day, rows, season_button, set_season, warnings }
+import ./test_shop { between, christmas_offer, christmas_shop, christmas_week, just, offer, offer_headings }
 
 with test_tabs
 

@@ -1,9 +1,14 @@
-// Draws a shelf's sales many times, and holds the "give or take" to how much the net really varies.
+// Most of these draw a shelf's sales many times, and hold the "give or take" to how much the net
+// really varies.
 import random
+import test_tabs
+import ./days
 import ./fixtures { offer_on }
 import ./impact { Impact }
 import ./products { Product, Reading }
 import ./shelves { Shelf }
+import ./test_page { downloaded, open_with, rows }
+import ./test_shop { TestShop, offer, offer_a, offer_headings, offer_week, opening_day }
 
 const draws = 200
 
@@ -156,4 +161,23 @@ test "an idle offer on a slow product is seldom a real gain on a long shelf eith
   })
 
   expect real_gains(impacts) <= 15 and 1.6 <= deviations(impacts) <= 2.4
+}
+
+test "busy and quiet days that ten products share aren't a gain" with test_tabs {
+  var shop = TestShop()
+  for i in 0..10 {
+    shop = shop.with_changing_product("P{i}", day => 90 + days.to_date(day).day % 10)
+  }
+
+  tab = open_with(shop.sales(), offer_headings + offer("A", "P0"))
+  expect rows(tab) == ["A: +3 +12 +135 +150 Too close to call"]
+  expect 240 <= (downloaded(tab, "give or take").to_int() else panic("it has one")) <= 300
+}
+
+test "a slow seller's offer is a real gain when it sells" with test_tabs {
+  (on_offer, row) = each((100, "A: +698 −1 0 +697 Real gain"), (10, "A: +68 −1 0 +67 Real gain"))
+  shop = TestShop()
+    .with_changing_product("Beans", day => if (day - opening_day) % 4 == 0 { 1 } else { 0 })
+    .with_sales("Beans", on_offer, offer_week)
+  expect rows(open_with(shop.sales(), offer_a)) == [row]
 }

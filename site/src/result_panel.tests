@@ -1,9 +1,10 @@
 import test_tabs { css, open_tab }
 import ./test_page {
-  figures, one_sided_warning, open_corner_shop, open_with, paste, shaded_week, warnings,
+  figures, one_sided_warning, open_corner_shop, open_with, paste, rows, shaded_week, warnings,
 }
 import ./test_shop {
-  between, corner_shop, double_points, just, offer, offer_headings, offer_week, week_after,
+  beans_shop, between, corner_shop, double_points, just, offer, offer_a, offer_headings, offer_week,
+  week_after,
 }
 
 with test_tabs
@@ -54,6 +55,19 @@ test "overlapping offers are reported together, and no unit is counted twice" {
   tab = open_corner_shop(offer_headings + earlier + later)
   expect tab.texts(css(".result h2")) == ["Double points + Coupon"]
   expect figures(tab) == "+420 −140 −84 +196"
+}
+
+test "a fortnight's offer that's entered as two weeks is one promotion, in a saved study too" {
+  shop = beans_shop()
+    .with_product("Pods", 50)
+    .with_sales("Beans", 160, week_after)
+    .with_sales("Beans", 80, between("2026-03-30", "2026-04-05"))
+  tab = open_with(shop.sales(), offer_a + offer("B", "Beans", week_after))
+  expect rows(tab) == ["A + B: +840 −140 0 +700 Real gain"]
+  tab.reload()
+  expect rows(tab) == ["A + B: +840 −140 0 +700 Real gain"]
+  expect tab.is_visible("Beans · 16 – 29 Mar 2026")
+  expect tab.is_visible("These 2 offers overlap or touch, so they're reported together.")
 }
 
 test "days that aren't counted are owned up to" {

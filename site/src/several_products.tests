@@ -1,4 +1,4 @@
-// The owner's worked cases of one offer on several products, read back from the page.
+// An offer on several products is measured, shown and changed as one.
 import json
 import test_tabs { BrowserTab, css, open_tab, wait }
 import ./pasted_sales
