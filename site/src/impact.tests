@@ -1,4 +1,5 @@
 import random
+import ./days { Span }
 import ./fixtures { offer_on, set_sales, steady }
 import ./offers { Offer }
 import ./products { Product, Reading, Units }
@@ -139,36 +140,6 @@ test "one day's bump isn't charged with a week of the neighbors' losses" {
   expect figures(measure(products, [week_ten])) == (30, 0, 10, 20)
 }
 
-// Three products that sell 300 a day between them. In weeks ten and eleven, shoppers switch brands
-// at random, and `short` sometimes runs out.
-fn only_switching(seed: Int, short: Int) -> List<Product> {
-  var rng = random.new(seed)
-  var products = ["Beans", "Pods", "Decaf"].map(name => steady(name, 100))
-  for day in 70..=83 {
-    (beans, pods) = (rng.below(151), rng.below(151))
-    for i, units in [beans, pods, 300 - beans - pods] {
-      has_run_out = i == short and units < 100 and rng.below(2) == 0
-      products[i].readings[day] = if has_run_out { :out_of_stock(units) } else { :sold(units) }
-    }
-  }
-
-  products
-}
-
-test "shoppers who only switch brands are never a real gain, whatever runs out" (seed: u32) {
-  impact = measure(only_switching(seed, each(0..3)), [offer_on("Beans", 70, each(71, 76), 14)])
-  expect impact.verdict() != :real_gain
-}
-
-test "switching nets nothing, whichever of the promoted product's days are left out" (
-  seed: u32,
-  gaps: List<u8>,
-) {
-  var products = only_switching(seed, 0)
-  for gap in gaps { products[0].readings[gap % 140] = :missing }
-  expect measure(products, [week_ten]).net == 0
-}
-
 const on_both = offer_on("Beans, Pods", 70, 76)
 
 test "the give or take covers every product" {
@@ -230,21 +201,6 @@ test "rounding doesn't turn switching into a real gain on one product either" {
   expect measure(products, offers).verdict() == :real_gain
 }
 
-test "shoppers who only switch between a promotion's products are never a real gain" (seed: u32) {
-  var rng = random.new(seed), products = only_switching(seed, -1)
-
-  // Some stay with their new brand, so the lines have fractions.
-  (weeks_after, to_beans, to_pods) = (1 + rng.below(4), rng.below(9), rng.below(9))
-  for i, units in [100 + to_beans, 100 + to_pods, 100 - to_beans - to_pods] {
-    set_sales(edit products[i], 84, 139, units)
-    products[i].readings.truncate(84 + 7 * weeks_after)
-  }
-
-  (first, last) = each((70, 76), (70, 72), (73, 76))
-  offers = [week_ten, offer_on("Beans, Pods, Decaf", first, last, id: 2)]
-  expect measure(products, offers).verdict() != :real_gain
-}
-
 test "one promoted product's one-sided line is enough, and a neighbor's isn't" {
   var products = coffee(160, 100, 50)
   (from, to) = each((0, 70), (84, 140))
@@ -262,34 +218,99 @@ test "a line that's one-sided on just half of the counted offer days is enough t
   expect measure([beans], [week_ten]).verdict() == verdict
 }
 
-// Two to six products whose total is the same every day. On the offer days, shoppers switch brands,
-// and any product may run out or have no record.
-fn switching_shelf(edit rng: random.Rng) -> List<Product> {
-  var products = List.filled_by(2 + rng.below(5), i => steady("P{i}", 100))
-  for day in 70..=76 {
-    for i in 1..products.size {
-      move_shoppers(edit products, day, i, rng.below(2) * rng.below(30))
+// The rest of the tests draw shoppers who only switch brands. They start from these products, P0,
+// P1 and so on, which each sell 100 a day.
+fn brands(count: Int) -> List<Product> { List.filled_by(count, i => steady("P{i}", 100)) }
+
+// Each other product loses some shoppers to the one at `to`, so the shelf's total stays the same.
+// `lost_by` is asked once for each product's position, and its answer holds on all of `days`. It's
+// negative for shoppers who go the other way.
+fn switch_brands(edit products: List<Product>, days: [Int], to: Int, lost_by: fn(Int) -> Int) {
+  for from in 0..products.size {
+    if from == to { continue }
+    count = lost_by(from)
+    for day in days {
+      for (i, change) in [(to, count), (from, -count)] {
+        set_sales(edit products[i], day, day, products[i].readings[day].units() + change)
+      }
     }
   }
+}
 
-  for _ in 0..rng.below(4) {
-    edit reading = products[rng.below(products.size)].readings[70 + rng.below(7)]
-    reading = if rng.chance(0.5) { :missing } else { :out_of_stock(reading.units()) }
+// Shoppers switch every which way among three brands, in weeks ten and eleven.
+fn three_brands_in_flux(edit rng: random.Rng) -> List<Product> {
+  var products = brands(3)
+  for day in 70..=83 {
+    switch_brands(edit products, [day], 2, _ => rng.below(151) - 50)
   }
 
   products
 }
 
-// They go to the first product.
-fn move_shoppers(edit products: List<Product>, day: Int, from: Int, count: Int) {
-  for (i, change) in [(0, count), (from, -count)] {
-    set_sales(edit products[i], day, day, products[i].readings[day].units() + change)
+// What it sold that day stays as it was.
+fn run_out(edit product: Product, day: Int) {
+  product.readings[day] = :out_of_stock(product.readings[day].units())
+}
+
+// On about half of the days when it sold less than usual, that's because it ran out.
+fn run_out_at_times(edit product: Product, edit rng: random.Rng) {
+  for day in 70..=83 {
+    if product.readings[day].units() < 100 and rng.chance(0.5) { run_out(edit product, day) }
   }
+}
+
+const after_the_bracket = Span { first: 84, last: 139 }.days()
+
+// With fewer than four weeks after the bracket, the lines can have awkward fractions.
+fn end_soon_after_the_bracket(edit products: List<Product>, edit rng: random.Rng) {
+  end = 84 + 7 * (1 + rng.below(4))
+  for edit product in products { product.readings.truncate(end) }
+}
+
+test "shoppers who only switch brands are never a real gain, whatever runs out" (seed: u32) {
+  var rng = random.new(seed)
+  var products = three_brands_in_flux(edit rng)
+  run_out_at_times(edit products[each(0..3)], edit rng)
+  expect measure(products, [offer_on("P0", 70, each(71, 76), 14)]).verdict() != :real_gain
+}
+
+test "switching nets nothing, whichever of the promoted product's days are left out" (
+  seed: u32,
+  gaps: List<u8>,
+) {
+  var rng = random.new(seed)
+  var products = three_brands_in_flux(edit rng)
+  run_out_at_times(edit products[0], edit rng)
+  for gap in gaps { products[0].readings[gap % 140] = :missing }
+  expect measure(products, [offer_on("P0", 70, 76)]).net == 0
+}
+
+test "shoppers who only switch between a promotion's products are never a real gain" (seed: u32) {
+  var rng = random.new(seed)
+  var products = three_brands_in_flux(edit rng)
+
+  // Some stay with their new brand, so the lines have fractions.
+  switch_brands(edit products, after_the_bracket, 2, _ => -rng.below(9))
+  end_soon_after_the_bracket(edit products, edit rng)
+
+  (first, last) = each((70, 76), (70, 72), (73, 76))
+  offers = [offer_on("P0", 70, 76), offer_on("P0, P1, P2", first, last, id: 2)]
+  expect measure(products, offers).verdict() != :real_gain
 }
 
 test "switching is never a real gain, whatever lacks a record or a line" (seed: u32) {
   var rng = random.new(seed)
-  var products = switching_shelf(edit rng)
+  var products = brands(2 + rng.below(5))
+  for day in 70..=76 {
+    switch_brands(edit products, [day], 0, _ => rng.below(2) * rng.below(30))
+  }
+
+  // On an offer day, any product may run out or have no record.
+  for _ in 0..rng.below(4) {
+    edit product = products[rng.below(products.size)]
+    day = 70 + rng.below(7)
+    if rng.chance(0.5) { product.readings[day] = :missing } else { run_out(edit product, day) }
+  }
 
   // A product may have no line on one weekday. Its records still run from first to last.
   for edit product in products {
@@ -314,23 +335,14 @@ test "switching is never a real gain, whatever lacks a record or a line" (seed: 
 
 test "switching is never a real gain, however the lines round and whatever runs out" (seed: u32) {
   var rng = random.new(seed)
-  var products = List.filled_by(3 + rng.below(6), i => steady("P{i}", 100))
+  var products = brands(3 + rng.below(6))
 
-  // The brands' shares are different after the bracket, so the lines have fractions.
-  for i in 1..products.size {
-    count = rng.below(2)
-    for day in 84..140 { move_shoppers(edit products, day, i, count) }
-    for day in 70..=83 {
-      move_shoppers(edit products, day, i, if day % 7 < 3 { count } else { 0 })
-    }
-  }
-
-  move_shoppers(edit products, 70, 1, rng.below(3))
-  if each(false, true) {
-    products[1].readings[70] = :out_of_stock(products[1].readings[70].units())
-  }
-
-  end = 84 + 7 * (1 + rng.below(4))
-  for edit product in products { product.readings.truncate(end) }
+  // Those who switch for good also do on three days a week in the bracket, so that they nearly
+  // match the lines' fractions.
+  in_bracket = Span { first: 70, last: 83 }.days().filter(day => day % 7 < 3)
+  switch_brands(edit products, in_bracket + after_the_bracket, 0, _ => rng.below(2))
+  switch_brands(edit products, [70], 0, from => if from == 1 { rng.below(3) } else { 0 })
+  if each(false, true) { run_out(edit products[1], 70) }
+  end_soon_after_the_bracket(edit products, edit rng)
   expect measure(products, [offer_on(each("P0", "P0, P2"), 70, 76)]).verdict() != :real_gain
 }
