@@ -1,6 +1,6 @@
 import test_tabs { BrowserTab, css }
-import ./test_page { figures, open_corner_shop, point_at_day, sweep }
-import ./test_shop { between, double_points, offer }
+import ./test_page { figures, open_corner_shop, open_with, point_at_day, sweep }
+import ./test_shop { beans_shop, between, double_points, offer, offer_a, week_after }
 
 with test_tabs
 
@@ -159,4 +159,27 @@ test "a bracket stops at the product's next offer, and stretching it leaves that
   expect aftermath(tab) == "3"
   tab.click("Double points on Beans, 16 – 22 Mar 2026")
   expect aftermath(tab) == "7"
+}
+
+fn open_with_a_slump() -> BrowserTab {
+  open_with(beans_shop().with_sales("Beans", 80, week_after).sales(), offer_a)
+}
+
+test "Page Up and Page Down move the handle by a week" {
+  tab = open_with_a_slump()
+  tab.press_in(handle, "PageUp")
+  expect aftermath(tab) == "14" and figures(tab) == "+420 −140 0 +280"
+  tab.press_in(handle, "PageDown")
+  expect aftermath(tab) == "7"
+  tab.press_in(handle, "PageDown")
+  expect aftermath(tab) == "0" and figures(tab) == "+437 0 0 +437"
+}
+
+test "undo keeps 30 steps, and each press of an arrow key is one" {
+  set_time_limit(120s)
+  tab = open_with_a_slump()
+  for _ in 0..31 { tab.press_in(handle, "right") }
+  expect aftermath(tab) == "38"
+  for _ in 0..30 { tab.click("Undo") }
+  expect aftermath(tab) == "8" and tab.is_disabled("Undo")
 }

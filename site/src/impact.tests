@@ -201,6 +201,13 @@ test "rounding doesn't turn switching into a real gain on one product either" {
   expect measure(products, offers).verdict() == :real_gain
 }
 
+test "on a long shelf, one extra unit is a real gain on one product, but not on several" {
+  var products = brands(15)
+  set_sales(edit products[0], 70, 70, 101)
+  expect measure(products, [offer_on("P0", 70, 76)]).verdict() == :real_gain
+  expect measure(products, [offer_on("P0, P1", 70, 76)]).verdict() == :too_close
+}
+
 test "one promoted product's one-sided line is enough, and a neighbor's isn't" {
   var products = coffee(160, 100, 50)
   (from, to) = each((0, 70), (84, 140))

@@ -1,9 +1,9 @@
 // A gain is unconfirmed while a later dip or a neighbor's loss may have been missed.
 import test_tabs { css }
-import ./test_page { downloaded, open_with, open_with_season, rows, warnings }
+import ./test_page { downloaded, one_sided_warning, open_with, open_with_season, rows, warnings }
 import ./test_shop {
-  beans_shop, between, christmas_offer, christmas_shop, christmas_week, just, offer, offer_a,
-  offer_week, week_after,
+  TestShop, beans_shop, between, christmas_offer, christmas_shop, christmas_week, just, offer,
+  offer_a, offer_week, week_after,
 }
 
 with test_tabs
@@ -99,4 +99,28 @@ test "a gain is unconfirmed if another product has no other Christmas to go by" 
   expect rows(tab) == ["Double: {units} Gain unconfirmed"]
   expect warnings(tab)[0]
     == "The gain is unconfirmed, since Pods has no other year to be compared with on 7 of the offer days."
+}
+
+fn with_a_gap_in_pods(shop: TestShop) -> TestShop {
+  shop.with_product("Pods", 50).without_rows("Pods", just("2026-03-18"))
+}
+
+test "a missed loss comes before a one-sided line, in the summary and in the warnings" {
+  tab = open_with(with_a_gap_in_pods(beans_shop(until: "2026-03-29")).sales(), offer_a)
+  expect rows(tab) == ["A: +420 0 0 +420 Gain unconfirmed"]
+  expect tab.texts(css(".summary")) == [
+    "So far, all of the bump is left, but a later dip or a neighbor's loss may have been missed.",
+  ]
+  expect warnings(tab) == [
+    "The gain is unconfirmed, since Pods has no record on 1 of the offer days.",
+    one_sided_warning(),
+    "Not counted: 1 day when Pods has no record.",
+  ]
+}
+
+test "a loss that may have been missed doesn't make a net loss unconfirmed" {
+  shop = with_a_gap_in_pods(beans_shop().with_sales("Beans", 20, week_after))
+  tab = open_with(shop.sales(), offer_a)
+  expect rows(tab) == ["A: +420 −560 0 −140 Net loss"]
+  expect warnings(tab) == ["Not counted: 1 day when Pods has no record."]
 }

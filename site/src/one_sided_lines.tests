@@ -2,8 +2,8 @@
 import test_tabs { BrowserTab, css }
 import ./test_page { one_sided_warning, open_with, open_with_season, rows, warnings }
 import ./test_shop {
-  TestShop, beans_shop, between, christmas_offer, christmas_shop, christmas_week, offer_a,
-  opening_day, week_after,
+  TestShop, beans_shop, between, christmas_offer, christmas_shop, christmas_week, offer, offer_a,
+  offer_headings, offer_week, opening_day, week_after,
 }
 
 with test_tabs
@@ -54,4 +54,15 @@ test "the latest Christmas is unconfirmed until the next" {
   tab = open_with_season(shop.sales(), christmas_offer)
   expect rows(tab) == ["Double: +420 −70 −70 +280 {verdict}"]
   expect warns_of_one_side(tab) == (verdict != "Real gain")
+}
+
+test "one warning covers every product whose line is one-sided" {
+  var shop = TestShop(until: "2026-03-29")
+  for name in ["A", "B", "C", "D", "E"] {
+    shop = shop.with_product(name, 100).with_sales(name, 160, offer_week)
+  }
+
+  tab = open_with(shop.sales(), offer_headings + offer("Double", "All products"))
+  expect rows(tab) == ["Double: +2,100 0 0 +2,100 Gain unconfirmed"]
+  expect warnings(tab) == [one_sided_warning("A, B, C and 2 more")]
 }

@@ -387,6 +387,8 @@ test "a mistake is named, with its line" {
   for (row, message) in [
     ("2026-01-01,Beans,4", "Line 3: Beans already has sales for 1 Jan 2026."),
     ("2026-01-02,Beans,-4", "Line 3: “-4” isn't a whole number of units, from 0 to a billion."),
+    ("2026-01-02,Beans,1.5", "Line 3: “1.5” isn't a whole number of units, from 0 to a billion."),
+    ("05/01/26,Beans,4", "Line 3: “05/01/26” isn't a date. Write it like 2026-03-25."),
     ("2026-01-32,Beans,4", "Line 3: “2026-01-32” isn't a date. Write it like 2026-03-25."),
     (
       "1/2/2026,Beans,4",

@@ -1,6 +1,9 @@
 import test_tabs { BrowserTab, css, in_row, open_blank_tab, open_tab }
-import ./test_page { download, figures, open_corner_shop, paste, warnings }
-import ./test_shop { between, corner_shop, double_points, just, offer }
+import ./test_page { download, figures, open_corner_shop, open_with, paste, warnings }
+import ./test_shop {
+  TestShop, between, corner_shop, double_points, just, offer, offer_headings, offer_week,
+  week_after,
+}
 
 with test_tabs
 
@@ -86,6 +89,22 @@ test "a search doesn't look in the warnings" {
   tab.type("Search", "Beans")
   test_tabs.wait(1s)
   expect tab.texts(css(".ranking .row-link")) == ["Double points"]
+}
+
+test "a search for unconfirmed finds both a gain and a loss" {
+  shop = TestShop(until: "2026-03-29")
+    .with_product("Beans", 100, "Coffee")
+    .with_product("Assam", 100, "Tea")
+    .with_product("Soap", 100, "Laundry")
+    .with_sales("Beans", 160, offer_week)
+    .with_sales("Assam", 160, offer_week)
+    .with_sales("Assam", 20, week_after)
+  offers = ["Beans", "Assam", "Soap"].map(product => offer("On {product}", product))
+  tab = open_with(shop.sales(), offer_headings + offers.join(""))
+  expect tab.texts(css(".ranking .verdict")) == ["Gain unconfirmed", "No bump", "Loss unconfirmed"]
+  tab.type("Search", "unconfirmed")
+  test_tabs.wait(1s)
+  expect tab.texts(css(".ranking .row-link")) == ["On Beans", "On Assam"]
 }
 
 // These get from no warnings to many. Tea has too few days for a "give or take".

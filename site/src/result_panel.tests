@@ -1,11 +1,6 @@
 import test_tabs { css, open_tab }
-import ./test_page {
-  figures, one_sided_warning, open_corner_shop, open_with, paste, rows, shaded_week, warnings,
-}
-import ./test_shop {
-  beans_shop, between, corner_shop, double_points, just, offer, offer_a, offer_headings, offer_week,
-  week_after,
-}
+import ./test_page { figures, one_sided_warning, open_corner_shop, open_with, paste, rows, shaded_week, warnings }
+import ./test_shop { beans_shop, between, corner_shop, double_points, just, offer, offer_a, offer_headings, offer_week, week_after }
 
 with test_tabs
 
