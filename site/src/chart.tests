@@ -154,7 +154,7 @@ test "a bracket stops at the product's next offer, and stretching it leaves that
   tab.click("Coupon on Beans, 9 – 11 Mar 2026")
   tab.press_in(handle, "right")
   expect aftermath(tab) == "4"
-  expect tab.has_text(css(".caveats"), "The next offer cuts the aftermath short")
+  expect tab.has_text(css(".warning-list"), "The next offer cuts the aftermath short")
   tab.press_in(handle, "left")
   expect aftermath(tab) == "3"
   tab.click("Double points on Beans, 16 – 22 Mar 2026")

@@ -8,7 +8,7 @@ import ./offers { Offer }
 import ./promotions { Bracket }
 import ./shelves { Shelf }
 import ./study { Study, is_stocked }
-import ./wording
+import ./warnings { warnings_about }
 
 // Each is signed as it bears on the net gain, so a row of them adds up from left to right.
 pub type Figures {
@@ -179,7 +179,7 @@ fn rows_of(name: Str, shelf: Shelf) -> List<Finding> {
   var rows = List<Finding>()
   for bracket in shelf.brackets {
     impact = shelf.measure(bracket)
-    rows.push(Finding(name, bracket, impact, wording.caveats(shelf, bracket, impact)))
+    rows.push(Finding(name, bracket, impact, warnings_about(shelf, bracket, impact)))
   }
 
   rows

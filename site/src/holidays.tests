@@ -1,7 +1,12 @@
 // A holiday is compared with other years, and never feeds the line of a day outside the season.
 import test_tabs { BrowserTab, css, open_tab }
-import ./test_page { clear_season, download, figures, one_sided_warning, open_with, open_with_season, paste, point_at_day, rows, season_button, set_season, warnings }
-import ./test_shop { between, christmas_offer, christmas_shop, christmas_week, just, offer, offer_headings }
+import ./test_page {
+  clear_season, download, figures, one_sided_warning, open_with, open_with_season, paste,
+  point_at_day, rows, season_button, set_season, warnings,
+}
+import ./test_shop {
+  between, christmas_offer, christmas_shop, christmas_week, just, offer, offer_headings,
+}
 
 with test_tabs
 
@@ -56,7 +61,7 @@ test "the rush doesn't lift January's line" {
   in_january = between("2026-01-12", "2026-01-18")
   shop = christmas_shop().with_sales("Beans", 160, in_january)
   tab = open_with_season(shop.sales(), offer_headings + offer("Double", "Beans", in_january))
-  expect rows(tab) == ["Double: +420 0 0 +420 Real gain"] and tab.count(css(".caveats")) == 0
+  expect rows(tab) == ["Double: +420 0 0 +420 Real gain"] and tab.count(css(".warning-list")) == 0
   clear_season(tab)
   expect figures(tab) == "+350 −70 −70 +210"
 }

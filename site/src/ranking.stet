@@ -4,7 +4,7 @@ import icons { Icon }
 import extra/data_table { DataTable }
 import widgets/menus
 import ./findings { Finding }
-import ./result_panel { Caveats, VerdictBadge }
+import ./result_panel { VerdictBadge, WarningList }
 import ./viewing
 import ./wording { day_count, signed }
 import ./workspace
@@ -60,7 +60,7 @@ pub view Ranking() {
           "give_or_take" => "{row.give_or_take?.with_commas() else "–"}"
           "verdict" => <VerdictBadge verdict={row.verdict}/>
           "warnings" => {
-            <Warnings finding={row}/>
+            <WarningsButton finding={row}/>
             <More finding={row}/>
           }
           else => "{@table.cell_text(row, field)}"
@@ -87,11 +87,11 @@ view Opener(finding: Finding) {
   </button>
 }
 
-view Warnings(finding: Finding) {
+view WarningsButton(finding: Finding) {
   if finding.warnings.is_empty() { return }
   <menus.Popover class="small warnings" popup_label="Warnings about {finding.title}">
     view label() { {finding.warnings.size.with_noun("warning", "warnings")} }
-    <Caveats caveats={finding.warnings}/>
+    <WarningList warnings={finding.warnings}/>
   </menus.Popover>
 }
 

@@ -64,7 +64,7 @@ test "a row's warnings can be read by pointer, touch or keys, without opening it
   }
 
   tab.visit("/")
-  (button, list) = (in_row("Plain Skyr", "2 warnings"), css(".ranking .caveats"))
+  (button, list) = (in_row("Plain Skyr", "2 warnings"), css(".ranking .warning-list"))
   match input {
     :pointer => tab.click(button)
     :touch => tab.tap(button)
@@ -75,7 +75,7 @@ test "a row's warnings can be read by pointer, touch or keys, without opening it
     }
   }
 
-  expect tab.texts(css(".ranking .caveats li")) == [
+  expect tab.texts(css(".ranking .warning-list li")) == [
     "Not counted: 2 days when Greek Natural was out of stock.",
     "Shoppers who found a neighbor out of stock may have added up to 316 units to the net.",
   ]
@@ -152,7 +152,7 @@ test "the result, the table and the download agree on each promotion" {
     if shown.is_empty() { continue }
     expect cells[11].starts_with("{shown.size} warning")
     tab.click(css("{within} .warnings"))
-    expect tab.texts(css(".ranking .caveats li")) == shown
+    expect tab.texts(css(".ranking .warning-list li")) == shown
     tab.press("escape")
   }
 }

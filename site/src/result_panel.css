@@ -18,7 +18,7 @@ hgroup p, small { color: var(--muted-foreground) }
 .products, .neighbors { display: flex; flex-wrap: wrap; gap: 0 0.8rem; align-items: baseline }
 .steps .link { font-size: 0.8rem }
 
-.caveats { margin: 0; padding: 0.5rem 0.7rem 0.5rem 1.5rem; border-radius: 0.5rem; font-size: 0.8rem; white-space: normal; overflow-wrap: anywhere; background: var(--paper) }
+.warning-list { margin: 0; padding: 0.5rem 0.7rem 0.5rem 1.5rem; border-radius: 0.5rem; font-size: 0.8rem; white-space: normal; overflow-wrap: anywhere; background: var(--paper) }
 
 .running-sum { display: flex; gap: 0.4rem; margin: 0.3rem 0 0.5rem; font-size: 0.75rem }
 .running-sum span { flex: 1; padding-left: 0.4rem; border-left: 3px solid var(--ink) }

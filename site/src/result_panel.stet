@@ -6,6 +6,7 @@ import ./offers { Offer }
 import ./promotions { Bracket }
 import ./tracks { Tally }
 import ./viewing
+import ./warnings { warnings_about }
 import ./waterfall { Bar, Waterfall }
 import ./wording { day_count, signed }
 
@@ -39,7 +40,7 @@ pub view RunningSum() {
 
 view Result(bracket: Bracket) {
   live impact = viewing.shelf.measure(bracket)
-  live caveats = wording.caveats(viewing.shelf, bracket, @impact)
+  live warnings = warnings_about(viewing.shelf, bracket, @impact)
 
   <hgroup>
     <h2>{bracket.promotion.title()}</h2>
@@ -51,12 +52,12 @@ view Result(bracket: Bracket) {
     <Headline impact={@impact}/>
     <Steps impact={@impact}/>
   }
-  if not @caveats.is_empty() { <Caveats caveats={@caveats}/> }
+  if not @warnings.is_empty() { <WarningList warnings={@warnings}/> }
 }
 
-pub view Caveats(caveats: [Text]) {
-  <ul class="caveats" aria-label="Caveats">
-    for caveat in caveats { <li>{caveat}</li> }
+pub view WarningList(warnings: [Text]) {
+  <ul class="warning-list" aria-label="Caveats">
+    for warning in warnings { <li>{warning}</li> }
   </ul>
 }
 

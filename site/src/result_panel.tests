@@ -1,6 +1,11 @@
 import test_tabs { css, open_tab }
-import ./test_page { figures, one_sided_warning, open_corner_shop, open_with, paste, rows, shaded_week, warnings }
-import ./test_shop { beans_shop, between, corner_shop, double_points, just, offer, offer_a, offer_headings, offer_week, week_after }
+import ./test_page {
+  figures, one_sided_warning, open_corner_shop, open_with, paste, rows, shaded_week, warnings,
+}
+import ./test_shop {
+  beans_shop, between, corner_shop, double_points, just, offer, offer_a, offer_headings, offer_week,
+  week_after,
+}
 
 with test_tabs
 
@@ -19,7 +24,7 @@ test "each figure is the one worked out by hand" {
     == ["1,120 sold, 700 expected, over 7 days", "560 sold, 700 expected, over 7 days"]
   expect tab.texts(css(".neighbors small")) == ["Pods −70", "Decaf −14"]
   expect tab.has_text(css(".summary"), " 47% of the bump is left")
-  expect tab.count(css(".caveats")) == 0
+  expect tab.count(css(".warning-list")) == 0
 }
 
 test "each bar starts where the one above it ended" {

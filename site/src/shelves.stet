@@ -116,6 +116,26 @@ pub fn Shelf.measure(self, bracket: Bracket) -> Impact {
   Impact(bracket, @tracks)
 }
 
+// Whether another promotion's offer or aftermath reaches into a bracket.
+pub fn Shelf.is_crowded(self, bracket: Bracket) -> Bool {
+  span = bracket.span()
+  @tracks.any(track => {
+    track.offers.any(it => it.reach().overlaps(span) and not bracket.promotion.has_offer(it.id))
+  })
+}
+
+// Whether any product's line is thin on any of a bracket's days.
+pub fn Shelf.has_thin_line(self, bracket: Bracket) -> Bool {
+  span = bracket.span()
+  for track in @tracks {
+    for day in span.first..=span.last {
+      if track.baseline.is_thin(day) { return true }
+    }
+  }
+
+  false
+}
+
 // The days that a promotion is judged on never feed a line that it's judged against.
 pub proof fn no_bracketed_day_feeds_a_line(
   name: Str,

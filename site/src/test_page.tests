@@ -72,7 +72,7 @@ pub fn sweep(tab: BrowserTab, product: Str, from: F64, to: F64) {
 pub fn figures(tab: BrowserTab) -> Text { tab.texts(css(".steps b")).join(" ") }
 
 // The result's warnings, in order.
-pub fn warnings(tab: BrowserTab) -> List<Text> { tab.texts(css(".result .caveats li")) }
+pub fn warnings(tab: BrowserTab) -> List<Text> { tab.texts(css(".result .warning-list li")) }
 
 pub fn one_sided_warning(products: Str = "Beans") -> Text {
   "The expected line is one-sided on most of the offer days counted for {products}. It has only earlier "
