@@ -1,4 +1,5 @@
 // What a promotion did, in units.
+import ./doubts { Doubt }
 import ./noise { give_or_take }
 import ./promotions { Bracket }
 import ./shares { Share, promoted_days }
@@ -79,16 +80,24 @@ pub table Verdict  | label: Str          | tone: Literal {
   unmeasured       | "Can't be measured" | "quiet"
 }
 
-pub fn Impact.misses_most_of_aftermath(self, share: Share) -> Bool {
-  share.during.days != 0 and 2 * share.aftermath_days < @wanted_aftermath
+fn Impact.has(self, doubt: Doubt) -> Bool {
+  @shares.any(it => doubt.is_raised_by(it, @wanted_aftermath))
 }
 
-// Whether a later dip or a neighbor's loss may have gone uncounted.
-pub fn Impact.may_miss_a_loss(self) -> Bool {
-  @shares.any(it => @misses_most_of_aftermath(it) or it.is_rival or not it.blind_spots.is_empty())
+pub fn Impact.shares_that_raise(self, doubt: Doubt) -> List<Share> {
+  @shares.filter(it => doubt.is_raised_by(it, @wanted_aftermath))
 }
 
-pub fn Impact.is_one_sided(self) -> Bool { @shares.any(it => it.is_one_sided()) }
+// The doubts that the analyst is told of. One that only counts against a gain is left out unless
+// it's holding one back.
+pub fn Impact.doubts(self) -> List<Doubt> {
+  // No verdict is unconfirmed without a reason to give, and no firm one has a doubt against it.
+  claim if @verdict() is :unconfirmed | :loss_unconfirmed { not result.is_empty() }
+  claim if @verdict() is :real_gain | :net_loss { result.is_empty() }
+
+  is_gain_held_back = @verdict() == :unconfirmed
+  Doubt.all.filter(it => (it.cuts_both_ways or is_gain_held_back) and @has(it))
+}
 
 pub spec fn Impact.counts_an_offer_day(self) -> Bool {
   any share in @shares { share.during.days != 0 }
@@ -156,13 +165,13 @@ pub fn Impact.verdict(self) -> Verdict {
   if @bump <= 0 { return :no_bump }
   noise = @noise else return :too_close
   if @net < -noise {
-    return if @is_one_sided() { :loss_unconfirmed } else { :net_loss }
+    is_in_doubt = Doubt.all.any(it => it.cuts_both_ways and @has(it))
+    return if is_in_doubt { :loss_unconfirmed } else { :net_loss }
   }
 
   if 2 * @net >= @bump {
     if @net - @displaced <= noise or @may_be_rounding() { return :too_close }
-    if @may_miss_a_loss() or @is_one_sided() { return :unconfirmed }
-    return :real_gain
+    return if Doubt.all.any(it => @has(it)) { :unconfirmed } else { :real_gain }
   }
 
   if @bump <= noise { return :too_close }

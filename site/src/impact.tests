@@ -75,7 +75,8 @@ test "a gain is real with half of its aftermath counted, whatever took the rest"
   }
 
   impact = measure(products, [offer_on("Beans", 70, 76, 8)])
-  expect impact.may_miss_a_loss() == (verdict == :unconfirmed)
+  expect impact.has(:short_aftermath) == (verdict == :unconfirmed)
+  expect not impact.has(:rival_offer) and not impact.has(:blind_spot)
 
   // Records that end there leave the line one-sided too.
   expect impact.verdict() == if gap is none { Verdict.unconfirmed } else { verdict }

@@ -143,4 +143,4 @@ pub fn Share.omissions(self) -> List<Omission> {
 }
 
 // Whether sales that were rising or falling anyway could pass for its offer's effect.
-pub fn Share.is_one_sided(self) -> Bool { 2 * @one_sided_days > @during.days }
+pub fn Share.is_mostly_one_sided(self) -> Bool { 2 * @one_sided_days > @during.days }

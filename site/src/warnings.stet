@@ -1,4 +1,5 @@
 // What the analyst should know before she trusts a promotion's figures.
+import ./doubts { Doubt }
 import ./impact { Impact }
 import ./promotions { Bracket }
 import ./seasons
@@ -16,43 +17,43 @@ pub fn warnings_about(shelf: Shelf, bracket: Bracket, impact: Impact) -> List<Te
     holidays(shelf, bracket),
     thin_line(shelf, bracket),
   ]
-  why_unconfirmed(impact)
-    + one_sided(impact)
+  impact.doubts().flat_map(doubt => explain(doubt, impact))
     + days_left_out(bracket, impact)
     + others.filter_map(it => it)
 }
 
-fn why_unconfirmed(impact: Impact) -> List<Text> {
-  if impact.verdict() != :unconfirmed { return [] }
-  var causes = List<Text>()
-  wanted = day_count(impact.wanted_aftermath)
-  for it in impact.shares.filter(share => impact.misses_most_of_aftermath(share)) {
-    causes.push(
-      "{it.name} is counted on {it.aftermath_days} of the {wanted} of aftermath asked for"
-    )
+// Names the products that raise a doubt, and says what each is missing.
+fn explain(doubt: Doubt, impact: Impact) -> List<Text> {
+  at_fault = impact.shares_that_raise(doubt)
+  match doubt {
+    :short_aftermath => at_fault.map(it => short_aftermath(it, impact.wanted_aftermath))
+    :rival_offer => at_fault.map(rival_offer)
+    :blind_spot => at_fault.flat_map(blind_spots)
+    :one_sided_line => [one_sided_line(at_fault)]
   }
-
-  for rival in impact.shares.filter(share => share.is_rival) {
-    causes.push("{rival.name} had its own offer or aftermath during this offer")
-  }
-
-  for share in impact.shares {
-    for (why, count) in counted_reasons(share.blind_spots) {
-      causes.push("{share.name} {why} on {count} of the offer days")
-    }
-  }
-
-  causes.map(cause => "The gain is unconfirmed, since {cause}.")
 }
 
-fn one_sided(impact: Impact) -> List<Text> {
-  if not impact.is_one_sided() { return [] }
-  names = listed(impact.shares.filter(it => it.is_one_sided()).map(it => it.name))
-  [
-    "The expected line is one-sided on most of the offer days counted for {names}. It has only "
-      + "earlier days to go by, or only later ones, so rising or falling sales could pass for a "
-      + "gain or a loss.",
-  ]
+fn unconfirmed_since(cause: Str) -> Text { "The gain is unconfirmed, since {cause}." }
+
+fn short_aftermath(share: Share, wanted: Int) -> Text {
+  counted = "{share.aftermath_days} of the {day_count(wanted)}"
+  unconfirmed_since("{share.name} is counted on {counted} of aftermath asked for")
+}
+
+fn rival_offer(share: Share) -> Text {
+  unconfirmed_since("{share.name} had its own offer or aftermath during this offer")
+}
+
+fn blind_spots(share: Share) -> List<Text> {
+  counted_reasons(share.blind_spots)
+    .map(((why, count)) => unconfirmed_since("{share.name} {why} on {count} of the offer days"))
+}
+
+fn one_sided_line(shares: [Share]) -> Text {
+  names = listed(shares.map(it => it.name))
+  "The expected line is one-sided on most of the offer days counted for {names}. It has only "
+    + "earlier days to go by, or only later ones, so rising or falling sales could pass for a "
+    + "gain or a loss."
 }
 
 // The promoted products come first, and then the neighbors.

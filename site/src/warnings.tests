@@ -1,5 +1,25 @@
 import ./fixtures { offer_on, season, set_sales, steady }
+import ./offers { Offer }
 import ./test_page { one_sided_warning }
+
+test "each doubt is enough to hold back a gain, and is the first thing that's warned of" {
+  doubt = each(Doubt.all)
+  var beans = steady("Beans", 100), pods = steady("Pods", 50)
+  var offers: List<Offer> = [offer_on("Beans", 70, 76)]
+  set_sales(edit beans, 70, 76, 160)
+  match doubt {
+    :short_aftermath => for day in 77..=80 { beans.readings[day] = :missing }
+    :rival_offer => offers.push(offer_on("Pods", 70, 70, id: 2))
+    :blind_spot => pods.readings[70] = :missing
+    :one_sided_line => beans.readings.truncate(84)
+  }
+
+  shelf = Shelf("Coffee", [beans, pods], offers, none)
+  bracket = shelf.bracket_of(1) else panic("it's on the shelf")
+  impact = shelf.measure(bracket)
+  expect impact.verdict() == :unconfirmed and impact.doubts() == [doubt]
+  expect warnings_about(shelf, bracket, impact)[..1] == explain(doubt, impact)
+}
 
 test "an unconfirmed gain gives each of its reasons, and names only the neighbors at fault" {
   var products = ["Beans", "Pods", "Decaf", "Instant"].map(name => steady(name, 100, days: 80))

@@ -1,5 +1,6 @@
 // Puts a promotion's figures into words.
 import ./days
+import ./doubts { Doubt }
 import ./impact { Impact }
 import ./seasons
 import ./tracks { Track }
@@ -38,13 +39,15 @@ pub fn summary(impact: Impact) -> Text {
     return "Once the aftermath and the neighbors are counted, {left} of the bump is left."
   }
 
-  doubt = if impact.verdict() == :unconfirmed and impact.may_miss_a_loss() {
-    "a later dip or a neighbor's loss may have been missed"
-  } else {
-    "sales may have been rising or falling anyway"
-  }
+  "So far, {left} of the bump is left, but {risk_of(impact.doubts()[0])}."
+}
 
-  "So far, {left} of the bump is left, but {doubt}."
+fn risk_of(doubt: Doubt) -> Str {
+  match doubt {
+    :short_aftermath | :rival_offer | :blind_spot =>
+      "a later dip or a neighbor's loss may have been missed"
+    :one_sided_line => "sales may have been rising or falling anyway"
+  }
 }
 
 // What an offer that can't be measured is missing.
