@@ -3,7 +3,7 @@ import ./doubts { Doubt }
 import ./noise { give_or_take }
 import ./promotions { Bracket }
 import ./shares { Share, promoted_days }
-import ./tracks { Track }
+import ./tracks { Tally, Track }
 
 // The dip and the neighbors' loss are negative if sales ran above the line. Cutting them off at
 // zero would count bad luck against an offer and never good luck for it.
@@ -33,8 +33,7 @@ pub type Impact {
     it.during.days >= 0 and it.after.days >= 0 and it.beside.days >= 0
   }
   // An offer is only credited with what was sold beyond the line on the days that were counted.
-  claim @shares.sum(it => it.during.sold + it.after.sold + it.beside.sold)
-    == @net + @shares.sum(it => it.during.expected + it.after.expected + it.beside.expected)
+  claim total_of(@shares, it => it.sold) == @net + total_of(@shares, it => it.expected)
 
 pub fn Impact.new(bracket: Bracket, shelf: [Track]) -> Impact {
   claim result.shares.size == shelf.size
@@ -67,6 +66,7 @@ fn add_up(take shares: List<Share>, noise: Int?, wanted_aftermath: Int) -> Impac
   Impact { shares, bump, dip, neighbor_loss, net, noise, displaced, wanted_aftermath }
 }
 
+// The table's search goes by the names in the first column, so renaming one changes what it finds.
 pub table Verdict  | label: Str          | tone: Literal {
   real_gain        | "Real gain"         | "gain"
   unconfirmed      | "Gain unconfirmed"  | "quiet"
@@ -80,86 +80,44 @@ pub table Verdict  | label: Str          | tone: Literal {
   unmeasured       | "Can't be measured" | "quiet"
 }
 
-fn Impact.has(self, doubt: Doubt) -> Bool {
-  @shares.any(it => doubt.is_raised_by(it, @wanted_aftermath))
-}
-
-pub fn Impact.shares_that_raise(self, doubt: Doubt) -> List<Share> {
-  @shares.filter(it => doubt.is_raised_by(it, @wanted_aftermath))
-}
-
-// The doubts that the analyst is told of. One that only counts against a gain is left out unless
-// it's holding one back.
-pub fn Impact.doubts(self) -> List<Doubt> {
-  // No verdict is unconfirmed without a reason to give, and no firm one has a doubt against it.
-  claim if @verdict() is :unconfirmed | :loss_unconfirmed { not result.is_empty() }
-  claim if @verdict() is :real_gain | :net_loss { result.is_empty() }
-
-  is_gain_held_back = @verdict() == :unconfirmed
-  Doubt.all.filter(it => (it.cuts_both_ways or is_gain_held_back) and @has(it))
-}
-
-pub spec fn Impact.counts_an_offer_day(self) -> Bool {
-  any share in @shares { share.during.days != 0 }
-}
-
-// Each product's figures are rounded on their own. So several that sold just what was expected
-// between them, and what a shortage sent their way, can seem to have sold a unit or two more.
-fn Impact.may_be_rounding(self) -> Bool {
-  sold = @shares.sum(it => it.during.sold + it.after.sold + it.beside.sold)
-  lines = @shares.sum(it => it.during.hundredths + it.after.hundredths + it.beside.hundredths)
-  if @shares.count(it => it.is_promoted()) <= 1 and 100 * @net <= 100 * sold - lines {
-    return false
-  }
-
-  // Each day's line may itself be out by half a hundredth.
-  days = @shares.sum(it => it.during.days + it.after.days + it.beside.days)
-  2 * (100 * (sold - @displaced) - lines) <= days
-}
-
 pub fn Impact.verdict(self) -> Verdict {
-  claim if result is :real_gain | :unconfirmed {
-    @noise is some(limit) and @net > limit + @displaced and 2 * @net >= @bump > 0
-  }
+  spec limit = @noise else 0
+  spec has_bump = @counts_an_offer_day() and @bump > 0
+  spec is_judged = has_bump and @noise is not none
+
+  // Can't be measured, for which the page hides the figures.
+  claim (result == :unmeasured) == not @counts_an_offer_day()
+
+  // No bump.
+  claim (result == :no_bump) == (@counts_an_offer_day() and @bump <= 0)
+
+  // Real gain, and Gain unconfirmed.
+  spec is_gain =
+    is_judged and 2 * @net >= @bump and @net > limit + @displaced and not @is_within_rounding()
+  spec is_confirmed = @misses_no_loss() and not @has_a_mostly_one_sided_line()
+  claim (result == :real_gain) == (is_gain and is_confirmed)
+  claim (result == :unconfirmed) == (is_gain and not is_confirmed)
 
   // Shoppers who only switch leave the shelf selling what its lines add up to, and what products
-  // failed to sell for want of stock.
-  spec sold = @shares.sum(it => it.during.sold + it.after.sold + it.beside.sold)
-  spec lines = @shares.sum(it => it.during.hundredths + it.after.hundredths + it.beside.hundredths)
-  spec extra = 100 * (sold - @displaced) - lines
-  claim if extra <= 0 { result != :real_gain }
+  // failed to sell for want of stock. That's never a real gain, however the figures round.
+  claim if @unrounded_net() <= 100 * @displaced { result != :real_gain }
 
-  // With several products promoted, or a net that was rounded up, that's give or take half a
-  // hundredth a day.
-  spec days = @shares.sum(it => it.during.days + it.after.days + it.beside.days)
-  spec only_switched = 2 * extra <= days
-    and (@shares.count(it => it.is_promoted()) > 1 or 100 * @net > 100 * sold - lines)
-  claim if only_switched { result != :real_gain }
+  // Net loss, and Loss unconfirmed.
+  spec is_loss = is_judged and @net < -limit
+  claim (result == :net_loss) == (is_loss and not @has_a_mostly_one_sided_line())
+  claim (result == :loss_unconfirmed) == (is_loss and @has_a_mostly_one_sided_line())
 
-  spec looks_both_ways = every it in @shares { 2 * it.one_sided_days <= it.during.days }
-  claim if @counts_an_offer_day()
-      and @noise is some(limit)
-      and @net - @displaced > limit >= 0
-      and 2 * @net >= @bump > 0
-      and not only_switched {
-    is_checked = every it in @shares {
-      (it.during.days == 0 or 2 * it.aftermath_days >= @wanted_aftermath)
-        and not it.is_rival
-        and it.blind_spots.is_empty()
-    }
+  // Mostly borrowed, Mostly taken and Mostly shifted.
+  spec is_mostly_gone = is_judged and @bump > limit and 2 * @net < @bump and not is_loss
+  claim (result == :mostly_borrowed)
+    == (is_mostly_gone and 2 * @dip > @bump and @dip >= @neighbor_loss)
+  claim (result == :mostly_taken)
+    == (is_mostly_gone and 2 * @neighbor_loss > @bump and @neighbor_loss > @dip)
+  claim (result == :mostly_shifted)
+    == (is_mostly_gone and 2 * @dip <= @bump and 2 * @neighbor_loss <= @bump)
 
-    result == if is_checked and looks_both_ways { Verdict.real_gain } else { Verdict.unconfirmed }
-  }
-
-  // The page hides the figures of a promotion that's unmeasured.
-  claim (result == :unmeasured) == not @counts_an_offer_day()
-  claim (result is :net_loss | :loss_unconfirmed)
-    == (@counts_an_offer_day() and @bump > 0 and @noise is some(limit) and @net < -limit)
-  claim if result == :net_loss { looks_both_ways }
-  claim if result == :loss_unconfirmed { not looks_both_ways }
-  claim if result == :no_bump { @bump <= 0 }
-  claim if result == :mostly_borrowed { 2 * @dip > @bump }
-  claim if result == :mostly_taken { 2 * @neighbor_loss > @bump }
+  // Too close to call.
+  claim (result == :too_close) == (has_bump and not (is_gain or is_loss or is_mostly_gone))
 
   if @shares.all(it => it.during.days == 0) { return :unmeasured }
   if @bump <= 0 { return :no_bump }
@@ -177,4 +135,78 @@ pub fn Impact.verdict(self) -> Verdict {
   if @bump <= noise { return :too_close }
   if 2 * max(@dip, @neighbor_loss) <= @bump { return :mostly_shifted }
   if @dip >= @neighbor_loss { :mostly_borrowed } else { :mostly_taken }
+}
+
+// Whether rounding alone could explain a gain. Each product's figures are rounded on their own, so
+// a shelf that sold just what was expected, and what a shortage sent its way, can seem to have sold
+// a unit or two more. That can happen whether one product is promoted or several.
+fn Impact.may_be_rounding(self) -> Bool {
+  claim result == @is_within_rounding()
+
+  unrounded_net = @shares.sum(it => it.unrounded_surplus())
+
+  // Each day's line is itself rounded, so it may be out by half a hundredth.
+  days = @shares.sum(it => it.counted_days())
+  is_within_slack = 2 * (unrounded_net - 100 * @displaced) <= days
+
+  // On a long shelf that slack comes to whole units. With one product promoted, it's only held
+  // against a net that was rounded up, since any other was sold in full by the lines as they stand.
+  // With several, it's held against every net.
+  is_on_several = @shares.count(it => it.is_promoted()) > 1
+  was_rounded_up = 100 * @net > unrounded_net
+  is_within_slack and (is_on_several or was_rounded_up)
+}
+
+// The doubts that the analyst is told of. One that only counts against a gain is left out unless
+// it's holding one back.
+pub fn Impact.doubts(self) -> List<Doubt> {
+  // No verdict is unconfirmed without a reason to give, and no firm one has a doubt against it.
+  claim if @verdict() is :unconfirmed | :loss_unconfirmed { not result.is_empty() }
+  claim if @verdict() is :real_gain | :net_loss { result.is_empty() }
+
+  is_gain_held_back = @verdict() == :unconfirmed
+  Doubt.all.filter(it => (it.cuts_both_ways or is_gain_held_back) and @has(it))
+}
+
+fn Impact.has(self, doubt: Doubt) -> Bool {
+  @shares.any(it => doubt.is_raised_by(it, @wanted_aftermath))
+}
+
+pub fn Impact.shares_that_raise(self, doubt: Doubt) -> List<Share> {
+  @shares.filter(it => doubt.is_raised_by(it, @wanted_aftermath))
+}
+
+// The rest are the terms that the claims are stated in. They don't call the helpers above, so that
+// one slip can't change both the code and what checks it.
+
+pub spec fn Impact.counts_an_offer_day(self) -> Bool {
+  any share in @shares { share.during.days != 0 }
+}
+
+// Neither a later dip nor a neighbor's loss can have gone uncounted.
+spec fn Impact.misses_no_loss(self) -> Bool {
+  every it in @shares {
+    (it.during.days == 0 or 2 * it.aftermath_days >= @wanted_aftermath)
+      and not it.is_rival
+      and it.blind_spots.is_empty()
+  }
+}
+
+spec fn Impact.has_a_mostly_one_sided_line(self) -> Bool {
+  any it in @shares { 2 * it.one_sided_days > it.during.days }
+}
+
+// In hundredths of a unit.
+spec fn Impact.unrounded_net(self) -> Int {
+  100 * total_of(@shares, it => it.sold) - total_of(@shares, it => it.hundredths)
+}
+
+spec fn Impact.is_within_rounding(self) -> Bool {
+  2 * (@unrounded_net() - 100 * @displaced) <= total_of(@shares, it => it.days)
+    and (@shares.count(it => it.is_promoted()) > 1 or 100 * @net > @unrounded_net())
+}
+
+// Adds up one figure over all of the products' tallies.
+spec fn total_of(shares: [Share], figure: fn(Tally) -> Int) -> Int {
+  shares.sum(it => figure(it.during) + figure(it.after) + figure(it.beside))
 }

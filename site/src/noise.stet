@@ -15,15 +15,15 @@ pub fn give_or_take(shares: [Share], shelf: [Track], days: Int) -> Int? {
   var apart = 0.0, spread = 0.0
   var overlap = Overlap(shelf)
   for i, share in shares {
-    own_days = share.during.days + share.after.days
-    if own_days + share.beside.days == 0 { continue }
-    swings = shelf[i].swings else if own_days == 0 { continue } else { return none }
+    if share.counted_days() == 0 { continue }
+    is_only_a_neighbor = share.beside.days == share.counted_days()
+    swings = shelf[i].swings else if is_only_a_neighbor { continue } else { return none }
     variance = variance_of(share, swings)
     apart += variance
     spread += variance.sqrt()
 
     // It can only move with the others on the days when it's counted.
-    overlap.add(swings, variance * F64(own_days + share.beside.days) / F64(days))
+    overlap.add(swings, variance * F64(share.counted_days()) / F64(days))
   }
 
   // Variances add up if the products move independently, and standard deviations if they move as
@@ -40,8 +40,7 @@ pub fn give_or_take(shares: [Share], shelf: [Track], days: Int) -> Int? {
 
 // The variance of one product's part in the net gain.
 fn variance_of(share: Share, swings: Swings) -> F64 {
-  days = share.during.days + share.after.days + share.beside.days
-  everyday = swings.variance * noisy_days(days)
+  everyday = swings.variance * noisy_days(share.counted_days())
   if share.during.days == 0 { return everyday }
 
   // The ups and downs grow along with the sales, so an offer's busy days add more than their share.

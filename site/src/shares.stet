@@ -111,17 +111,17 @@ pub spec fn is_a_rival(track: Track, bracket: Bracket) -> Bool {
 }
 
 // One of its offer days has a line from both earlier and later days.
-pub spec fn looks_both_ways(track: Track, bracket: Bracket) -> Bool {
+pub spec fn has_a_two_sided_offer_day(track: Track, bracket: Bracket) -> Bool {
   any offer in bracket.promotion.offers {
     offer.products.has(track.product.name)
       and any day in offer.first..=offer.last { track.baseline.is_two_sided(day) }
   }
 }
 
-pub proof fn some_day_looks_both_ways(bracket: Bracket, track: Track, counted: [Int]) {
+pub proof fn some_offer_day_is_two_sided(bracket: Bracket, track: Track, counted: [Int]) {
   claim if Share(bracket, track, counted) returns share
       and share.during.days > share.one_sided_days {
-    looks_both_ways(track, bracket)
+    has_a_two_sided_offer_day(track, bracket)
   }
 
   if Share(bracket, track, counted) returns share and share.during.days > share.one_sided_days {
@@ -138,9 +138,18 @@ pub fn Share.is_promoted(self) -> Bool {
   not @during.is_empty()
 }
 
+// Its counted days in the whole bracket, as a promoted product and as a neighbor.
+pub fn Share.counted_days(self) -> Int { @during.days + @after.days + @beside.days }
+
+// What it sold beyond its line on those days.
+pub fn Share.unrounded_surplus(self) -> Hundredths {
+  @during.unrounded_surplus() + @after.unrounded_surplus() + @beside.unrounded_surplus()
+}
+
 pub fn Share.omissions(self) -> List<Omission> {
   @beside.omissions + @during.omissions + @after.omissions
 }
 
-// Whether sales that were rising or falling anyway could pass for its offer's effect.
+// Whether its line is one-sided on more than half of its counted offer days. Sales that were rising
+// or falling anyway could then pass for its offer's effect.
 pub fn Share.is_mostly_one_sided(self) -> Bool { 2 * @one_sided_days > @during.days }

@@ -257,18 +257,18 @@ pub proof fn a_real_gain_was_checked(
 
 // Sales that were rising or falling anyway can put a line from one side out by any amount. So an
 // offer isn't repeated or dropped on such lines alone.
-pub proof fn a_firm_verdict_looks_both_ways(shelf: Shelf, bracket: Bracket) {
+pub proof fn a_firm_verdict_has_a_two_sided_offer_day(shelf: Shelf, bracket: Bracket) {
   claim if shelf.measure(bracket) returns impact
       and impact.verdict() returns verdict
       and verdict is :real_gain | :net_loss {
-    any track in shelf.tracks { shares.looks_both_ways(track, bracket) }
+    any track in shelf.tracks { shares.has_a_two_sided_offer_day(track, bracket) }
   }
 
   if shelf.measure(bracket) returns impact
       and impact.verdict() returns verdict
       and verdict is :real_gain | :net_loss
       and impact.shares.find_where(it => it.during.days != 0) is some(i) {
-    shares.some_day_looks_both_ways(
+    shares.some_offer_day_is_two_sided(
       bracket,
       shelf.tracks[i],
       shares.promoted_days(bracket, shelf.tracks),

@@ -157,6 +157,8 @@ pub data Tally {
 
 pub fn Tally.surplus(self) -> Int { @sold - @expected }
 
+pub fn Tally.unrounded_surplus(self) -> Hundredths { 100 * @sold - @hundredths }
+
 pub spec fn Tally.size(self) -> Int { @days + @omissions.size }
 
 // Whether it was taken over no days at all.
