@@ -9,16 +9,17 @@ import ./seasons { Season, is_holiday, is_in_another_year }
 
 // A day is compared with up to four ordinary days on each side, which evens out a trend. They have
 // to be within thirteen weeks, so that they're from much the same season.
-const days_each_side = 4
+pub const days_each_side = 4
 const weeks_searched = 13
 
 // Expected sales are in hundredths of a unit, so that a slow seller's aren't rounded away.
 pub type Hundredths = Int
 
 pub type Baseline {
-  first: Day,
+  pub readonly first: Day,
   pub readonly season: Season?,
-  ordinary: List<Units?>,
+  // What was sold on each day from `first` on, if that day was ordinary.
+  pub readonly ordinary: List<Units?>,
   // The holidays that would otherwise have been ordinary days.
   holidays: List<Units?>,
 }
@@ -223,31 +224,6 @@ fn average_of(sales: [Units]) -> Hundredths? {
   (sales.sum(units => Int(units)) * 100 + sales.size / 2) / sales.size
 }
 
-// A product's everyday ups and downs, judged by ordinary days that are a week apart.
-pub data Swings {
-  // The later day of each such pair, and how much more was sold on it.
-  changes: List<(Int, F64)>,
-  // What's sold on one of those days, and how much that varies.
-  average: F64,
-  variance: F64,
-}
-
-// It's none if no two ordinary days are a week apart.
-pub fn Baseline.swings(self) -> Swings? {
-  var changes = List<(Int, F64)>(), sold = 0.0, squares = 0.0
-  for i in 7..@ordinary.size {
-    (some(earlier), some(later)) = (@ordinary[i - 7], @ordinary[i]) else continue
-    change = F64(later) - F64(earlier)
-    changes.push((@first + i, change))
-    sold += F64(earlier) + F64(later)
-    squares += change * change
-  }
-
-  if changes.is_empty() { return none }
-  count = F64(2 * changes.size)
-  Swings { changes, average: sold / count, variance: squares / count }
-}
-
 // Rewrite the sales of every offer day, aftermath day and day out of stock however you like, and
 // the expected line doesn't move.
 pub proof fn only_ordinary_days_matter(
@@ -270,8 +246,7 @@ pub proof fn only_ordinary_days_matter(
   }
 }
 
-// Rewrite the holidays' sales however you like. No other day's line moves, and nor do the everyday
-// ups and downs.
+// Rewrite the holidays' sales however you like, and no other day's line moves.
 pub proof fn holidays_move_no_other_day(
   real: Product,
   rewritten: Product,
@@ -287,11 +262,6 @@ pub proof fn holidays_move_no_other_day(
   claim if Baseline(real, offers, season) returns one
       and Baseline(rewritten, offers, season) returns two {
     is_holiday(season, day) or one.expected(day) == two.expected(day)
-  }
-
-  claim if Baseline(real, offers, season) returns one
-      and Baseline(rewritten, offers, season) returns two {
-    identical(one.swings(), two.swings())
   }
 
   if Baseline(real, offers, season) returns one

@@ -1,4 +1,5 @@
 import ./fixtures { day_of, offer_on, season, set_sales, steady }
+import ./swings { Swings }
 
 test "a day is compared with the four nearest of its weekday on each side" {
   var beans = steady("Beans", 0)
@@ -76,7 +77,7 @@ test "other days pass over the holidays, which aren't among the everyday ups and
   baseline = Baseline(beans, [], christmas)
   expect baseline.comparable_days(eve(1970) + 7).map(it => it - eve(1970))
     == [-28, -21, -14, -7, 14, 21, 28, 35]
-  expect baseline.expected(eve(1970) + 7) == 10_000 and baseline.swings()?.variance == 0.0
+  expect baseline.expected(eve(1970) + 7) == 10_000 and Swings.of(baseline)?.variance == 0.0
 }
 
 test "a long season doesn't stretch the thirteen weeks" {

@@ -50,7 +50,7 @@ fn Finding.new(shelf: Str, bracket: Bracket, impact: Impact, warnings: [Text]) -
     not impact.counts_an_offer_day()
   }
 
-  claim result.give_or_take == if impact.counts_an_offer_day() { impact.noise } else { none }
+  claim result.give_or_take == if impact.counts_an_offer_day() { impact.give_or_take } else { none }
   claim result.verdict == impact.verdict()
   claim result.products == bracket.products
   claim result.span() == bracket.promotion.span
@@ -74,7 +74,7 @@ fn Finding.new(shelf: Str, bracket: Bracket, impact: Impact, warnings: [Text]) -
     end: days.to_date(promotion.span.last),
     aftermath: bracket.aftermath_days,
     figures: if is_measured { figures } else { none },
-    give_or_take: if is_measured { impact.noise } else { none },
+    give_or_take: if is_measured { impact.give_or_take } else { none },
     verdict: impact.verdict(),
     warnings,
   }

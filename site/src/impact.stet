@@ -1,6 +1,6 @@
 // What a promotion did, in units.
 import ./doubts { Doubt }
-import ./noise { give_or_take }
+import ./give_or_take { estimate }
 import ./promotions { Bracket }
 import ./shares { Share, promoted_days }
 import ./tracks { Tally, Track }
@@ -16,7 +16,7 @@ pub type Impact {
   pub readonly net: Int,
   // Roughly how far everyday ups and downs could move the net gain, if there are days enough to
   // tell.
-  pub readonly noise: Int?,
+  pub readonly give_or_take: Int?,
   // What products failed to sell for want of stock. Their shoppers may have bought something else
   // on the shelf, which would pass for a gain.
   pub readonly displaced: Int,
@@ -28,7 +28,7 @@ pub type Impact {
   claim @bump == @shares.sum(it => it.during.sold - it.during.expected)
   claim @dip == @shares.sum(it => it.after.expected - it.after.sold)
   claim @neighbor_loss == @shares.sum(it => it.beside.expected - it.beside.sold)
-  claim @displaced >= 0 and (@noise else 0) >= 0
+  claim @displaced >= 0 and (@give_or_take else 0) >= 0
   claim every it in @shares {
     it.during.days >= 0 and it.after.days >= 0 and it.beside.days >= 0
   }
@@ -45,17 +45,17 @@ pub fn Impact.new(bracket: Bracket, shelf: [Track]) -> Impact {
 
   counted = promoted_days(bracket, shelf)
   shares = shelf.map(track => Share(bracket, track, counted))
-  noise = give_or_take(shares, shelf, counted.size)
-  add_up(shares, noise, bracket.promotion.wanted_aftermath())
+  give_or_take = estimate(shares, shelf, counted.size)
+  add_up(shares, give_or_take, bracket.promotion.wanted_aftermath())
 }
 
-fn add_up(take shares: List<Share>, noise: Int?, wanted_aftermath: Int) -> Impact {
+fn add_up(take shares: List<Share>, give_or_take: Int?, wanted_aftermath: Int) -> Impact {
   proved require every share in shares { share.unmet >= 0 }
   proved require every it in shares {
     it.during.days >= 0 and it.after.days >= 0 and it.beside.days >= 0
   }
 
-  proved require (noise else 0) >= 0
+  proved require (give_or_take else 0) >= 0
   claim result.shares == old shares and result.wanted_aftermath == wanted_aftermath
 
   bump = shares.sum(it => it.during.sold - it.during.expected)
@@ -63,7 +63,7 @@ fn add_up(take shares: List<Share>, noise: Int?, wanted_aftermath: Int) -> Impac
   neighbor_loss = shares.sum(it => it.beside.expected - it.beside.sold)
   net = bump - dip - neighbor_loss
   displaced = shares.sum(it => it.unmet).ceil_div(100)
-  Impact { shares, bump, dip, neighbor_loss, net, noise, displaced, wanted_aftermath }
+  Impact { shares, bump, dip, neighbor_loss, net, give_or_take, displaced, wanted_aftermath }
 }
 
 // The table's search goes by the names in the first column, so renaming one changes what it finds.
@@ -81,9 +81,9 @@ pub table Verdict  | label: Str          | tone: Literal {
 }
 
 pub fn Impact.verdict(self) -> Verdict {
-  spec limit = @noise else 0
+  spec limit = @give_or_take else 0
   spec has_bump = @counts_an_offer_day() and @bump > 0
-  spec is_judged = has_bump and @noise is not none
+  spec is_judged = has_bump and @give_or_take is not none
 
   // Can't be measured, for which the page hides the figures.
   claim (result == :unmeasured) == not @counts_an_offer_day()
@@ -121,18 +121,18 @@ pub fn Impact.verdict(self) -> Verdict {
 
   if @shares.all(it => it.during.days == 0) { return :unmeasured }
   if @bump <= 0 { return :no_bump }
-  noise = @noise else return :too_close
-  if @net < -noise {
+  give_or_take = @give_or_take else return :too_close
+  if @net < -give_or_take {
     is_in_doubt = Doubt.all.any(it => it.cuts_both_ways and @has(it))
     return if is_in_doubt { :loss_unconfirmed } else { :net_loss }
   }
 
   if 2 * @net >= @bump {
-    if @net - @displaced <= noise or @may_be_rounding() { return :too_close }
+    if @net - @displaced <= give_or_take or @may_be_rounding() { return :too_close }
     return if Doubt.all.any(it => @has(it)) { :unconfirmed } else { :real_gain }
   }
 
-  if @bump <= noise { return :too_close }
+  if @bump <= give_or_take { return :too_close }
   if 2 * max(@dip, @neighbor_loss) <= @bump { return :mostly_shifted }
   if @dip >= @neighbor_loss { :mostly_borrowed } else { :mostly_taken }
 }

@@ -113,8 +113,8 @@ test "a small gain among jumpy sales is too close to call" {
   impact = measure([beans], [week_ten])
 
   // A day's variance is 40² / 2, and an offer day's is 100 × 1.05² + 700 × 1.05, or 45.25 more. So
-  // the noise is 2 × √(800 × 14 × 1.25 + 7 × 45.25).
-  expect impact.net == 35 and impact.noise == 239 and impact.verdict() == :too_close
+  // the give or take is 2 × √(800 × 14 × 1.25 + 7 × 45.25).
+  expect impact.net == 35 and impact.give_or_take == 239 and impact.verdict() == :too_close
 
   // Nor is so small a bump called borrowed, when a dip takes most of it.
   set_sales(edit beans, 77, 83, 96)
@@ -154,7 +154,7 @@ test "the give or take covers every product" {
   }
 
   // They rise and fall as one, so that's 2 × 3 × √(800 × 14 × 1.25).
-  expect measure(products, [on_both]).noise == 710
+  expect measure(products, [on_both]).give_or_take == 710
 }
 
 test "a promoted product that's never counted doesn't keep the others from a verdict" {

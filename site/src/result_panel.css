@@ -5,7 +5,7 @@ hgroup p, small { color: var(--muted-foreground) }
 .headline { display: flex; flex-wrap: wrap; gap: 0 0.75rem; align-items: center; justify-content: space-between }
 .headline strong { font-size: 2.75rem; line-height: 1.1; letter-spacing: -0.03em; color: var(--net) }
 .headline .negative { color: var(--bad) }
-.noise { flex-basis: 100% }
+.give-or-take { flex-basis: 100% }
 .verdict { padding: 0.15rem 0.6rem; border-radius: 1rem; font-size: 0.8rem; font-weight: 600; white-space: nowrap; color: color-mix(in srgb, var(--ink) 55%, var(--foreground)); background: color-mix(in srgb, var(--ink) 16%, transparent) }
 
 .steps { display: grid; gap: 0.6rem; margin: 0; padding: 0; list-style: none; font-variant-numeric: tabular-nums }

@@ -65,9 +65,9 @@ view Headline(impact: Impact) {
   <div class="headline">
     <strong class.negative={impact.net < 0}>{signed(impact.net)}</strong>
     <VerdictBadge verdict={impact.verdict()}/>
-    <span class="muted noise">
-      match impact.noise {
-        some(noise) => "units net, give or take about {noise.with_commas()}"
+    <span class="muted give-or-take">
+      match impact.give_or_take {
+        some(units) => "units net, give or take about {units.with_commas()}"
         none => "units net, from too few days to say how closely"
       }
     </span>

@@ -17,8 +17,9 @@ fn planted(demand: [List<F64>], product: Product, promoted: [Product], span: Spa
   surplus
 }
 
-// The noise is two standard deviations, so about one promotion in twenty should fall outside it.
-test "what was planted in each promotion is found again, as closely as its noise says" {
+// The give or take is two standard deviations, so about one promotion in twenty should fall outside
+// it.
+test "what was planted in each promotion is found again, as closely as its give or take says" {
   (study, demand) = (years(), demand_with_offers())
   var errors = List<F64>()
   for name in study.shelf_names() {
@@ -33,7 +34,7 @@ test "what was planted in each promotion is found again, as closely as its noise
         (F64(found.net) - net).abs(),
         max((F64(found.bump) - bump).abs(), (F64(found.dip) - dip).abs()),
       )
-      errors.push(worst / F64(found.noise else panic("years are enough to tell")))
+      errors.push(worst / F64(found.give_or_take else panic("years are enough to tell")))
     }
   }
 

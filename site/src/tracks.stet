@@ -1,10 +1,11 @@
 // A track is one product's sales, set against its expected line.
-import ./baseline { Baseline, Hundredths, Swings, is_quiet }
+import ./baseline { Baseline, Hundredths, is_quiet }
 import ./days { Span }
 import ./offers { Offer }
 import ./products { Product, Units }
 import ./schedules { Role }
 import ./seasons { Season, is_holiday }
+import ./swings { Swings }
 
 pub type Track {
   pub readonly product: Product,
@@ -21,7 +22,7 @@ pub fn Track.new(product: Product, shelf_offers: [Offer], season: Season?) -> Tr
   claim result.offers == shelf_offers.filter(offer => offer.products.has(product.name))
 
   baseline = Baseline(product, shelf_offers, season)
-  swings = baseline.swings()
+  swings = Swings.of(baseline)
   offers = shelf_offers.filter(offer => offer.products.has(product.name))
   Track { product, recorded: product.recorded(), offers, baseline, swings }
 }

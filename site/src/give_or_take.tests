@@ -75,7 +75,9 @@ fn real_gains(impacts: [Impact]) -> Int { impacts.count(it => it.verdict() == :r
 fn deviations(impacts: [Impact]) -> F64 {
   mean = F64(impacts.sum(it => it.net)) / F64(impacts.size)
   squares = impacts.sum(it => (F64(it.net) - mean) * (F64(it.net) - mean))
-  (F64(impacts.sum(it => (it.noise else panic("there are days enough")).pow(2))) / squares).sqrt()
+  (
+    F64(impacts.sum(it => (it.give_or_take else panic("there are days enough")).pow(2))) / squares
+  ).sqrt()
 }
 
 test "an idle offer is seldom a real gain, and its give or take is two standard deviations" {
