@@ -9,8 +9,16 @@ import ./seasons { Season, is_holiday, is_in_another_year }
 
 // A day is compared with up to four ordinary days on each side, which evens out a trend. They have
 // to be within thirteen weeks, so that they're from much the same season.
-pub const days_each_side = 4
+const days_each_side = 4
 const weeks_searched = 13
+
+pub const days_in_a_full_line = 2 * days_each_side
+
+// A line from fewer days than this is thin.
+const days_in_a_sound_line = 4
+
+// No search wants more days than a side has weeks.
+type DayCount = Int where 0 <= it <= weeks_searched
 
 // Expected sales are in hundredths of a unit, so that a slow seller's aren't rounded away.
 pub type Hundredths = Int
@@ -23,6 +31,9 @@ pub type Baseline {
   // The holidays that would otherwise have been ordinary days.
   holidays: List<Units?>,
 }
+  // No day is both an ordinary day and a holiday.
+  claim @holidays.size == @ordinary.size
+  claim every i in 0..@ordinary.size { @ordinary[i] is none or @holidays[i] is none }
 
 // `shelf_offers` are those on the product and on its neighbors, since either moves its sales.
 pub fn Baseline.new(product: Product, shelf_offers: [Offer], season: Season?) -> Baseline {
@@ -86,9 +97,15 @@ pub spec fn Baseline.usable_sales(self, day: Int) -> Units? {
 
 // The days that feed the expected line on `day`, earliest first. A day never feeds itself.
 pub fn Baseline.comparable_days(self, day: Int) -> List<Int> {
-  claim result == if is_holiday(@season, day) { @other_years(day) } else { @same_weekdays(day) }
+  claim result == if is_holiday(@season, day) { @other_years(day) } else { @same_weekdays(day, 8) }
 
-  if is_holiday(@season, day) { @other_years(day) } else { @same_weekdays(day) }
+  @find_comparable(day, days_in_a_full_line)
+}
+
+// This is the only choice of what a day is compared with. The search of the weeks around it stops
+// once it has `enough` days.
+fn Baseline.find_comparable(self, day: Int, enough: DayCount) -> List<Int> {
+  if is_holiday(@season, day) { @other_years(day) } else { @same_weekdays(day, enough) }
 }
 
 fn Baseline.other_years(self, day: Int) -> List<Int> {
@@ -106,19 +123,31 @@ fn Baseline.other_years(self, day: Int) -> List<Int> {
   seasons.in_other_years(day, recorded).filter(other => @holiday_sales(other) is not none)
 }
 
-fn Baseline.same_weekdays(self, day: Int) -> List<Int> {
+fn Baseline.same_weekdays(self, day: Int, enough: DayCount) -> List<Int> {
   claim every other in result { @is_comparable(other, day) }
   claim every i in 1..result.size { result[i - 1] < result[i] }
   claim result.count(it => it < day) <= 4 and result.count(it => it > day) <= 4
 
-  // A day that could be compared is only passed over for four on its side that are nearer.
+  // In a full search, a day that could be compared is only passed over for four on its side that
+  // are nearer.
   claim every other: Int {
-    if @is_comparable(other, day) and not result.has(other) {
+    if enough == 8 and @is_comparable(other, day) and not result.has(other) {
       result.count(it => other < it < day or day < it < other) == 4
     }
   }
 
-  @nearest(day, -7).reversed() + @nearest(day, 7)
+  // Stopping early never hides that there's a day to compare with.
+  claim if enough > 0 and result.is_empty() {
+    every other: Int { not @is_comparable(other, day) }
+  }
+
+  var found = @nearest(day, -7, min(enough, days_each_side))
+  found.reverse()
+  if found.size < enough {
+    found += @nearest(day, 7, min(enough - found.size, days_each_side))
+  }
+
+  found
 }
 
 spec fn Baseline.is_comparable(self, other: Int, day: Int) -> Bool {
@@ -133,52 +162,53 @@ spec fn comes_before(one: Int, other: Int, step: Int) -> Bool {
   if step > 0 { one < other } else { one > other }
 }
 
-fn Baseline.nearest(self, day: Int, step: Int) -> List<Int> {
+fn Baseline.nearest(self, day: Int, step: Int, most: DayCount) -> List<Int> {
   require step == 7 or step == -7
   claim every other in result { @is_comparable(other, day) }
-  claim result.size <= 4
+  claim result.size <= most
   claim every other in result { comes_before(day, other, step) }
   claim every i in 1..result.size { comes_before(result[i - 1], result[i], step) }
   claim every other: Int {
     if @is_comparable(other, day) and comes_before(day, other, step) and not result.has(other) {
-      result.size == 4 and every nearer in result { comes_before(nearer, other, step) }
+      result.size == most and every nearer in result { comes_before(nearer, other, step) }
     }
   }
 
   var found = List<Int>()
-  for weeks in 1..=weeks_searched {
-    other = day + weeks * step
-    if @ordinary_sales(other) is not none { found.push(other) }
-    if found.size == days_each_side { break }
-  }
-
+  _ = @search(day, step, most, other => found.push(other))
   found
 }
 
-// Whether a day outside the season has a line, but from fewer than four days. The table asks this
-// of every neighbor in every bracket, so it stops as soon as it knows.
-pub fn Baseline.is_thin(self, day: Int) -> Bool {
+// This is the only search of the thirteen weeks. It moves from `day` by `step`, and gives each
+// ordinary day to `visit` until it has had `enough`. Returns how many that was.
+inline fn Baseline.search(self, day: Int, step: Int, enough: DayCount, visit: fn(Int)) -> DayCount {
   var count = 0
   for weeks in 1..=weeks_searched {
-    if @ordinary_sales(day - 7 * weeks) is not none { count += 1 }
-    if @ordinary_sales(day + 7 * weeks) is not none { count += 1 }
-    if count >= 4 { return false }
+    if count == enough { break }
+    other = day + weeks * step
+    if @ordinary_sales(other) is not none {
+      visit(other)
+      count += 1
+    }
   }
 
-  count > 0 and not is_holiday(@season, day)
+  count
+}
+
+// Whether a line from ordinary days has fewer than four of them. A holiday's line isn't from those.
+// The table asks this of every product on every day of every bracket, so it stops as soon as it
+// knows, and only counts.
+pub fn Baseline.is_thin(self, day: Int) -> Bool {
+  earlier = @search(day, -7, days_in_a_sound_line, _ => {})
+  later = @search(day, 7, days_in_a_sound_line - earlier, _ => {})
+  0 < earlier + later < days_in_a_sound_line and not is_holiday(@season, day)
 }
 
 // The table asks this of every product in every bracket, so it stops as soon as it knows.
 pub fn Baseline.has_line(self, day: Int) -> Bool {
   claim if @comparable_days(day) returns others { result == not others.is_empty() }
 
-  if is_holiday(@season, day) { return not @other_years(day).is_empty() }
-  for weeks in 1..=weeks_searched {
-    if @ordinary_sales(day - 7 * weeks) is not none { return true }
-    if @ordinary_sales(day + 7 * weeks) is not none { return true }
-  }
-
-  false
+  not @find_comparable(day, 1).is_empty()
 }
 
 // Whether a day has a line, but only from earlier days or only from later ones.
@@ -208,20 +238,16 @@ pub fn Baseline.expected(self, day: Int) -> Hundredths? {
     2 * (average * sources.size - 100 * sources.sum(units => Int(units))).abs() <= sources.size
   }
 
-  if is_holiday(@season, day) { @holiday_line(day) } else { @everyday_line(day) }
+  others = @comparable_days(day)
+  if others.is_empty() { return none }
+  sold = others.sum(other => @units_sold(other))
+  prove others.size == sources.size and sold == sources.sum(units => Int(units))
+  (sold * 100 + others.size / 2) / others.size
 }
 
-fn Baseline.holiday_line(self, day: Int) -> Hundredths? {
-  average_of(@other_years(day).filter_map(other => @holiday_sales(other)))
-}
-
-fn Baseline.everyday_line(self, day: Int) -> Hundredths? {
-  average_of(@same_weekdays(day).filter_map(other => @ordinary_sales(other)))
-}
-
-fn average_of(sales: [Units]) -> Hundredths? {
-  if sales.is_empty() { return none }
-  (sales.sum(units => Int(units)) * 100 + sales.size / 2) / sales.size
+// What was sold on a day that feeds a line, whether or not it's a holiday.
+fn Baseline.units_sold(self, day: Int) -> Int {
+  @ordinary_sales(day) else @holiday_sales(day) else panic("that day feeds no line")
 }
 
 // Rewrite the sales of every offer day, aftermath day and day out of stock however you like, and
@@ -260,12 +286,19 @@ pub proof fn holidays_move_no_other_day(
   }
 
   claim if Baseline(real, offers, season) returns one
-      and Baseline(rewritten, offers, season) returns two {
-    is_holiday(season, day) or one.expected(day) == two.expected(day)
+      and Baseline(rewritten, offers, season) returns two
+      and one.expected(day) returns real_line
+      and two.expected(day) returns rewritten_line {
+    is_holiday(season, day) or real_line == rewritten_line
   }
 
   if Baseline(real, offers, season) returns one
       and Baseline(rewritten, offers, season) returns two {
     prove identical(one.ordinary, two.ordinary)
+    prove if not is_holiday(season, day) { one.comparable_days(day) == two.comparable_days(day) }
+    prove if not is_holiday(season, day) {
+      one.comparable_days(day).sum(it => one.units_sold(it))
+        == two.comparable_days(day).sum(it => two.units_sold(it))
+    }
   }
 }

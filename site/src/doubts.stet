@@ -1,9 +1,9 @@
-// The reasons why a gain or a loss may be unconfirmed. The verdict, its summary and its warnings all
-// go by this one list, in this order.
+// The reasons why a gain or a loss may be unconfirmed. The verdict, its summary and its warnings
+// all go by this one list, in this order.
 import ./shares { Share }
 
-// A doubt that cuts both ways could pass for a gain or for a loss. The others can only hide a dip or
-// a neighbor's loss, so they only count against a gain.
+// A doubt that cuts both ways could pass for a gain or for a loss. The others can only hide a dip
+// or a neighbor's loss, so they only count against a gain.
 pub table Doubt   | cuts_both_ways: Bool {
   short_aftermath | false
   rival_offer     | false

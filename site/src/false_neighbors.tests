@@ -1,7 +1,9 @@
 // A price or a total that's pasted among the products isn't taken for a neighbor.
 import test_tabs
 import ./test_page { downloaded, open_with, rows }
-import ./test_shop { TestShop, beans_shop, just, offer, offer_a, offer_headings, offer_week, opening_day, week_after }
+import ./test_shop {
+  TestShop, beans_shop, just, offer, offer_a, offer_headings, offer_week, opening_day, week_after,
+}
 
 with test_tabs
 

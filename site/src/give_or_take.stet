@@ -3,7 +3,7 @@
 // The net is the sum of the products' parts. So its variance is the sum of their variances, plus
 // their covariance, which here means all that they add by moving together. A variance or a
 // covariance is in units squared, and a deviation is a standard deviation, in units.
-import ./baseline { days_each_side }
+import ./baseline { days_in_a_full_line }
 import ./days { Span }
 import ./shares { Share }
 import ./swings { Swings }
@@ -66,7 +66,6 @@ fn variance_at(sold: F64, swings: Swings) -> F64 {
 // since each weekday keeps being compared with the same days. With a full line of n days, each of
 // the seven weekdays adds (days / 7)² / n.
 fn days_of_variance(days: Int) -> F64 {
-  days_in_a_full_line = 2 * days_each_side
   F64(days) * (1.0 + F64(days) / F64(7 * days_in_a_full_line))
 }
 

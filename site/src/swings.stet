@@ -1,5 +1,5 @@
-// A product's everyday ups and downs, which the "give or take" is worked out from. They're judged by
-// ordinary days that are a week apart, so that the weekday makes no difference.
+// A product's everyday ups and downs, which the "give or take" is worked out from. They're judged
+// by ordinary days that are a week apart, so that the weekday makes no difference.
 import ./baseline { Baseline }
 import ./offers { Offer }
 import ./products { Product }
