@@ -1,12 +1,12 @@
 // Reads daily sales, which have either a row for each product and day, or a column for each
 // product.
-import unicode
 import ./cells { DateOrder }
 import ./days { Day }
 import ./products { Product, Reading }
 import ./sheets { Problem, Row, Sheet }
 import ./stock_columns
 import ./totals
+import ./words
 
 pub const product_headings: [Str] = ["product", "product name", "item", "sku"]
 const units_headings: [Str] = ["units", "units sold", "quantity", "qty", "sold", "sales"]
@@ -147,14 +147,8 @@ fn read_columns(sheet: Sheet, date: Int, order: DateOrder?) -> Sales {
 
 // It goes by the last word, so "Unit price (£)" is and "Low price pods" isn't.
 fn is_about_money(heading: Str) -> Bool {
-  spaced = heading.lower_ascii().replace("$", "$ ")
-  words = unicode.split_where(spaced, it => it != '$' and not unicode.is_word_char(it))
-  last = words.last_where(it => not it.is_empty() and not is_dollar_sign(it)) else return false
-  money_words.has(last.strip_suffix("$") else last)
+  words.without_currency(heading).last() is some(last) and money_words.has(last)
 }
-
-// One may have a country's letters, as in R$ or US$.
-fn is_dollar_sign(word: Str) -> Bool { word.ends_with("$") and word.size <= 4 }
 
 fn unread_stock(heading: Str, advice: Str) -> Problem {
   Problem { message: "“{heading}” seems to be about stock, and can't be read as it is. {advice}" }

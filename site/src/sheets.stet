@@ -3,6 +3,7 @@ import csv
 import unicode
 import ./cells { DateOrder }
 import ./days { Day }
+import ./words
 
 // What's wrong with a paste, in a sentence for the analyst.
 pub data Problem { message: Text }
@@ -42,22 +43,12 @@ fn Sheet.add(edit self, take row: Row) {
   }
 }
 
-// A heading's words, in lower case. Signs such as $ and % are kept, since "Sales $" isn't units.
-pub fn words_of(heading: Str) -> List<Text> {
-  var plain = heading.lower_ascii()
-  for mark in ["_", "-", ".", "?", ":", "/", "(", ")", "\u{a0}"] {
-    plain = plain.replace(mark, " ")
-  }
-
-  plain.words().map(word => "{word}")
-}
-
 // Every column that has one of these headings, however it's spaced, in the order of the names.
 pub fn Sheet.columns(self, names: [Str]) -> List<Int> {
   var found = List<Int>()
   for name in names {
     for column, heading in @headings {
-      if words_of(heading).join("") == name.replace(" ", "") { found.push(column) }
+      if words.with_signs(heading).join("") == name.replace(" ", "") { found.push(column) }
     }
   }
 
@@ -74,9 +65,9 @@ pub fn Sheet.required_column(self, names: [Str]) -> Int {
 
 // Whether a column's heading has one of these phrases among its words.
 pub fn Sheet.mentions(self, column: Int, phrases: [Str]) -> Bool {
-  words = " {words_of(@headings[column]).join(" ")} "
+  padded = " {words.with_signs(@headings[column]).join(" ")} "
   phrases.any(
-    phrase => words.contains(" {phrase} ") or words.contains(" {phrase.replace(" ", "")} ")
+    phrase => padded.contains(" {phrase} ") or padded.contains(" {phrase.replace(" ", "")} ")
   )
 }
 

@@ -1,6 +1,7 @@
 // Spots the columns that may be about stock. Missing one would let days out of stock feed the line.
 import ./products { Product }
 import ./sheets { Sheet }
+import ./words
 
 // These give a heading away wherever they are in it.
 const phrases: [Str] = [
@@ -9,7 +10,7 @@ const phrases: [Str] = [
 ]
 
 // These depend on what's beside them.
-const words: [Str] = ["stock", "inventory", "soh", "available"]
+const stock_words: [Str] = ["stock", "inventory", "soh", "available"]
 const labels: [Str] = ["code", "id", "number", "stock no", "name", "description"]
 
 const measures: [Str] = [
@@ -21,16 +22,16 @@ const measures: [Str] = [
 pub fn is_one_among_fields(sheet: Sheet, column: Int) -> Bool {
   sheet.mentions(column, phrases)
     or (not sheet.mentions(column, labels)
-      and (sheet.mentions(column, words) or is_one_among_products(sheet, column)))
+      and (sheet.mentions(column, stock_words) or is_one_among_products(sheet, column)))
 }
 
 // "Chicken stock" is a product, so here a word has to be alone, or with a measure or another
 // heading.
 pub fn is_one_among_products(sheet: Sheet, column: Int) -> Bool {
-  heading = sheets.words_of(sheet.headings[column]).join("")
-  for word in words {
+  heading = words.with_signs(sheet.headings[column]).join("")
+  for word in stock_words {
     rest = heading.strip_prefix(word) else heading.strip_suffix(word) else continue
-    if rest.is_empty() or words.has(rest) or measures.has(rest) { return true }
+    if rest.is_empty() or stock_words.has(rest) or measures.has(rest) { return true }
     if sheet.column([rest]) is not none { return true }
   }
 

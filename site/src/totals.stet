@@ -1,8 +1,7 @@
 // Finds the totals that were pasted among the products. As a neighbor, one would count units twice.
-import unicode
 import ./days { Day }
 import ./products { Product }
-import ./sheets
+import ./words
 
 const total_words: [Str] = ["total", "totals", "subtotal", "sum", "all"]
 
@@ -10,13 +9,13 @@ const filler_words: [Str] = [
   "grand", "sub", "daily", "of", "units", "sales", "sold", "qty", "quantity", "products", "items",
 ]
 
-// Sales that take fewer different values than this could add up by chance.
-const fewest_values = 10
+// Sales with fewer different daily figures than this could add up by chance.
+const fewest_figures = 10
 
 // "Total units" is a total's name, and "Total Care" isn't.
 pub fn is_named_as_one(name: Str) -> Bool {
-  words = sheets.words_of(name).filter(word => not filler_words.has(word))
-  not words.is_empty() and words.all(word => total_words.has(word))
+  telling = words.with_signs(name).filter(word => not filler_words.has(word))
+  not telling.is_empty() and telling.all(word => total_words.has(word))
 }
 
 // For each day, the positions of the products that have a row, in the order that they were pasted.
@@ -44,22 +43,12 @@ fn next_total(products: [Product], rows: RowOrder, is_total: [Bool]) -> Int? {
       run_beside(at, -1, products, rows, is_total),
       run_beside(at, 1, products, rows, is_total),
     ]
-    if likely_parts.any(parts => is_sum_of_several(total, parts, products)) { return at }
-
-    // Of two that sell the same, only their names can tell which is the total.
-    if says_total(total.name)
-        and others.any(it => adds_up(total, [it], products) and not says_total(products[it].name)) {
-      return at
-    }
+    is_a_sum = likely_parts.any(parts => is_sum_of_several(total, parts, products))
+      or is_total_of_one(total, others, products)
+    if is_a_sum and has_enough_figures(total) { return at }
   }
 
   none
-}
-
-fn says_total(name: Str) -> Bool {
-  unicode
-    .split_where(name.lower_ascii(), it => not unicode.is_word_char(it))
-    .any(word => word == "total" or word == "subtotal")
 }
 
 // The products whose rows make up its figure, going up from its own row or down. No one day need
@@ -97,10 +86,25 @@ fn is_sum_of_several(total: Product, parts: [Int], products: [Product]) -> Bool 
     and parts.count(at => products[at].readings.any(it => it.units() > 0)) >= 2
 }
 
+// Of two that sell the same, only their names can tell which is the total.
+fn is_total_of_one(total: Product, others: [Int], products: [Product]) -> Bool {
+  says_total(total.name)
+    and others.any(at => adds_up(total, [at], products) and not says_total(products[at].name))
+}
+
+fn says_total(name: Str) -> Bool {
+  words.without_signs(name).any(word => word == "total" or word == "subtotal")
+}
+
+// Whether it's the exact sum of the products at these positions, on every day.
 fn adds_up(total: Product, parts: [Int], products: [Product]) -> Bool {
-  for day, reading in total.readings {
-    if reading.units() != parts.sum(at => Int(products[at].readings[day].units())) { return false }
+  for i, reading in total.readings {
+    if reading.units() != parts.sum(at => Int(products[at].readings[i].units())) { return false }
   }
 
-  Set.of(total.readings.map(it => it.units())).size >= fewest_values
+  true
+}
+
+fn has_enough_figures(total: Product) -> Bool {
+  Set.of(total.readings.map(it => it.units())).size >= fewest_figures
 }
