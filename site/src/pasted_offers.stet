@@ -2,6 +2,7 @@
 import ./cells
 import ./offers { Aftermath, Offer, longest_aftermath, usual_aftermath }
 import ./pasted_sales { Sales }
+import ./row_layout
 import ./sheets { Row }
 import ./study
 
@@ -17,7 +18,7 @@ pub fn read(text: Str, sales: Sales) -> Calendar {
 
   if text.is_blank() { return Calendar { offers: [], unread: [] } }
   sheet = sheets.read(text)
-  product = sheet.required_column(pasted_sales.product_headings)
+  product = sheet.required_column(row_layout.product_headings)
   start = sheet.required_column(["start", "start date", "first day", "from"])
   end = sheet.required_column(["end", "end date", "last day", "to"])
   name = sheet.column(["offer", "offer name", "promotion", "name"])

@@ -1,6 +1,9 @@
 import random
 import unicode
+import ./days
+import ./ledger { default_shelf }
 import ./pasted_offers
+import ./products { Reading }
 import ./shelves { Shelf }
 
 fn problem_with(text: Str) -> Text {

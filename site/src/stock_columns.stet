@@ -1,7 +1,11 @@
 // Spots the columns that may be about stock. Missing one would let days out of stock feed the line.
 import ./products { Product }
-import ./sheets { Sheet }
+import ./sheets { Problem, Sheet }
 import ./words
+
+// A column with one of these headings can be read, if there's a row for each product and day.
+pub const in_stock_headings: [Str] = ["in stock", "stock", "on hand", "available"]
+pub const out_of_stock_headings: [Str] = ["out of stock", "oos", "stockout"]
 
 // These give a heading away wherever they are in it.
 const phrases: [Str] = [
@@ -43,4 +47,8 @@ pub fn could_be_marks(product: Product) -> Bool {
   product.readings.has(:sold(0))
     and product.readings.has(:sold(1))
     and product.readings.all(it => it.units() <= 1)
+}
+
+pub fn refusal(heading: Str, advice: Str) -> Problem {
+  Problem { message: "“{heading}” seems to be about stock, and can't be read as it is. {advice}" }
 }
