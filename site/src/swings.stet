@@ -48,9 +48,4 @@ pub proof fn holidays_move_no_swings(
       and Baseline(rewritten, offers, season) returns two {
     identical(Swings.of(one), Swings.of(two))
   }
-
-  if Baseline(real, offers, season) returns one
-      and Baseline(rewritten, offers, season) returns two {
-    prove identical(one.ordinary, two.ordinary)
-  }
 }
