@@ -17,7 +17,7 @@ pub const days_in_a_full_line = 2 * days_each_side
 // A line from fewer days than this is thin.
 const days_in_a_sound_line = 4
 
-// No search wants more days than a side has weeks.
+// How many days a search wants, or has found.
 type DayCount = Int where 0 <= it <= weeks_searched
 
 // Expected sales are in hundredths of a unit, so that a slow seller's aren't rounded away.

@@ -149,9 +149,9 @@ fn Impact.may_be_rounding(self) -> Bool {
   days = @shares.sum(it => it.counted_days())
   is_within_slack = 2 * (unrounded_net - 100 * @displaced) <= days
 
-  // On a long shelf that slack comes to whole units. With one product promoted, it's only held
-  // against a net that was rounded up, since any other was sold in full by the lines as they stand.
-  // With several, it's held against every net.
+  // On a long shelf that slack comes to whole units, and can swallow a gain that's really there. So
+  // with one product promoted, it only goes as far as it must to keep switching from being a real
+  // gain: a net that wasn't rounded up stands. With several, it's held against every net.
   is_on_several = @shares.count(it => it.is_promoted()) > 1
   was_rounded_up = 100 * @net > unrounded_net
   is_within_slack and (is_on_several or was_rounded_up)
