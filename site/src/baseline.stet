@@ -185,9 +185,11 @@ inline fn Baseline.search(self, day: Int, step: Int, enough: DayCount, visit: fn
   var count = 0
   for weeks in 1..=weeks_searched {
     if count == enough { break }
-    other = day + weeks * step
-    if @ordinary_sales(other) is not none {
-      visit(other)
+
+    // The table spends much of its time here, and this is quicker than calling `ordinary_sales`.
+    at = day - @first + weeks * step
+    if 0 <= at < @ordinary.size and @ordinary[at] is not none {
+      visit(@first + at)
       count += 1
     }
   }
